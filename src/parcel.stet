@@ -1,0 +1,24 @@
+// A piece of land, who holds it, and what its lease agrees.
+import ./geometry { Outline }
+
+// The managers' own reference for a parcel. It has to be usable in a URL's path.
+pub type ParcelId = Text
+  where is_parcel_id(it),
+    "must be 1 to 64 letters, digits, dots, dashes or underscores, and start with a letter or digit"
+
+fn is_parcel_id(text: Str) -> Bool {
+  first = text.get(0) else return false
+  text.size <= 64
+    and (first.is_letter() or first.is_digit())
+    and text.bytes.all(byte => byte.is_letter() or byte.is_digit() or byte is '.' | '-' | '_')
+}
+
+// A member's id, and not their name.
+pub type PersonId = Text
+
+// In millimeters, up to 100 km.
+pub type NoticeDistance = Int where 0 <= it <= 100_000_000
+pub type WarningDays = Int where 0 <= it <= 3_650
+pub data Lease { notice_distance: NoticeDistance, warning_days: WarningDays }
+
+pub data Parcel { outline: Outline, owners: List<PersonId>, tenants: List<PersonId>, lease: Lease }

@@ -1,0 +1,70 @@
+// The managers' routes for parcels.
+import error
+import json { Json }
+import server/http { Request, Response, Staff }
+import server/members { Members }
+import server/verbs { Verbs }
+import ./requests { bad_field }
+import ./grid_json { Corners, Meters }
+import ./parcel { Lease, Parcel, ParcelId, PersonId, WarningDays }
+import ./state { database }
+
+pub fn add_routes(edit router: http.Router<Text>) {
+  router.with(http.Options { max_body: 8 << 20, cpu: 5s }, group => {
+    group.write("POST /parcels", upload)
+  })
+}
+
+type Names = List<Text> where it.size <= 100, "must have at most 100 names"
+type NoticeMeters = Meters where 0 <= it <= 100_000
+
+data ParcelJson is Json {
+  id: ParcelId,
+  outline: Corners,
+  owners: Names,
+  tenants: Names = [],
+  notice_distance: NoticeMeters,
+  warning_days: WarningDays,
+}
+
+type Batch = List<ParcelJson> where 1 <= it.size <= 1_000, "must have 1 to 1000 parcels"
+data Upload is Json { parcels: Batch }
+data Uploaded is Json { saved: Int }
+
+// Adds each parcel, or replaces the one that has its id. If any is refused, none is saved.
+fn upload(manager: Staff<Text>, request: Request, body: Upload) -> Response {
+  people = database.members()
+  parcels = request.compute(() => read_parcels(body.parcels, people))
+  database.write(request, manager, (state, _) => {
+    state.save_parcels(parcels)
+    http.json_of(200, Uploaded { saved: parcels.size })
+  })
+}
+
+fn read_parcels(batch: Batch, people: Members) -> Map<ParcelId, Parcel> {
+  var parcels = Map<ParcelId, Parcel>()
+  for at, sent in batch {
+    field = "parcels[{at}]"
+    if parcels.has(sent.id) { fail bad_field("{field}.id", "is in this upload twice") }
+    if sent.owners.is_empty() { fail bad_field("{field}.owners", "must name someone") }
+    parcels[sent.id] = Parcel {
+      outline: grid_json.to_outline(sent.outline),
+      owners: find_people("{field}.owners", sent.owners, people),
+      tenants: find_people("{field}.tenants", sent.tenants, people),
+      lease: Lease { notice_distance: sent.notice_distance.units, warning_days: sent.warning_days },
+    }
+  }
+
+  parcels
+}
+
+// A name that's misspelled is refused, since its notices would reach nobody.
+fn find_people(field: Str, names: Names, people: Members) -> List<PersonId> {
+  var ids = List<PersonId>()
+  for at, name in names {
+    person = error.check_field("{field}[{at}]", people.by_name(name), "isn't a known person")
+    ids.push_unique(person.id)
+  }
+
+  ids
+}
