@@ -1,22 +1,31 @@
-// Signing up, and logging in and out.
+// Joining by invitation, and logging in and out. Nobody signs up by themselves, since whoever took
+// a landholder's name would get their notices.
+import json { Json }
+import server/account { Password }
 import server/http { Anyone, NoLimit, Request, Response, SignedIn }
 import server/members
+import server/password_reset
 import server/verbs { Verbs }
 import ./state { database }
 
 pub fn add_routes(edit router: http.Router<Text>) {
   router.write("POST /logout", log_out)
 
-  // These hash a password, so they get a longer time limit.
+  // These hash a password, so they get a longer time limit. The library limits their rate.
   router.with(members.slow, group => {
     group.write("POST /join", join)
     group.write("POST /login", log_in)
+    group.write("POST /password", change_password)
   })
 }
 
-// server/members limits these two itself.
-fn join(_: Anyone<NoLimit>, request: Request) -> Response {
-  members.sign_up_by_name(request, database)
+data Join is Json { code: Text, password: Password }
+data Named is Json { name: Text }
+
+fn join(_: Anyone<NoLimit>, request: Request, body: Join) -> Response {
+  password_reset.finish(request, body.code, body.password, database, (_, member) => {
+    http.json_of(200, Named { name: member.name })
+  })
 }
 
 fn log_in(_: Anyone<NoLimit>, request: Request) -> Response {
@@ -25,4 +34,17 @@ fn log_in(_: Anyone<NoLimit>, request: Request) -> Response {
 
 fn log_out(caller: SignedIn<Text>, request: Request) -> Response {
   members.log_out(request, caller, database)
+}
+
+data PasswordChange is Json { old_password: Password, new_password: Password }
+
+fn change_password(caller: SignedIn<Text>, request: Request, body: PasswordChange) -> Response {
+  members.new_password(
+    request,
+    caller,
+    body.old_password,
+    body.new_password,
+    database,
+    (_, member) => { http.json_of(200, Named { name: member.name }) },
+  )
 }

@@ -11,10 +11,12 @@ import server/members
 import server/saved_state
 import ./accounts
 import ./parcel_routes
+import ./people_routes
 import ./state { admin_role, database, manager_role }
 
 fn add_routes(edit router: http.Router<Text>) {
   accounts.add_routes(edit router)
+  people_routes.add_routes(edit router)
   parcel_routes.add_routes(edit router)
   router.health("/healthz", () => true)
 }

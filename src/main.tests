@@ -1,6 +1,6 @@
 // These tests run the real server on a simulated network, disk and clock.
 import json
-import server/scenarios { Reply, TestClient, anonymous, as_user }
+import server/scenarios { Reply, TestClient, anonymous, as_user, day, wait }
 
 with scenarios
 
@@ -13,8 +13,74 @@ fn log_in(name: Str) -> TestClient {
     .with_login(anonymous().post("/login", "name={name}&password={name}+password", :form))
 }
 
-fn joined(name: Str) -> TestClient {
-  as_user(name).with_login(anonymous().post("/join", "name={name}&password={name}+password", :form))
+fn invite(manager: TestClient, name: Str) -> Reply {
+  manager.post("/people", json.object().put("name", name).finish())
+}
+
+fn join(invitation: Reply, password: Str) -> Reply {
+  body = json.object().put("code", invitation.text_at("code")).put("password", password)
+  anonymous().post("/join", body.finish())
+}
+
+fn joined(manager: TestClient, name: Str) -> TestClient {
+  expect join(invite(manager, name), "{name} password").status() == 200
+  log_in(name)
+}
+
+test "a code works once, for 30 days, and a name is invited once" {
+  with_server(() => {
+    admin = log_in("admin")
+    (ann, bo) = (invite(admin, "ann"), invite(admin, "bo"))
+    expect invite(admin, "Ann").status() == 409
+    wait(day * 29)
+    expect join(ann, "ann password").text_at("name") == "ann"
+    expect join(ann, "another password").status() == 403
+    expect invite(log_in("ann"), "cy").status() == 403
+    wait(day * 2)
+    expect join(bo, "bo password").status() == 403
+
+    people = log_in("admin").get("/people")
+    expect people.json_at("items.1.has_joined") == "true"
+    expect people.json_at("items.2.has_joined") == "false"
+  })
+}
+
+test "a new code ends the old password and its sessions" {
+  with_server(() => {
+    admin = log_in("admin")
+    ann = joined(admin, "ann")
+    id = admin.get("/people").text_at("items.1.id")
+    invitation = admin.post("/people/{id}/code", "")
+    expect invitation.text_at("id") == id
+    expect ann.post("/logout", "").status() == 401
+    expect join(invitation, "ann password").status() == 200
+
+    change = `{"old_password":"ann password","new_password":"a better password"}`
+    expect log_in("ann").post("/password", change).status() == 200
+    login = anonymous().post("/login", `{"name":"ann","password":"a better password"}`)
+    expect login.status() == 200
+  })
+}
+
+test "only the admin makes managers, and a manager can't take over the admin" {
+  with_server(() => {
+    admin = log_in("admin")
+    invitation = invite(admin, "max")
+    role = "/people/{invitation.text_at("id")}/role"
+    expect admin.put(role, `{"role":"manager"}`).status() == 409
+    _ = join(invitation, "max password")
+    expect admin.put(role, `{"role":"manager"}`).text_at("role") == "manager"
+
+    manager = log_in("max")
+    _ = joined(manager, "ann")
+    people = manager.get("/people")
+    (admin_id, ann_id) = (people.text_at("items.0.id"), people.text_at("items.2.id"))
+    expect manager.put("/people/{ann_id}/role", `{"role":"manager"}`).status() == 403
+    expect manager.post("/people/{admin_id}/code", "").status() == 403
+
+    expect admin.put(role, `{"role":"landholder"}`).status() == 200
+    expect manager.get("/people").status() == 403
+  })
 }
 
 // A 100 m square whose lower left corner is at (x, 0). Its lease agrees 50 m and 7 days.
@@ -30,18 +96,19 @@ fn upload(manager: TestClient, parcels: List<Text>) -> Reply {
 
 test "only a manager can upload parcels" {
   with_server(() => {
-    ann = joined("ann")
+    admin = log_in("admin")
+    ann = joined(admin, "ann")
     parcels: List<Text> = [square("a", 0, "ann"), square("b", 100, "ann")]
     expect upload(anonymous(), parcels).status() == 401
     expect upload(ann, parcels).status() == 403
-    expect upload(log_in("admin"), parcels).int_at("saved") == 2
+    expect upload(admin, parcels).int_at("saved") == 2
   })
 }
 
 test "a bad parcel is refused, and the reply names its field" {
   with_server(() => {
-    _ = joined("ann")
     admin = log_in("admin")
+    _ = invite(admin, "ann")
     for (good, bad, field) in [
       (`"b"`, `"a"`, "id"),
       (`"b"`, `".."`, "id"),

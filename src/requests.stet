@@ -1,6 +1,16 @@
 // What the routes have in common.
 import error
+import json { Json }
+import server/http
 
 pub fn bad_field(field: Str, why: error.Sentence) -> error.Error {
   error.with_field(error.bad_request(why), field)
 }
+
+type PageSize = Int where 1 <= it <= 200
+
+// `from` is the `next` of the page before.
+pub data Paging is http.Query { from: Text = "", limit: PageSize = 50 }
+
+pub data Page<T> { items: List<T>, next: Text? }
+pub Page<T: Json> is Json { writes_null = true }
