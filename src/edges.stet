@@ -1,0 +1,73 @@
+// Exact distances between points and straight edges.
+//
+// A distance is squared, and then rounded up to a whole number. That loses nothing in a comparison
+// with a whole number of millimeters, so work that's exactly at the notice distance always counts.
+import ./geometry { Point }
+
+part proofs/edges
+
+// Positive if `point` is to the left of the line from `start` to `end`, and 0 if it's on that line.
+pub fn side(start: Point, end: Point, point: Point) -> i128 {
+  i128(end.x - start.x) * (point.y - start.y) - i128(end.y - start.y) * (point.x - start.x)
+}
+
+fn point_to_point(a: Point, b: Point) -> i128 {
+  i128(b.x - a.x) * (b.x - a.x) + i128(b.y - a.y) * (b.y - a.y)
+}
+
+// The place that's `part / whole` of the way along an edge.
+pub spec data Fraction { part: Int, whole: Int }
+
+pub spec fn Fraction.is_on_edge(self) -> Bool { 0 <= @part <= @whole and @whole > 0 }
+
+// Whether that place's squared distance from `point` is at most `limit`, by Pythagoras. Both sides
+// are multiplied by `whole` squared, so nothing is rounded.
+pub spec fn is_within(point: Point, start: Point, end: Point, along: Fraction, limit: Int) -> Bool {
+  dx = (point.x - start.x) * along.whole - (end.x - start.x) * along.part
+  dy = (point.y - start.y) * along.whole - (end.y - start.y) * along.part
+  dx * dx + dy * dy <= limit * along.whole * along.whole
+}
+
+pub fn point_to_edge(point: Point, start: Point, end: Point) -> i128 {
+  // Some place on the edge is that near, and none is nearer.
+  claim any along: Fraction {
+    along.is_on_edge() and is_within(point, start, end, along, result)
+  }
+
+  claim every along: Fraction {
+    if along.is_on_edge() { not is_within(point, start, end, along, result - 1) }
+  }
+
+  length = point_to_point(start, end)
+  progress =
+    i128(end.x - start.x) * (point.x - start.x) + i128(end.y - start.y) * (point.y - start.y)
+  offset = side(start, end, point)
+  nearest = if progress <= 0 {
+    point_to_point(start, point)
+  } else if progress >= length {
+    point_to_point(end, point)
+  } else {
+    offset.mul_div(offset, length, :ceiling) else panic("it's less than the distance to either end")
+  }
+
+  prove length == dot(between(start, end), between(start, end))
+  prove progress == dot(between(start, end), between(start, point))
+  prove offset == det(between(start, end), between(start, point))
+  proof nearest_place(point, start, end, nearest)
+  nearest
+}
+
+// Whether each edge passes from one side of the other to its other side. Touching doesn't count.
+pub fn cross(a: Point, b: Point, c: Point, d: Point) -> Bool {
+  side(a, b, c).sign() * side(a, b, d).sign() < 0
+    and side(c, d, a).sign() * side(c, d, b).sign() < 0
+}
+
+// From the edge a-b to the edge c-d. Two edges that don't cross are nearest at an end of one.
+pub fn edge_to_edge(a: Point, b: Point, c: Point, d: Point) -> i128 {
+  if cross(a, b, c, d) { return 0 }
+  min(
+    min(point_to_edge(a, c, d), point_to_edge(b, c, d)),
+    min(point_to_edge(c, a, b), point_to_edge(d, a, b)),
+  )
+}
