@@ -4,7 +4,7 @@
 // with a whole number of millimeters, so work that's exactly at the notice distance always counts.
 import ./geometry { Point }
 
-part proofs/edges
+part proofs/edges, proofs/edge_pairs
 
 // Positive if `point` is to the left of the line from `start` to `end`, and 0 if it's on that line.
 pub fn side(start: Point, end: Point, point: Point) -> i128 {
@@ -63,11 +63,44 @@ pub fn cross(a: Point, b: Point, c: Point, d: Point) -> Bool {
     and side(c, d, a).sign() * side(c, d, b).sign() < 0
 }
 
-// From the edge a-b to the edge c-d. Two edges that don't cross are nearest at an end of one.
+// A place that's `first / whole` of the way along one edge, and `second / whole` along another.
+pub spec data Places { first: Int, second: Int, whole: Int }
+
+pub spec fn Places.are_on_edges(self) -> Bool {
+  0 <= @first <= @whole and 0 <= @second <= @whole and @whole > 0
+}
+
+// Whether the squared distance between those places, on a-b and on c-d, is at most `limit`.
+pub spec fn are_within(a: Point, b: Point, c: Point, d: Point, places: Places, limit: Int) -> Bool {
+  dx = (a.x - c.x) * places.whole + (b.x - a.x) * places.first - (d.x - c.x) * places.second
+  dy = (a.y - c.y) * places.whole + (b.y - a.y) * places.first - (d.y - c.y) * places.second
+  dx * dx + dy * dy <= limit * places.whole * places.whole
+}
+
+// From the edge a-b to the edge c-d.
 pub fn edge_to_edge(a: Point, b: Point, c: Point, d: Point) -> i128 {
-  if cross(a, b, c, d) { return 0 }
-  min(
-    min(point_to_edge(a, c, d), point_to_edge(b, c, d)),
-    min(point_to_edge(c, a, b), point_to_edge(d, a, b)),
-  )
+  // Some two places on the edges are that near, and no two are nearer.
+  claim any places: Places {
+    places.are_on_edges() and are_within(a, b, c, d, places, result)
+  }
+
+  claim every places: Places {
+    if places.are_on_edges() { not are_within(a, b, c, d, places, result - 1) }
+  }
+
+  if cross(a, b, c, d) {
+    proof crossing_edges_meet(a, b, c, d)
+    return 0
+  }
+
+  (from_a, from_b) = (point_to_edge(a, c, d), point_to_edge(b, c, d))
+  (from_c, from_d) = (point_to_edge(c, a, b), point_to_edge(d, a, b))
+  nearest = min(min(from_a, from_b), min(from_c, from_d))
+  proof an_end_is_within(a, b, c, d, nearest)
+  proof beyond(a, c, d, from_a - 1, nearest - 1)
+  proof beyond(b, c, d, from_b - 1, nearest - 1)
+  proof beyond(c, a, b, from_c - 1, nearest - 1)
+  proof beyond(d, a, b, from_d - 1, nearest - 1)
+  proof ends_are_nearest(a, b, c, d, nearest - 1)
+  nearest
 }

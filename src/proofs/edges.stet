@@ -106,3 +106,23 @@ proof fn nearest_place(point: Point, start: Point, end: Point, nearest: Int) {
     }
   }
 }
+
+// An edge that's beyond one limit is beyond any smaller one.
+proof fn beyond(point: Point, start: Point, end: Point, limit: Int, smaller: Int) {
+  require smaller <= limit
+  require every along: Fraction {
+    if along.is_on_edge() { not is_within(point, start, end, along, limit) }
+  }
+
+  claim every along: Fraction {
+    if along.is_on_edge() { not is_within(point, start, end, along, smaller) }
+  }
+
+  prove every along: Fraction {
+    if along.is_on_edge() { not is_within(point, start, end, along, smaller) }
+  } by {
+    prove not is_within(point, start, end, along, limit)
+    square_is_positive(along.whole)
+    mul_monotonic(smaller, limit, along.whole * along.whole)
+  }
+}
