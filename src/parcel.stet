@@ -1,5 +1,5 @@
 // A piece of land, who holds it, and what its lease agrees.
-import ./geometry { Outline }
+import ./shape { Reach, Shape }
 
 // The managers' own reference for a parcel. It has to be usable in a URL's path.
 pub type ParcelId = Text
@@ -16,9 +16,7 @@ fn is_parcel_id(text: Str) -> Bool {
 // A member's id, and not their name.
 pub type PersonId = Text
 
-// In millimeters, up to 100 km.
-pub type NoticeDistance = Int where 0 <= it <= 100_000_000
 pub type WarningDays = Int where 0 <= it <= 3_650
-pub data Lease { notice_distance: NoticeDistance, warning_days: WarningDays }
+pub data Lease { notice_distance: Reach, warning_days: WarningDays }
 
-pub data Parcel { outline: Outline, owners: List<PersonId>, tenants: List<PersonId>, lease: Lease }
+pub data Parcel { outline: Shape, owners: List<PersonId>, tenants: List<PersonId>, lease: Lease }

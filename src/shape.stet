@@ -1,0 +1,112 @@
+// Points, paths and areas, and the distance between any two of them.
+import server/store
+import ./edges { edge_to_edge, side }
+import ./geometry { Bounds, Point, bounds_of }
+
+pub type Kind = point | path | area
+
+// Every shape is a line of edges. A point's is one edge of no length, and an area's ends where it
+// began.
+pub type Shape { pub readonly kind: Kind, pub readonly line: List<Point>, bounds: Bounds }
+  claim @line.size >= 2
+  claim every point in @line { @bounds.has(point) }
+
+pub Shape is store.Row
+pub Shape is Equal
+
+fn Shape.new(kind: Kind, take line: List<Point>) -> Shape {
+  require line.size >= 2
+
+  Shape { kind, bounds: bounds_of(line), line }
+}
+
+pub fn Shape.point(point: Point) -> Shape { Shape(:point, [point, point]) }
+
+pub fn Shape.path(points: [Point]) -> Shape {
+  require points.size >= 2
+
+  Shape(:path, points)
+}
+
+// The corners go either way round, and the first may be repeated at the end.
+pub fn Shape.area(corners: [Point]) -> Shape {
+  require corners.size >= 3
+
+  var line = copy corners
+  if line.last() != corners[0] { line.push(corners[0]) }
+  Shape(:area, line)
+}
+
+// Whether this is an area whose outline winds around the point. For a point that's on the outline,
+// it may give either answer.
+pub fn Shape.surrounds(self, point: Point) -> Bool {
+  if @kind is not :area or not @bounds.has(point) { return false }
+  var turns = 0
+  for at in 0..@line.size - 1 {
+    (start, end) = (@line[at], @line[at + 1])
+    if start.y <= point.y < end.y and side(start, end, point) > 0 { turns += 1 }
+    if end.y <= point.y < start.y and side(start, end, point) < 0 { turns -= 1 }
+  }
+
+  turns != 0
+}
+
+// Unless their edges meet, one shape is wholly inside the other or wholly outside it. So one point
+// of each is enough.
+pub fn is_one_inside(a: Shape, b: Shape) -> Bool {
+  a.surrounds(b.line[0]) or b.surrounds(a.line[0])
+}
+
+// Up to 100 km.
+pub type Reach = Int where 0 <= it <= 100_000_000
+
+// Returns the distance between two shapes, rounded up, or none if that's more than `reach`.
+pub fn distance_within(a: Shape, b: Shape, reach: Reach) -> Reach? {
+  if is_one_inside(a, b) { return 0 }
+  too_far = i128(reach) * reach + 1
+  squared = nearest_edges(a.line, a.whole_run(), b.line, b.whole_run(), too_far)
+  if squared >= too_far { return none }
+  root = Int(squared).isqrt()
+  if root * root == squared { root } else { root + 1 }
+}
+
+// The edges of a line from its point `start` to its point `end`.
+data Run { start: Size, end: Size, bounds: Bounds }
+
+fn Shape.whole_run(self) -> Run { Run { start: 0, end: @line.size - 1, bounds: @bounds } }
+
+fn run_of(line: [Point], start: Size, end: Size) -> Run {
+  Run { start, end, bounds: bounds_of(line[start..end + 1]) }
+}
+
+fn Run.is_one_edge(self) -> Bool { @end - @start == 1 }
+
+// Returns the least squared distance between an edge of one run and an edge of the other, or `best`
+// if that's less. It halves the larger run, and skips a half whose bounds are too far to beat
+// `best`.
+fn nearest_edges(a: [Point], a_run: Run, b: [Point], b_run: Run, best: i128) -> i128 {
+  if a_run.bounds.gap(b_run.bounds) >= best { return best }
+  if a_run.is_one_edge() and b_run.is_one_edge() {
+    return min(best, edge_to_edge(a[a_run.start], a[a_run.end], b[b_run.start], b[b_run.end]))
+  }
+
+  if b_run.is_one_edge()
+      or (not a_run.is_one_edge() and a_run.bounds.span() >= b_run.bounds.span()) {
+    (near, far) = halves(a, a_run, b_run.bounds)
+    nearest_edges(a, far, b, b_run, nearest_edges(a, near, b, b_run, best))
+  } else {
+    (near, far) = halves(b, b_run, a_run.bounds)
+    nearest_edges(a, a_run, b, far, nearest_edges(a, a_run, b, near, best))
+  }
+}
+
+// The half that's nearer to `target` comes first, since its result often rules out the other.
+fn halves(line: [Point], run: Run, target: Bounds) -> (Run, Run) {
+  middle = (run.start + run.end) / 2
+  (first, second) = (run_of(line, run.start, middle), run_of(line, middle, run.end))
+  if first.bounds.gap(target) <= second.bounds.gap(target) {
+    (first, second)
+  } else {
+    (second, first)
+  }
+}
