@@ -29,6 +29,8 @@ pub spec fn is_within(point: Point, start: Point, end: Point, along: Fraction, l
 }
 
 pub fn point_to_edge(point: Point, start: Point, end: Point) -> i128 {
+  claim never panics
+
   // Some place on the edge is that near, and none is nearer.
   claim any along: Fraction {
     along.is_on_edge() and is_within(point, start, end, along, result)
@@ -41,18 +43,19 @@ pub fn point_to_edge(point: Point, start: Point, end: Point) -> i128 {
   length = point_to_point(start, end)
   progress =
     i128(end.x - start.x) * (point.x - start.x) + i128(end.y - start.y) * (point.y - start.y)
-  offset = side(start, end, point)
+  prove length == dot(between(start, end), between(start, end))
+  prove progress == dot(between(start, end), between(start, point))
   nearest = if progress <= 0 {
     point_to_point(start, point)
   } else if progress >= length {
     point_to_point(end, point)
   } else {
-    offset.mul_div(offset, length, :ceiling) else panic("it's less than the distance to either end")
+    // Pythagoras, with the squared distance along the edge rounded down.
+    covered = progress.mul_div(progress, length, :floor) else never
+    proof pythagoras(between(start, end), between(start, point), covered)
+    point_to_point(start, point) - covered
   }
 
-  prove length == dot(between(start, end), between(start, end))
-  prove progress == dot(between(start, end), between(start, point))
-  prove offset == det(between(start, end), between(start, point))
   proof nearest_place(point, start, end, nearest)
   nearest
 }
@@ -79,6 +82,8 @@ pub spec fn are_within(a: Point, b: Point, c: Point, d: Point, places: Places, l
 
 // From the edge a-b to the edge c-d.
 pub fn edge_to_edge(a: Point, b: Point, c: Point, d: Point) -> i128 {
+  claim never panics
+
   // Some two places on the edges are that near, and no two are nearer.
   claim any places: Places {
     places.are_on_edges() and are_within(a, b, c, d, places, result)

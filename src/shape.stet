@@ -3,6 +3,8 @@ import server/store
 import ./edges { edge_to_edge, side }
 import ./geometry { Bounds, Point, bounds_of }
 
+part proofs/shape
+
 pub type Kind = point | path | area
 
 // Every shape is a line of edges. A point's is one edge of no length, and an area's ends where it
@@ -60,22 +62,51 @@ pub fn is_one_inside(a: Shape, b: Shape) -> Bool {
 // Up to 100 km.
 pub type Reach = Int where 0 <= it <= 100_000_000
 
+// The squared distance from edge `i` of one line to edge `j` of another.
+pub fn edge_gap(a: [Point], i: Size, b: [Point], j: Size) -> i128 {
+  require i + 1 < a.size, j + 1 < b.size
+
+  edge_to_edge(a[i], a[i + 1], b[j], b[j + 1])
+}
+
+pub spec fn are_near(a: Shape, b: Shape, distance: Int) -> Bool {
+  is_one_inside(a, b) or any i in 0..a.line.size - 1 {
+    any j in 0..b.line.size - 1 { edge_gap(a.line, i, b.line, j) <= distance * distance }
+  }
+}
+
 // Returns the distance between two shapes, rounded up, or none if that's more than `reach`.
 pub fn distance_within(a: Shape, b: Shape, reach: Reach) -> Reach? {
+  claim (result is not none) == are_near(a, b, reach)
+  claim if result is some(distance) {
+    distance <= reach
+      and are_near(a, b, distance)
+      and (distance == 0 or not are_near(a, b, distance - 1))
+  }
+
   if is_one_inside(a, b) { return 0 }
   too_far = i128(reach) * reach + 1
   squared = nearest_edges(a.line, a.whole_run(), b.line, b.whole_run(), too_far)
   if squared >= too_far { return none }
   root = Int(squared).isqrt()
-  if root * root == squared { root } else { root + 1 }
+  distance = if root * root == squared { root } else { root + 1 }
+  proof product_grows(reach, reach, distance - 1, distance - 1)
+  distance
 }
 
 // The edges of a line from its point `start` to its point `end`.
 data Run { start: Size, end: Size, bounds: Bounds }
 
+spec fn Run.is_part_of(self, line: [Point]) -> Bool {
+  @start < @end < line.size and every at in @start..@end + 1 { @bounds.has(line[at]) }
+}
+
 fn Shape.whole_run(self) -> Run { Run { start: 0, end: @line.size - 1, bounds: @bounds } }
 
 fn run_of(line: [Point], start: Size, end: Size) -> Run {
+  require start < end < line.size
+  claim result.start == start, result.end == end, result.is_part_of(line)
+
   Run { start, end, bounds: bounds_of(line[start..end + 1]) }
 }
 
@@ -84,10 +115,24 @@ fn Run.is_one_edge(self) -> Bool { @end - @start == 1 }
 // Returns the least squared distance between an edge of one run and an edge of the other, or `best`
 // if that's less. It halves the larger run, and skips a half whose bounds are too far to beat
 // `best`.
+// allow(deep-input): each level halves a run, so the depth is logarithmic.
 fn nearest_edges(a: [Point], a_run: Run, b: [Point], b_run: Run, best: i128) -> i128 {
+  proved require a_run.is_part_of(a), b_run.is_part_of(b)
+  claim terminates
+  decreases a_run.end - a_run.start + b_run.end - b_run.start
+  claim result <= best
+  claim every i in a_run.start..a_run.end {
+    every j in b_run.start..b_run.end { result <= edge_gap(a, i, b, j) }
+  }
+
+  claim result == best or any i in a_run.start..a_run.end {
+    any j in b_run.start..b_run.end { result == edge_gap(a, i, b, j) }
+  }
+
+  proof runs_are_beyond_gap(a, a_run, b, b_run)
   if a_run.bounds.gap(b_run.bounds) >= best { return best }
   if a_run.is_one_edge() and b_run.is_one_edge() {
-    return min(best, edge_to_edge(a[a_run.start], a[a_run.end], b[b_run.start], b[b_run.end]))
+    return min(best, edge_gap(a, a_run.start, b, b_run.start))
   }
 
   if b_run.is_one_edge()

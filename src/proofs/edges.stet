@@ -40,6 +40,16 @@ proof fn beside_edge(u: Vector, v: Vector, n: Int, m: Int, limit: Int) {
   scaling_keeps_order(limit * m * m, miss(u, v, n, m), dot(u, u))
 }
 
+proof fn pythagoras(u: Vector, v: Vector, covered: Int) {
+  spec rest = dot(v, v) - covered
+
+  require covered * dot(u, u) <= dot(u, v) * dot(u, v) < (covered + 1) * dot(u, u)
+
+  claim (rest - 1) * dot(u, u) < det(u, v) * det(u, v) <= rest * dot(u, u)
+
+  prove det(u, v) * det(u, v) + dot(u, v) * dot(u, v) == dot(v, v) * dot(u, u)
+}
+
 proof fn foot_is_within(u: Vector, v: Vector, limit: Int) {
   require dot(u, u) > 0, det(u, v) * det(u, v) <= limit * dot(u, u)
   claim miss(u, v, dot(u, v), dot(u, u)) <= limit * dot(u, u) * dot(u, u)

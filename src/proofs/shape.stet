@@ -1,0 +1,85 @@
+// Why the search may skip a run by its bounds: no two edges are nearer than their rectangles are.
+part of shape
+
+// A place on an edge is between the limits that the edge's ends are between.
+proof fn stays_between(low: Int, high: Int, start: Int, end: Int, part: Int, whole: Int) {
+  require low <= start <= high, low <= end <= high, 0 <= part <= whole
+  claim low * whole <= start * whole + (end - start) * part <= high * whole
+
+  mul_nonnegative(start - low, whole - part)
+  mul_nonnegative(end - low, part)
+  mul_nonnegative(high - start, whole - part)
+  mul_nonnegative(high - end, part)
+}
+
+proof fn gap_on_one_axis(step: Int, below: Int, above: Int, whole: Int) {
+  spec gap = max(max(below, above), 0)
+
+  require whole > 0, step >= below * whole, -step >= above * whole
+
+  claim gap * gap * (whole * whole) <= step * step
+
+  mul_nonnegative(gap, whole)
+  if gap == 0 {
+    product_grows(0, 0, step.abs(), step.abs())
+  } else if gap == below {
+    product_grows(gap * whole, gap * whole, step, step)
+  } else {
+    product_grows(gap * whole, gap * whole, -step, -step)
+  }
+}
+
+proof fn places_are_beyond_gap(
+  a: Point,
+  b: Point,
+  p: Bounds,
+  c: Point,
+  d: Point,
+  q: Bounds,
+  places: edges.Places,
+  limit: Int,
+) {
+  require p.has(a), p.has(b), q.has(c), q.has(d)
+  require places.are_on_edges(), edges.are_within(a, b, c, d, places, limit)
+  claim p.gap(q) <= limit
+
+  edges.Places { first, second, whole } = places
+  stays_between(p.left, p.right, a.x, b.x, first, whole)
+  stays_between(p.bottom, p.top, a.y, b.y, first, whole)
+  stays_between(q.left, q.right, c.x, d.x, second, whole)
+  stays_between(q.bottom, q.top, c.y, d.y, second, whole)
+  dx = (a.x - c.x) * whole + (b.x - a.x) * first - (d.x - c.x) * second
+  dy = (a.y - c.y) * whole + (b.y - a.y) * first - (d.y - c.y) * second
+  gap_on_one_axis(dx, p.left - q.right, q.left - p.right, whole)
+  gap_on_one_axis(dy, p.bottom - q.top, q.bottom - p.top, whole)
+  prove p.gap(q) * (whole * whole) <= dx * dx + dy * dy
+  product_grows(1, 1, whole, whole)
+  scaling_keeps_order(p.gap(q), limit, whole * whole)
+}
+
+proof fn edges_are_beyond_gap(a: Point, b: Point, p: Bounds, c: Point, d: Point, q: Bounds) {
+  require p.has(a), p.has(b), q.has(c), q.has(d)
+  claim p.gap(q) <= edge_to_edge(a, b, c, d)
+
+  squared = edge_to_edge(a, b, c, d)
+  prove every places: edges.Places {
+    if places.are_on_edges() and edges.are_within(a, b, c, d, places, squared) {
+      p.gap(q) <= squared
+    }
+  } by {
+    places_are_beyond_gap(a, b, p, c, d, q, places, squared)
+  }
+}
+
+proof fn runs_are_beyond_gap(a: [Point], a_run: Run, b: [Point], b_run: Run) {
+  require a_run.is_part_of(a), b_run.is_part_of(b)
+  claim every i in a_run.start..a_run.end {
+    every j in b_run.start..b_run.end { a_run.bounds.gap(b_run.bounds) <= edge_gap(a, i, b, j) }
+  }
+
+  prove every i in a_run.start..a_run.end {
+    every j in b_run.start..b_run.end { a_run.bounds.gap(b_run.bounds) <= edge_gap(a, i, b, j) }
+  } by {
+    edges_are_beyond_gap(a[i], a[i + 1], a_run.bounds, b[j], b[j + 1], b_run.bounds)
+  }
+}
