@@ -1,5 +1,7 @@
 // How the API writes places and lengths: in meters, with up to three decimal places.
 import ./geometry { Point }
+import ./outline
+import ./requests { bad_field }
 import ./shape { Shape }
 
 pub type Meters = Decimal(3)
@@ -11,4 +13,18 @@ pub type Corners = List<Position> where 3 <= it.size <= 5_000, "must have 3 to 5
 
 fn to_point(position: Position) -> Point { Point { x: position.0.units, y: position.1.units } }
 
-pub fn to_outline(corners: Corners) -> Shape { Shape.area(corners.map(to_point)) }
+pub fn read_area(field: Str, corners: Corners) -> Shape {
+  area = Shape.area(corners.map(to_point))
+  match outline.flaw(area) {
+    none => area
+    some(:flat) => fail bad_field(field, "has all of its points on one line")
+    some(:crosses_itself) => fail bad_field(field, "crosses itself")
+  }
+}
+
+fn to_position(point: Point) -> Position { (Meters.units(point.x), Meters.units(point.y)) }
+
+// Leaves off the last point, which repeats the first.
+pub fn corners_of(area: Shape) -> List<Position> {
+  area.line[..area.line.size - 1].map(to_position)
+}

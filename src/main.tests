@@ -116,6 +116,8 @@ test "a bad parcel is refused, and the reply names its field" {
       (`["ann"]`, "[]", "owners"),
       ("[]", `["nobody"]`, "tenants[0]"),
       ("[0,0],[100,0],", "", "outline"),
+      ("[0,0],[100,0]", "[100,0],[0,0]", "outline"),
+      ("[0,0],[100,0]", "[50,100]", "outline"),
       ("[0,0]", "[0,0.0001]", "outline[0][1]"),
       ("[0,0]", "[100000000.001,0]", "outline[0][0]"),
       (":50", ":-1", "notice_distance"),
@@ -125,5 +127,28 @@ test "a bad parcel is refused, and the reply names its field" {
       expect reply.status() == 400
       expect reply.text_at("field") == "parcels[1].{field}"
     }
+
+    expect admin.get("/parcels").int_at("items.size") == 0
+  })
+}
+
+test "parcels can be listed, sent back edited, and removed" {
+  with_server(() => {
+    admin = log_in("admin")
+    for name in ["ann", "bo"] { _ = invite(admin, name) }
+    _ = upload(admin, [square("b", 100, "ANN", ["bo", "bo"]), square("a", 0, "ann")])
+    first = admin.get("/parcels?limit=1")
+    expect first.text_at("items.0.id") == "a"
+    second = admin.get("/parcels?from={first.text_at("next")}")
+    expect second.json_at("items.0.owners") == `["ann"]`
+    expect second.json_at("items.0.tenants") == `["bo"]`
+
+    edited = admin.get("/parcels/b").body.replace("200.000", "250.125")
+    expect upload(admin, [edited]).status() == 200
+    expect admin.get("/parcels/b").body == edited
+
+    expect admin.delete("/parcels/b").status() == 204
+    expect admin.get("/parcels/b").status() == 404
+    expect admin.delete("/parcels/b").status() == 404
   })
 }

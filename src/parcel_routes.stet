@@ -4,12 +4,15 @@ import json { Json }
 import server/http { Request, Response, Staff }
 import server/members { Members }
 import server/verbs { Verbs }
-import ./requests { bad_field }
-import ./grid_json { Corners, Meters }
+import ./requests { Page, Paging, bad_field, name_of }
+import ./grid_json { Corners, Meters, Position }
 import ./parcel { Lease, Parcel, ParcelId, PersonId, WarningDays }
 import ./state { database }
 
 pub fn add_routes(edit router: http.Router<Text>) {
+  router.read("GET /parcels", list)
+  router.read("GET /parcels/:id", show)
+  router.write("DELETE /parcels/:id", remove)
   router.with(http.Options { max_body: 8 << 20, cpu: 5s }, group => {
     group.write("POST /parcels", upload)
   })
@@ -18,7 +21,7 @@ pub fn add_routes(edit router: http.Router<Text>) {
 type Names = List<Text> where it.size <= 100, "must have at most 100 names"
 type NoticeMeters = Meters where 0 <= it <= 100_000
 
-data ParcelJson is Json {
+data SentParcel is Json {
   id: ParcelId,
   outline: Corners,
   owners: Names,
@@ -27,7 +30,7 @@ data ParcelJson is Json {
   warning_days: WarningDays,
 }
 
-type Batch = List<ParcelJson> where 1 <= it.size <= 1_000, "must have 1 to 1000 parcels"
+type Batch = List<SentParcel> where 1 <= it.size <= 1_000, "must have 1 to 1000 parcels"
 data Upload is Json { parcels: Batch }
 data Uploaded is Json { saved: Int }
 
@@ -48,7 +51,7 @@ fn read_parcels(batch: Batch, people: Members) -> Map<ParcelId, Parcel> {
     if parcels.has(sent.id) { fail bad_field("{field}.id", "is in this upload twice") }
     if sent.owners.is_empty() { fail bad_field("{field}.owners", "must name someone") }
     parcels[sent.id] = Parcel {
-      outline: grid_json.to_outline(sent.outline),
+      outline: grid_json.read_area("{field}.outline", sent.outline),
       owners: find_people("{field}.owners", sent.owners, people),
       tenants: find_people("{field}.tenants", sent.tenants, people),
       lease: Lease { notice_distance: sent.notice_distance.units, warning_days: sent.warning_days },
@@ -67,4 +70,47 @@ fn find_people(field: Str, names: Names, people: Members) -> List<PersonId> {
   }
 
   ids
+}
+
+// It has the same fields as an upload, so that it can be edited and sent back.
+data ParcelJson is Json {
+  id: Text,
+  outline: List<Position>,
+  owners: List<Text>,
+  tenants: List<Text>,
+  notice_distance: Meters,
+  warning_days: Int,
+}
+
+fn parcel_json(id: Str, parcel: Parcel, people: Members) -> ParcelJson {
+  ParcelJson {
+    id,
+    outline: grid_json.corners_of(parcel.outline),
+    owners: parcel.owners.map(person => name_of(person, people)),
+    tenants: parcel.tenants.map(person => name_of(person, people)),
+    notice_distance: Meters.units(parcel.lease.notice_distance),
+    warning_days: parcel.lease.warning_days,
+  }
+}
+
+fn list(_: Staff<Text>, request: Request, paging: Paging) -> Page<ParcelJson> {
+  page = database.read(request, state => {
+    state.parcels.all().page(paging.from, paging.limit, (id, parcel) => (id, parcel))
+  })
+
+  people = database.members()
+  Page { items: page.items.map(((id, parcel)) => parcel_json(id, parcel, people)), next: page.next }
+}
+
+fn show(_: Staff<Text>, id: ParcelId) -> ParcelJson {
+  parcel = error.found(database.state().parcels.get(id))
+  parcel_json(id, parcel, database.members())
+}
+
+fn remove(manager: Staff<Text>, request: Request, id: ParcelId) -> Response {
+  database.write(request, manager, (state, _) => {
+    if not state.parcels.has(id) { fail error.not_found() }
+    state.remove_parcel(id)
+    http.empty(204)
+  })
 }

@@ -2,6 +2,7 @@
 import error
 import json { Json }
 import server/http
+import server/members { Members }
 
 pub fn bad_field(field: Str, why: error.Sentence) -> error.Error {
   error.with_field(error.bad_request(why), field)
@@ -14,3 +15,8 @@ pub data Paging is http.Query { from: Text = "", limit: PageSize = 50 }
 
 pub data Page<T> { items: List<T>, next: Text? }
 pub Page<T: Json> is Json { writes_null = true }
+
+// Get `people` after the row that has this id, or a person who was just invited may be missing.
+pub fn name_of(id: Str, people: Members) -> Text {
+  people.get(id)?.name else panic("nobody's account is ever removed")
+}

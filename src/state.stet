@@ -15,6 +15,8 @@ pub fn State.save_parcels(edit self, parcels: Map<ParcelId, Parcel>) {
   for id, parcel in parcels { @parcels.put(id, parcel) }
 }
 
+pub fn State.remove_parcel(edit self, id: ParcelId) { @parcels.remove(id) }
+
 pub State is saved_state.Stored {
   keeps_members = true
 
