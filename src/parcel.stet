@@ -20,3 +20,5 @@ pub type WarningDays = Int where 0 <= it <= 3_650
 pub data Lease { notice_distance: Reach, warning_days: WarningDays }
 
 pub data Parcel { outline: Shape, owners: List<PersonId>, tenants: List<PersonId>, lease: Lease }
+
+pub fn Parcel.holders(self) -> List<PersonId> { @owners + @tenants }

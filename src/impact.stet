@@ -1,0 +1,81 @@
+// Who is affected by work at some place, and through which parcels.
+import server/store
+import ./parcel { Parcel, ParcelId, PersonId, WarningDays }
+import ./shape { Reach, Shape, are_near, distance_within }
+
+// Someone who is listed as both counts as an owner.
+pub type Holding = owner | tenant
+
+// How work affects one parcel, for one of its holders.
+pub data Impact { holding: Holding, distance: Reach, warning_days: WarningDays }
+
+pub type Impacts = Map<ParcelId, Impact>
+pub type Affected = Map<PersonId, Impacts>
+
+pub spec fn must_be_told(person: PersonId, parcel: Parcel, place: Shape) -> Bool {
+  (parcel.owners.has(person) or parcel.tenants.has(person))
+    and are_near(place, parcel.outline, parcel.lease.notice_distance)
+}
+
+pub spec fn impact_in(affected: Affected, person: PersonId, id: ParcelId) -> Impact? {
+  (try affected.get(person)).get(id)
+}
+
+// There's an impact just if the person must be told, and it has the lease's warning period.
+pub spec fn is_right(impact: Impact?, person: PersonId, parcel: Parcel?, place: Shape) -> Bool {
+  match (impact, parcel) {
+    (some(found), some(land)) =>
+      must_be_told(person, land, place) and found.warning_days == land.lease.warning_days
+    (none, some(land)) => not must_be_told(person, land, place)
+    (_, none) => impact is none
+  }
+}
+
+pub fn find_affected(place: Shape, parcels: store.Table<ParcelId, Parcel>) -> Affected {
+  claim every person: PersonId, id: ParcelId {
+    is_right(impact_in(result, person, id), person, parcels.row(id), place)
+  }
+
+  var affected = Affected()
+  for row in parcels.all() {
+    invariant every person: PersonId, id: ParcelId {
+      if _rest.rows_left().has(id) {
+        impact_in(affected, person, id) is none
+      } else {
+        is_right(impact_in(affected, person, id), person, parcels.row(id), place)
+      }
+    }
+
+    add_parcel(edit affected, place, row.key(), row.value())
+  }
+
+  affected
+}
+
+pub fn add_parcel(edit affected: Affected, place: Shape, id: ParcelId, parcel: Parcel) {
+  proved require every person: PersonId { impact_in(affected, person, id) is none }
+  claim every person: PersonId {
+    is_right(impact_in(affected, person, id), person, parcel, place)
+  }
+
+  claim every person: PersonId, other: ParcelId {
+    other == id or impact_in(affected, person, other) == impact_in(old affected, person, other)
+  }
+
+  distance = distance_within(place, parcel.outline, parcel.lease.notice_distance) else return
+  holders = parcel.holders()
+  for at, holder in holders {
+    invariant every person: PersonId {
+      impact_in(affected, person, id)?.warning_days
+        == if holders[..at].has(person) { some(parcel.lease.warning_days) } else { none }
+    }
+
+    invariant every person: PersonId, other: ParcelId {
+      other == id or impact_in(affected, person, other) == impact_in(old affected, person, other)
+    }
+
+    holding: Holding = if parcel.owners.has(holder) { :owner } else { :tenant }
+    impact = Impact { holding, distance, warning_days: parcel.lease.warning_days }
+    affected.get_or_insert(holder, Impacts()).put(id, impact)
+  }
+}
