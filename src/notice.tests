@@ -1,0 +1,43 @@
+fn day(number: Int) -> Moment { Moment.epoch() + 24h * number }
+
+fn trench(revision: Int, start_day: Int) -> Summary {
+  Summary {
+    revision,
+    title: "Trench",
+    starts_at: day(start_day),
+    ends_at: day(99),
+    is_canceled: false,
+  }
+}
+
+// Each of these parcels' leases agrees 7 days.
+fn on(parcels: List<ParcelId>) -> Impacts {
+  Map.of(parcels, parcel => (parcel, Impact { holding: :owner, distance: 5, warning_days: 7 }))
+}
+
+fn sent(before: Notice?, work: Summary, parcels: List<ParcelId>, today: Int) -> Notice {
+  revise(before, work, on(parcels), day(today)) else panic("nothing was sent")
+}
+
+test "nothing is sent to someone who has nothing new to hear" {
+  expect revise(none, trench(1, 30), on([]), day(0)) is none
+  first = sent(none, trench(1, 30), ["a", "b"], 0)
+  expect revise(first, trench(1, 30), on(["b", "a"]), day(1)) is none
+  cleared = sent(first, trench(2, 30), [], 1)
+  expect cleared.status() is :no_longer_affected
+  expect revise(cleared, trench(3, 30), on([]), day(2)) is none
+}
+
+test "a parcel that's added to a notice has its own warning time" {
+  second = sent(sent(none, trench(1, 30), ["a"], 0), trench(2, 30), ["a", "b"], 5)
+  expect second.warnings["a"].warned_at == day(0) and second.warnings["b"].warned_at == day(5)
+  expect second.sent_at == day(0) and second.updated_at == day(5)
+}
+
+test "a warning outlasts a postponement, but not an earlier start or an all clear" {
+  first = sent(none, trench(1, 30), ["a"], 0)
+  expect sent(first, trench(2, 31), ["a"], 5).warnings["a"].warned_at == day(0)
+  expect sent(first, trench(2, 29), ["a"], 5).warnings["a"].warned_at == day(5)
+  cleared = sent(first, trench(2, 30), [], 3)
+  expect sent(cleared, trench(3, 30), ["a"], 5).warnings["a"].warned_at == day(5)
+}
