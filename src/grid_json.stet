@@ -1,4 +1,5 @@
 // How the API writes places and lengths: in meters, with up to three decimal places.
+import json { Json }
 import ./geometry { Point }
 import ./outline
 import ./requests { bad_field }
@@ -27,4 +28,25 @@ fn to_position(point: Point) -> Position { (Meters.units(point.x), Meters.units(
 // Leaves off the last point, which repeats the first.
 pub fn corners_of(area: Shape) -> List<Position> {
   area.line[..area.line.size - 1].map(to_position)
+}
+
+type Waypoints = List<Position> where 2 <= it.size <= 5_000, "must have 2 to 5000 points"
+
+pub type Place = point(Position) | path(Waypoints) | area(Corners)
+pub Place is Json
+
+pub fn read_place(field: Str, place: Place) -> Shape {
+  match place {
+    :point(position) => Shape.point(to_point(position))
+    :path(waypoints) => Shape.path(waypoints.map(to_point))
+    :area(corners) => read_area("{field}.area", corners)
+  }
+}
+
+pub fn place_of(shape: Shape) -> Place {
+  match shape.kind {
+    :point => :point(to_position(shape.line[0]))
+    :path => :path(shape.line.map(to_position))
+    :area => :area(corners_of(shape))
+  }
 }

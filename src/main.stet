@@ -12,12 +12,16 @@ import server/saved_state
 import ./accounts
 import ./parcel_routes
 import ./people_routes
+import ./notice_routes
+import ./work_routes
 import ./state { admin_role, database, manager_role }
 
 fn add_routes(edit router: http.Router<Text>) {
   accounts.add_routes(edit router)
   people_routes.add_routes(edit router)
   parcel_routes.add_routes(edit router)
+  work_routes.add_routes(edit router)
+  notice_routes.add_routes(edit router)
   router.health("/healthz", () => true)
 }
 

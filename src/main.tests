@@ -152,3 +152,99 @@ test "parcels can be listed, sent back edited, and removed" {
     expect admin.delete("/parcels/b").status() == 404
   })
 }
+
+// A scene begins on 1 March 2027, just after 09:00.
+fn plan(place: Str, starts: Str = "03-20", ends: Str = "03-25") -> Text {
+  times = "\"starts_at\":\"2027-{starts}T08:00:00Z\",\"ends_at\":\"2027-{ends}T17:00:00Z\""
+  "\{\"title\":\"Crane lift\",\"description\":\"Turbine 4\",\"place\":{place},{times}}"
+}
+
+fn at(x: Int, y: Int) -> Text { "\{\"point\":[{x},{y}]}" }
+
+data Farm { admin: TestClient, ann: TestClient, bo: TestClient, cy: TestClient }
+
+// Ann owns a and b, which are side by side from 0 to 200, and Bo rents b. Cy owns c, at 1000.
+fn with_farm(scene: fn(Farm)) {
+  with_server(() => {
+    admin = log_in("admin")
+    (ann, bo, cy) = (joined(admin, "ann"), joined(admin, "bo"), joined(admin, "cy"))
+    _ = upload(admin, [
+      square("a", 0, "ann"),
+      square("b", 100, "ann", ["bo"]),
+      square("c", 1000, "cy"),
+    ])
+    scene(Farm { admin, ann, bo, cy })
+  })
+}
+
+// Each notice as its status and its parcels, as in "affected a b".
+fn inbox(person: TestClient) -> List<Text> {
+  reply = person.get("/inbox")
+  List.filled_by(reply.int_at("items.size"), i => {
+    var line = reply.text_at("items.{i}.status")
+    for j in 0..reply.int_at("items.{i}.parcels.size") {
+      line.add(" {reply.text_at("items.{i}.parcels.{j}.id")}")
+    }
+
+    line
+  })
+}
+
+test "owners and tenants nearby each get one notice, which lists their own parcels" {
+  with_farm(Farm { admin, ann, bo, cy } => {
+    id = admin.post("/works", plan(at(70, 140))).text_at("id")
+    expect inbox(ann) == ["affected a b"]
+    expect inbox(bo) == ["affected b"]
+    expect inbox(cy) == []
+
+    notice = bo.get("/inbox/{id}")
+    expect notice.json_at("parcels.0.distance") == "50.000"
+    expect notice.text_at("parcels.0.holding") == "tenant"
+    expect notice.text_at("description") == "Turbine 4"
+    expect notice.json_at("place") == `{"point":[70.000,140.000]}`
+    expect cy.get("/inbox/{id}").status() == 404
+  })
+}
+
+test "a path and an area are measured too, and the latest notice comes first" {
+  with_farm(Farm { admin, ann, bo, cy } => {
+    _ = admin.post("/works", plan(`{"path":[[-500,150.001],[500,150.001],[1500,50]]}`))
+    expect inbox(ann) == [] and inbox(cy) == ["affected c"]
+    wait(1m)
+    _ = admin.post("/works", plan(`{"area":[[-900,-900],[900,-900],[900,900],[-900,900]]}`))
+    wait(1m)
+    _ = admin.post("/works", plan(at(10, 10)))
+    expect inbox(ann) == ["affected a", "affected a b"]
+    expect inbox(bo) == ["affected b"]
+  })
+}
+
+test "someone who joins later finds their notice waiting" {
+  with_server(() => {
+    admin = log_in("admin")
+    invitation = invite(admin, "ann")
+    _ = upload(admin, [square("a", 0, "ann")])
+    _ = admin.post("/works", plan(at(0, 0)))
+    _ = join(invitation, "ann password")
+    expect inbox(log_in("ann")) == ["affected a"]
+  })
+}
+
+test "bad work is refused, and nobody is told of it" {
+  with_farm(Farm { admin, ann, .. } => {
+    for (body, field) in [
+      (plan(at(0, 0), "03-20", "03-19"), "ends_at"),
+      (plan(at(0, 0), "02-01", "02-02"), "ends_at"),
+      (plan(at(0, 0)).replace("2027-03-20", "0000-01-01"), "starts_at"),
+      (plan(at(0, 0)).replace("Crane lift", " "), "title"),
+      (plan(`{"path":[[0,0]]}`), "place.path"),
+      (plan(`{"area":[[0,0],[9,0],[0,9],[9,9]]}`), "place.area"),
+    ] {
+      reply = admin.post("/works", body)
+      expect reply.status() == 400 and reply.text_at("field") == field
+    }
+
+    expect ann.post("/works", plan(at(0, 0))).status() == 403
+    expect inbox(ann) == []
+  })
+}

@@ -1,12 +1,31 @@
-// The stored data, and the rules that every change to it follows.
+// The stored data, and the rules that every change to it follows. Only this module edits it, so
+// that the notices always follow the parcels and the work.
+import server/http { SignedIn }
 import server/saved_state { Tx }
 import server/store
-import ./parcel { Parcel, ParcelId }
+import ./impact { Affected, find_affected }
+import ./notice { Notice, revise }
+import ./parcel { Parcel, ParcelId, PersonId }
+import ./work { Plan, Work, WorkId }
 
 pub const manager_role = 1
 pub const admin_role = 2
 
-pub type State { pub readonly parcels: store.Table<ParcelId, Parcel> = store.Table() }
+// With this key, nobody can have two notices for one piece of work.
+type NoticeKey = (WorkId, PersonId)
+data NoticeIndexes { inbox: store.Index<(PersonId, Moment)> }
+
+NoticeIndexes is store.Indexes<NoticeKey, Notice> {
+  fn add_keys(edit self, key: NoticeKey, notice: Notice) { @inbox.add((key.1, notice.updated_at)) }
+}
+
+// `notices` is private, so that it's only read by the methods below that ask who the caller is.
+pub type State {
+  pub readonly parcels: store.Table<ParcelId, Parcel> = store.Table(),
+  pub readonly works: store.Table<WorkId, Work> = store.Table(),
+  notices: store.Table<NoticeKey, Notice, store.InMemory, NoticeIndexes> = store.Table(),
+}
+
 pub State is store.Tables
 
 pub const database = saved_state.Database<State>.new()
@@ -17,15 +36,52 @@ pub fn State.save_parcels(edit self, parcels: Map<ParcelId, Parcel>) {
 
 pub fn State.remove_parcel(edit self, id: ParcelId) { @parcels.remove(id) }
 
+pub fn State.announce(edit self, id: WorkId, plan: Plan, now: Moment) {
+  work = Work { plan, revision: 1, is_canceled: false }
+  @works.insert(id, work)
+  @deliver(id, work, find_affected(plan.place, @parcels), now)
+}
+
+// Brings the notice of each person in `affected` up to date.
+fn State.deliver(edit self, id: WorkId, work: Work, affected: Affected, now: Moment) {
+  summary = work.summary()
+  for person, impacts in affected {
+    key = (id, person)
+    if revise(@notices.get(key), summary, impacts, now) is some(notice) {
+      @notices.put(key, notice)
+    }
+  }
+}
+
+// The latest news comes first.
+pub fn State.inbox(
+  self,
+  caller: SignedIn<Text>,
+  from: Str,
+  limit: Int,
+) -> store.Page<(WorkId, Notice)> {
+  rows = @notices.all_by(it => it.inbox).under(caller.id).reversed()
+  rows.page(from, limit, ((id, _), notice) => (id, notice))
+}
+
+pub fn State.own_notice(self, caller: SignedIn<Text>, id: WorkId) -> Notice? {
+  @notices.get((id, caller.id))
+}
+
 pub State is saved_state.Stored {
   keeps_members = true
 
   fn rules(before: State, after: State, edit tx: Tx) {
     // A new table won't compile until it's listed here.
-    State { parcels } = after
+    State { parcels, works, notices } = after
 
     is_manager = tx.role >= manager_role
     only_managers = parcels.all_changes(before.parcels, (_, _, _) => is_manager)
+      and works.all_changes(before.works, (_, _, _) => is_manager)
+      and notices.all_changes(before.notices, (_, _, _) => is_manager)
     tx.guard_rule("only managers change anything", only_managers)
+
+    notices_stay = notices.all_changes(before.notices, (_, _, notice) => notice is not none)
+    tx.guard_rule("a notice is never removed", notices_stay)
   }
 }
