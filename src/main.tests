@@ -248,3 +248,55 @@ test "bad work is refused, and nobody is told of it" {
     expect inbox(ann) == []
   })
 }
+
+test "when work moves, those who are no longer affected are told so" {
+  with_farm(Farm { admin, ann, bo, cy } => {
+    id = admin.post("/works", plan(at(100, 50))).text_at("id")
+    expect admin.put("/works/{id}", plan(at(0, 50))).int_at("revision") == 2
+    expect inbox(ann) == ["affected a"] and inbox(bo) == ["no_longer_affected"]
+    expect not bo.get("/inbox/{id}").contains("place")
+
+    _ = admin.put("/works/{id}", plan(at(1000, 50)))
+    expect inbox(ann) == ["no_longer_affected"] and inbox(cy) == ["affected c"]
+    expect bo.get("/inbox/{id}").int_at("revision") == 2
+
+    _ = admin.put("/works/{id}", plan(at(200, 50)))
+    expect inbox(bo) == ["affected b"]
+  })
+}
+
+test "a change brings its notice back to the top, and saving the same plan doesn't" {
+  with_farm(Farm { admin, ann, .. } => {
+    id = admin.post("/works", plan(at(0, 50))).text_at("id")
+    wait(1m)
+    _ = admin.post("/works", plan(at(200, 50)))
+    wait(1m)
+    expect admin.put("/works/{id}", plan(at(0, 50))).int_at("revision") == 1
+    expect inbox(ann) == ["affected b", "affected a"]
+    _ = admin.put("/works/{id}", plan(at(0, 50)).replace("Turbine 4", "Turbine 5"))
+    expect inbox(ann) == ["affected a", "affected b"]
+    expect admin.get("/works").text_at("items.1.description") == "Turbine 5"
+  })
+}
+
+test "those affected hear of a cancellation, and closed work can't be changed" {
+  with_farm(Farm { admin, ann, bo, cy } => {
+    canceled = admin.post("/works", plan(at(100, 50))).text_at("id")
+    finished = admin.post("/works", plan(at(1000, 50))).text_at("id")
+    expect admin.post("/works/{canceled}/cancel", "").text_at("status") == "canceled"
+    expect inbox(ann) == ["canceled"] and inbox(bo) == ["canceled"]
+
+    for (days, status) in [(0, "planned"), (20, "under_way"), (5, "finished")] {
+      wait(day * days)
+      expect admin.get("/works/{finished}").text_at("status") == status
+    }
+
+    for id in [canceled, finished] {
+      expect admin.put("/works/{id}", plan(at(0, 0), "04-01", "04-02")).status() == 409
+      expect admin.post("/works/{id}/cancel", "").status() == 409
+    }
+
+    expect admin.put("/works/unknown", plan(at(0, 0))).status() == 404
+    expect inbox(cy) == ["affected c"]
+  })
+}

@@ -1,9 +1,10 @@
 // The stored data, and the rules that every change to it follows. Only this module edits it, so
 // that the notices always follow the parcels and the work.
+import error
 import server/http { SignedIn }
 import server/saved_state { Tx }
 import server/store
-import ./impact { Affected, find_affected }
+import ./impact { Affected, Impacts, find_affected }
 import ./notice { Notice, revise }
 import ./parcel { Parcel, ParcelId, PersonId }
 import ./work { Plan, Work, WorkId }
@@ -37,9 +38,44 @@ pub fn State.save_parcels(edit self, parcels: Map<ParcelId, Parcel>) {
 pub fn State.remove_parcel(edit self, id: ParcelId) { @parcels.remove(id) }
 
 pub fn State.announce(edit self, id: WorkId, plan: Plan, now: Moment) {
-  work = Work { plan, revision: 1, is_canceled: false }
-  @works.insert(id, work)
-  @deliver(id, work, find_affected(plan.place, @parcels), now)
+  @publish(id, Work { plan, revision: 1, is_canceled: false }, now)
+}
+
+pub fn State.change_plan(edit self, id: WorkId, plan: Plan, now: Moment) {
+  work = @open_work(id, now)
+  if plan != work.plan {
+    @publish(id, Work { ..work, plan, revision: work.revision + 1 }, now)
+  }
+}
+
+pub fn State.cancel(edit self, id: WorkId, now: Moment) {
+  work = @open_work(id, now)
+  @publish(id, Work { ..work, is_canceled: true, revision: work.revision + 1 }, now)
+}
+
+fn State.open_work(self, id: WorkId, now: Moment) -> Work {
+  work = error.found(@works.get(id))
+  if not work.is_open(now) {
+    fail error.conflict("this work is finished or canceled", code: "closed")
+  }
+
+  work
+}
+
+// Saves the work, and tells both those whom it affects and those whom it did.
+fn State.publish(edit self, id: WorkId, work: Work, now: Moment) {
+  @works.put(id, work)
+  var affected = if work.is_canceled {
+    Affected()
+  } else {
+    find_affected(work.plan.place, @parcels)
+  }
+
+  for (_, person) in @notices.all().under(id).keys() {
+    if not affected.has(person) { affected[person] = Impacts() }
+  }
+
+  @deliver(id, work, affected, now)
 }
 
 // Brings the notice of each person in `affected` up to date.
@@ -83,5 +119,11 @@ pub State is saved_state.Stored {
 
     notices_stay = notices.all_changes(before.notices, (_, _, notice) => notice is not none)
     tx.guard_rule("a notice is never removed", notices_stay)
+
+    closed_work_stays = works.all_changes(before.works, (_, old_work, new_work) => {
+      new_work is not none and (old_work?.is_open(tx.now) else true)
+    })
+
+    tx.guard_rule("work is never removed, and only changes while it's open", closed_work_stays)
   }
 }

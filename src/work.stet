@@ -18,3 +18,14 @@ pub fn Work.summary(self) -> Summary {
     is_canceled: @is_canceled,
   }
 }
+
+pub type Stage = planned | under_way | finished | canceled
+
+pub fn Work.stage(self, now: Moment) -> Stage {
+  if @is_canceled { return :canceled }
+  if now >= @plan.ends_at { return :finished }
+  if now >= @plan.starts_at { :under_way } else { :planned }
+}
+
+// Work that isn't open is a record of what happened, and neither it nor its notices change.
+pub fn Work.is_open(self, now: Moment) -> Bool { @stage(now) is :planned | :under_way }

@@ -4,13 +4,17 @@ import json { Json }
 import server/http { Request, Response, Staff }
 import server/verbs { Verbs }
 import ./grid_json { Place }
-import ./requests { bad_field }
+import ./requests { Page, Paging, bad_field }
 import ./state { State, database }
-import ./work { Plan, WorkId }
+import ./work { Plan, Stage, Work, WorkId }
 
 pub fn add_routes(edit router: http.Router<Text>) {
+  router.read("GET /works", list)
+  router.read("GET /works/:id", show)
   router.with(http.Options { max_body: 1 << 20, cpu: 5s }, group => {
     group.write("POST /works", announce)
+    group.write("PUT /works/:id", change_plan)
+    group.write("POST /works/:id/cancel", cancel)
   })
 }
 
@@ -39,6 +43,7 @@ fn read_plan(sent: SentPlan) -> Plan {
 data WorkJson is Json {
   id: Text,
   revision: Int,
+  status: Stage,
   title: Text,
   description: Text,
   place: Place,
@@ -46,12 +51,12 @@ data WorkJson is Json {
   ends_at: Moment,
 }
 
-fn work_json(state: State, id: WorkId) -> WorkJson {
-  work = error.found(state.works.get(id))
+fn work_json(id: WorkId, work: Work, now: Moment) -> WorkJson {
   Plan { title, description, place, starts_at, ends_at } = work.plan
   WorkJson {
     id,
     revision: work.revision,
+    status: work.stage(now),
     title,
     description,
     place: grid_json.place_of(place),
@@ -60,6 +65,22 @@ fn work_json(state: State, id: WorkId) -> WorkJson {
   }
 }
 
+fn find_work(state: State, id: WorkId, now: Moment) -> WorkJson {
+  work_json(id, error.found(state.works.get(id)), now)
+}
+
+// The newest comes first.
+fn list(_: Staff<Text>, request: Request, paging: Paging) -> Page<WorkJson> {
+  now = Clock.now()
+  database.read(request, state => {
+    rows = state.works.all().reversed()
+    page = rows.page(paging.from, paging.limit, (id, work) => work_json(id, work, now))
+    Page { items: page.items, next: page.next }
+  })
+}
+
+fn show(_: Staff<Text>, id: Str) -> WorkJson { find_work(database.state(), id, Clock.now()) }
+
 // A start that has passed is accepted, since a late notice is better than none.
 fn announce(manager: Staff<Text>, request: Request, body: SentPlan) -> Response {
   plan = request.compute(() => read_plan(body))
@@ -67,6 +88,22 @@ fn announce(manager: Staff<Text>, request: Request, body: SentPlan) -> Response 
     if plan.ends_at <= tx.now { fail bad_field("ends_at", "has already passed") }
     id = tx.new_id()
     state.announce(id, plan, tx.now)
-    http.json_of(201, work_json(state, id))
+    http.json_of(201, find_work(state, id, tx.now))
+  })
+}
+
+// An end that has passed is accepted here, to say that the work finished early.
+fn change_plan(manager: Staff<Text>, request: Request, id: Str, body: SentPlan) -> Response {
+  plan = request.compute(() => read_plan(body))
+  database.write(request, manager, (state, tx) => {
+    state.change_plan(id, plan, tx.now)
+    http.json_of(200, find_work(state, id, tx.now))
+  })
+}
+
+fn cancel(manager: Staff<Text>, request: Request, id: Str) -> Response {
+  database.write(request, manager, (state, tx) => {
+    state.cancel(id, tx.now)
+    http.json_of(200, find_work(state, id, tx.now))
   })
 }
