@@ -300,3 +300,28 @@ test "those affected hear of a cancellation, and closed work can't be changed" {
     expect inbox(cy) == ["affected c"]
   })
 }
+
+test "the notices of open work follow changes to parcels" {
+  with_farm(Farm { admin, ann, bo, cy } => {
+    _ = admin.post("/works", plan(at(100, 50)))
+    told = ann.get("/inbox").body
+    wait(day)
+    _ = upload(admin, [square("b", 100, "ann", ["cy"])])
+    expect inbox(bo) == ["no_longer_affected"] and inbox(cy) == ["affected b"]
+    expect ann.get("/inbox").body == told
+
+    _ = upload(admin, [square("c", 1000, "cy").replace(":50", ":900")])
+    expect inbox(cy) == ["affected b c"]
+    _ = admin.delete("/parcels/b")
+    expect inbox(ann) == ["affected a"] and inbox(cy) == ["affected c"]
+  })
+}
+
+test "the notices of finished work stay as they were" {
+  with_farm(Farm { admin, ann, bo, .. } => {
+    _ = admin.post("/works", plan(at(0, 50)))
+    wait(day * 25)
+    expect upload(admin, [square("a", 0, "bo")]).status() == 200
+    expect inbox(ann) == ["affected a"] and inbox(bo) == []
+  })
+}

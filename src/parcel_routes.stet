@@ -7,14 +7,14 @@ import server/verbs { Verbs }
 import ./requests { Page, Paging, bad_field, name_of }
 import ./grid_json { Corners, Meters, Position }
 import ./parcel { Lease, Parcel, ParcelId, PersonId, WarningDays }
-import ./state { database }
+import ./state { ParcelChanges, database }
 
 pub fn add_routes(edit router: http.Router<Text>) {
   router.read("GET /parcels", list)
   router.read("GET /parcels/:id", show)
-  router.write("DELETE /parcels/:id", remove)
   router.with(http.Options { max_body: 8 << 20, cpu: 5s }, group => {
     group.write("POST /parcels", upload)
+    group.write("DELETE /parcels/:id", remove)
   })
 }
 
@@ -38,14 +38,14 @@ data Uploaded is Json { saved: Int }
 fn upload(manager: Staff<Text>, request: Request, body: Upload) -> Response {
   people = database.members()
   parcels = request.compute(() => read_parcels(body.parcels, people))
-  database.write(request, manager, (state, _) => {
-    state.save_parcels(parcels)
+  database.write(request, manager, (state, tx) => {
+    state.change_parcels(parcels, tx.now)
     http.json_of(200, Uploaded { saved: parcels.size })
   })
 }
 
-fn read_parcels(batch: Batch, people: Members) -> Map<ParcelId, Parcel> {
-  var parcels = Map<ParcelId, Parcel>()
+fn read_parcels(batch: Batch, people: Members) -> ParcelChanges {
+  var parcels = ParcelChanges()
   for at, sent in batch {
     field = "parcels[{at}]"
     if parcels.has(sent.id) { fail bad_field("{field}.id", "is in this upload twice") }
@@ -108,9 +108,9 @@ fn show(_: Staff<Text>, id: ParcelId) -> ParcelJson {
 }
 
 fn remove(manager: Staff<Text>, request: Request, id: ParcelId) -> Response {
-  database.write(request, manager, (state, _) => {
+  database.write(request, manager, (state, tx) => {
     if not state.parcels.has(id) { fail error.not_found() }
-    state.remove_parcel(id)
+    state.change_parcels(ParcelChanges.of_pairs([(id, none)]), tx.now)
     http.empty(204)
   })
 }

@@ -4,7 +4,7 @@ import error
 import server/http { SignedIn }
 import server/saved_state { Tx }
 import server/store
-import ./impact { Affected, Impacts, find_affected }
+import ./impact { Affected, Impacts, add_parcel, find_affected }
 import ./notice { Notice, revise }
 import ./parcel { Parcel, ParcelId, PersonId }
 import ./work { Plan, Work, WorkId }
@@ -31,11 +31,52 @@ pub State is store.Tables
 
 pub const database = saved_state.Database<State>.new()
 
-pub fn State.save_parcels(edit self, parcels: Map<ParcelId, Parcel>) {
-  for id, parcel in parcels { @parcels.put(id, parcel) }
+// A parcel's new value, or none to remove it.
+pub type ParcelChanges = Map<ParcelId, Parcel?>
+
+// Saves the parcels, and corrects the notices of all open work. So a new tenant hears of work that
+// was announced before they came, and a former one hears that it no longer affects them.
+pub fn State.change_parcels(edit self, changes: ParcelChanges, now: Moment) {
+  var former_holders = Set<PersonId>()
+  for id, parcel in changes {
+    if @parcels.get(id) is some(former) { former_holders.extend(former.holders()) }
+    if parcel is some(new) { @parcels.put(id, new) } else { @parcels.remove(id) }
+  }
+
+  for id in @works.all().keys() {
+    if @works.read(id, work => work.is_open(now)) == true {
+      @remeasure(id, changes, former_holders, now)
+    }
+  }
 }
 
-pub fn State.remove_parcel(edit self, id: ParcelId) { @parcels.remove(id) }
+// Measures only the parcels that changed. The rest of each notice is still right.
+fn State.remeasure(
+  edit self,
+  id: WorkId,
+  changes: ParcelChanges,
+  former_holders: Set<PersonId>,
+  now: Moment,
+) {
+  work = @works.get(id) else panic("the caller has just read it")
+  var affected = Affected()
+  for parcel_id, parcel in changes {
+    if parcel is some(new) { add_parcel(edit affected, work.plan.place, parcel_id, new) }
+  }
+
+  for person in former_holders {
+    if not affected.has(person) and @notices.has((id, person)) { affected[person] = Impacts() }
+  }
+
+  for person in affected.keys() {
+    notice = @notices.get((id, person)) else continue
+    for parcel_id, warning in notice.warnings {
+      if not changes.has(parcel_id) { affected[person].put(parcel_id, warning.impact) }
+    }
+  }
+
+  @deliver(id, work, affected, now)
+}
 
 pub fn State.announce(edit self, id: WorkId, plan: Plan, now: Moment) {
   @publish(id, Work { plan, revision: 1, is_canceled: false }, now)
