@@ -1,5 +1,6 @@
 // These tests run the real server on a simulated network, disk and clock.
 import json
+import time
 import server/scenarios { Reply, TestClient, anonymous, as_user, day, wait }
 
 with scenarios
@@ -323,5 +324,59 @@ test "the notices of finished work stay as they were" {
     wait(day * 25)
     expect upload(admin, [square("a", 0, "bo")]).status() == 200
     expect inbox(ann) == ["affected a"] and inbox(bo) == []
+  })
+}
+
+// Each late warning as its person and its parcel.
+fn late(manager: TestClient, query: Str = "") -> List<Text> {
+  reply = manager.get("/late-notices{query}")
+  var found = List<Text>()
+  for i in 0..reply.int_at("items.size") {
+    for j in 0..reply.int_at("items.{i}.late.size") {
+      found.push("{reply.text_at("items.{i}.person")} {reply.text_at("items.{i}.late.{j}.parcel")}")
+    }
+  }
+
+  found.sorted()
+}
+
+test "managers see whose warning came too late, by each lease's own period" {
+  with_farm(Farm { admin, ann, .. } => {
+    _ = upload(admin, [square("b", 100, "ann", ["bo"]).replace(":7", ":21")])
+    in_time = admin.post("/works", plan(at(1000, 50))).text_at("id")
+    work = admin.post("/works", plan(at(100, 50)))
+    id = work.text_at("id")
+    expect work.int_at("people_told") == 2 and work.int_at("people_told_late") == 2
+    expect late(admin) == ["ann b", "bo b"]
+    expect late(admin, "?work={id}") == ["ann b", "bo b"] and late(admin, "?work={in_time}") == []
+    expect admin.get("/late-notices?work=unknown").status() == 404
+
+    told = admin.get("/works/{id}/notices")
+    expect told.int_at("items.size") == 2
+    expect told.text_at("items.0.late.0.due_at") == "2027-02-27T08:00:00.000Z"
+    warned_at = time.parse(told.text_at("items.0.late.0.warned_at")) else panic("that's a time")
+    due_at = time.parse("2027-02-27T08:00:00Z") else panic("that's a time")
+    expect told.int_at("items.0.late.0.seconds_late") == (warned_at - due_at).ms().ceil_div(1000)
+    expect ann.get("/late-notices").status() == 403
+      and ann.get("/works/{id}/notices").status() == 403
+
+    _ = admin.put("/works/{id}", plan(at(100, 50), "03-23"))
+    expect late(admin) == []
+  })
+}
+
+test "a move at the last minute is late only for those who are newly affected" {
+  with_farm(Farm { admin, .. } => {
+    id = admin.post("/works", plan(at(0, 50))).text_at("id")
+    wait(day * 17)
+    _ = admin.put("/works/{id}", plan(at(100, 50)))
+    expect late(admin) == ["ann b", "bo b"]
+
+    // Once it has begun, neither a shorter lease nor a cancellation hides that.
+    wait(day * 3)
+    _ = upload(admin, [square("b", 100, "ann", ["bo"]).replace(":7", ":0")])
+    expect late(admin) == ["ann b", "bo b"]
+    _ = admin.post("/works/{id}/cancel", "")
+    expect late(admin) == ["ann b", "bo b"]
   })
 }

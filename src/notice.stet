@@ -1,6 +1,6 @@
 // What one person has been told about one piece of work, and how that changes.
 import ./impact { Impact, Impacts }
-import ./parcel { ParcelId }
+import ./parcel { ParcelId, WarningDays }
 
 // The part of the work that's copied into each notice. `revision` goes up whenever the work
 // changes, so a notice is sent again even if the change is to a part that isn't copied.
@@ -15,9 +15,18 @@ pub data Summary {
 // `warned_at` is the time from which the lease's warning period is counted.
 pub data Warning { impact: Impact, warned_at: Moment }
 
+pub data LateWarning {
+  parcel: ParcelId,
+  warning_days: WarningDays,
+  warned_at: Moment,
+  starts_at: Moment,
+}
+
+// `missed` keeps the warnings that were late for a start that had passed by the time of a change.
 pub data Notice {
   work: Summary,
   warnings: Map<ParcelId, Warning>,
+  missed: Set<LateWarning>,
   sent_at: Moment,
   updated_at: Moment,
 }
@@ -27,6 +36,43 @@ pub type Status = affected | no_longer_affected | canceled
 pub fn Notice.status(self) -> Status {
   if not @warnings.is_empty() { return :affected }
   if @work.is_canceled { :canceled } else { :no_longer_affected }
+}
+
+// The last moment at which a warning is in time.
+pub fn deadline(starts_at: Moment, warning_days: WarningDays) -> Moment {
+  starts_at - 24h * warning_days
+}
+
+fn is_late(warning: Warning, starts_at: Moment) -> Bool {
+  starts_at - warning.warned_at < 24h * warning.impact.warning_days
+}
+
+pub spec fn Notice.falls_short(self, late: LateWarning) -> Bool {
+  @warnings.get(late.parcel) is some(warning)
+    and late.warning_days == warning.impact.warning_days
+    and late.warned_at == warning.warned_at
+    and late.starts_at == @work.starts_at
+    and late.starts_at.micros() - late.warned_at.micros() < late.warning_days * 86_400_000_000
+}
+
+pub fn Notice.late_warnings(self) -> Set<LateWarning> {
+  claim every late: LateWarning {
+    result.has(late) == (@missed.has(late) or @falls_short(late))
+  }
+
+  var found = copy @missed
+  starts_at = @work.starts_at
+  for parcel, warning in @warnings {
+    invariant every late: LateWarning {
+      found.has(late) == (@missed.has(late) or @falls_short(late) and not _rest.has(late.parcel))
+    }
+
+    if not is_late(warning, starts_at) { continue }
+    warning_days = warning.impact.warning_days
+    found.add(LateWarning { parcel, warning_days, warned_at: warning.warned_at, starts_at })
+  }
+
+  found
 }
 
 pub spec fn impact_listed(notice: Notice?, parcel: ParcelId) -> Impact? {
@@ -56,6 +102,15 @@ pub fn revise(before: Notice?, work: Summary, impacts: Impacts, now: Moment) -> 
     }
   }
 
+  // No late warning is lost once the work has begun, and none is made up.
+  claim if result is some(sent) {
+    every late: LateWarning {
+      sent.missed.has(late)
+        == (before is some(told)
+          and (told.missed.has(late) or told.work.starts_at <= now and told.falls_short(late)))
+    }
+  }
+
   if impacts.is_empty() and not is_affected(before) { return none }
   var warnings = Map<ParcelId, Warning>()
   for parcel, impact in impacts {
@@ -66,7 +121,13 @@ pub fn revise(before: Notice?, work: Summary, impacts: Impacts, now: Moment) -> 
   }
 
   if before is some(told) and told.work == work and told.warnings == warnings { return none }
-  Notice { work, warnings, sent_at: before?.sent_at else now, updated_at: now }
+  Notice {
+    work,
+    warnings,
+    missed: missed_by(before, now),
+    sent_at: before?.sent_at else now,
+    updated_at: now,
+  }
 }
 
 pub fn is_affected(notice: Notice?) -> Bool {
@@ -79,4 +140,10 @@ fn standing_warning(before: Notice?, parcel: ParcelId, work: Summary) -> Moment?
   told = try before
   if work.starts_at < told.work.starts_at { return none }
   told.warnings.get(parcel)?.warned_at
+}
+
+// Before the start, a late warning can still be put right, as by postponing the work.
+fn missed_by(before: Notice?, now: Moment) -> Set<LateWarning> {
+  told = before else return Set()
+  if told.work.starts_at <= now { told.late_warnings() } else { told.missed }
 }

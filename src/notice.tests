@@ -41,3 +41,24 @@ test "a warning outlasts a postponement, but not an earlier start or an all clea
   cleared = sent(first, trench(2, 30), [], 3)
   expect sent(cleared, trench(3, 30), ["a"], 5).warnings["a"].warned_at == day(5)
 }
+
+fn late_parcels(notice: Notice) -> List<ParcelId> {
+  notice.late_warnings().map(late => late.parcel)
+}
+
+test "a warning of exactly the agreed period is in time" {
+  expect late_parcels(sent(none, trench(1, 7), ["a"], 0)) == []
+  just_after = revise(none, trench(1, 7), on(["a"]), day(0) + 1ms) else panic("nothing was sent")
+  expect late_parcels(just_after) == ["a"]
+}
+
+test "a late warning can be put right before the start, but not from then on" {
+  late = sent(none, trench(1, 3), ["a"], 0)
+  expect late_parcels(sent(late, trench(2, 7), ["a"], 2)) == []
+  expect late_parcels(sent(late, trench(2, 3), [], 2)) == []
+  expect late_parcels(sent(late, trench(2, 3), ["a"], 3)) == ["a"]
+  expect late_parcels(sent(late, trench(2, 3), [], 3)) == ["a"]
+
+  postponed = sent(late, trench(2, 30), ["a"], 3)
+  expect late_parcels(sent(postponed, trench(3, 40), [], 4)) == ["a"]
+}

@@ -4,7 +4,7 @@ import json { Json }
 import server/http { Request, Response, Staff }
 import server/members { Members }
 import server/verbs { Verbs }
-import ./requests { Page, Paging, bad_field, name_of }
+import ./requests { Page, Paging, bad_field, known_person }
 import ./grid_json { Corners, Meters, Position }
 import ./parcel { Lease, Parcel, ParcelId, PersonId, WarningDays }
 import ./state { ParcelChanges, database }
@@ -86,8 +86,8 @@ fn parcel_json(id: Str, parcel: Parcel, people: Members) -> ParcelJson {
   ParcelJson {
     id,
     outline: grid_json.corners_of(parcel.outline),
-    owners: parcel.owners.map(person => name_of(person, people)),
-    tenants: parcel.tenants.map(person => name_of(person, people)),
+    owners: parcel.owners.map(person => known_person(person, people).name),
+    tenants: parcel.tenants.map(person => known_person(person, people).name),
     notice_distance: Meters.units(parcel.lease.notice_distance),
     warning_days: parcel.lease.warning_days,
   }

@@ -1,7 +1,7 @@
 // The stored data, and the rules that every change to it follows. Only this module edits it, so
 // that the notices always follow the parcels and the work.
 import error
-import server/http { SignedIn }
+import server/http { SignedIn, Staff }
 import server/saved_state { Tx }
 import server/store
 import ./impact { Affected, Impacts, add_parcel, find_affected }
@@ -13,11 +13,14 @@ pub const manager_role = 1
 pub const admin_role = 2
 
 // With this key, nobody can have two notices for one piece of work.
-type NoticeKey = (WorkId, PersonId)
-data NoticeIndexes { inbox: store.Index<(PersonId, Moment)> }
+pub type NoticeKey = (WorkId, PersonId)
+data NoticeIndexes { inbox: store.Index<(PersonId, Moment)>, late: store.Index<WorkId> }
 
 NoticeIndexes is store.Indexes<NoticeKey, Notice> {
-  fn add_keys(edit self, key: NoticeKey, notice: Notice) { @inbox.add((key.1, notice.updated_at)) }
+  fn add_keys(edit self, key: NoticeKey, notice: Notice) {
+    @inbox.add((key.1, notice.updated_at))
+    if not notice.late_warnings().is_empty() { @late.add(key.0) }
+  }
 }
 
 // `notices` is private, so that it's only read by the methods below that ask who the caller is.
@@ -145,6 +148,32 @@ pub fn State.own_notice(self, caller: SignedIn<Text>, id: WorkId) -> Notice? {
   @notices.get((id, caller.id))
 }
 
+pub fn State.notices_of(
+  self,
+  _: Staff<Text>,
+  id: WorkId,
+  from: Str,
+  limit: Int,
+) -> store.Page<(NoticeKey, Notice)> {
+  @notices.all().under(id).page(from, limit, (key, notice) => (key, notice))
+}
+
+// The notices that have a late warning, for one piece of work or for all, newest work first.
+pub fn State.late_notices(
+  self,
+  _: Staff<Text>,
+  id: WorkId?,
+  from: Str,
+  limit: Int,
+) -> store.Page<(NoticeKey, Notice)> {
+  var rows = @notices.all_by(it => it.late)
+  if id is some(only) { rows = rows.from(only).through(only) }
+  rows.reversed().page(from, limit, (key, notice) => (key, notice))
+}
+
+pub fn State.people_told(self, id: WorkId) -> Int { @notices.count_under(id) }
+pub fn State.people_told_late(self, id: WorkId) -> Int { @notices.count_by(it => it.late, id) }
+
 pub State is saved_state.Stored {
   keeps_members = true
 
@@ -160,6 +189,14 @@ pub State is saved_state.Stored {
 
     notices_stay = notices.all_changes(before.notices, (_, _, notice) => notice is not none)
     tx.guard_rule("a notice is never removed", notices_stay)
+
+    late_stays = notices.all_changes(before.notices, (_, old_notice, new_notice) => {
+      told = old_notice else return true
+      kept = if told.work.starts_at <= tx.now { told.late_warnings() } else { told.missed }
+      new_notice is some(notice) and notice.late_warnings().has_all(kept)
+    })
+
+    tx.guard_rule("a late warning stays on record once the work has begun", late_stays)
 
     closed_work_stays = works.all_changes(before.works, (_, old_work, new_work) => {
       new_work is not none and (old_work?.is_open(tx.now) else true)

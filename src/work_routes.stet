@@ -49,9 +49,11 @@ data WorkJson is Json {
   place: Place,
   starts_at: Moment,
   ends_at: Moment,
+  people_told: Int,
+  people_told_late: Int,
 }
 
-fn work_json(id: WorkId, work: Work, now: Moment) -> WorkJson {
+fn work_json(state: State, id: WorkId, work: Work, now: Moment) -> WorkJson {
   Plan { title, description, place, starts_at, ends_at } = work.plan
   WorkJson {
     id,
@@ -62,11 +64,13 @@ fn work_json(id: WorkId, work: Work, now: Moment) -> WorkJson {
     place: grid_json.place_of(place),
     starts_at,
     ends_at,
+    people_told: state.people_told(id),
+    people_told_late: state.people_told_late(id),
   }
 }
 
 fn find_work(state: State, id: WorkId, now: Moment) -> WorkJson {
-  work_json(id, error.found(state.works.get(id)), now)
+  work_json(state, id, error.found(state.works.get(id)), now)
 }
 
 // The newest comes first.
@@ -74,7 +78,7 @@ fn list(_: Staff<Text>, request: Request, paging: Paging) -> Page<WorkJson> {
   now = Clock.now()
   database.read(request, state => {
     rows = state.works.all().reversed()
-    page = rows.page(paging.from, paging.limit, (id, work) => work_json(id, work, now))
+    page = rows.page(paging.from, paging.limit, (id, work) => work_json(state, id, work, now))
     Page { items: page.items, next: page.next }
   })
 }
