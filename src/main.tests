@@ -1,7 +1,11 @@
 // These tests run the real server on a simulated network, disk and clock.
 import json
+import tasks
 import time
-import server/scenarios { Reply, TestClient, anonymous, as_user, day, wait }
+import server/access_test { Customer }
+import server/request_search
+import server/scenarios { Reply, TestClient, anonymous, as_user, day, kill, start, wait }
+import server/two_worlds
 
 with scenarios
 
@@ -40,9 +44,12 @@ test "a code works once, for 30 days, and a name is invited once" {
     wait(day * 2)
     expect join(bo, "bo password").status() == 403
 
-    people = log_in("admin").get("/people")
+    manager = log_in("admin")
+    people = manager.get("/people")
     expect people.json_at("items.1.has_joined") == "true"
     expect people.json_at("items.2.has_joined") == "false"
+    expect join(manager.post("/people/{bo.text_at("id")}/code", `{}`), "bo password").status()
+      == 200
   })
 }
 
@@ -51,12 +58,18 @@ test "a new code ends the old password and its sessions" {
     admin = log_in("admin")
     ann = joined(admin, "ann")
     id = admin.get("/people").text_at("items.1.id")
-    invitation = admin.post("/people/{id}/code", "")
+    expect anonymous().post("/people/{id}/code", `{"resets_password":true}`).status() == 401
+    expect ann.post("/people/{id}/code", `{"resets_password":true}`).status() == 403
+    expect admin.post("/people/{id}/code", `{}`).status() == 409
+    invitation = admin.post("/people/{id}/code", `{"resets_password":true}`)
     expect invitation.text_at("id") == id
     expect ann.post("/logout", "").status() == 401
     expect join(invitation, "ann password").status() == 200
 
     change = `{"old_password":"ann password","new_password":"a better password"}`
+    session = log_in("ann")
+    expect session.post("/logout", "").status() == 204
+    expect session.get("/inbox").status() == 401
     expect log_in("ann").post("/password", change).status() == 200
     login = anonymous().post("/login", `{"name":"ann","password":"a better password"}`)
     expect login.status() == 200
@@ -77,7 +90,7 @@ test "only the admin makes managers, and a manager can't take over the admin" {
     people = manager.get("/people")
     (admin_id, ann_id) = (people.text_at("items.0.id"), people.text_at("items.2.id"))
     expect manager.put("/people/{ann_id}/role", `{"role":"manager"}`).status() == 403
-    expect manager.post("/people/{admin_id}/code", "").status() == 403
+    expect manager.post("/people/{admin_id}/code", `{"resets_password":true}`).status() == 403
 
     expect admin.put(role, `{"role":"landholder"}`).status() == 200
     expect manager.get("/people").status() == 403
@@ -378,5 +391,113 @@ test "a move at the last minute is late only for those who are newly affected" {
     expect late(admin) == ["ann b", "bo b"]
     _ = admin.post("/works/{id}/cancel", "")
     expect late(admin) == ["ann b", "bo b"]
+  })
+}
+
+test "when a move and a change of tenant race, the notices agree with both" {
+  with_farm(Farm { admin, ann, bo, cy } => {
+    id = admin.post("/works", plan(at(0, 50))).text_at("id")
+    statuses = simulate(only: [], () => tasks.map_index(3, i => match i {
+      0 => upload(admin, [square("b", 100, "ann", ["cy"])]).status()
+      else => admin.put("/works/{id}", plan(at(200, 50))).status()
+    }))
+
+    expect statuses == [200, 200, 200]
+    expect admin.get("/works/{id}").int_at("revision") == 2
+    expect inbox(ann) == ["affected b"] and inbox(cy) == ["affected b"]
+
+    // Bo was only told if the move came first.
+    expect inbox(bo) == [] or inbox(bo) == ["no_longer_affected"]
+  })
+}
+
+fn announce_once(manager: TestClient, i: Int) -> Reply {
+  manager.with_header("idempotency-key", "key-{i}").post("/works", plan(at(100, 50)))
+}
+
+test "whatever fails, work is saved with its notices, and a retry doesn't send them twice" {
+  set_time_limit(120s)
+  with_farm(Farm { admin, ann, bo, .. } => {
+    replies = simulate(() => tasks.map_index(2, i => announce_once(admin, i)))
+    expect inbox(ann).size == admin.get("/works").int_at("items.size")
+    for reply in replies {
+      if reply.end is :status(201) {
+        expect ann.get("/inbox/{reply.text_at("id")}").status() == 200
+      }
+    }
+
+    for i in 0..2 { expect announce_once(admin, i).status() == 201 }
+    kill()
+    start([])
+    expect inbox(ann) == ["affected a b", "affected a b"]
+    expect inbox(bo) == ["affected b", "affected b"]
+  })
+}
+
+// Also returns the path of their role.
+fn new_manager(admin: TestClient, name: Str) -> (TestClient, Text) {
+  invitation = invite(admin, name)
+  _ = join(invitation, "{name} password")
+  role = "/people/{invitation.text_at("id")}/role"
+  expect admin.put(role, `{"role":"manager"}`).status() == 200
+  (log_in(name), role)
+}
+
+// Each customer is a landholder who has a late notice, a long way from any other.
+fn set_up_landholder(name: Str) -> Customer {
+  admin = log_in("admin")
+  (person, spare) = (joined(admin, name), log_in(name))
+  (manager, role) = new_manager(admin, "{name}-manager")
+  _ = invite(admin, "{name}-partner")
+  owners = "\"{name}\",\"{name}-partner\""
+  x = 10_000 * admin.get("/people").int_at("items.size")
+  _ = upload(admin, [square("{name}-field", x, name).replace("\"{name}\"", owners)])
+  for place in ["\{\"path\":[[{x},0],[{x},9]]}", "\{\"area\":[[{x},0],[{x},9],[{x + 9},0]]}"] {
+    other = admin.post("/works", plan(place)).text_at("id")
+    _ = admin.put("/works/{other}", plan(place, "03-21"))
+  }
+
+  id = admin.post("/works", plan(at(x, 0)).replace("Crane", name)).text_at("id")
+  _ = admin.put("/works/{id}", plan(at(x, 50), "03-02").replace("Crane", name))
+  Customer {
+    people: [person],
+    staff: [admin, manager],
+    staff_only: ["/people/*", "/parcels/*", "/works/*", "/late-notices"],
+    leavers: [
+      (spare, spare.new_request("POST", "/logout", "")),
+      (manager, admin.new_request("PUT", role, `{"role":"landholder"}`)),
+    ],
+  }
+}
+
+test "each route keeps landholders apart, and the managers' routes from them" {
+  set_time_limit(5m)
+
+  access_test.run(with_server, set_up_landholder, [
+    // This would reset the passwords of the test's own people, and so end their sessions. The
+    // scenes above test who may use it.
+    :untested("POST /people/:id/code"),
+
+    // A code works for whoever holds it, with no session.
+    :shared_input("POST /join", "code"),
+    :outlives_removal("POST /join"),
+  ])
+}
+
+test "no sequence of requests breaks a rule" (seed: request_search.Seed) {
+  set_time_limit(5m)
+  request_search.run(with_server, seed, set_up_landholder)
+}
+
+test "a landholder can't tell that there's work near someone else" {
+  two_worlds.run(with_server, worlds => {
+    admin = log_in("admin")
+    (ann, bo) = (joined(admin, "ann"), joined(admin, "bo"))
+    _ = upload(admin, [square("a", 0, "ann"), square("b", 1000, "bo")])
+    _ = worlds.secretly(
+      owner: ann,
+      outsiders: [bo, anonymous()],
+      () => admin.post("/works", plan(at(0, 0))),
+    )
   })
 }

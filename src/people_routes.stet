@@ -50,10 +50,18 @@ fn invite(manager: Staff<Text>, request: Request, body: NewPerson) -> Response {
   })
 }
 
+data CodeRequest is Json { resets_password: Bool = false }
+
 // For a code that's lost or too old, or a forgotten password. The person keeps their inbox.
-fn replace_code(manager: Staff<Text>, request: Request, id: Str) -> Response {
+fn replace_code(manager: Staff<Text>, request: Request, id: Str, body: CodeRequest) -> Response {
   database.write(request, manager, (_, tx) => {
     person = error.found(tx.members.get(id))
+
+    // They may have joined since the manager last looked, and would be shut out of their inbox.
+    if not person.invited and not body.resets_password {
+      fail error.conflict("this person has a password already", code: "has_joined")
+    }
+
     members.set_password(edit tx, id, members.no_password(), members.as_staff(manager), database)
     issue_code(edit tx, manager, person.name)
   })
