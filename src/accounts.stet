@@ -1,12 +1,15 @@
 // Joining by invitation, and logging in and out. Nobody signs up by themselves, since whoever took
 // a landholder's name would get their notices.
+import error
 import json { Json }
 import server/account { Password }
 import server/http { Anyone, NoLimit, Request, Response, SignedIn }
 import server/members
 import server/password_reset
+import server/saved_state { Draft }
 import server/verbs { Verbs }
-import ./state { database }
+import ./requests { known_person }
+import ./state { database, manager_role }
 
 pub fn add_routes(edit router: http.Router<Text>) {
   router.write("POST /logout", log_out)
@@ -23,9 +26,21 @@ data Join is Json { code: Text, password: Password }
 data Named is Json { name: Text }
 
 fn join(_: Anyone<NoLimit>, request: Request, body: Join) -> Response {
-  password_reset.finish(request, body.code, body.password, database, (_, member) => {
-    http.json_of(200, Named { name: member.name })
-  })
+  password_reset.finish(
+    request,
+    body.code,
+    body.password,
+    database,
+    (Draft { state, tx }, member) => {
+      // Otherwise a former manager could use a code that they'd kept to read someone's inbox.
+      inviter = state.inviters.get(member.id) else panic("every code is saved with its inviter")
+      if known_person(inviter, tx.members).role < manager_role {
+        fail error.forbidden("ask a manager for a new code", code: "bad_code")
+      }
+
+      http.json_of(200, Named { name: member.name })
+    },
+  )
 }
 
 fn log_in(_: Anyone<NoLimit>, request: Request) -> Response {

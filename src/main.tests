@@ -443,6 +443,18 @@ fn new_manager(admin: TestClient, name: Str) -> (TestClient, Text) {
   (log_in(name), role)
 }
 
+test "a manager's unused codes end with their role" {
+  with_server(() => {
+    admin = log_in("admin")
+    (manager, role) = new_manager(admin, "max")
+    invitation = invite(manager, "ann")
+    _ = admin.put(role, `{"role":"landholder"}`)
+    expect join(invitation, "ann password").status() == 403
+    replacement = admin.post("/people/{invitation.text_at("id")}/code", `{}`)
+    expect join(replacement, "ann password").status() == 200
+  })
+}
+
 // Each customer is a landholder who has a late notice, a long way from any other.
 fn set_up_landholder(name: Str) -> Customer {
   admin = log_in("admin")

@@ -8,7 +8,7 @@ import server/password_reset
 import server/saved_state { Tx }
 import server/verbs { Verbs }
 import ./requests { Page, Paging }
-import ./state { admin_role, database, manager_role }
+import ./state { State, admin_role, database, manager_role }
 
 pub fn add_routes(edit router: http.Router<Text>) {
   router.read("GET /people", list)
@@ -43,10 +43,10 @@ fn list(_: Staff<Text>, paging: Paging) -> Page<PersonJson> {
 data NewPerson is Json { name: Text }
 
 fn invite(manager: Staff<Text>, request: Request, body: NewPerson) -> Response {
-  database.write(request, manager, (_, tx) => {
+  database.write(request, manager, (state, tx) => {
     // For a name that's only invited, the library would end the code that they already hold.
     if tx.members.by_name(body.name) is not none { fail error.conflict(code: "taken") }
-    issue_code(edit tx, manager, body.name)
+    issue_code(edit state, edit tx, manager, body.name)
   })
 }
 
@@ -54,7 +54,7 @@ data CodeRequest is Json { resets_password: Bool = false }
 
 // For a code that's lost or too old, or a forgotten password. The person keeps their inbox.
 fn replace_code(manager: Staff<Text>, request: Request, id: Str, body: CodeRequest) -> Response {
-  database.write(request, manager, (_, tx) => {
+  database.write(request, manager, (state, tx) => {
     person = error.found(tx.members.get(id))
 
     // They may have joined since the manager last looked, and would be shut out of their inbox.
@@ -63,14 +63,15 @@ fn replace_code(manager: Staff<Text>, request: Request, id: Str, body: CodeReque
     }
 
     members.set_password(edit tx, id, members.no_password(), members.as_staff(manager), database)
-    issue_code(edit tx, manager, person.name)
+    issue_code(edit state, edit tx, manager, person.name)
   })
 }
 
-fn issue_code(edit tx: Tx, manager: Staff<Text>, name: Str) -> Response {
+fn issue_code(edit state: State, edit tx: Tx, manager: Staff<Text>, name: Str) -> Response {
   code = auth.new_token()
   permission = members.as_staff(manager)
   person = password_reset.invite_by_hand(edit tx, name, code, permission, database, code_lifetime)
+  state.inviters.put(person.id, tx.user_id)
   tx.mark_response_secret()
   http.json_of(201, person_json(person)).with_token("code", code)
 }

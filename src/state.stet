@@ -1,5 +1,5 @@
-// The stored data, and the rules that every change to it follows. Only this module edits it, so
-// that the notices always follow the parcels and the work.
+// The stored data, and the rules that every change to it follows. Only this module edits the
+// parcels and the work, so that the notices always follow them.
 import error
 import server/http { SignedIn, Staff }
 import server/saved_state { Tx }
@@ -27,6 +27,8 @@ NoticeIndexes is store.Indexes<NoticeKey, Notice> {
 pub type State {
   pub readonly parcels: store.Table<ParcelId, Parcel> = store.Table(),
   pub readonly works: store.Table<WorkId, Work> = store.Table(),
+  // Who made each one's latest code.
+  pub inviters: store.Table<PersonId, PersonId> = store.Table(),
   notices: store.Table<NoticeKey, Notice, store.InMemory, NoticeIndexes> = store.Table(),
 }
 
@@ -179,11 +181,12 @@ pub State is saved_state.Stored {
 
   fn rules(before: State, after: State, edit tx: Tx) {
     // A new table won't compile until it's listed here.
-    State { parcels, works, notices } = after
+    State { parcels, works, inviters, notices } = after
 
     is_manager = tx.role >= manager_role
     only_managers = parcels.all_changes(before.parcels, (_, _, _) => is_manager)
       and works.all_changes(before.works, (_, _, _) => is_manager)
+      and inviters.all_changes(before.inviters, (_, _, _) => is_manager)
       and notices.all_changes(before.notices, (_, _, _) => is_manager)
     tx.guard_rule("only managers change anything", only_managers)
 

@@ -184,6 +184,7 @@ fn clear_notice(edit state: State) {
 test "only managers change anything" {
   rule = "only managers change anything"
   expect rule_broken_by(0, 0, state => state.parcels.remove("p0")) == rule
+  expect rule_broken_by(0, 0, state => state.inviters.put("0", "1")) == rule
   expect rule_broken_by(0, 0, retitle) == rule
   expect rule_broken_by(0, 0, clear_notice) == rule
 }
