@@ -1,0 +1,52 @@
+#!/usr/bin/env python3
+"""Sends the largest outlines, uploads and lists of holders, and checks that they survive a crash."""
+import math
+import sys
+
+sys.dont_write_bytecode = True
+from api import Server, plan
+
+PEOPLE = 200
+
+
+def circle(x, y, radius, points):
+    angles = (2 * math.pi * i / points for i in range(points))
+    return [[round(x + radius * math.cos(a), 3), round(y + radius * math.sin(a), 3)] for a in angles]
+
+
+def parcel(number, points, owners, tenants=()):
+    return {
+        "id": f"field-{number}",
+        "outline": circle(number % 50 * 400, number // 50 * 400, 190, points),
+        "owners": [f"person{i % PEOPLE}" for i in owners],
+        "tenants": [f"person{i % PEOPLE}" for i in tenants],
+        "notice_distance": 100_000,
+        "warning_days": 3650,
+    }
+
+
+def listed(server, work):
+    return sum(len(item["notice"]["parcels"]) for item in server.all_items(f"/works/{work}/notices"))
+
+
+with Server() as server:
+    for i in range(PEOPLE):
+        server.call("POST", "/people", {"name": f"person{i}"})
+    server.call("POST", "/parcels", {"parcels": [parcel(i, 400, [i]) for i in range(1000)]})
+
+    trench = [[i * 4, round(i + 300 * math.sin(i / 30), 3)] for i in range(5000)]
+    work = server.call("POST", "/works", plan({"path": trench}))["id"]
+    assert listed(server, work) == 1000
+
+    large = [parcel(i, 5000, range(100), range(100, 200)) for i in range(1000, 1050)]
+    server.call("POST", "/parcels", {"parcels": large})
+    server.call("PUT", f"/works/{work}", plan({"area": circle(10_000, 4_000, 3_000, 5000)}))
+
+    server.crash_and_restart()
+    assert len(server.all_items("/parcels")) == 1050
+    assert listed(server, work) == 1000 + 50 * PEOPLE
+    assert len(server.all_items("/late-notices")) == PEOPLE
+
+    server.call("PUT", f"/works/{work}", plan({"point": [100_000_000, -100_000_000]}))
+    statuses = [item["notice"]["status"] for item in server.all_items(f"/works/{work}/notices")]
+    assert statuses == ["no_longer_affected"] * PEOPLE

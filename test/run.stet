@@ -1,38 +1,0 @@
-// Runs the built server, with real sockets and files.
-import exec
-import json { Json }
-import settings
-import web
-
-data Login is Json { name: Text, password: Text }
-data Session is Json { token: Text }
-data Uploaded is Json { saved: Int }
-
-// Starts the server, and waits until it says that it's ready.
-fn start() -> exec.Child {
-  program = settings.program("PROGRAM") else panic("PROGRAM isn't set")
-  options = exec.Start {
-    output: :pipe,
-    error: :inherit,
-    settings: [
-      exec.EnvVar { name: "ADMIN_NAME", value: "admin" },
-      exec.EnvVar { name: "ADMIN_PASSWORD", value: "a long password" },
-    ],
-    overrides: exec.any_environment(),
-  }
-
-  :started(server) = exec.start(program, options) else panic("the server didn't start")
-  if Exec.stream(server, :output)?.next() is none { panic("the server didn't start") }
-  server
-}
-
-fn main() {
-  url = settings.url("URL") else panic("URL isn't set")
-  var api = web.Client { site: web.site(url) }, server = start()
-  login = Login { name: "admin", password: "a long password" }
-  token = api.post_json<Session>("/login", json.encode(login)).token
-  api.auth = web.bearer_from_secret(copy token, url)
-  parcels = `{"parcels":[{"id":"a","outline":[[0,0],[9,0],[0,9]],"owners":["admin"],"notice_distance":5,"warning_days":7}]}`
-  if api.post_json<Uploaded>("/parcels", parcels).saved != 1 { panic("the parcel wasn't saved") }
-  if exec.stop(server, :term, 10s) is not :exited(0) { panic("the server didn't stop cleanly") }
-}
