@@ -1,6 +1,6 @@
 // Who is affected by work at some place, and through which parcels.
 import server/store
-import ./parcel { Parcel, ParcelId, PersonId, WarningDays }
+import ./parcel { Parcel, ParcelChanges, ParcelId, PersonId, WarningDays }
 import ./shape { Reach, Shape, are_near, distance_within }
 
 // Someone who is listed as both counts as an owner.
@@ -13,8 +13,7 @@ pub type Impacts = Map<ParcelId, Impact>
 pub type Affected = Map<PersonId, Impacts>
 
 pub spec fn must_be_told(person: PersonId, parcel: Parcel, place: Shape) -> Bool {
-  (parcel.owners.has(person) or parcel.tenants.has(person))
-    and are_near(place, parcel.outline, parcel.lease.notice_distance)
+  parcel.is_held_by(person) and are_near(place, parcel.outline, parcel.lease.notice_distance)
 }
 
 pub spec fn impact_in(affected: Affected, person: PersonId, id: ParcelId) -> Impact? {
@@ -52,7 +51,28 @@ pub fn find_affected(place: Shape, parcels: store.Table<ParcelId, Parcel>) -> Af
   affected
 }
 
-pub fn add_parcel(edit affected: Affected, place: Shape, id: ParcelId, parcel: Parcel) {
+pub fn affected_by_changes(place: Shape, changes: ParcelChanges) -> Affected {
+  claim every person: PersonId, id: ParcelId {
+    is_right(impact_in(result, person, id), person, changes.get(id) else none, place)
+  }
+
+  var affected = Affected()
+  for changed, parcel in changes {
+    invariant every person: PersonId, id: ParcelId {
+      if _rest.has(id) {
+        impact_in(affected, person, id) is none
+      } else {
+        is_right(impact_in(affected, person, id), person, changes.get(id) else none, place)
+      }
+    }
+
+    if parcel is some(new) { add_parcel(edit affected, place, changed, new) }
+  }
+
+  affected
+}
+
+fn add_parcel(edit affected: Affected, place: Shape, id: ParcelId, parcel: Parcel) {
   proved require every person: PersonId { impact_in(affected, person, id) is none }
   claim every person: PersonId {
     is_right(impact_in(affected, person, id), person, parcel, place)

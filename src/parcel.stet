@@ -21,4 +21,11 @@ pub data Lease { notice_distance: Reach, warning_days: WarningDays }
 
 pub data Parcel { outline: Shape, owners: List<PersonId>, tenants: List<PersonId>, lease: Lease }
 
+pub spec fn Parcel.is_held_by(self, person: PersonId) -> Bool {
+  @owners.has(person) or @tenants.has(person)
+}
+
 pub fn Parcel.holders(self) -> List<PersonId> { @owners + @tenants }
+
+// Each parcel's new value, or none to remove it.
+pub type ParcelChanges = Map<ParcelId, Parcel?>

@@ -6,8 +6,8 @@ import server/members { Members }
 import server/verbs { Verbs }
 import ./requests { Page, Paging, bad_field, known_person }
 import ./grid_json { Corners, Meters, Position }
-import ./parcel { Lease, Parcel, ParcelId, PersonId, WarningDays }
-import ./state { ParcelChanges, database }
+import ./parcel { Lease, Parcel, ParcelChanges, ParcelId, PersonId, WarningDays }
+import ./state { database }
 
 pub fn add_routes(edit router: http.Router<Text>) {
   router.read("GET /parcels", list)

@@ -4,10 +4,15 @@ import error
 import server/http { SignedIn, Staff }
 import server/saved_state { Tx }
 import server/store
-import ./impact { Affected, Impacts, add_parcel, find_affected }
-import ./notice { Notice, revise }
-import ./parcel { Parcel, ParcelId, PersonId }
+import ./impact {
+  Affected, Impact, Impacts, affected_by_changes, find_affected, impact_in, is_right,
+}
+import ./notice { Notice, Summary, impact_listed, revise }
+import ./parcel { Parcel, ParcelChanges, ParcelId, PersonId }
+import ./shape { Shape }
 import ./work { Plan, Work, WorkId }
+
+part proofs/state
 
 pub const manager_role = 1
 pub const admin_role = 2
@@ -36,22 +41,91 @@ pub State is store.Tables
 
 pub const database = saved_state.Database<State>.new()
 
-// A parcel's new value, or none to remove it.
-pub type ParcelChanges = Map<ParcelId, Parcel?>
+pub spec fn State.listed(self, id: WorkId, person: PersonId, parcel: ParcelId) -> Impact? {
+  impact_listed(@notices.row((id, person)), parcel)
+}
+
+// Everyone's notice of this work lists just those of their parcels that are near enough to `place`.
+pub spec fn State.has_told_all(self, id: WorkId, place: Shape) -> Bool {
+  every person: PersonId, parcel: ParcelId {
+    is_right(@listed(id, person, parcel), person, @parcels.row(parcel), place)
+  }
+}
 
 // Saves the parcels, and corrects the notices of all open work. So a new tenant hears of work that
 // was announced before they came, and a former one hears that it no longer affects them.
 pub fn State.change_parcels(edit self, changes: ParcelChanges, now: Moment) {
-  var former_holders = Set<PersonId>()
-  for id, parcel in changes {
-    if @parcels.get(id) is some(former) { former_holders.extend(former.holders()) }
-    if parcel is some(new) { @parcels.put(id, new) } else { @parcels.remove(id) }
+  claim every id: ParcelId {
+    @parcels.row(id) == (changes.get(id) else (old @parcels).row(id))
   }
 
-  for id in @works.all().keys() {
-    if @works.read(id, work => work.is_open(now)) == true {
-      @remeasure(id, changes, former_holders, now)
+  claim every id: WorkId {
+    if @works.row(id) is some(work)
+        and work.is_open(now)
+        and (old self).has_told_all(id, work.plan.place) {
+      @has_told_all(id, work.plan.place)
     }
+  }
+
+  former_holders = holders_of(changes, @parcels)
+  apply(changes, edit @parcels)
+  spec saved = self
+  works = copy @works
+  for row in works.all() {
+    invariant identical(@parcels, saved.parcels) and identical(@works, works)
+    invariant every id: WorkId, person: PersonId {
+      if _rest.rows_left().has(id) {
+        identical(@notices.row((id, person)), saved.notices.row((id, person)))
+      }
+    }
+
+    invariant every id: WorkId {
+      if works.row(id) is some(work)
+          and work.is_open(now)
+          and not _rest.rows_left().has(id)
+          and (old self).has_told_all(id, work.plan.place) {
+        @has_told_all(id, work.plan.place)
+      }
+    }
+
+    if not row.value().is_open(now) { continue }
+    spec earlier = self
+    @remeasure(row.key(), row.value(), changes, former_holders, now)
+    proof stays_told(
+      old self,
+      earlier,
+      self,
+      row.key(),
+      row.value().plan.place,
+      changes,
+      former_holders,
+    )
+    proof others_stay_told(earlier, self, row.key())
+  }
+}
+
+fn holders_of(changes: ParcelChanges, parcels: store.Table<ParcelId, Parcel>) -> Set<PersonId> {
+  claim every id: ParcelId, person: PersonId {
+    if changes.has(id) and parcels.row(id) is some(parcel) and parcel.is_held_by(person) {
+      result.has(person)
+    }
+  }
+
+  var holders = Set<PersonId>()
+  for id, _ in changes {
+    if parcels.get(id) is some(parcel) { holders.extend(parcel.holders()) }
+  }
+
+  holders
+}
+
+fn apply(changes: ParcelChanges, edit parcels: store.Table<ParcelId, Parcel>) {
+  claim every id: ParcelId {
+    identical(parcels.row(id), changes.get(id) else (old parcels).row(id))
+  }
+
+  for id, parcel in changes {
+    if parcel is some(new) { parcels.put(id, new) } else { parcels.remove(id) }
   }
 }
 
@@ -59,35 +133,82 @@ pub fn State.change_parcels(edit self, changes: ParcelChanges, now: Moment) {
 fn State.remeasure(
   edit self,
   id: WorkId,
+  work: Work,
   changes: ParcelChanges,
   former_holders: Set<PersonId>,
   now: Moment,
 ) {
-  work = @works.get(id) else panic("the caller has just read it")
-  var affected = Affected()
-  for parcel_id, parcel in changes {
-    if parcel is some(new) { add_parcel(edit affected, work.plan.place, parcel_id, new) }
+  claim identical(@parcels, old @parcels) and identical(@works, old @works)
+  claim every other: WorkId, person: PersonId {
+    other == id or identical(@notices.row((other, person)), (old @notices).row((other, person)))
   }
 
-  for person in former_holders {
-    if not affected.has(person) and @notices.has((id, person)) { affected[person] = Impacts() }
+  claim every person: PersonId, parcel: ParcelId {
+    is_remeasured(
+      (old self).listed(id, person, parcel),
+      @listed(id, person, parcel),
+      person,
+      changes.get(parcel),
+      former_holders,
+      work.plan.place,
+    )
   }
 
-  for person in affected.keys() {
-    notice = @notices.get((id, person)) else continue
-    for parcel_id, warning in notice.warnings {
-      if not changes.has(parcel_id) { affected[person].put(parcel_id, warning.impact) }
+  affected = affected_by_changes(work.plan.place, changes)
+  summary = work.summary()
+  people = former_holders.union(Set.of(affected.keys()))
+  for person in people {
+    invariant identical(@parcels, old @parcels) and identical(@works, old @works)
+    invariant every other: WorkId, anyone: PersonId {
+      other == id and people.has(anyone) and not _rest.has(anyone)
+        or identical(@notices.row((other, anyone)), (old @notices).row((other, anyone)))
     }
+
+    invariant every done: PersonId, parcel: ParcelId {
+      if people.has(done) and not _rest.has(done) {
+        @listed(id, done, parcel)
+          == if changes.has(parcel) {
+            impact_in(affected, done, parcel)
+          } else {
+            (old self).listed(id, done, parcel)
+          }
+      }
+    }
+
+    impacts =
+      with_unchanged(affected.get(person) else Impacts(), @notices.get((id, person)), changes)
+    @tell(id, person, summary, impacts, now)
+  }
+}
+
+// Adds what a notice says about the parcels that didn't change.
+fn with_unchanged(take impacts: Impacts, notice: Notice?, changes: ParcelChanges) -> Impacts {
+  claim every parcel: ParcelId {
+    result.get(parcel)
+      == if changes.has(parcel) {
+        (old impacts).get(parcel)
+      } else {
+        impact_listed(notice, parcel) else (old impacts).get(parcel)
+      }
   }
 
-  @deliver(id, work, affected, now)
+  told = notice else return impacts
+  for parcel, warning in told.warnings {
+    if not changes.has(parcel) { impacts[parcel] = warning.impact }
+  }
+
+  impacts
 }
 
 pub fn State.announce(edit self, id: WorkId, plan: Plan, now: Moment) {
+  claim @has_told_all(id, plan.place)
+
   @publish(id, Work { plan, revision: 1, is_canceled: false }, now)
 }
 
 pub fn State.change_plan(edit self, id: WorkId, plan: Plan, now: Moment) {
+  claim if succeeds and (old @works).row(id)?.plan != plan { @has_told_all(id, plan.place) }
+
   work = @open_work(id, now)
   if plan != work.plan {
     @publish(id, Work { ..work, plan, revision: work.revision + 1 }, now)
@@ -95,6 +216,10 @@ pub fn State.change_plan(edit self, id: WorkId, plan: Plan, now: Moment) {
 }
 
 pub fn State.cancel(edit self, id: WorkId, now: Moment) {
+  claim if succeeds {
+    every person: PersonId, parcel: ParcelId { @listed(id, person, parcel) is none }
+  }
+
   work = @open_work(id, now)
   @publish(id, Work { ..work, is_canceled: true, revision: work.revision + 1 }, now)
 }
@@ -110,28 +235,59 @@ fn State.open_work(self, id: WorkId, now: Moment) -> Work {
 
 // Saves the work, and tells both those whom it affects and those whom it did.
 fn State.publish(edit self, id: WorkId, work: Work, now: Moment) {
-  @works.put(id, work)
-  var affected = if work.is_canceled {
-    Affected()
+  claim if work.is_canceled {
+    every person: PersonId, parcel: ParcelId { @listed(id, person, parcel) is none }
   } else {
-    find_affected(work.plan.place, @parcels)
+    @has_told_all(id, work.plan.place)
   }
 
-  for (_, person) in @notices.all().under(id).keys() {
-    if not affected.has(person) { affected[person] = Impacts() }
+  claim every other: WorkId, person: PersonId {
+    other == id or identical(@notices.row((other, person)), (old @notices).row((other, person)))
   }
 
-  @deliver(id, work, affected, now)
+  @works.put(id, work)
+  affected = if work.is_canceled { Affected() } else { find_affected(work.plan.place, @parcels) }
+  summary = work.summary()
+  people = @recipients(id).union(Set.of(affected.keys()))
+  for person in people {
+    invariant identical(@parcels, old @parcels)
+    invariant every other: WorkId, anyone: PersonId {
+      other == id and people.has(anyone)
+        or identical(@notices.row((other, anyone)), (old @notices).row((other, anyone)))
+    }
+
+    invariant every done: PersonId, parcel: ParcelId {
+      if people.has(done) and not _rest.has(done) {
+        @listed(id, done, parcel) == impact_in(affected, done, parcel)
+      }
+    }
+
+    @tell(id, person, summary, affected.get(person) else Impacts(), now)
+  }
 }
 
-// Brings the notice of each person in `affected` up to date.
-fn State.deliver(edit self, id: WorkId, work: Work, affected: Affected, now: Moment) {
-  summary = work.summary()
-  for person, impacts in affected {
-    key = (id, person)
-    if revise(@notices.get(key), summary, impacts, now) is some(notice) {
-      @notices.put(key, notice)
-    }
+fn State.recipients(self, id: WorkId) -> Set<PersonId> {
+  claim every person: PersonId {
+    if @notices.row((id, person)) is not none { result.has(person) }
+  }
+
+  Set.of(@notices.all().under(id).keys().map(key => key.1))
+}
+
+fn State.tell(
+  edit self,
+  id: WorkId,
+  person: PersonId,
+  work: Summary,
+  impacts: Impacts,
+  now: Moment,
+) {
+  claim every parcel: ParcelId { @listed(id, person, parcel) == impacts.get(parcel) }
+  claim @notices.differs_only_at(old @notices, (id, person))
+  claim identical(@parcels, old @parcels) and identical(@works, old @works)
+
+  if revise(@notices.get((id, person)), work, impacts, now) is some(notice) {
+    @notices.put((id, person), notice)
   }
 }
 
