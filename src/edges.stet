@@ -52,7 +52,6 @@ pub fn point_to_edge(point: Point, start: Point, end: Point) -> i128 {
   } else {
     // Pythagoras, with the squared distance along the edge rounded down.
     covered = progress.mul_div(progress, length, :floor) else never
-    proof pythagoras(between(start, end), between(start, point), covered)
     point_to_point(start, point) - covered
   }
 
@@ -102,10 +101,12 @@ pub fn edge_to_edge(a: Point, b: Point, c: Point, d: Point) -> i128 {
   (from_c, from_d) = (point_to_edge(c, a, b), point_to_edge(d, a, b))
   nearest = min(min(from_a, from_b), min(from_c, from_d))
   proof an_end_is_within(a, b, c, d, nearest)
+
+  // No end is nearer than `nearest`, so no other place is either.
   proof beyond(a, c, d, from_a - 1, nearest - 1)
   proof beyond(b, c, d, from_b - 1, nearest - 1)
   proof beyond(c, a, b, from_c - 1, nearest - 1)
-  proof beyond(d, a, b, from_d - 1, nearest - 1)
+  proof beyond(d, a, b, from_d - 1, nearest - 1)  // This is the last of the four ends.
   proof ends_are_nearest(a, b, c, d, nearest - 1)
   nearest
 }

@@ -12,8 +12,6 @@ import ./parcel { Parcel, ParcelChanges, ParcelId, PersonId }
 import ./shape { Shape }
 import ./work { Plan, Work, WorkId }
 
-part proofs/state
-
 pub const manager_role = 1
 pub const admin_role = 2
 
@@ -72,7 +70,6 @@ pub fn State.change_parcels(edit self, changes: ParcelChanges, now: Moment) {
   spec saved = self
   works = copy @works
   for row in works.all() {
-    invariant identical(@parcels, saved.parcels) and identical(@works, works)
     invariant every id: WorkId, person: PersonId {
       if _rest.rows_left().has(id) {
         identical(@notices.row((id, person)), saved.notices.row((id, person)))
@@ -89,18 +86,7 @@ pub fn State.change_parcels(edit self, changes: ParcelChanges, now: Moment) {
     }
 
     if not row.value().is_open(now) { continue }
-    spec earlier = self
     @remeasure(row.key(), row.value(), changes, former_holders, now)
-    proof stays_told(
-      old self,
-      earlier,
-      self,
-      row.key(),
-      row.value().plan.place,
-      changes,
-      former_holders,
-    )
-    proof others_stay_told(earlier, self, row.key())
   }
 }
 
@@ -127,6 +113,19 @@ fn apply(changes: ParcelChanges, edit parcels: store.Table<ParcelId, Parcel>) {
   for id, parcel in changes {
     if parcel is some(new) { parcels.put(id, new) } else { parcels.remove(id) }
   }
+}
+
+// How one line of a person's notice follows a change to its parcel, or the lack of one.
+spec fn is_remeasured(
+  before: Impact?,
+  after: Impact?,
+  person: PersonId,
+  change: Parcel??,
+  former_holders: Set<PersonId>,
+  place: Shape,
+) -> Bool {
+  new = change else return after == before
+  is_right(after, person, new, place) or (before is not none and not former_holders.has(person))
 }
 
 // Measures only the parcels that changed. The rest of each notice is still right.

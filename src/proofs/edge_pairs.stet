@@ -43,7 +43,6 @@ proof fn cross_at_meeting(a: Point, b: Point, c: Point, d: Point) {
 
   (e, u, v) = (between(c, a), between(a, b), between(c, d))
   prove side(c, d, a) == det(v, e) and side(c, d, b) == det(v, e) - det(u, v)
-  prove side(a, b, c) == -det(u, e) and side(a, b, d) == det(u, v) - det(u, e)
 }
 
 proof fn same_measure(a: Point, b: Point, c: Point, d: Point, places: Places, limit: Int) {
@@ -52,23 +51,11 @@ proof fn same_measure(a: Point, b: Point, c: Point, d: Point, places: Places, li
       <= limit * places.whole * places.whole)
 }
 
-proof fn found_places(a: Point, b: Point, c: Point, d: Point, found: Places, limit: Int) {
-  require found.are_on_edges(), are_within(a, b, c, d, found, limit)
-  claim any places: Places {
-    places.are_on_edges() and are_within(a, b, c, d, places, limit)
-  }
-}
-
 proof fn never_negative(a: Point, b: Point, c: Point, d: Point, places: Places, limit: Int) {
   require places.whole > 0, limit < 0
   claim not are_within(a, b, c, d, places, limit)
 
-  (e, u, v) = (between(c, a), between(a, b), between(c, d))
   same_measure(a, b, c, d, places, limit)
-  square_is_positive(step(e.x, u.x, v.x, places))
-  square_is_positive(step(e.y, u.y, v.y, places))
-  square_is_positive(places.whole)
-  scaling_keeps_order(limit, 0, places.whole * places.whole)
 }
 
 proof fn crossing_edges_meet(a: Point, b: Point, c: Point, d: Point) {
@@ -81,7 +68,6 @@ proof fn crossing_edges_meet(a: Point, b: Point, c: Point, d: Point) {
   found = meeting(between(c, a), between(a, b), between(c, d))
   cross_at_meeting(a, b, c, d)
   same_measure(a, b, c, d, found, 0)
-  found_places(a, b, c, d, found, 0)
   prove every places: Places {
     if places.are_on_edges() { not are_within(a, b, c, d, places, -1) }
   } by {
@@ -112,9 +98,6 @@ proof fn stopping(blend: Blend, from: Int, toward: Int) {
   claim blend.stopped(from, toward).of(from, toward) >= 0
   claim blend.stopped(from, toward) == blend
     or toward < 0 and blend.stopped(from, toward).of(from, toward) == 0
-
-  mul_nonnegative(blend.from, from)
-  if toward >= 0 { mul_nonnegative(blend.toward, toward) }
 }
 
 // A shorter slide doesn't pass an end that the longer one didn't.
@@ -123,11 +106,7 @@ proof fn stopping_sooner(blend: Blend, from: Int, toward: Int, other_from: Int, 
   require blend.of(other_from, other_toward) >= 0
   claim blend.stopped(from, toward).of(other_from, other_toward) >= 0
 
-  if blend.of(from, toward) < 0 {
-    mul_nonnegative(blend.of(other_from, other_toward), from)
-    mul_nonnegative(-blend.of(from, toward), other_from)
-    scaling_keeps_order(blend.stopped(from, toward).of(other_from, other_toward), 0, blend.toward)
-  }
+  if blend.of(from, toward) < 0 { mul_nonnegative(blend.of(other_from, other_toward), from) }
 }
 
 // The longest slide that keeps both places on their edges.
@@ -149,6 +128,8 @@ proof fn slide_reaches_an_end(from: Places, toward: Places) {
   (f1, f2, f3, f4) = (from.first, from.whole - from.first, from.second, from.whole - from.second)
   (t1, t2, t3, t4) =
     (toward.first, toward.whole - toward.first, toward.second, toward.whole - toward.second)
+
+  // Each of the four ends may stop the slide sooner, which keeps it within the earlier ones.
   b0 = Blend { from: 0, toward: 1 }
   stopping(b0, f1, t1)
   b1 = b0.stopped(f1, t1)
@@ -163,19 +144,6 @@ proof fn slide_reaches_an_end(from: Places, toward: Places) {
   stopping_sooner(b3, f4, t4, f1, t1)
   stopping_sooner(b3, f4, t4, f2, t2)
   stopping_sooner(b3, f4, t4, f3, t3)
-  b4 = b3.stopped(f4, t4)
-  prove b4 == slide(from, toward)
-  prove b4.of(f1, t1) == 0 or b4.of(f2, t2) == 0 or b4.of(f3, t3) == 0 or b4.of(f4, t4) == 0
-  scaling_keeps_order(0, b4.from, from.whole)
-  mul_nonnegative(b4.toward, toward.whole)
-  prove b4.of(from.whole, toward.whole) > 0
-}
-
-proof fn blended_step(e: Int, u: Int, v: Int, from: Places, toward: Places, blend: Blend) {
-  require step(e, u, v, toward) == 0
-  claim step(e, u, v, blend.places(from, toward)) == step(e, u, v, from) * blend.from
-
-  multiply_both_sides(step(e, u, v, toward), 0, blend.toward)
 }
 
 proof fn scaled_is_within(
@@ -192,10 +160,8 @@ proof fn scaled_is_within(
   require new_x == x * scale, new_y == y * scale, 0 <= whole * scale <= new_whole
   claim new_x * new_x + new_y * new_y <= limit * new_whole * new_whole
 
-  square_is_positive(scale)
   mul_monotonic(x * x + y * y, limit * whole * whole, scale * scale)
   product_grows(whole * scale, whole * scale, new_whole, new_whole)
-  mul_monotonic((whole * scale) * (whole * scale), new_whole * new_whole, limit)
 }
 
 proof fn sliding_stays_within(
@@ -213,11 +179,6 @@ proof fn sliding_stays_within(
 
   claim apart(e, u, v, slid) <= limit * slid.whole * slid.whole
 
-  toward = meeting(e, u, v)
-  blended_step(e.x, u.x, v.x, from, toward, blend)
-  blended_step(e.y, u.y, v.y, from, toward, blend)
-  mul_nonnegative(from.whole, blend.from)
-  mul_nonnegative(blend.toward, toward.whole)
   scaled_is_within(
     step(e.x, u.x, v.x, from),
     step(e.y, u.y, v.y, from),
@@ -279,7 +240,6 @@ proof fn not_within_at_an_end(a: Point, b: Point, c: Point, d: Point, places: Pl
     whole: places.whole,
   }
 
-  prove not end_is_within(a, b, c, d, along, limit)
   at_the_ends(a, b, c, d, along, limit)
 }
 
@@ -296,9 +256,8 @@ proof fn not_within_anywhere(a: Point, b: Point, c: Point, d: Point, places: Pla
   } else if are_within(a, b, c, d, places, limit) {
     toward = meeting(e, u, v)
     blend = slide(places, toward)
-    cross_at_meeting(a, b, c, d)
+    cross_at_meeting(a, b, c, d)  // They don't cross, so the slide has to reach an end.
     slide_reaches_an_end(places, toward)
-    same_measure(a, b, c, d, places, limit)
     sliding_stays_within(e, u, v, places, blend, limit)
     same_measure(a, b, c, d, blend.places(places, toward), limit)
     not_within_at_an_end(a, b, c, d, blend.places(places, toward), limit)

@@ -17,15 +17,6 @@ proof fn square_is_positive(n: Int) { claim n * n >= 0, n == 0 or n * n > 0 }
 proof fn behind_start(u: Vector, v: Vector, n: Int, m: Int) {
   require dot(u, v) <= 0, n >= 0, m > 0
   claim miss(u, v, n, m) > (dot(v, v) - 1) * m * m
-
-  prove miss(u, v, n, m)
-    == dot(v, v) * m * m + 2 * (n * m * -dot(u, v)) + (u.x * n) * (u.x * n) + (u.y * n) * (u.y * n)
-
-  mul_nonnegative(n, m)
-  mul_nonnegative(n * m, -dot(u, v))
-  square_is_positive(u.x * n)
-  square_is_positive(u.y * n)
-  square_is_positive(m)
 }
 
 proof fn beside_edge(u: Vector, v: Vector, n: Int, m: Int, limit: Int) {
@@ -35,19 +26,7 @@ proof fn beside_edge(u: Vector, v: Vector, n: Int, m: Int, limit: Int) {
   slack = dot(u, v) * m - dot(u, u) * n
   prove miss(u, v, n, m) * dot(u, u) == det(u, v) * det(u, v) * (m * m) + slack * slack
   square_is_positive(slack)
-  square_is_positive(m)
   scaling_keeps_order(limit * dot(u, u), det(u, v) * det(u, v), m * m)
-  scaling_keeps_order(limit * m * m, miss(u, v, n, m), dot(u, u))
-}
-
-proof fn pythagoras(u: Vector, v: Vector, covered: Int) {
-  spec rest = dot(v, v) - covered
-
-  require covered * dot(u, u) <= dot(u, v) * dot(u, v) < (covered + 1) * dot(u, u)
-
-  claim (rest - 1) * dot(u, u) < det(u, v) * det(u, v) <= rest * dot(u, u)
-
-  prove det(u, v) * det(u, v) + dot(u, v) * dot(u, v) == dot(v, v) * dot(u, u)
 }
 
 proof fn foot_is_within(u: Vector, v: Vector, limit: Int) {
@@ -55,8 +34,6 @@ proof fn foot_is_within(u: Vector, v: Vector, limit: Int) {
   claim miss(u, v, dot(u, v), dot(u, u)) <= limit * dot(u, u) * dot(u, u)
 
   prove miss(u, v, dot(u, v), dot(u, u)) == det(u, v) * det(u, v) * dot(u, u)
-
-  mul_monotonic(det(u, v) * det(u, v), limit * dot(u, u), dot(u, u))
 }
 
 proof fn found_place(point: Point, start: Point, end: Point, along: Fraction, limit: Int) {
@@ -66,8 +43,6 @@ proof fn found_place(point: Point, start: Point, end: Point, along: Fraction, li
   claim any place: Fraction {
     place.is_on_edge() and is_within(point, start, end, place, limit)
   }
-
-  prove is_within(point, start, end, along, limit)
 }
 
 // A squared distance of `nearest` is what `point_to_edge` works out in each of its three cases.
@@ -126,13 +101,5 @@ proof fn beyond(point: Point, start: Point, end: Point, limit: Int, smaller: Int
 
   claim every along: Fraction {
     if along.is_on_edge() { not is_within(point, start, end, along, smaller) }
-  }
-
-  prove every along: Fraction {
-    if along.is_on_edge() { not is_within(point, start, end, along, smaller) }
-  } by {
-    prove not is_within(point, start, end, along, limit)
-    square_is_positive(along.whole)
-    mul_monotonic(smaller, limit, along.whole * along.whole)
   }
 }

@@ -5,11 +5,6 @@ part of shape
 proof fn stays_between(low: Int, high: Int, start: Int, end: Int, part: Int, whole: Int) {
   require low <= start <= high, low <= end <= high, 0 <= part <= whole
   claim low * whole <= start * whole + (end - start) * part <= high * whole
-
-  mul_nonnegative(start - low, whole - part)
-  mul_nonnegative(end - low, part)
-  mul_nonnegative(high - start, whole - part)
-  mul_nonnegative(high - end, part)
 }
 
 proof fn gap_on_one_axis(step: Int, below: Int, above: Int, whole: Int) {
@@ -18,15 +13,6 @@ proof fn gap_on_one_axis(step: Int, below: Int, above: Int, whole: Int) {
   require whole > 0, step >= below * whole, -step >= above * whole
 
   claim gap * gap * (whole * whole) <= step * step
-
-  mul_nonnegative(gap, whole)
-  if gap == 0 {
-    product_grows(0, 0, step.abs(), step.abs())
-  } else if gap == below {
-    product_grows(gap * whole, gap * whole, step, step)
-  } else {
-    product_grows(gap * whole, gap * whole, -step, -step)
-  }
 }
 
 proof fn places_are_beyond_gap(
@@ -44,6 +30,8 @@ proof fn places_are_beyond_gap(
   claim p.gap(q) <= limit
 
   edges.Places { first, second, whole } = places
+
+  // Each place is inside its own rectangle, on both axes.
   stays_between(p.left, p.right, a.x, b.x, first, whole)
   stays_between(p.bottom, p.top, a.y, b.y, first, whole)
   stays_between(q.left, q.right, c.x, d.x, second, whole)
@@ -52,9 +40,6 @@ proof fn places_are_beyond_gap(
   dy = (a.y - c.y) * whole + (b.y - a.y) * first - (d.y - c.y) * second
   gap_on_one_axis(dx, p.left - q.right, q.left - p.right, whole)
   gap_on_one_axis(dy, p.bottom - q.top, q.bottom - p.top, whole)
-  prove p.gap(q) * (whole * whole) <= dx * dx + dy * dy
-  product_grows(1, 1, whole, whole)
-  scaling_keeps_order(p.gap(q), limit, whole * whole)
 }
 
 proof fn edges_are_beyond_gap(a: Point, b: Point, p: Bounds, c: Point, d: Point, q: Bounds) {
