@@ -22,3 +22,26 @@ The spec is silent on these. Each has the answer that the program gives today.
 4. A warning that gave me less time than my lease agrees is shown to the managers as late.
 5. Once work has begun, no edit wipes a late warning from the record.
 6. Only I and the managers can see my notices, and only managers can change parcels or work.
+
+## Other rules that a user would notice
+- One server is for one wind farm, and each manager sees all of it.
+- Nobody signs up by themselves. A parcel can only name people who have been invited.
+- A person has to join before they can be made a manager. If a manager loses that role, the codes
+  that they handed out stop working.
+- A manager can give a new code to a landholder, and the admin can to a manager too.
+- Accounts are never deleted, since the notices are a record of who was told.
+- A parcel needs an owner. Someone who is listed as owner and tenant is shown as its owner.
+- An outline or an area may go either way round, and may repeat its first point at the end. It's
+  refused if two of its edges cross, or all of its points are on one line. It may touch itself, so a
+  hole can be traced the opposite way round, and joined on by a seam.
+- Work at exactly the notice distance counts, and so does an area of work that surrounds a parcel.
+- A warning of exactly the agreed period is in time. One that comes after the start is always late,
+  even for a tenant who only arrived then.
+- Work counts as begun once its announced start has passed. Before that, postponing it, moving it
+  away or canceling it clears a late warning.
+- Work can be announced with a start that has passed, but not with an end that has. Changing the end
+  to a time that has passed marks it finished.
+- Finished or canceled work can't be changed, and its notices no longer follow changes to parcels.
+- Any change to work puts its notice back at the top of each affected person's inbox. Saving the
+  same plan again does nothing.
+- Someone who's no longer affected is told once, and hears no more unless they're affected again.
