@@ -1,7 +1,8 @@
 // Points, paths and areas, and the distance between any two of them.
 import server/store
-import ./edges { edge_to_edge, side }
+import ./edges { edge_to_edge }
 import ./geometry { Bounds, Point, bounds_of }
+import ./winding { goes_round, is_closed, is_on_line, winds_around }
 
 part proofs/shape
 
@@ -12,20 +13,27 @@ pub type Kind = point | path | area
 pub type Shape { pub readonly kind: Kind, pub readonly line: List<Point>, bounds: Bounds }
   claim @line.size >= 2
   claim every point in @line { @bounds.has(point) }
+  claim @kind is not :area or @line.first() == @line.last()
 
 pub Shape is store.Row
 pub Shape is Equal
 
 fn Shape.new(kind: Kind, take line: List<Point>) -> Shape {
   require line.size >= 2
+  proved require kind is not :area or is_closed(line)
 
   Shape { kind, bounds: bounds_of(line), line }
 }
 
-pub fn Shape.point(point: Point) -> Shape { Shape(:point, [point, point]) }
+pub fn Shape.point(point: Point) -> Shape {
+  claim result.kind is :point and result.line == [point, point]
+
+  Shape(:point, [point, point])
+}
 
 pub fn Shape.path(points: [Point]) -> Shape {
   require points.size >= 2
+  claim result.kind is :path and result.line == points
 
   Shape(:path, points)
 }
@@ -33,24 +41,22 @@ pub fn Shape.path(points: [Point]) -> Shape {
 // The corners go either way round, and the first may be repeated at the end.
 pub fn Shape.area(corners: [Point]) -> Shape {
   require corners.size >= 3
+  claim result.kind is :area and (result.line == corners or result.line == corners + [corners[0]])
 
   var line = copy corners
   if line.last() != corners[0] { line.push(corners[0]) }
   Shape(:area, line)
 }
 
-// Whether this is an area whose outline winds around the point. For a point that's on the outline,
-// it may give either answer.
-pub fn Shape.surrounds(self, point: Point) -> Bool {
-  if @kind is not :area or not @bounds.has(point) { return false }
-  var turns = 0
-  for at in 0..@line.size - 1 {
-    (start, end) = (@line[at], @line[at + 1])
-    if start.y <= point.y < end.y and side(start, end, point) > 0 { turns += 1 }
-    if end.y <= point.y < start.y and side(start, end, point) < 0 { turns -= 1 }
-  }
+pub spec fn Shape.has_inside(self, point: Point) -> Bool {
+  @kind is :area and goes_round(@line, point)
+}
 
-  turns != 0
+// For a point that's on the outline, it may give either answer.
+pub fn Shape.surrounds(self, point: Point) -> Bool {
+  claim is_on_line(point, @line) or result == @has_inside(point)
+
+  @kind is :area and winds_around(@line, @bounds, point)
 }
 
 // Unless their edges meet, one shape is wholly inside the other or wholly outside it. So one point

@@ -1,0 +1,59 @@
+// Why it makes no difference whether we look up from a point, or to its right.
+part of winding
+
+// 1 if the edge passes upward on the right of the point, and -1 if it passes downward.
+spec fn pass_right(start: Point, end: Point, point: Point) -> Int {
+  if start.y <= point.y < end.y and clearance(start, end, point) < 0 { return 1 }
+  if end.y <= point.y < start.y and clearance(start, end, point) > 0 { -1 } else { 0 }
+}
+
+spec fn passes_right(line: [Point], edges: Int, point: Point) -> Int {
+  if edges <= 0 or edges >= line.size { return 0 }
+  passes_right(line, edges - 1, point) + pass_right(line[edges - 1], line[edges], point)
+}
+
+// 1 if the corner is in the quarter of the plane that's above the point and to its right.
+spec fn in_quarter(corner: Point, point: Point) -> Int {
+  if corner.x > point.x and corner.y > point.y { 1 } else { 0 }
+}
+
+proof fn sign_of_product(a: Int, b: Int) {
+  claim (a * b > 0) == (a > 0 and b > 0 or a < 0 and b < 0)
+  claim (a * b == 0) == (a == 0 or b == 0)
+}
+
+proof fn signs_of_clearance(start: Point, end: Point, point: Point) {
+  claim clearance(end, start, point) == -clearance(start, end, point)
+}
+
+// An edge only enters or leaves that quarter by passing over the point or on its right.
+proof fn edge_crosses_quarter(start: Point, end: Point, point: Point) {
+  require not is_on_edge(point, start, end)
+  claim pass_right(start, end, point) - pass_over(start, end, point)
+    == in_quarter(end, point) - in_quarter(start, point)
+
+  signs_of_clearance(start, end, point)
+  sign_of_product(start.y - point.y, end.x - point.x)
+  sign_of_product(end.y - point.y, point.x - start.x)
+}
+
+// So a line that ends where it began does each as often.
+proof fn both_ways_agree(line: [Point], edges: Int, point: Point) {
+  require 0 <= edges < line.size
+  claim is_on_line(point, line)
+    or passes_right(line, edges, point) - passes_over(line, edges, point)
+      == in_quarter(line[edges], point) - in_quarter(line[0], point)
+
+  if edges > 0 and not is_on_line(point, line) {
+    both_ways_agree(line, edges - 1, point)
+    edge_crosses_quarter(line[edges - 1], line[edges], point)
+  }
+}
+
+proof fn none_pass_outside(line: [Point], edges: Int, bounds: Bounds, point: Point) {
+  require 0 <= edges < line.size, every corner in line { bounds.has(corner) }
+  claim bounds.left <= point.x <= bounds.right or passes_over(line, edges, point) == 0
+  claim bounds.bottom <= point.y <= bounds.top or passes_right(line, edges, point) == 0
+
+  if edges > 0 { none_pass_outside(line, edges - 1, bounds, point) }
+}
