@@ -2,7 +2,7 @@
 import server/store
 import ./edges { edge_to_edge }
 import ./geometry { Bounds, Point, bounds_of }
-import ./winding { goes_round, is_closed, is_on_line, winds_around }
+import ./winding { goes_round, is_closed, is_on_line, never_meet, stays_on_one_side, winds_around }
 
 part proofs/shape
 
@@ -53,15 +53,22 @@ pub spec fn Shape.has_inside(self, point: Point) -> Bool {
 }
 
 // For a point that's on the outline, it may give either answer.
-pub fn Shape.surrounds(self, point: Point) -> Bool {
-  claim is_on_line(point, @line) or result == @has_inside(point)
+fn Shape.surrounds(self, point: Point) -> Bool {
+  claim @kind is :area and is_on_line(point, @line) or result == @has_inside(point)
 
   @kind is :area and winds_around(@line, @bounds, point)
 }
 
+pub spec fn has_corner_inside(inner: Shape, outer: Shape) -> Bool {
+  any corner in inner.line { outer.has_inside(corner) }
+}
+
 // Unless their edges meet, one shape is wholly inside the other or wholly outside it. So one point
 // of each is enough.
-pub fn is_one_inside(a: Shape, b: Shape) -> Bool {
+fn is_one_inside(a: Shape, b: Shape) -> Bool {
+  claim has_edge_within(a, b, 0) or result == (has_corner_inside(a, b) or has_corner_inside(b, a))
+
+  proof one_corner_is_enough(a, b)
   a.surrounds(b.line[0]) or b.surrounds(a.line[0])
 }
 
@@ -75,10 +82,14 @@ pub fn edge_gap(a: [Point], i: Size, b: [Point], j: Size) -> i128 {
   edge_to_edge(a[i], a[i + 1], b[j], b[j + 1])
 }
 
-pub spec fn are_near(a: Shape, b: Shape, distance: Int) -> Bool {
-  is_one_inside(a, b) or any i in 0..a.line.size - 1 {
+pub spec fn has_edge_within(a: Shape, b: Shape, distance: Int) -> Bool {
+  any i in 0..a.line.size - 1 {
     any j in 0..b.line.size - 1 { edge_gap(a.line, i, b.line, j) <= distance * distance }
   }
+}
+
+pub spec fn are_near(a: Shape, b: Shape, distance: Int) -> Bool {
+  has_corner_inside(a, b) or has_corner_inside(b, a) or has_edge_within(a, b, distance)
 }
 
 // Returns the distance between two shapes, rounded up, or none if that's more than `reach`.
@@ -89,6 +100,9 @@ pub fn distance_within(a: Shape, b: Shape, reach: Reach) -> Reach? {
       and are_near(a, b, distance)
       and (distance == 0 or not are_near(a, b, distance - 1))
   }
+
+  // Work that's inside a parcel always counts, however short the notice distance is.
+  claim if any corner in a.line { b.has_inside(corner) } { result == 0 }
 
   if is_one_inside(a, b) { return 0 }
   too_far = i128(reach) * reach + 1

@@ -2,10 +2,10 @@
 //
 // The meaning looks straight up from the point, and the code looks to its right. They share no
 // arithmetic, so a slip in one isn't in the other.
-import ./edges { side }
+import ./edges { cross, edge_to_edge, side }
 import ./geometry { Bounds, Point }
 
-part proofs/winding
+part proofs/winding, proofs/moving
 
 // The height of the edge from `left` to `right` over the point, times the edge's width.
 spec fn clearance(left: Point, right: Point, point: Point) -> Int {
@@ -18,9 +18,9 @@ spec fn pass_over(start: Point, end: Point, point: Point) -> Int {
   if start.x <= point.x < end.x and clearance(start, end, point) > 0 { -1 } else { 0 }
 }
 
-spec fn passes_over(line: [Point], edges: Int, point: Point) -> Int {
-  if edges <= 0 or edges >= line.size { return 0 }
-  passes_over(line, edges - 1, point) + pass_over(line[edges - 1], line[edges], point)
+spec fn passes_over(line: [Point], count: Int, point: Point) -> Int {
+  if count <= 0 or count >= line.size { return 0 }
+  passes_over(line, count - 1, point) + pass_over(line[count - 1], line[count], point)
 }
 
 // A closed line goes round a point if it passes over it more often one way than the other.
@@ -62,4 +62,27 @@ pub fn winds_around(line: [Point], bounds: Bounds, point: Point) -> Bool {
   }
 
   turns != 0
+}
+
+pub spec fn never_meet(a: [Point], b: [Point]) -> Bool {
+  every i in 0..a.size - 1 {
+    every j in 0..b.size - 1 { edge_to_edge(a[i], a[i + 1], b[j], b[j + 1]) > 0 }
+  }
+}
+
+// A line that never meets an outline is wholly inside it or wholly outside it.
+pub proof fn stays_on_one_side(line: [Point], outline: [Point]) {
+  require line.size >= 2, is_closed(outline), never_meet(line, outline)
+  claim not is_on_line(line[0], outline)
+  claim every corner in line { goes_round(outline, corner) == goes_round(outline, line[0]) }
+
+  prove every j in 0..outline.size - 1 { not is_on_edge(line[0], outline[j], outline[j + 1]) } by {
+    apart_edges_do_not_touch(line[0], line[1], outline[j], outline[j + 1])
+  }
+
+  prove every at in 0..line.size {
+    goes_round(outline, line[at]) == goes_round(outline, line[0])
+  } by {
+    count_stays_along_line(line, at, outline)
+  }
 }

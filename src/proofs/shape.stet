@@ -1,4 +1,5 @@
 // Why the search may skip a run by its bounds: no two edges are nearer than their rectangles are.
+// And why it tests just one corner of each shape for being inside the other.
 part of shape
 
 // A place on an edge is between the limits that the edge's ends are between.
@@ -66,5 +67,34 @@ proof fn runs_are_beyond_gap(a: [Point], a_run: Run, b: [Point], b_run: Run) {
     every j in b_run.start..b_run.end { a_run.bounds.gap(b_run.bounds) <= edge_gap(a, i, b, j) }
   } by {
     edges_are_beyond_gap(a[i], a[i + 1], a_run.bounds, b[j], b[j + 1], b_run.bounds)
+  }
+}
+
+proof fn edge_gap_is_mutual(a: [Point], i: Size, b: [Point], j: Size) {
+  require i + 1 < a.size, j + 1 < b.size
+  claim edge_to_edge(b[j], b[j + 1], a[i], a[i + 1]) == edge_gap(a, i, b, j)
+}
+
+spec fn first_corner_decides(inner: Shape, outer: Shape) -> Bool {
+  outer.kind is not :area
+    or not is_on_line(inner.line[0], outer.line)
+      and has_corner_inside(inner, outer) == outer.has_inside(inner.line[0])
+}
+
+proof fn one_corner_is_enough(a: Shape, b: Shape) {
+  claim has_edge_within(a, b, 0) or first_corner_decides(a, b) and first_corner_decides(b, a)
+
+  if not has_edge_within(a, b, 0) {
+    prove never_meet(a.line, b.line)
+    prove every j in 0..b.line.size - 1 {
+      every i in 0..a.line.size - 1 {
+        edge_to_edge(b.line[j], b.line[j + 1], a.line[i], a.line[i + 1]) > 0
+      }
+    } by {
+      edge_gap_is_mutual(a.line, i, b.line, j)
+    }
+
+    if b.kind is :area { stays_on_one_side(a.line, b.line) }
+    if a.kind is :area { stays_on_one_side(b.line, a.line) }
   }
 }

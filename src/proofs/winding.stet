@@ -7,9 +7,9 @@ spec fn pass_right(start: Point, end: Point, point: Point) -> Int {
   if end.y <= point.y < start.y and clearance(start, end, point) > 0 { -1 } else { 0 }
 }
 
-spec fn passes_right(line: [Point], edges: Int, point: Point) -> Int {
-  if edges <= 0 or edges >= line.size { return 0 }
-  passes_right(line, edges - 1, point) + pass_right(line[edges - 1], line[edges], point)
+spec fn passes_right(line: [Point], count: Int, point: Point) -> Int {
+  if count <= 0 or count >= line.size { return 0 }
+  passes_right(line, count - 1, point) + pass_right(line[count - 1], line[count], point)
 }
 
 // 1 if the corner is in the quarter of the plane that's above the point and to its right.
@@ -38,22 +38,22 @@ proof fn edge_crosses_quarter(start: Point, end: Point, point: Point) {
 }
 
 // So a line that ends where it began does each as often.
-proof fn both_ways_agree(line: [Point], edges: Int, point: Point) {
-  require 0 <= edges < line.size
+proof fn both_ways_agree(line: [Point], count: Int, point: Point) {
+  require 0 <= count < line.size
   claim is_on_line(point, line)
-    or passes_right(line, edges, point) - passes_over(line, edges, point)
-      == in_quarter(line[edges], point) - in_quarter(line[0], point)
+    or passes_right(line, count, point) - passes_over(line, count, point)
+      == in_quarter(line[count], point) - in_quarter(line[0], point)
 
-  if edges > 0 and not is_on_line(point, line) {
-    both_ways_agree(line, edges - 1, point)
-    edge_crosses_quarter(line[edges - 1], line[edges], point)
+  if count > 0 and not is_on_line(point, line) {
+    both_ways_agree(line, count - 1, point)
+    edge_crosses_quarter(line[count - 1], line[count], point)
   }
 }
 
-proof fn none_pass_outside(line: [Point], edges: Int, bounds: Bounds, point: Point) {
-  require 0 <= edges < line.size, every corner in line { bounds.has(corner) }
-  claim bounds.left <= point.x <= bounds.right or passes_over(line, edges, point) == 0
-  claim bounds.bottom <= point.y <= bounds.top or passes_right(line, edges, point) == 0
+proof fn none_pass_outside(line: [Point], count: Int, bounds: Bounds, point: Point) {
+  require 0 <= count < line.size, every corner in line { bounds.has(corner) }
+  claim bounds.left <= point.x <= bounds.right or passes_over(line, count, point) == 0
+  claim bounds.bottom <= point.y <= bounds.top or passes_right(line, count, point) == 0
 
-  if edges > 0 { none_pass_outside(line, edges - 1, bounds, point) }
+  if count > 0 { none_pass_outside(line, count - 1, bounds, point) }
 }
