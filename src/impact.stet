@@ -1,7 +1,7 @@
 // Who is affected by work at some place, and through which parcels.
 import server/store
 import ./parcel { Parcel, ParcelChanges, ParcelId, PersonId, WarningDays }
-import ./shape { Reach, Shape, are_near, distance_within }
+import ./shape { Reach, Shape, are_apart_by, are_near, distance_within }
 
 // Someone who is listed as both counts as an owner.
 pub type Holding = owner | tenant
@@ -20,11 +20,17 @@ pub spec fn impact_in(affected: Affected, person: PersonId, id: ParcelId) -> Imp
   (try affected.get(person)).get(id)
 }
 
-// There's an impact just if the person must be told, and it has the lease's warning period.
+pub spec fn Impact.describes(self, person: PersonId, parcel: Parcel, place: Shape) -> Bool {
+  (@holding is :owner) == parcel.owners.has(person)
+    and are_apart_by(place, parcel.outline, @distance)
+    and @warning_days == parcel.lease.warning_days
+}
+
+// There's an impact just if the person must be told, and all that it says is true.
 pub spec fn is_right(impact: Impact?, person: PersonId, parcel: Parcel?, place: Shape) -> Bool {
   match (impact, parcel) {
     (some(found), some(land)) =>
-      must_be_told(person, land, place) and found.warning_days == land.lease.warning_days
+      must_be_told(person, land, place) and found.describes(person, land, place)
     (none, some(land)) => not must_be_told(person, land, place)
     (_, none) => impact is none
   }
@@ -86,8 +92,10 @@ fn add_parcel(edit affected: Affected, place: Shape, id: ParcelId, parcel: Parce
   holders = parcel.holders()
   for at, holder in holders {
     invariant every person: PersonId {
-      impact_in(affected, person, id)?.warning_days
-        == if holders[..at].has(person) { some(parcel.lease.warning_days) } else { none }
+      match impact_in(affected, person, id) {
+        some(impact) => holders[..at].has(person) and impact.describes(person, parcel, place)
+        none => not holders[..at].has(person)
+      }
     }
 
     invariant every person: PersonId, other: ParcelId {

@@ -92,14 +92,15 @@ pub spec fn are_near(a: Shape, b: Shape, distance: Int) -> Bool {
   has_corner_inside(a, b) or has_corner_inside(b, a) or has_edge_within(a, b, distance)
 }
 
+// They're that near, and not a millimeter nearer.
+pub spec fn are_apart_by(a: Shape, b: Shape, distance: Int) -> Bool {
+  are_near(a, b, distance) and (distance == 0 or not are_near(a, b, distance - 1))
+}
+
 // Returns the distance between two shapes, rounded up, or none if that's more than `reach`.
 pub fn distance_within(a: Shape, b: Shape, reach: Reach) -> Reach? {
   claim (result is not none) == are_near(a, b, reach)
-  claim if result is some(distance) {
-    distance <= reach
-      and are_near(a, b, distance)
-      and (distance == 0 or not are_near(a, b, distance - 1))
-  }
+  claim if result is some(distance) { distance <= reach and are_apart_by(a, b, distance) }
 
   // Work that's inside a parcel always counts, however short the notice distance is.
   claim if any corner in a.line { b.has_inside(corner) } { result == 0 }
