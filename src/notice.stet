@@ -34,12 +34,20 @@ pub data Notice {
 pub type Status = affected | no_longer_affected | canceled
 
 pub fn Notice.status(self) -> Status {
+  claim (result is :affected) == (@warnings.size > 0)
+  claim if result is not :affected { (result is :canceled) == @work.is_canceled }
+
   if not @warnings.is_empty() { return :affected }
   if @work.is_canceled { :canceled } else { :no_longer_affected }
 }
 
 // The last moment at which a warning is in time.
 pub fn deadline(starts_at: Moment, warning_days: WarningDays) -> Moment {
+  // The routes refuse a start before 1970.
+  claim if starts_at.micros() >= 0 {
+    starts_at.micros() - result.micros() == warning_days * 86_400_000_000
+  }
+
   starts_at - 24h * warning_days
 }
 
@@ -55,10 +63,12 @@ pub spec fn Notice.falls_short(self, late: LateWarning) -> Bool {
     and late.starts_at.micros() - late.warned_at.micros() < late.warning_days * 86_400_000_000
 }
 
+pub spec fn Notice.has_late(self, late: LateWarning) -> Bool {
+  @missed.has(late) or @falls_short(late)
+}
+
 pub fn Notice.late_warnings(self) -> Set<LateWarning> {
-  claim every late: LateWarning {
-    result.has(late) == (@missed.has(late) or @falls_short(late))
-  }
+  claim every late: LateWarning { result.has(late) == @has_late(late) }
 
   var found = copy @missed
   starts_at = @work.starts_at
@@ -79,6 +89,20 @@ pub spec fn impact_listed(notice: Notice?, parcel: ParcelId) -> Impact? {
   (try notice).warnings.get(parcel)?.impact
 }
 
+// A warning keeps its date if they'd already been told about that parcel, and to expect the work no
+// later than this. Any other is dated now.
+pub spec fn Notice.is_dated_after(self, before: Notice?, now: Moment) -> Bool {
+  every parcel, warning in @warnings {
+    if before is some(told)
+        and told.warnings.get(parcel) is some(earlier)
+        and told.work.starts_at <= @work.starts_at {
+      warning.warned_at == earlier.warned_at
+    } else {
+      warning.warned_at == now
+    }
+  }
+}
+
 // Returns the notice to send in place of `before`, or none if this person has nothing new to hear.
 pub fn revise(before: Notice?, work: Summary, impacts: Impacts, now: Moment) -> Notice? {
   // Whether or not it's sent again, their notice lists just the parcels that are affected now.
@@ -91,16 +115,7 @@ pub fn revise(before: Notice?, work: Summary, impacts: Impacts, now: Moment) -> 
   claim if impacts.is_empty() and not is_affected(before) { result is none }
   claim if result is some(sent) { sent.updated_at == now }
 
-  // A warning is only dated earlier than now if they'd already been told about that parcel, and to
-  // expect the work no later than this.
-  claim if result is some(sent) {
-    every parcel, warning in sent.warnings {
-      warning.warned_at == now
-        or before is some(told)
-          and told.warnings.get(parcel)?.warned_at == warning.warned_at
-          and told.work.starts_at <= work.starts_at
-    }
-  }
+  claim if (result else before) is some(notice) { notice.is_dated_after(before, now) }
 
   // No late warning is lost once the work has begun, and none is made up.
   claim if result is some(sent) {
@@ -127,6 +142,35 @@ pub fn revise(before: Notice?, work: Summary, impacts: Impacts, now: Moment) -> 
     missed: missed_by(before, now),
     sent_at: before?.sent_at else now,
     updated_at: now,
+  }
+}
+
+// A warning that was in time is never shown as late, unless the start is brought forward or the
+// lease asks for longer.
+pub proof fn timely_warning_stays_timely(
+  told: Notice,
+  parcel: ParcelId,
+  work: Summary,
+  impacts: Impacts,
+  now: Moment,
+) {
+  require every late: LateWarning {
+    if told.has_late(late) { late.parcel != parcel }
+  }
+
+  require told.work.starts_at <= work.starts_at
+  require told.warnings.get(parcel) is some(warning)
+    and (impacts.get(parcel)?.warning_days else 0) <= warning.impact.warning_days
+
+  claim if revise(told, work, impacts, now) is some(sent) {
+    every late: LateWarning {
+      if sent.has_late(late) { late.parcel != parcel }
+    }
+  }
+
+  if told.warnings.get(parcel) is some(Warning { impact, warned_at }) {
+    (warning_days, starts_at) = (impact.warning_days, told.work.starts_at)
+    prove not told.has_late(LateWarning { parcel, warning_days, warned_at, starts_at })
   }
 }
 
