@@ -5,12 +5,14 @@ import server/http { SignedIn, Staff }
 import server/saved_state { Tx }
 import server/store
 import ./impact {
-  Affected, Impact, Impacts, affected_by_changes, find_affected, impact_in, is_right,
+  Affected, Impact, Impacts, affected_by_changes, find_affected, impact_in, is_right, must_be_told,
 }
-import ./notice { Notice, Summary, impact_listed, revise }
+import ./notice { Notice, Summary, impact_listed, is_affected, revise }
 import ./parcel { Parcel, ParcelChanges, ParcelId, PersonId }
 import ./shape { Shape }
 import ./work { Plan, Work, WorkId }
+
+part invariants
 
 pub const manager_role = 1
 pub const admin_role = 2
@@ -39,17 +41,6 @@ pub State is store.Tables
 
 pub const database = saved_state.Database<State>.new()
 
-pub spec fn State.listed(self, id: WorkId, person: PersonId, parcel: ParcelId) -> Impact? {
-  impact_listed(@notices.row((id, person)), parcel)
-}
-
-// Everyone's notice of this work lists just those of their parcels that are near enough to `place`.
-pub spec fn State.has_told_all(self, id: WorkId, place: Shape) -> Bool {
-  every person: PersonId, parcel: ParcelId {
-    is_right(@listed(id, person, parcel), person, @parcels.row(parcel), place)
-  }
-}
-
 // Saves the parcels, and corrects the notices of all open work. So a new tenant hears of work that
 // was announced before they came, and a former one hears that it no longer affects them.
 pub fn State.change_parcels(edit self, changes: ParcelChanges, now: Moment) {
@@ -64,6 +55,9 @@ pub fn State.change_parcels(edit self, changes: ParcelChanges, now: Moment) {
       @has_told_all(id, work.plan.place)
     }
   }
+
+  claim identical(@works, old @works)
+  claim if (old self).is_valid(now) { @is_valid(now) }
 
   former_holders = holders_of(changes, @parcels)
   apply(changes, edit @parcels)
@@ -82,6 +76,12 @@ pub fn State.change_parcels(edit self, changes: ParcelChanges, now: Moment) {
           and not _rest.rows_left().has(id)
           and (old self).has_told_all(id, work.plan.place) {
         @has_told_all(id, work.plan.place)
+      }
+    }
+
+    invariant every id: WorkId, person: PersonId {
+      if is_up_to_date(saved.notices.row((id, person)), works.row(id)) {
+        is_up_to_date(@notices.row((id, person)), works.row(id))
       }
     }
 
@@ -153,6 +153,12 @@ fn State.remeasure(
     )
   }
 
+  claim every person: PersonId {
+    if not work.is_canceled and is_up_to_date((old @notices).row((id, person)), work) {
+      is_up_to_date(@notices.row((id, person)), work)
+    }
+  }
+
   affected = affected_by_changes(work.plan.place, changes)
   summary = work.summary()
   people = former_holders.union(Set.of(affected.keys()))
@@ -171,6 +177,12 @@ fn State.remeasure(
           } else {
             (old self).listed(id, done, parcel)
           }
+      }
+    }
+
+    invariant every anyone: PersonId {
+      if not work.is_canceled and is_up_to_date((old @notices).row((id, anyone)), work) {
+        is_up_to_date(@notices.row((id, anyone)), work)
       }
     }
 
@@ -200,13 +212,28 @@ fn with_unchanged(take impacts: Impacts, notice: Notice?, changes: ParcelChanges
 }
 
 pub fn State.announce(edit self, id: WorkId, plan: Plan, now: Moment) {
+  require not @works.has(id)
+  claim @works.row(id) == Work { plan, revision: 1, is_canceled: false }
   claim @has_told_all(id, plan.place)
+  claim @differs_only_in_work(old self, id)
+  claim if (old self).is_valid(now) { @is_valid(now) }
 
   @publish(id, Work { plan, revision: 1, is_canceled: false }, now)
 }
 
 pub fn State.change_plan(edit self, id: WorkId, plan: Plan, now: Moment) {
   claim if succeeds and (old @works).row(id)?.plan != plan { @has_told_all(id, plan.place) }
+  claim succeeds == ((old @works).row(id) is some(work) and work.is_open(now))
+  claim if succeeds and (old @works).row(id) is some(was) {
+    @works.row(id) is some(saved)
+      and saved.plan == plan
+      and not saved.is_canceled
+      and saved.revision == if plan == was.plan { was.revision } else { was.revision + 1 }
+  }
+
+  claim if fails or (old @works).row(id)?.plan == plan { identical(self, old self) }
+  claim @differs_only_in_work(old self, id)
+  claim if (old self).is_valid(now) { @is_valid(now) }
 
   work = @open_work(id, now)
   if plan != work.plan {
@@ -218,6 +245,25 @@ pub fn State.cancel(edit self, id: WorkId, now: Moment) {
   claim if succeeds {
     every person: PersonId, parcel: ParcelId { @listed(id, person, parcel) is none }
   }
+
+  claim succeeds == ((old @works).row(id) is some(work) and work.is_open(now))
+  claim if succeeds and (old @works).row(id) is some(was) {
+    @works.row(id) is some(saved)
+      and saved.plan == was.plan
+      and saved.is_canceled
+      and saved.revision == was.revision + 1
+  }
+
+  // Whoever was affected is shown that it's canceled.
+  claim every person: PersonId {
+    if succeeds and is_affected((old @notices).row((id, person))) {
+      @notices.row((id, person)) is some(notice) and notice.status() is :canceled
+    }
+  }
+
+  claim if fails { identical(self, old self) }
+  claim @differs_only_in_work(old self, id)
+  claim if (old self).is_valid(now) { @is_valid(now) }
 
   work = @open_work(id, now)
   @publish(id, Work { ..work, is_canceled: true, revision: work.revision + 1 }, now)
@@ -235,13 +281,15 @@ fn State.open_work(self, id: WorkId, now: Moment) -> Work {
 // Saves the work, and tells both those whom it affects and those whom it did.
 fn State.publish(edit self, id: WorkId, work: Work, now: Moment) {
   claim if work.is_canceled {
-    every person: PersonId, parcel: ParcelId { @listed(id, person, parcel) is none }
+    every person: PersonId { not is_affected(@notices.row((id, person))) }
   } else {
     @has_told_all(id, work.plan.place)
   }
 
-  claim every other: WorkId, person: PersonId {
-    other == id or identical(@notices.row((other, person)), (old @notices).row((other, person)))
+  claim identical(@works.row(id), some(work))
+  claim @differs_only_in_work(old self, id)
+  claim every person: PersonId {
+    has_heard(@notices.row((id, person)), (old @notices).row((id, person)), work.summary())
   }
 
   @works.put(id, work)
@@ -249,15 +297,21 @@ fn State.publish(edit self, id: WorkId, work: Work, now: Moment) {
   summary = work.summary()
   people = @recipients(id).union(Set.of(affected.keys()))
   for person in people {
-    invariant identical(@parcels, old @parcels)
     invariant every other: WorkId, anyone: PersonId {
-      other == id and people.has(anyone)
+      other == id and people.has(anyone) and not _rest.has(anyone)
         or identical(@notices.row((other, anyone)), (old @notices).row((other, anyone)))
     }
 
     invariant every done: PersonId, parcel: ParcelId {
       if people.has(done) and not _rest.has(done) {
         @listed(id, done, parcel) == impact_in(affected, done, parcel)
+      }
+    }
+
+    invariant every done: PersonId {
+      if people.has(done) and not _rest.has(done) {
+        has_heard(@notices.row((id, done)), (old @notices).row((id, done)), summary)
+          and (affected.has(done) or not is_affected(@notices.row((id, done))))
       }
     }
 
@@ -273,6 +327,15 @@ fn State.recipients(self, id: WorkId) -> Set<PersonId> {
   Set.of(@notices.all().under(id).keys().map(key => key.1))
 }
 
+// Whoever is or just was affected has these details, and anyone else's notice is left as it was.
+spec fn has_heard(notice: Notice?, before: Notice?, work: Summary) -> Bool {
+  if is_affected(notice) or is_affected(before) {
+    notice?.work == work
+  } else {
+    identical(notice, before)
+  }
+}
+
 fn State.tell(
   edit self,
   id: WorkId,
@@ -282,6 +345,8 @@ fn State.tell(
   now: Moment,
 ) {
   claim every parcel: ParcelId { @listed(id, person, parcel) == impacts.get(parcel) }
+  claim is_affected(@notices.row((id, person))) == not impacts.is_empty()
+  claim has_heard(@notices.row((id, person)), (old @notices).row((id, person)), work)
   claim @notices.differs_only_at(old @notices, (id, person))
   claim identical(@parcels, old @parcels) and identical(@works, old @works)
 
@@ -361,5 +426,10 @@ pub State is saved_state.Stored {
     })
 
     tx.guard_rule("work is never removed, and only changes while it's open", closed_work_stays)
+
+    // This would be too slow to check on each change.
+    if not tx.skips_proof {
+      proved require if before.is_valid(tx.now) { after.is_valid(tx.now) }
+    }
   }
 }

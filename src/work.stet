@@ -9,7 +9,17 @@ pub data Plan { title: Text, description: Text, place: Shape, starts_at: Moment,
 
 pub data Work { plan: Plan, revision: Int, is_canceled: Bool }
 
+pub spec fn Work.is_summed_up_by(self, summary: Summary) -> Bool {
+  summary.revision == @revision
+    and summary.title == @plan.title
+    and summary.starts_at == @plan.starts_at
+    and summary.ends_at == @plan.ends_at
+    and summary.is_canceled == @is_canceled
+}
+
 pub fn Work.summary(self) -> Summary {
+  claim @is_summed_up_by(result)
+
   Summary {
     revision: @revision,
     title: @plan.title,
@@ -28,4 +38,8 @@ pub fn Work.stage(self, now: Moment) -> Stage {
 }
 
 // Work that isn't open is a record of what happened, and neither it nor its notices change.
-pub fn Work.is_open(self, now: Moment) -> Bool { @stage(now) is :planned | :under_way }
+pub fn Work.is_open(self, now: Moment) -> Bool {
+  claim result == (not @is_canceled and now < @plan.ends_at)
+
+  @stage(now) is :planned | :under_way
+}

@@ -1,0 +1,64 @@
+// What's true of the stored data after every change. `State.rules` has it proved for every route.
+part of state
+
+pub spec fn State.listed(self, id: WorkId, person: PersonId, parcel: ParcelId) -> Impact? {
+  impact_listed(@notices.row((id, person)), parcel)
+}
+
+// Everyone's notice of this work lists just those of their parcels that are near enough to `place`.
+pub spec fn State.has_told_all(self, id: WorkId, place: Shape) -> Bool {
+  every person: PersonId, parcel: ParcelId {
+    is_right(@listed(id, person, parcel), person, @parcels.row(parcel), place)
+  }
+}
+
+// A notice that lists a parcel has the work's latest details, and canceled work affects nobody. One
+// that lists none may be older, but doesn't call work canceled that isn't.
+spec fn is_up_to_date(notice: Notice?, work: Work?) -> Bool {
+  told = notice else return true
+  latest = work else return false
+  if told.warnings.is_empty() { return latest.is_canceled or not told.work.is_canceled }
+  not latest.is_canceled and latest.is_summed_up_by(told.work)
+}
+
+// Every notice is up to date, and every piece of open work has just the right ones.
+pub spec fn State.is_valid(self, now: Moment) -> Bool {
+  (every id: WorkId, person: PersonId { is_up_to_date(@notices.row((id, person)), @works.row(id)) })
+    and every id: WorkId {
+      if @works.row(id) is some(work) and work.is_open(now) { @has_told_all(id, work.plan.place) }
+    }
+}
+
+pub proof fn new_state_is_valid(now: Moment) { claim State {}.is_valid(now) }
+
+// So it stays true between changes, unless the clock is set back to before some work's end.
+pub proof fn waiting_keeps_it_valid(state: State, now: Moment, later: Moment) {
+  require state.is_valid(now), now <= later
+  claim state.is_valid(later)
+}
+
+// Nothing has changed but this work and its notices.
+pub spec fn State.differs_only_in_work(self, before: State, id: WorkId) -> Bool {
+  identical(@parcels, before.parcels)
+    and identical(@inviters, before.inviters)
+    and (every other: WorkId {
+      other == id or identical(@works.row(other), before.works.row(other))
+    })
+    and every other: WorkId, person: PersonId {
+      other == id or identical(@notices.row((other, person)), before.notices.row((other, person)))
+    }
+}
+
+// Whoever open work affects is shown that it does, and whoever it has left is shown that too.
+pub proof fn status_is_right(state: State, id: WorkId, person: PersonId, now: Moment) {
+  require state.is_valid(now)
+  claim if state.works.row(id) is some(work) and work.is_open(now) {
+    if any parcel: ParcelId {
+      state.parcels.row(parcel) is some(land) and must_be_told(person, land, work.plan.place)
+    } {
+      state.notices.row((id, person)) is some(notice) and notice.status() is :affected
+    } else if state.notices.row((id, person)) is some(notice) {
+      notice.status() is :no_longer_affected
+    }
+  }
+}
