@@ -37,6 +37,17 @@ pub proof fn waiting_keeps_it_valid(state: State, now: Moment, later: Moment) {
   claim state.is_valid(later)
 }
 
+// A notice is left alone, or else it's sent again with the right dates.
+spec fn follows(notice: Notice?, before: Notice?, now: Moment) -> Bool {
+  identical(notice, before) or notice is some(sent) and sent.is_sent_after(before, now)
+}
+
+pub spec fn State.notices_follow(self, before: State, now: Moment) -> Bool {
+  every id: WorkId, person: PersonId {
+    follows(@notices.row((id, person)), before.notices.row((id, person)), now)
+  }
+}
+
 // Nothing has changed but this work and its notices.
 pub spec fn State.differs_only_in_work(self, before: State, id: WorkId) -> Bool {
   identical(@parcels, before.parcels)

@@ -91,7 +91,7 @@ pub spec fn impact_listed(notice: Notice?, parcel: ParcelId) -> Impact? {
 
 // A warning keeps its date if they'd already been told about that parcel, and to expect the work no
 // later than this. Any other is dated now.
-pub spec fn Notice.is_dated_after(self, before: Notice?, now: Moment) -> Bool {
+spec fn Notice.is_dated_after(self, before: Notice?, now: Moment) -> Bool {
   every parcel, warning in @warnings {
     if before is some(told)
         and told.warnings.get(parcel) is some(earlier)
@@ -103,6 +103,22 @@ pub spec fn Notice.is_dated_after(self, before: Notice?, now: Moment) -> Bool {
   }
 }
 
+// No late warning is lost once the work has begun, and none is made up.
+spec fn Notice.has_record_of(self, before: Notice?, now: Moment) -> Bool {
+  every late: LateWarning {
+    @missed.has(late)
+      == (before is some(told)
+        and (told.missed.has(late) or told.work.starts_at <= now and told.falls_short(late)))
+  }
+}
+
+pub spec fn Notice.is_sent_after(self, before: Notice?, now: Moment) -> Bool {
+  @updated_at == now
+    and @sent_at == (before?.sent_at else now)
+    and @is_dated_after(before, now)
+    and @has_record_of(before, now)
+}
+
 // Returns the notice to send in place of `before`, or none if this person has nothing new to hear.
 pub fn revise(before: Notice?, work: Summary, impacts: Impacts, now: Moment) -> Notice? {
   // Whether or not it's sent again, their notice lists just the parcels that are affected now.
@@ -110,21 +126,12 @@ pub fn revise(before: Notice?, work: Summary, impacts: Impacts, now: Moment) -> 
     impact_listed(result else before, parcel) == impacts.get(parcel)
   }
 
+  claim is_affected(result else before) == not impacts.is_empty()
+
   // Whoever is affected has the latest details, and so does whoever was until now.
   claim if not impacts.is_empty() or is_affected(before) { (result else before)?.work == work }
   claim if impacts.is_empty() and not is_affected(before) { result is none }
-  claim if result is some(sent) { sent.updated_at == now }
-
-  claim if (result else before) is some(notice) { notice.is_dated_after(before, now) }
-
-  // No late warning is lost once the work has begun, and none is made up.
-  claim if result is some(sent) {
-    every late: LateWarning {
-      sent.missed.has(late)
-        == (before is some(told)
-          and (told.missed.has(late) or told.work.starts_at <= now and told.falls_short(late)))
-    }
-  }
+  claim if result is some(sent) { sent.is_sent_after(before, now) }
 
   if impacts.is_empty() and not is_affected(before) { return none }
   var warnings = Map<ParcelId, Warning>()

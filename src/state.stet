@@ -56,7 +56,13 @@ pub fn State.change_parcels(edit self, changes: ParcelChanges, now: Moment) {
     }
   }
 
+  claim every id: WorkId, person: PersonId {
+    @works.row(id) is some(work) and work.is_open(now)
+      or identical(@notices.row((id, person)), (old @notices).row((id, person)))
+  }
+
   claim identical(@works, old @works)
+  claim @notices_follow(old self, now)
   claim if (old self).is_valid(now) { @is_valid(now) }
 
   former_holders = holders_of(changes, @parcels)
@@ -65,7 +71,7 @@ pub fn State.change_parcels(edit self, changes: ParcelChanges, now: Moment) {
   works = copy @works
   for row in works.all() {
     invariant every id: WorkId, person: PersonId {
-      if _rest.rows_left().has(id) {
+      if _rest.rows_left().has(id) or not (works.row(id) is some(work) and work.is_open(now)) {
         identical(@notices.row((id, person)), saved.notices.row((id, person)))
       }
     }
@@ -84,6 +90,8 @@ pub fn State.change_parcels(edit self, changes: ParcelChanges, now: Moment) {
         is_up_to_date(@notices.row((id, person)), works.row(id))
       }
     }
+
+    invariant @notices_follow(saved, now)
 
     if not row.value().is_open(now) { continue }
     @remeasure(row.key(), row.value(), changes, former_holders, now)
@@ -159,6 +167,8 @@ fn State.remeasure(
     }
   }
 
+  claim @notices_follow(old self, now)
+
   affected = affected_by_changes(work.plan.place, changes)
   summary = work.summary()
   people = former_holders.union(Set.of(affected.keys()))
@@ -185,6 +195,8 @@ fn State.remeasure(
         is_up_to_date(@notices.row((id, anyone)), work)
       }
     }
+
+    invariant @notices_follow(old self, now)
 
     impacts =
       with_unchanged(affected.get(person) else Impacts(), @notices.get((id, person)), changes)
@@ -216,6 +228,7 @@ pub fn State.announce(edit self, id: WorkId, plan: Plan, now: Moment) {
   claim @works.row(id) == Work { plan, revision: 1, is_canceled: false }
   claim @has_told_all(id, plan.place)
   claim @differs_only_in_work(old self, id)
+  claim @notices_follow(old self, now)
   claim if (old self).is_valid(now) { @is_valid(now) }
 
   @publish(id, Work { plan, revision: 1, is_canceled: false }, now)
@@ -233,6 +246,7 @@ pub fn State.change_plan(edit self, id: WorkId, plan: Plan, now: Moment) {
 
   claim if fails or (old @works).row(id)?.plan == plan { identical(self, old self) }
   claim @differs_only_in_work(old self, id)
+  claim @notices_follow(old self, now)
   claim if (old self).is_valid(now) { @is_valid(now) }
 
   work = @open_work(id, now)
@@ -263,6 +277,7 @@ pub fn State.cancel(edit self, id: WorkId, now: Moment) {
 
   claim if fails { identical(self, old self) }
   claim @differs_only_in_work(old self, id)
+  claim @notices_follow(old self, now)
   claim if (old self).is_valid(now) { @is_valid(now) }
 
   work = @open_work(id, now)
@@ -292,6 +307,8 @@ fn State.publish(edit self, id: WorkId, work: Work, now: Moment) {
     has_heard(@notices.row((id, person)), (old @notices).row((id, person)), work.summary())
   }
 
+  claim @notices_follow(old self, now)
+
   @works.put(id, work)
   affected = if work.is_canceled { Affected() } else { find_affected(work.plan.place, @parcels) }
   summary = work.summary()
@@ -314,6 +331,8 @@ fn State.publish(edit self, id: WorkId, work: Work, now: Moment) {
           and (affected.has(done) or not is_affected(@notices.row((id, done))))
       }
     }
+
+    invariant @notices_follow(old self, now)
 
     @tell(id, person, summary, affected.get(person) else Impacts(), now)
   }
@@ -347,6 +366,7 @@ fn State.tell(
   claim every parcel: ParcelId { @listed(id, person, parcel) == impacts.get(parcel) }
   claim is_affected(@notices.row((id, person))) == not impacts.is_empty()
   claim has_heard(@notices.row((id, person)), (old @notices).row((id, person)), work)
+  claim follows(@notices.row((id, person)), (old @notices).row((id, person)), now)
   claim @notices.differs_only_at(old @notices, (id, person))
   claim identical(@parcels, old @parcels) and identical(@works, old @works)
 
@@ -411,7 +431,8 @@ pub State is saved_state.Stored {
     tx.guard_rule("only managers change anything", only_managers)
 
     notices_stay = notices.all_changes(before.notices, (_, _, notice) => notice is not none)
-    tx.guard_rule("a notice is never removed", notices_stay)
+    kept_notices = tx.keeps_rule("a notice is never removed", notices_stay)
+    proved require kept_notices
 
     late_stays = notices.all_changes(before.notices, (_, old_notice, new_notice) => {
       told = old_notice else return true
@@ -419,17 +440,29 @@ pub State is saved_state.Stored {
       new_notice is some(notice) and notice.late_warnings().has_all(kept)
     })
 
-    tx.guard_rule("a late warning stays on record once the work has begun", late_stays)
+    kept_late = tx.keeps_rule("a late warning stays on record once the work has begun", late_stays)
+    proved require kept_late
 
     closed_work_stays = works.all_changes(before.works, (_, old_work, new_work) => {
       new_work is not none and (old_work?.is_open(tx.now) else true)
     })
 
-    tx.guard_rule("work is never removed, and only changes while it's open", closed_work_stays)
+    kept_work =
+      tx.keeps_rule("work is never removed, and only changes while it's open", closed_work_stays)
+    proved require kept_work
 
-    // This would be too slow to check on each change.
+    closed_notices_stay = notices.all_changes(before.notices, ((id, _), _, _) => {
+      before.works.read(id, work => work.is_open(tx.now)) else true
+    })
+
+    kept_closed_notices =
+      tx.keeps_rule("a notice only changes while its work is open", closed_notices_stay)
+    proved require kept_closed_notices
+
+    // These would be too slow to check on each change.
     if not tx.skips_proof {
       proved require if before.is_valid(tx.now) { after.is_valid(tx.now) }
+      proved require after.notices_follow(before, tx.now)
     }
   }
 }

@@ -177,6 +177,10 @@ fn retitle(edit state: State) {
   _ = state.works.update("0", work => work.plan.title = "Crane")
 }
 
+fn retitle_notice(edit state: State) {
+  _ = state.notices.update(("0", "0"), notice => notice.work.title = "Crane")
+}
+
 fn clear_notice(edit state: State) {
   _ = state.notices.update(("0", "0"), it => it.warnings.clear())
 }
@@ -203,4 +207,9 @@ test "work is never removed, and only changes while it's open" {
   expect rule_broken_by(4, retitle) is none
   expect rule_broken_by(5, retitle) == rule
   expect rule_broken_by(0, state => state.works.remove("0")) == rule
+}
+
+test "a notice only changes while its work is open" {
+  expect rule_broken_by(4, retitle_notice) is none
+  expect rule_broken_by(5, retitle_notice) == "a notice only changes while its work is open"
 }
