@@ -17,6 +17,16 @@ import ./work_routes
 import ./state { admin_role, database, manager_role }
 
 fn add_routes(edit router: http.Router<Text>) {
+  // Every route is for managers alone, but for these.
+  claim before http.Router.adds(_, route, _) {
+    match route.text {
+      "POST /join" | "POST /login" | "GET /healthz" => true
+      "POST /logout" | "POST /password" | "GET /inbox" | "GET /inbox/:id" =>
+        route.entry is :credential
+      else => route.entry is :staff
+    }
+  }
+
   accounts.add_routes(edit router)
   people_routes.add_routes(edit router)
   parcel_routes.add_routes(edit router)

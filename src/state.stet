@@ -428,7 +428,8 @@ pub State is saved_state.Stored {
       and works.all_changes(before.works, (_, _, _) => is_manager)
       and inviters.all_changes(before.inviters, (_, _, _) => is_manager)
       and notices.all_changes(before.notices, (_, _, _) => is_manager)
-    tx.guard_rule("only managers change anything", only_managers)
+    kept_roles = tx.keeps_rule("only managers change anything", only_managers)
+    proved require kept_roles
 
     notices_stay = notices.all_changes(before.notices, (_, _, notice) => notice is not none)
     kept_notices = tx.keeps_rule("a notice is never removed", notices_stay)
