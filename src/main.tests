@@ -455,12 +455,80 @@ test "a manager's unused codes end with their role" {
   })
 }
 
+fn id_of(admin: TestClient, name: Str) -> Text {
+  people = admin.get("/people")
+  for i in 0..people.int_at("items.size") {
+    if people.text_at("items.{i}.name") == name { return people.text_at("items.{i}.id") }
+  }
+
+  panic("nobody has that name")
+}
+
+test "only someone of a higher role can take over an account" {
+  // Ann and Bo are landholders, and Max and Mel are managers.
+  caller = each("ann", "max", "admin")
+  target = each("ann", "bo", "max", "mel", "admin")
+  is_allowed = match (caller, target) {
+    ("max", "ann" | "bo") | ("admin", "ann" | "bo" | "max" | "mel") => true
+    else => false
+  }
+
+  with_server(() => {
+    admin = log_in("admin")
+    for name in ["ann", "bo"] { _ = joined(admin, name) }
+    for name in ["max", "mel"] { _ = new_manager(admin, name) }
+    (path, session) = ("/people/{id_of(admin, target)}/code", log_in(target))
+    expect anonymous().post(path, `{"resets_password":true}`).status() == 401
+
+    reply = log_in(caller).post(path, `{"resets_password":true}`)
+    expect reply.status() == if is_allowed { 201 } else { 403 }
+    expect session.get("/inbox").status() == if is_allowed { 401 } else { 200 }
+    login = anonymous().post("/login", "name={target}&password={target}+password", :form)
+    expect login.status() == if is_allowed { 401 } else { 200 }
+  })
+}
+
+test "a new code ends the one before it, and the person keeps their inbox" {
+  with_farm(Farm { admin, .. } => {
+    _ = admin.post("/works", plan(at(0, 50)))
+    (manager, _) = new_manager(admin, "max")
+    path = "/people/{id_of(admin, "ann")}/code"
+    first = manager.post(path, `{"resets_password":true}`)
+    second = admin.post(path, `{}`)
+    expect join(first, "the manager's choice").status() == 403
+    expect join(second, "ann password").status() == 200
+    expect join(first, "the manager's choice").status() == 403
+    expect inbox(log_in("ann")) == ["affected a"]
+  })
+}
+
+test "when joining races with a new code, just one of them works" {
+  with_server(() => {
+    admin = log_in("admin")
+    invitation = invite(admin, "ann")
+    statuses = simulate(only: [], () => tasks.map_index(2, i => match i {
+      0 => join(invitation, "ann password").status()
+      else => admin.post("/people/{invitation.text_at("id")}/code", `{}`).status()
+    }))
+
+    expect statuses == [200, 409] or statuses == [403, 201]
+    login = anonymous().post("/login", "name=ann&password=ann+password", :form)
+    expect login.status() == if statuses[0] == 200 { 200 } else { 401 }
+  })
+}
+
 // Each customer is a landholder who has a late notice, a long way from any other.
 fn set_up_landholder(name: Str) -> Customer {
   admin = log_in("admin")
   (person, spare) = (joined(admin, name), log_in(name))
   (manager, role) = new_manager(admin, "{name}-manager")
-  _ = invite(admin, "{name}-partner")
+
+  // The access test copies these. Left to itself, it would reset its own people's passwords.
+  partner = invite(admin, "{name}-partner").text_at("id")
+  for body in [`{}`, `{"resets_password":true}`] {
+    expect admin.post("/people/{partner}/code", body).status() == 201
+  }
+
   owners = "\"{name}\",\"{name}-partner\""
   x = 10_000 * admin.get("/people").int_at("items.size")
   _ = upload(admin, [square("{name}-field", x, name).replace("\"{name}\"", owners)])
@@ -486,10 +554,6 @@ test "each route keeps landholders apart, and the managers' routes from them" {
   set_time_limit(5m)
 
   access_test.run(with_server, set_up_landholder, [
-    // This would reset the passwords of the test's own people, and so end their sessions. The
-    // scenes above test who may use it.
-    :untested("POST /people/:id/code"),
-
     // A code works for whoever holds it, with no session.
     :shared_input("POST /join", "code"),
     :outlives_removal("POST /join"),
