@@ -378,6 +378,28 @@ test "managers see whose warning came too late, by each lease's own period" {
   })
 }
 
+// Follows `next` with one item on each page, and returns that field of each.
+fn one_by_one(client: TestClient, path: Str, field: Str) -> List<Text> {
+  var found = List<Text>(), from = ""
+  loop {
+    page = client.get("{path}limit=1&from={from}")
+    expect page.int_at("items.size") == 1
+    found.push(page.text_at("items.0.{field}"))
+    if page.json_at("next") == "null" { return found }
+    from = page.text_at("next")
+  }
+}
+
+test "the pages of the late list have each late notice once, newest work first" {
+  with_farm(Farm { admin, .. } => {
+    ids = ["03-02", "03-20", "03-03", "03-04"].map(
+      starts => admin.post("/works", plan(at(100, 50), starts)).text_at("id")
+    )
+    expect one_by_one(admin, "/late-notices?", "notice.work") == [3, 3, 2, 2, 0, 0].map(i => ids[i])
+    expect one_by_one(admin, "/late-notices?work={ids[2]}&", "person") == ["bo", "ann"]
+  })
+}
+
 test "a move at the last minute is late only for those who are newly affected" {
   with_farm(Farm { admin, .. } => {
     id = admin.post("/works", plan(at(0, 50))).text_at("id")

@@ -85,6 +85,12 @@ pub fn Notice.late_warnings(self) -> Set<LateWarning> {
   found
 }
 
+pub fn Notice.has_any_late(self) -> Bool {
+  claim result == any late: LateWarning { @has_late(late) }
+
+  not @late_warnings().is_empty()
+}
+
 pub spec fn impact_listed(notice: Notice?, parcel: ParcelId) -> Impact? {
   (try notice).warnings.get(parcel)?.impact
 }

@@ -24,7 +24,7 @@ data NoticeIndexes { inbox: store.Index<(PersonId, Moment)>, late: store.Index<W
 NoticeIndexes is store.Indexes<NoticeKey, Notice> {
   fn add_keys(edit self, key: NoticeKey, notice: Notice) {
     @inbox.add((key.1, notice.updated_at))
-    if not notice.late_warnings().is_empty() { @late.add(key.0) }
+    if notice.has_any_late() { @late.add(key.0) }
   }
 }
 
@@ -408,9 +408,24 @@ pub fn State.late_notices(
   from: Str,
   limit: Int,
 ) -> store.Page<(NoticeKey, Notice)> {
+  @late_rows(id).page(from, limit, (key, notice) => (key, notice))
+}
+
+type NoticesBy<Key: store.SavedKey> =
+  store.Iter<NoticeKey, Notice, store.InMemory, store.ByIndex<Key>>
+
+fn State.late_rows(self, only: WorkId?) -> NoticesBy<WorkId> {
+  // It has every notice with a late warning, and no other.
+  claim every id: WorkId, person: PersonId {
+    result.keys().has((id, person))
+      == (@notices.row((id, person)) is some(notice)
+        and notice.has_any_late()
+        and (only else id) == id)
+  }
+
   var rows = @notices.all_by(it => it.late)
-  if id is some(only) { rows = rows.from(only).through(only) }
-  rows.reversed().page(from, limit, (key, notice) => (key, notice))
+  if only is some(id) { rows = rows.from(id).through(id) }
+  rows.reversed()
 }
 
 pub fn State.people_told(self, id: WorkId) -> Int { @notices.count_under(id) }
