@@ -8,3 +8,6 @@ limits src/main.stet
   may edit ($DATA or data) including $MORE_DATA
   // So that the proofs in State.rules cover every change.
   nobody may use saved_state.Tx.skip_proof
+  // These count everyone's notices and don't ask who the caller is, so they're kept to a module whose
+  // routes are all for managers.
+  only src/work_routes may use src/state.State.people_told, src/state.State.people_told_late

@@ -1,6 +1,10 @@
 // What's true of the stored data after every change. `State.rules` has it proved for every route.
 part of state
 
+pub spec fn State.notice_to(self, person: PersonId, id: WorkId) -> Notice? {
+  @notices.row((id, person))
+}
+
 pub spec fn State.listed(self, id: WorkId, person: PersonId, parcel: ParcelId) -> Impact? {
   impact_listed(@notices.row((id, person)), parcel)
 }

@@ -599,3 +599,32 @@ test "a landholder can't tell that there's work near someone else" {
     )
   })
 }
+
+test "a landholder can't tell who else is told of the same work" {
+  two_worlds.run(with_server, worlds => {
+    admin = log_in("admin")
+    (ann, bo) = (joined(admin, "ann"), joined(admin, "bo"))
+    _ = upload(admin, [square("b", 100, "bo")])
+    for starts in ["03-02", "03-20"] { _ = admin.post("/works", plan(at(100, 50), starts)) }
+    _ = worlds.secretly(owner: ann, outsiders: [bo, anonymous()], () => upload(admin, [
+      square("a", 0, "ann"),
+      square("b", 100, "bo", ["ann"]),
+    ]))
+    worlds.also_get(["/inbox?limit=1", "/inbox?limit=2"])
+  })
+}
+
+test "someone whom the work has left can't tell where it went" {
+  two_worlds.run(with_server, worlds => {
+    admin = log_in("admin")
+    (ann, bo) = (joined(admin, "ann"), joined(admin, "bo"))
+    _ = upload(admin, [square("a", 0, "ann"), square("b", 1000, "bo")])
+    path = "/works/{admin.post("/works", plan(at(1000, 50))).text_at("id")}"
+    _ = worlds.secretly_either(
+      owner: ann,
+      outsiders: [bo, anonymous()],
+      () => admin.put(path, plan(at(0, 50))),
+      () => admin.put(path, plan(at(5000, 50))),
+    )
+  })
+}

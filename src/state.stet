@@ -375,6 +375,9 @@ fn State.tell(
   }
 }
 
+type NoticesBy<Key: store.SavedKey> =
+  store.Iter<NoticeKey, Notice, store.InMemory, store.ByIndex<Key>>
+
 // The latest news comes first.
 pub fn State.inbox(
   self,
@@ -382,8 +385,21 @@ pub fn State.inbox(
   from: Str,
   limit: Int,
 ) -> store.Page<(WorkId, Notice)> {
-  rows = @notices.all_by(it => it.inbox).under(caller.id).reversed()
-  rows.page(from, limit, ((id, _), notice) => (id, notice))
+  claim every (id, notice) in result.items { identical(@notice_to(caller.id, id), some(notice)) }
+
+  // The walk has only the caller's rows, but the store's claims don't say that of its pages.
+  @rows_for(caller.id).page(from, limit, ((id, person), notice) => {
+    if person == caller.id { some((id, notice)) } else { none }
+  })
+}
+
+fn State.rows_for(self, reader: PersonId) -> NoticesBy<(PersonId, Moment)> {
+  // It has all of their notices, and nobody else's.
+  claim every id: WorkId, person: PersonId {
+    result.keys().has((id, person)) == (person == reader and @notice_to(person, id) is not none)
+  }
+
+  @notices.all_by(it => it.inbox).under(reader).reversed()
 }
 
 pub fn State.own_notice(self, caller: SignedIn<Text>, id: WorkId) -> Notice? {
@@ -410,9 +426,6 @@ pub fn State.late_notices(
 ) -> store.Page<(NoticeKey, Notice)> {
   @late_rows(id).page(from, limit, (key, notice) => (key, notice))
 }
-
-type NoticesBy<Key: store.SavedKey> =
-  store.Iter<NoticeKey, Notice, store.InMemory, store.ByIndex<Key>>
 
 fn State.late_rows(self, only: WorkId?) -> NoticesBy<WorkId> {
   // It has every notice with a late warning, and no other.
