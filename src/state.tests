@@ -1,117 +1,51 @@
 // Plays generated histories against a plain model, and breaks each stored rule on purpose.
 import ./geometry { Point }
+import ./model { Job, Late, Line, Model, Plot, Site, Step, Told, history }
 import ./parcel { Lease }
 import ./shape { Shape }
 
-type One = Int where 0 <= it <= 2
-type Few = Int where 0 <= it <= 4
+fn hour(number: Int) -> Moment { Moment.epoch() + 1h * number }
 
-// A world of one dimension, in which a parcel covers 10 to the right of `slot * 10`.
-data Plot { slot: Few, owner: One, tenant: One?, reach: Few, days: Few }
-data Job { x: Int, starts: Int, ends: Int, is_canceled: Bool = false }
-
-type Step =
-  | upload(One, Plot, One, Plot?)
-  | remove(One)
-  | announce(Few, Few)
-  | move(One, Few)
-  | reschedule(One, Few)
-  | cancel(One)
-  | wait(One)
-
-// Works every notice out afresh after each step, from the words of NOTES.md. Its keys begin with
-// the work and the person.
-data Model {
-  today: Int = 0,
-  plots: Map<Int, Plot> = Map(),
-  jobs: List<Job> = [],
-  told: Set<(Int, Int)> = Set(),
-  warned_on: Map<(Int, Int, Int), Int> = Map(),
-  late: Set<(Int, Int, Int)> = Set(),
-  late_for_good: Set<(Int, Int, Int)> = Set(),
+fn hours(moment: Moment) -> Int {
+  expect moment == hour(moment.seconds() / 3_600)
+  moment.seconds() / 3_600
 }
 
-fn Model.is_open(self, job: Int) -> Bool {
-  @jobs.get(job) is some(it) and not it.is_canceled and @today < it.ends
-}
-
-fn Model.reconsider(edit self, job: Int) {
-  Job { x, starts, is_canceled, .. } = copy @jobs[job]
-  for person in 0..3 {
-    for id in 0..3 {
-      key = (job, person, id)
-      _ = @late.swap_remove(key)
-      if not is_canceled
-          and @plots.get(id) is some(plot)
-          and (plot.owner == person or plot.tenant == person)
-          and plot.slot * 10 - plot.reach * 5 <= x <= plot.slot * 10 + 10 + plot.reach * 5 {
-        @told.add((job, person))
-        if starts - @warned_on.get_or_insert(key, @today) < plot.days { @late.add(key) }
-      } else {
-        _ = @warned_on.swap_remove(key)
-      }
-    }
-  }
-}
-
-fn Model.apply(edit self, step: Step) {
-  for key in @late.keys() {
-    if @jobs[key.0].starts <= @today { @late_for_good.add(key) }
-  }
-
-  var open = List.filled_by(@jobs.size, job => job).filter(job => @is_open(job))
-  match step {
-    :upload(id, plot, other_id, other) => {
-      @plots[id] = plot
-      if other is some(second) { @plots[other_id] = second }
-    }
-    :remove(id) => _ = @plots.swap_remove(id)
-    :announce(spot, days) => {
-      open.push(@jobs.size)
-      @jobs.push(Job { x: spot * 15, starts: @today + days, ends: @today + days + 3 })
-    }
-    :move(job, spot) => if open.has(job) { @jobs[job].x = spot * 15 }
-    :reschedule(job, days) => if open.has(job) {
-      starts = @today + days - 1
-      if starts < @jobs[job].starts { @warned_on.retain((key, _) => key.0 != job) }
-      @jobs[job].starts = starts
-      @jobs[job].ends = starts + days
-    }
-    :cancel(job) => if open.has(job) { @jobs[job].is_canceled = true }
-    :wait(days) => @today += days
-  }
-
-  for job in open { @reconsider(job) }
-}
-
-fn day(number: Int) -> Moment { Moment.epoch() + 24h * number }
 fn parcel_id(number: Int) -> ParcelId { "p{number}" }
 
+fn on_grid(meters: [(Int, Int)]) -> List<Point> {
+  meters.map(((x, y)) => Point { x: x * 1_000, y: y * 1_000 })
+}
+
 fn parcel_for(plot: Plot) -> Parcel {
-  x = plot.slot * 10
-  corners = [(x, -5), (x + 10, -5), (x + 10, 5), (x, 5)]
   Parcel {
-    outline: Shape.area(corners.map(corner => Point { x: corner.0, y: corner.1 })),
+    outline: Shape.area(on_grid(plot.outline())),
     owners: ["{plot.owner}"],
     tenants: if plot.tenant is some(tenant) { ["{tenant}"] } else { [] },
-    lease: Lease { notice_distance: plot.reach * 5, warning_days: plot.days },
+    lease: Lease { notice_distance: plot.notice_distance() * 1_000, warning_days: plot.days },
   }
 }
 
 fn plan_for(job: Job) -> Plan {
-  place = Shape.point(Point { x: job.x, y: 0 })
+  points = on_grid(job.site.points())
+  place = match job.site.form {
+    :point => Shape.point(points[0])
+    :path => Shape.path(points)
+    :area => Shape.area(points)
+  }
+
   Plan {
     title: "Trench",
     description: "",
     place,
-    starts_at: day(job.starts),
-    ends_at: day(job.ends),
+    starts_at: hour(job.starts),
+    ends_at: hour(job.ends),
   }
 }
 
 // `model` has already taken this step.
 fn State.play(edit self, step: Step, model: Model) {
-  now = day(model.today)
+  now = hour(model.now)
   match step {
     :upload(id, plot, other_id, other) => {
       var changes = ParcelChanges.of_pairs([(parcel_id(id), parcel_for(plot))])
@@ -122,44 +56,75 @@ fn State.play(edit self, step: Step, model: Model) {
     :announce(_, _) =>
       @announce("{model.jobs.size - 1}", plan_for(model.jobs[model.jobs.size - 1]), now)
     :move(job, _) | :reschedule(job, _) =>
-      @change_plan("{job}", plan_for(model.jobs.get(job) else return), now)
+      @change_plan("{job}", plan_for(model.jobs.get(job) else model.jobs[0]), now)
     :cancel(job) => @cancel("{job}", now)
     :wait(_) => {}
   }
 }
 
-fn expect_same(state: State, model: Model) {
-  expect state.notices.size() == model.told.size
-  for (job, person) in model.told {
-    notice = state.notices.get(("{job}", "{person}")) else panic("a notice is missing")
-    for id in 0..3 {
-      key = (job, person, id)
-      expect notice.warnings.get(parcel_id(id))?.warned_at == model.warned_on.get(key).map(day)
-      expect notice.late_warnings().any(late => late.parcel == parcel_id(id))
-        == (model.late.has(key) or model.late_for_good.has(key))
-    }
+fn as_told(notice: Notice) -> Told {
+  lines = notice.warnings.map((parcel, warning) => {
+    Impact { holding, distance, warning_days } = warning.impact
+    (
+      Text(parcel),
+      Line {
+        holding: holding.name,
+        millimeters: distance,
+        days: warning_days,
+        warned: hours(warning.warned_at),
+      },
+    )
+  })
+
+  late = notice.late_warnings().map(it => Late {
+    parcel: it.parcel,
+    days: it.warning_days,
+    warned: hours(it.warned_at),
+    starts: hours(it.starts_at),
+  })
+
+  Told {
+    status: notice.status().name,
+    revision: notice.work.revision,
+    starts: hours(notice.work.starts_at),
+    sent: hours(notice.sent_at),
+    updated: hours(notice.updated_at),
+    lines: Map.of_pairs(lines),
+    late: Set.of(late),
   }
 }
 
-fn broken_rule(before: State, after: State, today: Int, role: Int = manager_role) -> Text? {
-  var tx = saved_state.fake_tx("someone", day(today), role)
+fn expect_same(state: State, model: Model) {
+  expect state.notices.size() == model.told.size
+  for (job, person), told in model.told {
+    expect state.notices.get(("{job}", "{person}")).map(as_told) == told
+  }
+}
+
+fn broken_rule(before: State, after: State, now: Int, role: Int = manager_role) -> Text? {
+  var tx = saved_state.fake_tx("someone", hour(now), role)
   saved_state.run_rules(before, after, edit tx)
   tx.broken_rule.map(rule => copy Str(rule.text()))
 }
 
+type Offset = Int where -1 <= it <= 1
+
 test "after any history, the notices are those that a plain model gives" (
+  offset: Offset,
   plots: [Plot; 2],
+  site: Site,
   steps: [Step; 24],
 ) {
-  var state = State {}, model = Model {}
-  for step in [Step.upload(0, plots[0], 1, plots[1]), Step.announce(1, 2)][..] + steps {
+  var state = State {}, model = Model { offset }
+  for step in history(plots, site, steps) {
     before = copy state
-    must_be_refused =
-      step is :move(job, _) | :reschedule(job, _) | :cancel(job) and not model.is_open(job)
+    must_be_refused = model.refuses(step)
     model.apply(step)
-    state.play(step, model) catch _ { expect must_be_refused }
+    var is_refused = false
+    state.play(step, model) catch _ { is_refused = true }
+    expect is_refused == must_be_refused
     expect_same(state, model)
-    expect broken_rule(before, state, model.today) is none
+    expect broken_rule(before, state, model.now) is none
   }
 }
 
@@ -167,10 +132,11 @@ test "after any history, the notices are those that a plain model gives" (
 fn rule_broken_by(today: Int, role: Int = manager_role, change: fn(edit State)) -> Text? {
   var before = State {}
   before.parcels.put("p0", parcel_for(Plot { slot: 0, owner: 0, tenant: none, reach: 0, days: 4 }))
-  before.announce("0", plan_for(Job { x: 0, starts: 1, ends: 5 }), day(0))
+  site = Site { form: :point, column: 0, row: 0, size: 0 }
+  before.announce("0", plan_for(Job { site, starts: 24, ends: 5 * 24 }), hour(0))
   var after = copy before
   change(edit after)
-  broken_rule(before, after, today, role)
+  broken_rule(before, after, today * 24, role)
 }
 
 fn retitle(edit state: State) {

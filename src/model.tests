@@ -1,0 +1,181 @@
+// A plain model of the notices, from the words of NOTES.md. It shares no code with the server, and
+// works every notice out afresh after each step. Lengths are in meters unless they say otherwise.
+
+pub type One = Int where 0 <= it <= 2
+pub type Few = Int where 0 <= it <= 4
+
+// Every shape is an upright rectangle, which may have no height or width.
+data Rectangle { left: Int, bottom: Int, width: Int, height: Int }
+
+fn Rectangle.corners(self) -> List<(Int, Int)> {
+  (right, top) = (@left + @width, @bottom + @height)
+  [(@left, @bottom), (right, @bottom), (right, top), (@left, top)]
+}
+
+fn Rectangle.millimeters_to(self, other: Rectangle) -> Int {
+  dx = max(max(@left - other.left - other.width, other.left - @left - @width), 0)
+  dy = max(max(@bottom - other.bottom - other.height, other.bottom - @bottom - @height), 0)
+  squared = (dx * dx + dy * dy) * 1_000_000
+  if squared == 0 { 0 } else { (squared - 1).isqrt() + 1 }
+}
+
+// A parcel. People and parcels are numbered from 0 to 2.
+pub data Plot { slot: Few, owner: One, tenant: One?, reach: Few, days: Few }
+
+fn Plot.ground(self) -> Rectangle {
+  Rectangle { left: @slot * 10, bottom: -5, width: 10, height: 10 }
+}
+
+pub fn Plot.outline(self) -> List<(Int, Int)> { @ground().corners() }
+pub fn Plot.notice_distance(self) -> Int { @reach * 5 }
+
+pub type Form = point | path | area
+pub type Column = Int where 0 <= it <= 12
+
+// Work may be inside a parcel, across it, around it, beside it or off its corner.
+pub data Site { form: Form, column: Column, row: One, size: One }
+
+fn Site.ground(self) -> Rectangle {
+  length = [3, 14, 25][@size]
+  Rectangle {
+    left: @column * 5,
+    bottom: [0, -8, 9][@row],
+    width: if @form is :point { 0 } else { length },
+    height: if @form is :area { length } else { 0 },
+  }
+}
+
+pub fn Site.points(self) -> List<(Int, Int)> {
+  corners = @ground().corners()
+  corners[..[1, 2, 4][Int(@form)]]
+}
+
+// Its times are hours since the history began.
+pub data Job { site: Site, starts: Int, ends: Int, revision: Int = 1, is_canceled: Bool = false }
+
+pub type Step =
+  | upload(One, Plot, One, Plot?)
+  | remove(One)
+  | announce(Site, Few)
+  | move(One, Site)
+  | reschedule(One, Few)
+  | cancel(One)
+  | wait(One)
+
+// A parcel in a notice.
+pub data Line { holding: Text, millimeters: Int, days: Int, warned: Int }
+
+pub data Late { parcel: Text, days: Int, warned: Int, starts: Int }
+
+// A notice.
+pub data Told {
+  status: Text,
+  revision: Int,
+  starts: Int,
+  sent: Int,
+  updated: Int,
+  lines: Map<Text, Line>,
+  late: Set<Late>,
+}
+
+// Time passes in whole days, and work starts and ends `offset` hours into a day. The keys begin
+// with the work and the person.
+pub data Model {
+  offset: Int,
+  now: Int = 0,
+  plots: Map<Int, Plot> = Map(),
+  jobs: List<Job> = [],
+  told: Map<(Int, Int), Told> = Map(),
+  warned: Map<(Int, Int, Int), Int> = Map(),
+  late_for_good: Map<(Int, Int), Set<Late>> = Map(),
+}
+
+fn Model.is_open(self, job: Int) -> Bool {
+  @jobs.get(job) is some(it) and not it.is_canceled and @now < it.ends
+}
+
+pub fn Model.refuses(self, step: Step) -> Bool {
+  step is :move(job, _) | :reschedule(job, _) | :cancel(job) and not @is_open(job)
+}
+
+fn Model.reconsider(edit self, job: Int, person: Int) {
+  Job { site, starts, revision, is_canceled, .. } = copy @jobs[job]
+  var lines = Map<Text, Line>(), late = copy @late_for_good.get((job, person)) else Set()
+  for id in 0..3 {
+    if not is_canceled
+        and @plots.get(id) is some(plot)
+        and (plot.owner == person or plot.tenant == person)
+        and site.ground().millimeters_to(plot.ground()) <= plot.notice_distance() * 1_000 {
+      (parcel, days, warned) =
+        ("p{id}", plot.days, copy @warned.get_or_insert((job, person, id), @now))
+      holding = if plot.owner == person { "owner" } else { "tenant" }
+      millimeters = site.ground().millimeters_to(plot.ground())
+      lines[parcel] = Line { holding, millimeters, days, warned }
+      if starts - warned < days * 24 { late.add(Late { parcel, days, warned, starts }) }
+    } else {
+      _ = @warned.swap_remove((job, person, id))
+    }
+  }
+
+  before = copy @told.get((job, person))
+  if lines.is_empty() and before?.status != "affected" { return }
+  if before is some(told) and told.revision == revision and told.lines == lines { return }
+  status = if is_canceled {
+    "canceled"
+  } else if lines.is_empty() {
+    "no_longer_affected"
+  } else {
+    "affected"
+  }
+
+  sent = before?.sent else @now
+  @told[(job, person)] = Told { status, revision, starts, sent, updated: @now, lines, late }
+}
+
+pub fn Model.apply(edit self, step: Step) {
+  if @refuses(step) { return }
+  for key, told in @told {
+    if told.starts <= @now { @late_for_good[key] = told.late }
+  }
+
+  was = copy @jobs
+  var open = List.filled_by(@jobs.size, job => job).filter(job => @is_open(job))
+  match step {
+    :upload(id, plot, other_id, other) => {
+      @plots[id] = plot
+      if other is some(second) { @plots[other_id] = second }
+    }
+    :remove(id) => _ = @plots.swap_remove(id)
+    :announce(site, days) => {
+      open.push(@jobs.size)
+      starts = @now + days * 24 + @offset
+      @jobs.push(Job { site, starts, ends: starts + 72 })
+    }
+    :move(job, site) => @jobs[job].site = site
+    :reschedule(job, days) => {
+      starts = @now + (days - 1) * 24 + @offset
+      if starts < @jobs[job].starts { @warned.retain((key, _) => key.0 != job) }
+      @jobs[job].starts = starts
+      @jobs[job].ends = starts + days * 24
+    }
+    :cancel(job) => @jobs[job].is_canceled = true
+    :wait(days) => @now += days * 24
+  }
+
+  for job in open {
+    if was.get(job) is some(earlier) and not earlier.has_plan_of(@jobs[job]) {
+      @jobs[job].revision += 1
+    }
+
+    for person in 0..3 { @reconsider(job, person) }
+  }
+}
+
+fn Job.has_plan_of(self, other: Job) -> Bool {
+  @site.points() == other.site.points() and Job { ..self, site: other.site } == other
+}
+
+// Begins with two parcels and some work, so that the steps have something to change.
+pub fn history(plots: [Plot; 2], site: Site, steps: [Step]) -> List<Step> {
+  [Step.upload(0, plots[0], 1, plots[1]), Step.announce(site, 2)][..] + steps
+}
