@@ -6,6 +6,7 @@ import server/access_test { Customer }
 import server/request_search
 import server/scenarios { Reply, TestClient, anonymous, as_user, day, kill, start, wait }
 import server/two_worlds
+import ./model { Job, Late, Line, Model, Plot, Site, Step, Told, history }
 
 with scenarios
 
@@ -626,5 +627,203 @@ test "someone whom the work has left can't tell where it went" {
       () => admin.put(path, plan(at(0, 50))),
       () => admin.put(path, plan(at(5000, 50))),
     )
+  })
+}
+
+// The rest plays the model's histories through the routes. Its hour 0 is the one that a scene
+// begins in.
+fn hour(number: Int) -> Moment {
+  (time.parse("2027-03-01T09:00:00Z") else panic("that's a time")) + 1h * number
+}
+
+fn hour_at(reply: Reply, field: Str) -> Int {
+  moment = time.parse(reply.text_at(field)) else panic("that's a time")
+  (moment - hour(0)).seconds().floor_div(3_600)
+}
+
+const landholders: List<Text> = ["ann", "bo", "cy"]
+
+fn plot_json(id: Int, plot: Plot) -> Text {
+  tenants: List<Text> = if plot.tenant is some(tenant) { [landholders[tenant]] } else { [] }
+  json.object()
+    .put("id", "p{id}")
+    .put("outline", plot.outline())
+    .put("owners", [landholders[plot.owner]])
+    .put("tenants", tenants)
+    .put("notice_distance", plot.notice_distance())
+    .put("warning_days", plot.days)
+    .finish()
+}
+
+fn job_json(job: Job) -> Text {
+  (form, points) = (job.site.form, job.site.points())
+  place = if form is :point {
+    json.object().put("point", points[0])
+  } else {
+    json.object().put(form.name, points)
+  }
+
+  json.object()
+    .put("title", "Trench")
+    .object("place", place)
+    .put("starts_at", hour(job.starts))
+    .put("ends_at", hour(job.ends))
+    .finish()
+}
+
+// `model` has already taken this step. `ids` has the id of each of its jobs.
+fn play(admin: TestClient, step: Step, model: Model, edit ids: List<Text>) -> Int {
+  match step {
+    :upload(id, plot, other_id, other) => {
+      var plots = Map.of_pairs([(Int(id), plot)])
+      if other is some(second) { plots[other_id] = second }
+      upload(admin, plots.map(plot_json)).status()
+    }
+    :remove(id) => admin.delete("/parcels/p{id}").status()
+    :announce(_, _) => {
+      reply = admin.post("/works", job_json(model.jobs[ids.size]))
+      ids.push(reply.text_at("id"))
+      reply.status()
+    }
+    :move(job, _) | :reschedule(job, _) => {
+      admin.put(
+        "/works/{ids.get(job) else "unknown"}",
+        job_json(model.jobs.get(job) else model.jobs[0]),
+      ).status()
+    }
+    :cancel(job) => admin.post("/works/{ids.get(job) else "unknown"}/cancel", "").status()
+    :wait(days) => {
+      wait(day * days)
+      admin.get("/healthz").status()
+    }
+  }
+}
+
+fn status_for(step: Step, model: Model) -> Int {
+  match step {
+    :upload(_, _, _, _) | :wait(_) => 200
+    :remove(id) => if model.plots.has(id) { 204 } else { 404 }
+    :announce(_, _) => 201
+    :move(job, _) | :reschedule(job, _) | :cancel(job) => if job >= model.jobs.size {
+      404
+    } else if model.refuses(step) {
+      409
+    } else {
+      200
+    }
+  }
+}
+
+// Reads the notice at this path in a reply, without its late warnings.
+fn told_at(reply: Reply, notice: Str) -> Told {
+  var lines = Map<Text, Line>()
+  for i in 0..reply.int_at("{notice}.parcels.size") {
+    line = "{notice}.parcels.{i}"
+    lines[reply.text_at("{line}.id")] = Line {
+      holding: reply.text_at("{line}.holding"),
+      millimeters: reply.json_at("{line}.distance").replace(".", "").to_int()
+        else panic("that's a number"),
+      days: reply.int_at("{line}.warning_days"),
+      warned: hour_at(reply, "{line}.warned_at"),
+    }
+  }
+
+  Told {
+    status: reply.text_at("{notice}.status"),
+    revision: reply.int_at("{notice}.revision"),
+    starts: hour_at(reply, "{notice}.starts_at"),
+    sent: hour_at(reply, "{notice}.sent_at"),
+    updated: hour_at(reply, "{notice}.updated_at"),
+    lines,
+    late: Set(),
+  }
+}
+
+fn number_in(names: [Text], name: Str) -> Int { names.find(name) else panic("that's one of them") }
+
+// Reads one of the managers' lists of notices.
+fn deliveries(reply: Reply, ids: [Text]) -> Map<(Int, Int), Told> {
+  var found = Map<(Int, Int), Told>()
+  for i in 0..reply.int_at("items.size") {
+    var told = told_at(reply, "items.{i}.notice")
+    for j in 0..reply.int_at("items.{i}.late.size") {
+      item = "items.{i}.late.{j}"
+      (days, starts) = (reply.int_at("{item}.warning_days"), hour_at(reply, "{item}.starts_at"))
+      expect hour_at(reply, "{item}.due_at") == starts - days * 24
+      told.late.add(Late {
+        parcel: reply.text_at("{item}.parcel"),
+        days,
+        warned: hour_at(reply, "{item}.warned_at"),
+        starts,
+      })
+    }
+
+    job = number_in(ids, reply.text_at("items.{i}.notice.work"))
+    expect found.put((job, number_in(landholders, reply.text_at("items.{i}.person"))), told) is none
+  }
+
+  found
+}
+
+fn expect_managers_see(admin: TestClient, model: Model, ids: [Text]) {
+  late_ones = Map.of_pairs(model.told.filter_map((key, told) => if told.late.is_empty() {
+    none
+  } else {
+    some((key, told))
+  }))
+
+  expect deliveries(admin.get("/late-notices?limit=200"), ids) == late_ones
+  for job, id in ids {
+    var all = copy model.told, overdue = copy late_ones
+    all.retain((key, _) => key.0 == job)
+    overdue.retain((key, _) => key.0 == job)
+    expect deliveries(admin.get("/works/{id}/notices"), ids) == all
+    expect deliveries(admin.get("/late-notices?work={id}"), ids) == overdue
+    work = admin.get("/works/{id}")
+    expect work.int_at("people_told") == all.size
+      and work.int_at("people_told_late") == overdue.size
+  }
+}
+
+fn expect_inbox(client: TestClient, person: Int, model: Model, ids: [Text]) {
+  reply = client.get("/inbox")
+  shown = List.filled_by(reply.int_at("items.size"), i => {
+    (number_in(ids, reply.text_at("items.{i}.work")), told_at(reply, "items.{i}"))
+  })
+
+  expect shown.map(((_, told)) => -told.updated).is_sorted()
+  own = model.told.filter_map(((job, reader), told) => if reader == person {
+    some((job, Told { ..told, late: Set() }))
+  } else {
+    none
+  })
+
+  expect shown.sorted_by(((job, _)) => job) == own.sorted_by(((job, _)) => job)
+}
+
+test "after any history, the routes show what a plain model gives" (
+  is_early: Bool,
+  plots: [Plot; 2],
+  site: Site,
+  steps: [Step; 12],
+) {
+  set_time_limit(120s)
+  with_server(() => {
+    admin = log_in("admin")
+    clients = landholders.map(name => joined(admin, name))
+
+    // Requests take a little time, so a start can't be exactly on a deadline here.
+    var model = Model { offset: if is_early { -1 } else { 1 } }, ids = List<Text>()
+    for step in history(plots, site, steps) {
+      status = status_for(step, model)
+      model.apply(step)
+      expect play(admin, step, model, edit ids) == status
+      expect_managers_see(admin, model, ids)
+      for person, client in clients { expect_inbox(client, person, model, ids) }
+    }
+
+    kill()
+    start([])
+    expect_managers_see(admin, model, ids)
   })
 }
