@@ -111,7 +111,6 @@ pub fn distance_within(a: Shape, b: Shape, reach: Reach) -> Reach? {
   if squared >= too_far { return none }
   root = Int(squared).isqrt()
   distance = if root * root == squared { root } else { root + 1 }
-  proof product_grows(reach, reach, distance - 1, distance - 1)
   distance
 }
 

@@ -52,9 +52,6 @@ proof fn no_clearance_is_on_edge(point: Point, start: Point, end: Point) {
       and min(start.x, end.x) <= point.x <= max(start.x, end.x) {
     is_on_edge(point, start, end)
   }
-
-  sign_of_product(start.y - point.y, end.x - point.x)
-  sign_of_product(end.y - point.y, point.x - start.x)
 }
 
 // The heart of it, for a move and an edge that both go to the right. `over_p` is the edge's

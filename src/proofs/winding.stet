@@ -17,24 +17,11 @@ spec fn in_quarter(corner: Point, point: Point) -> Int {
   if corner.x > point.x and corner.y > point.y { 1 } else { 0 }
 }
 
-proof fn sign_of_product(a: Int, b: Int) {
-  claim (a * b > 0) == (a > 0 and b > 0 or a < 0 and b < 0)
-  claim (a * b == 0) == (a == 0 or b == 0)
-}
-
-proof fn signs_of_clearance(start: Point, end: Point, point: Point) {
-  claim clearance(end, start, point) == -clearance(start, end, point)
-}
-
 // An edge only enters or leaves that quarter by passing over the point or on its right.
 proof fn edge_crosses_quarter(start: Point, end: Point, point: Point) {
   require not is_on_edge(point, start, end)
   claim pass_right(start, end, point) - pass_over(start, end, point)
     == in_quarter(end, point) - in_quarter(start, point)
-
-  signs_of_clearance(start, end, point)
-  sign_of_product(start.y - point.y, end.x - point.x)
-  sign_of_product(end.y - point.y, point.x - start.x)
 }
 
 // So a line that ends where it began does each as often.
@@ -46,7 +33,7 @@ proof fn both_ways_agree(line: [Point], count: Int, point: Point) {
 
   if count > 0 and not is_on_line(point, line) {
     both_ways_agree(line, count - 1, point)
-    edge_crosses_quarter(line[count - 1], line[count], point)
+    edge_crosses_quarter(line[count - 1], line[count], point)  // This is the whole reason.
   }
 }
 
