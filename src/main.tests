@@ -401,6 +401,18 @@ test "the pages of the late list have each late notice once, newest work first" 
   })
 }
 
+test "the pages of an inbox have each of its notices once, and nobody else's" {
+  with_farm(Farm { admin, ann, bo, .. } => {
+    ids = [0, 200, 1000, 100].map(x => admin.post("/works", plan(at(x, 50))).text_at("id"))
+    expect one_by_one(ann, "/inbox?", "work") == [ids[3], ids[1], ids[0]]
+    expect one_by_one(bo, "/inbox?", "work") == [ids[3], ids[1]]
+
+    // Someone else's cursor gets the caller's own first page.
+    borrowed = bo.get("/inbox?from={ann.get("/inbox?limit=2").text_at("next")}")
+    expect borrowed.body == bo.get("/inbox").body
+  })
+}
+
 test "a move at the last minute is late only for those who are newly affected" {
   with_farm(Farm { admin, .. } => {
     id = admin.post("/works", plan(at(0, 50))).text_at("id")
