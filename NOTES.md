@@ -13,6 +13,10 @@ The spec is silent on these. Each has the answer that the program gives today.
 4. **Are warning periods in calendar days?** They're whole days of 24 hours, with no holidays.
 5. **May a manager hold a landholder's invitation code?** Yes, since there's no mail. So a manager
    could sign in as a landholder, though they'd see nothing there that they can't see already.
+   If they use a code, that password outlasts their role, until another manager resets it.
+6. **Does finished work open again if the machine's clock is set back?** Yes, if it goes back to
+   before the work's end. Its notices then lack any change that was made to parcels while it counted
+   as finished, until the work is next changed.
 
 ## What must always hold
 1. If work comes within my lease's notice distance of my parcel's nearest edge, or is inside my
@@ -21,14 +25,18 @@ The spec is silent on these. Each has the answer that the program gives today.
 3. If I was told about work and it no longer affects me, I'm told so. A notice never just vanishes.
 4. A warning that gave me less time than my lease agrees is shown to the managers as late.
 5. Once work has begun, no edit wipes a late warning from the record.
-6. Only I and the managers can see my notices, and only managers can change parcels or work.
+6. Finished or canceled work, and its notices, stay as they were.
+7. A warning that was in time isn't shown as late, unless the start is brought forward or my lease
+   asks for longer.
+8. Only I and the managers can see my notices, and only managers can change parcels or work.
 
 ## Other rules that a user would notice
 - One server is for one wind farm, and each manager sees all of it.
 - Nobody signs up by themselves. A parcel can only name people who have been invited.
 - A person has to join before they can be made a manager. If a manager loses that role, the codes
   that they handed out stop working.
-- A manager can give a new code to a landholder, and the admin can to a manager too.
+- A manager can give a new code to a landholder, and the admin can to a manager too. It ends any
+  earlier code.
 - Accounts are never deleted, since the notices are a record of who was told.
 - A parcel needs an owner. Someone who is listed as owner and tenant is shown as its owner.
 - An outline or an area may go either way round, and may repeat its first point at the end. It's
@@ -41,7 +49,6 @@ The spec is silent on these. Each has the answer that the program gives today.
   away or canceling it clears a late warning.
 - Work can be announced with a start that has passed, but not with an end that has. Changing the end
   to a time that has passed marks it finished.
-- Finished or canceled work can't be changed, and its notices no longer follow changes to parcels.
 - Any change to work puts its notice back at the top of each affected person's inbox. Saving the
   same plan again does nothing.
 - Someone who's no longer affected is told once, and hears no more unless they're affected again.

@@ -72,26 +72,65 @@ Ann joins with the code that she was handed, and finds the notice waiting:
 
 ## What's proved, and what isn't
 
-Proved, for every input on which the code returns, and trusting the library's store:
+The proofs are for every input on which the code returns. They trust the library's store, and its
+sign-in to say who the caller is.
+
+**Distances** (src/edges.stet, src/winding.stet and src/shape.stet)
 
 - The distance between two edges is the true one. The search over two shapes misses no edge, and
-  rounds up to the millimeter, so work at exactly the notice distance counts. Work that's found to
-  be inside a parcel counts. Finding that one shape is inside another is only tested, as is turning
-  uploaded points into edges.
-- After work is announced or changed, each person's notice lists just the parcels that they own or
-  rent and that are near enough, each with its lease's warning period. A change to parcels keeps
-  that true of all open work. After a cancellation, no notice of it lists any parcel.
-- When a notice is revised, someone who is or just was affected gets the latest details, and anyone
-  else gets nothing. A warning keeps an earlier date only if that parcel was already listed, for a
-  start no later than the new one.
+  rounds up to the millimeter, so work at exactly the notice distance counts.
+- Work counts, at a distance of 0, if any of its points or corners is inside the parcel, or if it's
+  an area with any of the parcel's corners inside it. Otherwise only the edges' distance counts.
+  "Inside" means that the outline passes over the point more often one way than the other.
+
+**After every change, by any route** (src/invariants.stet and `State.rules`)
+
+- For all open work, each person's notice lists just the parcels that they own or rent and that are
+  near enough, each with the right distance, holding and warning period, and has the work's latest
+  title and times. So whoever it affects has the status `affected`, and anyone else who was told
+  has `no_longer_affected`. No notice of canceled work lists a parcel.
+- A warning keeps its date if that parcel was already listed, for a start no later than the new
+  one, and is otherwise dated at the change.
+- Only managers change parcels, work or notices. No notice or work is removed, closed work and its
+  notices don't change, and no late warning is wiped once the work has begun. These are also
+  checked as each change is saved.
+
+The first of those is proved from an empty server on, and nothing checks it as the server runs. It
+takes for granted that the clock isn't set back to before the end of finished work (NOTES.md). One
+notice for each person and piece of work follows from the table's key.
+
+**Each action** (src/state.stet)
+
+- Announcing, changing or canceling work saves just that, and leaves the parcels, other work and
+  its notices alone. Changing or canceling is refused only if the work is unknown or closed.
+  Whoever was affected by canceled work has the status `canceled`.
+- A change to parcels saves just those parcels, and leaves the work alone.
+
+**Late warnings** (src/notice.stet and `State.late_rows`)
+
 - A notice's late warnings are just those that fall short of the lease's period, and those that did
-  once the work had begun.
+  once the work had begun. If none of a parcel's is late, a revision makes none late unless the
+  start is brought forward or the lease asks for longer.
+- The rows that the managers' late list walks are just the notices that have a late warning.
+  Cutting them into pages is only tested.
 
-Checked on every change, which is refused if it breaks one: only managers change parcels, work or
-notices; no notice or work is removed; closed work isn't edited; and no late warning is wiped once
-the work has begun. One notice for each person and piece of work follows from the table's key.
+**Who sees what** (src/main.stet and src/inbox.stet)
 
-Only tested: the routes and their JSON, including the distances, statuses and late lists that they
-show; who may see what; that a warning keeps its date when it should; the checks on outlines; and
-crashes, retries and races. Notices are compared with a plain model over generated histories, and
-the built server's distances with a slow version in exact fractions.
+- Every route needs a manager, including `POST /people/:id/code`, except for joining, logging in and
+  out, changing a password, the inbox and the health check.
+- `GET /inbox/:id` finds any notice that the caller has. Its reply or refusal depends on nothing but
+  that notice, and on the work if it affects them.
+- `GET /inbox` walks just the caller's notices, and each item is made from one of those alone. That
+  its pages miss none, and that their order and cursors give nothing away, is only tested.
+- These are proved of the functions that make the two replies. That the handlers send them is only
+  tested, and nothing is said of how long a reply takes.
+
+**Only tested**
+
+- Reading a request into parcels or a plan, with the checks on outlines, and writing a notice as
+  JSON. Generated histories are played against a plain model (src/model.tests), both on the stored
+  data and through the routes. The built server's distances are compared with a slow version in
+  exact fractions.
+- Accounts: invitation codes, that only the admin sets roles, and that only someone of a higher role
+  can reset a password. The generated access test tries every route.
+- Crashes, retries, races, and the largest inputs.
