@@ -490,6 +490,17 @@ test "a manager's unused codes end with their role" {
   })
 }
 
+test "a code that ended with its manager's role doesn't come back with the role" {
+  with_server(() => {
+    admin = log_in("admin")
+    (manager, role) = new_manager(admin, "max")
+    invitation = invite(manager, "ann")
+    expect admin.put(role, `{"role":"landholder"}`).status() == 200
+    expect admin.put(role, `{"role":"manager"}`).status() == 200
+    expect join(invitation, "a thief's password").status() == 403
+  })
+}
+
 fn id_of(admin: TestClient, name: Str) -> Text {
   people = admin.get("/people")
   for i in 0..people.int_at("items.size") {
