@@ -501,6 +501,40 @@ test "a code that ended with its manager's role doesn't come back with the role"
   })
 }
 
+type CodeStep = demote_max | promote_max | code_from_max | code_from_admin
+
+test "a code works just if its maker has been a manager ever since" {
+  set_time_limit(120s)
+  steps = [each(CodeStep.all), each(CodeStep.all), each(CodeStep.all)]
+  with_server(() => {
+    admin = log_in("admin")
+    (manager, role) = new_manager(admin, "max")
+    var latest = invite(manager, "ann"), is_from_max = true, has_role = true, has_ended = false
+    path = "/people/{latest.text_at("id")}/code"
+    for step in steps {
+      match step {
+        :demote_max => {
+          expect admin.put(role, `{"role":"landholder"}`).status() == 200
+          has_role = false
+          if is_from_max { has_ended = true }
+        }
+        :promote_max => {
+          expect admin.put(role, `{"role":"manager"}`).status() == 200
+          has_role = true
+        }
+        :code_from_max if not has_role => expect manager.post(path, `{}`).status() == 403
+        :code_from_max | :code_from_admin => {
+          is_from_max = step is :code_from_max
+          latest = if is_from_max { manager.post(path, `{}`) } else { admin.post(path, `{}`) }
+          has_ended = false
+        }
+      }
+    }
+
+    expect join(latest, "ann password").status() == if has_ended { 403 } else { 200 }
+  })
+}
+
 fn id_of(admin: TestClient, name: Str) -> Text {
   people = admin.get("/people")
   for i in 0..people.int_at("items.size") {
