@@ -34,7 +34,7 @@ The spec is silent on these. Each has the answer that the program gives today.
 - One server is for one wind farm, and each manager sees all of it.
 - Nobody signs up by themselves. A parcel can only name people who have been invited.
 - A person has to join before they can be made a manager. If a manager loses that role, the codes
-  that they handed out stop working.
+  that they handed out stop working, even if they get the role back.
 - A manager can give a new code to a landholder, and the admin can to a manager too. It ends any
   earlier code.
 - Accounts are never deleted, since the notices are a record of who was told.

@@ -33,8 +33,10 @@ fn join(_: Anyone<NoLimit>, request: Request, body: Join) -> Response {
     database,
     (Draft { state, tx }, member) => {
       // Otherwise a former manager could use a code that they'd kept to read someone's inbox.
-      inviter = state.inviters.get(member.id) else panic("every code is saved with its inviter")
-      if known_person(inviter, tx.members).role < manager_role {
+      // Older data still has rows for those codes, so the role is checked too.
+      is_from_manager = state.inviters.get(member.id) is some(inviter)
+        and known_person(inviter, tx.members).role >= manager_role
+      if not is_from_manager {
         fail error.forbidden("ask a manager for a new code", code: "bad_code")
       }
 

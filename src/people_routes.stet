@@ -81,7 +81,7 @@ data RoleChange is Json { role: GivenRole }
 
 fn set_role(admin: Staff<Text>, request: Request, id: Str, body: RoleChange) -> Response {
   if admin.role < admin_role { fail error.forbidden(code: "admin_only") }
-  database.write(request, admin, (_, tx) => {
+  database.write(request, admin, (state, tx) => {
     person = error.found(tx.members.get(id))
 
     // Until then, whoever holds the code could become the manager.
@@ -91,6 +91,14 @@ fn set_role(admin: Staff<Text>, request: Request, id: Str, body: RoleChange) -> 
 
     role = if body.role is :manager { manager_role } else { 0 }
     members.set_role(edit tx, id, role, members.as_staff(admin), database)
+    if role != person.role { end_codes_from(edit state, id) }
     http.json_of(200, person_json(Member { ..person, role }))
   })
+}
+
+// For good, so that they don't work again if the manager gets the role back.
+fn end_codes_from(edit state: State, manager_id: Str) {
+  for (person, inviter) in state.inviters.all().to_list() {
+    if inviter == manager_id { state.inviters.remove(person) }
+  }
 }

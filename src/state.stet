@@ -32,7 +32,7 @@ NoticeIndexes is store.Indexes<NoticeKey, Notice> {
 pub type State {
   pub readonly parcels: store.Table<ParcelId, Parcel> = store.Table(),
   pub readonly works: store.Table<WorkId, Work> = store.Table(),
-  // Who made each one's latest code.
+  // Who made each one's latest code. A code that has no row here has ended.
   pub inviters: store.Table<PersonId, PersonId> = store.Table(),
   notices: store.Table<NoticeKey, Notice, store.InMemory, NoticeIndexes> = store.Table(),
 }
