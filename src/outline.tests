@@ -21,3 +21,10 @@ test "the sweep finds what comparing every pair of edges does" (corners: [(Near,
 
   expect crosses_itself(line) == any_pair_crosses
 }
+
+test "an outline that crosses itself at a corner is refused" {
+  expect flaw(area([(0, 0), (8, 0), (8, 4), (4, 4), (4, 8), (0, 8)])) is none
+
+  // The same L, with its corners out of order.
+  expect flaw(area([(0, 0), (8, 0), (0, 8), (4, 8), (8, 4), (4, 4)])) == :crosses_itself
+}
