@@ -28,3 +28,26 @@ test "an outline that crosses itself at a corner is refused" {
   // The same L, with its corners out of order.
   expect flaw(area([(0, 0), (8, 0), (0, 8), (4, 8), (8, 4), (4, 4)])) == :crosses_itself
 }
+
+// Whether an outline crosses itself depends on the line that it draws, and not on where that line
+// has corners. This tries every outline of four corners on a small grid.
+test "extra corners along the edges neither hide a crossing nor make one" {
+  for number in 0..9.pow(4) {
+    corners = [1, 9, 81, 729].map(digit => (number / digit % 3 * 6, number / digit / 3 % 3 * 6))
+    for parts in [[2, 1, 1, 1], [3, 1, 6, 2]] {
+      expect flaw(area(split_edges(corners, parts))) == flaw(area(corners))
+    }
+  }
+}
+
+fn split_edges(corners: [(Int, Int)], parts: [Int]) -> List<(Int, Int)> {
+  var split = List<(Int, Int)>()
+  for at, (x, y) in corners {
+    (to_x, to_y) = corners[(at + 1) % corners.size]
+    for step in 0..parts[at] {
+      split.push((x + (to_x - x) * step / parts[at], y + (to_y - y) * step / parts[at]))
+    }
+  }
+
+  split
+}
