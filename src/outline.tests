@@ -14,9 +14,10 @@ test "a hole on a seam isn't a flaw" {
 type Near = Int where 0 <= it <= 9
 
 test "the sweep finds what comparing every pair of edges does" (corners: [(Near, Near); 5]) {
-  line = area(corners.map(((x, y)) => (Int(x), Int(y)))).line
+  var line = copy area(corners.map(((x, y)) => (Int(x), Int(y)))).line
+  line.dedup()
   any_pair_crosses = any i in 1..line.size {
-    any j in 1..i { cross(line[i - 1], line[i], line[j - 1], line[j]) }
+    any j in 1..i { edges_cross(line, i - 1, j - 1) }
   }
 
   expect crosses_itself(line) == any_pair_crosses
@@ -50,4 +51,18 @@ fn split_edges(corners: [(Int, Int)], parts: [Int]) -> List<(Int, Int)> {
   }
 
   split
+}
+
+test "two bends that meet are a flaw only if they pass through each other" {
+  (corners, expected) = each(
+    ([(0, 0), (1, 5), (5, 2), (0, 0), (6, -1), (-3, -4)], none),
+    ([(0, 0), (1, 5), (5, 2), (0, 0), (-3, -4), (6, -1)], some(Flaw.crosses_itself)),
+  )
+
+  // From any corner, either way round, and with each corner given twice.
+  first = each(0..6)
+  turned = corners[first..] + corners[..first]
+  expect flaw(area(turned)) == expected
+  expect flaw(area(turned.reversed())) == expected
+  expect flaw(area(List.filled_by(12, at => turned[at / 2]))) == expected
 }
