@@ -66,3 +66,8 @@ test "two bends that meet are a flaw only if they pass through each other" {
   expect flaw(area(turned.reversed())) == expected
   expect flaw(area(List.filled_by(12, at => turned[at / 2]))) == expected
 }
+
+test "an outline that only goes out and back is refused" {
+  // A square whose last corner has its x and y swapped.
+  expect flaw(area([(0, 0), (9, 0), (9, 9), (9, 0)])) == :flat
+}
