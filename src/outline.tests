@@ -1,3 +1,5 @@
+import ./shape { distance_within }
+
 fn area(corners: [(Int, Int)]) -> Shape { Shape.area(corners.map(((x, y)) => Point { x, y })) }
 
 expect flaw(area([(0, 0), (9, 0), (9, 9), (0, 9)])) is none
@@ -30,11 +32,17 @@ test "an outline that crosses itself at a corner is refused" {
   expect flaw(area([(0, 0), (8, 0), (0, 8), (4, 8), (8, 4), (4, 4)])) == :crosses_itself
 }
 
+// Every outline of four corners whose coordinates are 0, 6 or 12.
+fn small_outlines() -> List<List<(Int, Int)>> {
+  List.filled_by(9.pow(4), number => {
+    [1, 9, 81, 729].map(digit => (number / digit % 3 * 6, number / digit / 3 % 3 * 6))
+  })
+}
+
 // Whether an outline crosses itself depends on the line that it draws, and not on where that line
-// has corners. This tries every outline of four corners on a small grid.
+// has corners.
 test "extra corners along the edges neither hide a crossing nor make one" {
-  for number in 0..9.pow(4) {
-    corners = [1, 9, 81, 729].map(digit => (number / digit % 3 * 6, number / digit / 3 % 3 * 6))
+  for corners in small_outlines() {
     for parts in [[2, 1, 1, 1], [3, 1, 6, 2]] {
       expect flaw(area(split_edges(corners, parts))) == flaw(area(corners))
     }
@@ -70,4 +78,16 @@ test "two bends that meet are a flaw only if they pass through each other" {
 test "an outline that only goes out and back is refused" {
   // A square whose last corner has its x and y swapped.
   expect flaw(area([(0, 0), (9, 0), (9, 9), (9, 0)])) == :flat
+}
+
+fn covers(ground: Shape, place: Shape) -> Bool { distance_within(place, ground, 0) is not none }
+
+test "an outline is flat just if no place is inside it" {
+  places = List.filled_by(13 * 13, at => Shape.point(Point { x: at % 13, y: at / 13 }))
+  for corners in small_outlines() {
+    ground = area(split_edges(corners, [1, 2, 1, 1]))
+    fence = Shape.path(ground.line)
+    has_inside = places.any(place => covers(ground, place) and not covers(fence, place))
+    expect (flaw(ground) == :flat) == not has_inside
+  }
 }
