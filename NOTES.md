@@ -40,8 +40,8 @@ The spec is silent on these. Each has the answer that the program gives today.
 - Accounts are never deleted, since the notices are a record of who was told.
 - A parcel needs an owner. Someone who is listed as owner and tenant is shown as its owner.
 - An outline or an area may go either way round, and may repeat its first point at the end. It's
-  refused if it crosses itself, even at a corner, or all of its points are on one line. It may touch
-  itself, so a hole can be traced the opposite way round, and joined on by a seam.
+  refused if it crosses itself, even at a corner, or encloses no ground. It may touch itself, so a
+  hole can be traced the opposite way round, and joined on by a seam.
 - Work at exactly the notice distance counts, and so does an area of work that surrounds a parcel.
 - A warning of exactly the agreed period is in time. One that comes after the start is always late,
   even for a tenant who only arrived then.

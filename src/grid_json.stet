@@ -18,7 +18,7 @@ pub fn read_area(field: Str, corners: Corners) -> Shape {
   area = Shape.area(corners.map(to_point))
   match outline.flaw(area) {
     none => area
-    some(:flat) => fail bad_field(field, "has all of its points on one line")
+    some(:flat) => fail bad_field(field, "encloses no ground")
     some(:crosses_itself) => fail bad_field(field, "crosses itself")
   }
 }

@@ -133,6 +133,8 @@ test "a bad parcel is refused, and the reply names its field" {
       ("[0,0],[100,0],", "", "outline"),
       ("[0,0],[100,0]", "[100,0],[0,0]", "outline"),
       ("[0,0],[100,0]", "[50,100]", "outline"),
+      ("[0,100]", "[100,0]", "outline"),
+      ("[0,0],[100,0]", "[100,0],[0,0],[50,50]", "outline"),
       ("[0,0]", "[0,0.0001]", "outline[0][1]"),
       ("[0,0]", "[100000000.001,0]", "outline[0][0]"),
       (":50", ":-1", "notice_distance"),

@@ -7,15 +7,24 @@ pub type Flaw = flat | crosses_itself
 
 // An outline may touch itself, so that a hole or a second piece can be joined on by a seam.
 pub fn flaw(area: Shape) -> Flaw? {
-  if is_flat(area.line) { return :flat }
   var line = copy area.line
   line.dedup()  // so that every edge has a direction
+  if is_flat(line) { return :flat }
   if crosses_itself(line) { :crosses_itself } else { none }
 }
 
+// An outline encloses nothing if it comes back over every stretch that it goes along. Then, on each
+// straight line, as many edges end at a point as begin there.
 fn is_flat(line: [Point]) -> Bool {
-  other = line.first_where(point => point != line[0]) else return true
-  line.all(point => side(line[0], other, point) == 0)
+  var unmatched = Map<(Point, (Int, Int)), Int>()
+  for at in 0..line.size - 1 {
+    (start, end) = (line[at], line[at + 1])
+    slope = max(direction(start, end), direction(end, start))
+    unmatched.get_or_insert((start, slope), 0) += 1
+    unmatched.get_or_insert((end, slope), 0) -= 1
+  }
+
+  unmatched.all((_, count) => count == 0)
 }
 
 // Goes from left to right, and compares an edge only with those that begin before it ends.

@@ -13,6 +13,13 @@ test "a hole on a seam isn't a flaw" {
   expect flaw(area(outer[..] + hole)) is none
 }
 
+test "a second piece on a seam isn't a flaw, whichever way round it goes" {
+  first = [(9, 0), (9, 9), (0, 9), (0, 0), (9, 0)]
+  second = [(20, 0), (29, 0), (29, 9), (20, 9), (20, 0)]
+  expect flaw(area(first[..] + second)) is none
+  expect flaw(area(first[..] + second.reversed())) is none
+}
+
 type Near = Int where 0 <= it <= 9
 
 test "the sweep finds what comparing every pair of edges does" (corners: [(Near, Near); 5]) {
