@@ -41,9 +41,13 @@ pub proof fn waiting_keeps_it_valid(state: State, now: Moment, later: Moment) {
   claim state.is_valid(later)
 }
 
-// A notice is left alone, or else it's sent again with the right dates.
+// A notice is left alone, or else it's sent with the right dates, to someone whom the work affects
+// or did until now.
 spec fn follows(notice: Notice?, before: Notice?, now: Moment) -> Bool {
-  identical(notice, before) or notice is some(sent) and sent.is_sent_after(before, now)
+  identical(notice, before)
+    or notice is some(sent)
+      and sent.is_sent_after(before, now)
+      and (sent.warnings.size > 0 or before is some(told) and told.warnings.size > 0)
 }
 
 pub spec fn State.notices_follow(self, before: State, now: Moment) -> Bool {
