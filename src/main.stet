@@ -2,6 +2,7 @@
 // what must always hold, and README.md says what makes sure of each.
 
 import cores
+import net
 import settings
 import system
 import server/auth
@@ -39,17 +40,32 @@ fn sign_in(request: http.SignInRequest) -> auth.SignIn<Text> {
   members.identify_caller(request, database.members())
 }
 
+const http_config = http.Config {
+  max_body: 65_536,
+  staff_role: manager_role,
+  logged_params: ["id"],  // The log shows each write's :id, so it mustn't be a secret.
+}
+
+fn serve(host: Host, port: net.Port) {
+  // The staff routes let managers in, and keep out landholders, whose role is 0.
+  claim before http.serve(config: served) { served.staff_role == manager_role and manager_role > 0 }
+
+  http.serve(
+    host,
+    port,
+    http_config,
+    sign_in,
+    http.coded_errors,
+    add_routes,
+    store: database.upkeep(),
+  )
+}
+
 // HOSTS lists the names that the server answers to, and DATA is the folder for its data.
 fn main() {
   system.private_file_modes()  // so that this machine's other users can't read what it saves
   host = settings.host("HOST") else "127.0.0.1"
   port = settings.port("PORT") else 8080
-
-  http_config = http.Config {
-    max_body: 65_536,
-    staff_role: manager_role,
-    logged_params: ["id"],  // The log shows each write's :id, so it mustn't be a secret.
-  }
 
   // Check the settings first, since opening the data may upgrade it, and that can't be undone.
   http_config.validate(host)
@@ -58,16 +74,6 @@ fn main() {
 
     // Up to four cores serve requests. They share what's provided above, and each has its own
     // copy of anything that's created inside this call.
-    cores.each(config.core_count(port), _ => {
-      http.serve(
-        host,
-        port,
-        http_config,
-        sign_in,
-        http.coded_errors,
-        add_routes,
-        store: database.upkeep(),
-      )
-    })
+    cores.each(config.core_count(port), _ => serve(host, port))
   }
 }
