@@ -13,7 +13,8 @@ change. Managers see whose warning came too late. NOTES.md has the rules and the
     ADMIN_NAME=admin ADMIN_PASSWORD='a long password' tmp/main
 
 It listens on `HOST` and `PORT` (127.0.0.1:8080), and keeps its data in the folder `DATA` (data/).
-The two `ADMIN_` settings create the first account, and are only needed the first time.
+The two `ADMIN_` settings create the first account, and are only needed the first time. If its
+password is lost, start with a new `ADMIN_NAME`, which adds another admin.
 
 In another terminal, invite Ann, upload her field, and announce a trench 30 m from it:
 
@@ -60,7 +61,7 @@ Ann joins with the code that she was handed, and finds the notice waiting:
 - **Places** are `{"point": [x, y]}`, `{"path": [[x, y], …]}` or `{"area": [[x, y], …]}`.
   Coordinates and distances are in meters, with up to three decimal places. Times are RFC 3339.
 - **Lists** return `items` and `next`. Pass that as `?from=` for the next page, with a `limit` of
-  up to 200.
+  up to 200. A page of large items may be shorter, so go on until `next` is null.
 - **Errors** have an `error` code, a `message`, and for bad input the `field`.
 - **Retries** are safe with an `Idempotency-Key` header. A repeat is never done twice, but gets 409
   `already_done` if the first reply was large or held a code.
@@ -68,12 +69,13 @@ Ann joins with the code that she was handed, and finds the notice waiting:
   100 owners and 100 tenants, and a lease up to 100 km and 3,650 days. An upload has up to 1,000
   parcels in 8 MiB. A change that takes more than 5 s or 256 MiB to work out is refused whole, with
   422 or 413. A trench of 5,000 points takes about 0.1 s among 10,000 parcels of 200 corners, and
-  0.6 s if it affects them all.
+  0.6 s if it affects them all. Checking an upload's outlines comes before that limit, and doesn't
+  hold up other changes.
 
 ## What's proved, and what isn't
 
-The proofs are for every input on which the code returns. They trust the library's store, and its
-sign-in to say who the caller is.
+The proofs are for every input on which the code returns. They trust the library's store, its
+sign-in to say who the caller is, and the machine's clock to say what time it is.
 
 **Distances** (src/edges.stet, src/winding.stet and src/shape.stet)
 
@@ -89,6 +91,7 @@ sign-in to say who the caller is.
   near enough, each with the right distance, holding and warning period, and has the work's latest
   title and times. So whoever it affects has the status `affected`, and anyone else who was told
   has `no_longer_affected`. No notice of canceled work lists a parcel.
+- A notice is only sent or changed for someone whom the work affects, or did until that change.
 - A warning keeps its date if that parcel was already listed, for a start no later than the new
   one, and is otherwise dated at the change.
 - Only managers change parcels, work or notices. No notice or work is removed, closed work and its
@@ -109,8 +112,8 @@ notice for each person and piece of work follows from the table's key.
 **Late warnings** (src/notice.stet and `State.late_rows`)
 
 - A notice's late warnings are just those that fall short of the lease's period, and those that did
-  once the work had begun. If none of a parcel's is late, a revision makes none late unless the
-  start is brought forward or the lease asks for longer.
+  once the work had begun. If a parcel is listed and none of its warnings is late, a revision makes
+  none late unless the start is brought forward or the lease asks for longer.
 - The rows that the managers' late list walks are just the notices that have a late warning.
   Cutting them into pages is only tested.
 
@@ -121,7 +124,8 @@ notice for each person and piece of work follows from the table's key.
 - `GET /inbox/:id` finds any notice that the caller has. Its reply or refusal depends on nothing but
   that notice, and on the work if it affects them.
 - `GET /inbox` walks just the caller's notices, and each item is made from one of those alone. That
-  its pages miss none, and that their order and cursors give nothing away, is only tested.
+  its pages miss none while the inbox stays the same, and that their order and cursors give nothing
+  away, is only tested.
 - These are proved of the functions that make the two replies. That the handlers send them is only
   tested, and nothing is said of how long a reply takes.
 

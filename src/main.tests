@@ -4,7 +4,9 @@ import tasks
 import time
 import server/access_test { Customer }
 import server/request_search
-import server/scenarios { Reply, TestClient, anonymous, as_user, day, kill, start, wait }
+import server/scenarios {
+  Reply, TestClient, anonymous, as_user, day, kill, move_clock, start, wait,
+}
 import server/two_worlds
 import ./model { Job, Late, Line, Model, Plot, Site, Step, Told, history }
 
@@ -431,6 +433,31 @@ test "a move at the last minute is late only for those who are newly affected" {
   })
 }
 
+// This is open question 6 in NOTES.md.
+test "work that a wrong clock had finished opens again, and its next change mends its notices" {
+  with_farm(Farm { admin, bo, cy, .. } => {
+    path = "/works/{admin.post("/works", plan(at(200, 50), "03-02", "03-03")).text_at("id")}"
+    move_clock(day * 5)
+    expect upload(admin, [square("b", 100, "ann", ["cy"])]).status() == 200
+    move_clock(day * -5)
+    expect admin.get(path).text_at("status") == "planned"
+    expect inbox(bo) == ["affected b"] and inbox(cy) == []
+
+    expect admin.put(path, plan(at(200, 50), "03-02", "03-04")).status() == 200
+    expect inbox(bo) == ["no_longer_affected"] and inbox(cy) == ["affected b"]
+  })
+}
+
+// So is this.
+test "a warning is dated by the machine's clock, even if that has been set back" {
+  with_farm(Farm { admin, ann, .. } => {
+    move_clock(day * -10)
+    expect admin.post("/works", plan(at(0, 50), "03-02")).status() == 201
+    move_clock(day * 10)
+    expect inbox(ann) == ["affected a"] and late(admin) == []
+  })
+}
+
 test "when a move and a change of tenant race, the notices agree with both" {
   with_farm(Farm { admin, ann, bo, cy } => {
     id = admin.post("/works", plan(at(0, 50))).text_at("id")
@@ -581,6 +608,22 @@ test "a new code ends the one before it, and the person keeps their inbox" {
     expect join(second, "ann password").status() == 200
     expect join(first, "the manager's choice").status() == 403
     expect inbox(log_in("ann")) == ["affected a"]
+  })
+}
+
+// This is open question 5 in NOTES.md.
+test "a password that was set with a manager's code outlasts that manager's role" {
+  with_farm(Farm { admin, .. } => {
+    (manager, role) = new_manager(admin, "max")
+    path = "/people/{id_of(admin, "ann")}/code"
+    expect join(manager.post(path, `{"resets_password":true}`), "ann password").status() == 200
+    expect admin.put(role, `{"role":"landholder"}`).status() == 200
+    _ = admin.post("/works", plan(at(0, 50)))
+    session = log_in("ann")
+    expect inbox(session) == ["affected a"]
+
+    expect admin.post(path, `{"resets_password":true}`).status() == 201
+    expect session.get("/inbox").status() == 401
   })
 }
 
