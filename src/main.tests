@@ -433,7 +433,7 @@ test "a move at the last minute is late only for those who are newly affected" {
   })
 }
 
-// This is open question 6 in NOTES.md.
+// This is a limit that the owner has accepted (NOTES.md).
 test "work that a wrong clock had finished opens again, and its next change mends its notices" {
   with_farm(Farm { admin, bo, cy, .. } => {
     path = "/works/{admin.post("/works", plan(at(200, 50), "03-02", "03-03")).text_at("id")}"
@@ -611,7 +611,7 @@ test "a new code ends the one before it, and the person keeps their inbox" {
   })
 }
 
-// This is open question 5 in NOTES.md.
+// This is a limit that the owner has accepted (NOTES.md).
 test "a password that was set with a manager's code outlasts that manager's role" {
   with_farm(Farm { admin, .. } => {
     (manager, role) = new_manager(admin, "max")
