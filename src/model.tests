@@ -53,12 +53,16 @@ pub fn Site.points(self) -> List<(Int, Int)> {
 // Its times are hours since the history began.
 pub data Job { site: Site, starts: Int, ends: Int, revision: Int = 1, is_canceled: Bool = false }
 
+// In quarters of a day.
+pub type Shift = Int where -5 <= it <= 2
+
 pub type Step =
   | upload(One, Plot, One, Plot?)
   | remove(One)
   | announce(Site, Few)
   | move(One, Site)
   | reschedule(One, Few)
+  | shift(One, Shift)
   | cancel(One)
   | wait(One)
 
@@ -78,15 +82,18 @@ pub data Told {
   late: Set<Late>,
 }
 
-// Time passes in whole days, and work starts and ends `offset` hours into a day. The keys begin
-// with the work and the person.
+// When a warning was dated, and every start that its notice has shown since.
+pub data Warned { at: Int, starts: List<Int> }
+
+// Time passes in whole days, and work starts and ends `offset` hours into a day, or a quarter of
+// one. The keys begin with the work and the person.
 pub data Model {
   offset: Int,
   now: Int = 0,
   plots: Map<Int, Plot> = Map(),
   jobs: List<Job> = [],
   told: Map<(Int, Int), Told> = Map(),
-  warned: Map<(Int, Int, Int), Int> = Map(),
+  warned: Map<(Int, Int, Int), Warned> = Map(),
   late_for_good: Map<(Int, Int), Set<Late>> = Map(),
 }
 
@@ -95,7 +102,15 @@ fn Model.is_open(self, job: Int) -> Bool {
 }
 
 pub fn Model.refuses(self, step: Step) -> Bool {
-  step is :move(job, _) | :reschedule(job, _) | :cancel(job) and not @is_open(job)
+  step is :move(job, _) | :reschedule(job, _) | :shift(job, _) | :cancel(job) and not @is_open(job)
+}
+
+// Shows this start under a warning, and returns the warning's date.
+fn Model.warn(edit self, key: (Int, Int, Int), starts: Int) -> Int {
+  stands = @warned.get(key) is some(warned) and warned.starts.all(shown => starts >= shown - 24)
+  if not stands { @warned[key] = Warned { at: @now, starts: [] } }
+  @warned[key].starts.push(starts)
+  @warned[key].at
 }
 
 fn Model.reconsider(edit self, job: Int, person: Int) {
@@ -106,8 +121,7 @@ fn Model.reconsider(edit self, job: Int, person: Int) {
         and @plots.get(id) is some(plot)
         and (plot.owner == person or plot.tenant == person)
         and site.ground().millimeters_to(plot.ground()) <= plot.notice_distance() * 1_000 {
-      (parcel, days, warned) =
-        ("p{id}", plot.days, copy @warned.get_or_insert((job, person, id), @now))
+      (parcel, days, warned) = ("p{id}", plot.days, @warn((job, person, id), starts))
       holding = if plot.owner == person { "owner" } else { "tenant" }
       millimeters = site.ground().millimeters_to(plot.ground())
       lines[parcel] = Line { holding, millimeters, days, warned }
@@ -154,9 +168,12 @@ pub fn Model.apply(edit self, step: Step) {
     :move(job, site) => @jobs[job].site = site
     :reschedule(job, days) => {
       starts = @now + (days - 1) * 24 + @offset
-      if starts < @jobs[job].starts { @warned.retain((key, _) => key.0 != job) }
       @jobs[job].starts = starts
       @jobs[job].ends = starts + days * 24
+    }
+    :shift(job, quarters) => {
+      @jobs[job].starts += quarters * 6
+      @jobs[job].ends += quarters * 6
     }
     :cancel(job) => @jobs[job].is_canceled = true
     :wait(days) => @now += days * 24

@@ -12,8 +12,16 @@ pub data Summary {
   is_canceled: Bool,
 }
 
-// `warned_at` is the time from which the lease's warning period is counted.
-pub data Warning { impact: Impact, warned_at: Moment }
+// How far a start may come forward, in all, without a new warning.
+pub type Leeway = Duration where 0s <= it <= 24h
+
+pub data Warning {
+  impact: Impact,
+  // The time from which the lease's warning period is counted.
+  warned_at: Moment,
+  // How far the notice's start is before the furthest-off one that it has shown since then.
+  brought_forward: Leeway = 0s,
+}
 
 pub data LateWarning {
   parcel: ParcelId,
@@ -95,16 +103,22 @@ pub spec fn impact_listed(notice: Notice?, parcel: ParcelId) -> Impact? {
   (try notice).warnings.get(parcel)?.impact
 }
 
-// A warning keeps its date if they'd already been told about that parcel, and to expect the work no
-// later than this. Any other is dated now.
+// The furthest-off start that this notice has shown since that warning was dated, in microseconds.
+spec fn Notice.furthest_start(self, warning: Warning) -> Int {
+  @work.starts_at.micros() + warning.brought_forward.micros()
+}
+
+// A warning keeps its date if they'd already been told about that parcel, and the start is at most
+// 24 hours before the furthest-off one. Any other is dated now, and counts from this start.
 spec fn Notice.is_dated_after(self, before: Notice?, now: Moment) -> Bool {
   every parcel, warning in @warnings {
     if before is some(told)
         and told.warnings.get(parcel) is some(earlier)
-        and told.work.starts_at <= @work.starts_at {
+        and told.furthest_start(earlier) - @work.starts_at.micros() <= 86_400_000_000 {
       warning.warned_at == earlier.warned_at
+        and @furthest_start(warning) == max(told.furthest_start(earlier), @work.starts_at.micros())
     } else {
-      warning.warned_at == now
+      warning.warned_at == now and @furthest_start(warning) == @work.starts_at.micros()
     }
   }
 }
@@ -142,10 +156,8 @@ pub fn revise(before: Notice?, work: Summary, impacts: Impacts, now: Moment) -> 
   if impacts.is_empty() and not is_affected(before) { return none }
   var warnings = Map<ParcelId, Warning>()
   for parcel, impact in impacts {
-    warnings[parcel] = Warning {
-      impact,
-      warned_at: standing_warning(before, parcel, work) else now,
-    }
+    warnings[parcel] = standing_warning(before, parcel, work, impact)
+      else Warning { impact, warned_at: now, brought_forward: 0s }
   }
 
   if before is some(told) and told.work == work and told.warnings == warnings { return none }
@@ -181,7 +193,7 @@ pub proof fn timely_warning_stays_timely(
     }
   }
 
-  if told.warnings.get(parcel) is some(Warning { impact, warned_at }) {
+  if told.warnings.get(parcel) is some(Warning { impact, warned_at, .. }) {
     (warning_days, starts_at) = (impact.warning_days, told.work.starts_at)
     prove not told.has_late(LateWarning { parcel, warning_days, warned_at, starts_at })
   }
@@ -191,12 +203,15 @@ pub fn is_affected(notice: Notice?) -> Bool {
   notice is some(told) and not told.warnings.is_empty()
 }
 
-// When they were warned about this parcel, if that warning still counts. It doesn't once the start
-// is brought forward, or work could be announced for next year and then moved to tomorrow.
-fn standing_warning(before: Notice?, parcel: ParcelId, work: Summary) -> Moment? {
+// Their earlier warning about this parcel, brought up to date, if it still counts. Moves add up, or
+// work could be announced for next year and then moved to tomorrow, a day at a time.
+fn standing_warning(before: Notice?, parcel: ParcelId, work: Summary, impact: Impact) -> Warning? {
   told = try before
-  if work.starts_at < told.work.starts_at { return none }
-  told.warnings.get(parcel)?.warned_at
+  earlier = try told.warnings.get(parcel)
+  in_all = earlier.brought_forward + (told.work.starts_at - work.starts_at)
+
+  // Below 0, this start is itself the furthest off.
+  Warning { ..earlier, impact, brought_forward: try Leeway.of(max(in_all, 0s)) }
 }
 
 // Before the start, a late warning can still be put right, as by postponing the work.

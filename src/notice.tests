@@ -34,12 +34,23 @@ test "a parcel that's added to a notice has its own warning time" {
   expect second.sent_at == day(0) and second.updated_at == day(5)
 }
 
-test "a warning outlasts a postponement, but not an earlier start or an all clear" {
+test "a warning outlasts a postponement, but not a much earlier start or an all clear" {
   first = sent(none, trench(1, 30), ["a"], 0)
   expect sent(first, trench(2, 31), ["a"], 5).warnings["a"].warned_at == day(0)
-  expect sent(first, trench(2, 29), ["a"], 5).warnings["a"].warned_at == day(5)
+  expect sent(first, trench(2, 29), ["a"], 5).warnings["a"].warned_at == day(0)
+  too_early = Summary { ..trench(2, 29), starts_at: day(29) - 1us }
+  expect sent(first, too_early, ["a"], 5).warnings["a"].warned_at == day(5)
   cleared = sent(first, trench(2, 30), [], 3)
   expect sent(cleared, trench(3, 30), ["a"], 5).warnings["a"].warned_at == day(5)
+}
+
+test "each parcel in a notice has its own count of how far the start has come forward" {
+  second = sent(sent(none, trench(1, 30), ["a"], 0), trench(2, 29), ["a", "b"], 1)
+  expect revise(second, trench(2, 29), on(["a", "b"]), day(2)) is none
+  third = sent(second, trench(3, 28), ["a", "b"], 2)
+  expect third.warnings["a"].warned_at == day(2) and third.warnings["b"].warned_at == day(1)
+  fourth = sent(third, trench(4, 27), ["a", "b"], 3)
+  expect fourth.warnings["a"].warned_at == day(2) and fourth.warnings["b"].warned_at == day(3)
 }
 
 fn late_parcels(notice: Notice) -> List<ParcelId> {

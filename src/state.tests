@@ -1,6 +1,6 @@
 // Plays generated histories against a plain model, and breaks each stored rule on purpose.
 import ./geometry { Point }
-import ./model { Job, Late, Line, Model, Plot, Site, Step, Told, history }
+import ./model { Job, Late, Line, Model, One, Plot, Shift, Site, Step, Told, history }
 import ./parcel { Lease }
 import ./shape { Shape }
 
@@ -55,7 +55,7 @@ fn State.play(edit self, step: Step, model: Model) {
     :remove(id) => @change_parcels(ParcelChanges.of_pairs([(parcel_id(id), none)]), now)
     :announce(_, _) =>
       @announce("{model.jobs.size - 1}", plan_for(model.jobs[model.jobs.size - 1]), now)
-    :move(job, _) | :reschedule(job, _) =>
+    :move(job, _) | :reschedule(job, _) | :shift(job, _) =>
       @change_plan("{job}", plan_for(model.jobs.get(job) else model.jobs[0]), now)
     :cancel(job) => @cancel("{job}", now)
     :wait(_) => {}
@@ -109,14 +109,9 @@ fn broken_rule(before: State, after: State, now: Int, role: Int = manager_role) 
 
 type Offset = Int where -1 <= it <= 1
 
-test "after any history, the notices are those that a plain model gives" (
-  offset: Offset,
-  plots: [Plot; 2],
-  site: Site,
-  steps: [Step; 24],
-) {
+fn expect_same_throughout(offset: Offset, steps: [Step]) {
   var state = State {}, model = Model { offset }
-  for step in history(plots, site, steps) {
+  for step in steps {
     before = copy state
     must_be_refused = model.refuses(step)
     model.apply(step)
@@ -126,6 +121,32 @@ test "after any history, the notices are those that a plain model gives" (
     expect_same(state, model)
     expect broken_rule(before, state, model.now) is none
   }
+}
+
+test "after any history, the notices are those that a plain model gives" (
+  offset: Offset,
+  plots: [Plot; 2],
+  site: Site,
+  steps: [Step; 24],
+) {
+  expect_same_throughout(offset, history(plots, site, steps))
+}
+
+// Those histories seldom move one start several times running.
+test "so they are after many small moves, while tenants come and go" (
+  offset: Offset,
+  rounds: [(Shift, One, One?, Bool); 8],
+) {
+  plot = Plot { slot: 0, owner: 0, tenant: none, reach: 0, days: 2 }
+  var steps: List<Step> = [:reschedule(0, 4)]
+  for (shift, parcel, tenant, waits) in rounds {
+    if waits { steps.push(:wait(1)) }
+    steps.push(:shift(0, shift))
+    steps.push(:upload(parcel, Plot { ..plot, tenant }, parcel, none))
+  }
+
+  site = Site { form: :point, column: 0, row: 0, size: 0 }
+  expect_same_throughout(offset, history([plot, plot], site, steps))
 }
 
 // Work starts on day 1 and ends on day 5. Person 0 was warned on day 0, which was late.
