@@ -383,6 +383,129 @@ test "managers see whose warning came too late, by each lease's own period" {
   })
 }
 
+fn in_2030(when: Str) -> Moment { time.parse("2030-{when}Z") else panic("that's a time") }
+
+// Stops half a second short, since requests take a little time. Sessions don't last this long, so
+// it logs the admin in again.
+fn admin_at(when: Str) -> TestClient {
+  wait(in_2030(when) - 1m - Clock.now(), jumps: 1)
+  admin = log_in("admin")
+  wait(in_2030(when) - 500ms - Clock.now())
+  admin
+}
+
+fn starting(when: Str) -> Text {
+  json.object()
+    .put("title", "Trench")
+    .object("place", json.object().put("point", (50, 50)))
+    .put("starts_at", in_2030(when))
+    .put("ends_at", in_2030("06-30T17:00:00"))
+    .finish()
+}
+
+fn let_field(admin: TestClient, tenants: List<Text>) {
+  expect upload(admin, [square("a", 0, "ann", tenants).replace(":7", ":14")]).status() == 200
+}
+
+// Work inside Ann's parcel, whose lease agrees 14 days. It's announced for 1 May at 07:00.
+data Trench { id: Text }
+
+fn with_trench(announced: Str = "04-01T09:00:00", scene: fn(Trench)) {
+  with_server(() => {
+    admin = log_in("admin")
+    for name in ["ann", "bob"] { _ = joined(admin, name) }
+    let_field(admin, [])
+    reply = admin_at(announced).post("/works", starting("05-01T07:00:00"))
+    scene(Trench { id: reply.text_at("id") })
+  })
+}
+
+fn Trench.move(self, on: Str, to: Str) {
+  expect admin_at(on).put("/works/{@id}", starting(to)).status() == 200
+}
+
+// To the second, rounded up.
+fn Trench.has_warned(self, name: Str, when: Str) -> Bool {
+  shown = log_in(name).get("/inbox/{@id}").text_at("parcels.0.warned_at")
+  time.parse(shown) is some(warned_at) and warned_at.ms().ceil_div(1000) == in_2030(when).seconds()
+}
+
+// Each late warning as its person and its `seconds_late`.
+fn Trench.lateness(self) -> List<Text> {
+  reply = log_in("admin").get("/late-notices?work={@id}")
+  List.filled_by(reply.int_at("items.size"), i => {
+    expect reply.int_at("items.{i}.late.size") == 1
+    "{reply.text_at("items.{i}.person")} {reply.int_at("items.{i}.late.0.seconds_late")}"
+  })
+}
+
+test "a start that comes a minute early is news, but makes nobody's warning late" {
+  with_trench(trench => {
+    expect admin_at("04-02T09:00:00").post("/works", starting("06-01T07:00:00")).status() == 201
+    trench.move(on: "04-30T09:00:00", to: "05-01T06:59:00")
+    news = log_in("ann").get("/inbox")
+    expect news.text_at("items.0.work") == trench.id
+    expect news.text_at("items.0.starts_at") == "2030-05-01T06:59:00.000Z"
+    expect trench.has_warned("ann", "04-01T09:00:00") and trench.lateness() == []
+
+    trench.move(on: "05-01T08:00:00", to: "05-01T06:30:00")
+    expect trench.has_warned("ann", "04-01T09:00:00") and trench.lateness() == []
+  })
+}
+
+test "a start that comes exactly 24 hours early keeps the warning's date" {
+  with_trench(trench => {
+    trench.move(on: "04-25T09:00:00", to: "04-30T07:00:00")
+    expect trench.has_warned("ann", "04-01T09:00:00") and trench.lateness() == []
+  })
+}
+
+test "a start that comes a second earlier than that is a new warning" {
+  with_trench(trench => {
+    trench.move(on: "04-25T09:00:00", to: "04-30T06:59:59")
+    expect trench.has_warned("ann", "04-25T09:00:00") and trench.lateness() == ["ann 784801"]
+  })
+}
+
+test "small moves add up, even over a restart, and a new warning begins a new count" {
+  with_trench(trench => {
+    trench.move(on: "04-25T09:00:00", to: "04-30T11:00:00")
+    expect trench.has_warned("ann", "04-01T09:00:00") and trench.lateness() == []
+    kill()
+    start([])
+    trench.move(on: "04-26T09:00:00", to: "04-29T15:00:00")
+    expect trench.has_warned("ann", "04-26T09:00:00") and trench.lateness() == ["ann 928800"]
+    trench.move(on: "04-27T09:00:00", to: "04-29T10:00:00")
+    expect trench.has_warned("ann", "04-26T09:00:00") and trench.lateness() == ["ann 946800"]
+  })
+}
+
+test "taking back a postponement is a new warning" {
+  with_trench(trench => {
+    trench.move(on: "04-02T09:00:00", to: "06-01T07:00:00")
+    trench.move(on: "04-28T09:00:00", to: "05-01T07:00:00")
+    expect trench.has_warned("ann", "04-28T09:00:00") and trench.lateness() == ["ann 957600"]
+  })
+}
+
+test "a warning that keeps its date can fall short of the new start" {
+  with_trench("04-17T07:00:00", trench => {
+    expect trench.lateness() == []
+    trench.move(on: "04-20T09:00:00", to: "05-01T06:00:00")
+    expect trench.has_warned("ann", "04-17T07:00:00") and trench.lateness() == ["ann 3600"]
+  })
+}
+
+test "a new tenant's count begins from the start that they were first shown" {
+  with_trench(trench => {
+    trench.move(on: "04-02T09:00:00", to: "04-30T11:00:00")
+    let_field(admin_at("04-03T09:00:00"), ["bob"])
+    trench.move(on: "04-26T09:00:00", to: "04-29T15:00:00")
+    expect trench.has_warned("ann", "04-26T09:00:00") and trench.has_warned("bob", "04-03T09:00:00")
+    expect trench.lateness() == ["ann 928800"]
+  })
+}
+
 // Follows `next` with one item on each page, and returns that field of each.
 fn one_by_one(client: TestClient, path: Str, field: Str) -> List<Text> {
   var found = List<Text>(), from = ""
