@@ -4,12 +4,12 @@ import error
 import json { Json }
 import server/account { Password }
 import server/http { Anyone, NoLimit, Request, Response, SignedIn }
-import server/members
+import server/members { Member }
 import server/password_reset
 import server/saved_state { Draft }
 import server/verbs { Verbs }
 import ./requests { known_person }
-import ./state { database, manager_role }
+import ./state { admin_role, database, manager_role }
 
 pub fn add_routes(edit router: http.Router<Text>) {
   router.write("POST /logout", log_out)
@@ -20,6 +20,21 @@ pub fn add_routes(edit router: http.Router<Text>) {
     group.write("POST /login", log_in)
     group.write("POST /password", change_password)
   })
+}
+
+// Does nothing if the name has been used before.
+pub fn add_admin_from_env() {
+  role = next_admin_role(database.members().list().items)
+  members.add_admin_from_env("ADMIN_NAME", "ADMIN_PASSWORD", database, role)
+}
+
+fn next_admin_role(people: [Member]) -> Int {
+  claim result >= admin_role
+  claim every person in people { person.role < result }
+
+  var role = admin_role
+  for person in people { role = max(role, person.role + 1) }
+  role
 }
 
 data Join is Json { code: Text, password: Password }
@@ -46,7 +61,10 @@ fn join(_: Anyone<NoLimit>, request: Request, body: Join) -> Response {
 }
 
 fn log_in(_: Anyone<NoLimit>, request: Request) -> Response {
-  members.log_in_by_name(request, database)
+  members.log_in(request, members.login_in(request, "name"), database, (_, member) => {
+    // Every admin is shown with the same role, whatever their rank.
+    Member { ..member, role: min(member.role, admin_role) }.to_response()
+  })
 }
 
 fn log_out(caller: SignedIn<Text>, request: Request) -> Response {

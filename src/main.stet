@@ -15,7 +15,7 @@ import ./parcel_routes
 import ./people_routes
 import ./notice_routes
 import ./work_routes
-import ./state { admin_role, database, manager_role }
+import ./state { database, manager_role }
 
 fn add_routes(edit router: http.Router<Text>) {
   // Every route is for managers alone, but for these.
@@ -70,7 +70,7 @@ fn main() {
   // Check the settings first, since opening the data may upgrade it, and that can't be undone.
   http_config.validate(host)
   with saved_state.Store = database.open() {
-    members.add_admin_from_env("ADMIN_NAME", "ADMIN_PASSWORD", database, role: admin_role)
+    accounts.add_admin_from_env()
 
     // Up to four cores serve requests. They share what's provided above, and each has its own
     // copy of anything that's created inside this call.

@@ -765,6 +765,117 @@ test "when joining races with a new code, just one of them works" {
   })
 }
 
+fn restart_with_admin(name: Str) {
+  start(["ADMIN_NAME={name}", "ADMIN_PASSWORD={name} password"])
+}
+
+// Starts the server with each of these names in turn.
+fn with_admins(names: [Str], scene: fn()) {
+  scenarios.run(main, autostart: false, () => {
+    for name in names { restart_with_admin(name) }
+    scene()
+  })
+}
+
+fn give_role(admin: TestClient, name: Str, role: Str) -> Reply {
+  admin.put("/people/{id_of(admin, name)}/role", json.object().put("role", role).finish())
+}
+
+fn reset(admin: TestClient, name: Str) -> Reply {
+  admin.post("/people/{id_of(admin, name)}/code", `{"resets_password":true}`)
+}
+
+fn try_login(name: Str) -> Reply {
+  anonymous().post("/login", "name={name}&password={name}+password", :form)
+}
+
+// Everyone's, in the order that they were added.
+fn roles(admin: TestClient) -> List<Text> { one_by_one(admin, "/people?", "role") }
+
+test "a newer admin can demote an older one, whose codes end, and no restart undoes it" {
+  role = each("landholder", "manager")
+  with_admins(["first"], () => {
+    first = log_in("first")
+    invitation = invite(first, "cyd")
+    restart_with_admin("second")
+    second = log_in("second")
+    for caller in [first, second] {
+      expect give_role(caller, "second", role).status() == 403
+      expect reset(caller, "second").status() == 403
+    }
+
+    expect give_role(second, "first", role).status() == 200
+    expect first.get("/works").status() == if role == "manager" { 200 } else { 403 }
+    expect join(invitation, "cyd password").status() == 403
+    for name in ["first", "FIRST"] {
+      restart_with_admin(name)
+      expect roles(second) == [role, "landholder", "admin"]
+    }
+  })
+}
+
+test "a newer admin can reset an older one, and no restart changes a rank or undoes it" {
+  with_admins(["first", "second", "third", "first"], () => {
+    (first, second, third) = (log_in("first"), log_in("second"), log_in("third"))
+    expect roles(first) == ["admin", "admin", "admin"]
+    for name in ["first", "second", "third"] { expect try_login(name).int_at("role") == 2 }
+    expect reset(second, "third").status() == 403
+    for name in ["second", "third"] { expect reset(first, name).status() == 403 }
+
+    invitation = reset(third, "second")
+    expect invitation.status() == 201
+    expect try_login("second").status() == 401 and second.get("/works").status() == 401
+    restart_with_admin("second")
+    expect try_login("second").status() == 401
+
+    // They come back with the rank that they had.
+    expect join(invitation, "second password").status() == 200
+    expect reset(log_in("second"), "third").status() == 403
+    expect reset(log_in("second"), "first").status() == 201
+  })
+}
+
+test "starting with the name of a landholder, a manager or someone invited adds no admin" {
+  with_server(() => {
+    admin = log_in("admin")
+    _ = joined(admin, "ann")
+    _ = new_manager(admin, "max")
+    _ = invite(admin, "cyd")
+    for name in ["ann", "max", "cyd"] {
+      restart_with_admin(name)
+      expect roles(admin) == ["admin", "landholder", "manager", "landholder"]
+    }
+
+    expect try_login("cyd").status() == 401
+  })
+}
+
+// This is what the releases without ranks did.
+fn add_unranked_admin() {
+  with saved_state.Store = database.open() {
+    members.add_admin_from_env("OLD_NAME", "OLD_PASSWORD", database, role: 2)
+  }
+}
+
+fn main_after_old_release() -> u8 {
+  add_unranked_admin() catch _ { return 1 }
+  main()
+}
+
+test "admins from before there were ranks are equals, and a new one outranks them both" {
+  scenarios.run(main_after_old_release, autostart: false, () => {
+    for name in ["first", "second"] { start(["OLD_NAME={name}", "OLD_PASSWORD={name} password"]) }
+    restart_with_admin("third")
+    for (caller, target) in [("first", "second"), ("second", "first"), ("second", "third")] {
+      expect give_role(log_in(caller), target, "landholder").status() == 403
+      expect reset(log_in(caller), target).status() == 403
+    }
+
+    expect reset(log_in("third"), "first").status() == 201
+    expect give_role(log_in("third"), "second", "manager").status() == 200
+  })
+}
+
 // Each customer is a landholder who has a late notice, a long way from any other.
 fn set_up_landholder(name: Str) -> Customer {
   admin = log_in("admin")

@@ -15,6 +15,9 @@ import ./work { Plan, Work, WorkId }
 part invariants
 
 pub const manager_role = 1
+
+// Any role from this up is an admin's, and is also their rank. The library only lets someone set
+// the role or password of a person whose role is lower.
 pub const admin_role = 2
 
 // With this key, nobody can have two notices for one piece of work.
