@@ -86,6 +86,7 @@ test "only the admin makes managers, and a manager can't take over the admin" {
     role = "/people/{invitation.text_at("id")}/role"
     expect admin.put(role, `{"role":"manager"}`).status() == 409
     _ = join(invitation, "max password")
+    expect log_in("max").get("/people").status() == 403
     expect admin.put(role, `{"role":"manager"}`).text_at("role") == "manager"
 
     manager = log_in("max")
@@ -847,6 +848,67 @@ test "starting with the name of a landholder, a manager or someone invited adds 
     }
 
     expect try_login("cyd").status() == 401
+  })
+}
+
+test "an admin can demote or reset just the older admins, even one who's been reset" {
+  names: List<Str> = ["first", "second", "third", "fourth"]
+  (caller, target) = (each(0..3), each(0..3))
+  was_reset = caller != target and each(false, true)
+  action = each("landholder", "manager", "reset")
+  with_admins(names, () => {
+    (admin, newest) = (log_in(names[caller]), log_in("fourth"))
+    if was_reset { expect reset(newest, names[target]).status() == 201 }
+    reply = if action == "reset" {
+      reset(admin, names[target])
+    } else {
+      give_role(admin, names[target], action)
+    }
+
+    expect reply.status() == match action {
+      _ if caller <= target => 403
+      "reset" => 201
+      "manager" if was_reset => 409
+      else => 200
+    }
+
+    expect roles(newest)[target] == if reply.status() == 200 { action } else { "admin" }
+    has_password = not was_reset and reply.status() != 201
+    expect try_login(names[target]).status() == if has_password { 200 } else { 401 }
+  })
+}
+
+test "a new admin outranks the rest even after older ones have gone" {
+  with_admins(["first", "second", "third"], () => {
+    third = log_in("third")
+    for name in ["first", "second"] { expect give_role(third, name, "landholder").status() == 200 }
+    restart_with_admin("fourth")
+    expect give_role(third, "fourth", "landholder").status() == 403
+    expect give_role(log_in("fourth"), "third", "landholder").status() == 200
+  })
+}
+
+test "an admin who races with being shut out is left with no way in" {
+  with_admins(["first", "second"], () => {
+    (first, second) = (log_in("first"), log_in("second"))
+    (older, newer) = (id_of(first, "first"), id_of(first, "second"))
+    replies = simulate(only: [], () => tasks.map_index(3, i => match i {
+      0 => invite(first, "cyd")
+      1 => first.put("/people/{newer}/role", `{"role":"landholder"}`)
+      else => second.put("/people/{older}/role", `{"role":"landholder"}`)
+    }))
+
+    expect replies[1].status() == 403 and replies[2].status() == 200
+    last_try = if replies[0].status() == 201 {
+      join(replies[0], "cyd password")
+    } else {
+      replies[0]
+    }
+
+    expect last_try.status() == 403
+
+    expect reset(second, "first").status() == 201
+    expect first.get("/inbox").status() == 401 and try_login("first").status() == 401
   })
 }
 

@@ -84,13 +84,15 @@ fn set_role(admin: Staff<Text>, request: Request, id: Str, body: RoleChange) -> 
   database.write(request, admin, (state, tx) => {
     person = error.found(tx.members.get(id))
 
-    // Until then, whoever holds the code could become the manager.
+    // This is first, so that a caller who doesn't outrank them always gets its 403.
+    role = if body.role is :manager { manager_role } else { 0 }
+    members.set_role(edit tx, id, role, members.as_staff(admin), database)
+
+    // Until they've joined, whoever holds the code could become the manager.
     if body.role is :manager and person.invited {
       fail error.conflict("this person has to join first", code: "not_joined")
     }
 
-    role = if body.role is :manager { manager_role } else { 0 }
-    members.set_role(edit tx, id, role, members.as_staff(admin), database)
     if role != person.role { end_codes_from(edit state, id) }
     http.json_of(200, person_json(Member { ..person, role }))
   })
