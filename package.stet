@@ -8,6 +8,8 @@ limits src/main.stet
   may edit ($DATA or data) including $MORE_DATA
   // So that the proofs in State.rules cover every change.
   nobody may use saved_state.Tx.skip_proof
+  // So that only someone of a higher role or rank can set a person's role or reset their password.
+  nobody may use members.allowed_by_app
   // These count everyone's notices and don't ask who the caller is, so they're kept to a module whose
   // routes are all for managers.
   only src/work_routes may use src/state.State.people_told, src/state.State.people_told_late

@@ -15,7 +15,10 @@ import ./parcel_routes
 import ./people_routes
 import ./notice_routes
 import ./work_routes
-import ./state { database, manager_role }
+import ./state { admin_role, database, manager_role }
+
+// No route makes anyone an admin, or raises an admin's rank.
+claim before members.set_role(role: given) { given < admin_role }
 
 fn add_routes(edit router: http.Router<Text>) {
   // Every route is for managers alone, but for these.
