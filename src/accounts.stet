@@ -22,9 +22,13 @@ pub fn add_routes(edit router: http.Router<Text>) {
   })
 }
 
-// Does nothing if the name has been used before.
+// Changes nothing if the name has been used before.
 pub fn add_admin_from_env() {
-  role = next_admin_role(database.members().list().items)
+  people = database.members()
+  is_used = Env.get("ADMIN_NAME") is some(name) and people.by_name(name) is not none
+
+  // For a used name, the library only warns, if that person's role is lower than this.
+  role = if is_used { admin_role } else { next_admin_role(people.list().items) }
   members.add_admin_from_env("ADMIN_NAME", "ADMIN_PASSWORD", database, role)
 }
 

@@ -5,7 +5,7 @@ import time
 import server/access_test { Customer }
 import server/request_search
 import server/scenarios {
-  Reply, TestClient, anonymous, as_user, day, kill, move_clock, start, wait,
+  Reply, TestClient, anonymous, as_user, checkpoint, day, kill, move_clock, start, wait,
 }
 import server/two_worlds
 import ./model { Job, Late, Line, Model, Plot, Site, Step, Told, history }
@@ -848,6 +848,17 @@ test "starting with the name of a landholder, a manager or someone invited adds 
     }
 
     expect try_login("cyd").status() == 401
+  })
+}
+
+test "starting with an old name logs a warning just if it isn't an admin's" {
+  with_admins(["first", "second", "third"], () => {
+    expect give_role(log_in("third"), "first", "manager").status() == 200
+    for name in ["first", "second", "third"] {
+      since = checkpoint()
+      restart_with_admin(name)
+      expect since.was_logged("no working admin has the admin's name") == (name == "first")
+    }
   })
 }
 
