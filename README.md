@@ -13,8 +13,9 @@ change. Managers see whose warning came too late. NOTES.md has the rules and the
     ADMIN_NAME=admin ADMIN_PASSWORD='a long password' tmp/main
 
 It listens on `HOST` and `PORT` (127.0.0.1:8080), and keeps its data in the folder `DATA` (data/).
-The two `ADMIN_` settings create the first account, and are only needed the first time. If its
-password is lost, start with a new `ADMIN_NAME`, which adds another admin.
+The two `ADMIN_` settings create the first account, and are only needed the first time. Starting
+with a name that has never been used adds another admin, who outranks all the older ones, and so can
+reset a lost password of theirs. Starting with an old name changes nobody's role, rank or password.
 
 In another terminal, invite Ann, upload her field, and announce a trench 30 m from it:
 
@@ -37,6 +38,28 @@ Ann joins with the code that she was handed, and finds the notice waiting:
     curl $api/join --json "{\"code\": \"$code\", \"password\": \"tractors at dawn\"}"
     curl $api/inbox -H "Authorization: Bearer $(log_in ann 'tractors at dawn')"
 
+### Two limits
+
+- **The machine's clock has to be right.** Warnings are dated by it, so while it's behind, a late
+  warning can look in time. Setting it back can reopen finished work, with stale notices.
+- **If a departing manager may have used a landholder's code, reset that landholder's password.**
+  The server can't tell who used a code, and taking away the manager's role only ends unused ones.
+
+### Shutting out an admin
+
+1. Restart the server with an `ADMIN_NAME` that nobody has had or been invited by, and a new
+   `ADMIN_PASSWORD`. Log in with those. If there's a newer admin whom you trust, skip this step.
+2. Find the old admin's `id` in `GET /people`.
+3. Send `{"role": "landholder"}` to `PUT /people/:id/role`. That takes their rights at once, and ends
+   the unused codes that they handed out. A reset alone would leave their rank and those codes.
+4. Send `{"resets_password": true}` to `POST /people/:id/code`. That ends their password and tokens.
+   Hand over the new code only if they're to keep an inbox.
+5. Go through `GET /people`. Do steps 3 and 4 for any manager whom they shouldn't have made, and any
+   manager or older admin whose code they may have used. Do step 4 for any such landholder.
+
+Admins who were added before there were ranks are each other's equals, so it takes a new one to shut
+out any of them.
+
 ## Routes
 
 | Route | Who | What it does |
@@ -48,8 +71,8 @@ Ann joins with the code that she was handed, and finds the notice waiting:
 | `GET /inbox/:id` | signed in | Their notice of that work. If they're affected, it has the `description` and `place` too |
 | `POST /people` | manager | Invites a `name`, and returns a `code` to hand over, which works once within 30 days |
 | `GET /people` | manager | Everyone, with their `id`, `role` and `has_joined` |
-| `POST /people/:id/code` | manager | A new code. Send `{}`, or for a forgotten password `{"resets_password": true}` |
-| `PUT /people/:id/role` | admin | Sets `role` to `manager` or `landholder` |
+| `POST /people/:id/code` | manager | A new code. Send `{}`, or for a forgotten password `{"resets_password": true}`. The caller has to outrank them |
+| `PUT /people/:id/role` | admin | Sets `role` to `manager` or `landholder`, for anyone whom the caller outranks |
 | `POST /parcels` | manager | Adds or replaces parcels by `id`, all or none. It leaves other parcels alone |
 | `GET /parcels`, `GET /parcels/:id`, `DELETE /parcels/:id` | manager | |
 | `POST /works`, `PUT /works/:id` | manager | Announces or changes work: `title`, an optional `description`, `place`, `starts_at` and `ends_at` |
@@ -92,8 +115,8 @@ sign-in to say who the caller is, and the machine's clock to say what time it is
   title and times. So whoever it affects has the status `affected`, and anyone else who was told
   has `no_longer_affected`. No notice of canceled work lists a parcel.
 - A notice is only sent or changed for someone whom the work affects, or did until that change.
-- A warning keeps its date if that parcel was already listed, for a start no later than the new
-  one, and is otherwise dated at the change.
+- A warning keeps its date if that parcel was already listed, and the new start is at most 24 hours
+  before the furthest-off one that's been shown since that date. Otherwise it's dated at the change.
 - Only managers change parcels, work or notices. No notice or work is removed, closed work and its
   notices don't change, and no late warning is wiped once the work has begun. These are also
   checked as each change is saved.
@@ -109,11 +132,15 @@ notice for each person and piece of work follows from the table's key.
   Whoever was affected by canceled work has the status `canceled`.
 - A change to parcels saves just those parcels, and leaves the work alone.
 
-**Late warnings** (src/notice.stet and `State.late_rows`)
+**Late warnings** (src/notice.stet, src/moves.stet and `State.late_rows`)
 
 - A notice's late warnings are just those that fall short of the lease's period, and those that did
   once the work had begun. If a parcel is listed and none of its warnings is late, a revision makes
   none late unless the start is brought forward or the lease asks for longer.
+- A move doesn't make a warning late if the new start is a full lease period after it, and at most
+  24 hours before every start that's been shown since. No run of later moves brings the start more
+  than 24 hours before any of those while the warning keeps its date. For a warning that was saved
+  before this rule, the starts are counted from the one that its notice showed then.
 - The rows that the managers' late list walks are just the notices that have a late warning.
   Cutting them into pages is only tested.
 
@@ -129,12 +156,19 @@ notice for each person and piece of work follows from the table's key.
 - These are proved of the functions that make the two replies. That the handlers send them is only
   tested, and nothing is said of how long a reply takes.
 
+**Admins** (src/main.stet and src/accounts.stet)
+
+- No route sets anyone's role to an admin's.
+- The rank that's worked out for a new admin is above every role in the list of people that it's
+  worked out from. That the server starts them with it is only tested.
+
 **Only tested**
 
 - Reading a request into parcels or a plan, with the checks on outlines, and writing a notice as
   JSON. Generated histories are played against a plain model (src/model.tests), both on the stored
   data and through the routes. The built server's distances are compared with a slow version in
   exact fractions.
-- Accounts: invitation codes, that only the admin sets roles, and that only someone of a higher role
-  can reset a password. The generated access test tries every route.
+- Accounts: invitation codes, that only admins set roles, that only someone of a higher role or rank
+  can demote or reset a person, and that no restart gives a role back. The library checks ranks on
+  each call, and package.stet forbids its way round that. The generated access test tries every route.
 - Crashes, retries, races, and the largest inputs.
