@@ -1,9 +1,7 @@
 # Notes
 
 ## Open questions for the owner
-1. **May an admin whose password was reset be made a manager before they've used their code?** No:
-   that gets 409, as for anyone who hasn't joined. Change the role first, and then reset. The
-   alternative is to let that one demotion through.
+None.
 
 ## What must always hold
 These take the machine's clock to be right, and a code to be used by the person that it's for.
@@ -14,7 +12,7 @@ These take the machine's clock to be right, and a code to be used by the person 
 3. If I was told about work and it no longer affects me, I'm told so. A notice never just vanishes.
 4. A warning that gave me less time than my lease agrees is shown to the managers as late.
 5. Once work has begun, no edit wipes a late warning from the record.
-6. Finished or canceled work, and its notices, stay as they were.
+6. Finished or canceled work, and what its notices said, stay as they were. They still take receipts.
 7. A warning that was in time isn't shown as late, unless the start is brought forward or my lease
    asks for longer. If my parcel drops out of the notice and comes back, that's a new warning.
 8. Only I and the managers can see my notices, and only managers can change parcels or work.
@@ -22,13 +20,19 @@ These take the machine's clock to be right, and a code to be used by the person 
    and at most 24 hours before the furthest-off start that I've been given since.
 10. No run of small moves brings work forward by more than 24 hours on my old warning.
 11. No admin can demote or reset a newer admin, and no restart gives a demoted admin the role back.
+12. I'm never shown as having received news on the strength of a receipt for an earlier version.
+13. Only I can acknowledge my notice, and acknowledging changes nothing of anyone else's.
+14. A receipt is never changed or removed, whatever happens to the work or the parcels.
+15. A receipt never changes what was sent, the inbox's order, a warning's date or the late list.
 
 ## Other rules that a user would notice
 - One server is for one wind farm, and each manager sees all of it.
 - Nobody signs up by themselves. A parcel can only name people who have been invited.
-- A person has to join before they can be made a manager. If a manager's or an admin's role changes,
-  the codes that they handed out stop working, even if they're made a manager again. Resetting their
-  password doesn't end those codes, since they may be in the post.
+- A person has to join before they can be made a manager. So an admin whose password was reset gets
+  409 until they've used their code: change the role first, and then reset.
+- If a manager's or an admin's role changes, the codes that they handed out stop working, even if
+  they're made a manager again. Resetting their password doesn't end those codes, since they may be
+  in the post.
 - A manager can give a new code to a landholder, and an admin can to a manager or an older admin
   too. It ends any earlier code.
 - A manager holds the codes that they hand out, and the server can't tell who used one. A password
@@ -49,7 +53,7 @@ These take the machine's clock to be right, and a code to be used by the person 
   touching, whichever side it leaves by.
 - Work at exactly the notice distance counts, and so does an area of work that surrounds a parcel.
 - A person counts as warned once the notice is in their inbox, even if they haven't joined or looked.
-  No mail is sent.
+  No mail is sent. Whether they got it is a separate matter, which receipts record.
 - A warning period is in whole days of 24 hours, with no holidays.
 - A parcel's warning keeps its date if the new start is at most 24 hours before the furthest-off
   start that its notice has shown since that warning was dated. So small moves add up, and a
@@ -67,6 +71,24 @@ These take the machine's clock to be right, and a code to be used by the person 
 - Any change to work puts its notice back at the top of each affected person's inbox. Saving the
   same plan again does nothing. Someone who's partway through the pages finds it on the first one.
 - Someone who's no longer affected is told once, and hears no more unless they're affected again.
+- A notice's version starts at 1, and goes up by one each time that it's sent again. One that was
+  saved before there were versions is version 1, sent at its `updated_at`, and that dated all of its
+  warnings.
+- Version 1 is news. A later one is news just if its status changes, a warning is dated afresh, a
+  parcel is nearer than in the version before, or its end is more than 24 hours after the earliest
+  end that it has shown since its last news, counting that one. So a new title, a longer lease or
+  the loss of one parcel among several isn't news.
+- A receipt may be for any version that has been sent. One that a manager records may be dated from
+  the moment that version was sent up to now. Reading a notice makes no receipt.
+- Acknowledging a version again does nothing, but acknowledging one that came by letter is a new
+  receipt. A manager's receipt that repeats another's person, version, how and time does nothing,
+  even if its note differs or they're in one batch. A batch may be empty.
+- A notice is received just if it has a receipt for its latest news or a later version. A parcel's
+  `received_at` is the earliest time among receipts for the version that dated its warning or a
+  later one. That's late if it, or the present time if there's none, is past the lease's deadline.
+- A person is unreached if their notice isn't received, unless it lists no parcel and has no receipt
+  at all. They leave the list of all work at the `ends_at` that their own notice shows, which for
+  someone who's no longer affected may not be the work's latest.
 - Time is the machine's clock. If that's set back to before the end of finished work, the work opens
   again, and until its next change its notices lack what was done to parcels while it was finished.
   While the clock is behind, warnings are dated too early, so a late one can look in time, and edits
