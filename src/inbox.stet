@@ -21,6 +21,7 @@ pub data WarningJson is Json {
 pub data NoticeJson is Json {
   work: Text,
   revision: Int,
+  version: Int,
   status: Status,
   title: Text,
   starts_at: Moment,
@@ -46,6 +47,7 @@ pub fn notice_json(id: Str, notice: Notice) -> NoticeJson {
   NoticeJson {
     work: id,
     revision: notice.work.revision,
+    version: notice.version(),
     status: notice.status(),
     title: notice.work.title,
     starts_at: notice.work.starts_at,

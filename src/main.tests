@@ -1141,6 +1141,7 @@ fn told_at(reply: Reply, notice: Str) -> Told {
   Told {
     status: reply.text_at("{notice}.status"),
     revision: reply.int_at("{notice}.revision"),
+    version: reply.int_at("{notice}.version"),
     starts: hour_at(reply, "{notice}.starts_at"),
     sent: hour_at(reply, "{notice}.sent_at"),
     updated: hour_at(reply, "{notice}.updated_at"),

@@ -75,6 +75,7 @@ pub data Late { parcel: Text, days: Int, warned: Int, starts: Int }
 pub data Told {
   status: Text,
   revision: Int,
+  version: Int,
   starts: Int,
   sent: Int,
   updated: Int,
@@ -143,7 +144,17 @@ fn Model.reconsider(edit self, job: Int, person: Int) {
   }
 
   sent = before?.sent else @now
-  @told[(job, person)] = Told { status, revision, starts, sent, updated: @now, lines, late }
+  version = (before?.version else 0) + 1
+  @told[(job, person)] = Told {
+    status,
+    revision,
+    version,
+    starts,
+    sent,
+    updated: @now,
+    lines,
+    late,
+  }
 }
 
 pub fn Model.apply(edit self, step: Step) {

@@ -14,6 +14,9 @@ pub data Summary {
   is_canceled: Bool,
 }
 
+// Counts the times that one person's notice has been sent.
+pub type Version = Int where it >= 1
+
 // How far a start may come forward, in all, without a new warning.
 pub type Leeway = Duration where 0s <= it <= 24h
 
@@ -23,6 +26,8 @@ pub data Warning {
   warned_at: Moment,
   // How far the notice's start is before the furthest-off one that it has shown since then.
   brought_forward: Leeway = 0s,
+  // The version of the notice that dated it.
+  dated_by: Version = 1,
 }
 
 pub data LateWarning {
@@ -39,6 +44,16 @@ pub data Notice {
   missed: Set<LateWarning>,
   sent_at: Moment,
   updated_at: Moment,
+  // When each version before this one was sent.
+  earlier_sends: List<Moment> = [],
+}
+
+pub fn Notice.version(self) -> Version { @earlier_sends.size + 1 }
+
+// Returns none if that version hasn't been sent.
+pub fn Notice.time_of(self, version: Int) -> Moment? {
+  if not (1 <= version <= @version()) { return none }
+  @earlier_sends.get(version - 1) else @updated_at
 }
 
 pub type Status = affected | no_longer_affected | canceled
@@ -156,10 +171,12 @@ pub fn revise(before: Notice?, work: Summary, impacts: Impacts, now: Moment) -> 
   claim if result is some(sent) { sent.is_sent_after(before, now) }
 
   if impacts.is_empty() and not is_affected(before) { return none }
+  earlier_sends = sends_of(before)
+  version = earlier_sends.size + 1
   var warnings = Map<ParcelId, Warning>()
   for parcel, impact in impacts {
     warnings[parcel] = standing_warning(before, parcel, work, impact)
-      else Warning { impact, warned_at: now, brought_forward: 0s }
+      else Warning { impact, warned_at: now, brought_forward: 0s, dated_by: version }
   }
 
   if before is some(told) and told.work == work and told.warnings == warnings { return none }
@@ -169,7 +186,13 @@ pub fn revise(before: Notice?, work: Summary, impacts: Impacts, now: Moment) -> 
     missed: missed_by(before, now),
     sent_at: before?.sent_at else now,
     updated_at: now,
+    earlier_sends,
   }
+}
+
+fn sends_of(notice: Notice?) -> List<Moment> {
+  told = notice else return []
+  told.earlier_sends + [told.updated_at]
 }
 
 // A warning that was in time is never shown as late, unless the start is brought forward or the

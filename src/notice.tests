@@ -73,3 +73,29 @@ test "a late warning can be put right before the start, but not from then on" {
   postponed = sent(late, trench(2, 30), ["a"], 3)
   expect late_parcels(sent(postponed, trench(3, 40), [], 4)) == ["a"]
 }
+
+test "each send is a new version, and the notice knows when each was sent" {
+  second = sent(sent(none, trench(1, 30), ["a"], 0), trench(1, 30), ["a", "b"], 5)
+  third = sent(second, trench(2, 30), ["a", "b"], 6)
+  expect third.version() == 3
+  expect third.time_of(1) == day(0) and third.time_of(2) == day(5) and third.time_of(3) == day(6)
+  expect third.time_of(each(Int.min_value(), -1, 0, 4, Int.max_value())) is none
+  expect third.warnings["a"].dated_by == 1 and third.warnings["b"].dated_by == 2
+}
+
+test "a notice from before there were versions is version 1, sent when it was last updated" {
+  warnings = Map.of_pairs(on(["a"])
+    .map((parcel, impact) => { (parcel, Warning { impact, warned_at: day(2) }) }))
+
+  saved = Notice {
+    work: trench(4, 30),
+    warnings,
+    missed: Set(),
+    sent_at: day(0),
+    updated_at: day(3),
+  }
+
+  expect saved.version() == 1 and saved.time_of(1) == day(3)
+  next = sent(saved, trench(5, 30), ["a"], 4)
+  expect next.version() == 2 and next.time_of(1) == day(3) and next.warnings["a"].dated_by == 1
+}

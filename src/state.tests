@@ -86,6 +86,7 @@ fn as_told(notice: Notice) -> Told {
   Told {
     status: notice.status().name,
     revision: notice.work.revision,
+    version: notice.version(),
     starts: hours(notice.work.starts_at),
     sent: hours(notice.sent_at),
     updated: hours(notice.updated_at),
