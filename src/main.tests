@@ -1094,7 +1094,7 @@ fn play(admin: TestClient, step: Step, model: Model, edit ids: List<Text>) -> In
       ids.push(reply.text_at("id"))
       reply.status()
     }
-    :move(job, _) | :reschedule(job, _) | :shift(job, _) => {
+    :move(job, _) | :reschedule(job, _) | :shift(job, _) | :shorten(job, _) => {
       admin.put(
         "/works/{ids.get(job) else "unknown"}",
         job_json(model.jobs.get(job) else model.jobs[0]),
@@ -1113,13 +1113,9 @@ fn status_for(step: Step, model: Model) -> Int {
     :upload(_, _, _, _) | :wait(_) => 200
     :remove(id) => if model.plots.has(id) { 204 } else { 404 }
     :announce(_, _) => 201
-    :move(job, _) | :reschedule(job, _) | :shift(job, _) | :cancel(job) => if job
-        >= model.jobs.size {
-      404
-    } else if model.refuses(step) {
-      409
-    } else {
-      200
+    :move(job, _) | :reschedule(job, _) | :shift(job, _) | :shorten(job, _) | :cancel(job) => {
+      if job >= model.jobs.size { return 404 }
+      if model.refuses(step) { 409 } else { 200 }
     }
   }
 }

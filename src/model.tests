@@ -63,6 +63,7 @@ pub type Step =
   | move(One, Site)
   | reschedule(One, Few)
   | shift(One, Shift)
+  | shorten(One, Shift)
   | cancel(One)
   | wait(One)
 
@@ -83,8 +84,11 @@ pub data Told {
   late: Set<Late>,
 }
 
-// When a warning was dated, and every start that its notice has shown since.
-pub data Warned { at: Int, starts: List<Int> }
+// When a warning was dated, by which version, and every start that its notice has shown since.
+pub data Warned { at: Int, version: Int, starts: List<Int> }
+
+// One version of a notice.
+pub data Sent { at: Int, ends: Int, is_news: Bool }
 
 // Time passes in whole days, and work starts and ends `offset` hours into a day, or a quarter of
 // one. The keys begin with the work and the person.
@@ -96,6 +100,7 @@ pub data Model {
   told: Map<(Int, Int), Told> = Map(),
   warned: Map<(Int, Int, Int), Warned> = Map(),
   late_for_good: Map<(Int, Int), Set<Late>> = Map(),
+  versions: Map<(Int, Int), List<Sent>> = Map(),
 }
 
 fn Model.is_open(self, job: Int) -> Bool {
@@ -103,26 +108,34 @@ fn Model.is_open(self, job: Int) -> Bool {
 }
 
 pub fn Model.refuses(self, step: Step) -> Bool {
-  step is :move(job, _) | :reschedule(job, _) | :shift(job, _) | :cancel(job) and not @is_open(job)
+  step is :move(job, _) | :reschedule(job, _) | :shift(job, _) | :shorten(job, _) | :cancel(job)
+    and not @is_open(job)
 }
 
 // Shows this start under a warning, and returns the warning's date.
-fn Model.warn(edit self, key: (Int, Int, Int), starts: Int) -> Int {
+fn Model.warn(edit self, key: (Int, Int, Int), version: Int, starts: Int) -> Int {
   stands = @warned.get(key) is some(warned) and warned.starts.all(shown => starts >= shown - 24)
-  if not stands { @warned[key] = Warned { at: @now, starts: [] } }
+  if not stands { @warned[key] = Warned { at: @now, version, starts: [] } }
   @warned[key].starts.push(starts)
   @warned[key].at
 }
 
+// The latest version of that notice that was news.
+pub fn Model.news(self, job: Int, person: Int) -> Int {
+  1 + (@versions[(job, person)].find_last_where(sent => sent.is_news) else panic("the first is"))
+}
+
 fn Model.reconsider(edit self, job: Int, person: Int) {
-  Job { site, starts, revision, is_canceled, .. } = copy @jobs[job]
+  Job { site, starts, ends, revision, is_canceled } = copy @jobs[job]
+  before = copy @told.get((job, person))
+  version = (before?.version else 0) + 1
   var lines = Map<Text, Line>(), late = copy @late_for_good.get((job, person)) else Set()
   for id in 0..3 {
     if not is_canceled
         and @plots.get(id) is some(plot)
         and (plot.owner == person or plot.tenant == person)
         and site.ground().millimeters_to(plot.ground()) <= plot.notice_distance() * 1_000 {
-      (parcel, days, warned) = ("p{id}", plot.days, @warn((job, person, id), starts))
+      (parcel, days, warned) = ("p{id}", plot.days, @warn((job, person, id), version, starts))
       holding = if plot.owner == person { "owner" } else { "tenant" }
       millimeters = site.ground().millimeters_to(plot.ground())
       lines[parcel] = Line { holding, millimeters, days, warned }
@@ -132,7 +145,6 @@ fn Model.reconsider(edit self, job: Int, person: Int) {
     }
   }
 
-  before = copy @told.get((job, person))
   if lines.is_empty() and before?.status != "affected" { return }
   if before is some(told) and told.revision == revision and told.lines == lines { return }
   status = if is_canceled {
@@ -143,8 +155,18 @@ fn Model.reconsider(edit self, job: Int, person: Int) {
     "affected"
   }
 
+  is_news = version == 1
+    or before?.status != status
+    or @warned.any((key, warned) => (key.0, key.1) == (job, person) and warned.version == version)
+    or lines.any((id, line) => {
+      before is some(told)
+        and told.lines.get(id) is some(was)
+        and line.millimeters < was.millimeters
+    })
+    or @versions[(job, person)][@news(job, person) - 1..].any(shown => ends > shown.ends + 24)
+  @versions.get_or_insert((job, person), []).push(Sent { at: @now, ends, is_news })
+
   sent = before?.sent else @now
-  version = (before?.version else 0) + 1
   @told[(job, person)] = Told {
     status,
     revision,
@@ -185,6 +207,9 @@ pub fn Model.apply(edit self, step: Step) {
     :shift(job, quarters) => {
       @jobs[job].starts += quarters * 6
       @jobs[job].ends += quarters * 6
+    }
+    :shorten(job, quarters) => {
+      @jobs[job].ends = max(@jobs[job].ends - quarters * 6, @jobs[job].starts)
     }
     :cancel(job) => @jobs[job].is_canceled = true
     :wait(days) => @now += days * 24

@@ -17,7 +17,7 @@ pub data Summary {
 // Counts the times that one person's notice has been sent.
 pub type Version = Int where it >= 1
 
-// How far a start may come forward, in all, without a new warning.
+// How far a start may come forward, or an end go back, in all, without that being news.
 pub type Leeway = Duration where 0s <= it <= 24h
 
 pub data Warning {
@@ -46,6 +46,10 @@ pub data Notice {
   updated_at: Moment,
   // When each version before this one was sent.
   earlier_sends: List<Moment> = [],
+  // The latest version that was news.
+  news: Version = 1,
+  // How far its end is after the earliest one that it has shown since then.
+  end_put_back: Leeway = 0s,
 }
 
 pub fn Notice.version(self) -> Version { @earlier_sends.size + 1 }
@@ -62,8 +66,12 @@ pub fn Notice.status(self) -> Status {
   claim (result is :affected) == (@warnings.size > 0)
   claim if result is not :affected { (result is :canceled) == @work.is_canceled }
 
-  if not @warnings.is_empty() { return :affected }
-  if @work.is_canceled { :canceled } else { :no_longer_affected }
+  status_of(@work, @warnings)
+}
+
+fn status_of(work: Summary, warnings: Map<ParcelId, Warning>) -> Status {
+  if not warnings.is_empty() { return :affected }
+  if work.is_canceled { :canceled } else { :no_longer_affected }
 }
 
 // The last moment at which a warning is in time.
@@ -180,6 +188,7 @@ pub fn revise(before: Notice?, work: Summary, impacts: Impacts, now: Moment) -> 
   }
 
   if before is some(told) and told.work == work and told.warnings == warnings { return none }
+  (news, end_put_back) = standing_news(before, work, warnings, version) else (version, 0s)
   Notice {
     work,
     warnings,
@@ -187,6 +196,8 @@ pub fn revise(before: Notice?, work: Summary, impacts: Impacts, now: Moment) -> 
     sent_at: before?.sent_at else now,
     updated_at: now,
     earlier_sends,
+    news,
+    end_put_back,
   }
 }
 
@@ -237,6 +248,27 @@ fn standing_warning(before: Notice?, parcel: ParcelId, work: Summary, impact: Im
 
   // Below 0, this start is itself the furthest off.
   Warning { ..earlier, impact, brought_forward: try Leeway.of(max(in_all, 0s)) }
+}
+
+// Their latest news and how far the end has gone back since, unless this version is itself news.
+fn standing_news(
+  before: Notice?,
+  work: Summary,
+  warnings: Map<ParcelId, Warning>,
+  version: Version,
+) -> (Version, Leeway)? {
+  told = try before
+  if status_of(work, warnings) != told.status() { return none }
+  for parcel, warning in warnings {
+    earlier = try told.warnings.get(parcel)
+    if warning.dated_by == version or warning.impact.distance < earlier.impact.distance {
+      return none
+    }
+  }
+
+  // Below 0, this end is itself the earliest.
+  in_all = told.end_put_back + (work.ends_at - told.work.ends_at)
+  (told.news, try Leeway.of(max(in_all, 0s)))
 }
 
 // Before the start, a late warning can still be put right, as by postponing the work.

@@ -99,3 +99,48 @@ test "a notice from before there were versions is version 1, sent when it was la
   next = sent(saved, trench(5, 30), ["a"], 4)
   expect next.version() == 2 and next.time_of(1) == day(3) and next.warnings["a"].dated_by == 1
 }
+
+fn is_news(before: Notice, work: Summary, impacts: Impacts) -> Bool {
+  notice = revise(before, work, impacts, day(0)) else panic("nothing was sent")
+  notice.news == notice.version()
+}
+
+test "a new status, a new warning or a nearer parcel is news, even in the same instant" {
+  first = sent(none, trench(1, 30), ["a", "b"], 0)
+  expect first.news == 1
+  expect is_news(first, trench(2, 30), on([]))
+  expect is_news(first, Summary { ..trench(2, 30), is_canceled: true }, on([]))
+  expect is_news(first, trench(1, 30), on(["a", "b", "c"]))
+  expect is_news(first, trench(2, 28), on(["a", "b"]))
+
+  var nearer = on(["a", "b"])
+  nearer["b"].distance -= 1
+  expect is_news(first, trench(2, 30), nearer)
+}
+
+test "a small move, a postponement, a parcel fewer or a change of lease isn't news" {
+  first = sent(none, trench(1, 30), ["a", "b"], 0)
+  expect not is_news(first, trench(2, each(29, 30, 60)), on(["a", "b"]))
+  expect not is_news(first, trench(1, 30), on(["a"]))
+
+  var changed = on(["a", "b"])
+  changed["b"] = Impact { holding: :tenant, distance: 6, warning_days: 90 }
+  expect not is_news(first, trench(1, 30), changed)
+}
+
+// The latest news, once the end has been each of these many hours after the first.
+fn news_after_ends(hours: [Int]) -> Int {
+  var notice = sent(none, trench(1, 30), ["a"], 0)
+  for at, later in hours {
+    notice = sent(notice, Summary { ..trench(at + 2, 30), ends_at: day(99) + 1h * later }, ["a"], 1)
+  }
+
+  notice.news
+}
+
+test "an end is news once it's over 24 hours after the earliest one since the last news" {
+  expect news_after_ends([24]) == 1 and news_after_ends([25]) == 2
+  expect news_after_ends([20, 0, 20]) == 1 and news_after_ends([20, 25]) == 3
+  expect news_after_ends([-500]) == 1 and news_after_ends([-25, 0]) == 3
+  expect news_after_ends([25, 49]) == 2 and news_after_ends([25, 49, 50]) == 4
+}

@@ -55,7 +55,7 @@ fn State.play(edit self, step: Step, model: Model) {
     :remove(id) => @change_parcels(ParcelChanges.of_pairs([(parcel_id(id), none)]), now)
     :announce(_, _) =>
       @announce("{model.jobs.size - 1}", plan_for(model.jobs[model.jobs.size - 1]), now)
-    :move(job, _) | :reschedule(job, _) | :shift(job, _) =>
+    :move(job, _) | :reschedule(job, _) | :shift(job, _) | :shorten(job, _) =>
       @change_plan("{job}", plan_for(model.jobs.get(job) else model.jobs[0]), now)
     :cancel(job) => @cancel("{job}", now)
     :wait(_) => {}
@@ -99,6 +99,7 @@ fn expect_same(state: State, model: Model) {
   expect state.notices.size() == model.told.size
   for (job, person), told in model.told {
     expect state.notices.get(("{job}", "{person}")).map(as_told) == told
+    expect state.notices.get(("{job}", "{person}"))?.news == model.news(job, person)
   }
 }
 
@@ -147,6 +148,21 @@ test "so they are after many small moves, while tenants come and go" (
   }
 
   site = Site { form: :point, column: 0, row: 0, size: 0 }
+  expect_same_throughout(offset, history([plot, plot], site, steps))
+}
+
+test "so they are after many small changes to the end, among other news" (
+  offset: Offset,
+  rounds: [(Shift, Shift, One?); 8],
+) {
+  plot = Plot { slot: 0, owner: 0, tenant: 1, reach: 4, days: 2 }
+  site = Site { form: :point, column: 3, row: 0, size: 0 }
+  var steps = List<Step>()
+  for (first, second, nearness) in rounds {
+    steps.extend([:shorten(0, first), :shorten(0, second)])
+    if nearness is some(it) { steps.push(:move(0, Site { ..site, column: 4 - it })) }
+  }
+
   expect_same_throughout(offset, history([plot, plot], site, steps))
 }
 
