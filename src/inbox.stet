@@ -10,18 +10,22 @@ import ./requests { Page, Paging }
 import ./state { State }
 import ./work { WorkId }
 
-pub data WarningJson is Json {
+pub data WarningJson {
   id: Text,
   holding: Holding,
   distance: Meters,
   warning_days: Int,
   warned_at: Moment,
+  received_at: Moment?,
 }
+
+pub WarningJson is Json { writes_null = true }
 
 pub data NoticeJson is Json {
   work: Text,
   revision: Int,
   version: Int,
+  is_received: Bool,
   status: Status,
   title: Text,
   starts_at: Moment,
@@ -33,28 +37,31 @@ pub data NoticeJson is Json {
   place: Place? = none,
 }
 
-fn warning_json(id: Str, warning: Warning) -> WarningJson {
+fn warning_json(notice: Notice, id: Str, warning: Warning) -> WarningJson {
   WarningJson {
     id,
     holding: warning.impact.holding,
     distance: Meters.units(warning.impact.distance),
     warning_days: warning.impact.warning_days,
     warned_at: warning.warned_at,
+    received_at: notice.received_since(warning.dated_by),
   }
 }
 
 pub fn notice_json(id: Str, notice: Notice) -> NoticeJson {
+  parcels = notice.warnings.map((parcel, warning) => warning_json(notice, parcel, warning))
   NoticeJson {
     work: id,
     revision: notice.work.revision,
     version: notice.version(),
+    is_received: notice.is_received(),
     status: notice.status(),
     title: notice.work.title,
     starts_at: notice.work.starts_at,
     ends_at: notice.work.ends_at,
     sent_at: notice.sent_at,
     updated_at: notice.updated_at,
-    parcels: notice.warnings.map(warning_json).sorted_by(parcel => parcel.id[..]),
+    parcels: parcels.sorted_by(parcel => parcel.id[..]),
   }
 }
 

@@ -25,8 +25,8 @@ fn add_routes(edit router: http.Router<Text>) {
   claim before http.Router.adds(_, route, _) {
     match route.text {
       "POST /join" | "POST /login" | "GET /healthz" => true
-      "POST /logout" | "POST /password" | "GET /inbox" | "GET /inbox/:id" =>
-        route.entry is :credential
+      "POST /logout" | "POST /password" => route.entry is :credential
+      "GET /inbox" | "GET /inbox/:id" | "POST /inbox/:id/acknowledge" => route.entry is :credential
       else => route.entry is :staff
     }
   }

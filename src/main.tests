@@ -507,6 +507,121 @@ test "a new tenant's count begins from the start that they were first shown" {
   })
 }
 
+// Ann owns north, on a 14-day lease. Bob has never joined, and owns east, on a 7-day one. Work
+// between the two is announced on 1 April 2030 at 09:00, from 1 May at 07:00 to 30 June at 17:00.
+data Neighbors { id: Text, admin: TestClient, ann: TestClient }
+
+data Dig {
+  title: Text = "Trench",
+  x: Int = 430,
+  starts: Text = "05-01T07:00:00",
+  ends: Text = "06-30T17:00:00",
+}
+
+fn Dig.json(self) -> Text {
+  json.object()
+    .put("title", @title)
+    .object("place", json.object().put("point", (@x, 150)))
+    .put("starts_at", in_2030(@starts))
+    .put("ends_at", in_2030(@ends))
+    .finish()
+}
+
+fn field(id: Str, x: Int, owner: Str, days: Int, tenants: List<Text> = []) -> Text {
+  json.object()
+    .put("id", id)
+    .put("outline", [(x, 0), (x + 400, 0), (x + 400, 300), (x, 300)])
+    .put("owners", [owner])
+    .put("tenants", tenants)
+    .put("notice_distance", 50)
+    .put("warning_days", days)
+    .finish()
+}
+
+fn with_neighbors(scene: fn(edit Neighbors)) {
+  with_server(() => {
+    admin = log_in("admin")
+    var them = Neighbors { id: "", admin, ann: joined(admin, "ann") }
+    _ = invite(admin, "bob")
+    _ = upload(admin, [field("north", 0, "ann", 14), field("east", 460, "bob", 7)])
+    them.wait_until("04-01T09:00:00")
+    them.id = them.admin.post("/works", Dig {}.json()).text_at("id")
+    scene(edit them)
+  })
+}
+
+// Sessions don't last this long, so it logs them in again.
+fn Neighbors.wait_until(edit self, when: Str) {
+  wait(in_2030(when) - 1m - Clock.now(), jumps: 1)
+  @admin = log_in("admin")
+  @ann = log_in("ann")
+  wait(in_2030(when) - Clock.now())
+}
+
+fn Neighbors.change(edit self, on: Str, dig: Dig) {
+  @wait_until(on)
+  expect @admin.put("/works/{@id}", dig.json()).status() == 200
+}
+
+fn acknowledge(reader: TestClient, id: Str, version: Int) -> Reply {
+  reader.post("/inbox/{id}/acknowledge", json.object().put("version", version).finish())
+}
+
+// In the form that `in_2030` takes, or "null".
+fn time_at(reply: Reply, path: Str) -> Text {
+  if reply.json_at(path) == "null" { return "null" }
+  reply.text_at(path).trim_prefix("2030-").first_bytes(14)
+}
+
+test "acknowledging marks a notice as received, and reading it doesn't" {
+  with_neighbors(them => {
+    them.wait_until("04-02T10:00:00")
+    _ = them.ann.get("/inbox/{them.id}")
+    unread = them.ann.get("/inbox/{them.id}")
+    expect unread.int_at("version") == 1 and unread.json_at("is_received") == "false"
+    expect time_at(unread, "parcels.0.received_at") == "null"
+
+    reply = acknowledge(them.ann, them.id, 1)
+    expect reply.status() == 200 and reply.json_at("is_received") == "true"
+    expect time_at(reply, "parcels.0.received_at") == "04-02T10:00:00"
+    expect reply.text_at("updated_at") == unread.text_at("updated_at")
+    expect reply.body == them.ann.get("/inbox/{them.id}").body
+
+    them.wait_until("04-03T10:00:00")
+    expect acknowledge(them.ann, them.id, 1).body == reply.body
+  })
+}
+
+test "only a version that was sent to the caller can be acknowledged" {
+  with_neighbors(them => {
+    cyd = joined(them.admin, "cyd")
+    for version in [0, 1] {
+      refusal = acknowledge(cyd, them.id, version)
+      expect refusal.status() == 404 and refusal.body == acknowledge(cyd, "unknown", version).body
+    }
+
+    expect acknowledge(them.admin, them.id, 1).status() == 404
+    for version in [Int.min_value(), 0, 2] {
+      refusal = acknowledge(them.ann, them.id, version)
+      expect refusal.status() == 400 and refusal.text_at("field") == "version"
+    }
+
+    expect them.ann.get("/inbox").json_at("items.0.is_received") == "false"
+  })
+}
+
+test "acknowledging leaves the inbox's order and the late list alone, even for closed work" {
+  with_farm(Farm { admin, ann, bo, .. } => {
+    ids = [0, 100, 200].map(x => admin.post("/works", plan(at(x, 50), "03-02")).text_at("id"))
+    _ = admin.post("/works/{ids[2]}/cancel", "")
+    wait(day * 25)
+    (overdue, others) = (late(admin), bo.get("/inbox").body)
+    for id in ids { expect acknowledge(ann, id, 1).status() == 200 }
+    expect one_by_one(ann, "/inbox?", "work") == ids.reversed()
+    expect late(admin) == overdue and bo.get("/inbox").body == others
+  })
+}
+
 // Follows `next` with one item on each page, and returns that field of each.
 fn one_by_one(client: TestClient, path: Str, field: Str) -> List<Text> {
   var found = List<Text>(), from = ""
@@ -971,6 +1086,7 @@ fn set_up_landholder(name: Str) -> Customer {
 
   id = admin.post("/works", plan(at(x, 0)).replace("Crane", name)).text_at("id")
   _ = admin.put("/works/{id}", plan(at(x, 50), "03-02").replace("Crane", name))
+  expect person.post("/inbox/{id}/acknowledge", `{"version":1}`).status() == 200
   Customer {
     people: [person],
     staff: [admin, manager],

@@ -2,7 +2,7 @@
 import ./impact { Impact, Impacts }
 import ./parcel { ParcelId, WarningDays }
 
-part moves
+part moves, received
 
 // The part of the work that's copied into each notice. `revision` goes up whenever the work
 // changes, so a notice is sent again even if the change is to a part that isn't copied.
@@ -50,6 +50,8 @@ pub data Notice {
   news: Version = 1,
   // How far its end is after the earliest one that it has shown since then.
   end_put_back: Leeway = 0s,
+  // The earliest time among each version's receipts. It's all that changes between sends.
+  received: Map<Version, Moment> = Map(),
 }
 
 pub fn Notice.version(self) -> Version { @earlier_sends.size + 1 }
@@ -198,6 +200,7 @@ pub fn revise(before: Notice?, work: Summary, impacts: Impacts, now: Moment) -> 
     earlier_sends,
     news,
     end_put_back,
+    received: before?.received else Map(),
   }
 }
 

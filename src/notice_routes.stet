@@ -1,7 +1,7 @@
-// The routes that show notices.
+// The routes that show notices, and take their receipts.
 import error
 import json { Json }
-import server/http { Request, SignedIn, Staff }
+import server/http { Request, Response, SignedIn, Staff }
 import server/store
 import server/verbs { Verbs }
 import ./inbox { NoticeJson, notice_json }
@@ -12,6 +12,7 @@ import ./state { NoticeKey, database }
 pub fn add_routes(edit router: http.Router<Text>) {
   router.read("GET /inbox", list_own)
   router.read("GET /inbox/:id", show_own)
+  router.write("POST /inbox/:id/acknowledge", acknowledge)
   router.read("GET /works/:id/notices", list_for_work)
   router.read("GET /late-notices", list_late)
 }
@@ -22,6 +23,20 @@ fn list_own(caller: SignedIn<Text>, request: Request, paging: Paging) -> Page<No
 
 fn show_own(caller: SignedIn<Text>, request: Request, id: Str) -> NoticeJson {
   database.read(request, state => inbox.show(state, caller, id))
+}
+
+data Acknowledgment is Json { version: Int }
+
+fn acknowledge(
+  caller: SignedIn<Text>,
+  request: Request,
+  id: Str,
+  body: Acknowledgment,
+) -> Response {
+  database.write(request, caller, (state, tx) => {
+    state.acknowledge(id, tx.user_id, body.version, tx.now)
+    http.json_of(200, inbox.show(state, caller, id))
+  })
 }
 
 data LateJson is Json {

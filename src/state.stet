@@ -9,10 +9,12 @@ import ./impact {
 }
 import ./notice { Notice, Summary, impact_listed, is_affected, revise }
 import ./parcel { Parcel, ParcelChanges, ParcelId, PersonId }
+import ./receipt { Receipt }
+import ./requests { bad_field }
 import ./shape { Shape }
 import ./work { Plan, Work, WorkId }
 
-part invariants
+part invariants, receipts
 
 pub const manager_role = 1
 
@@ -31,13 +33,15 @@ NoticeIndexes is store.Indexes<NoticeKey, Notice> {
   }
 }
 
-// `notices` is private, so that it's only read by the methods below that ask who the caller is.
+// `notices` and `receipts` are private, so that they're only read by methods that ask who the
+// caller is.
 pub type State {
   pub readonly parcels: store.Table<ParcelId, Parcel> = store.Table(),
   pub readonly works: store.Table<WorkId, Work> = store.Table(),
   // Who made each one's latest code. A code that has no row here has ended.
   pub inviters: store.Table<PersonId, PersonId> = store.Table(),
   notices: store.Table<NoticeKey, Notice, store.InMemory, NoticeIndexes> = store.Table(),
+  receipts: store.Table<ReceiptKey, Receipt, store.InMemory, ReceiptIndexes> = store.Table(),
 }
 
 pub State is store.Tables
@@ -447,20 +451,44 @@ fn State.late_rows(self, only: WorkId?) -> NoticesBy<WorkId> {
 pub fn State.people_told(self, id: WorkId) -> Int { @notices.count_under(id) }
 pub fn State.people_told_late(self, id: WorkId) -> Int { @notices.count_by(it => it.late, id) }
 
+fn says_the_same(before: Notice?, after: Notice?) -> Bool {
+  before is some(told) and after is some(notice) and notice.says_the_same_as(told)
+}
+
 pub State is saved_state.Stored {
   keeps_members = true
 
   fn rules(before: State, after: State, edit tx: Tx) {
     // A new table won't compile until it's listed here.
-    State { parcels, works, inviters, notices } = after
+    State { parcels, works, inviters, notices, receipts } = after
 
     is_manager = tx.role >= manager_role
     only_managers = parcels.all_changes(before.parcels, (_, _, _) => is_manager)
       and works.all_changes(before.works, (_, _, _) => is_manager)
       and inviters.all_changes(before.inviters, (_, _, _) => is_manager)
-      and notices.all_changes(before.notices, (_, _, _) => is_manager)
-    kept_roles = tx.keeps_rule("only managers change anything", only_managers)
+      and notices.all_changes(before.notices, ((_, person), old_notice, new_notice) => {
+        is_manager or person == tx.user_id and says_the_same(old_notice, new_notice)
+      })
+
+    kept_roles =
+      tx.keeps_rule("only managers change anything but their own receipts", only_managers)
     proved require kept_roles
+
+    by_right_person = receipts.all_changes(before.receipts, ((_, person, _), _, new_receipt) => {
+      receipt = new_receipt else return true
+      receipt.recorded_by == tx.user_id
+        and if receipt.how is :inbox { person == tx.user_id } else { is_manager }
+    })
+
+    kept_recorders = tx.keeps_rule(
+      "only its reader acknowledges a notice, and managers record the rest",
+      by_right_person,
+    )
+    proved require kept_recorders
+
+    receipts_stay = receipts.all_old_rows(before.receipts, _ => false)
+    kept_receipts = tx.keeps_rule("a receipt is never changed or removed", receipts_stay)
+    proved require kept_receipts
 
     notices_stay = notices.all_changes(before.notices, (_, _, notice) => notice is not none)
     kept_notices = tx.keeps_rule("a notice is never removed", notices_stay)
@@ -483,12 +511,13 @@ pub State is saved_state.Stored {
       tx.keeps_rule("work is never removed, and only changes while it's open", closed_work_stays)
     proved require kept_work
 
-    closed_notices_stay = notices.all_changes(before.notices, ((id, _), _, _) => {
-      before.works.read(id, work => work.is_open(tx.now)) else true
+    closed_notices_stay = notices.all_changes(before.notices, ((id, _), old_notice, new_notice) => {
+      (before.works.read(id, work => work.is_open(tx.now)) else true)
+        or says_the_same(old_notice, new_notice)
     })
 
     kept_closed_notices =
-      tx.keeps_rule("a notice only changes while its work is open", closed_notices_stay)
+      tx.keeps_rule("what a notice says only changes while its work is open", closed_notices_stay)
     proved require kept_closed_notices
 
     // These would be too slow to check on each change.

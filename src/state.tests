@@ -2,6 +2,7 @@
 import ./geometry { Point }
 import ./model { Job, Late, Line, Model, One, Plot, Shift, Site, Step, Told, history }
 import ./parcel { Lease }
+import ./receipt { How }
 import ./shape { Shape }
 
 fn hour(number: Int) -> Moment { Moment.epoch() + 1h * number }
@@ -103,8 +104,14 @@ fn expect_same(state: State, model: Model) {
   }
 }
 
-fn broken_rule(before: State, after: State, now: Int, role: Int = manager_role) -> Text? {
-  var tx = saved_state.fake_tx("someone", hour(now), role)
+fn broken_rule(
+  before: State,
+  after: State,
+  now: Int,
+  role: Int = manager_role,
+  user: Str = "someone",
+) -> Text? {
+  var tx = saved_state.fake_tx(user, hour(now), role)
   saved_state.run_rules(before, after, edit tx)
   tx.broken_rule.map(rule => copy Str(rule.text()))
 }
@@ -166,15 +173,22 @@ test "so they are after many small changes to the end, among other news" (
   expect_same_throughout(offset, history([plot, plot], site, steps))
 }
 
-// Work starts on day 1 and ends on day 5. Person 0 was warned on day 0, which was late.
-fn rule_broken_by(today: Int, role: Int = manager_role, change: fn(edit State)) -> Text? {
+// Work starts on day 1 and ends on day 5. Person 0 was warned on day 0, which was late, and
+// acknowledged it.
+fn rule_broken_by(
+  today: Int,
+  role: Int = manager_role,
+  user: Str = "someone",
+  change: fn(edit State),
+) -> Text? {
   var before = State {}
   before.parcels.put("p0", parcel_for(Plot { slot: 0, owner: 0, tenant: none, reach: 0, days: 4 }))
   site = Site { form: :point, column: 0, row: 0, size: 0 }
   before.announce("0", plan_for(Job { site, starts: 24, ends: 5 * 24 }), hour(0))
+  before.acknowledge("0", "0", 1, hour(0))
   var after = copy before
   change(edit after)
-  broken_rule(before, after, today * 24, role)
+  broken_rule(before, after, today * 24, role, user)
 }
 
 fn retitle(edit state: State) {
@@ -189,12 +203,41 @@ fn clear_notice(edit state: State) {
   _ = state.notices.update(("0", "0"), it => it.warnings.clear())
 }
 
-test "only managers change anything" {
-  rule = "only managers change anything"
+fn receive_notice(edit state: State) {
+  _ = state.notices.update(("0", "0"), it => it.receive(1, hour(-1)))
+}
+
+test "only managers change anything but their own receipts" {
+  rule = "only managers change anything but their own receipts"
   expect rule_broken_by(0, 0, state => state.parcels.remove("p0")) == rule
   expect rule_broken_by(0, 0, state => state.inviters.put("0", "1")) == rule
   expect rule_broken_by(0, 0, retitle) == rule
   expect rule_broken_by(0, 0, clear_notice) == rule
+  expect rule_broken_by(0, 0, "0", retitle_notice) == rule
+  expect rule_broken_by(0, 0, "1", receive_notice) == rule
+  expect rule_broken_by(0, 0, "0", receive_notice) is none
+}
+
+fn add_row(edit state: State, how: How, recorded_by: Str) {
+  receipt = Receipt { version: 2, how, at: hour(0), note: none, recorded_by, recorded_at: hour(0) }
+  state.receipts.insert(("0", "0", 1), receipt)
+}
+
+test "only its reader acknowledges a notice, and managers record the rest" {
+  rule = "only its reader acknowledges a notice, and managers record the rest"
+  expect rule_broken_by(0, 0, "0", state => add_row(edit state, :inbox, "0")) is none
+  expect rule_broken_by(0, 1, "1", state => add_row(edit state, :letter, "1")) is none
+  expect rule_broken_by(0, each(0, 1), "1", state => add_row(edit state, :inbox, "1")) == rule
+  expect rule_broken_by(0, 0, "0", state => add_row(edit state, :letter, "0")) == rule
+  expect rule_broken_by(0, 1, "1", state => add_row(edit state, :letter, "2")) == rule
+}
+
+test "a receipt is never changed or removed" {
+  rule = "a receipt is never changed or removed"
+  expect rule_broken_by(0, 1, "0", state => state.receipts.remove(("0", "0", 0))) == rule
+  expect rule_broken_by(0, 1, "0", state => {
+    _ = state.receipts.update(("0", "0", 0), receipt => receipt.note = "Ignore this")
+  }) == rule
 }
 
 test "a notice is never removed" {
@@ -213,7 +256,9 @@ test "work is never removed, and only changes while it's open" {
   expect rule_broken_by(0, state => state.works.remove("0")) == rule
 }
 
-test "a notice only changes while its work is open" {
+test "what a notice says only changes while its work is open" {
   expect rule_broken_by(4, retitle_notice) is none
-  expect rule_broken_by(5, retitle_notice) == "a notice only changes while its work is open"
+  expect rule_broken_by(5, retitle_notice)
+    == "what a notice says only changes while its work is open"
+  expect rule_broken_by(5, receive_notice) is none
 }

@@ -1,0 +1,15 @@
+// A record that one person got one version of their notice.
+import ./notice { Version }
+import ./parcel { PersonId }
+
+// `inbox` means that they acknowledged it themselves. A manager records the others.
+pub type How = inbox | letter | visit | phone
+
+pub data Receipt {
+  version: Version,
+  how: How,
+  at: Moment,
+  note: Text?,
+  recorded_by: PersonId,
+  recorded_at: Moment,
+}
