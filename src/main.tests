@@ -555,7 +555,7 @@ fn Neighbors.wait_until(edit self, when: Str) {
   wait(in_2030(when) - 1m - Clock.now(), jumps: 1)
   @admin = log_in("admin")
   @ann = log_in("ann")
-  wait(in_2030(when) - Clock.now())
+  wait(in_2030(when) - Clock.now() + 1ms)  // A wait drops any fraction of a millisecond.
 }
 
 fn Neighbors.change(edit self, on: Str, dig: Dig) {
@@ -589,6 +589,7 @@ test "acknowledging marks a notice as received, and reading it doesn't" {
 
     them.wait_until("04-03T10:00:00")
     expect acknowledge(them.ann, them.id, 1).body == reply.body
+    expect them.receipts("ann") == ["1 inbox 04-02T10:00:00 by ann"]
   })
 }
 
@@ -619,6 +620,143 @@ test "acknowledging leaves the inbox's order and the late list alone, even for c
     for id in ids { expect acknowledge(ann, id, 1).status() == 200 }
     expect one_by_one(ann, "/inbox?", "work") == ids.reversed()
     expect late(admin) == overdue and bo.get("/inbox").body == others
+  })
+}
+
+fn receipt(person: Str, version: Int, how: Str, when: Moment, note: Str? = none) -> Text {
+  sent = json.object().put("person", person).put("version", version).put("how", how).put("at", when)
+  if note is some(text) { sent.put("note", text).finish() } else { sent.finish() }
+}
+
+fn record(manager: TestClient, id: Str, receipts: List<Text>) -> Reply {
+  manager.post("/works/{id}/receipts", "\{\"receipts\":[{receipts.join(",")}]}")
+}
+
+fn Neighbors.tell_bob(self, version: Int, how: Str, when: Str) -> Reply {
+  record(@admin, @id, [receipt("bob", version, how, in_2030(when))])
+}
+
+// The managers' list of this work's notices, and the path in it of that person's.
+fn Neighbors.delivery(self, name: Str) -> (Reply, Text) {
+  reply = @admin.get("/works/{@id}/notices")
+  for i in 0..reply.int_at("items.size") {
+    if reply.text_at("items.{i}.person") == name { return (reply, "items.{i}") }
+  }
+
+  panic("they have no notice")
+}
+
+fn Neighbors.shown(self, name: Str, path: Str) -> Text {
+  (reply, item) = @delivery(name)
+  reply.json_at("{item}.{path}")
+}
+
+// One for each listed parcel.
+fn Neighbors.received_at(self, name: Str) -> List<Text> {
+  (reply, item) = @delivery(name)
+  List.filled_by(reply.int_at("{item}.notice.parcels.size"), i => {
+    time_at(reply, "{item}.notice.parcels.{i}.received_at")
+  })
+}
+
+fn Neighbors.receipts(self, name: Str) -> List<Text> {
+  (reply, item) = @delivery(name)
+  List.filled_by(reply.int_at("{item}.receipts.size"), i => {
+    path = "{item}.receipts.{i}"
+    (version, how) = (reply.int_at("{path}.version"), reply.text_at("{path}.how"))
+    "{version} {how} {time_at(reply, "{path}.at")} by {reply.text_at("{path}.recorded_by")}"
+  })
+}
+
+test "a manager records letters and visits, and the earliest one counts" {
+  with_neighbors(them => {
+    them.change(on: "04-02T09:00:00", Dig { title: "Cable trench" })
+    them.wait_until("04-08T09:00:00")
+    expect them.tell_bob(1, "letter", "04-05T12:00:00").status() == 200
+    expect them.shown("bob", "notice.version") == "2"
+    expect them.shown("bob", "notice.is_received") == "true"
+    expect them.received_at("bob") == ["04-05T12:00:00"]
+
+    expect them.tell_bob(2, "visit", "04-04T15:00:00").int_at("saved") == 1
+    expect them.received_at("bob") == ["04-04T15:00:00"]
+    expect them.tell_bob(1, "letter", "04-05T12:00:00").int_at("saved") == 0
+    expect them.receipts("bob")
+      == ["1 letter 04-05T12:00:00 by admin", "2 visit 04-04T15:00:00 by admin"]
+    expect them.shown("bob", "receipts.0.recorded_at").contains("2030-04-08T09:00:00")
+
+    refusal = them.tell_bob(2, "visit", "04-01T12:00:00")
+    expect refusal.status() == 400 and refusal.text_at("field") == "receipts[0].at"
+  })
+}
+
+test "one bad receipt refuses them all, and the reply names its field" {
+  with_neighbors(them => {
+    _ = joined(them.admin, "cyd")
+    them.wait_until("04-02T10:00:00")
+    now = in_2030("04-02T10:00:00")
+    good = receipt("bob", 1, "letter", now)
+    for (bad, name) in [
+      (receipt("cyd", 1, "letter", now), "person"),
+      (receipt("nobody", 1, "letter", now), "person"),
+      (receipt("ann", 0, "letter", now), "version"),
+      (receipt("ann", 2, "letter", now), "version"),
+      (receipt("ann", 1, "inbox", now), "how"),
+      (receipt("ann", 1, "pigeon", now), "how"),
+      (receipt("ann", 1, "letter", now + 1s), "at"),
+      (receipt("ann", 1, "letter", now, "é".repeat(501)), "note"),
+    ] {
+      refusal = record(them.admin, them.id, [good, bad])
+      expect refusal.status() == 400 and refusal.text_at("field") == "receipts[1].{name}"
+    }
+
+    expect record(them.admin, them.id, List.filled(1_001, good)).text_at("field") == "receipts"
+    expect record(them.admin, "unknown", [good]).status() == 404
+    expect record(them.ann, them.id, [good]).status() == 403
+    expect record(them.admin, them.id, []).int_at("saved") == 0
+    expect them.receipts("bob") == [] and them.received_at("bob") == ["null"]
+  })
+}
+
+test "a receipt may be dated from the instant that its version was sent" {
+  with_neighbors(them => {
+    sent_at = json.decode<Moment>(them.shown("bob", "notice.updated_at"))
+    them.change(on: "04-02T09:00:00", Dig { title: "Cable trench" })
+    expect record(them.admin, them.id, [receipt("bob", 1, "phone", sent_at - 1us)]).status() == 400
+    expect record(them.admin, them.id, [receipt("bob", 1, "phone", sent_at)]).status() == 200
+  })
+}
+
+test "a receipt may be dated at the present, to the microsecond" {
+  with_neighbors(them => {
+    for _ in 0..10 {
+      wait(100us)
+      expect record(them.admin, them.id, [receipt("bob", 1, "phone", Clock.now())]).status() == 200
+    }
+  })
+}
+
+test "a repeat has the same person, version, how and time, and only managers see a note" {
+  with_neighbors(them => {
+    them.change(on: "04-02T09:00:00", Dig { title: "Cable trench" })
+    them.wait_until("04-03T10:00:00")
+    (when, note) = (in_2030("04-02T10:00:00"), "é".repeat(500))
+    reply = record(them.admin, them.id, [
+      receipt("ann", 1, "letter", when, note),
+      receipt("ANN", 1, "letter", when, "A repeat"),
+      receipt("bob", 1, "letter", when),
+      receipt("ann", 2, "letter", when),
+      receipt("ann", 1, "phone", when),
+      receipt("ann", 1, "letter", when + 1s),
+    ])
+
+    expect reply.int_at("saved") == 5
+    expect them.shown("ann", "receipts.0.note") == json.quote(note)
+    expect them.shown("ann", "receipts.1.note") == "null"
+    for own in [acknowledge(them.ann, them.id, 1), them.ann.get("/inbox")] {
+      expect not own.contains("é") and not own.contains("receipts")
+    }
+
+    expect them.receipts("ann").size == 5 and them.received_at("ann") == ["04-02T10:00:00"]
   })
 }
 
@@ -1087,6 +1225,8 @@ fn set_up_landholder(name: Str) -> Customer {
   id = admin.post("/works", plan(at(x, 0)).replace("Crane", name)).text_at("id")
   _ = admin.put("/works/{id}", plan(at(x, 50), "03-02").replace("Crane", name))
   expect person.post("/inbox/{id}/acknowledge", `{"version":1}`).status() == 200
+  letter = receipt(name, 2, "letter", Clock.now(), "Left at {name}'s gate")
+  expect record(admin, id, [letter]).status() == 200
   Customer {
     people: [person],
     staff: [admin, manager],

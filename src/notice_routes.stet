@@ -2,12 +2,14 @@
 import error
 import json { Json }
 import server/http { Request, Response, SignedIn, Staff }
+import server/members { Members }
 import server/store
 import server/verbs { Verbs }
 import ./inbox { NoticeJson, notice_json }
-import ./notice { LateWarning, Notice, deadline }
+import ./notice { LateWarning, deadline }
+import ./receipt { ByHand, How, Receipt, Report }
 import ./requests { Page, PageSize, Paging, known_person }
-import ./state { NoticeKey, database }
+import ./state { Delivery, database }
 
 pub fn add_routes(edit router: http.Router<Text>) {
   router.read("GET /inbox", list_own)
@@ -15,6 +17,9 @@ pub fn add_routes(edit router: http.Router<Text>) {
   router.write("POST /inbox/:id/acknowledge", acknowledge)
   router.read("GET /works/:id/notices", list_for_work)
   router.read("GET /late-notices", list_late)
+  router.with(http.Options { max_body: 8 << 20, cpu: 5s }, group => {
+    group.write("POST /works/:id/receipts", record_receipts)
+  })
 }
 
 fn list_own(caller: SignedIn<Text>, request: Request, paging: Paging) -> Page<NoticeJson> {
@@ -37,6 +42,56 @@ fn acknowledge(
     state.acknowledge(id, tx.user_id, body.version, tx.now)
     http.json_of(200, inbox.show(state, caller, id))
   })
+}
+
+type Note = Text where it.char_count() <= 500, "must have at most 500 characters"
+
+data SentReceipt is Json { person: Text, version: Int, how: ByHand, at: Moment, note: Note? = none }
+
+type Batch = List<SentReceipt> where it.size <= 1_000, "must have at most 1000 receipts"
+data SentReceipts is Json { receipts: Batch }
+data Recorded is Json { saved: Int }
+
+fn record_receipts(
+  manager: Staff<Text>,
+  request: Request,
+  id: Str,
+  body: SentReceipts,
+) -> Response {
+  reports = read_reports(body.receipts, database.members())
+  database.write(request, manager, (state, tx) => {
+    http.json_of(200, Recorded { saved: state.record_receipts(id, reports, tx.user_id, tx.now) })
+  })
+}
+
+fn read_reports(batch: Batch, people: Members) -> List<Report> {
+  var reports = List<Report>()
+  for index, sent in batch {
+    SentReceipt { person: name, version, how, at, note } = sent
+    person =
+      error.check_field("receipts[{index}].person", people.by_name(name), "isn't a known person")
+    reports.push(Report { person: person.id, version, how, at, note })
+  }
+
+  reports
+}
+
+data ReceiptJson {
+  person: Text,
+  version: Int,
+  how: How,
+  at: Moment,
+  note: Text?,
+  recorded_by: Text,
+  recorded_at: Moment,
+}
+
+ReceiptJson is Json { writes_null = true }
+
+fn receipt_json(person: Str, receipt: Receipt, people: Members) -> ReceiptJson {
+  Receipt { version, how, at, note, recorded_by, recorded_at } = receipt
+  recorder = known_person(recorded_by, people)
+  ReceiptJson { person, version, how, at, note, recorded_by: recorder.name, recorded_at }
 }
 
 data LateJson is Json {
@@ -62,17 +117,19 @@ data DeliveryJson is Json {
   has_joined: Bool,
   notice: NoticeJson,
   late: List<LateJson>,
+  receipts: List<ReceiptJson>,
 }
 
-fn deliveries(page: store.Page<(NoticeKey, Notice)>) -> Page<DeliveryJson> {
+fn deliveries(page: store.Page<Delivery>) -> Page<DeliveryJson> {
   people = database.members()
-  items = page.items.map((((work, id), notice)) => {
+  items = page.items.map(Delivery { key: (work, id), notice, receipts } => {
     person = known_person(id, people)
     DeliveryJson {
       person: person.name,
       has_joined: not person.invited,
       notice: notice_json(work, notice),
       late: notice.late_warnings().map(late_json).sorted_by(late => late.parcel[..]),
+      receipts: receipts.map(receipt => receipt_json(person.name, receipt, people)),
     }
   })
 

@@ -13,3 +13,8 @@ pub data Receipt {
   recorded_by: PersonId,
   recorded_at: Moment,
 }
+
+pub type ByHand = How where it is not :inbox, "must be letter, visit or phone"
+
+// A receipt as a manager gives it, before it's checked against that person's notice.
+pub data Report { person: PersonId, version: Int, how: ByHand, at: Moment, note: Text? }

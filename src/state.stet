@@ -9,7 +9,7 @@ import ./impact {
 }
 import ./notice { Notice, Summary, impact_listed, is_affected, revise }
 import ./parcel { Parcel, ParcelChanges, ParcelId, PersonId }
-import ./receipt { Receipt }
+import ./receipt { Receipt, Report }
 import ./requests { bad_field }
 import ./shape { Shape }
 import ./work { Plan, Work, WorkId }
@@ -413,14 +413,21 @@ pub fn State.own_notice(self, caller: SignedIn<Text>, id: WorkId) -> Notice? {
   @notices.get((id, caller.id))
 }
 
+// What the managers may see of a notice.
+pub data Delivery { key: NoticeKey, notice: Notice, receipts: List<Receipt> }
+
+fn State.delivery(self, key: NoticeKey, notice: Notice) -> Delivery {
+  Delivery { key, notice, receipts: @receipts.all().under(key).values() }
+}
+
 pub fn State.notices_of(
   self,
   _: Staff<Text>,
   id: WorkId,
   from: Str,
   limit: Int,
-) -> store.Page<(NoticeKey, Notice)> {
-  @notices.all().under(id).page(from, limit, (key, notice) => (key, notice))
+) -> store.Page<Delivery> {
+  @notices.all().under(id).page(from, limit, (key, notice) => @delivery(key, notice))
 }
 
 // The notices that have a late warning, for one piece of work or for all, newest work first.
@@ -430,8 +437,8 @@ pub fn State.late_notices(
   id: WorkId?,
   from: Str,
   limit: Int,
-) -> store.Page<(NoticeKey, Notice)> {
-  @late_rows(id).page(from, limit, (key, notice) => (key, notice))
+) -> store.Page<Delivery> {
+  @late_rows(id).page(from, limit, (key, notice) => @delivery(key, notice))
 }
 
 fn State.late_rows(self, only: WorkId?) -> NoticesBy<WorkId> {
