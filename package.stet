@@ -12,4 +12,4 @@ limits src/main.stet
   nobody may use members.allowed_by_app
   // These count everyone's notices and don't ask who the caller is, so they're kept to a module whose
   // routes are all for managers.
-  only src/work_routes may use src/state.State.people_told, src/state.State.people_told_late
+  only src/work_routes may use src/state.State.people_told, src/state.State.people_told_late, src/state.State.people_unreached

@@ -760,6 +760,138 @@ test "a repeat has the same person, version, how and time, and only managers see
   })
 }
 
+// Each person and when they're due. It checks that the narrowed list and the count agree.
+fn Neighbors.unreached(self) -> List<Text> {
+  reply = @admin.get("/unreached")
+  expect reply.json_at("items") == @admin.get("/unreached?work={@id}").json_at("items")
+  expect reply.int_at("items.size") == @admin.get("/works/{@id}").int_at("people_unreached")
+  List.filled_by(reply.int_at("items.size"), i => {
+    "{reply.text_at("items.{i}.person")} {time_at(reply, "items.{i}.due_at")}"
+  })
+}
+
+fn Neighbors.both_get_version_1(edit self) {
+  @wait_until("04-02T10:00:00")
+  expect acknowledge(@ann, @id, 1).status() == 200
+  expect @tell_bob(1, "visit", "04-02T10:00:00").status() == 200
+  expect @unreached() == []
+}
+
+test "managers see whom to chase first, until the news has been received" {
+  with_neighbors(them => {
+    expect them.unreached() == ["ann 04-17T07:00:00", "bob 04-24T07:00:00"]
+    expect them.ann.get("/inbox/{them.id}").status() == 200 and them.unreached().size == 2
+    expect acknowledge(them.ann, them.id, 1).status() == 200
+    expect them.unreached() == ["bob 04-24T07:00:00"]
+    expect them.ann.get("/unreached").status() == 403
+    expect them.admin.get("/unreached?work=unknown").status() == 404
+  })
+}
+
+test "a nearer parcel or a new one is news, which a receipt for an older version doesn't cover" {
+  with_neighbors(them => {
+    them.both_get_version_1()
+    them.change(on: "04-03T09:00:00", Dig { x: 420 })
+    expect them.unreached() == ["ann 04-17T07:00:00"]
+    expect them.received_at("ann") == ["04-02T10:00:00"]
+
+    them.wait_until("04-04T09:00:00")
+    expect upload(them.admin, [field("east", 460, "bob", 7, ["ann"])]).status() == 200
+    expect them.shown("ann", "notice.version") == "3"
+      and them.shown("ann", "notice.revision") == "2"
+    expect them.shown("bob", "notice.version") == "2"
+    expect acknowledge(them.ann, them.id, 2).status() == 200
+    expect them.unreached() == ["ann 04-17T07:00:00"]
+    expect them.received_at("ann") == ["null", "04-02T10:00:00"]
+
+    them.wait_until("04-05T08:00:00")
+    expect acknowledge(them.ann, them.id, 3).status() == 200
+    expect them.unreached() == []
+    expect them.received_at("ann") == ["04-05T08:00:00", "04-02T10:00:00"]
+  })
+}
+
+test "a start that comes over 24 hours early has to be received again" {
+  with_neighbors(them => {
+    them.both_get_version_1()
+    them.change(on: "04-10T09:00:00", Dig { starts: "04-30T07:00:00" })
+    expect them.unreached() == []
+    them.change(on: "04-11T09:00:00", Dig { starts: "04-30T06:00:00" })
+    expect them.unreached() == ["ann 04-16T06:00:00", "bob 04-23T06:00:00"]
+    for name in ["ann", "bob"] {
+      expect them.shown(name, "notice.version") == "3" and them.received_at(name) == ["null"]
+    }
+
+    them.wait_until("04-13T09:00:00")
+    expect them.tell_bob(2, "letter", "04-12T12:00:00").status() == 200
+    expect them.receipts("bob").last() == "2 letter 04-12T12:00:00 by admin"
+    expect them.unreached().size == 2 and them.received_at("bob") == ["null"]
+  })
+}
+
+test "so does an end that goes back over 24 hours in all, even over a restart" {
+  with_neighbors(them => {
+    them.both_get_version_1()
+    them.change(on: "04-03T09:00:00", Dig { ends: "07-01T17:00:00" })
+    expect them.unreached() == []
+    kill()
+    start([])
+    them.change(on: "04-04T09:00:00", Dig { ends: "07-01T17:00:01" })
+    expect them.unreached().size == 2
+    for name in ["ann", "bob"] { expect them.received_at(name) == ["04-02T10:00:00"] }
+  })
+}
+
+test "a cancellation is only chased for those who heard of the work" {
+  with_neighbors(them => {
+    them.wait_until("04-02T10:00:00")
+    expect acknowledge(them.ann, them.id, 1).status() == 200
+    them.wait_until("04-05T09:00:00")
+    expect them.admin.post("/works/{them.id}/cancel", "").int_at("people_unreached") == 1
+    expect them.unreached() == ["ann 05-01T07:00:00"]
+
+    them.wait_until("04-06T09:00:00")
+    expect them.tell_bob(1, "letter", "04-04T12:00:00").status() == 200
+    expect them.unreached() == ["ann 05-01T07:00:00", "bob 05-01T07:00:00"]
+    expect acknowledge(them.ann, them.id, 2).status() == 200
+    expect them.unreached() == ["bob 05-01T07:00:00"]
+  })
+}
+
+test "news that arrives late is shown apart from late warnings, even once the work has ended" {
+  with_neighbors(them => {
+    them.wait_until("04-20T09:00:00")
+    expect them.shown("ann", "received_late") == `["north"]`
+    expect them.shown("bob", "received_late") == "[]" and late(them.admin) == []
+
+    them.wait_until("07-01T09:00:00")
+    expect them.admin.get("/unreached").int_at("items.size") == 0
+    expect one_by_one(them.admin, "/unreached?work={them.id}&", "person") == ["ann", "bob"]
+    expect them.tell_bob(1, "letter", "04-24T07:00:01").status() == 200
+    expect them.admin.get("/works/{them.id}").int_at("people_unreached") == 1
+    expect them.shown("bob", "received_late") == `["east"]` and late(them.admin) == []
+    expect them.tell_bob(1, "phone", "04-24T07:00:00").status() == 200
+    expect them.shown("bob", "received_late") == "[]" and late(them.admin) == []
+  })
+}
+
+test "the pages of the unreached list have each notice once, earliest due first" {
+  with_farm(Farm { admin, .. } => {
+    ids = [
+      plan(at(100, 50), "03-20"),
+      plan(at(100, 50), "03-02", "03-02"),
+      plan(at(0, 50), "03-10"),
+      plan(at(100, 50), "03-20"),
+      plan(at(0, 50)).replace("2027-03-20", "1970-01-01"),
+    ].map(body => admin.post("/works", body).text_at("id"))
+
+    wait(day * 2)
+    expect one_by_one(admin, "/unreached?", "notice.work") == [4, 2, 0, 0, 3, 3].map(i => ids[i])
+    expect one_by_one(admin, "/unreached?", "person") == ["ann", "ann", "ann", "bo", "ann", "bo"]
+    expect admin.get("/unreached").text_at("items.0.due_at") == "1969-12-25T08:00:00.000Z"
+  })
+}
+
 // Follows `next` with one item on each page, and returns that field of each.
 fn one_by_one(client: TestClient, path: Str, field: Str) -> List<Text> {
   var found = List<Text>(), from = ""
@@ -1230,7 +1362,7 @@ fn set_up_landholder(name: Str) -> Customer {
   Customer {
     people: [person],
     staff: [admin, manager],
-    staff_only: ["/people/*", "/parcels/*", "/works/*", "/late-notices"],
+    staff_only: ["/people/*", "/parcels/*", "/works/*", "/late-notices", "/unreached"],
     leavers: [
       (spare, spare.new_request("POST", "/logout", "")),
       (manager, admin.new_request("PUT", role, `{"role":"landholder"}`)),

@@ -17,6 +17,7 @@ pub fn add_routes(edit router: http.Router<Text>) {
   router.write("POST /inbox/:id/acknowledge", acknowledge)
   router.read("GET /works/:id/notices", list_for_work)
   router.read("GET /late-notices", list_late)
+  router.read("GET /unreached", list_unreached)
   router.with(http.Options { max_body: 8 << 20, cpu: 5s }, group => {
     group.write("POST /works/:id/receipts", record_receipts)
   })
@@ -118,10 +119,12 @@ data DeliveryJson is Json {
   notice: NoticeJson,
   late: List<LateJson>,
   receipts: List<ReceiptJson>,
+  received_late: List<Text>,
+  due_at: Moment,
 }
 
 fn deliveries(page: store.Page<Delivery>) -> Page<DeliveryJson> {
-  people = database.members()
+  (people, now) = (database.members(), Clock.now())
   items = page.items.map(Delivery { key: (work, id), notice, receipts } => {
     person = known_person(id, people)
     DeliveryJson {
@@ -130,6 +133,8 @@ fn deliveries(page: store.Page<Delivery>) -> Page<DeliveryJson> {
       notice: notice_json(work, notice),
       late: notice.late_warnings().map(late_json).sorted_by(late => late.parcel[..]),
       receipts: receipts.map(receipt => receipt_json(person.name, receipt, people)),
+      received_late: notice.received_late(now).sorted(),
+      due_at: notice.due_at(),
     }
   })
 
@@ -148,12 +153,20 @@ fn list_for_work(
   }))
 }
 
-data LateSearch is http.Query { work: Text? = none, from: Text = "", limit: PageSize = 50 }
+data Search is http.Query { work: Text? = none, from: Text = "", limit: PageSize = 50 }
 
-fn list_late(manager: Staff<Text>, request: Request, search: LateSearch) -> Page<DeliveryJson> {
+fn list_late(manager: Staff<Text>, request: Request, search: Search) -> Page<DeliveryJson> {
   deliveries(database.read(request, state => {
     // A misspelled id mustn't look like work that nobody heard of late.
     if search.work is some(id) and not state.works.has(id) { fail error.not_found() }
     state.late_notices(manager, search.work, search.from, search.limit)
+  }))
+}
+
+fn list_unreached(manager: Staff<Text>, request: Request, search: Search) -> Page<DeliveryJson> {
+  now = Clock.now()
+  deliveries(database.read(request, state => {
+    if search.work is some(id) and not state.works.has(id) { fail error.not_found() }
+    state.unreached_notices(manager, search.work, now, search.from, search.limit)
   }))
 }

@@ -24,12 +24,23 @@ pub const admin_role = 2
 
 // With this key, nobody can have two notices for one piece of work.
 pub type NoticeKey = (WorkId, PersonId)
-data NoticeIndexes { inbox: store.Index<(PersonId, Moment)>, late: store.Index<WorkId> }
+
+data NoticeIndexes {
+  inbox: store.Index<(PersonId, Moment)>,
+  late: store.Index<WorkId>,
+  unreached: store.Index<Moment>,
+  unreached_by_work: store.Index<(WorkId, Moment)>,
+}
 
 NoticeIndexes is store.Indexes<NoticeKey, Notice> {
   fn add_keys(edit self, key: NoticeKey, notice: Notice) {
     @inbox.add((key.1, notice.updated_at))
     if notice.has_any_late() { @late.add(key.0) }
+    if notice.is_unreached() {
+      due_at = notice.due_at()
+      @unreached.add(due_at)
+      @unreached_by_work.add((key.0, due_at))
+    }
   }
 }
 
@@ -455,8 +466,33 @@ fn State.late_rows(self, only: WorkId?) -> NoticesBy<WorkId> {
   rows.reversed()
 }
 
+// The earliest due comes first. For all work, it leaves out the notices whose end has passed.
+pub fn State.unreached_notices(
+  self,
+  _: Staff<Text>,
+  only: WorkId?,
+  now: Moment,
+  from: Str,
+  limit: Int,
+) -> store.Page<Delivery> {
+  if only is some(id) {
+    return @unreached_rows_of(id).page(from, limit, (key, notice) => @delivery(key, notice))
+  }
+
+  @unreached_rows().page(from, limit, (key, notice) => {
+    if now < notice.work.ends_at { some(@delivery(key, notice)) } else { none }
+  })
+}
+
+fn State.unreached_rows(self) -> NoticesBy<Moment> { @notices.all_by(it => it.unreached) }
+
+fn State.unreached_rows_of(self, only: WorkId) -> NoticesBy<(WorkId, Moment)> {
+  @notices.all_by(it => it.unreached_by_work).under(only)
+}
+
 pub fn State.people_told(self, id: WorkId) -> Int { @notices.count_under(id) }
 pub fn State.people_told_late(self, id: WorkId) -> Int { @notices.count_by(it => it.late, id) }
+pub fn State.people_unreached(self, id: WorkId) -> Int { @unreached_rows_of(id).count() }
 
 fn says_the_same(before: Notice?, after: Notice?) -> Bool {
   before is some(told) and after is some(notice) and notice.says_the_same_as(told)

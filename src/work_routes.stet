@@ -51,6 +51,7 @@ data WorkJson is Json {
   ends_at: Moment,
   people_told: Int,
   people_told_late: Int,
+  people_unreached: Int,
 }
 
 fn work_json(state: State, id: WorkId, work: Work, now: Moment) -> WorkJson {
@@ -66,6 +67,7 @@ fn work_json(state: State, id: WorkId, work: Work, now: Moment) -> WorkJson {
     ends_at,
     people_told: state.people_told(id),
     people_told_late: state.people_told_late(id),
+    people_unreached: state.people_unreached(id),
   }
 }
 
