@@ -8,7 +8,9 @@ import server/scenarios {
   Reply, TestClient, anonymous, as_user, checkpoint, day, kill, move_clock, start, wait,
 }
 import server/two_worlds
-import ./model { Job, Late, Line, Model, Plot, Site, Step, Told, history }
+import ./model {
+  Age, Errand, Got, Slip, among_receipts, Job, Late, Line, Model, Plot, Site, Step, Told, history,
+}
 
 with scenarios
 
@@ -1469,7 +1471,13 @@ fn job_json(job: Job) -> Text {
 }
 
 // `model` has already taken this step. `ids` has the id of each of its jobs.
-fn play(admin: TestClient, step: Step, model: Model, edit ids: List<Text>) -> Int {
+fn play(
+  admin: TestClient,
+  clients: [TestClient],
+  step: Step,
+  model: Model,
+  edit ids: List<Text>,
+) -> Int {
   match step {
     :upload(id, plot, other_id, other) => {
       var plots = Map.of_pairs([(Int(id), plot)])
@@ -1489,6 +1497,13 @@ fn play(admin: TestClient, step: Step, model: Model, edit ids: List<Text>) -> In
       ).status()
     }
     :cancel(job) => admin.post("/works/{ids.get(job) else "unknown"}/cancel", "").status()
+    :acknowledge(_, _, _) | :record(_) => {
+      ((job, person), Slip { version, how, at: when }) =
+        model.slip_in(step) else panic("it has one")
+      id = ids.get(job) else "unknown"
+      if how == "inbox" { return acknowledge(clients[person], id, version).status() }
+      record(admin, id, [receipt(landholders[person], version, how, hour(when))]).status()
+    }
     :wait(days) => {
       wait(day * days)
       admin.get("/healthz").status()
@@ -1501,6 +1516,9 @@ fn status_for(step: Step, model: Model) -> Int {
     :upload(_, _, _, _) | :wait(_) => 200
     :remove(id) => if model.plots.has(id) { 204 } else { 404 }
     :announce(_, _) => 201
+    :acknowledge(job, person, _) if not model.told.has((job, person)) => 404
+    :record(errand) if errand.job >= model.jobs.size => 404
+    :acknowledge(_, _, _) | :record(_) => if model.refuses(step) { 400 } else { 200 }
     :move(job, _) | :reschedule(job, _) | :shift(job, _) | :shorten(job, _) | :cancel(job) => {
       if job >= model.jobs.size { return 404 }
       if model.refuses(step) { 409 } else { 200 }
@@ -1560,6 +1578,53 @@ fn deliveries(reply: Reply, ids: [Text]) -> Map<(Int, Int), Told> {
   found
 }
 
+// Reads what the receipts come to, from an item in one of the managers' lists.
+fn got_at(reply: Reply, item: Str, is_unreached: Bool) -> Got {
+  slips = List.filled_by(reply.int_at("{item}.receipts.size"), i => Slip {
+    version: reply.int_at("{item}.receipts.{i}.version"),
+    how: reply.text_at("{item}.receipts.{i}.how"),
+    at: hour_at(reply, "{item}.receipts.{i}.at"),
+  })
+
+  var received = Map<Text, Int?>()
+  for i in 0..reply.int_at("{item}.notice.parcels.size") {
+    line = "{item}.notice.parcels.{i}"
+    is_null = reply.json_at("{line}.received_at") == "null"
+    received[reply.text_at("{line}.id")] = if is_null {
+      none
+    } else {
+      some(hour_at(reply, "{line}.received_at"))
+    }
+  }
+
+  Got {
+    slips,
+    is_received: reply.json_at("{item}.notice.is_received") == "true",
+    is_unreached,
+    received,
+    late: json.decode<List<Text>>(reply.json_at("{item}.received_late")),
+    due: hour_at(reply, "{item}.due_at"),
+  }
+}
+
+fn expect_receipts_shown(admin: TestClient, model: Model, ids: [Text]) {
+  var to_chase = Set<(Int, Int)>()
+  for job, id in ids {
+    unreached = deliveries(admin.get("/unreached?work={id}"), ids).keys()
+    expect unreached.map(key => model.got(key.0, key.1).due).is_sorted()
+    expect admin.get("/works/{id}").int_at("people_unreached") == unreached.size
+    to_chase.extend(unreached.filter(key => model.now < model.ends_shown(key)))
+
+    all = admin.get("/works/{id}/notices")
+    for i, key in deliveries(all, ids).keys() {
+      expect got_at(all, "items.{i}", unreached.has(key)) == model.got(job, key.1)
+    }
+  }
+
+  listed = deliveries(admin.get("/unreached?limit=200"), ids).keys()
+  expect Set.of(listed) == to_chase and listed.map(key => model.got(key.0, key.1).due).is_sorted()
+}
+
 fn expect_managers_see(admin: TestClient, model: Model, ids: [Text]) {
   late_ones = Map.of_pairs(model.told.filter_map((key, told) => if told.late.is_empty() {
     none
@@ -1578,6 +1643,8 @@ fn expect_managers_see(admin: TestClient, model: Model, ids: [Text]) {
     expect work.int_at("people_told") == all.size
       and work.int_at("people_told_late") == overdue.size
   }
+
+  expect_receipts_shown(admin, model, ids)
 }
 
 fn expect_inbox(client: TestClient, person: Int, model: Model, ids: [Text]) {
@@ -1596,23 +1663,17 @@ fn expect_inbox(client: TestClient, person: Int, model: Model, ids: [Text]) {
   expect shown.sorted_by(((job, _)) => job) == own.sorted_by(((job, _)) => job)
 }
 
-test "after any history, the routes show what a plain model gives" (
-  is_early: Bool,
-  plots: [Plot; 2],
-  site: Site,
-  steps: [Step; 12],
-) {
-  set_time_limit(120s)
+fn expect_same_through_routes(is_early: Bool, steps: [Step]) {
   with_server(() => {
     admin = log_in("admin")
     clients = landholders.map(name => joined(admin, name))
 
     // Requests take a little time, so a start can't be exactly on a deadline here.
     var model = Model { offset: if is_early { -1 } else { 1 } }, ids = List<Text>()
-    for step in history(plots, site, steps) {
+    for step in steps {
       status = status_for(step, model)
       model.apply(step)
-      expect play(admin, step, model, edit ids) == status
+      expect play(admin, clients, step, model, edit ids) == status
       expect_managers_see(admin, model, ids)
       for person, client in clients { expect_inbox(client, person, model, ids) }
     }
@@ -1621,4 +1682,24 @@ test "after any history, the routes show what a plain model gives" (
     start([])
     expect_managers_see(admin, model, ids)
   })
+}
+
+test "after any history, the routes show what a plain model gives" (
+  is_early: Bool,
+  plots: [Plot; 2],
+  site: Site,
+  steps: [Step; 16],
+) {
+  set_time_limit(120s)
+  expect_same_through_routes(is_early, history(plots, site, steps))
+}
+
+test "so they do when receipts come between the changes" (
+  is_early: Bool,
+  plots: [Plot; 2],
+  rounds: [(Step, Age?, Errand); 5],
+) {
+  set_time_limit(120s)
+  site = Site { form: :area, column: 2, row: 1, size: 2 }
+  expect_same_through_routes(is_early, history(plots, site, among_receipts(rounds)))
 }

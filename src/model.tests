@@ -56,6 +56,12 @@ pub data Job { site: Site, starts: Int, ends: Int, revision: Int = 1, is_cancele
 // In quarters of a day.
 pub type Shift = Int where -5 <= it <= 2
 
+// How many versions before the latest a receipt is for.
+pub type Age = Int where -1 <= it <= 3
+
+// A letter or a visit. Its `day` is 0 for 12 hours from now, and 1 for 12 hours ago, and so on.
+pub data Errand { job: One, person: One, age: Age, day: One, is_visit: Bool }
+
 pub type Step =
   | upload(One, Plot, One, Plot?)
   | remove(One)
@@ -65,6 +71,8 @@ pub type Step =
   | shift(One, Shift)
   | shorten(One, Shift)
   | cancel(One)
+  | acknowledge(One, One, Age)
+  | record(Errand)
   | wait(One)
 
 // A parcel in a notice.
@@ -90,6 +98,19 @@ pub data Warned { at: Int, version: Int, starts: List<Int> }
 // One version of a notice.
 pub data Sent { at: Int, ends: Int, is_news: Bool }
 
+// A receipt.
+pub data Slip { version: Int, how: Text, at: Int }
+
+// What a notice's receipts come to.
+pub data Got {
+  slips: List<Slip>,
+  is_received: Bool,
+  is_unreached: Bool,
+  received: Map<Text, Int?>,
+  late: List<Text>,
+  due: Int,
+}
+
 // Time passes in whole days, and work starts and ends `offset` hours into a day, or a quarter of
 // one. The keys begin with the work and the person.
 pub data Model {
@@ -101,13 +122,56 @@ pub data Model {
   warned: Map<(Int, Int, Int), Warned> = Map(),
   late_for_good: Map<(Int, Int), Set<Late>> = Map(),
   versions: Map<(Int, Int), List<Sent>> = Map(),
+  slips: Map<(Int, Int), List<Slip>> = Map(),
 }
 
 fn Model.is_open(self, job: Int) -> Bool {
   @jobs.get(job) is some(it) and not it.is_canceled and @now < it.ends
 }
 
+// The work and person that this step brings a receipt for, and that receipt.
+pub fn Model.slip_in(self, step: Step) -> ((Int, Int), Slip)? {
+  (key, age, how, at) = match step {
+    :acknowledge(job, person, age) => ((Int(job), Int(person)), age, "inbox", @now)
+    :record(Errand { job, person, age, day, is_visit }) => {
+      (
+        (Int(job), Int(person)),
+        age,
+        if is_visit { "visit" } else { "letter" },
+        @now + 12 - day * 24,
+      )
+    }
+    else => return none
+  }
+
+  (key, Slip { version: (@told.get(key)?.version else 1) - age, how, at })
+}
+
+pub fn Model.got(self, job: Int, person: Int) -> Got {
+  told = @told[(job, person)]
+  slips = copy @slips.get((job, person)) else []
+  var received = Map<Text, Int?>(), late = List<Text>(), due = told.starts
+  for id in 0..3 {
+    line = told.lines.get("p{id}") else continue
+    dated_by = @warned[(job, person, id)].version
+    first = slips.filter(slip => slip.version >= dated_by).map(slip => slip.at).min()
+    received["p{id}"] = first
+    due = min(due, told.starts - line.days * 24)
+    if (first else @now) > told.starts - line.days * 24 { late.push("p{id}") }
+  }
+
+  is_received = slips.any(slip => slip.version >= @news(job, person))
+  has_nothing_to_take_back = told.lines.is_empty() and slips.is_empty()
+  is_unreached = not is_received and not has_nothing_to_take_back
+  Got { slips, is_received, is_unreached, received, late, due }
+}
+
 pub fn Model.refuses(self, step: Step) -> Bool {
+  if @slip_in(step) is some((key, slip)) {
+    versions = @versions.get(key) else return true
+    return not (versions.get(slip.version - 1) is some(sent) and sent.at <= slip.at <= @now)
+  }
+
   step is :move(job, _) | :reschedule(job, _) | :shift(job, _) | :shorten(job, _) | :cancel(job)
     and not @is_open(job)
 }
@@ -123,6 +187,10 @@ fn Model.warn(edit self, key: (Int, Int, Int), version: Int, starts: Int) -> Int
 // The latest version of that notice that was news.
 pub fn Model.news(self, job: Int, person: Int) -> Int {
   1 + (@versions[(job, person)].find_last_where(sent => sent.is_news) else panic("the first is"))
+}
+
+pub fn Model.ends_shown(self, key: (Int, Int)) -> Int {
+  @versions[key].last()?.ends else panic("it's been sent")
 }
 
 fn Model.reconsider(edit self, job: Int, person: Int) {
@@ -181,6 +249,14 @@ fn Model.reconsider(edit self, job: Int, person: Int) {
 
 pub fn Model.apply(edit self, step: Step) {
   if @refuses(step) { return }
+  if @slip_in(step) is some((key, slip)) {
+    edit slips = @slips.get_or_insert(key, [])
+    is_repeat =
+      slips.any(it => it == slip or slip.how == "inbox" and Slip { ..it, at: slip.at } == slip)
+    if not is_repeat { slips.push(slip) }
+    return
+  }
+
   for key, told in @told {
     if told.starts <= @now { @late_for_good[key] = told.late }
   }
@@ -212,6 +288,7 @@ pub fn Model.apply(edit self, step: Step) {
       @jobs[job].ends = max(@jobs[job].ends - quarters * 6, @jobs[job].starts)
     }
     :cancel(job) => @jobs[job].is_canceled = true
+    :acknowledge(_, _, _) | :record(_) => {}
     :wait(days) => @now += days * 24
   }
 
@@ -231,4 +308,17 @@ fn Job.has_plan_of(self, other: Job) -> Bool {
 // Begins with two parcels and some work, so that the steps have something to change.
 pub fn history(plots: [Plot; 2], site: Site, steps: [Step]) -> List<Step> {
   [Step.upload(0, plots[0], 1, plots[1]), Step.announce(site, 2)][..] + steps
+}
+
+// Random steps seldom bring a good receipt, so here each is followed by some for the first work.
+pub fn among_receipts(rounds: [(Step, Age?, Errand)]) -> List<Step> {
+  var steps: List<Step> = [:reschedule(0, 4), :shorten(0, -5)]
+  for (step, age, errand) in rounds {
+    steps.push(step)
+    if errand.is_visit { steps.push(:wait(1)) }
+    if age is some(it) { steps.push(:acknowledge(0, errand.person, it)) }
+    steps.push(:record(Errand { ..errand, job: 0 }))
+  }
+
+  steps
 }

@@ -1,8 +1,11 @@
 // Plays generated histories against a plain model, and breaks each stored rule on purpose.
 import ./geometry { Point }
-import ./model { Job, Late, Line, Model, One, Plot, Shift, Site, Step, Told, history }
+import ./model {
+  Age, Errand, Got, Slip, among_receipts, Job, Late, Line, Model, One, Plot, Shift, Site, Step,
+  Told, history,
+}
 import ./parcel { Lease }
-import ./receipt { How }
+import ./receipt { ByHand, How }
 import ./shape { Shape }
 
 fn hour(number: Int) -> Moment { Moment.epoch() + 1h * number }
@@ -59,6 +62,13 @@ fn State.play(edit self, step: Step, model: Model) {
     :move(job, _) | :reschedule(job, _) | :shift(job, _) | :shorten(job, _) =>
       @change_plan("{job}", plan_for(model.jobs.get(job) else model.jobs[0]), now)
     :cancel(job) => @cancel("{job}", now)
+    :acknowledge(_, _, _) | :record(_) => {
+      ((job, person), Slip { version, how, at }) = model.slip_in(step) else panic("it has one")
+      if how == "inbox" { return @acknowledge("{job}", "{person}", version, now) }
+      by_hand: ByHand = if how == "visit" { :visit } else { :letter }
+      report = Report { person: "{person}", version, how: by_hand, at: hour(at), note: none }
+      _ = @record_receipts("{job}", [report], "someone", now)
+    }
     :wait(_) => {}
   }
 }
@@ -96,11 +106,29 @@ fn as_told(notice: Notice) -> Told {
   }
 }
 
+fn as_got(delivery: Delivery, now: Moment) -> Got {
+  Delivery { notice, receipts, .. } = delivery
+  received = notice.warnings.map((parcel, warning) => {
+    (Text(parcel), notice.received_since(warning.dated_by).map(hours))
+  })
+
+  Got {
+    slips: receipts.map(it => Slip { version: it.version, how: it.how.name, at: hours(it.at) }),
+    is_received: notice.is_received(),
+    is_unreached: notice.is_unreached(),
+    received: Map.of_pairs(received),
+    late: notice.received_late(now).map(parcel => Text(parcel)).sorted(),
+    due: hours(notice.due_at()),
+  }
+}
+
 fn expect_same(state: State, model: Model) {
   expect state.notices.size() == model.told.size
   for (job, person), told in model.told {
-    expect state.notices.get(("{job}", "{person}")).map(as_told) == told
-    expect state.notices.get(("{job}", "{person}"))?.news == model.news(job, person)
+    key: NoticeKey = ("{job}", "{person}")
+    notice = state.notices.get(key) else panic("they have no notice")
+    expect as_told(notice) == told and notice.news == model.news(job, person)
+    expect as_got(state.delivery(key, notice), hour(model.now)) == model.got(job, person)
   }
 }
 
@@ -128,7 +156,12 @@ fn expect_same_throughout(offset: Offset, steps: [Step]) {
     state.play(step, model) catch _ { is_refused = true }
     expect is_refused == must_be_refused
     expect_same(state, model)
-    expect broken_rule(before, state, model.now) is none
+    broken = match step {
+      :acknowledge(_, person, _) => broken_rule(before, state, model.now, 0, "{person}")
+      else => broken_rule(before, state, model.now)
+    }
+
+    expect broken is none
   }
 }
 
@@ -136,7 +169,7 @@ test "after any history, the notices are those that a plain model gives" (
   offset: Offset,
   plots: [Plot; 2],
   site: Site,
-  steps: [Step; 24],
+  steps: [Step; 32],
 ) {
   expect_same_throughout(offset, history(plots, site, steps))
 }
@@ -171,6 +204,15 @@ test "so they are after many small changes to the end, among other news" (
   }
 
   expect_same_throughout(offset, history([plot, plot], site, steps))
+}
+
+test "so they are when receipts come between the changes" (
+  offset: Offset,
+  plots: [Plot; 2],
+  rounds: [(Step, Age?, Errand); 10],
+) {
+  site = Site { form: :area, column: 2, row: 1, size: 2 }
+  expect_same_throughout(offset, history(plots, site, among_receipts(rounds)))
 }
 
 // Work starts on day 1 and ends on day 5. Person 0 was warned on day 0, which was late, and
