@@ -1009,6 +1009,39 @@ test "whatever fails, work is saved with its notices, and a retry doesn't send t
   })
 }
 
+test "receipts that race with news and with each other are saved once, and don't cover the news" {
+  with_farm(Farm { admin, ann, .. } => {
+    them = Neighbors { id: admin.post("/works", plan(at(100, 140))).text_at("id"), admin, ann }
+    letter = receipt("ann", 1, "letter", Clock.now())
+    statuses = simulate(only: [], () => tasks.map_index(5, i => match i {
+      0 => admin.put("/works/{them.id}", plan(at(100, 50))).status()
+      1 | 2 => acknowledge(ann, them.id, 1).status()
+      else => record(admin, them.id, [letter]).status()
+    }))
+
+    expect statuses == [200, 200, 200, 200, 200]
+    expect them.receipts("ann").size == 2
+    expect them.shown("ann", "notice.is_received") == "false"
+  })
+}
+
+test "whatever fails, a batch of receipts is saved whole or not at all, and a retry is safe" {
+  set_time_limit(120s)
+  with_farm(Farm { admin, ann, .. } => {
+    them = Neighbors { id: admin.post("/works", plan(at(100, 50))).text_at("id"), admin, ann }
+    letters: List<Text> = ["ann", "bo"].map(name => receipt(name, 1, "letter", Clock.now()))
+    reply = simulate(() => record(admin, them.id, letters))
+    saved = them.receipts("ann").size
+    expect them.receipts("bo").size == saved and them.unreached().size == 2 - 2 * saved
+    if reply.end is :status(200) { expect saved == 1 }
+
+    expect record(admin, them.id, letters).int_at("saved") == 2 - 2 * saved
+    kill()
+    start([])
+    expect them.receipts("ann").size == 1 and them.unreached() == []
+  })
+}
+
 // Also returns the path of their role.
 fn new_manager(admin: TestClient, name: Str) -> (TestClient, Text) {
   invitation = invite(admin, name)

@@ -1,7 +1,10 @@
 #!/usr/bin/env python3
-"""Sends the largest outlines, uploads and lists of holders, and checks that they survive a crash."""
+"""Sends the largest outlines, uploads and lists of holders and batches of receipts, and checks that they
+survive a crash."""
 import math
 import sys
+import time
+from datetime import datetime, timedelta, timezone
 
 sys.dont_write_bytecode = True
 from api import Server, plan
@@ -29,6 +32,23 @@ def listed(server, work):
     return sum(len(item["notice"]["parcels"]) for item in server.all_items(f"/works/{work}/notices"))
 
 
+def record(server, work, people):
+    """Each has the longest note, and is earlier than the one before, so it changes its notice."""
+    time.sleep(0.01)
+    now = datetime.now(timezone.utc)
+    receipts = [
+        {
+            "person": f"person{person}",
+            "version": 1,
+            "how": "letter",
+            "at": (now - timedelta(microseconds=i)).isoformat(),
+            "note": "\N{TRACTOR}" * 500,
+        }
+        for i, person in enumerate(people)
+    ]
+    assert server.call("POST", f"/works/{work}/receipts", {"receipts": receipts})["saved"] == 1000
+
+
 with Server() as server:
     for i in range(PEOPLE):
         server.call("POST", "/people", {"name": f"person{i}"})
@@ -41,8 +61,12 @@ with Server() as server:
     large = [parcel(i, 5000, range(100), range(100, 200)) for i in range(1000, 1050)]
     server.call("POST", "/parcels", {"parcels": large})
     server.call("PUT", f"/works/{work}", plan({"area": circle(10_000, 4_000, 3_000, 5000)}))
+    assert len(server.all_items("/unreached")) == PEOPLE
+    record(server, work, [i % PEOPLE for i in range(1000)])
+    record(server, work, [0] * 1000)
 
     server.crash_and_restart()
+    assert sum(len(item["receipts"]) for item in server.all_items("/unreached")) == 2000
     assert len(server.all_items("/parcels")) == 1050
     assert listed(server, work) == 1000 + 50 * PEOPLE
     assert len(server.all_items("/late-notices")) == PEOPLE
