@@ -68,6 +68,50 @@ pub spec fn State.differs_only_in_work(self, before: State, id: WorkId) -> Bool 
     }
 }
 
+// Each receipt is for a version that was sent, and a notice has the earliest time among each
+// version's receipts, and no other.
+pub spec fn State.has_true_receipts(self) -> Bool {
+  (every id: WorkId, person: PersonId, number: Int {
+    if @receipts.row((id, person, number)) is some(receipt) {
+      @notices.row((id, person)) is some(notice)
+        and receipt.version <= notice.version()
+        and notice.received.get(receipt.version) is some(at)
+        and at <= receipt.at
+    }
+  })
+    and every id: WorkId, person: PersonId, version: Version {
+      if @notices.row((id, person)) is some(notice) and notice.received.get(version) is some(at) {
+        any number: Int {
+          @receipts.row((id, person, number)) is some(receipt)
+            and receipt.version == version
+            and receipt.at == at
+        }
+      }
+    }
+}
+
+pub proof fn new_state_has_true_receipts() { claim State {}.has_true_receipts() }
+
+spec fn is_as_sent(notice: Notice?, before: Notice?) -> Bool {
+  told = before else return notice is none
+  notice is some(it) and identical(it, Notice { ..told, received: it.received })
+}
+
+// Nothing has changed but that there may be more receipts.
+pub spec fn State.only_adds_receipts(self, before: State) -> Bool {
+  identical(@parcels, before.parcels)
+    and identical(@works, before.works)
+    and identical(@inviters, before.inviters)
+    and (every id: WorkId, person: PersonId {
+      is_as_sent(@notices.row((id, person)), before.notices.row((id, person)))
+    })
+    and every id: WorkId, person: PersonId, number: Int {
+      if before.receipts.row((id, person, number)) is some(receipt) {
+        identical(@receipts.row((id, person, number)), some(receipt))
+      }
+    }
+}
+
 // Whoever open work affects is shown that it does, and whoever it has left is shown that too.
 pub proof fn status_is_right(state: State, id: WorkId, person: PersonId, now: Moment) {
   require state.is_valid(now)

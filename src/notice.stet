@@ -58,6 +58,10 @@ pub fn Notice.version(self) -> Version { @earlier_sends.size + 1 }
 
 // Returns none if that version hasn't been sent.
 pub fn Notice.time_of(self, version: Int) -> Moment? {
+  claim (result is not none) == (1 <= version <= @version())
+  claim if version == @version() { result == @updated_at }
+  claim if 1 <= version < @version() { result == @earlier_sends[version - 1] }
+
   if not (1 <= version <= @version()) { return none }
   @earlier_sends.get(version - 1) else @updated_at
 }
@@ -68,11 +72,11 @@ pub fn Notice.status(self) -> Status {
   claim (result is :affected) == (@warnings.size > 0)
   claim if result is not :affected { (result is :canceled) == @work.is_canceled }
 
-  status_of(@work, @warnings)
+  status_of(@work, @warnings.size)
 }
 
-fn status_of(work: Summary, warnings: Map<ParcelId, Warning>) -> Status {
-  if not warnings.is_empty() { return :affected }
+fn status_of(work: Summary, parcel_count: Int) -> Status {
+  if parcel_count > 0 { return :affected }
   if work.is_canceled { :canceled } else { :no_longer_affected }
 }
 
@@ -143,9 +147,12 @@ spec fn Notice.is_dated_after(self, before: Notice?, now: Moment) -> Bool {
         and told.warnings.get(parcel) is some(earlier)
         and told.furthest_start(earlier) - @work.starts_at.micros() <= 86_400_000_000 {
       warning.warned_at == earlier.warned_at
+        and warning.dated_by == earlier.dated_by
         and @furthest_start(warning) == max(told.furthest_start(earlier), @work.starts_at.micros())
     } else {
-      warning.warned_at == now and @furthest_start(warning) == @work.starts_at.micros()
+      warning.warned_at == now
+        and warning.dated_by == @version()
+        and @furthest_start(warning) == @work.starts_at.micros()
     }
   }
 }
@@ -159,11 +166,43 @@ spec fn Notice.has_record_of(self, before: Notice?, now: Moment) -> Bool {
   }
 }
 
+// The earliest end that this notice has shown since its last news, in microseconds.
+spec fn Notice.earliest_end(self) -> Int { @work.ends_at.micros() - @end_put_back.micros() }
+
+// They'd been told of this parcel, its warning keeps its date, and the work is no nearer to it.
+spec fn Notice.covers(self, parcel: ParcelId, impact: Impact, starts_at: Moment) -> Bool {
+  @warnings.get(parcel) is some(earlier)
+    and @furthest_start(earlier) - starts_at.micros() <= 86_400_000_000
+    and impact.distance >= earlier.impact.distance
+}
+
+pub spec fn Notice.is_news_after(self, told: Notice) -> Bool {
+  @status() != told.status()
+    or @work.ends_at.micros() - told.earliest_end() > 86_400_000_000
+    or any parcel, warning in @warnings { not told.covers(parcel, warning.impact, @work.starts_at) }
+}
+
+spec fn Notice.marks_news_after(self, before: Notice?) -> Bool {
+  if before is some(told) and not @is_news_after(told) {
+    @news == told.news and @earliest_end() == min(told.earliest_end(), @work.ends_at.micros())
+  } else {
+    @news == @version() and @earliest_end() == @work.ends_at.micros()
+  }
+}
+
+// It's the next version, and the earlier ones keep their times and their receipts.
+spec fn Notice.is_version_after(self, before: Notice?) -> Bool {
+  told = before else return @earlier_sends.is_empty() and @received.is_empty()
+  @earlier_sends == told.earlier_sends + [told.updated_at] and identical(@received, told.received)
+}
+
 pub spec fn Notice.is_sent_after(self, before: Notice?, now: Moment) -> Bool {
   @updated_at == now
     and @sent_at == (before?.sent_at else now)
     and @is_dated_after(before, now)
     and @has_record_of(before, now)
+    and @is_version_after(before)
+    and @marks_news_after(before)
 }
 
 // Returns the notice to send in place of `before`, or none if this person has nothing new to hear.
@@ -183,14 +222,9 @@ pub fn revise(before: Notice?, work: Summary, impacts: Impacts, now: Moment) -> 
   if impacts.is_empty() and not is_affected(before) { return none }
   earlier_sends = sends_of(before)
   version = earlier_sends.size + 1
-  var warnings = Map<ParcelId, Warning>()
-  for parcel, impact in impacts {
-    warnings[parcel] = standing_warning(before, parcel, work, impact)
-      else Warning { impact, warned_at: now, brought_forward: 0s, dated_by: version }
-  }
-
+  warnings = date_warnings(before, work, impacts, version, now)
   if before is some(told) and told.work == work and told.warnings == warnings { return none }
-  (news, end_put_back) = standing_news(before, work, warnings, version) else (version, 0s)
+  (news, end_put_back) = standing_news(before, work, impacts) else (version, 0s)
   Notice {
     work,
     warnings,
@@ -202,6 +236,30 @@ pub fn revise(before: Notice?, work: Summary, impacts: Impacts, now: Moment) -> 
     end_put_back,
     received: before?.received else Map(),
   }
+}
+
+fn date_warnings(
+  before: Notice?,
+  work: Summary,
+  impacts: Impacts,
+  version: Version,
+  now: Moment,
+) -> Map<ParcelId, Warning> {
+  claim result.is_empty() == impacts.is_empty()
+  claim every parcel: ParcelId {
+    result.get(parcel) == impacts.get(parcel).map(impact => {
+      standing_warning(before, parcel, work, impact)
+        else Warning { impact, warned_at: now, brought_forward: 0s, dated_by: version }
+    })
+  }
+
+  var warnings = Map<ParcelId, Warning>()
+  for parcel, impact in impacts {
+    warnings[parcel] = standing_warning(before, parcel, work, impact)
+      else Warning { impact, warned_at: now, brought_forward: 0s, dated_by: version }
+  }
+
+  warnings
 }
 
 fn sends_of(notice: Notice?) -> List<Moment> {
@@ -254,19 +312,21 @@ fn standing_warning(before: Notice?, parcel: ParcelId, work: Summary, impact: Im
 }
 
 // Their latest news and how far the end has gone back since, unless this version is itself news.
-fn standing_news(
-  before: Notice?,
-  work: Summary,
-  warnings: Map<ParcelId, Warning>,
-  version: Version,
-) -> (Version, Leeway)? {
+fn standing_news(before: Notice?, work: Summary, impacts: Impacts) -> (Version, Leeway)? {
+  claim (result is not none)
+    == (before is some(told)
+      and status_of(work, impacts.size) == told.status()
+      and work.ends_at.micros() - told.earliest_end() <= 86_400_000_000
+      and every parcel, impact in impacts { told.covers(parcel, impact, work.starts_at) })
+  claim if before is some(told) and result is some((news, put_back)) {
+    news == told.news and put_back.micros() == max(work.ends_at.micros() - told.earliest_end(), 0)
+  }
+
   told = try before
-  if status_of(work, warnings) != told.status() { return none }
-  for parcel, warning in warnings {
-    earlier = try told.warnings.get(parcel)
-    if warning.dated_by == version or warning.impact.distance < earlier.impact.distance {
-      return none
-    }
+  if status_of(work, impacts.size) != told.status() { return none }
+  for parcel, impact in impacts {
+    if standing_warning(before, parcel, work, impact) is none { return none }
+    if impact.distance < told.warnings[parcel].impact.distance { return none }
   }
 
   // Below 0, this end is itself the earliest.

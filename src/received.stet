@@ -7,18 +7,39 @@ pub fn Notice.receive(edit self, version: Version, at: Moment) {
 
 // The earliest time that they got this version or a later one.
 pub fn Notice.received_since(self, first: Version) -> Moment? {
+  claim every version, at in @received {
+    if version >= first { result is some(earliest) and earliest <= at }
+  }
+
+  claim if result is some(earliest) {
+    any version, at in @received { version >= first and at == earliest }
+  }
+
   @received.filter_map((version, at) => if version >= first { some(at) } else { none }).min()
 }
 
-pub fn Notice.is_received(self) -> Bool { @received.any((version, _) => version >= @news) }
+pub fn Notice.is_received(self) -> Bool {
+  claim result == any version, _ in @received { version >= @news }
 
-// Someone who's only left to hear that it's off needn't be chased, if they never heard that it was
-// on.
+  @received.any((version, _) => version >= @news)
+}
+
+// If it lists no parcel, and they never got any version, there's nothing to take back.
 pub fn Notice.is_unreached(self) -> Bool {
   not @is_received() and not (@warnings.is_empty() and @received.is_empty())
 }
 
 pub fn Notice.due_at(self) -> Moment {
+  // The routes refuse a start before 1970.
+  claim if @work.starts_at.micros() >= 0 {
+    (every _, warning in @warnings {
+      result <= deadline(@work.starts_at, warning.impact.warning_days)
+    })
+      and (result == @work.starts_at or any _, warning in @warnings {
+        result == deadline(@work.starts_at, warning.impact.warning_days)
+      })
+  }
+
   var longest: WarningDays = 0
   for _, warning in @warnings { longest = max(longest, warning.impact.warning_days) }
   deadline(@work.starts_at, longest)

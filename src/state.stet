@@ -7,7 +7,7 @@ import server/store
 import ./impact {
   Affected, Impact, Impacts, affected_by_changes, find_affected, impact_in, is_right, must_be_told,
 }
-import ./notice { Notice, Summary, impact_listed, is_affected, revise }
+import ./notice { Notice, Summary, Version, impact_listed, is_affected, revise }
 import ./parcel { Parcel, ParcelChanges, ParcelId, PersonId }
 import ./receipt { Receipt, Report }
 import ./requests { bad_field }
@@ -484,9 +484,20 @@ pub fn State.unreached_notices(
   })
 }
 
-fn State.unreached_rows(self) -> NoticesBy<Moment> { @notices.all_by(it => it.unreached) }
+fn State.unreached_rows(self) -> NoticesBy<Moment> {
+  claim every id: WorkId, person: PersonId {
+    result.keys().has((id, person)) == (@notice_to(person, id)?.is_unreached() == true)
+  }
+
+  @notices.all_by(it => it.unreached)
+}
 
 fn State.unreached_rows_of(self, only: WorkId) -> NoticesBy<(WorkId, Moment)> {
+  claim every id: WorkId, person: PersonId {
+    result.keys().has((id, person))
+      == (id == only and @notice_to(person, id)?.is_unreached() == true)
+  }
+
   @notices.all_by(it => it.unreached_by_work).under(only)
 }
 
@@ -496,6 +507,14 @@ pub fn State.people_unreached(self, id: WorkId) -> Int { @unreached_rows_of(id).
 
 fn says_the_same(before: Notice?, after: Notice?) -> Bool {
   before is some(told) and after is some(notice) and notice.says_the_same_as(told)
+}
+
+fn keeps_late_warnings(before: Notice?, after: Notice?, now: Moment) -> Bool {
+  claim if follows(after, before, now) or is_as_sent(after, before) { result }
+
+  told = before else return true
+  kept = if told.work.starts_at <= now { told.late_warnings() } else { told.missed }
+  after is some(notice) and notice.late_warnings().has_all(kept)
 }
 
 pub State is saved_state.Stored {
@@ -538,9 +557,7 @@ pub State is saved_state.Stored {
     proved require kept_notices
 
     late_stays = notices.all_changes(before.notices, (_, old_notice, new_notice) => {
-      told = old_notice else return true
-      kept = if told.work.starts_at <= tx.now { told.late_warnings() } else { told.missed }
-      new_notice is some(notice) and notice.late_warnings().has_all(kept)
+      keeps_late_warnings(old_notice, new_notice, tx.now)
     })
 
     kept_late = tx.keeps_rule("a late warning stays on record once the work has begun", late_stays)
@@ -566,7 +583,8 @@ pub State is saved_state.Stored {
     // These would be too slow to check on each change.
     if not tx.skips_proof {
       proved require if before.is_valid(tx.now) { after.is_valid(tx.now) }
-      proved require after.notices_follow(before, tx.now)
+      proved require after.notices_follow(before, tx.now) or after.only_adds_receipts(before)
+      proved require if before.has_true_receipts() { after.has_true_receipts() }
     }
   }
 }
