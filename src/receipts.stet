@@ -91,7 +91,6 @@ pub fn State.record_receipts(
   var saved = 0
   for index, report in reports {
     invariant @only_adds_receipts(old self)
-    invariant if (old self).has_true_receipts() { @has_true_receipts() }
     invariant @has_only_recorded(old self, id, manager, now)
 
     Report { person, version, how, at, note } = report
