@@ -12,7 +12,7 @@ These take the machine's clock to be right, and a code to be used by the person 
 3. If I was told about work and it no longer affects me, I'm told so. A notice never just vanishes.
 4. A warning that gave me less time than my lease agrees is shown to the managers as late.
 5. Once work has begun, no edit wipes a late warning from the record.
-6. Finished or canceled work, and what its notices said, stay as they were. They still take receipts.
+6. Finished or canceled work, and what its notices said, stay as they were. Receipts may be added.
 7. A warning that was in time isn't shown as late, unless the start is brought forward or my lease
    asks for longer. If my parcel drops out of the notice and comes back, that's a new warning.
 8. Only I and the managers can see my notices, and only managers can change parcels or work.
@@ -79,7 +79,7 @@ These take the machine's clock to be right, and a code to be used by the person 
   end that it has shown since its last news, counting that one. So a new title, a longer lease or
   the loss of one parcel among several isn't news.
 - A receipt may be for any version that has been sent. One that a manager records may be dated from
-  the moment that version was sent up to now. Reading a notice makes no receipt.
+  the moment that version was sent up to the present millisecond. Reading a notice makes no receipt.
 - Acknowledging a version again does nothing, but acknowledging one that came by letter is a new
   receipt. A manager's receipt that repeats another's person, version, how and time does nothing,
   even if its note differs or they're in one batch. A batch may be empty.

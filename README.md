@@ -5,7 +5,8 @@ close enough to be affected.
 
 Land managers upload parcels and announce work. Each landholder gets one notice for each piece of
 work, which lists all of their affected parcels and is kept up to date as the work or the parcels
-change. Managers see whose warning came too late. NOTES.md has the rules and the open questions.
+change. Managers see whose warning came too late, who has really got the news, and whom to chase
+first. NOTES.md has the rules and the open questions.
 
 ## Running it
 
@@ -28,15 +29,22 @@ In another terminal, invite Ann, upload her field, and announce a trench 30 m fr
     curl $api/parcels -H "$admin" --json '{"parcels": [{"id": "north-field",
       "outline": [[0, 0], [400, 0], [400, 300], [0, 300]], "owners": ["ann"], "tenants": [],
       "notice_distance": 50, "warning_days": 14}]}'
-    curl $api/works -H "$admin" --json '{"title": "Cable trench",
+    work=$(curl -s $api/works -H "$admin" --json '{"title": "Cable trench",
       "place": {"path": [[-100, 330], [500, 330]]},
-      "starts_at": "2030-05-01T07:00:00Z", "ends_at": "2030-05-09T17:00:00Z"}'
+      "starts_at": "2030-05-01T07:00:00Z", "ends_at": "2030-05-09T17:00:00Z"}' | field id)
     curl $api/late-notices -H "$admin"
 
 Ann joins with the code that she was handed, and finds the notice waiting:
 
     curl $api/join --json "{\"code\": \"$code\", \"password\": \"tractors at dawn\"}"
-    curl $api/inbox -H "Authorization: Bearer $(log_in ann 'tractors at dawn')"
+    ann="Authorization: Bearer $(log_in ann 'tractors at dawn')"
+    curl $api/inbox -H "$ann"
+
+She's on the managers' list of whom to chase until she acknowledges it, or a manager records a
+letter, a visit or a call:
+
+    curl $api/unreached -H "$admin"
+    curl $api/inbox/$work/acknowledge -H "$ann" --json '{"version": 1}'
 
 ### Two limits
 
@@ -44,6 +52,7 @@ Ann joins with the code that she was handed, and finds the notice waiting:
   warning can look in time. Setting it back can reopen finished work, with stale notices.
 - **If a departing manager may have used a landholder's code, reset that landholder's password.**
   The server can't tell who used a code, and taking away the manager's role only ends unused ones.
+  Whoever has the password can acknowledge that landholder's notices, and receipts are for good.
 
 ### Shutting out an admin
 
@@ -67,8 +76,9 @@ out any of them.
 | `POST /join` | anyone | Takes a `code` and a new `password` |
 | `POST /login` | anyone | Takes `name` and `password`, and returns a bearer `token` |
 | `POST /logout`, `POST /password` | signed in | The second takes `old_password` and `new_password` |
-| `GET /inbox` | signed in | The caller's notices, latest news first. A `status` is `affected`, `no_longer_affected` or `canceled` |
+| `GET /inbox` | signed in | The caller's notices, last sent first. A `status` is `affected`, `no_longer_affected` or `canceled`. Each has a `version` and `is_received`, and each of its parcels a `received_at` |
 | `GET /inbox/:id` | signed in | Their notice of that work. If they're affected, it has the `description` and `place` too |
+| `POST /inbox/:id/acknowledge` | signed in | Takes a `version`, records that they got it, and returns their notice |
 | `POST /people` | manager | Invites a `name`, and returns a `code` to hand over, which works once within 30 days |
 | `GET /people` | manager | Everyone, with their `id`, `role` and `has_joined` |
 | `POST /people/:id/code` | manager | A new code. Send `{}`, or for a forgotten password `{"resets_password": true}`. The caller has to outrank them |
@@ -77,9 +87,11 @@ out any of them.
 | `GET /parcels`, `GET /parcels/:id`, `DELETE /parcels/:id` | manager | |
 | `POST /works`, `PUT /works/:id` | manager | Announces or changes work: `title`, an optional `description`, `place`, `starts_at` and `ends_at` |
 | `POST /works/:id/cancel` | manager | Cancels it, and tells those affected |
-| `GET /works`, `GET /works/:id` | manager | With a `status`, `people_told` and `people_told_late` |
-| `GET /works/:id/notices` | manager | Each person's notice, whether they've joined, and their `late` warnings |
+| `GET /works`, `GET /works/:id` | manager | With a `status`, `people_told`, `people_told_late` and `people_unreached` |
+| `GET /works/:id/notices` | manager | Each person's notice, whether they've joined, their `late` warnings, their `receipts`, the parcels that were `received_late`, and when it's `due_at` |
 | `GET /late-notices` | manager | The same, for just the notices that have a late warning. `?work=ID` narrows it |
+| `GET /unreached` | manager | The same, for those who have yet to get their latest news, earliest `due_at` first. It leaves out a notice whose end has passed, unless `?work=ID` narrows it |
+| `POST /works/:id/receipts` | manager | Records `receipts`, all or none. Each has a `person` by name, a `version`, `how` (`letter`, `visit` or `phone`), `at` and an optional `note`. Returns how many were `saved`, which leaves out repeats |
 
 - **Places** are `{"point": [x, y]}`, `{"path": [[x, y], …]}` or `{"area": [[x, y], …]}`.
   Coordinates and distances are in meters, with up to three decimal places. Times are RFC 3339.
@@ -93,7 +105,9 @@ out any of them.
   parcels in 8 MiB. A change that takes more than 5 s or 256 MiB to work out is refused whole, with
   422 or 413. A trench of 5,000 points takes about 0.1 s among 10,000 parcels of 200 corners, and
   0.6 s if it affects them all. Checking an upload's outlines comes before that limit, and doesn't
-  hold up other changes.
+  hold up other changes. A batch has up to 1,000 receipts, with notes of up to 500 characters. That
+  takes about 0.1 s, or 1.2 s if they're all for one person who holds 10,000 parcels. The first page
+  of `/unreached` passes over ended notices that were never received, at about 0.2 s for 300,000.
 
 ## What's proved, and what isn't
 
@@ -114,12 +128,12 @@ sign-in to say who the caller is, and the machine's clock to say what time it is
   near enough, each with the right distance, holding and warning period, and has the work's latest
   title and times. So whoever it affects has the status `affected`, and anyone else who was told
   has `no_longer_affected`. No notice of canceled work lists a parcel.
-- A notice is only sent or changed for someone whom the work affects, or did until that change.
+- A notice is only sent, or its words changed, for someone whom the work affects or did until then.
 - A warning keeps its date if that parcel was already listed, and the new start is at most 24 hours
   before the furthest-off one that's been shown since that date. Otherwise it's dated at the change.
-- Only managers change parcels, work or notices. No notice or work is removed, closed work and its
-  notices don't change, and no late warning is wiped once the work has begun. These are also
-  checked as each change is saved.
+- Only managers change parcels, work or what a notice says. No notice or work is removed, closed
+  work and what its notices say don't change, and no late warning is wiped once the work has begun.
+  These are also checked as each change is saved.
 
 The first of those is proved from an empty server on, and nothing checks it as the server runs. It
 takes for granted that the clock isn't set back to before the end of finished work (NOTES.md). One
@@ -144,10 +158,28 @@ notice for each person and piece of work follows from the table's key.
 - The rows that the managers' late list walks are just the notices that have a late warning.
   Cutting them into pages is only tested.
 
+**Versions and receipts** (src/notice.stet, src/received.stet, src/receipts.stet and `State.rules`)
+
+- Each send is the next version, and is news just if NOTES.md says so. For a notice that was saved
+  before this rule, the ends are counted from the one that it showed then.
+- A notice is received just if there's a receipt for its latest news or a later version. No receipt
+  is for a version that's yet to be sent, so news always begins unreceived, and a warning that's
+  dated afresh has no time of receipt. The time that's worked out for a version or a later one is
+  the earliest of their receipts. These are proved from a server with no receipts on.
+- By any route, only its reader acknowledges a notice, only a manager records the other kinds, and
+  no receipt is changed or removed. These are also checked as each change is saved.
+- Acknowledging is refused just if the caller has no such notice or version, and changes nobody
+  else's notice or receipts. Neither it nor recording receipts changes what any notice says.
+- A receipt that a manager records is dated from when its version was sent up to the present
+  millisecond. That a good receipt is saved as it was given, and a repeat isn't, is only tested.
+- The rows that `/unreached` walks are just the notices that `Notice.is_unreached` picks, and a
+  notice is due at the earliest of its parcels' deadlines. That function's rule, the list's order,
+  pages and count, leaving out ended notices, and `received_late` are only tested.
+
 **Who sees what** (src/main.stet and src/inbox.stet)
 
 - Every route needs a manager, including `POST /people/:id/code`, except for joining, logging in and
-  out, changing a password, the inbox and the health check.
+  out, changing a password, reading and acknowledging the inbox, and the health check.
 - `GET /inbox/:id` finds any notice that the caller has. Its reply or refusal depends on nothing but
   that notice, and on the work if it affects them.
 - `GET /inbox` walks just the caller's notices, and each item is made from one of those alone. That
