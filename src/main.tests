@@ -1030,6 +1030,9 @@ test "whatever fails, a batch of receipts is saved whole or not at all, and a re
   with_farm(Farm { admin, ann, .. } => {
     them = Neighbors { id: admin.post("/works", plan(at(100, 50))).text_at("id"), admin, ann }
     letters: List<Text> = ["ann", "bo"].map(name => receipt(name, 1, "letter", Clock.now()))
+
+    // One fault sets the clock back, and a receipt that's then in the future is rightly refused.
+    wait(day * 7)
     reply = simulate(() => record(admin, them.id, letters))
     saved = them.receipts("ann").size
     expect them.receipts("bo").size == saved and them.unreached().size == 2 - 2 * saved
@@ -1698,8 +1701,8 @@ fn expect_inbox(client: TestClient, person: Int, model: Model, ids: [Text]) {
 
 fn expect_same_through_routes(is_early: Bool, steps: [Step]) {
   with_server(() => {
-    admin = log_in("admin")
-    clients = landholders.map(name => joined(admin, name))
+    var admin = log_in("admin")
+    var clients = landholders.map(name => joined(admin, name))
 
     // Requests take a little time, so a start can't be exactly on a deadline here.
     var model = Model { offset: if is_early { -1 } else { 1 } }, ids = List<Text>()
@@ -1707,6 +1710,13 @@ fn expect_same_through_routes(is_early: Bool, steps: [Step]) {
       status = status_for(step, model)
       model.apply(step)
       expect play(admin, clients, step, model, edit ids) == status
+
+      // A long history outlasts a session.
+      if step is :wait(_) {
+        admin = log_in("admin")
+        clients = landholders.map(name => log_in(name))
+      }
+
       expect_managers_see(admin, model, ids)
       for person, client in clients { expect_inbox(client, person, model, ids) }
     }
