@@ -1,7 +1,9 @@
 # Notes
 
 ## Open questions for the owner
-None.
+- Should the record of past warnings say what a renamed parcel is called now? Today the notices of
+  finished or canceled work keep the old id (rule 6), and so does a late warning that's on record but
+  no longer in its notice. That id may since have gone to another parcel.
 
 ## What must always hold
 These take the machine's clock to be right, and a code to be used by the person that it's for.
@@ -24,6 +26,8 @@ These take the machine's clock to be right, and a code to be used by the person 
 13. Only I can acknowledge my notice, and acknowledging changes nothing of anyone else's.
 14. A receipt is never changed or removed, whatever happens to the work or the parcels.
 15. A receipt never changes what was sent, the inbox's order, a warning's date or the late list.
+16. A rename never changes when I was warned, or whether I'm shown as having got the news.
+17. A rename never makes a warning late that was in time.
 
 ## Other rules that a user would notice
 - One server is for one wind farm, and each manager sees all of it.
@@ -46,6 +50,12 @@ These take the machine's clock to be right, and a code to be used by the person 
 - A parcel has one lease: one notice distance and one warning period cover all who hold it.
 - A parcel has one outline, so two pieces have to be joined by a seam. That counts as an edge, and
   work near it gets a notice.
+- A renamed parcel is the same parcel, and one that's uploaded under its old id is a different one.
+  Each notice of open work that lists it is sent again, once, as a version that isn't news, and goes
+  to the top of its inbox. Its warning keeps its date, its receipts and its count of small moves.
+- If that warning is late, or is on record as late, it's shown under the new id, and not twice. Any
+  other late warning keeps the id that it had, as when the parcel has left the notice or been warned
+  afresh. So if a parcel takes a deleted one's id, the late list may show that id for both.
 - A parcel needs an owner. Someone who is listed as owner and tenant is shown as its owner.
 - An outline or an area may go either way round, and may repeat its first point at the end. It's
   refused if it crosses itself, even at a corner, or encloses no ground. It may touch itself, so a
@@ -76,8 +86,8 @@ These take the machine's clock to be right, and a code to be used by the person 
   warnings.
 - Version 1 is news. A later one is news just if its status changes, a warning is dated afresh, a
   parcel is nearer than in the version before, or its end is more than 24 hours after the earliest
-  end that it has shown since its last news, counting that one. So a new title, a longer lease or
-  the loss of one parcel among several isn't news.
+  end that it has shown since its last news, counting that one. So a new title, a longer lease, a
+  parcel's new id or the loss of one parcel among several isn't news.
 - A receipt may be for any version that has been sent. One that a manager records may be dated from
   the moment that version was sent up to the present millisecond. Reading a notice makes no receipt.
 - Acknowledging a version again does nothing, but acknowledging one that came by letter is a new
@@ -91,5 +101,6 @@ These take the machine's clock to be right, and a code to be used by the person 
   someone who's no longer affected may not be the work's latest.
 - Time is the machine's clock. If that's set back to before the end of finished work, the work opens
   again, and until its next change its notices lack what was done to parcels while it was finished.
+  A rename leaves such a notice alone if it still lists the new id.
   While the clock is behind, warnings are dated too early, so a late one can look in time, and edits
   can clear late warnings of work that has begun.
