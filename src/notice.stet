@@ -2,7 +2,7 @@
 import ./impact { Impact, Impacts }
 import ./parcel { ParcelId, WarningDays }
 
-part moves, received
+part moves, received, renames
 
 // The part of the work that's copied into each notice. `revision` goes up whenever the work
 // changes, so a notice is sent again even if the change is to a part that isn't copied.
@@ -35,6 +35,9 @@ pub data LateWarning {
   warning_days: WarningDays,
   warned_at: Moment,
   starts_at: Moment,
+  // How many times a rename has since given this id to another parcel. It keeps the two apart, even
+  // if they were warned together.
+  id_reuses: Int = 0,
 }
 
 // `missed` keeps the warnings that were late for a start that had passed by the time of a change.
@@ -96,6 +99,7 @@ fn is_late(warning: Warning, starts_at: Moment) -> Bool {
 
 pub spec fn Notice.falls_short(self, late: LateWarning) -> Bool {
   @warnings.get(late.parcel) is some(warning)
+    and late.id_reuses == 0
     and late.warning_days == warning.impact.warning_days
     and late.warned_at == warning.warned_at
     and late.starts_at == @work.starts_at

@@ -144,3 +144,47 @@ test "an end is news once it's over 24 hours after the earliest one since the la
   expect news_after_ends([-500]) == 1 and news_after_ends([-25, 0]) == 3
   expect news_after_ends([25, 49]) == 2 and news_after_ends([25, 49, 50]) == 4
 }
+
+fn renamed(before: Notice, from: ParcelId, to: ParcelId, today: Int) -> Notice {
+  before.renamed(from, to, day(today)) else panic("nothing was sent")
+}
+
+test "a rename is the next version, which has the same warning and isn't news" {
+  var before = sent(sent(none, trench(1, 30), ["a"], 0), trench(2, 29), ["a", "b"], 1)
+  before.receive(2, day(2))
+  after = renamed(before, "a", "c", 5)
+  expect after.warnings == Map.of_pairs([("b", before.warnings["b"]), ("c", before.warnings["a"])])
+  expect after.version() == 3 and after.time_of(2) == day(1) and after.time_of(3) == day(5)
+  expect after.news == 2 and after.is_received() and after.work == before.work
+}
+
+test "a notice isn't sent again if it lacks the old id, or has the new one" {
+  first = sent(none, trench(1, 30), ["a", "b"], 0)
+  expect first.renamed("c", "d", day(1)) is none
+  expect first.renamed("a", each("a", "b"), day(1)) is none
+}
+
+test "a late warning takes the new id and is shown once, before the start or after it" {
+  today = each(2, 4)
+  late = sent(sent(none, trench(1, 3), ["a"], 0), trench(2, each(3, 30)), ["a"], today)
+  expected: List<ParcelId> = late_parcels(late).map(_ => "b")
+  after = renamed(late, "a", "b", today)
+  expect late_parcels(after) == expected
+  expect late_parcels(sent(after, Summary { ..after.work, revision: 3 }, ["b"], 5)) == expected
+}
+
+test "a late warning that's no longer listed keeps its id" {
+  cleared = sent(sent(none, trench(1, 3), ["a"], 0), trench(2, 3), [], 4)
+  again = sent(cleared, trench(3, 3), ["a"], 5)
+  late = renamed(again, "a", "b", 6).late_warnings().map(it => (it.parcel, it.warned_at))
+  expect late.sorted() == [("a", day(0)), ("b", day(5))]
+}
+
+test "late warnings stay apart when a parcel takes the id of one that was warned with it" {
+  var notice = sent(sent(none, trench(1, 3), ["a", "b", "c"], 0), trench(1, 3), ["a", "b"], 4)
+  notice = renamed(notice, "b", "c", 5)
+  expect late_parcels(notice).sorted() == ["a", "c", "c"]
+  notice = renamed(sent(notice, trench(1, 3), ["a"], 6), "a", "c", 7)
+  expect late_parcels(notice) == ["c", "c", "c"]
+  expect late_parcels(renamed(notice, "c", "d", 8)).sorted() == ["c", "c", "d"]
+}

@@ -106,7 +106,7 @@ data LateJson is Json {
 
 // Rounded up, so that a late warning is never 0 seconds late.
 fn late_json(late: LateWarning) -> LateJson {
-  LateWarning { parcel, warning_days, warned_at, starts_at } = late
+  LateWarning { parcel, warning_days, warned_at, starts_at, .. } = late
   due_at = deadline(starts_at, warning_days)
   seconds_late = (warned_at - due_at).micros().ceil_div(1_000_000)
   LateJson { parcel, warning_days, starts_at, due_at, warned_at, seconds_late }
