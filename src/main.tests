@@ -894,6 +894,182 @@ test "the pages of the unreached list have each notice once, earliest due first"
   })
 }
 
+fn rename(manager: TestClient, from: Str, to: Str) -> Reply {
+  manager.post("/parcels/{from}/rename", json.object().put("id", to).finish())
+}
+
+fn Neighbors.rename(edit self, on: Str, from: Str, to: Str) {
+  @wait_until(on)
+  expect rename(@admin, from, to).status() == 200
+}
+
+// Each listed parcel, its holding, and when it was warned.
+fn Neighbors.warnings(self, name: Str) -> List<Text> {
+  (reply, item) = @delivery(name)
+  List.filled_by(reply.int_at("{item}.notice.parcels.size"), i => {
+    path = "{item}.notice.parcels.{i}"
+    (id, holding) = (reply.text_at("{path}.id"), reply.text_at("{path}.holding"))
+    "{id} {holding} {time_at(reply, "{path}.warned_at")}"
+  })
+}
+
+// Ann has acknowledged version 1, and Bob has no receipt.
+fn with_ann_reached(scene: fn(edit Neighbors)) {
+  with_neighbors(them => {
+    them.wait_until("04-02T10:00:00")
+    expect acknowledge(them.ann, them.id, 1).status() == 200
+    scene(edit them)
+  })
+}
+
+test "a renamed parcel keeps its warning and its receipt, even over a restart" {
+  with_ann_reached(them => {
+    them.wait_until("04-25T12:00:00")
+    (parcel, bobs) = (them.admin.get("/parcels/north").body, them.shown("bob", "notice"))
+    reply = rename(them.admin, "north", "12-345")
+    expect reply.status() == 200 and reply.body == parcel.replace("north", "12-345")
+    for _ in 0..2 {
+      expect them.admin.get("/parcels/12-345").body == reply.body
+      expect them.admin.get("/parcels/north").status() == 404
+      expect one_by_one(them.admin, "/parcels?", "id") == ["12-345", "east"]
+
+      notice = them.ann.get("/inbox/{them.id}")
+      expect notice.int_at("version") == 2 and notice.int_at("revision") == 1
+      expect time_at(notice, "updated_at") == "04-25T12:00:00"
+      expect notice.json_at("is_received") == "true"
+      expect notice.json_at("parcels.0.distance") == "30.000"
+      expect them.warnings("ann") == ["12-345 owner 04-01T09:00:00"]
+      expect them.received_at("ann") == ["04-02T10:00:00"]
+      expect them.shown("ann", "received_late") == "[]" and late(them.admin) == []
+      expect them.shown("bob", "notice") == bobs and them.shown("bob", "notice.version") == "1"
+      kill()
+      start([])
+    }
+  })
+}
+
+test "a rename leaves its holder unreached, and a receipt for the version before still counts" {
+  with_ann_reached(them => {
+    them.rename(on: "05-10T09:00:00", "east", "e2")
+    expect them.shown("bob", "notice.version") == "2"
+    expect them.warnings("bob") == ["e2 owner 04-01T09:00:00"] and late(them.admin) == []
+    expect them.unreached() == ["bob 04-24T07:00:00"]
+    expect them.shown("bob", "received_late") == `["e2"]`
+
+    expect them.tell_bob(1, "letter", "04-05T12:00:00").status() == 200
+    expect them.shown("bob", "notice.is_received") == "true"
+    expect them.received_at("bob") == ["04-05T12:00:00"]
+    expect them.shown("bob", "received_late") == "[]"
+  })
+}
+
+test "each holder hears of a rename, and keeps their own warning" {
+  with_ann_reached(them => {
+    them.wait_until("04-03T09:00:00")
+    expect upload(them.admin, [field("east", 460, "bob", 7, ["ann"])]).status() == 200
+    them.rename(on: "04-04T09:00:00", "east", "west")
+    expect them.shown("bob", "notice.version") == "2" and them.shown("ann", "notice.version") == "3"
+    expect them.warnings("ann") == ["north owner 04-01T09:00:00", "west tenant 04-03T09:00:00"]
+    expect them.received_at("ann") == ["04-02T10:00:00", "null"]
+    expect them.unreached() == ["ann 04-17T07:00:00", "bob 04-24T07:00:00"]
+    expect acknowledge(them.ann, them.id, 2).status() == 200
+    expect them.unreached() == ["bob 04-24T07:00:00"]
+  })
+}
+
+test "small moves go on adding up across a rename" {
+  with_ann_reached(them => {
+    them.change(on: "04-10T09:00:00", Dig { starts: "04-30T11:00:00" })
+    them.rename(on: "04-11T09:00:00", "north", "n2")
+    expect them.unreached() == ["bob 04-23T11:00:00"]
+    them.change(on: "04-12T09:00:00", Dig { starts: "04-30T06:00:00" })
+    expect them.shown("ann", "notice.version") == "4"
+    expect them.warnings("ann") == ["n2 owner 04-12T09:00:00"]
+    expect them.unreached() == ["ann 04-16T06:00:00", "bob 04-23T06:00:00"]
+  })
+}
+
+test "a parcel that's uploaded under the old id is a different one" {
+  with_ann_reached(them => {
+    them.rename(on: "04-03T09:00:00", "north", "n2")
+    them.admin = admin_at("04-20T09:00:00")
+    strip = `{"id":"north","outline":[[410,200],[450,200],[450,300],[410,300]],"owners":["ann"],`
+      + `"notice_distance":50,"warning_days":14}`
+    expect upload(them.admin, [strip]).status() == 200
+
+    // That was half a second before 09:00, and lateness is rounded up.
+    expect them.warnings("ann") == ["n2 owner 04-01T09:00:00", "north owner 04-20T08:59:59"]
+    expect late(them.admin) == ["ann north"]
+      and them.shown("ann", "late.0.seconds_late") == "266400"
+    them.rename(on: "04-21T09:00:00", "north", "n3")
+    expect late(them.admin) == ["ann n3"] and them.shown("ann", "late.0.seconds_late") == "266400"
+  })
+}
+
+test "a rename that's refused, or to the same id, changes nothing" {
+  with_ann_reached(them => {
+    paths: List<Text> = ["/parcels", "/works", "/works/{them.id}/notices"]
+    before = paths.map(path => them.admin.get(path).body)
+    expect rename(them.admin, "north", "east").status() == 409
+    for id in ["12/345", "", "..", "n".repeat(65)] {
+      refusal = rename(them.admin, "north", id)
+      expect refusal.status() == 400 and refusal.text_at("field") == "id"
+    }
+
+    same = rename(them.admin, "north", "north")
+    expect same.status() == 200 and same.body == them.admin.get("/parcels/north").body
+    for id in ["s2", "south", "east"] { expect rename(them.admin, "south", id).status() == 404 }
+    expect rename(them.ann, "north", "n2").status() == 403
+    expect paths.map(path => them.admin.get(path).body) == before
+  })
+}
+
+test "a rename sends each notice of open work once, and leaves closed work as it was" {
+  with_farm(Farm { admin, bo, .. } => {
+    _ = upload(admin, [square("b", 100, "bo", ["bo"])])
+    ids = ["03-03", "03-25", "03-25", "03-25"].map(
+      ends => admin.post("/works", plan(at(200, 50), "03-02", ends)).text_at("id")
+    )
+    _ = admin.post("/works/{ids[1]}/cancel", "")
+    wait(day * 3)
+    closed = ids[..2].map(id => admin.get("/works/{id}/notices").body)
+    expect rename(admin, "b", "d").status() == 200
+    expect ids[..2].map(id => admin.get("/works/{id}/notices").body) == closed
+    expect inbox(bo) == ["affected d", "affected d", "canceled", "affected b"]
+    for id in ids[2..] { expect bo.get("/inbox/{id}").int_at("version") == 2 }
+  })
+}
+
+test "once work has begun, a rename neither repeats a late warning nor wipes one" {
+  with_farm(Farm { admin, .. } => {
+    path = "/works/{admin.post("/works", plan(at(100, 50), "03-02")).text_at("id")}"
+    wait(day * 2)
+    expect admin.delete("/parcels/b").status() == 204
+    expect rename(admin, "a", "b").status() == 200
+    kill()
+    start([])
+    expect late(admin) == ["ann b", "ann b", "bo b"]
+
+    expect admin.put(path, plan(at(100, 50), "03-20")).status() == 200
+    expect rename(admin, "b", "d").status() == 200
+    expect late(admin) == ["ann b", "ann d", "bo b"]
+    expect admin.post("{path}/cancel", "").status() == 200
+    expect late(admin) == ["ann b", "ann d", "bo b"]
+  })
+}
+
+// This comes of a limit that the owner has accepted (NOTES.md).
+test "a rename leaves a notice alone if a wrong clock has left the new id in it" {
+  with_farm(Farm { admin, ann, .. } => {
+    _ = admin.post("/works", plan(at(100, 50), "03-02", "03-03"))
+    move_clock(day * 5)
+    expect admin.delete("/parcels/b").status() == 204
+    move_clock(day * -5)
+    expect rename(admin, "a", "b").status() == 200
+    expect inbox(ann) == ["affected a b"]
+  })
+}
+
 // Follows `next` with one item on each page, and returns that field of each.
 fn one_by_one(client: TestClient, path: Str, field: Str) -> List<Text> {
   var found = List<Text>(), from = ""

@@ -14,6 +14,7 @@ pub fn add_routes(edit router: http.Router<Text>) {
   router.read("GET /parcels/:id", show)
   router.with(http.Options { max_body: 8 << 20, cpu: 5s }, group => {
     group.write("POST /parcels", upload)
+    group.write("POST /parcels/:id/rename", rename)
     group.write("DELETE /parcels/:id", remove)
   })
 }
@@ -105,6 +106,16 @@ fn list(_: Staff<Text>, request: Request, paging: Paging) -> Page<ParcelJson> {
 fn show(_: Staff<Text>, id: ParcelId) -> ParcelJson {
   parcel = error.found(database.state().parcels.get(id))
   parcel_json(id, parcel, database.members())
+}
+
+data NewId is Json { id: ParcelId }
+
+fn rename(manager: Staff<Text>, request: Request, id: ParcelId, new: NewId) -> Response {
+  database.write(request, manager, (state, tx) => {
+    state.rename_parcel(id, new.id, tx.now)
+    parcel = state.parcels.get(new.id) else panic("it has just been given that id")
+    http.json_of(200, parcel_json(new.id, parcel, tx.members))
+  })
 }
 
 fn remove(manager: Staff<Text>, request: Request, id: ParcelId) -> Response {

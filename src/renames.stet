@@ -24,3 +24,10 @@ pub fn Notice.renamed_late(self, late: LateWarning, from: ParcelId, to: ParcelId
     late.parcel == from and late.id_reuses == 0 and @warnings.get(from)?.warned_at == late.warned_at
   if is_listed { LateWarning { ..late, parcel: to } } else { late }
 }
+
+// What these late warnings are called in `next`, if that lists a new id in place of an old one.
+pub fn Notice.late_as_in(self, next: Notice, late: Set<LateWarning>) -> Set<LateWarning>? {
+  from = try @warnings.keys().first_where(id => not next.warnings.has(id))
+  to = try next.warnings.keys().first_where(id => not @warnings.has(id))
+  Set.of(late.map(it => @renamed_late(it, from, to)))
+}

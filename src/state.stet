@@ -241,6 +241,28 @@ fn with_unchanged(take impacts: Impacts, notice: Notice?, changes: ParcelChanges
   impacts
 }
 
+// It's the same land, so nothing is measured again, and nobody is warned afresh.
+pub fn State.rename_parcel(edit self, from: ParcelId, to: ParcelId, now: Moment) {
+  parcel = error.found(@parcels.get(from))
+  if to == from { return }
+  if @parcels.has(to) {
+    fail error.conflict("another parcel has this id", code: "taken")
+  }
+
+  @parcels.remove(from)
+  @parcels.put(to, parcel)
+
+  holders = Set.of(parcel.holders())
+  works = copy @works
+  for row in works.all() {
+    if not row.value().is_open(now) { continue }
+    for person in holders {
+      key: NoticeKey = (row.key(), person)
+      if @notices.get(key)?.renamed(from, to, now) is some(notice) { @notices.put(key, notice) }
+    }
+  }
+}
+
 pub fn State.announce(edit self, id: WorkId, plan: Plan, now: Moment) {
   require not @works.has(id)
   claim @works.row(id) == Work { plan, revision: 1, is_canceled: false }
@@ -514,7 +536,9 @@ fn keeps_late_warnings(before: Notice?, after: Notice?, now: Moment) -> Bool {
 
   told = before else return true
   kept = if told.work.starts_at <= now { told.late_warnings() } else { told.missed }
-  after is some(notice) and notice.late_warnings().has_all(kept)
+  notice = after else return false
+  late = notice.late_warnings()
+  late.has_all(kept) or told.late_as_in(notice, kept) is some(renamed) and late.has_all(renamed)
 }
 
 pub State is saved_state.Stored {

@@ -221,7 +221,7 @@ fn rule_broken_by(
   today: Int,
   role: Int = manager_role,
   user: Str = "someone",
-  change: fn(edit State),
+  change: fn(edit State) fails error.Error,
 ) -> Text? {
   var before = State {}
   before.parcels.put("p0", parcel_for(Plot { slot: 0, owner: 0, tenant: none, reach: 0, days: 4 }))
@@ -289,6 +289,15 @@ test "a notice is never removed" {
 test "a late warning stays on record once the work has begun" {
   expect rule_broken_by(0, clear_notice) is none
   expect rule_broken_by(1, clear_notice) == "a late warning stays on record once the work has begun"
+}
+
+test "it may take a new id, but only with its dates" {
+  rule = "a late warning stays on record once the work has begun"
+  expect rule_broken_by(1, state => state.rename_parcel("p0", "p1", hour(24))) is none
+  expect rule_broken_by(1, state => {
+    state.rename_parcel("p0", "p1", hour(24))
+    _ = state.notices.update(("0", "0"), it => it.warnings["p1"].warned_at -= 1h)
+  }) == rule
 }
 
 test "work is never removed, and only changes while it's open" {
