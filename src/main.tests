@@ -9,7 +9,8 @@ import server/scenarios {
 }
 import server/two_worlds
 import ./model {
-  Age, Errand, Got, Slip, among_receipts, Job, Late, Line, Model, Plot, Site, Step, Told, history,
+  Age, Errand, Got, Slip, among_receipts, among_renames, Job, Late, Line, Model, One, Plot, Site,
+  Step, Told, history,
 }
 
 with scenarios
@@ -1697,6 +1698,7 @@ fn play(
       upload(admin, plots.map(plot_json)).status()
     }
     :remove(id) => admin.delete("/parcels/p{id}").status()
+    :rename(from, to) => rename(admin, "p{from}", "p{to}").status()
     :announce(_, _) => {
       reply = admin.post("/works", job_json(model.jobs[ids.size]))
       ids.push(reply.text_at("id"))
@@ -1727,6 +1729,8 @@ fn status_for(step: Step, model: Model) -> Int {
   match step {
     :upload(_, _, _, _) | :wait(_) => 200
     :remove(id) => if model.plots.has(id) { 204 } else { 404 }
+    :rename(from, _) if not model.plots.has(from) => 404
+    :rename(_, _) => if model.refuses(step) { 409 } else { 200 }
     :announce(_, _) => 201
     :acknowledge(job, person, _) if not model.told.has((job, person)) => 404
     :record(errand) if errand.job >= model.jobs.size => 404
@@ -1760,7 +1764,7 @@ fn told_at(reply: Reply, notice: Str) -> Told {
     sent: hour_at(reply, "{notice}.sent_at"),
     updated: hour_at(reply, "{notice}.updated_at"),
     lines,
-    late: Set(),
+    late: [],
   }
 }
 
@@ -1775,7 +1779,7 @@ fn deliveries(reply: Reply, ids: [Text]) -> Map<(Int, Int), Told> {
       item = "items.{i}.late.{j}"
       (days, starts) = (reply.int_at("{item}.warning_days"), hour_at(reply, "{item}.starts_at"))
       expect hour_at(reply, "{item}.due_at") == starts - days * 24
-      told.late.add(Late {
+      told.late.push(Late {
         parcel: reply.text_at("{item}.parcel"),
         days,
         warned: hour_at(reply, "{item}.warned_at"),
@@ -1783,6 +1787,7 @@ fn deliveries(reply: Reply, ids: [Text]) -> Map<(Int, Int), Told> {
       })
     }
 
+    told.late.sort()
     job = number_in(ids, reply.text_at("items.{i}.notice.work"))
     expect found.put((job, number_in(landholders, reply.text_at("items.{i}.person"))), told) is none
   }
@@ -1867,7 +1872,7 @@ fn expect_inbox(client: TestClient, person: Int, model: Model, ids: [Text]) {
 
   expect shown.map(((_, told)) => -told.updated).is_sorted()
   own = model.told.filter_map(((job, reader), told) => if reader == person {
-    some((job, Told { ..told, late: Set() }))
+    some((job, Told { ..told, late: [] }))
   } else {
     none
   })
@@ -1921,4 +1926,12 @@ test "so they do when receipts come between the changes" (
   set_time_limit(120s)
   site = Site { form: :area, column: 2, row: 1, size: 2 }
   expect_same_through_routes(is_early, history(plots, site, among_receipts(rounds)))
+}
+
+test "so they do when parcels take each other's ids" (
+  is_early: Bool,
+  rounds: [(Step, One?, One, One); 5],
+) {
+  set_time_limit(120s)
+  expect_same_through_routes(is_early, among_renames(rounds))
 }

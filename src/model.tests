@@ -65,6 +65,7 @@ pub data Errand { job: One, person: One, age: Age, day: One, is_visit: Bool }
 pub type Step =
   | upload(One, Plot, One, Plot?)
   | remove(One)
+  | rename(One, One)
   | announce(Site, Few)
   | move(One, Site)
   | reschedule(One, Few)
@@ -79,8 +80,9 @@ pub type Step =
 pub data Line { holding: Text, millimeters: Int, days: Int, warned: Int }
 
 pub data Late { parcel: Text, days: Int, warned: Int, starts: Int }
+pub Late is Ordered
 
-// A notice.
+// A notice. Its late warnings are sorted.
 pub data Told {
   status: Text,
   revision: Int,
@@ -89,7 +91,7 @@ pub data Told {
   sent: Int,
   updated: Int,
   lines: Map<Text, Line>,
-  late: Set<Late>,
+  late: List<Late>,
 }
 
 // When a warning was dated, by which version, and every start that its notice has shown since.
@@ -120,7 +122,10 @@ pub data Model {
   jobs: List<Job> = [],
   told: Map<(Int, Int), Told> = Map(),
   warned: Map<(Int, Int, Int), Warned> = Map(),
+  late: Map<(Int, Int), Set<Late>> = Map(),
   late_for_good: Map<(Int, Int), Set<Late>> = Map(),
+  // Late warnings whose id has gone to another parcel. They're in neither of those.
+  set_aside: Map<(Int, Int), List<Late>> = Map(),
   versions: Map<(Int, Int), List<Sent>> = Map(),
   slips: Map<(Int, Int), List<Slip>> = Map(),
 }
@@ -172,6 +177,7 @@ pub fn Model.refuses(self, step: Step) -> Bool {
     return not (versions.get(slip.version - 1) is some(sent) and sent.at <= slip.at <= @now)
   }
 
+  if step is :rename(from, to) { return not @plots.has(from) or to != from and @plots.has(to) }
   step is :move(job, _) | :reschedule(job, _) | :shift(job, _) | :shorten(job, _) | :cancel(job)
     and not @is_open(job)
 }
@@ -235,6 +241,7 @@ fn Model.reconsider(edit self, job: Int, person: Int) {
   @versions.get_or_insert((job, person), []).push(Sent { at: @now, ends, is_news })
 
   sent = before?.sent else @now
+  @late[(job, person)] = late
   @told[(job, person)] = Told {
     status,
     revision,
@@ -243,8 +250,24 @@ fn Model.reconsider(edit self, job: Int, person: Int) {
     sent,
     updated: @now,
     lines,
-    late,
+    late: (late.keys() + (@set_aside.get((job, person)) else [])).sorted(),
   }
+}
+
+// The warning goes with its parcel, and so does any record of its being late.
+fn Model.carry_warning(edit self, job: Int, person: Int, from: Int, to: Int) {
+  warned = @warned.swap_remove((job, person, from)) else return
+  @warned[(job, person, to)] = warned
+  edit record = @late_for_good.get((job, person)) else return
+  for late in record.keys() {
+    if late.parcel == "p{to}" { @set_aside.get_or_insert((job, person), []).push(late) }
+  }
+
+  record = Set.of(record.filter_map(late => {
+    if late.parcel == "p{to}" { return none }
+    is_carried = late.parcel == "p{from}" and late.warned == warned.at
+    if is_carried { some(Late { ..late, parcel: "p{to}" }) } else { some(late) }
+  }))
 }
 
 pub fn Model.apply(edit self, step: Step) {
@@ -258,7 +281,7 @@ pub fn Model.apply(edit self, step: Step) {
   }
 
   for key, told in @told {
-    if told.starts <= @now { @late_for_good[key] = told.late }
+    if told.starts <= @now { @late_for_good[key] = @late[key] }
   }
 
   was = copy @jobs
@@ -269,6 +292,13 @@ pub fn Model.apply(edit self, step: Step) {
       if other is some(second) { @plots[other_id] = second }
     }
     :remove(id) => _ = @plots.swap_remove(id)
+    :rename(from, to) => {
+      if from == to { return }
+      @plots[to] = @plots.swap_remove(from) else panic("it would have been refused")
+      for job in open {
+        for person in 0..3 { @carry_warning(job, person, from, to) }
+      }
+    }
     :announce(site, days) => {
       open.push(@jobs.size)
       starts = @now + days * 24 + @offset
@@ -318,6 +348,21 @@ pub fn among_receipts(rounds: [(Step, Age?, Errand)]) -> List<Step> {
     if errand.is_visit { steps.push(:wait(1)) }
     if age is some(it) { steps.push(:acknowledge(0, errand.person, it)) }
     steps.push(:record(Errand { ..errand, job: 0 }))
+  }
+
+  steps
+}
+
+// Random steps seldom rename a parcel that's listed. Here three parcels are warned late for work
+// that covers them, and one may be deleted, so that each step can be followed by renames.
+pub fn among_renames(rounds: [(Step, One?, One, One)]) -> List<Step> {
+  plot = Plot { slot: 1, owner: 0, tenant: 1, reach: 4, days: 3 }
+  site = Site { form: :area, column: 2, row: 1, size: 2 }
+  var steps = history([plot, plot], site, [:upload(2, plot, 2, none), :shorten(0, -5)])
+  for at, (step, deleted, from, to) in rounds {
+    steps.extend([step, :wait(if at < 3 { 1 } else { 0 })])
+    if deleted is some(id) and id == to { steps.push(:remove(id)) }
+    steps.extend([:rename(from, to), :acknowledge(0, from, to)])
   }
 
   steps

@@ -1,8 +1,8 @@
 // Plays generated histories against a plain model, and breaks each stored rule on purpose.
 import ./geometry { Point }
 import ./model {
-  Age, Errand, Got, Slip, among_receipts, Job, Late, Line, Model, One, Plot, Shift, Site, Step,
-  Told, history,
+  Age, Errand, Got, Slip, among_receipts, among_renames, Job, Late, Line, Model, One, Plot, Shift,
+  Site, Step, Told, history,
 }
 import ./parcel { Lease }
 import ./receipt { ByHand, How }
@@ -57,6 +57,7 @@ fn State.play(edit self, step: Step, model: Model) {
       @change_parcels(changes, now)
     }
     :remove(id) => @change_parcels(ParcelChanges.of_pairs([(parcel_id(id), none)]), now)
+    :rename(from, to) => @rename_parcel(parcel_id(from), parcel_id(to), now)
     :announce(_, _) =>
       @announce("{model.jobs.size - 1}", plan_for(model.jobs[model.jobs.size - 1]), now)
     :move(job, _) | :reschedule(job, _) | :shift(job, _) | :shorten(job, _) =>
@@ -102,7 +103,7 @@ fn as_told(notice: Notice) -> Told {
     sent: hours(notice.sent_at),
     updated: hours(notice.updated_at),
     lines: Map.of_pairs(lines),
-    late: Set.of(late),
+    late: late.sorted(),
   }
 }
 
@@ -213,6 +214,13 @@ test "so they are when receipts come between the changes" (
 ) {
   site = Site { form: :area, column: 2, row: 1, size: 2 }
   expect_same_throughout(offset, history(plots, site, among_receipts(rounds)))
+}
+
+test "so they are when parcels take each other's ids, before the start and after it" (
+  offset: Offset,
+  rounds: [(Step, One?, One, One); 12],
+) {
+  expect_same_throughout(offset, among_renames(rounds))
 }
 
 // Work starts on day 1 and ends on day 5. Person 0 was warned on day 0, which was late, and
