@@ -1222,6 +1222,46 @@ test "whatever fails, a batch of receipts is saved whole or not at all, and a re
   })
 }
 
+test "when renames race for an id, and with a move and a receipt, one wins and no warning is lost" {
+  with_farm(Farm { admin, ann, .. } => {
+    them = Neighbors { id: admin.post("/works", plan(at(100, 50))).text_at("id"), admin, ann }
+    warned_at = them.shown("ann", "notice.sent_at")
+    wait(1h)
+    statuses = simulate(only: [], () => tasks.map_index(4, i => match i {
+      0 => rename(admin, "a", "d").status()
+      1 => rename(admin, "b", "d").status()
+      2 => admin.put("/works/{them.id}", plan(at(100, 50), "03-21")).status()
+      else => acknowledge(ann, them.id, 1).status()
+    }))
+
+    expect statuses == [200, 409, 200, 200] or statuses == [409, 200, 200, 200]
+    expect inbox(ann) == [if statuses[0] == 200 { "affected b d" } else { "affected a d" }]
+    expect them.shown("ann", "notice.version") == "3"
+    expect them.shown("ann", "notice.is_received") == "true"
+    for i in 0..2 {
+      expect them.shown("ann", "notice.parcels.{i}.warned_at") == warned_at
+    }
+  })
+}
+
+test "whatever fails, a rename is saved with its notices, and a retry doesn't send them twice" {
+  set_time_limit(120s)
+  with_farm(Farm { admin, ann, bo, .. } => {
+    _ = admin.post("/works", plan(at(100, 50)))
+    retrying = admin.with_header("idempotency-key", "key")
+    reply = simulate(() => rename(retrying, "b", "d"))
+    id = if admin.get("/parcels/d").status() == 200 { "d" } else { "b" }
+    if reply.end is :status(200) { expect id == "d" }
+    expect one_by_one(admin, "/parcels?", "id").size == 3
+    expect inbox(ann) == ["affected a {id}"] and inbox(bo) == ["affected {id}"]
+
+    expect rename(retrying, "b", "d").status() == 200
+    kill()
+    start([])
+    expect inbox(bo) == ["affected d"] and bo.get("/inbox").int_at("items.0.version") == 2
+  })
+}
+
 // Also returns the path of their role.
 fn new_manager(admin: TestClient, name: Str) -> (TestClient, Text) {
   invitation = invite(admin, name)

@@ -1,6 +1,6 @@
 #!/usr/bin/env python3
-"""Sends the largest outlines, uploads and lists of holders and batches of receipts, and checks that they
-survive a crash."""
+"""Sends the largest outlines, uploads and lists of holders and batches of receipts, renames the largest
+parcel, and checks that they survive a crash."""
 import math
 import sys
 import time
@@ -64,12 +64,16 @@ with Server() as server:
     assert len(server.all_items("/unreached")) == PEOPLE
     record(server, work, [i % PEOPLE for i in range(1000)])
     record(server, work, [0] * 1000)
+    new_id = "n" * 64
+    assert len(server.call("POST", "/parcels/field-1000/rename", {"id": new_id})["outline"]) == 5000
 
     server.crash_and_restart()
     assert sum(len(item["receipts"]) for item in server.all_items("/unreached")) == 2000
     assert len(server.all_items("/parcels")) == 1050
     assert listed(server, work) == 1000 + 50 * PEOPLE
-    assert len(server.all_items("/late-notices")) == PEOPLE
+    late = [[it["parcel"] for it in item["late"]] for item in server.all_items("/late-notices")]
+    assert len(late) == PEOPLE
+    assert all(ids.count(new_id) == 1 and "field-1000" not in ids for ids in late)
 
     server.call("PUT", f"/works/{work}", plan({"point": [100_000_000, -100_000_000]}))
     statuses = [item["notice"]["status"] for item in server.all_items(f"/works/{work}/notices")]
