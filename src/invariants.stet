@@ -56,6 +56,48 @@ pub spec fn State.notices_follow(self, before: State, now: Moment) -> Bool {
   }
 }
 
+// If the person holds the parcel and the work is open, a notice that lists it gets the new id.
+spec fn State.follows_rename(
+  self,
+  before: State,
+  key: NoticeKey,
+  from: ParcelId,
+  to: ParcelId,
+  now: Moment,
+) -> Bool {
+  if before.works.row(key.0) is some(work)
+      and work.is_open(now)
+      and before.parcels.row(from) is some(parcel)
+      and parcel.is_held_by(key.1)
+      and before.notices.row(key) is some(told)
+      and told.can_rename(from, to) {
+    @notices.row(key) is some(sent) and sent.is_renamed_from(told, from, to, now)
+  } else {
+    identical(@notices.row(key), before.notices.row(key))
+  }
+}
+
+// Nothing has changed but that one parcel has a new id, which was free, and its notices follow it.
+pub spec fn State.only_renames(
+  self,
+  before: State,
+  from: ParcelId,
+  to: ParcelId,
+  now: Moment,
+) -> Bool {
+  before.parcels.row(from) is not none
+    and before.parcels.row(to) is none
+    and identical(@parcels.row(to), before.parcels.row(from))
+    and @parcels.row(from) is none
+    and (every id: ParcelId {
+      id == from or id == to or identical(@parcels.row(id), before.parcels.row(id))
+    })
+    and identical(@works, before.works)
+    and identical(@inviters, before.inviters)
+    and identical(@receipts, before.receipts)
+    and every id: WorkId, person: PersonId { @follows_rename(before, (id, person), from, to, now) }
+}
+
 // Nothing has changed but this work and its notices.
 pub spec fn State.differs_only_in_work(self, before: State, id: WorkId) -> Bool {
   identical(@parcels, before.parcels)

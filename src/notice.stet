@@ -30,6 +30,8 @@ pub data Warning {
   dated_by: Version = 1,
 }
 
+pub type Count = Int where it >= 0
+
 pub data LateWarning {
   parcel: ParcelId,
   warning_days: WarningDays,
@@ -37,7 +39,7 @@ pub data LateWarning {
   starts_at: Moment,
   // How many times a rename has since given this id to another parcel. It keeps the two apart, even
   // if they were warned together.
-  id_reuses: Int = 0,
+  id_reuses: Count = 0,
 }
 
 // `missed` keeps the warnings that were late for a start that had passed by the time of a change.

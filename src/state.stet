@@ -243,6 +243,16 @@ fn with_unchanged(take impacts: Impacts, notice: Notice?, changes: ParcelChanges
 
 // It's the same land, so nothing is measured again, and nobody is warned afresh.
 pub fn State.rename_parcel(edit self, from: ParcelId, to: ParcelId, now: Moment) {
+  claim succeeds
+    == ((old @parcels).row(from) is not none and (to == from or (old @parcels).row(to) is none))
+  claim if fails or to == from {
+    identical(self, old self)
+  } else {
+    @only_renames(old self, from, to, now)
+  }
+
+  claim if (old self).is_valid(now) { @is_valid(now) }
+
   parcel = error.found(@parcels.get(from))
   if to == from { return }
   if @parcels.has(to) {
@@ -255,10 +265,54 @@ pub fn State.rename_parcel(edit self, from: ParcelId, to: ParcelId, now: Moment)
   holders = Set.of(parcel.holders())
   works = copy @works
   for row in works.all() {
+    invariant every id: WorkId, person: PersonId {
+      if _rest.rows_left().has(id) {
+        identical(@notices.row((id, person)), (old @notices).row((id, person)))
+      } else {
+        @follows_rename(old self, (id, person), from, to, now)
+      }
+    }
+
     if not row.value().is_open(now) { continue }
-    for person in holders {
-      key: NoticeKey = (row.key(), person)
-      if @notices.get(key)?.renamed(from, to, now) is some(notice) { @notices.put(key, notice) }
+    @tell_new_id(row.key(), holders, from, to, now)
+  }
+}
+
+fn State.tell_new_id(
+  edit self,
+  id: WorkId,
+  holders: Set<PersonId>,
+  from: ParcelId,
+  to: ParcelId,
+  now: Moment,
+) {
+  claim identical(self, State { ..old self, notices: @notices })
+  claim every work: WorkId, person: PersonId {
+    if work == id
+        and holders.has(person)
+        and (old @notices).row((work, person)) is some(told)
+        and told.can_rename(from, to) {
+      @notices.row((work, person)) is some(sent) and sent.is_renamed_from(told, from, to, now)
+    } else {
+      identical(@notices.row((work, person)), (old @notices).row((work, person)))
+    }
+  }
+
+  for person in holders {
+    invariant every work: WorkId, anyone: PersonId {
+      if work == id
+          and holders.has(anyone)
+          and not _rest.has(anyone)
+          and (old @notices).row((work, anyone)) is some(told)
+          and told.can_rename(from, to) {
+        @notices.row((work, anyone)) is some(sent) and sent.is_renamed_from(told, from, to, now)
+      } else {
+        identical(@notices.row((work, anyone)), (old @notices).row((work, anyone)))
+      }
+    }
+
+    if @notices.get((id, person))?.renamed(from, to, now) is some(notice) {
+      @notices.put((id, person), notice)
     }
   }
 }
@@ -533,6 +587,11 @@ fn says_the_same(before: Notice?, after: Notice?) -> Bool {
 
 fn keeps_late_warnings(before: Notice?, after: Notice?, now: Moment) -> Bool {
   claim if follows(after, before, now) or is_as_sent(after, before) { result }
+  claim every from: ParcelId, to: ParcelId {
+    if before is some(told) and after is some(sent) and sent.is_renamed_from(told, from, to, now) {
+      result
+    }
+  }
 
   told = before else return true
   kept = if told.work.starts_at <= now { told.late_warnings() } else { told.missed }
@@ -607,7 +666,9 @@ pub State is saved_state.Stored {
     // These would be too slow to check on each change.
     if not tx.skips_proof {
       proved require if before.is_valid(tx.now) { after.is_valid(tx.now) }
-      proved require after.notices_follow(before, tx.now) or after.only_adds_receipts(before)
+      proved require after.notices_follow(before, tx.now)
+        or after.only_adds_receipts(before)
+        or any from: ParcelId, to: ParcelId { after.only_renames(before, from, to, tx.now) }
       proved require if before.has_true_receipts() { after.has_true_receipts() }
     }
   }
