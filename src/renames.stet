@@ -116,10 +116,6 @@ pub fn Notice.late_as_in(self, next: Notice, late: Set<LateWarning>) -> Set<Late
 
   old_id = try @warnings.keys().first_where(id => not next.warnings.has(id))
   new_id = try next.warnings.keys().first_where(id => not @warnings.has(id))
-  prove every from: ParcelId, to: ParcelId {
-    if next.is_renamed_from(self, from, to, next.updated_at) { from == old_id and to == new_id }
-  }
-
   prove if next.is_renamed_from(self, old_id, new_id, next.updated_at) {
     every was: LateWarning, it: LateWarning {
       if @turns_into(was, it, old_id, new_id) { next.has_late(it) == @has_late(was) }
