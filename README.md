@@ -84,6 +84,7 @@ out any of them.
 | `POST /people/:id/code` | manager | A new code. Send `{}`, or for a forgotten password `{"resets_password": true}`. The caller has to outrank them |
 | `PUT /people/:id/role` | admin | Sets `role` to `manager` or `landholder`, for anyone whom the caller outranks |
 | `POST /parcels` | manager | Adds or replaces parcels by `id`, all or none. It leaves other parcels alone |
+| `POST /parcels/:id/rename` | manager | Gives it a new `id`, and returns it, or 409 `taken`. Its notices of open work are sent again with that id, but nobody is warned afresh |
 | `GET /parcels`, `GET /parcels/:id`, `DELETE /parcels/:id` | manager | |
 | `POST /works`, `PUT /works/:id` | manager | Announces or changes work: `title`, an optional `description`, `place`, `starts_at` and `ends_at` |
 | `POST /works/:id/cancel` | manager | Cancels it, and tells those affected |
@@ -108,6 +109,7 @@ out any of them.
   hold up other changes. A batch has up to 1,000 receipts, with notes of up to 500 characters. That
   takes about 0.1 s, or 1.2 s if they're all for one person who holds 10,000 parcels. The first page
   of `/unreached` passes over ended notices that were never received, at about 0.2 s for 300,000.
+  A rename takes about 0.4 s for a parcel with 200 holders and 100 pieces of open work nearby.
 
 ## What's proved, and what isn't
 
@@ -131,6 +133,7 @@ sign-in to say who the caller is, and the machine's clock to say what time it is
 - A notice is only sent, or its words changed, for someone whom the work affects or did until then.
 - A warning keeps its date if that parcel was already listed, and the new start is at most 24 hours
   before the furthest-off one that's been shown since that date. Otherwise it's dated at the change.
+  A parcel that's renamed counts as the same one, here and below.
 - Only managers change parcels, work or what a notice says. No notice or work is removed, closed
   work and what its notices say don't change, and no late warning is wiped once the work has begun.
   These are also checked as each change is saved.
@@ -146,6 +149,20 @@ notice for each person and piece of work follows from the table's key.
   Whoever was affected by canceled work has the status `canceled`.
 - A change to parcels saves just those parcels, and leaves the work alone.
 
+**Renames** (src/renames.stet and `State.rename_parcel`)
+
+- A rename is refused just if the parcel is unknown or another has the id. That changes nothing, and
+  nor does giving it the id that it has. Otherwise the same parcel is saved under the new id, the old
+  one is free, and no other parcel, work or receipt changes.
+- Each holder's notice of open work that lists it is sent once more, with the same warning under the
+  new id, and isn't news. No other notice changes. The one exception is a notice that a wrong clock
+  has left with the new id in it already, which is left alone.
+- It never changes when someone was warned, when they got that warning, or whether their notice is
+  received or they're unreached.
+- It makes no warning late that was in time. Each late warning stays on record, once, with the same
+  dates, even if the parcel takes the id of one that was deleted.
+- The route's status codes and reply, and refusing a bad id, are only tested.
+
 **Late warnings** (src/notice.stet, src/moves.stet and `State.late_rows`)
 
 - A notice's late warnings are just those that fall short of the lease's period, and those that did
@@ -153,8 +170,9 @@ notice for each person and piece of work follows from the table's key.
   none late unless the start is brought forward or the lease asks for longer.
 - A move doesn't make a warning late if the new start is a full lease period after it, and at most
   24 hours before every start that's been shown since. No run of later moves brings the start more
-  than 24 hours before any of those while the warning keeps its date. For a warning that was saved
-  before this rule, the starts are counted from the one that its notice showed then.
+  than 24 hours before any of those while the warning keeps its date, even with renames between the
+  moves. For a warning that was saved before this rule, the starts are counted from the one that its
+  notice showed then.
 - The rows that the managers' late list walks are just the notices that have a late warning.
   Cutting them into pages is only tested.
 
