@@ -1928,6 +1928,8 @@ fn expect_same_through_routes(is_early: Bool, steps: [Step]) {
     // Requests take a little time, so a start can't be exactly on a deadline here.
     var model = Model { offset: if is_early { -1 } else { 1 } }, ids = List<Text>()
     for step in steps {
+      wait(1ms)
+      model.tick += 1
       status = status_for(step, model)
       model.apply(step)
       expect play(admin, clients, step, model, edit ids) == status
@@ -1956,6 +1958,19 @@ test "after any history, the routes show what a plain model gives" (
 ) {
   set_time_limit(120s)
   expect_same_through_routes(is_early, history(plots, site, steps))
+}
+
+test "so they do when a parcel is warned late twice in one hour, and then renamed" {
+  plot = Plot { slot: 0, owner: 0, tenant: none, reach: 0, days: 0 }
+  site = Site { form: :point, column: 0, row: 0, size: 0 }
+  steps: List<Step> = [
+    :reschedule(0, 1),
+    :shift(0, -1),
+    :remove(0),
+    :upload(0, plot, 0, none),
+    :rename(0, 2),
+  ]
+  expect_same_through_routes(false, history([plot, plot], site, steps))
 }
 
 test "so they do when receipts come between the changes" (

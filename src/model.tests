@@ -95,7 +95,10 @@ pub data Told {
 }
 
 // When a warning was dated, by which version, and every start that its notice has shown since.
-pub data Warned { at: Int, version: Int, starts: List<Int> }
+pub data Warned { at: Int, tick: Int, version: Int, starts: List<Int> }
+
+// A late warning, and the tick at which it was dated.
+pub data Lapse { late: Late, tick: Int }
 
 // One version of a notice.
 pub data Sent { at: Int, ends: Int, is_news: Bool }
@@ -118,12 +121,14 @@ pub data Got {
 pub data Model {
   offset: Int,
   now: Int = 0,
+  // It's raised when a little time passes, so that two warnings in one hour are told apart.
+  tick: Int = 0,
   plots: Map<Int, Plot> = Map(),
   jobs: List<Job> = [],
   told: Map<(Int, Int), Told> = Map(),
   warned: Map<(Int, Int, Int), Warned> = Map(),
-  late: Map<(Int, Int), Set<Late>> = Map(),
-  late_for_good: Map<(Int, Int), Set<Late>> = Map(),
+  late: Map<(Int, Int), Set<Lapse>> = Map(),
+  late_for_good: Map<(Int, Int), Set<Lapse>> = Map(),
   // Late warnings whose id has gone to another parcel. They're in neither of those.
   set_aside: Map<(Int, Int), List<Late>> = Map(),
   versions: Map<(Int, Int), List<Sent>> = Map(),
@@ -185,7 +190,10 @@ pub fn Model.refuses(self, step: Step) -> Bool {
 // Shows this start under a warning, and returns the warning's date.
 fn Model.warn(edit self, key: (Int, Int, Int), version: Int, starts: Int) -> Int {
   stands = @warned.get(key) is some(warned) and warned.starts.all(shown => starts >= shown - 24)
-  if not stands { @warned[key] = Warned { at: @now, version, starts: [] } }
+  if not stands {
+    @warned[key] = Warned { at: @now, tick: @tick, version, starts: [] }
+  }
+
   @warned[key].starts.push(starts)
   @warned[key].at
 }
@@ -213,7 +221,12 @@ fn Model.reconsider(edit self, job: Int, person: Int) {
       holding = if plot.owner == person { "owner" } else { "tenant" }
       millimeters = site.ground().millimeters_to(plot.ground())
       lines[parcel] = Line { holding, millimeters, days, warned }
-      if starts - warned < days * 24 { late.add(Late { parcel, days, warned, starts }) }
+      lapse = Lapse {
+        late: Late { parcel, days, warned, starts },
+        tick: @warned[(job, person, id)].tick,
+      }
+
+      if starts - warned < days * 24 { late.add(lapse) }
     } else {
       _ = @warned.swap_remove((job, person, id))
     }
@@ -250,7 +263,7 @@ fn Model.reconsider(edit self, job: Int, person: Int) {
     sent,
     updated: @now,
     lines,
-    late: (late.keys() + (@set_aside.get((job, person)) else [])).sorted(),
+    late: (late.map(lapse => lapse.late) + (@set_aside.get((job, person)) else [])).sorted(),
   }
 }
 
@@ -259,14 +272,14 @@ fn Model.carry_warning(edit self, job: Int, person: Int, from: Int, to: Int) {
   warned = @warned.swap_remove((job, person, from)) else return
   @warned[(job, person, to)] = warned
   edit record = @late_for_good.get((job, person)) else return
-  for late in record.keys() {
+  for Lapse { late, .. } in record.keys() {
     if late.parcel == "p{to}" { @set_aside.get_or_insert((job, person), []).push(late) }
   }
 
-  record = Set.of(record.filter_map(late => {
+  record = Set.of(record.filter_map(Lapse { late, tick } => {
     if late.parcel == "p{to}" { return none }
-    is_carried = late.parcel == "p{from}" and late.warned == warned.at
-    if is_carried { some(Late { ..late, parcel: "p{to}" }) } else { some(late) }
+    is_carried = late.parcel == "p{from}" and (late.warned, tick) == (warned.at, warned.tick)
+    some(Lapse { late: if is_carried { Late { ..late, parcel: "p{to}" } } else { late }, tick })
   }))
 }
 
