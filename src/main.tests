@@ -1226,7 +1226,7 @@ test "when renames race for an id, and with a move and a receipt, one wins and n
   with_farm(Farm { admin, ann, .. } => {
     them = Neighbors { id: admin.post("/works", plan(at(100, 50))).text_at("id"), admin, ann }
     warned_at = them.shown("ann", "notice.sent_at")
-    wait(1h)
+    wait(1ms)
     statuses = simulate(only: [], () => tasks.map_index(4, i => match i {
       0 => rename(admin, "a", "d").status()
       1 => rename(admin, "b", "d").status()
