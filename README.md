@@ -113,40 +113,47 @@ out any of them.
 
 ## What's proved, and what isn't
 
-The proofs are for every input on which the code returns. They trust the library's store, its
-sign-in to say who the caller is, and the machine's clock to say what time it is.
+The proofs are about what the server works out and saves. They all share these limits:
+
+- **Reading requests and writing replies is only tested.** That includes the checks on ids and
+  outlines, passing on just what was sent, status codes, pages, the counts of people and
+  `seconds_late`.
+- **They don't promise that a request succeeds.** Where a rule below says when something is refused,
+  it can also be refused for bad input, the caller's role, or the limits on time and memory.
+- **They trust** the library's store, its sign-in to say who the caller is, and the machine's clock.
 
 **Distances** (src/edges.stet, src/winding.stet and src/shape.stet)
 
-- The distance between two edges is the true one. The search over two shapes misses no edge, and
-  rounds up to the millimeter, so work at exactly the notice distance counts.
+- The distance is the true one between the nearest edges, rounded up to the millimeter. So work at
+  exactly the notice distance counts.
 - Work counts, at a distance of 0, if any of its points or corners is inside the parcel, or if it's
   an area with any of the parcel's corners inside it. Otherwise only the edges' distance counts.
-  "Inside" means that the outline passes over the point more often one way than the other.
+  "Inside" means that the outline goes round the point more often one way than the other.
 
 **After every change, by any route** (src/invariants.stet and `State.rules`)
 
 - For all open work, each person's notice lists just the parcels that they own or rent and that are
-  near enough, each with the right distance, holding and warning period, and has the work's latest
-  title and times. So whoever it affects has the status `affected`, and anyone else who was told
-  has `no_longer_affected`. No notice of canceled work lists a parcel.
+  near enough, each with the right distance, holding and warning period.
+- Whoever open work affects has the status `affected`, and its latest title and times. Anyone else
+  who was told has `no_longer_affected`. No notice of canceled work lists a parcel.
 - A notice is only sent, or its words changed, for someone whom the work affects or did until then.
 - A warning keeps its date if that parcel was already listed, and the new start is at most 24 hours
   before the furthest-off one that's been shown since that date. Otherwise it's dated at the change.
   A parcel that's renamed counts as the same one, here and below.
-- Only managers change parcels, work or what a notice says. No notice or work is removed, closed
-  work and what its notices say don't change, and no late warning is wiped once the work has begun.
-  These are also checked as each change is saved.
+- Only managers change parcels, work or what a notice says.
+- No notice or work is removed. Finished or canceled work, and what its notices say, don't change.
+- A late warning stays on record for good once the start that its notice shows has passed. If work
+  that had begun is given a start in the future, new late warnings can be cleared until then.
 
-The first of those is proved from an empty server on, and nothing checks it as the server runs. It
-takes for granted that the clock isn't set back to before the end of finished work (NOTES.md). One
-notice for each person and piece of work follows from the table's key.
+The first two are proved from an empty server on, as long as the clock isn't set back to before the
+end of finished work. The last three are also checked as each change is saved. Nobody can have two
+notices of one piece of work, since they're stored by person and work.
 
 **Each action** (src/state.stet)
 
 - Announcing, changing or canceling work saves just that, and leaves the parcels, other work and
-  its notices alone. Changing or canceling is refused only if the work is unknown or closed.
-  Whoever was affected by canceled work has the status `canceled`.
+  its notices alone. Changing or canceling is refused just if the work is unknown, finished or
+  canceled. Whoever was affected by canceled work has the status `canceled`.
 - A change to parcels saves just those parcels, and leaves the work alone.
 
 **Renames** (src/renames.stet and `State.rename_parcel`)
@@ -159,65 +166,62 @@ notice for each person and piece of work follows from the table's key.
   has left with the new id in it already, which is left alone.
 - It never changes when someone was warned, when they got that warning, or whether their notice is
   received or they're unreached.
-- It makes no warning late that was in time. Each late warning stays on record, once, with the same
-  dates, even if the parcel takes the id of one that was deleted.
-- The route's status codes and reply, and refusing a bad id, are only tested.
+- It makes no warning late that was in time, and neither wipes nor repeats one that was late.
+- Only a warning that's still listed in a notice of open work takes the new id. Others keep the old
+  one, so a late entry may bear an id that now belongs to a parcel that was warned in time.
 
 **Late warnings** (src/notice.stet, src/moves.stet and `State.late_rows`)
 
-- A notice's late warnings are just those that fall short of the lease's period, and those that did
-  once the work had begun. If a parcel is listed and none of its warnings is late, a revision makes
-  none late unless the start is brought forward or the lease asks for longer.
+- A notice's late warnings are just those that give less time than the lease agrees, and those that
+  have stayed on record. The managers' late list is drawn from just the notices that have one.
+- A listed parcel that has no late warning doesn't get one, unless the start is brought forward or
+  the lease asks for longer.
 - A move doesn't make a warning late if the new start is a full lease period after it, and at most
-  24 hours before every start that's been shown since. No run of later moves brings the start more
-  than 24 hours before any of those while the warning keeps its date, even with renames between the
-  moves. For a warning that was saved before this rule, the starts are counted from the one that its
-  notice showed then.
-- The rows that the managers' late list walks are just the notices that have a late warning.
-  Cutting them into pages is only tested.
+  24 hours before the furthest-off start that's been shown since.
+- No run of small moves brings work forward by more than 24 hours on an old warning, even with
+  renames between them.
 
 **Versions and receipts** (src/notice.stet, src/received.stet, src/receipts.stet and `State.rules`)
 
-- Each send is the next version, and is news just if NOTES.md says so. For a notice that was saved
-  before this rule, the ends are counted from the one that it showed then.
+- Each time that a notice is sent, it's the next version. It's news in just the cases in NOTES.md.
 - A notice is received just if there's a receipt for its latest news or a later version. No receipt
-  is for a version that's yet to be sent, so news always begins unreceived, and a warning that's
-  dated afresh has no time of receipt. The time that's worked out for a version or a later one is
-  the earliest of their receipts. These are proved from a server with no receipts on.
+  is for a version that's yet to be sent, so news always begins unreceived. This is proved from a
+  server with no receipts on.
+- A parcel's `received_at` is the earliest time among receipts for the version that dated its warning
+  or a later one. Finding the earliest is proved. That it's shown for that version is only tested.
 - By any route, only its reader acknowledges a notice, only a manager records the other kinds, and
   no receipt is changed or removed. These are also checked as each change is saved.
 - Acknowledging is refused just if the caller has no such notice or version, and changes nobody
-  else's notice or receipts. Neither it nor recording receipts changes what any notice says.
-- A receipt that a manager records is dated from when its version was sent up to the present
-  millisecond. That a good receipt is saved as it was given, and a repeat isn't, is only tested.
-- The rows that `/unreached` walks are just the notices that `Notice.is_unreached` picks, and a
-  notice is due at the earliest of its parcels' deadlines. That function's rule, the list's order,
-  pages and count, leaving out ended notices, and `received_late` are only tested.
+  else's notice or receipts. No receipt changes what any notice says.
+- A receipt that a manager records is dated between when its version was sent and the present.
+- A notice is due at the earliest of its parcels' deadlines.
+- **Only tested:** that acknowledging or recording really saves the receipt, and a repeat doesn't; who
+  is on `/unreached`, and in what order; and `received_late`.
+
+For a notice that was saved before the 24-hour rules, its starts and ends are counted from the ones
+that it showed then.
 
 **Who sees what** (src/main.stet and src/inbox.stet)
 
-- Every route needs a manager, including `POST /people/:id/code`, except for joining, logging in and
-  out, changing a password, reading and acknowledging the inbox, and the health check.
+- Every route needs a manager, except for joining, logging in and out, changing a password, reading
+  and acknowledging the inbox, and the health check.
 - `GET /inbox/:id` finds any notice that the caller has. Its reply or refusal depends on nothing but
   that notice, and on the work if it affects them.
-- `GET /inbox` walks just the caller's notices, and each item is made from one of those alone. That
-  its pages miss none while the inbox stays the same, and that their order and cursors give nothing
-  away, is only tested.
-- These are proved of the functions that make the two replies. That the handlers send them is only
-  tested, and nothing is said of how long a reply takes.
+- Each item of `GET /inbox` is made from one of the caller's own notices, and nothing else. That its
+  pages miss none, and that their order and cursors give nothing away, is only tested.
+- The proofs say nothing of what a reply's timing might give away.
 
 **Admins** (src/main.stet and src/accounts.stet)
 
-- No route sets anyone's role to an admin's.
-- The rank that's worked out for a new admin is above every role in the list of people that it's
-  worked out from. That the server starts them with it is only tested.
+- No route gives anyone an admin's role.
+- A new admin outranks everyone before them. Working out that rank from a list of people is proved.
+  That the list has everyone, and that the admin is given the rank, is only tested.
 
-**Only tested**
+**The rest is only tested**
 
-- Reading a request into parcels or a plan, with the checks on outlines, and writing a notice as
-  JSON. Generated histories are played against a plain model (src/model.tests), both on the stored
-  data and through the routes. The built server's distances are compared with a slow version in
-  exact fractions.
+- Requests and replies: generated histories are played against a plain model (src/model.tests), both
+  on the stored data and through the routes. The built server's distances are compared with a slow
+  version in exact fractions.
 - Accounts: invitation codes, that only admins set roles, that only someone of a higher role or rank
   can demote or reset a person, and that no restart gives a role back. The library checks ranks on
   each call, and package.stet forbids its way round that. The generated access test tries every route.
