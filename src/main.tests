@@ -517,6 +517,7 @@ data Neighbors { id: Text, admin: TestClient, ann: TestClient }
 data Dig {
   title: Text = "Trench",
   x: Int = 430,
+  y: Int = 150,
   starts: Text = "05-01T07:00:00",
   ends: Text = "06-30T17:00:00",
 }
@@ -524,7 +525,7 @@ data Dig {
 fn Dig.json(self) -> Text {
   json.object()
     .put("title", @title)
-    .object("place", json.object().put("point", (@x, 150)))
+    .object("place", json.object().put("point", (@x, @y)))
     .put("starts_at", in_2030(@starts))
     .put("ends_at", in_2030(@ends))
     .finish()
@@ -1068,6 +1069,79 @@ test "a rename leaves a notice alone if a wrong clock has left the new id in it"
     move_clock(day * -5)
     expect rename(admin, "a", "b").status() == 200
     expect inbox(ann) == ["affected a b"]
+  })
+}
+
+const on_north = Dig { x: 100, y: 50 }
+
+// These neighbors are further apart. Ann owns north, which Bob rents, and Cy owns east, from 1000.
+// Both leases agree 14 days. The work is inside north, and has the same times as above.
+fn with_tenant(scene: fn(edit Neighbors)) {
+  with_server(() => {
+    admin = log_in("admin")
+    var them = Neighbors { id: "", admin, ann: joined(admin, "ann") }
+    for name in ["bob", "cy"] { _ = invite(admin, name) }
+    _ = upload(admin, [field("north", 0, "ann", 14, ["bob"]), field("east", 1000, "cy", 14)])
+    them.wait_until("04-01T09:00:00")
+    them.id = them.admin.post("/works", on_north.json()).text_at("id")
+    scene(edit them)
+  })
+}
+
+fn Neighbors.put(self, body: Str) -> Reply { @admin.put("/works/{@id}", body) }
+
+// All that a refused request has to leave as it was.
+fn Neighbors.everything(self) -> List<Text> {
+  paths: List<Text> = ["/parcels", "/works", "/works/{@id}/notices", "/late-notices"]
+  paths.map(path => @admin.get(path).body)
+}
+
+// The `seconds_late` of each of that person's late entries.
+fn Neighbors.seconds_late(self, name: Str) -> List<Int> {
+  (reply, item) = @delivery(name)
+  List.filled_by(
+    reply.int_at("{item}.late.size"),
+    i => reply.int_at("{item}.late.{i}.seconds_late"),
+  )
+}
+
+fn is_bad_field(reply: Reply, name: Str) -> Bool {
+  reply.status() == 400 and reply.text_at("field") == name
+}
+
+fn is_conflict(reply: Reply, code: Str) -> Bool {
+  reply.status() == 409 and reply.text_at("error") == code
+}
+
+test "an edit with last year in both dates is refused, and work can still finish early" {
+  with_tenant(them => {
+    wrong_year = on_north.json().replace("2030", "2029")
+    for (today, status) in [("04-02T09:00:00", "planned"), ("05-10T09:00:00", "under_way")] {
+      them.wait_until(today)
+      before = them.everything()
+      expect is_bad_field(them.put(wrong_year), "ends_at") and them.everything() == before
+
+      work = them.admin.get("/works/{them.id}")
+      expect work.text_at("status") == status and work.int_at("revision") == 1
+      for name in ["ann", "bob"] { expect them.shown(name, "notice.version") == "1" }
+      expect late(them.admin) == []
+    }
+
+    expect them.put(Dig { ..on_north, ends: "05-09T17:00:00" }.json()).text_at("status")
+      == "finished"
+    expect is_conflict(them.put(wrong_year), "closed")
+  })
+}
+
+test "moving the start and finishing the work take two edits" {
+  with_tenant(them => {
+    them.admin = admin_at("04-25T12:00:00")
+    begun = Dig { ..on_north, starts: "04-24T07:00:00" }
+    ended = Dig { ..begun, ends: "04-25T10:00:00" }
+    expect is_bad_field(them.put(ended.json()), "ends_at")
+    expect them.put(begun.json()).text_at("status") == "under_way"
+    expect them.put(ended.json()).text_at("status") == "finished"
+    for name in ["ann", "bob"] { expect them.seconds_late(name) == [1_314_000] }
   })
 }
 
