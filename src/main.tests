@@ -1797,7 +1797,7 @@ fn job_json(job: Job) -> Text {
     .finish()
 }
 
-// `model` has already taken this step. `ids` has the id of each of its jobs.
+// `model` has yet to take this step. `ids` has the id of each of its jobs.
 fn play(
   admin: TestClient,
   clients: [TestClient],
@@ -1814,15 +1814,12 @@ fn play(
     :remove(id) => admin.delete("/parcels/p{id}").status()
     :rename(from, to) => rename(admin, "p{from}", "p{to}").status()
     :announce(_, _) => {
-      reply = admin.post("/works", job_json(model.jobs[ids.size]))
+      reply = admin.post("/works", job_json(model.job_in(step)))
       ids.push(reply.text_at("id"))
       reply.status()
     }
     :move(job, _) | :reschedule(job, _) | :shift(job, _) | :shorten(job, _) => {
-      admin.put(
-        "/works/{ids.get(job) else "unknown"}",
-        job_json(model.jobs.get(job) else model.jobs[0]),
-      ).status()
+      admin.put("/works/{ids.get(job) else "unknown"}", job_json(model.job_in(step))).status()
     }
     :cancel(job) => admin.post("/works/{ids.get(job) else "unknown"}/cancel", "").status()
     :acknowledge(_, _, _) | :record(_) => {
@@ -1851,7 +1848,8 @@ fn status_for(step: Step, model: Model) -> Int {
     :acknowledge(_, _, _) | :record(_) => if model.refuses(step) { 400 } else { 200 }
     :move(job, _) | :reschedule(job, _) | :shift(job, _) | :shorten(job, _) | :cancel(job) => {
       if job >= model.jobs.size { return 404 }
-      if model.refuses(step) { 409 } else { 200 }
+      if not model.is_open(job) { return 409 }
+      if model.refuses(step) { 400 } else { 200 }
     }
   }
 }
@@ -2004,9 +2002,8 @@ fn expect_same_through_routes(is_early: Bool, steps: [Step]) {
     for step in steps {
       wait(1ms)
       model.tick += 1
-      status = status_for(step, model)
+      expect play(admin, clients, step, model, edit ids) == status_for(step, model)
       model.apply(step)
-      expect play(admin, clients, step, model, edit ids) == status
 
       // A long history outlasts a session.
       if step is :wait(_) {

@@ -135,7 +135,7 @@ pub data Model {
   slips: Map<(Int, Int), List<Slip>> = Map(),
 }
 
-fn Model.is_open(self, job: Int) -> Bool {
+pub fn Model.is_open(self, job: Int) -> Bool {
   @jobs.get(job) is some(it) and not it.is_canceled and @now < it.ends
 }
 
@@ -155,6 +155,38 @@ pub fn Model.slip_in(self, step: Step) -> ((Int, Int), Slip)? {
   }
 
   (key, Slip { version: (@told.get(key)?.version else 1) - age, how, at })
+}
+
+// The work as this step would have it. An edit of unknown work is made from the first.
+pub fn Model.job_in(self, step: Step) -> Job {
+  if step is :announce(site, days) {
+    starts = @now + days * 24 + @offset
+    return Job { site, starts, ends: starts + 72 }
+  }
+
+  var job = copy @jobs.get(job_edited_by(step) else panic("it has no plan")) else @jobs[0]
+  match step {
+    :move(_, site) => job.site = site
+    :reschedule(_, days) => {
+      job.starts = @now + (days - 1) * 24 + @offset
+      job.ends = job.starts + days * 24
+    }
+    :shift(_, quarters) => {
+      job.starts += quarters * 6
+      job.ends += quarters * 6
+    }
+    :shorten(_, quarters) => job.ends = max(job.ends - quarters * 6, job.starts)
+    else => panic("that's no edit")
+  }
+
+  job
+}
+
+fn job_edited_by(step: Step) -> Int? {
+  match step {
+    :move(job, _) | :reschedule(job, _) | :shift(job, _) | :shorten(job, _) => job
+    else => none
+  }
 }
 
 pub fn Model.got(self, job: Int, person: Int) -> Got {
@@ -183,8 +215,10 @@ pub fn Model.refuses(self, step: Step) -> Bool {
   }
 
   if step is :rename(from, to) { return not @plots.has(from) or to != from and @plots.has(to) }
-  step is :move(job, _) | :reschedule(job, _) | :shift(job, _) | :shorten(job, _) | :cancel(job)
-    and not @is_open(job)
+  if step is :cancel(job) { return not @is_open(job) }
+  job = job_edited_by(step) else return false
+  sent = @job_in(step)
+  not @is_open(job) or sent.ends <= @now and sent.starts != @jobs[job].starts
 }
 
 // Shows this start under a warning, and returns the warning's date.
@@ -312,24 +346,12 @@ pub fn Model.apply(edit self, step: Step) {
         for person in 0..3 { @carry_warning(job, person, from, to) }
       }
     }
-    :announce(site, days) => {
+    :announce(_, _) => {
       open.push(@jobs.size)
-      starts = @now + days * 24 + @offset
-      @jobs.push(Job { site, starts, ends: starts + 72 })
+      @jobs.push(@job_in(step))
     }
-    :move(job, site) => @jobs[job].site = site
-    :reschedule(job, days) => {
-      starts = @now + (days - 1) * 24 + @offset
-      @jobs[job].starts = starts
-      @jobs[job].ends = starts + days * 24
-    }
-    :shift(job, quarters) => {
-      @jobs[job].starts += quarters * 6
-      @jobs[job].ends += quarters * 6
-    }
-    :shorten(job, quarters) => {
-      @jobs[job].ends = max(@jobs[job].ends - quarters * 6, @jobs[job].starts)
-    }
+    :move(job, _) | :reschedule(job, _) | :shift(job, _) | :shorten(job, _) =>
+      @jobs[job] = @job_in(step)
     :cancel(job) => @jobs[job].is_canceled = true
     :acknowledge(_, _, _) | :record(_) => {}
     :wait(days) => @now += days * 24

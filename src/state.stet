@@ -654,6 +654,16 @@ pub State is saved_state.Stored {
       tx.keeps_rule("work is never removed, and only changes while it's open", closed_work_stays)
     proved require kept_work
 
+    // Closed work can't be corrected, so a mistyped start would be there for good.
+    start_stays = works.all_changes(before.works, (_, old_work, new_work) => {
+      was = old_work else return true
+      work = new_work else return true
+      work.is_open(tx.now) or work.plan.starts_at == was.plan.starts_at
+    })
+
+    kept_start = tx.keeps_rule("a change that closes work leaves its start as it was", start_stays)
+    proved require kept_start
+
     closed_notices_stay = notices.all_changes(before.notices, ((id, _), old_notice, new_notice) => {
       (before.works.read(id, work => work.is_open(tx.now)) else true)
         or says_the_same(old_notice, new_notice)

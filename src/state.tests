@@ -47,7 +47,7 @@ fn plan_for(job: Job) -> Plan {
   }
 }
 
-// `model` has already taken this step.
+// `model` has yet to take this step.
 fn State.play(edit self, step: Step, model: Model) {
   now = hour(model.now)
   match step {
@@ -58,10 +58,9 @@ fn State.play(edit self, step: Step, model: Model) {
     }
     :remove(id) => @change_parcels(ParcelChanges.of_pairs([(parcel_id(id), none)]), now)
     :rename(from, to) => @rename_parcel(parcel_id(from), parcel_id(to), now)
-    :announce(_, _) =>
-      @announce("{model.jobs.size - 1}", plan_for(model.jobs[model.jobs.size - 1]), now)
+    :announce(_, _) => @announce("{model.jobs.size}", plan_for(model.job_in(step)), now)
     :move(job, _) | :reschedule(job, _) | :shift(job, _) | :shorten(job, _) =>
-      @change_plan("{job}", plan_for(model.jobs.get(job) else model.jobs[0]), now)
+      @change_plan("{job}", plan_for(model.job_in(step)), now)
     :cancel(job) => @cancel("{job}", now)
     :acknowledge(_, _, _) | :record(_) => {
       ((job, person), Slip { version, how, at }) = model.slip_in(step) else panic("it has one")
@@ -151,11 +150,10 @@ fn expect_same_throughout(offset: Offset, steps: [Step]) {
   var state = State {}, model = Model { offset }
   for step in steps {
     before = copy state
-    must_be_refused = model.refuses(step)
-    model.apply(step)
     var is_refused = false
     state.play(step, model) catch _ { is_refused = true }
-    expect is_refused == must_be_refused
+    expect is_refused == model.refuses(step)
+    model.apply(step)
     expect_same(state, model)
     broken = match step {
       :acknowledge(_, person, _) => broken_rule(before, state, model.now, 0, "{person}")
@@ -313,6 +311,20 @@ test "work is never removed, and only changes while it's open" {
   expect rule_broken_by(4, retitle) is none
   expect rule_broken_by(5, retitle) == rule
   expect rule_broken_by(0, state => state.works.remove("0")) == rule
+}
+
+fn set_days(edit state: State, starts: Int, ends: Int) {
+  _ = state.works.update("0", work => {
+    work.plan = Plan { ..work.plan, starts_at: hour(starts * 24), ends_at: hour(ends * 24) }
+    work.revision += 1
+  })
+}
+
+test "a change that closes work leaves its start as it was" {
+  rule = "a change that closes work leaves its start as it was"
+  expect rule_broken_by(3, state => set_days(edit state, 1, each(2, 3))) is none
+  expect rule_broken_by(3, state => set_days(edit state, each(0, 2), 4)) is none
+  expect rule_broken_by(3, state => set_days(edit state, each(0, 2), each(2, 3))) == rule
 }
 
 test "what a notice says only changes while its work is open" {
