@@ -28,6 +28,7 @@ These take the machine's clock to be right, and a code to be used by the person 
 15. A receipt never changes what was sent, the inbox's order, a warning's date or the late list.
 16. A rename never changes when I was warned, or whether I'm shown as having got the news.
 17. A rename never makes a warning late that was in time.
+18. An edit whose end has passed leaves the start as it is, or is refused.
 
 ## Other rules that a user would notice
 - One server is for one wind farm, and each manager sees all of it.
@@ -77,7 +78,7 @@ These take the machine's clock to be right, and a code to be used by the person 
 - Work counts as begun once its announced start has passed. Before that, postponing it, moving it
   away or canceling it clears a late warning.
 - Work can be announced with a start that has passed, but not with an end that has. Changing the end
-  to a time that has passed marks it finished.
+  to a time that has passed, or to the present, marks it finished.
 - Any change to work puts its notice back at the top of each affected person's inbox. Saving the
   same plan again does nothing. Someone who's partway through the pages finds it on the first one.
 - Someone who's no longer affected is told once, and hears no more unless they're affected again.

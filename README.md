@@ -96,6 +96,10 @@ out any of them.
 
 - **Places** are `{"point": [x, y]}`, `{"path": [[x, y], …]}` or `{"area": [[x, y], …]}`.
   Coordinates and distances are in meters, with up to three decimal places. Times are RFC 3339.
+- **Edits.** One whose end has passed finishes the work for good, so it has to leave the start as it
+  is, or it gets 400 with the field `ends_at`. Moving the start and finishing the work take two
+  edits. Other mistyped dates aren't caught: a start in the wrong year, with an end that's yet to
+  come, is accepted, and can make people late for good.
 - **Lists** return `items` and `next`. Pass that as `?from=` for the next page, with a `limit` of
   up to 200. A page of large items may be shorter, so go on until `next` is null.
 - **Errors** have an `error` code, a `message`, and for bad input the `field`.
@@ -142,18 +146,20 @@ The proofs are about what the server works out and saves. They all share these l
   A parcel that's renamed counts as the same one, here and below.
 - Only managers change parcels, work or what a notice says.
 - No notice or work is removed. Finished or canceled work, and what its notices say, don't change.
+- A change that finishes or cancels work leaves its start as it was.
 - A late warning stays on record for good once the start that its notice shows has passed. If work
   that had begun is given a start in the future, new late warnings can be cleared until then.
 
 The first two are proved from an empty server on, as long as the clock isn't set back to before the
-end of finished work. The last three are also checked as each change is saved. Nobody can have two
+end of finished work. The last four are also checked as each change is saved. Nobody can have two
 notices of one piece of work, since they're stored by person and work.
 
 **Each action** (src/state.stet)
 
 - Announcing, changing or canceling work saves just that, and leaves the parcels, other work and
   its notices alone. Changing or canceling is refused just if the work is unknown, finished or
-  canceled. Whoever was affected by canceled work has the status `canceled`.
+  canceled, or if the edit moves the start and has an end that has passed. Whoever was affected by
+  canceled work has the status `canceled`.
 - A change to parcels saves just those parcels, and leaves the work alone.
 
 **Renames** (src/renames.stet and `State.rename_parcel`)

@@ -330,7 +330,10 @@ pub fn State.announce(edit self, id: WorkId, plan: Plan, now: Moment) {
 
 pub fn State.change_plan(edit self, id: WorkId, plan: Plan, now: Moment) {
   claim if succeeds and (old @works).row(id)?.plan != plan { @has_told_all(id, plan.place) }
-  claim succeeds == ((old @works).row(id) is some(work) and work.is_open(now))
+  claim succeeds
+    == ((old @works).row(id) is some(work)
+      and work.is_open(now)
+      and (now < plan.ends_at or plan.starts_at == work.plan.starts_at))
   claim if succeeds and (old @works).row(id) is some(was) {
     @works.row(id) is some(saved)
       and saved.plan == plan
@@ -344,6 +347,10 @@ pub fn State.change_plan(edit self, id: WorkId, plan: Plan, now: Moment) {
   claim if (old self).is_valid(now) { @is_valid(now) }
 
   work = @open_work(id, now)
+  if plan.ends_at <= now and plan.starts_at != work.plan.starts_at {
+    fail bad_field("ends_at", "has already passed, so starts_at has to stay as it is")
+  }
+
   if plan != work.plan {
     @publish(id, Work { ..work, plan, revision: work.revision + 1 }, now)
   }

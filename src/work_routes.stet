@@ -98,7 +98,7 @@ fn announce(manager: Staff<Text>, request: Request, body: SentPlan) -> Response 
   })
 }
 
-// An end that has passed is accepted here, to say that the work finished early.
+// An end that has passed is accepted here if the start stays, to say that the work finished early.
 fn change_plan(manager: Staff<Text>, request: Request, id: Str, body: SentPlan) -> Response {
   plan = request.compute(() => read_plan(body))
   database.write(request, manager, (state, tx) => {
