@@ -1145,6 +1145,26 @@ test "moving the start and finishing the work take two edits" {
   })
 }
 
+fn without_tenants(id: Str, x: Int, owner: Str) -> Text {
+  field(id, x, owner, 14).replace(`"tenants":[],`, "")
+}
+
+test "an upload that leaves out a parcel's tenants is refused whole, and an empty list removes them" {
+  with_tenant(them => {
+    east = without_tenants("east", 1000, "cy").replace(":50", ":1000")
+    before = them.everything()
+    refusal = upload(them.admin, [east, without_tenants("north", 0, "ann")])
+    expect is_bad_field(refusal, "parcels[1].tenants") and them.everything() == before
+    expect them.shown("bob", "notice.version") == "1"
+    expect them.admin.get("/works/{them.id}").int_at("people_told") == 2
+
+    expect upload(them.admin, [east]).status() == 200
+    expect them.shown("cy", "notice.parcels.0.distance") == "900.000"
+    expect upload(them.admin, [field("north", 0, "ann", 14, [])]).status() == 200
+    expect them.shown("bob", "notice.status") == `"no_longer_affected"`
+  })
+}
+
 // Follows `next` with one item on each page, and returns that field of each.
 fn one_by_one(client: TestClient, path: Str, field: Str) -> List<Text> {
   var found = List<Text>(), from = ""
