@@ -136,6 +136,7 @@ test "a bad parcel is refused, and the reply names its field" {
       (`["ann"]`, `["ann","nobody"]`, "owners[1]"),
       (`["ann"]`, "[]", "owners"),
       ("[]", `["nobody"]`, "tenants[0]"),
+      ("[]", "null", "tenants"),
       ("[0,0],[100,0],", "", "outline"),
       ("[0,0],[100,0]", "[100,0],[0,0]", "outline"),
       ("[0,0],[100,0]", "[50,100]", "outline"),
@@ -1162,6 +1163,58 @@ test "an upload that leaves out a parcel's tenants is refused whole, and an empt
     expect them.shown("cy", "notice.parcels.0.distance") == "900.000"
     expect upload(them.admin, [field("north", 0, "ann", 14, [])]).status() == 200
     expect them.shown("bob", "notice.status") == `"no_longer_affected"`
+  })
+}
+
+type Tenancy = no_parcel | no_tenant | let_to_bo
+
+test "any upload is refused at the first parcel that would lose tenants by leaving them out" (
+  parcels: [(Tenancy, Bool?); 3],
+) {
+  with_server(() => {
+    admin = log_in("admin")
+    for name in ["ann", "bo", "cy"] { _ = invite(admin, name) }
+
+    // Each is sent with Cy as its tenant, with an empty list or with none. Their ids go backward.
+    var batch = List<Text>()
+    for i, (was, names_cy) in parcels {
+      id = "p{9 - i}"
+      if was is not :no_parcel {
+        _ = upload(admin, [field(id, 0, "ann", 7, if was is :let_to_bo { ["bo"] } else { [] })])
+      }
+
+      batch.push(match names_cy {
+        none => without_tenants(id, 0, "ann")
+        some(true) => field(id, 0, "ann", 14, ["cy"])
+        some(false) => field(id, 0, "ann", 14, [])
+      })
+    }
+
+    before = admin.get("/parcels").body
+    reply = upload(admin, batch)
+    if parcels.find_where(it => it is (:let_to_bo, none)) is some(first) {
+      expect is_bad_field(reply, "parcels[{first}].tenants")
+        and admin.get("/parcels").body == before
+      return
+    }
+
+    expect reply.status() == 200
+    for i, (_, names_cy) in parcels {
+      tenants = admin.get("/parcels/p{9 - i}").json_at("tenants")
+      expect tenants == if names_cy == true { `["cy"]` } else { "[]" }
+    }
+  })
+}
+
+test "when an upload with no list races with one that adds a tenant, the tenant stays" {
+  with_farm(Farm { admin, .. } => {
+    statuses = simulate(only: [], () => tasks.map_index(2, i => match i {
+      0 => upload(admin, [field("a", 0, "ann", 14, ["bo"])]).status()
+      else => upload(admin, [without_tenants("a", 0, "ann")]).status()
+    }))
+
+    expect statuses == [200, 200] or statuses == [200, 400]
+    expect admin.get("/parcels/a").json_at("tenants") == `["bo"]`
   })
 }
 

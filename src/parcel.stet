@@ -29,3 +29,9 @@ pub fn Parcel.holders(self) -> List<PersonId> { @owners + @tenants }
 
 // Each parcel's new value, or none to remove it.
 pub type ParcelChanges = Map<ParcelId, Parcel?>
+
+// A parcel in an upload. `tenants` is none if the list was left out.
+pub data Listing { outline: Shape, owners: List<PersonId>, tenants: List<PersonId>?, lease: Lease }
+
+// In the order that they were sent.
+pub type Listings = Map<ParcelId, Listing>

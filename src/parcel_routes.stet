@@ -6,7 +6,7 @@ import server/members { Members }
 import server/verbs { Verbs }
 import ./requests { Page, Paging, bad_field, known_person }
 import ./grid_json { Corners, Meters, Position }
-import ./parcel { Lease, Parcel, ParcelChanges, ParcelId, PersonId, WarningDays }
+import ./parcel { Lease, Listing, Listings, Parcel, ParcelChanges, ParcelId, PersonId, WarningDays }
 import ./state { database }
 
 pub fn add_routes(edit router: http.Router<Text>) {
@@ -22,14 +22,16 @@ pub fn add_routes(edit router: http.Router<Text>) {
 type Names = List<Text> where it.size <= 100, "must have at most 100 names"
 type NoticeMeters = Meters where 0 <= it <= 100_000
 
-data SentParcel is Json {
+data SentParcel {
   id: ParcelId,
   outline: Corners,
   owners: Names,
-  tenants: Names = [],
+  tenants: Names? = none,
   notice_distance: NoticeMeters,
   warning_days: WarningDays,
 }
+
+SentParcel is Json { null_is_none = false }
 
 type Batch = List<SentParcel> where 1 <= it.size <= 1_000, "must have 1 to 1000 parcels"
 data Upload is Json { parcels: Batch }
@@ -40,21 +42,21 @@ fn upload(manager: Staff<Text>, request: Request, body: Upload) -> Response {
   people = database.members()
   parcels = request.compute(() => read_parcels(body.parcels, people))
   database.write(request, manager, (state, tx) => {
-    state.change_parcels(parcels, tx.now)
+    state.upload(parcels, tx.now)
     http.json_of(200, Uploaded { saved: parcels.size })
   })
 }
 
-fn read_parcels(batch: Batch, people: Members) -> ParcelChanges {
-  var parcels = ParcelChanges()
+fn read_parcels(batch: Batch, people: Members) -> Listings {
+  var parcels = Listings()
   for at, sent in batch {
     field = "parcels[{at}]"
     if parcels.has(sent.id) { fail bad_field("{field}.id", "is in this upload twice") }
     if sent.owners.is_empty() { fail bad_field("{field}.owners", "must name someone") }
-    parcels[sent.id] = Parcel {
+    parcels[sent.id] = Listing {
       outline: grid_json.read_area("{field}.outline", sent.outline),
       owners: find_people("{field}.owners", sent.owners, people),
-      tenants: find_people("{field}.tenants", sent.tenants, people),
+      tenants: sent.tenants.map(names => find_people("{field}.tenants", names, people)),
       lease: Lease { notice_distance: sent.notice_distance.units, warning_days: sent.warning_days },
     }
   }

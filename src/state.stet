@@ -8,7 +8,7 @@ import ./impact {
   Affected, Impact, Impacts, affected_by_changes, find_affected, impact_in, is_right, must_be_told,
 }
 import ./notice { Notice, Summary, Version, impact_listed, is_affected, revise }
-import ./parcel { Parcel, ParcelChanges, ParcelId, PersonId }
+import ./parcel { Listing, Listings, Parcel, ParcelChanges, ParcelId, PersonId }
 import ./receipt { Receipt, Report }
 import ./requests { bad_field }
 import ./shape { Shape }
@@ -58,6 +58,31 @@ pub type State {
 pub State is store.Tables
 
 pub const database = saved_state.Database<State>.new()
+
+spec fn State.is_tenant(self, person: PersonId, id: ParcelId) -> Bool {
+  @parcels.row(id) is some(parcel) and parcel.tenants.has(person)
+}
+
+// Adds each parcel, or replaces the one that has its id.
+pub fn State.upload(edit self, listings: Listings, now: Moment) {
+  // Nobody stops being a tenant unless the upload has a list of tenants that they aren't on.
+  claim every id: ParcelId, person: PersonId {
+    if (old self).is_tenant(person, id) and not @is_tenant(person, id) {
+      listings.get(id) is some(listing) and listing.tenants is some(named) and not named.has(person)
+    }
+  }
+
+  @change_parcels(@changes_for(listings), now)
+}
+
+fn State.changes_for(self, listings: Listings) -> ParcelChanges {
+  var changes = ParcelChanges()
+  for id, Listing { outline, owners, tenants, lease } in listings {
+    changes[id] = Parcel { outline, owners, tenants: tenants else [], lease }
+  }
+
+  changes
+}
 
 // Saves the parcels, and corrects the notices of all open work. So a new tenant hears of work that
 // was announced before they came, and a former one hears that it no longer affects them.
