@@ -29,6 +29,7 @@ These take the machine's clock to be right, and a code to be used by the person 
 16. A rename never changes when I was warned, or whether I'm shown as having got the news.
 17. A rename never makes a warning late that was in time.
 18. An edit whose end has passed leaves the start as it is, or is refused.
+19. I never stop being a tenant because an upload left out the list.
 
 ## Other rules that a user would notice
 - One server is for one wind farm, and each manager sees all of it.

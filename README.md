@@ -96,6 +96,9 @@ out any of them.
 
 - **Places** are `{"point": [x, y]}`, `{"path": [[x, y], …]}` or `{"area": [[x, y], …]}`.
   Coordinates and distances are in meters, with up to three decimal places. Times are RFC 3339.
+- **Tenants.** An upload may leave out `tenants` for a parcel that's new or has none. For one that
+  has some, the whole upload gets 400 with the first such field, as in `parcels[1].tenants`. An empty
+  list removes them.
 - **Edits.** One whose end has passed finishes the work for good, so it has to leave the start as it
   is, or it gets 400 with the field `ends_at`. Moving the start and finishing the work take two
   edits. Other mistyped dates aren't caught: a start in the wrong year, with an end that's yet to
@@ -161,6 +164,9 @@ notices of one piece of work, since they're stored by person and work.
   canceled, or if the edit moves the start and has an end that has passed. Whoever was affected by
   canceled work has the status `canceled`.
 - A change to parcels saves just those parcels, and leaves the work alone.
+- An upload only takes a tenant off a parcel if it has a list of that parcel's tenants without them.
+  It's refused just if it leaves out the list for a parcel that has some, and that changes nothing.
+  Which field the refusal names is only tested.
 
 **Renames** (src/renames.stet and `State.rename_parcel`)
 

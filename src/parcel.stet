@@ -33,5 +33,9 @@ pub type ParcelChanges = Map<ParcelId, Parcel?>
 // A parcel in an upload. `tenants` is none if the list was left out.
 pub data Listing { outline: Shape, owners: List<PersonId>, tenants: List<PersonId>?, lease: Lease }
 
+pub fn Listing.parcel(self) -> Parcel {
+  Parcel { outline: @outline, owners: @owners, tenants: @tenants else [], lease: @lease }
+}
+
 // In the order that they were sent.
 pub type Listings = Map<ParcelId, Listing>

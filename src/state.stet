@@ -63,6 +63,10 @@ spec fn State.is_tenant(self, person: PersonId, id: ParcelId) -> Bool {
   @parcels.row(id) is some(parcel) and parcel.tenants.has(person)
 }
 
+spec fn State.lacks_tenants(self, id: ParcelId, listing: Listing) -> Bool {
+  listing.tenants is none and @parcels.row(id) is some(parcel) and parcel.tenants.size > 0
+}
+
 // Adds each parcel, or replaces the one that has its id.
 pub fn State.upload(edit self, listings: Listings, now: Moment) {
   // Nobody stops being a tenant unless the upload has a list of tenants that they aren't on.
@@ -72,13 +76,25 @@ pub fn State.upload(edit self, listings: Listings, now: Moment) {
     }
   }
 
+  claim fails == any id, listing in listings { (old self).lacks_tenants(id, listing) }
+  claim if fails { identical(self, old self) }
+  claim every id: ParcelId {
+    if succeeds {
+      @parcels.row(id) == (listings.get(id)?.parcel() else (old @parcels).row(id))
+    }
+  }
+
   @change_parcels(@changes_for(listings), now)
 }
 
 fn State.changes_for(self, listings: Listings) -> ParcelChanges {
   var changes = ParcelChanges()
-  for id, Listing { outline, owners, tenants, lease } in listings {
-    changes[id] = Parcel { outline, owners, tenants: tenants else [], lease }
+  for id, listing in listings {
+    if listing.tenants is none and @parcels.read(id, parcel => parcel.tenants.size > 0) == true {
+      fail bad_field("parcels[{changes.size}].tenants", "is needed, since this parcel has tenants")
+    }
+
+    changes[id] = listing.parcel()
   }
 
   changes
