@@ -1218,6 +1218,35 @@ test "when an upload with no list races with one that adds a tenant, the tenant 
   })
 }
 
+// `revision` is JSON.
+fn Dig.edited_from(self, revision: Str) -> Text {
+  "\{\"revision\":{revision},{@json().trim_prefix("\{")}"
+}
+
+test "an edit from an old copy is refused, and doesn't undo a move" {
+  with_tenant(them => {
+    them.wait_until("04-02T09:00:00")
+    moved = Dig { ..on_north, x: 1100 }
+    reply = them.put(moved.edited_from("1"))
+    expect reply.status() == 200 and reply.int_at("revision") == 2
+
+    before = them.everything()
+    expect is_conflict(them.put(Dig { ..on_north, title: "Cable" }.edited_from("1")), "stale")
+    for other in ["1", "3"] {
+      expect is_conflict(them.put(moved.edited_from(other)), "stale")
+    }
+
+    expect is_bad_field(them.put(moved.edited_from(`"two"`)), "revision")
+    expect them.put(moved.edited_from("2")).int_at("revision") == 2
+    expect them.everything() == before
+    expect them.shown("cy", "notice.status") == `"affected"`
+      and them.shown("cy", "notice.version") == "1"
+    expect them.shown("ann", "notice.status") == `"no_longer_affected"`
+
+    expect them.put(Dig { ..moved, title: "Cable" }.json()).int_at("revision") == 3
+  })
+}
+
 // Follows `next` with one item on each page, and returns that field of each.
 fn one_by_one(client: TestClient, path: Str, field: Str) -> List<Text> {
   var found = List<Text>(), from = ""
