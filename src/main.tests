@@ -1247,6 +1247,83 @@ test "an edit from an old copy is refused, and doesn't undo a move" {
   })
 }
 
+// Each turn is a manager, and where they move the work to, or none to read it. Work can return to
+// an earlier place, so an old copy may have the present plan.
+test "an edit that names its revision is saved just if nothing has changed since its copy" (
+  turns: [(One, One?); 10],
+) {
+  with_tenant(them => {
+    var x = on_north.x, copies = [1; 3], has_missed_one = [false; 3]
+    for (manager, place) in turns {
+      before = them.everything()
+      reply = if place is some(it) {
+        them.put(Dig { ..on_north, x: 100 + 500 * it }.edited_from("{copies[manager]}"))
+      } else {
+        them.admin.get("/works/{them.id}")
+      }
+
+      if place is some(it) and has_missed_one[manager] {
+        expect is_conflict(reply, "stale") and them.everything() == before
+        continue
+      }
+
+      if place is some(it) and x != 100 + 500 * it {
+        x = 100 + 500 * it
+        has_missed_one = [true; 3]
+      }
+
+      expect reply.status() == 200 and reply.json_at("place.point.0") == "{x}.000"
+      copies[manager] = reply.int_at("revision")
+      has_missed_one[manager] = false
+    }
+  })
+}
+
+test "when edits of one revision race, one is saved and the rest are stale" {
+  with_tenant(them => {
+    edits = List.filled_by(3, i => Dig { ..on_north, title: "Trench {i}" }.edited_from("1"))
+    (admin, path) = (them.admin, "/works/{them.id}")
+    statuses = simulate(only: [], () => tasks.map_index(3, i => admin.put(path, edits[i]).status()))
+    expect statuses.sorted() == [200, 409, 409]
+    expect admin.get(path).text_at("title") == "Trench {statuses.find(200) else panic("one was")}"
+    expect admin.get(path).int_at("revision") == 2
+  })
+}
+
+test "a revision is a whole number of any size, which only an edit may have" {
+  with_tenant(them => {
+    before = them.everything()
+    retitled = Dig { ..on_north, title: "Cable" }
+    for other in ["0", "-1", "2", "2.0", "18446744073709551617", "-18446744073709551615"] {
+      expect is_conflict(them.put(retitled.edited_from(other)), "stale")
+    }
+
+    for bad in ["null", "1.5", "1.000000000000000000001", "1e-1", "1.0E-1", `"1"`, "true", "[1]"] {
+      expect is_bad_field(them.put(retitled.edited_from(bad)), "revision")
+    }
+
+    for any_one in ["1", "null"] {
+      expect is_bad_field(them.admin.post("/works", retitled.edited_from(any_one)), "revision")
+    }
+
+    expect is_bad_field(them.put(retitled.edited_from("1").replace("revision", "rev")), "rev")
+    expect is_bad_field(them.put(Dig { title: " " }.edited_from("1")), "title")
+    expect them.everything() == before
+    expect them.put(retitled.edited_from("1.0")).int_at("revision") == 2
+  })
+}
+
+test "unknown or closed work is refused first, then a stale edit, and then a wrong year" {
+  with_tenant(them => {
+    stale = on_north.edited_from("7").replace("2030", "2029")
+    expect them.admin.put("/works/unknown", stale).status() == 404
+    expect is_conflict(them.put(stale), "stale")
+    expect is_bad_field(them.put(on_north.edited_from("1").replace("2030", "2029")), "ends_at")
+    expect them.admin.post("/works/{them.id}/cancel", "").status() == 200
+    expect is_conflict(them.put(stale), "closed")
+  })
+}
+
 // Follows `next` with one item on each page, and returns that field of each.
 fn one_by_one(client: TestClient, path: Str, field: Str) -> List<Text> {
   var found = List<Text>(), from = ""

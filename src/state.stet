@@ -702,6 +702,16 @@ pub State is saved_state.Stored {
       tx.keeps_rule("work is never removed, and only changes while it's open", closed_work_stays)
     proved require kept_work
 
+    // So whoever has seen the present revision has seen the present plan.
+    revision_rises = works.all_changes(before.works, (_, old_work, new_work) => {
+      was = old_work else return true
+      work = new_work else return true
+      work.revision > was.revision
+    })
+
+    kept_revision = tx.keeps_rule("each change to work raises its revision", revision_rises)
+    proved require kept_revision
+
     // Closed work can't be corrected, so a mistyped start would be there for good.
     start_stays = works.all_changes(before.works, (_, old_work, new_work) => {
       was = old_work else return true

@@ -240,7 +240,10 @@ fn rule_broken_by(
 }
 
 fn retitle(edit state: State) {
-  _ = state.works.update("0", work => work.plan.title = "Crane")
+  _ = state.works.update("0", work => {
+    work.plan.title = "Crane"
+    work.revision += 1
+  })
 }
 
 fn retitle_notice(edit state: State) {
@@ -311,6 +314,14 @@ test "work is never removed, and only changes while it's open" {
   expect rule_broken_by(4, retitle) is none
   expect rule_broken_by(5, retitle) == rule
   expect rule_broken_by(0, state => state.works.remove("0")) == rule
+}
+
+test "each change to work raises its revision" {
+  expect rule_broken_by(0, retitle) is none
+  expect rule_broken_by(0, state => {
+    retitle(edit state)
+    _ = state.works.update("0", work => work.revision = each(0, 1))
+  }) == "each change to work raises its revision"
 }
 
 fn set_days(edit state: State, starts: Int, ends: Int) {
