@@ -86,7 +86,7 @@ out any of them.
 | `POST /parcels` | manager | Adds or replaces parcels by `id`, all or none. It leaves other parcels alone |
 | `POST /parcels/:id/rename` | manager | Gives it a new `id`, and returns it, or 409 `taken`. Its notices of open work are sent again with that id, but nobody is warned afresh |
 | `GET /parcels`, `GET /parcels/:id`, `DELETE /parcels/:id` | manager | |
-| `POST /works`, `PUT /works/:id` | manager | Announces or changes work: `title`, an optional `description`, `place`, `starts_at` and `ends_at` |
+| `POST /works`, `PUT /works/:id` | manager | Announces or changes work: `title`, an optional `description`, `place`, `starts_at` and `ends_at`. A change may name the `revision` that was edited |
 | `POST /works/:id/cancel` | manager | Cancels it, and tells those affected |
 | `GET /works`, `GET /works/:id` | manager | With a `status`, `people_told`, `people_told_late` and `people_unreached` |
 | `GET /works/:id/notices` | manager | Each person's notice, whether they've joined, their `late` warnings, their `receipts`, the parcels that were `received_late`, and when it's `due_at` |
@@ -103,6 +103,9 @@ out any of them.
   is, or it gets 400 with the field `ends_at`. Moving the start and finishing the work take two
   edits. Other mistyped dates aren't caught: a start in the wrong year, with an end that's yet to
   come, is accepted, and can make people late for good.
+- **Old copies.** Send an edit's `revision`, so as not to undo another manager's change. Any whole
+  number but the present one gets 409 `stale`, even if the plan is the same. Without it, the last edit
+  wins. Unknown or closed work is refused first, then a stale edit, and then one whose end has passed.
 - **Lists** return `items` and `next`. Pass that as `?from=` for the next page, with a `limit` of
   up to 200. A page of large items may be shorter, so go on until `next` is null.
 - **Errors** have an `error` code, a `message`, and for bad input the `field`.
@@ -149,20 +152,22 @@ The proofs are about what the server works out and saves. They all share these l
   A parcel that's renamed counts as the same one, here and below.
 - Only managers change parcels, work or what a notice says.
 - No notice or work is removed. Finished or canceled work, and what its notices say, don't change.
+- Each change to work raises its revision, so no revision stands for two plans.
 - A change that finishes or cancels work leaves its start as it was.
 - A late warning stays on record for good once the start that its notice shows has passed. If work
   that had begun is given a start in the future, new late warnings can be cleared until then.
 
 The first two are proved from an empty server on, as long as the clock isn't set back to before the
-end of finished work. The last four are also checked as each change is saved. Nobody can have two
+end of finished work. The last five are also checked as each change is saved. Nobody can have two
 notices of one piece of work, since they're stored by person and work.
 
 **Each action** (src/state.stet)
 
 - Announcing, changing or canceling work saves just that, and leaves the parcels, other work and
   its notices alone. Changing or canceling is refused just if the work is unknown, finished or
-  canceled, or if the edit moves the start and has an end that has passed. Whoever was affected by
-  canceled work has the status `canceled`.
+  canceled, or if the edit names any revision but the present one, or moves the start and has an end
+  that has passed. That changes nothing. Which refusal comes first is only tested. Whoever was
+  affected by canceled work has the status `canceled`.
 - A change to parcels saves just those parcels, and leaves the work alone.
 - An upload only takes a tenant off a parcel if it has a list of that parcel's tenants without them.
   It's refused just if it leaves out the list for a parcel that has some, and that changes nothing.

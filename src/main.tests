@@ -1960,7 +1960,7 @@ fn plot_json(id: Int, plot: Plot) -> Text {
     .finish()
 }
 
-fn job_json(job: Job) -> Text {
+fn job_json(job: Job, revision: Int? = none) -> Text {
   (form, points) = (job.site.form, job.site.points())
   place = if form is :point {
     json.object().put("point", points[0])
@@ -1968,12 +1968,12 @@ fn job_json(job: Job) -> Text {
     json.object().put(form.name, points)
   }
 
-  json.object()
+  sent = json.object()
     .put("title", "Trench")
     .object("place", place)
     .put("starts_at", hour(job.starts))
     .put("ends_at", hour(job.ends))
-    .finish()
+  if revision is some(it) { sent.put("revision", it).finish() } else { sent.finish() }
 }
 
 // `model` has yet to take this step. `ids` has the id of each of its jobs.
@@ -1997,8 +1997,9 @@ fn play(
       ids.push(reply.text_at("id"))
       reply.status()
     }
-    :move(job, _) | :reschedule(job, _) | :shift(job, _) | :shorten(job, _) => {
-      admin.put("/works/{ids.get(job) else "unknown"}", job_json(model.job_in(step))).status()
+    :move(job, _, _) | :reschedule(job, _) | :shift(job, _) | :shorten(job, _) => {
+      body = job_json(model.job_in(step), model.revision_in(step))
+      admin.put("/works/{ids.get(job) else "unknown"}", body).status()
     }
     :cancel(job) => admin.post("/works/{ids.get(job) else "unknown"}/cancel", "").status()
     :acknowledge(_, _, _) | :record(_) => {
@@ -2025,9 +2026,9 @@ fn status_for(step: Step, model: Model) -> Int {
     :acknowledge(job, person, _) if not model.told.has((job, person)) => 404
     :record(errand) if errand.job >= model.jobs.size => 404
     :acknowledge(_, _, _) | :record(_) => if model.refuses(step) { 400 } else { 200 }
-    :move(job, _) | :reschedule(job, _) | :shift(job, _) | :shorten(job, _) | :cancel(job) => {
+    :move(job, _, _) | :reschedule(job, _) | :shift(job, _) | :shorten(job, _) | :cancel(job) => {
       if job >= model.jobs.size { return 404 }
-      if not model.is_open(job) { return 409 }
+      if not model.is_open(job) or model.is_stale(step) { return 409 }
       if model.refuses(step) { 400 } else { 200 }
     }
   }

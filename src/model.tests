@@ -56,7 +56,7 @@ pub data Job { site: Site, starts: Int, ends: Int, revision: Int = 1, is_cancele
 // In quarters of a day.
 pub type Shift = Int where -5 <= it <= 2
 
-// How many versions before the latest a receipt is for.
+// How many versions before the latest a receipt is for, or how many revisions an edit is behind.
 pub type Age = Int where -1 <= it <= 3
 
 // A letter or a visit. Its `day` is 0 for 12 hours from now, and 1 for 12 hours ago, and so on.
@@ -67,7 +67,7 @@ pub type Step =
   | remove(One)
   | rename(One, One)
   | announce(Site, Few)
-  | move(One, Site)
+  | move(One, Site, Age?)
   | reschedule(One, Few)
   | shift(One, Shift)
   | shorten(One, Shift)
@@ -166,7 +166,7 @@ pub fn Model.job_in(self, step: Step) -> Job {
 
   var job = copy @jobs.get(job_edited_by(step) else panic("it has no plan")) else @jobs[0]
   match step {
-    :move(_, site) => job.site = site
+    :move(_, site, _) => job.site = site
     :reschedule(_, days) => {
       job.starts = @now + (days - 1) * 24 + @offset
       job.ends = job.starts + days * 24
@@ -182,9 +182,19 @@ pub fn Model.job_in(self, step: Step) -> Job {
   job
 }
 
+// The revision that this step says that it edited, if it names one.
+pub fn Model.revision_in(self, step: Step) -> Int? {
+  :move(_, _, some(age)) = step else return none
+  @job_in(step).revision - age
+}
+
+pub fn Model.is_stale(self, step: Step) -> Bool {
+  @revision_in(step) is some(named) and named != @job_in(step).revision
+}
+
 fn job_edited_by(step: Step) -> Int? {
   match step {
-    :move(job, _) | :reschedule(job, _) | :shift(job, _) | :shorten(job, _) => job
+    :move(job, _, _) | :reschedule(job, _) | :shift(job, _) | :shorten(job, _) => job
     else => none
   }
 }
@@ -218,7 +228,7 @@ pub fn Model.refuses(self, step: Step) -> Bool {
   if step is :cancel(job) { return not @is_open(job) }
   job = job_edited_by(step) else return false
   sent = @job_in(step)
-  not @is_open(job) or sent.ends <= @now and sent.starts != @jobs[job].starts
+  not @is_open(job) or @is_stale(step) or sent.ends <= @now and sent.starts != @jobs[job].starts
 }
 
 // Shows this start under a warning, and returns the warning's date.
@@ -350,7 +360,7 @@ pub fn Model.apply(edit self, step: Step) {
       open.push(@jobs.size)
       @jobs.push(@job_in(step))
     }
-    :move(job, _) | :reschedule(job, _) | :shift(job, _) | :shorten(job, _) =>
+    :move(job, _, _) | :reschedule(job, _) | :shift(job, _) | :shorten(job, _) =>
       @jobs[job] = @job_in(step)
     :cancel(job) => @jobs[job].is_canceled = true
     :acknowledge(_, _, _) | :record(_) => {}

@@ -369,11 +369,13 @@ pub fn State.announce(edit self, id: WorkId, plan: Plan, now: Moment) {
   @publish(id, Work { plan, revision: 1, is_canceled: false }, now)
 }
 
-pub fn State.change_plan(edit self, id: WorkId, plan: Plan, now: Moment) {
+// `seen` is the revision that was edited, if the sender named it.
+pub fn State.change_plan(edit self, id: WorkId, plan: Plan, seen: Int?, now: Moment) {
   claim if succeeds and (old @works).row(id)?.plan != plan { @has_told_all(id, plan.place) }
   claim succeeds
     == ((old @works).row(id) is some(work)
       and work.is_open(now)
+      and (seen is none or seen == work.revision)
       and (now < plan.ends_at or plan.starts_at == work.plan.starts_at))
   claim if succeeds and (old @works).row(id) is some(was) {
     @works.row(id) is some(saved)
@@ -388,6 +390,10 @@ pub fn State.change_plan(edit self, id: WorkId, plan: Plan, now: Moment) {
   claim if (old self).is_valid(now) { @is_valid(now) }
 
   work = @open_work(id, now)
+  if seen is some(revision) and revision != work.revision {
+    fail error.conflict("that isn't this work's present revision", code: "stale")
+  }
+
   if plan.ends_at <= now and plan.starts_at != work.plan.starts_at {
     fail bad_field("ends_at", "has already passed, so starts_at has to stay as it is")
   }

@@ -59,8 +59,8 @@ fn State.play(edit self, step: Step, model: Model) {
     :remove(id) => @change_parcels(ParcelChanges.of_pairs([(parcel_id(id), none)]), now)
     :rename(from, to) => @rename_parcel(parcel_id(from), parcel_id(to), now)
     :announce(_, _) => @announce("{model.jobs.size}", plan_for(model.job_in(step)), now)
-    :move(job, _) | :reschedule(job, _) | :shift(job, _) | :shorten(job, _) =>
-      @change_plan("{job}", plan_for(model.job_in(step)), now)
+    :move(job, _, _) | :reschedule(job, _) | :shift(job, _) | :shorten(job, _) =>
+      @change_plan("{job}", plan_for(model.job_in(step)), model.revision_in(step), now)
     :cancel(job) => @cancel("{job}", now)
     :acknowledge(_, _, _) | :record(_) => {
       ((job, person), Slip { version, how, at }) = model.slip_in(step) else panic("it has one")
@@ -199,7 +199,7 @@ test "so they are after many small changes to the end, among other news" (
   var steps = List<Step>()
   for (first, second, nearness) in rounds {
     steps.extend([:shorten(0, first), :shorten(0, second)])
-    if nearness is some(it) { steps.push(:move(0, Site { ..site, column: 4 - it })) }
+    if nearness is some(it) { steps.push(:move(0, Site { ..site, column: 4 - it }, none)) }
   }
 
   expect_same_throughout(offset, history([plot, plot], site, steps))

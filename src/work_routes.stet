@@ -1,5 +1,6 @@
 // The managers' routes for work.
 import error
+import format
 import json { Json }
 import server/http { Request, Response, Staff }
 import server/verbs { Verbs }
@@ -38,6 +39,19 @@ fn read_plan(sent: SentPlan) -> Plan {
   SentPlan { title, description, place, starts_at, ends_at } = sent
   if ends_at < starts_at { fail bad_field("ends_at", "can't be before starts_at") }
   Plan { title, description, place: grid_json.read_place("place", place), starts_at, ends_at }
+}
+
+data SentEdit { revision: json.Number? = none, plan: format.Flat<SentPlan> }
+SentEdit is Json { null_is_none = false }
+
+// It takes the same forms as any other whole number, such as 2 and 2.0, but may be of any size.
+// One that doesn't fit in an Int is read as 0, which no work has either.
+fn read_revision(sent: json.Number) -> Int {
+  (whole, fraction) = sent.source.cut('.')
+  is_whole = whole.trim_prefix("-").bytes.all(byte => byte.is_digit())
+    and (fraction else "").bytes.all(byte => byte == '0')
+  if not is_whole { fail bad_field("revision", "must be a whole number") }
+  whole.to_int() else 0
 }
 
 data WorkJson is Json {
@@ -99,10 +113,11 @@ fn announce(manager: Staff<Text>, request: Request, body: SentPlan) -> Response 
 }
 
 // An end that has passed is accepted here if the start stays, to say that the work finished early.
-fn change_plan(manager: Staff<Text>, request: Request, id: Str, body: SentPlan) -> Response {
-  plan = request.compute(() => read_plan(body))
+fn change_plan(manager: Staff<Text>, request: Request, id: Str, body: SentEdit) -> Response {
+  seen = body.revision.map(read_revision)
+  plan = request.compute(() => read_plan(body.plan.value))
   database.write(request, manager, (state, tx) => {
-    state.change_plan(id, plan, tx.now)
+    state.change_plan(id, plan, seen, tx.now)
     http.json_of(200, find_work(state, id, tx.now))
   })
 }
