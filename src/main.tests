@@ -1075,6 +1075,10 @@ test "a rename leaves a notice alone if a wrong clock has left the new id in it"
 
 const on_north = Dig { x: 100, y: 50 }
 
+fn announce_on_north(manager: TestClient) -> Reply {
+  manager.with_header("idempotency-key", "k1").post("/works", on_north.json())
+}
+
 // These neighbors are further apart. Ann owns north, which Bob rents, and Cy owns east, from 1000.
 // Both leases agree 14 days. The work is inside north, and has the same times as above.
 fn with_tenant(scene: fn(edit Neighbors)) {
@@ -1084,7 +1088,7 @@ fn with_tenant(scene: fn(edit Neighbors)) {
     for name in ["bob", "cy"] { _ = invite(admin, name) }
     _ = upload(admin, [field("north", 0, "ann", 14, ["bob"]), field("east", 1000, "cy", 14)])
     them.wait_until("04-01T09:00:00")
-    them.id = them.admin.post("/works", on_north.json()).text_at("id")
+    them.id = announce_on_north(them.admin).text_at("id")
     scene(edit them)
   })
 }
@@ -1321,6 +1325,21 @@ test "unknown or closed work is refused first, then a stale edit, and then a wro
     expect is_bad_field(them.put(on_north.edited_from("1").replace("2030", "2029")), "ends_at")
     expect them.admin.post("/works/{them.id}/cancel", "").status() == 200
     expect is_conflict(them.put(stale), "closed")
+  })
+}
+
+test "an announcement that's repeated within a week, even after a restart, is only made once" {
+  with_tenant(them => {
+    for today in ["04-02T10:00:00", "04-08T08:00:00"] {
+      them.wait_until(today)
+      reply = announce_on_north(them.admin)
+      expect reply.status() == 201 and reply.text_at("id") == them.id
+      kill()
+      start([])
+    }
+
+    expect one_by_one(them.admin, "/works?", "id") == [them.id]
+    expect one_by_one(them.admin, "/unreached?", "person") == ["ann", "bob"]
   })
 }
 
