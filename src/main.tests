@@ -1600,6 +1600,70 @@ test "a code works just if its maker has been a manager ever since" {
   })
 }
 
+data Write { by: TestClient, method: Text, path: Text, body: Text }
+
+fn Write.send(self) -> Reply { @by.call(@method, @path, @body) }
+
+// Makes a write under a key of its own, and adds it to `made`.
+fn make(edit made: List<Write>, by: TestClient, method: Str, path: Str, body: Str = "") -> Reply {
+  write = Write { by: by.with_header("idempotency-key", "key-{made.size}"), method, path, body }
+  reply = write.send()
+  expect reply.status() < 300
+  made.push(write)
+  reply
+}
+
+// All but logging in, which takes no notice of a key, and begins a new session each time.
+fn make_every_write(farm: Farm) -> List<Write> {
+  Farm { admin, ann, bo, cy } = farm
+  var made = List<Write>()
+  person = "/people/{make(edit made, admin, "POST", "/people", `{"name":"max"}`).text_at("id")}"
+  code = make(edit made, admin, "POST", "{person}/code", `{}`).text_at("code")
+  joining = json.object().put("code", code).put("password", "max password").finish()
+  _ = make(edit made, anonymous(), "POST", "/join", joining)
+  _ = make(edit made, admin, "PUT", "{person}/role", `{"role":"manager"}`)
+  _ = make(edit made, bo, "POST", "/logout")
+  passwords = `{"old_password":"cy password","new_password":"a better password"}`
+  _ = make(edit made, cy, "POST", "/password", passwords)
+
+  _ = make(edit made, admin, "POST", "/parcels", "\{\"parcels\":[{square("d", 0, "ann")}]}")
+  _ = make(edit made, admin, "POST", "/parcels/d/rename", `{"id":"e"}`)
+  _ = make(edit made, admin, "DELETE", "/parcels/e")
+  id = make(edit made, admin, "POST", "/works", plan(at(0, 50))).text_at("id")
+  _ = make(edit made, admin, "PUT", "/works/{id}", plan(at(100, 50)))
+  _ = make(edit made, ann, "POST", "/inbox/{id}/acknowledge", `{"version":1}`)
+  letter = receipt("ann", 1, "letter", Clock.now())
+  _ = make(edit made, admin, "POST", "/works/{id}/receipts", "\{\"receipts\":[{letter}]}")
+  _ = make(edit made, admin, "POST", "/works/{id}/cancel")
+  made
+}
+
+// The status and the body of each one's repeat.
+fn repeat_all(made: [Write]) -> List<Text> {
+  made.map(write => {
+    reply = write.send()
+    "{write.method} {write.path} {reply.status()} {reply.body}"
+  })
+}
+
+test "for 7 days, a repeat of any write is answered as it is at once, and changes nothing" {
+  (age, restarts) = (each(23h, 25h, day * 4, day * 7 - 1m), each(false, true))
+  with_farm(farm => {
+    made = make_every_write(farm)
+    paths: List<Text> = ["/people", "/parcels", "/works", "/unreached"]
+    before = paths.map(path => farm.admin.get(path).body)
+    at_once = repeat_all(made)
+    wait(age)
+    if restarts {
+      kill()
+      start([])
+    }
+
+    for i, answer in repeat_all(made) { expect answer == at_once[i] }
+    expect paths.map(path => farm.admin.get(path).body) == before
+  })
+}
+
 fn id_of(admin: TestClient, name: Str) -> Text {
   people = admin.get("/people")
   for i in 0..people.int_at("items.size") {
