@@ -105,6 +105,9 @@ These take the machine's clock to be right, and a code to be used by the person 
 - A person is unreached if their notice isn't received, unless it lists no parcel and has no receipt
   at all. They leave the list of all work at the `ends_at` that their own notice shows, which for
   someone who's no longer affected may not be the work's latest.
+- Logging in takes no notice of an `Idempotency-Key`. A repeat of joining, logging out or changing a
+  password is refused, since the first one ended its code or its session.
+- A key that was used while keys lasted one day still ends after that day.
 - Time is the machine's clock. If that's set back to before the end of finished work, the work opens
   again, and until its next change its notices lack what was done to parcels while it was finished.
   A rename leaves such a notice alone if it still lists the new id.

@@ -109,8 +109,9 @@ out any of them.
 - **Lists** return `items` and `next`. Pass that as `?from=` for the next page, with a `limit` of
   up to 200. A page of large items may be shorter, so go on until `next` is null.
 - **Errors** have an `error` code, a `message`, and for bad input the `field`.
-- **Retries** are safe with an `Idempotency-Key` header. A repeat is never done twice, but gets 409
-  `already_done` if the first reply was large or held a code.
+- **Retries** are safe for 7 days with an `Idempotency-Key` header, even across restarts. In that time
+  a repeat isn't done again. It gets the first reply, or 409 `already_done` if that was large or held a
+  code. A later repeat may be done again. A caller may use 700,000 keys in 7 days, and then gets 429.
 - **Limits.** A shape has up to 5,000 points, within 100,000 km of the origin. A parcel has up to
   100 owners and 100 tenants, and a lease up to 100 km and 3,650 days. An upload has up to 1,000
   parcels in 8 MiB. A change that takes more than 5 s or 256 MiB to work out is refused whole, with

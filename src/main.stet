@@ -49,6 +49,12 @@ const http_config = http.Config {
   logged_params: ["id"],  // The log shows each write's :id, so it mustn't be a secret.
 }
 
+// A repeat is recognized for 7 days, and a caller may use 100,000 keys on each of them.
+const store_options = saved_state.Options {
+  idempotency_key_ttl: 24h * 7,
+  max_idempotency_keys_per_caller: 700_000,
+}
+
 fn serve(host: Host, port: net.Port) {
   // The staff routes let managers in, and keep out landholders, whose role is 0.
   claim before http.serve(config: served) { served.staff_role == manager_role and manager_role > 0 }
@@ -72,7 +78,7 @@ fn main() {
 
   // Check the settings first, since opening the data may upgrade it, and that can't be undone.
   http_config.validate(host)
-  with saved_state.Store = database.open() {
+  with saved_state.Store = database.open(store_options) {
     accounts.add_admin_from_env()
 
     // Up to four cores serve requests. They share what's provided above, and each has its own
