@@ -1343,6 +1343,54 @@ test "an announcement that's repeated within a week, even after a restart, is on
   })
 }
 
+fn Neighbors.let_north(edit self, on: Str, days: Int, tenants: List<Text>) {
+  @admin = admin_at(on)
+  expect upload(@admin, [field("north", 0, "ann", days, tenants)]).status() == 200
+}
+
+fn Neighbors.correct_start(self, to: Str) {
+  expect @put(Dig { ..on_north, starts: to }.json()).status() == 200
+}
+
+test "a late warning is listed once, at its worst, however the start and the lease change" {
+  with_tenant(them => {
+    them.let_north(on: "05-02T09:00:00", 14, ["bob", "cy"])
+    for start_at in ["05-01T07:01:00", "05-01T07:02:00"] { them.correct_start(start_at) }
+    expect them.seconds_late("cy") == [1_303_200]
+    expect them.shown("cy", "late.0.starts_at") == `"2030-05-01T07:00:00.000Z"`
+
+    them.correct_start("05-01T06:00:00")
+    expect them.seconds_late("cy") == [1_306_800]
+    them.let_north(on: "05-02T10:00:00", 15, ["bob", "cy"])
+    expect them.seconds_late("cy") == [1_393_200]
+      and them.shown("cy", "late.0.warning_days") == "15"
+
+    entry = them.shown("cy", "late")
+    them.let_north(on: "05-02T11:00:00", 14, ["bob", "cy"])
+    expect them.shown("cy", "late") == entry
+    kill()
+    start([])
+    expect them.shown("cy", "late") == entry and late(them.admin) == ["cy north"]
+
+    // So it is once the work has finished, and in every list.
+    them.wait_until("07-01T09:00:00")
+    expect them.shown("cy", "late") == entry
+    expect them.admin.get("/late-notices").json_at("items.0.late") == entry
+    expect them.admin.get("/unreached?work={them.id}").json_at("items.2.late") == entry
+  })
+}
+
+test "a warning that's dated afresh has a late entry of its own" {
+  with_tenant(them => {
+    them.let_north(on: "05-02T09:00:00", 14, ["bob", "cy"])
+    them.let_north(on: "05-03T09:00:00", 14, ["bob"])
+    them.let_north(on: "05-04T09:00:00", 14, ["bob", "cy"])
+    them.correct_start("05-01T07:01:00")
+    expect them.seconds_late("cy") == [1_303_200, 1_476_000]
+    expect late(them.admin) == ["cy north", "cy north"]
+  })
+}
+
 // Follows `next` with one item on each page, and returns that field of each.
 fn one_by_one(client: TestClient, path: Str, field: Str) -> List<Text> {
   var found = List<Text>(), from = ""
