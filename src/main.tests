@@ -9,8 +9,8 @@ import server/scenarios {
 }
 import server/two_worlds
 import ./model {
-  Age, Errand, Got, Slip, among_receipts, among_renames, Job, Late, Line, Model, One, Plot, Site,
-  Step, Told, history,
+  Age, Errand, Got, Slip, among_corrections, among_receipts, among_renames, Few, Shift, Job, Late,
+  Line, Model, One, Plot, Site, Step, Told, history,
 }
 
 with scenarios
@@ -2371,4 +2371,12 @@ test "so they do when parcels take each other's ids" (
 ) {
   set_time_limit(120s)
   expect_same_through_routes(is_early, among_renames(rounds))
+}
+
+test "so they do when the start and the leases are corrected again and again" (
+  is_early: Bool,
+  rounds: [(Shift, One, Few, One?, One?); 4],
+) {
+  set_time_limit(120s)
+  expect_same_through_routes(is_early, among_corrections(rounds))
 }

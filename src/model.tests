@@ -82,6 +82,8 @@ pub data Line { holding: Text, millimeters: Int, days: Int, warned: Int }
 pub data Late { parcel: Text, days: Int, warned: Int, starts: Int }
 pub Late is Ordered
 
+fn Late.due(self) -> Int { @starts - @days * 24 }
+
 // A notice. Its late warnings are sorted.
 pub data Told {
   status: Text,
@@ -99,6 +101,18 @@ pub data Warned { at: Int, tick: Int, version: Int, starts: List<Int> }
 
 // A late warning, and the tick at which it was dated.
 pub data Lapse { late: Late, tick: Int }
+
+// One entry for each warning: the one that's most late, and of equals, has the earliest start.
+fn entries(lapses: [Lapse]) -> List<Late> {
+  lapses.filter_map(Lapse { late, tick } => {
+    is_outdone = lapses.any(other => {
+      (other.late.parcel, other.late.warned, other.tick) == (late.parcel, late.warned, tick)
+        and (other.late.due(), other.late.starts) < (late.due(), late.starts)
+    })
+
+    if is_outdone { none } else { some(late) }
+  })
+}
 
 // One version of a notice.
 pub data Sent { at: Int, ends: Int, is_news: Bool }
@@ -307,7 +321,7 @@ fn Model.reconsider(edit self, job: Int, person: Int) {
     sent,
     updated: @now,
     lines,
-    late: (late.map(lapse => lapse.late) + (@set_aside.get((job, person)) else [])).sorted(),
+    late: (entries(late.keys()) + (@set_aside.get((job, person)) else [])).sorted(),
   }
 }
 
@@ -316,7 +330,7 @@ fn Model.carry_warning(edit self, job: Int, person: Int, from: Int, to: Int) {
   warned = @warned.swap_remove((job, person, from)) else return
   @warned[(job, person, to)] = warned
   edit record = @late_for_good.get((job, person)) else return
-  for Lapse { late, .. } in record.keys() {
+  for late in entries(record.keys()) {
     if late.parcel == "p{to}" { @set_aside.get_or_insert((job, person), []).push(late) }
   }
 
@@ -408,6 +422,24 @@ pub fn among_renames(rounds: [(Step, One?, One, One)]) -> List<Step> {
     steps.extend([step, :wait(if at < 3 { 1 } else { 0 })])
     if deleted is some(id) and id == to { steps.push(:remove(id)) }
     steps.extend([:rename(from, to), :acknowledge(0, from, to)])
+  }
+
+  steps
+}
+
+// Random steps seldom change one late warning many times. Here, from when the work begins, each
+// round shifts its start, gives a parcel a new lease or tenant, and may pass its id to another.
+pub fn among_corrections(rounds: [(Shift, One, Few, One?, One?)]) -> List<Step> {
+  plot = Plot { slot: 1, owner: 0, tenant: 1, reach: 4, days: 3 }
+  site = Site { form: :area, column: 2, row: 1, size: 2 }
+  var steps = history([plot, plot], site, [:wait(2)])
+  for (shift, id, days, tenant, taker) in rounds {
+    steps.extend([
+      :shift(0, shift),
+      :shorten(0, shift),
+      :upload(id, Plot { ..plot, days, tenant }, id, none),
+    ])
+    if taker is some(other) and other != id { steps.extend([:remove(id), :rename(other, id)]) }
   }
 
   steps

@@ -2,7 +2,7 @@
 import ./impact { Impact, Impacts }
 import ./parcel { ParcelId, WarningDays }
 
-part moves, received, renames
+part late_entries, moves, received, renames
 
 // The part of the work that's copied into each notice. `revision` goes up whenever the work
 // changes, so a notice is sent again even if the change is to a part that isn't copied.

@@ -188,3 +188,19 @@ test "late warnings stay apart when a parcel takes the id of one that was warned
   expect late_parcels(notice) == ["c", "c", "c"]
   expect late_parcels(renamed(notice, "c", "d", 8)).sorted() == ["c", "c", "d"]
 }
+
+test "of entries that are as many whole seconds late, the one with the earliest start is listed" {
+  var longer = on(["a"])
+  longer["a"].warning_days = 8
+  early = Summary { ..trench(1, 3), starts_at: day(3) + 500ms }
+  later = Summary { ..trench(2, 4), starts_at: day(4) + each(0ms, 500ms, 999ms) }
+  changes: List<(Summary, Impacts)> = [(early, on(["a"])), (later, longer)]
+
+  var notice: Notice? = none
+  for (work, impacts) in if each(false, true) { changes.reversed() } else { copy changes } {
+    notice = revise(notice, work, impacts, day(5))
+  }
+
+  entries = notice?.late_entries() else panic("nothing was sent")
+  expect entries.map(it => (it.starts_at, it.seconds_late())) == [(early.starts_at, 9 * 86_400)]
+}

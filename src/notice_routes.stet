@@ -104,12 +104,10 @@ data LateJson is Json {
   seconds_late: Int,
 }
 
-// Rounded up, so that a late warning is never 0 seconds late.
 fn late_json(late: LateWarning) -> LateJson {
   LateWarning { parcel, warning_days, warned_at, starts_at, .. } = late
   due_at = deadline(starts_at, warning_days)
-  seconds_late = (warned_at - due_at).micros().ceil_div(1_000_000)
-  LateJson { parcel, warning_days, starts_at, due_at, warned_at, seconds_late }
+  LateJson { parcel, warning_days, starts_at, due_at, warned_at, seconds_late: late.seconds_late() }
 }
 
 // A notice as the managers see it.
@@ -131,7 +129,7 @@ fn deliveries(page: store.Page<Delivery>) -> Page<DeliveryJson> {
       person: person.name,
       has_joined: not person.invited,
       notice: notice_json(work, notice),
-      late: notice.late_warnings().map(late_json).sorted_by(late => late.parcel[..]),
+      late: notice.late_entries().map(late_json).sorted_by(late => late.parcel[..]),
       receipts: receipts.map(receipt => receipt_json(person.name, receipt, people)),
       received_late: notice.received_late(now).sorted(),
       due_at: notice.due_at(),

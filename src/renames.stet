@@ -185,7 +185,9 @@ pub proof fn rename_adds_no_late_warning(
 pub proof fn rename_keeps_late_warnings_apart(told: Notice, from: ParcelId, to: ParcelId) {
   claim every a: LateWarning, b: LateWarning, new_a: LateWarning, new_b: LateWarning {
     if told.turns_into(a, new_a, from, to) and told.turns_into(b, new_b, from, to) {
-      new_a.has_dates_of(a) and (a == b) == (new_a == new_b)
+      new_a.has_dates_of(a)
+        and (a == b) == (new_a == new_b)
+        and a.is_same_warning(b) == new_a.is_same_warning(new_b)
     }
   }
 }

@@ -1,8 +1,8 @@
 // Plays generated histories against a plain model, and breaks each stored rule on purpose.
 import ./geometry { Point }
 import ./model {
-  Age, Errand, Got, Slip, among_receipts, among_renames, Job, Late, Line, Model, One, Plot, Shift,
-  Site, Step, Told, history,
+  Age, Errand, Got, Slip, among_corrections, among_receipts, among_renames, Few, Job, Late, Line,
+  Model, One, Plot, Shift, Site, Step, Told, history,
 }
 import ./parcel { Lease }
 import ./receipt { ByHand, How }
@@ -87,7 +87,7 @@ fn as_told(notice: Notice) -> Told {
     )
   })
 
-  late = notice.late_warnings().map(it => Late {
+  late = notice.late_entries().map(it => Late {
     parcel: it.parcel,
     days: it.warning_days,
     warned: hours(it.warned_at),
@@ -219,6 +219,13 @@ test "so they are when parcels take each other's ids, before the start and after
   rounds: [(Step, One?, One, One); 12],
 ) {
   expect_same_throughout(offset, among_renames(rounds))
+}
+
+test "so they are when the start and the leases are corrected again and again" (
+  offset: Offset,
+  rounds: [(Shift, One, Few, One?, One?); 8],
+) {
+  expect_same_throughout(offset, among_corrections(rounds))
 }
 
 // Work starts on day 1 and ends on day 5. Person 0 was warned on day 0, which was late, and
