@@ -1,9 +1,7 @@
 # Notes
 
 ## Open questions for the owner
-- Should the record of past warnings say what a renamed parcel is called now? Today the notices of
-  finished or canceled work keep the old id (rule 6), and so does a late warning that's on record but
-  no longer in its notice. That id may since have gone to another parcel.
+None.
 
 ## What must always hold
 These take the machine's clock to be right, and a code to be used by the person that it's for.
@@ -31,6 +29,8 @@ These take the machine's clock to be right, and a code to be used by the person 
 18. An edit whose end has passed leaves the start as it is, or is refused.
 19. I never stop being a tenant because an upload left out the list.
 20. An edit that names its revision never replaces a plan that its sender hasn't seen.
+21. Each late warning is listed once, and no edit makes it less late than it was for a start that had
+    passed.
 
 ## Other rules that a user would notice
 - One server is for one wind farm, and each manager sees all of it.
@@ -59,6 +59,9 @@ These take the machine's clock to be right, and a code to be used by the person 
 - If that warning is late, or is on record as late, it's shown under the new id, and not twice. Any
   other late warning keeps the id that it had, as when the parcel has left the notice or been warned
   afresh. So if a parcel takes a deleted one's id, the late list may show that id for both.
+  The notices of finished or canceled work keep the ids that they had too.
+- Warnings are told apart by their parcel and their date, to the millisecond. So one that's dated
+  afresh in the very millisecond of the one before it shares that one's late entry.
 - A parcel needs an owner. Someone who is listed as owner and tenant is shown as its owner.
 - An outline or an area may go either way round, and may repeat its first point at the end. It's
   refused if it crosses itself, even at a corner, or encloses no ground. It may touch itself, so a

@@ -106,6 +106,10 @@ out any of them.
 - **Old copies.** Send an edit's `revision`, so as not to undo another manager's change. Any whole
   number but the present one gets 409 `stale`, even if the plan is the same. Without it, the last edit
   wins. Unknown or closed work is refused first, then a stale edit, and then one whose end has passed.
+- **Late entries.** `late` has one entry for each warning of each parcel, for old and closed work too.
+  Among the starts and leases that it's on record as late for, it shows the one with the most
+  `seconds_late`, and of equals, the earliest `starts_at`. A warning that's dated afresh has its own
+  entry, and so does a different parcel that has had the same id.
 - **Lists** return `items` and `next`. Pass that as `?from=` for the next page, with a `limit` of
   up to 200. A page of large items may be shorter, so go on until `next` is null.
 - **Errors** have an `error` code, a `message`, and for bad input the `field`.
@@ -127,8 +131,7 @@ out any of them.
 The proofs are about what the server works out and saves. They all share these limits:
 
 - **Reading requests and writing replies is only tested.** That includes the checks on ids and
-  outlines, passing on just what was sent, status codes, pages, the counts of people and
-  `seconds_late`.
+  outlines, passing on just what was sent, status codes, pages and the counts of people.
 - **They don't promise that a request succeeds.** Where a rule below says when something is refused,
   it can also be refused for bad input, the caller's role, or the limits on time and memory.
 - **They trust** the library's store, its sign-in to say who the caller is, and the machine's clock.
@@ -184,14 +187,19 @@ notices of one piece of work, since they're stored by person and work.
   has left with the new id in it already, which is left alone.
 - It never changes when someone was warned, when they got that warning, or whether their notice is
   received or they're unreached.
-- It makes no warning late that was in time, and neither wipes nor repeats one that was late.
+- It makes no warning late that was in time, and neither wipes nor repeats one that was late. It
+  neither joins two warnings' entries nor splits one's.
 - Only a warning that's still listed in a notice of open work takes the new id. Others keep the old
   one, so a late entry may bear an id that now belongs to a parcel that was warned in time.
 
-**Late warnings** (src/notice.stet, src/moves.stet and `State.late_rows`)
+**Late warnings** (src/notice.stet, src/late_entries.stet, src/moves.stet and `State.late_rows`)
 
 - A notice's late warnings are just those that give less time than the lease agrees, and those that
   have stayed on record. The managers' late list is drawn from just the notices that have one.
+- Each late warning has exactly one entry, which is the one that "Late entries" above describes. Its
+  `seconds_late` is the time past the deadline, rounded up. That each list shows those entries is only
+  tested.
+- No edit to work or parcels makes a warning's entry less late than it was for a start that had passed.
 - A listed parcel that has no late warning doesn't get one, unless the start is brought forward or
   the lease asks for longer.
 - A move doesn't make a warning late if the new start is a full lease period after it, and at most

@@ -20,6 +20,15 @@ spec fn LateWarning.is_same_warning(self, other: LateWarning) -> Bool {
   @parcel == other.parcel and @id_reuses == other.id_reuses and @warned_at == other.warned_at
 }
 
+type WarningKey = (ParcelId, Count, Moment)
+
+fn LateWarning.warning_key(self) -> WarningKey { (@parcel, @id_reuses, @warned_at) }
+
+fn LateWarning.is_listed_over(self, other: LateWarning) -> Bool {
+  (mine, theirs) = (@seconds_late(), other.seconds_late())
+  mine > theirs or mine == theirs and @starts_at <= other.starts_at
+}
+
 pub fn Notice.late_entries(self) -> List<LateWarning> {
   // No entry is made up, and no warning is listed twice.
   claim every entry in result { @has_late(entry) }
@@ -36,7 +45,21 @@ pub fn Notice.late_entries(self) -> List<LateWarning> {
     }
   }
 
-  @late_warnings().keys()
+  record = @late_warnings()
+  var worst = Map<WarningKey, LateWarning>()
+  for late in record {
+    invariant every key, kept in worst { key == kept.warning_key() and @has_late(kept) }
+    invariant every done: LateWarning {
+      if @has_late(done) and not _rest.has(done) {
+        worst.get(done.warning_key()) is some(kept) and kept.is_listed_over(done)
+      }
+    }
+
+    key = late.warning_key()
+    if not (worst.get(key) is some(kept) and kept.is_listed_over(late)) { worst[key] = late }
+  }
+
+  worst.values()
 }
 
 // No edit makes a warning less late than it was for a start that had passed.
