@@ -125,6 +125,8 @@ out any of them.
   takes about 0.1 s, or 1.2 s if they're all for one person who holds 10,000 parcels. The first page
   of `/unreached` passes over ended notices that were never received, at about 0.2 s for 300,000.
   A rename takes about 0.4 s for a parcel with 200 holders and 100 pieces of open work nearby.
+  Each new start for work under way adds to the stored record of its late warnings, though not to
+  `late`. For one holder of 10,000 parcels that were all warned late, the 46th gets 413.
 
 ## What's proved, and what isn't
 

@@ -1,6 +1,6 @@
 #!/usr/bin/env python3
 """Sends the largest outlines, uploads and lists of holders and batches of receipts, renames the largest
-parcel, and checks that they survive a crash."""
+parcel, corrects the start, and checks that they survive a crash."""
 import math
 import sys
 import time
@@ -60,19 +60,24 @@ with Server() as server:
 
     large = [parcel(i, 5000, range(100), range(100, 200)) for i in range(1000, 1050)]
     server.call("POST", "/parcels", {"parcels": large})
-    server.call("PUT", f"/works/{work}", plan({"area": circle(10_000, 4_000, 3_000, 5000)}))
+    area = {"area": circle(10_000, 4_000, 3_000, 5000)}
+    server.call("PUT", f"/works/{work}", plan(area))
     assert len(server.all_items("/unreached")) == PEOPLE
     record(server, work, [i % PEOPLE for i in range(1000)])
     record(server, work, [0] * 1000)
     new_id = "n" * 64
     assert len(server.call("POST", "/parcels/field-1000/rename", {"id": new_id})["outline"]) == 5000
 
+    for minute in range(1, 4):
+        edit = {**plan(area), "starts_at": f"2000-01-01T00:0{minute}:00Z", "revision": 1 + minute}
+        server.call("PUT", f"/works/{work}", edit)
+
     server.crash_and_restart()
     assert sum(len(item["receipts"]) for item in server.all_items("/unreached")) == 2000
     assert len(server.all_items("/parcels")) == 1050
     assert listed(server, work) == 1000 + 50 * PEOPLE
     late = [[it["parcel"] for it in item["late"]] for item in server.all_items("/late-notices")]
-    assert len(late) == PEOPLE
+    assert len(late) == PEOPLE and sum(map(len, late)) == 1000 + 50 * PEOPLE
     assert all(ids.count(new_id) == 1 and "field-1000" not in ids for ids in late)
 
     server.call("PUT", f"/works/{work}", plan({"point": [100_000_000, -100_000_000]}))
