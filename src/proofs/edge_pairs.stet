@@ -134,16 +134,16 @@ proof fn slide_reaches_an_end(from: Places, toward: Places) {
   stopping(b0, f1, t1)
   b1 = b0.stopped(f1, t1)
   stopping(b1, f2, t2)
-  stopping_sooner(b1, f2, t2, f1, t1)
+  stopping_sooner(b1, f2, t2, f1, t1)  // still within the first
   b2 = b1.stopped(f2, t2)
-  stopping(b2, f3, t3)
+  stopping(b2, f3, t3)  // the third end
   stopping_sooner(b2, f3, t3, f1, t1)
-  stopping_sooner(b2, f3, t3, f2, t2)
+  stopping_sooner(b2, f3, t3, f2, t2)  // still within the second
   b3 = b2.stopped(f3, t3)
   stopping(b3, f4, t4)
-  stopping_sooner(b3, f4, t4, f1, t1)
+  stopping_sooner(b3, f4, t4, f1, t1)  // still within the first
   stopping_sooner(b3, f4, t4, f2, t2)
-  stopping_sooner(b3, f4, t4, f3, t3)
+  stopping_sooner(b3, f4, t4, f3, t3)  // still within the third
 }
 
 proof fn scaled_is_within(
