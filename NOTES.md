@@ -29,8 +29,8 @@ These take the machine's clock to be right, and a code to be used by the person 
 18. An edit whose end has passed leaves the start as it is, or is refused.
 19. I never stop being a tenant because an upload left out the list.
 20. An edit that names its revision never replaces a plan that its sender hasn't seen.
-21. Each late warning is listed once, and no edit makes it less late than it was for a start that had
-    passed.
+21. Each late warning is listed once, and no edit makes it less late than it was for a start that
+    had passed.
 
 ## Other rules that a user would notice
 - One server is for one wind farm, and each manager sees all of it.
@@ -84,9 +84,10 @@ These take the machine's clock to be right, and a code to be used by the person 
   away or canceling it clears a late warning.
 - Work can be announced with a start that has passed, but not with an end that has. Changing the end
   to a time that has passed, or to the present, marks it finished.
-- A body that's bad in itself, as with a `revision` that isn't a whole number, gets 400 before the work
-  is looked up. A whole number may be negative or of any size, and written as 2 or 2.0, but not with
-  an exponent or in quotes. A null `revision` or `tenants` gets 400, and doesn't count as left out.
+- A body that's bad in itself, as with a `revision` that isn't a whole number, gets 400 before the
+  work is looked up. A `revision` may be negative or of any size, and written as 2 or 2.0, but not
+  with an exponent or in quotes. A null `revision` or `tenants` gets 400, and doesn't count as left
+  out.
 - Any change to work puts its notice back at the top of each affected person's inbox. Saving the
   same plan again does nothing. Someone who's partway through the pages finds it on the first one.
 - Someone who's no longer affected is told once, and hears no more unless they're affected again.

@@ -97,25 +97,27 @@ out any of them.
 - **Places** are `{"point": [x, y]}`, `{"path": [[x, y], …]}` or `{"area": [[x, y], …]}`.
   Coordinates and distances are in meters, with up to three decimal places. Times are RFC 3339.
 - **Tenants.** An upload may leave out `tenants` for a parcel that's new or has none. For one that
-  has some, the whole upload gets 400 with the first such field, as in `parcels[1].tenants`. An empty
-  list removes them.
+  has some, the whole upload gets 400 with the first such field, as in `parcels[1].tenants`. An
+  empty list removes them.
 - **Edits.** One whose end has passed finishes the work for good, so it has to leave the start as it
   is, or it gets 400 with the field `ends_at`. Moving the start and finishing the work take two
   edits. Other mistyped dates aren't caught: a start in the wrong year, with an end that's yet to
   come, is accepted, and can make people late for good.
 - **Old copies.** Send an edit's `revision`, so as not to undo another manager's change. Any whole
-  number but the present one gets 409 `stale`, even if the plan is the same. Without it, the last edit
-  wins. Unknown or closed work is refused first, then a stale edit, and then one whose end has passed.
-- **Late entries.** `late` has one entry for each warning of each parcel, for old and closed work too.
-  Among the starts and leases that it's on record as late for, it shows the one with the most
+  number but the present one gets 409 `stale`, even if the plan is the same. Without it, the last
+  edit wins. Unknown or closed work is refused first, then a stale edit, and then one whose end has
+  passed.
+- **Late entries.** `late` has one entry for each warning of each parcel, for old and closed work
+  too. Among the starts and leases that it's on record as late for, it shows the one with the most
   `seconds_late`, and of equals, the earliest `starts_at`. A warning that's dated afresh has its own
   entry, and so does a different parcel that has had the same id.
 - **Lists** return `items` and `next`. Pass that as `?from=` for the next page, with a `limit` of
   up to 200. A page of large items may be shorter, so go on until `next` is null.
 - **Errors** have an `error` code, a `message`, and for bad input the `field`.
-- **Retries** are safe for 7 days with an `Idempotency-Key` header, even across restarts. In that time
-  a repeat isn't done again. It gets the first reply, or 409 `already_done` if that was large or held a
-  code. A later repeat may be done again. A caller may use 700,000 keys in 7 days, and then gets 429.
+- **Retries** are safe for 7 days with an `Idempotency-Key` header, even across restarts. In that
+  time a repeat isn't done again. It gets the first reply, or 409 `already_done` if that was large
+  or held a code. A later repeat may be done again. A caller may use 700,000 keys in 7 days, and
+  then gets 429.
 - **Limits.** A shape has up to 5,000 points, within 100,000 km of the origin. A parcel has up to
   100 owners and 100 tenants, and a lease up to 100 km and 3,650 days. An upload has up to 1,000
   parcels in 8 MiB. A change that takes more than 5 s or 256 MiB to work out is refused whole, with
@@ -199,9 +201,10 @@ notices of one piece of work, since they're stored by person and work.
 - A notice's late warnings are just those that give less time than the lease agrees, and those that
   have stayed on record. The managers' late list is drawn from just the notices that have one.
 - Each late warning has exactly one entry, which is the one that "Late entries" above describes. Its
-  `seconds_late` is the time past the deadline, rounded up. That each list shows those entries is only
-  tested.
-- No edit to work or parcels makes a warning's entry less late than it was for a start that had passed.
+  `seconds_late` is the time past the deadline, rounded up. That each list shows those entries is
+  only tested.
+- No edit to work or parcels makes a warning's entry less late than it was for a start that had
+  passed.
 - A listed parcel that has no late warning doesn't get one, unless the start is brought forward or
   the lease asks for longer.
 - A move doesn't make a warning late if the new start is a full lease period after it, and at most

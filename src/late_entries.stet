@@ -4,13 +4,10 @@ part of notice
 
 // Rounded up, so that a late warning is never 0 seconds late.
 pub fn LateWarning.seconds_late(self) -> Int {
+  spec micros = @warned_at.micros() - @starts_at.micros() + @warning_days * 86_400_000_000
+
   // The routes refuse a start before 1970.
-  claim if @starts_at.micros() >= 0 {
-    0
-      <= result * 1_000_000
-        - (@warned_at.micros() - @starts_at.micros() + @warning_days * 86_400_000_000)
-      < 1_000_000
-  }
+  claim if @starts_at.micros() >= 0 { (result - 1) * 1_000_000 < micros <= result * 1_000_000 }
 
   (@warned_at - deadline(@starts_at, @warning_days)).micros().ceil_div(1_000_000)
 }

@@ -1154,7 +1154,7 @@ fn without_tenants(id: Str, x: Int, owner: Str) -> Text {
   field(id, x, owner, 14).replace(`"tenants":[],`, "")
 }
 
-test "an upload that leaves out a parcel's tenants is refused whole, and an empty list removes them" {
+test "an upload that leaves out tenants is refused whole, and an empty list removes them" {
   with_tenant(them => {
     east = without_tenants("east", 1000, "cy").replace(":50", ":1000")
     before = them.everything()

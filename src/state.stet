@@ -91,7 +91,8 @@ fn State.changes_for(self, listings: Listings) -> ParcelChanges {
   var changes = ParcelChanges()
   for id, listing in listings {
     if listing.tenants is none and @parcels.read(id, parcel => parcel.tenants.size > 0) == true {
-      fail bad_field("parcels[{changes.size}].tenants", "is needed, since this parcel has tenants")
+      at = changes.size  // Each listing before this one has made one change.
+      fail bad_field("parcels[{at}].tenants", "is needed, since this parcel has tenants")
     }
 
     changes[id] = listing.parcel()
