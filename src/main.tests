@@ -1284,9 +1284,10 @@ test "an edit that names its revision is saved just if nothing has changed since
 }
 
 test "when edits of one revision race, one is saved and the rest are stale" {
-  with_tenant(them => {
+  with_server(() => {
+    admin = log_in("admin")
+    path = "/works/{admin.post("/works", on_north.json()).text_at("id")}"
     edits = List.filled_by(3, i => Dig { ..on_north, title: "Trench {i}" }.edited_from("1"))
-    (admin, path) = (them.admin, "/works/{them.id}")
     statuses = simulate(only: [], () => tasks.map_index(3, i => admin.put(path, edits[i]).status()))
     expect statuses.sorted() == [200, 409, 409]
     expect admin.get(path).text_at("title") == "Trench {statuses.find(200) else panic("one was")}"
