@@ -112,12 +112,15 @@ out any of them.
   `seconds_late`, and of equals, the earliest `starts_at`. A warning that's dated afresh has its own
   entry, and so does a different parcel that has had the same id.
 - **Lists** return `items` and `next`. Pass that as `?from=` for the next page, with a `limit` of
-  up to 200. A page of large items may be shorter, so go on until `next` is null.
+  up to 200. A page of large items may be shorter, so go on until `next` is null. The pages of any list
+  can miss a row that changes meanwhile, as when a notice moves to the top of its inbox.
 - **Errors** have an `error` code, a `message`, and for bad input the `field`.
 - **Retries** are safe for 7 days with an `Idempotency-Key` header, even across restarts. In that
   time a repeat isn't done again. It gets the first reply, or 409 `already_done` if that was large
   or held a code. A later repeat may be done again. A caller may use 700,000 keys in 7 days, and
-  then gets 429.
+  then gets 429. Logging in ignores the key, and a repeat of joining, logging out or changing a
+  password is refused, since the first one ended its code or its session. A key from when keys
+  lasted one day still ends after that day.
 - **Limits.** A shape has up to 5,000 points, within 100,000 km of the origin. A parcel has up to
   100 owners and 100 tenants, and a lease up to 100 km and 3,650 days. An upload has up to 1,000
   parcels in 8 MiB. A change that takes more than 5 s or 256 MiB to work out is refused whole, with
