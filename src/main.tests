@@ -12,30 +12,16 @@ import ./model {
   Age, Errand, Got, Slip, among_corrections, among_receipts, among_renames, Few, Shift, Job, Late,
   Line, Model, One, Plot, Site, Step, Told, history,
 }
+import ./scenes/api {
+  acknowledge, crash_and_restart, give_role, ids_by_name, inbox, invite, is_bad_field, is_conflict,
+  join, joined, late, log_in, new_code, new_manager, one_by_one, receipt, record, rename, reset,
+  try_login,
+}
 
 with scenarios
 
 fn with_server(scene: fn()) {
   scenarios.run(main, settings: ["ADMIN_NAME=admin", "ADMIN_PASSWORD=admin password"], scene)
-}
-
-fn log_in(name: Str) -> TestClient {
-  as_user(name)
-    .with_login(anonymous().post("/login", "name={name}&password={name}+password", :form))
-}
-
-fn invite(manager: TestClient, name: Str) -> Reply {
-  manager.post("/people", json.object().put("name", name).finish())
-}
-
-fn join(invitation: Reply, password: Str) -> Reply {
-  body = json.object().put("code", invitation.text_at("code")).put("password", password)
-  anonymous().post("/join", body.finish())
-}
-
-fn joined(manager: TestClient, name: Str) -> TestClient {
-  expect join(invite(manager, name), "{name} password").status() == 200
-  log_in(name)
 }
 
 test "a code works once, for 30 days, and a name is invited once" {
@@ -54,8 +40,7 @@ test "a code works once, for 30 days, and a name is invited once" {
     people = manager.get("/people")
     expect people.json_at("items.1.has_joined") == "true"
     expect people.json_at("items.2.has_joined") == "false"
-    expect join(manager.post("/people/{bo.text_at("id")}/code", `{}`), "bo password").status()
-      == 200
+    expect join(new_code(manager, bo.text_at("id")), "bo password").status() == 200
   })
 }
 
@@ -63,11 +48,11 @@ test "a new code ends the old password and its sessions" {
   with_server(() => {
     admin = log_in("admin")
     ann = joined(admin, "ann")
-    id = admin.get("/people").text_at("items.1.id")
-    expect anonymous().post("/people/{id}/code", `{"resets_password":true}`).status() == 401
-    expect ann.post("/people/{id}/code", `{"resets_password":true}`).status() == 403
-    expect admin.post("/people/{id}/code", `{}`).status() == 409
-    invitation = admin.post("/people/{id}/code", `{"resets_password":true}`)
+    id = ids_by_name(admin)["ann"]
+    expect reset(anonymous(), id).status() == 401
+    expect reset(ann, id).status() == 403
+    expect new_code(admin, id).status() == 409
+    invitation = reset(admin, id)
     expect invitation.text_at("id") == id
     expect ann.post("/logout", "").status() == 401
     expect join(invitation, "ann password").status() == 200
@@ -86,20 +71,19 @@ test "only the admin makes managers, and a manager can't take over the admin" {
   with_server(() => {
     admin = log_in("admin")
     invitation = invite(admin, "max")
-    role = "/people/{invitation.text_at("id")}/role"
-    expect admin.put(role, `{"role":"manager"}`).status() == 409
+    max_id = invitation.text_at("id")
+    expect give_role(admin, max_id, "manager").status() == 409
     _ = join(invitation, "max password")
     expect log_in("max").get("/people").status() == 403
-    expect admin.put(role, `{"role":"manager"}`).text_at("role") == "manager"
+    expect give_role(admin, max_id, "manager").text_at("role") == "manager"
 
     manager = log_in("max")
     _ = joined(manager, "ann")
-    people = manager.get("/people")
-    (admin_id, ann_id) = (people.text_at("items.0.id"), people.text_at("items.2.id"))
-    expect manager.put("/people/{ann_id}/role", `{"role":"manager"}`).status() == 403
-    expect manager.post("/people/{admin_id}/code", `{"resets_password":true}`).status() == 403
+    ids = ids_by_name(manager)
+    expect give_role(manager, ids["ann"], "manager").status() == 403
+    expect reset(manager, ids["admin"]).status() == 403
 
-    expect admin.put(role, `{"role":"landholder"}`).status() == 200
+    expect give_role(admin, max_id, "landholder").status() == 200
     expect manager.get("/people").status() == 403
   })
 }
@@ -148,8 +132,7 @@ test "a bad parcel is refused, and the reply names its field" {
       (":7", ":1.5", "warning_days"),
     ] {
       reply = upload(admin, [square("a", 0, "ann"), square("b", 0, "ann").replace(good, bad)])
-      expect reply.status() == 400
-      expect reply.text_at("field") == "parcels[1].{field}"
+      expect is_bad_field(reply, "parcels[1].{field}")
     }
 
     expect admin.get("/parcels").int_at("items.size") == 0
@@ -198,19 +181,6 @@ fn with_farm(scene: fn(Farm)) {
       square("c", 1000, "cy"),
     ])
     scene(Farm { admin, ann, bo, cy })
-  })
-}
-
-// Each notice as its status and its parcels, as in "affected a b".
-fn inbox(person: TestClient) -> List<Text> {
-  reply = person.get("/inbox")
-  List.filled_by(reply.int_at("items.size"), i => {
-    var line = reply.text_at("items.{i}.status")
-    for j in 0..reply.int_at("items.{i}.parcels.size") {
-      line.add(" {reply.text_at("items.{i}.parcels.{j}.id")}")
-    }
-
-    line
   })
 }
 
@@ -264,8 +234,7 @@ test "bad work is refused, and nobody is told of it" {
       (plan(`{"path":[[0,0]]}`), "place.path"),
       (plan(`{"area":[[0,0],[9,0],[0,9],[9,9]]}`), "place.area"),
     ] {
-      reply = admin.post("/works", body)
-      expect reply.status() == 400 and reply.text_at("field") == field
+      expect is_bad_field(admin.post("/works", body), field)
     }
 
     expect ann.post("/works", plan(at(0, 0))).status() == 403
@@ -348,19 +317,6 @@ test "the notices of finished work stay as they were" {
     expect upload(admin, [square("a", 0, "bo")]).status() == 200
     expect inbox(ann) == ["affected a"] and inbox(bo) == []
   })
-}
-
-// Each late warning as its person and its parcel.
-fn late(manager: TestClient, query: Str = "") -> List<Text> {
-  reply = manager.get("/late-notices{query}")
-  var found = List<Text>()
-  for i in 0..reply.int_at("items.size") {
-    for j in 0..reply.int_at("items.{i}.late.size") {
-      found.push("{reply.text_at("items.{i}.person")} {reply.text_at("items.{i}.late.{j}.parcel")}")
-    }
-  }
-
-  found.sorted()
 }
 
 test "managers see whose warning came too late, by each lease's own period" {
@@ -476,8 +432,7 @@ test "small moves add up, even over a restart, and a new warning begins a new co
   with_trench(trench => {
     trench.move(on: "04-25T09:00:00", to: "04-30T11:00:00")
     expect trench.has_warned("ann", "04-01T09:00:00") and trench.lateness() == []
-    kill()
-    start([])
+    crash_and_restart()
     trench.move(on: "04-26T09:00:00", to: "04-29T15:00:00")
     expect trench.has_warned("ann", "04-26T09:00:00") and trench.lateness() == ["ann 928800"]
     trench.move(on: "04-27T09:00:00", to: "04-29T10:00:00")
@@ -568,10 +523,6 @@ fn Neighbors.change(edit self, on: Str, dig: Dig) {
   expect @admin.put("/works/{@id}", dig.json()).status() == 200
 }
 
-fn acknowledge(reader: TestClient, id: Str, version: Int) -> Reply {
-  reader.post("/inbox/{id}/acknowledge", json.object().put("version", version).finish())
-}
-
 // In the form that `in_2030` takes, or "null".
 fn time_at(reply: Reply, path: Str) -> Text {
   if reply.json_at(path) == "null" { return "null" }
@@ -608,8 +559,7 @@ test "only a version that was sent to the caller can be acknowledged" {
 
     expect acknowledge(them.admin, them.id, 1).status() == 404
     for version in [Int.min_value(), 0, 2] {
-      refusal = acknowledge(them.ann, them.id, version)
-      expect refusal.status() == 400 and refusal.text_at("field") == "version"
+      expect is_bad_field(acknowledge(them.ann, them.id, version), "version")
     }
 
     expect them.ann.get("/inbox").json_at("items.0.is_received") == "false"
@@ -626,15 +576,6 @@ test "acknowledging leaves the inbox's order and the late list alone, even for c
     expect one_by_one(ann, "/inbox?", "work") == ids.reversed()
     expect late(admin) == overdue and bo.get("/inbox").body == others
   })
-}
-
-fn receipt(person: Str, version: Int, how: Str, when: Moment, note: Str? = none) -> Text {
-  sent = json.object().put("person", person).put("version", version).put("how", how).put("at", when)
-  if note is some(text) { sent.put("note", text).finish() } else { sent.finish() }
-}
-
-fn record(manager: TestClient, id: Str, receipts: List<Text>) -> Reply {
-  manager.post("/works/{id}/receipts", "\{\"receipts\":[{receipts.join(",")}]}")
 }
 
 fn Neighbors.tell_bob(self, version: Int, how: Str, when: Str) -> Reply {
@@ -689,8 +630,7 @@ test "a manager records letters and visits, and the earliest one counts" {
       == ["1 letter 04-05T12:00:00 by admin", "2 visit 04-04T15:00:00 by admin"]
     expect them.shown("bob", "receipts.0.recorded_at").contains("2030-04-08T09:00:00")
 
-    refusal = them.tell_bob(2, "visit", "04-01T12:00:00")
-    expect refusal.status() == 400 and refusal.text_at("field") == "receipts[0].at"
+    expect is_bad_field(them.tell_bob(2, "visit", "04-01T12:00:00"), "receipts[0].at")
   })
 }
 
@@ -710,11 +650,10 @@ test "one bad receipt refuses them all, and the reply names its field" {
       (receipt("ann", 1, "letter", now + 1s), "at"),
       (receipt("ann", 1, "letter", now, "é".repeat(501)), "note"),
     ] {
-      refusal = record(them.admin, them.id, [good, bad])
-      expect refusal.status() == 400 and refusal.text_at("field") == "receipts[1].{name}"
+      expect is_bad_field(record(them.admin, them.id, [good, bad]), "receipts[1].{name}")
     }
 
-    expect record(them.admin, them.id, List.filled(1_001, good)).text_at("field") == "receipts"
+    expect is_bad_field(record(them.admin, them.id, List.filled(1_001, good)), "receipts")
     expect record(them.admin, "unknown", [good]).status() == 404
     expect record(them.ann, them.id, [good]).status() == 403
     expect record(them.admin, them.id, []).int_at("saved") == 0
@@ -839,8 +778,7 @@ test "so does an end that goes back over 24 hours in all, even over a restart" {
     them.both_get_version_1()
     them.change(on: "04-03T09:00:00", Dig { ends: "07-01T17:00:00" })
     expect them.unreached() == []
-    kill()
-    start([])
+    crash_and_restart()
     them.change(on: "04-04T09:00:00", Dig { ends: "07-01T17:00:01" })
     expect them.unreached().size == 2
     for name in ["ann", "bob"] { expect them.received_at(name) == ["04-02T10:00:00"] }
@@ -897,10 +835,6 @@ test "the pages of the unreached list have each notice once, earliest due first"
   })
 }
 
-fn rename(manager: TestClient, from: Str, to: Str) -> Reply {
-  manager.post("/parcels/{from}/rename", json.object().put("id", to).finish())
-}
-
 fn Neighbors.rename(edit self, on: Str, from: Str, to: Str) {
   @wait_until(on)
   expect rename(@admin, from, to).status() == 200
@@ -945,8 +879,7 @@ test "a renamed parcel keeps its warning and its receipt, even over a restart" {
       expect them.received_at("ann") == ["04-02T10:00:00"]
       expect them.shown("ann", "received_late") == "[]" and late(them.admin) == []
       expect them.shown("bob", "notice") == bobs and them.shown("bob", "notice.version") == "1"
-      kill()
-      start([])
+      crash_and_restart()
     }
   })
 }
@@ -1015,8 +948,7 @@ test "a rename that's refused, or to the same id, changes nothing" {
     before = paths.map(path => them.admin.get(path).body)
     expect rename(them.admin, "north", "east").status() == 409
     for id in ["12/345", "", "..", "n".repeat(65)] {
-      refusal = rename(them.admin, "north", id)
-      expect refusal.status() == 400 and refusal.text_at("field") == "id"
+      expect is_bad_field(rename(them.admin, "north", id), "id")
     }
 
     same = rename(them.admin, "north", "north")
@@ -1049,8 +981,7 @@ test "once work has begun, a rename neither repeats a late warning nor wipes one
     wait(day * 2)
     expect admin.delete("/parcels/b").status() == 204
     expect rename(admin, "a", "b").status() == 200
-    kill()
-    start([])
+    crash_and_restart()
     expect late(admin) == ["ann b", "ann b", "bo b"]
 
     expect admin.put(path, plan(at(100, 50), "03-20")).status() == 200
@@ -1108,14 +1039,6 @@ fn Neighbors.seconds_late(self, name: Str) -> List<Int> {
     reply.int_at("{item}.late.size"),
     i => reply.int_at("{item}.late.{i}.seconds_late"),
   )
-}
-
-fn is_bad_field(reply: Reply, name: Str) -> Bool {
-  reply.status() == 400 and reply.text_at("field") == name
-}
-
-fn is_conflict(reply: Reply, code: Str) -> Bool {
-  reply.status() == 409 and reply.text_at("error") == code
 }
 
 test "an edit with last year in both dates is refused, and work can still finish early" {
@@ -1335,8 +1258,7 @@ test "an announcement that's repeated within a week, even after a restart, is on
       them.wait_until(today)
       reply = announce_on_north(them.admin)
       expect reply.status() == 201 and reply.text_at("id") == them.id
-      kill()
-      start([])
+      crash_and_restart()
     }
 
     expect one_by_one(them.admin, "/works?", "id") == [them.id]
@@ -1369,8 +1291,7 @@ test "a late warning is listed once, at its worst, however the start and the lea
     entry = them.shown("cy", "late")
     them.let_north(on: "05-02T11:00:00", 14, ["bob", "cy"])
     expect them.shown("cy", "late") == entry
-    kill()
-    start([])
+    crash_and_restart()
     expect them.shown("cy", "late") == entry and late(them.admin) == ["cy north"]
 
     // So it is once the work has finished, and in every list.
@@ -1390,18 +1311,6 @@ test "a warning that's dated afresh has a late entry of its own" {
     expect them.seconds_late("cy") == [1_303_200, 1_476_000]
     expect late(them.admin) == ["cy north", "cy north"]
   })
-}
-
-// Follows `next` with one item on each page, and returns that field of each.
-fn one_by_one(client: TestClient, path: Str, field: Str) -> List<Text> {
-  var found = List<Text>(), from = ""
-  loop {
-    page = client.get("{path}limit=1&from={from}")
-    expect page.int_at("items.size") == 1
-    found.push(page.text_at("items.0.{field}"))
-    if page.json_at("next") == "null" { return found }
-    from = page.text_at("next")
-  }
 }
 
 test "the pages of the late list have each late notice once, newest work first" {
@@ -1500,8 +1409,7 @@ test "whatever fails, work is saved with its notices, and a retry doesn't send t
     }
 
     for i in 0..2 { expect announce_once(admin, i).status() == 201 }
-    kill()
-    start([])
+    crash_and_restart()
     expect inbox(ann) == ["affected a b", "affected a b"]
     expect inbox(bo) == ["affected b", "affected b"]
   })
@@ -1537,8 +1445,7 @@ test "whatever fails, a batch of receipts is saved whole or not at all, and a re
     if reply.end is :status(200) { expect saved == 1 }
 
     expect record(admin, them.id, letters).int_at("saved") == 2 - 2 * saved
-    kill()
-    start([])
+    crash_and_restart()
     expect them.receipts("ann").size == 1 and them.unreached() == []
   })
 }
@@ -1577,29 +1484,19 @@ test "whatever fails, a rename is saved with its notices, and a retry doesn't se
     expect inbox(ann) == ["affected a {id}"] and inbox(bo) == ["affected {id}"]
 
     expect rename(retrying, "b", "d").status() == 200
-    kill()
-    start([])
+    crash_and_restart()
     expect inbox(bo) == ["affected d"] and bo.get("/inbox").int_at("items.0.version") == 2
   })
-}
-
-// Also returns the path of their role.
-fn new_manager(admin: TestClient, name: Str) -> (TestClient, Text) {
-  invitation = invite(admin, name)
-  _ = join(invitation, "{name} password")
-  role = "/people/{invitation.text_at("id")}/role"
-  expect admin.put(role, `{"role":"manager"}`).status() == 200
-  (log_in(name), role)
 }
 
 test "a manager's unused codes end with their role" {
   with_server(() => {
     admin = log_in("admin")
-    (manager, role) = new_manager(admin, "max")
+    (manager, max_id) = new_manager(admin, "max")
     invitation = invite(manager, "ann")
-    _ = admin.put(role, `{"role":"landholder"}`)
+    _ = give_role(admin, max_id, "landholder")
     expect join(invitation, "ann password").status() == 403
-    replacement = admin.post("/people/{invitation.text_at("id")}/code", `{}`)
+    replacement = new_code(admin, invitation.text_at("id"))
     expect join(replacement, "ann password").status() == 200
   })
 }
@@ -1607,10 +1504,10 @@ test "a manager's unused codes end with their role" {
 test "a code that ended with its manager's role doesn't come back with the role" {
   with_server(() => {
     admin = log_in("admin")
-    (manager, role) = new_manager(admin, "max")
+    (manager, max_id) = new_manager(admin, "max")
     invitation = invite(manager, "ann")
-    expect admin.put(role, `{"role":"landholder"}`).status() == 200
-    expect admin.put(role, `{"role":"manager"}`).status() == 200
+    expect give_role(admin, max_id, "landholder").status() == 200
+    expect give_role(admin, max_id, "manager").status() == 200
     expect join(invitation, "a thief's password").status() == 403
   })
 }
@@ -1622,24 +1519,24 @@ test "a code works just if its maker has been a manager ever since" {
   steps = [each(CodeStep.all), each(CodeStep.all), each(CodeStep.all)]
   with_server(() => {
     admin = log_in("admin")
-    (manager, role) = new_manager(admin, "max")
+    (manager, max_id) = new_manager(admin, "max")
     var latest = invite(manager, "ann"), is_from_max = true, has_role = true, has_ended = false
-    path = "/people/{latest.text_at("id")}/code"
+    id = latest.text_at("id")
     for step in steps {
       match step {
         :demote_max => {
-          expect admin.put(role, `{"role":"landholder"}`).status() == 200
+          expect give_role(admin, max_id, "landholder").status() == 200
           has_role = false
           if is_from_max { has_ended = true }
         }
         :promote_max => {
-          expect admin.put(role, `{"role":"manager"}`).status() == 200
+          expect give_role(admin, max_id, "manager").status() == 200
           has_role = true
         }
-        :code_from_max if not has_role => expect manager.post(path, `{}`).status() == 403
+        :code_from_max if not has_role => expect new_code(manager, id).status() == 403
         :code_from_max | :code_from_admin => {
           is_from_max = step is :code_from_max
-          latest = if is_from_max { manager.post(path, `{}`) } else { admin.post(path, `{}`) }
+          latest = if is_from_max { new_code(manager, id) } else { new_code(admin, id) }
           has_ended = false
         }
       }
@@ -1703,23 +1600,11 @@ test "for 7 days, a repeat of any write is answered as it is at once, and change
     before = paths.map(path => farm.admin.get(path).body)
     at_once = repeat_all(made)
     wait(age)
-    if restarts {
-      kill()
-      start([])
-    }
+    if restarts { crash_and_restart() }
 
     for i, answer in repeat_all(made) { expect answer == at_once[i] }
     expect paths.map(path => farm.admin.get(path).body) == before
   })
-}
-
-fn id_of(admin: TestClient, name: Str) -> Text {
-  people = admin.get("/people")
-  for i in 0..people.int_at("items.size") {
-    if people.text_at("items.{i}.name") == name { return people.text_at("items.{i}.id") }
-  }
-
-  panic("nobody has that name")
 }
 
 test "only someone of a higher role can take over an account" {
@@ -1735,14 +1620,13 @@ test "only someone of a higher role can take over an account" {
     admin = log_in("admin")
     for name in ["ann", "bo"] { _ = joined(admin, name) }
     for name in ["max", "mel"] { _ = new_manager(admin, name) }
-    (path, session) = ("/people/{id_of(admin, target)}/code", log_in(target))
-    expect anonymous().post(path, `{"resets_password":true}`).status() == 401
+    (id, session) = (ids_by_name(admin)[target], log_in(target))
+    expect reset(anonymous(), id).status() == 401
 
-    reply = log_in(caller).post(path, `{"resets_password":true}`)
+    reply = reset(log_in(caller), id)
     expect reply.status() == if is_allowed { 201 } else { 403 }
     expect session.get("/inbox").status() == if is_allowed { 401 } else { 200 }
-    login = anonymous().post("/login", "name={target}&password={target}+password", :form)
-    expect login.status() == if is_allowed { 401 } else { 200 }
+    expect try_login(target).status() == if is_allowed { 401 } else { 200 }
   })
 }
 
@@ -1750,9 +1634,9 @@ test "a new code ends the one before it, and the person keeps their inbox" {
   with_farm(Farm { admin, .. } => {
     _ = admin.post("/works", plan(at(0, 50)))
     (manager, _) = new_manager(admin, "max")
-    path = "/people/{id_of(admin, "ann")}/code"
-    first = manager.post(path, `{"resets_password":true}`)
-    second = admin.post(path, `{}`)
+    id = ids_by_name(admin)["ann"]
+    first = reset(manager, id)
+    second = new_code(admin, id)
     expect join(first, "the manager's choice").status() == 403
     expect join(second, "ann password").status() == 200
     expect join(first, "the manager's choice").status() == 403
@@ -1763,15 +1647,15 @@ test "a new code ends the one before it, and the person keeps their inbox" {
 // This is a limit that the owner has accepted (NOTES.md).
 test "a password that was set with a manager's code outlasts that manager's role" {
   with_farm(Farm { admin, .. } => {
-    (manager, role) = new_manager(admin, "max")
-    path = "/people/{id_of(admin, "ann")}/code"
-    expect join(manager.post(path, `{"resets_password":true}`), "ann password").status() == 200
-    expect admin.put(role, `{"role":"landholder"}`).status() == 200
+    (manager, max_id) = new_manager(admin, "max")
+    id = ids_by_name(admin)["ann"]
+    expect join(reset(manager, id), "ann password").status() == 200
+    expect give_role(admin, max_id, "landholder").status() == 200
     _ = admin.post("/works", plan(at(0, 50)))
     session = log_in("ann")
     expect inbox(session) == ["affected a"]
 
-    expect admin.post(path, `{"resets_password":true}`).status() == 201
+    expect reset(admin, id).status() == 201
     expect session.get("/inbox").status() == 401
   })
 }
@@ -1782,12 +1666,11 @@ test "when joining races with a new code, just one of them works" {
     invitation = invite(admin, "ann")
     statuses = simulate(only: [], () => tasks.map_index(2, i => match i {
       0 => join(invitation, "ann password").status()
-      else => admin.post("/people/{invitation.text_at("id")}/code", `{}`).status()
+      else => new_code(admin, invitation.text_at("id")).status()
     }))
 
     expect statuses == [200, 409] or statuses == [403, 201]
-    login = anonymous().post("/login", "name=ann&password=ann+password", :form)
-    expect login.status() == if statuses[0] == 200 { 200 } else { 401 }
+    expect try_login("ann").status() == if statuses[0] == 200 { 200 } else { 401 }
   })
 }
 
@@ -1803,18 +1686,6 @@ fn with_admins(names: [Str], scene: fn()) {
   })
 }
 
-fn give_role(admin: TestClient, name: Str, role: Str) -> Reply {
-  admin.put("/people/{id_of(admin, name)}/role", json.object().put("role", role).finish())
-}
-
-fn reset(admin: TestClient, name: Str) -> Reply {
-  admin.post("/people/{id_of(admin, name)}/code", `{"resets_password":true}`)
-}
-
-fn try_login(name: Str) -> Reply {
-  anonymous().post("/login", "name={name}&password={name}+password", :form)
-}
-
 // Everyone's, in the order that they were added.
 fn roles(admin: TestClient) -> List<Text> { one_by_one(admin, "/people?", "role") }
 
@@ -1825,12 +1696,13 @@ test "a newer admin can demote an older one, whose codes end, and no restart und
     invitation = invite(first, "cyd")
     restart_with_admin("second")
     second = log_in("second")
+    ids = ids_by_name(second)
     for caller in [first, second] {
-      expect give_role(caller, "second", role).status() == 403
-      expect reset(caller, "second").status() == 403
+      expect give_role(caller, ids["second"], role).status() == 403
+      expect reset(caller, ids["second"]).status() == 403
     }
 
-    expect give_role(second, "first", role).status() == 200
+    expect give_role(second, ids["first"], role).status() == 200
     expect first.get("/works").status() == if role == "manager" { 200 } else { 403 }
     expect join(invitation, "cyd password").status() == 403
     for name in ["first", "FIRST"] {
@@ -1843,12 +1715,13 @@ test "a newer admin can demote an older one, whose codes end, and no restart und
 test "a newer admin can reset an older one, and no restart changes a rank or undoes it" {
   with_admins(["first", "second", "third", "first"], () => {
     (first, second, third) = (log_in("first"), log_in("second"), log_in("third"))
+    ids = ids_by_name(first)
     expect roles(first) == ["admin", "admin", "admin"]
     for name in ["first", "second", "third"] { expect try_login(name).int_at("role") == 2 }
-    expect reset(second, "third").status() == 403
-    for name in ["second", "third"] { expect reset(first, name).status() == 403 }
+    expect reset(second, ids["third"]).status() == 403
+    for name in ["second", "third"] { expect reset(first, ids[name]).status() == 403 }
 
-    invitation = reset(third, "second")
+    invitation = reset(third, ids["second"])
     expect invitation.status() == 201
     expect try_login("second").status() == 401 and second.get("/works").status() == 401
     restart_with_admin("second")
@@ -1856,8 +1729,8 @@ test "a newer admin can reset an older one, and no restart changes a rank or und
 
     // They come back with the rank that they had.
     expect join(invitation, "second password").status() == 200
-    expect reset(log_in("second"), "third").status() == 403
-    expect reset(log_in("second"), "first").status() == 201
+    expect reset(log_in("second"), ids["third"]).status() == 403
+    expect reset(log_in("second"), ids["first"]).status() == 201
   })
 }
 
@@ -1878,7 +1751,8 @@ test "starting with the name of a landholder, a manager or someone invited adds 
 
 test "starting with an old name logs a warning just if it isn't an admin's" {
   with_admins(["first", "second", "third"], () => {
-    expect give_role(log_in("third"), "first", "manager").status() == 200
+    third = log_in("third")
+    expect give_role(third, ids_by_name(third)["first"], "manager").status() == 200
     for name in ["first", "second", "third"] {
       since = checkpoint()
       restart_with_admin(name)
@@ -1894,13 +1768,9 @@ test "an admin can demote or reset just the older admins, even one who's been re
   action = each("landholder", "manager", "reset")
   with_admins(names, () => {
     (admin, newest) = (log_in(names[caller]), log_in("fourth"))
-    if was_reset { expect reset(newest, names[target]).status() == 201 }
-    reply = if action == "reset" {
-      reset(admin, names[target])
-    } else {
-      give_role(admin, names[target], action)
-    }
-
+    id = ids_by_name(newest)[names[target]]
+    if was_reset { expect reset(newest, id).status() == 201 }
+    reply = if action == "reset" { reset(admin, id) } else { give_role(admin, id, action) }
     expect reply.status() == match action {
       _ if caller <= target => 403
       "reset" => 201
@@ -1917,21 +1787,25 @@ test "an admin can demote or reset just the older admins, even one who's been re
 test "a new admin outranks the rest even after older ones have gone" {
   with_admins(["first", "second", "third"], () => {
     third = log_in("third")
-    for name in ["first", "second"] { expect give_role(third, name, "landholder").status() == 200 }
+    for name in ["first", "second"] {
+      expect give_role(third, ids_by_name(third)[name], "landholder").status() == 200
+    }
+
     restart_with_admin("fourth")
-    expect give_role(third, "fourth", "landholder").status() == 403
-    expect give_role(log_in("fourth"), "third", "landholder").status() == 200
+    ids = ids_by_name(third)
+    expect give_role(third, ids["fourth"], "landholder").status() == 403
+    expect give_role(log_in("fourth"), ids["third"], "landholder").status() == 200
   })
 }
 
 test "an admin who races with being shut out is left with no way in" {
   with_admins(["first", "second"], () => {
     (first, second) = (log_in("first"), log_in("second"))
-    (older, newer) = (id_of(first, "first"), id_of(first, "second"))
+    ids = ids_by_name(first)
     replies = simulate(only: [], () => tasks.map_index(3, i => match i {
       0 => invite(first, "cyd")
-      1 => first.put("/people/{newer}/role", `{"role":"landholder"}`)
-      else => second.put("/people/{older}/role", `{"role":"landholder"}`)
+      1 => give_role(first, ids["second"], "landholder")
+      else => give_role(second, ids["first"], "landholder")
     }))
 
     expect replies[1].status() == 403 and replies[2].status() == 200
@@ -1943,7 +1817,7 @@ test "an admin who races with being shut out is left with no way in" {
 
     expect last_try.status() == 403
 
-    expect reset(second, "first").status() == 201
+    expect reset(second, ids["first"]).status() == 201
     expect first.get("/inbox").status() == 401 and try_login("first").status() == 401
   })
 }
@@ -1964,13 +1838,14 @@ test "admins from before there were ranks are equals, and a new one outranks the
   scenarios.run(main_after_old_release, autostart: false, () => {
     for name in ["first", "second"] { start(["OLD_NAME={name}", "OLD_PASSWORD={name} password"]) }
     restart_with_admin("third")
+    ids = ids_by_name(log_in("third"))
     for (caller, target) in [("first", "second"), ("second", "first"), ("second", "third")] {
-      expect give_role(log_in(caller), target, "landholder").status() == 403
-      expect reset(log_in(caller), target).status() == 403
+      expect give_role(log_in(caller), ids[target], "landholder").status() == 403
+      expect reset(log_in(caller), ids[target]).status() == 403
     }
 
-    expect reset(log_in("third"), "first").status() == 201
-    expect give_role(log_in("third"), "second", "manager").status() == 200
+    expect reset(log_in("third"), ids["first"]).status() == 201
+    expect give_role(log_in("third"), ids["second"], "manager").status() == 200
   })
 }
 
@@ -1978,13 +1853,11 @@ test "admins from before there were ranks are equals, and a new one outranks the
 fn set_up_landholder(name: Str) -> Customer {
   admin = log_in("admin")
   (person, spare) = (joined(admin, name), log_in(name))
-  (manager, role) = new_manager(admin, "{name}-manager")
+  (manager, manager_id) = new_manager(admin, "{name}-manager")
 
   // The access test copies these. Left to itself, it would reset its own people's passwords.
   partner = invite(admin, "{name}-partner").text_at("id")
-  for body in [`{}`, `{"resets_password":true}`] {
-    expect admin.post("/people/{partner}/code", body).status() == 201
-  }
+  expect new_code(admin, partner).status() == 201 and reset(admin, partner).status() == 201
 
   owners = "\"{name}\",\"{name}-partner\""
   x = 10_000 * admin.get("/people").int_at("items.size")
@@ -1996,7 +1869,7 @@ fn set_up_landholder(name: Str) -> Customer {
 
   id = admin.post("/works", plan(at(x, 0)).replace("Crane", name)).text_at("id")
   _ = admin.put("/works/{id}", plan(at(x, 50), "03-02").replace("Crane", name))
-  expect person.post("/inbox/{id}/acknowledge", `{"version":1}`).status() == 200
+  expect acknowledge(person, id, 1).status() == 200
   letter = receipt(name, 2, "letter", Clock.now(), "Left at {name}'s gate")
   expect record(admin, id, [letter]).status() == 200
   Customer {
@@ -2005,7 +1878,7 @@ fn set_up_landholder(name: Str) -> Customer {
     staff_only: ["/people/*", "/parcels/*", "/works/*", "/late-notices", "/unreached"],
     leavers: [
       (spare, spare.new_request("POST", "/logout", "")),
-      (manager, admin.new_request("PUT", role, `{"role":"landholder"}`)),
+      (manager, admin.new_request("PUT", "/people/{manager_id}/role", `{"role":"landholder"}`)),
     ],
   }
 }
@@ -2327,8 +2200,7 @@ fn expect_same_through_routes(is_early: Bool, steps: [Step]) {
       for person, client in clients { expect_inbox(client, person, model, ids) }
     }
 
-    kill()
-    start([])
+    crash_and_restart()
     expect_managers_see(admin, model, ids)
   })
 }
