@@ -15,7 +15,10 @@ import ./model {
 import ./scenes/api {
   acknowledge, crash_and_restart, give_role, ids_by_name, inbox, invite, is_bad_field, is_conflict,
   join, joined, late, log_in, new_code, new_manager, one_by_one, receipt, record, rename, reset,
-  try_login,
+  try_login, upload,
+}
+import ./scenes/bodies {
+  Land, batch, east, far_east, north, rectangle, square_a, square_b, square_c,
 }
 
 with scenarios
@@ -88,22 +91,11 @@ test "only the admin makes managers, and a manager can't take over the admin" {
   })
 }
 
-// A 100 m square whose lower left corner is at (x, 0). Its lease agrees 50 m and 7 days.
-fn square(id: Str, x: Int, owner: Str, tenants: List<Text> = []) -> Text {
-  outline = "[[{x},0],[{x + 100},0],[{x + 100},100],[{x},100]]"
-  holders = "\"owners\":[\"{owner}\"],\"tenants\":{json.encode(tenants)}"
-  "\{\"id\":\"{id}\",\"outline\":{outline},{holders},\"notice_distance\":50,\"warning_days\":7}"
-}
-
-fn upload(manager: TestClient, parcels: List<Text>) -> Reply {
-  manager.post("/parcels", "\{\"parcels\":[{parcels.join(",")}]}")
-}
-
 test "only a manager can upload parcels" {
   with_server(() => {
     admin = log_in("admin")
     ann = joined(admin, "ann")
-    parcels: List<Text> = [square("a", 0, "ann"), square("b", 100, "ann")]
+    parcels: List<Land> = [square_a, Land { ..square_b, tenants: [] }]
     expect upload(anonymous(), parcels).status() == 401
     expect upload(ann, parcels).status() == 403
     expect upload(admin, parcels).int_at("saved") == 2
@@ -114,24 +106,24 @@ test "a bad parcel is refused, and the reply names its field" {
   with_server(() => {
     admin = log_in("admin")
     _ = invite(admin, "ann")
-    for (good, bad, field) in [
-      (`"b"`, `"a"`, "id"),
-      (`"b"`, `".."`, "id"),
-      (`["ann"]`, `["ann","nobody"]`, "owners[1]"),
-      (`["ann"]`, "[]", "owners"),
-      ("[]", `["nobody"]`, "tenants[0]"),
-      ("[]", "null", "tenants"),
-      ("[0,0],[100,0],", "", "outline"),
-      ("[0,0],[100,0]", "[100,0],[0,0]", "outline"),
-      ("[0,0],[100,0]", "[50,100]", "outline"),
-      ("[0,100]", "[100,0]", "outline"),
-      ("[0,0],[100,0]", "[100,0],[0,0],[50,50]", "outline"),
-      ("[0,0]", "[0,0.0001]", "outline[0][1]"),
-      ("[0,0]", "[100000000.001,0]", "outline[0][0]"),
-      (":50", ":-1", "notice_distance"),
-      (":7", ":1.5", "warning_days"),
+    for (name, bad, field) in [
+      ("id", `"a"`, "id"),
+      ("id", `".."`, "id"),
+      ("owners", `["ann","nobody"]`, "owners[1]"),
+      ("owners", "[]", "owners"),
+      ("tenants", `["nobody"]`, "tenants[0]"),
+      ("tenants", "null", "tenants"),
+      ("outline", "[[100,100],[0,100]]", "outline"),
+      ("outline", "[[100,0],[0,0],[100,100],[0,100]]", "outline"),
+      ("outline", "[[50,100],[100,100],[0,100]]", "outline"),
+      ("outline", "[[0,0],[100,0],[100,100],[100,0]]", "outline"),
+      ("outline", "[[100,0],[0,0],[50,50],[100,100],[0,100]]", "outline"),
+      ("outline", "[[0,0.0001],[100,0],[100,100],[0,100]]", "outline[0][1]"),
+      ("outline", "[[100000000.001,0],[100,0],[100,100],[0,100]]", "outline[0][0]"),
+      ("notice_distance", "-1", "notice_distance"),
+      ("warning_days", "1.5", "warning_days"),
     ] {
-      reply = upload(admin, [square("a", 0, "ann"), square("b", 0, "ann").replace(good, bad)])
+      reply = upload(admin, [square_a, Land { ..square_a, id: "b", raw: [(name, bad)] }])
       expect is_bad_field(reply, "parcels[1].{field}")
     }
 
@@ -143,7 +135,7 @@ test "parcels can be listed, sent back edited, and removed" {
   with_server(() => {
     admin = log_in("admin")
     for name in ["ann", "bo"] { _ = invite(admin, name) }
-    _ = upload(admin, [square("b", 100, "ANN", ["bo", "bo"]), square("a", 0, "ann")])
+    _ = upload(admin, [Land { ..square_b, owners: ["ANN"], tenants: ["bo", "bo"] }, square_a])
     first = admin.get("/parcels?limit=1")
     expect first.text_at("items.0.id") == "a"
     second = admin.get("/parcels?from={first.text_at("next")}")
@@ -151,7 +143,7 @@ test "parcels can be listed, sent back edited, and removed" {
     expect second.json_at("items.0.tenants") == `["bo"]`
 
     edited = admin.get("/parcels/b").body.replace("200.000", "250.125")
-    expect upload(admin, [edited]).status() == 200
+    expect admin.post("/parcels", batch("parcels", [edited])).status() == 200
     expect admin.get("/parcels/b").body == edited
 
     expect admin.delete("/parcels/b").status() == 204
@@ -175,11 +167,7 @@ fn with_farm(scene: fn(Farm)) {
   with_server(() => {
     admin = log_in("admin")
     (ann, bo, cy) = (joined(admin, "ann"), joined(admin, "bo"), joined(admin, "cy"))
-    _ = upload(admin, [
-      square("a", 0, "ann"),
-      square("b", 100, "ann", ["bo"]),
-      square("c", 1000, "cy"),
-    ])
+    _ = upload(admin, [square_a, square_b, square_c])
     scene(Farm { admin, ann, bo, cy })
   })
 }
@@ -217,7 +205,7 @@ test "someone who joins later finds their notice waiting" {
   with_server(() => {
     admin = log_in("admin")
     invitation = invite(admin, "ann")
-    _ = upload(admin, [square("a", 0, "ann")])
+    _ = upload(admin, [square_a])
     _ = admin.post("/works", plan(at(0, 0)))
     _ = join(invitation, "ann password")
     expect inbox(log_in("ann")) == ["affected a"]
@@ -299,11 +287,11 @@ test "the notices of open work follow changes to parcels" {
     _ = admin.post("/works", plan(at(100, 50)))
     told = ann.get("/inbox").body
     wait(day)
-    _ = upload(admin, [square("b", 100, "ann", ["cy"])])
+    _ = upload(admin, [Land { ..square_b, tenants: ["cy"] }])
     expect inbox(bo) == ["no_longer_affected"] and inbox(cy) == ["affected b"]
     expect ann.get("/inbox").body == told
 
-    _ = upload(admin, [square("c", 1000, "cy").replace(":50", ":900")])
+    _ = upload(admin, [Land { ..square_c, notice_distance: 900 }])
     expect inbox(cy) == ["affected b c"]
     _ = admin.delete("/parcels/b")
     expect inbox(ann) == ["affected a"] and inbox(cy) == ["affected c"]
@@ -314,14 +302,14 @@ test "the notices of finished work stay as they were" {
   with_farm(Farm { admin, ann, bo, .. } => {
     _ = admin.post("/works", plan(at(0, 50)))
     wait(day * 25)
-    expect upload(admin, [square("a", 0, "bo")]).status() == 200
+    expect upload(admin, [Land { ..square_a, owners: ["bo"] }]).status() == 200
     expect inbox(ann) == ["affected a"] and inbox(bo) == []
   })
 }
 
 test "managers see whose warning came too late, by each lease's own period" {
   with_farm(Farm { admin, ann, .. } => {
-    _ = upload(admin, [square("b", 100, "ann", ["bo"]).replace(":7", ":21")])
+    _ = upload(admin, [Land { ..square_b, warning_days: 21 }])
     in_time = admin.post("/works", plan(at(1000, 50))).text_at("id")
     work = admin.post("/works", plan(at(100, 50)))
     id = work.text_at("id")
@@ -365,7 +353,7 @@ fn starting(when: Str) -> Text {
 }
 
 fn let_field(admin: TestClient, tenants: List<Text>) {
-  expect upload(admin, [square("a", 0, "ann", tenants).replace(":7", ":14")]).status() == 200
+  expect upload(admin, [Land { ..north, tenants }]).status() == 200
 }
 
 // Work inside Ann's parcel, whose lease agrees 14 days. It's announced for 1 May at 07:00.
@@ -487,23 +475,12 @@ fn Dig.json(self) -> Text {
     .finish()
 }
 
-fn field(id: Str, x: Int, owner: Str, days: Int, tenants: List<Text> = []) -> Text {
-  json.object()
-    .put("id", id)
-    .put("outline", [(x, 0), (x + 400, 0), (x + 400, 300), (x, 300)])
-    .put("owners", [owner])
-    .put("tenants", tenants)
-    .put("notice_distance", 50)
-    .put("warning_days", days)
-    .finish()
-}
-
 fn with_neighbors(scene: fn(edit Neighbors)) {
   with_server(() => {
     admin = log_in("admin")
     var them = Neighbors { id: "", admin, ann: joined(admin, "ann") }
     _ = invite(admin, "bob")
-    _ = upload(admin, [field("north", 0, "ann", 14), field("east", 460, "bob", 7)])
+    _ = upload(admin, [north, east])
     them.wait_until("04-01T09:00:00")
     them.id = them.admin.post("/works", Dig {}.json()).text_at("id")
     scene(edit them)
@@ -740,7 +717,7 @@ test "a nearer parcel or a new one is news, which a receipt for an older version
     expect them.received_at("ann") == ["04-02T10:00:00"]
 
     them.wait_until("04-04T09:00:00")
-    expect upload(them.admin, [field("east", 460, "bob", 7, ["ann"])]).status() == 200
+    expect upload(them.admin, [Land { ..east, tenants: ["ann"] }]).status() == 200
     expect them.shown("ann", "notice.version") == "3"
       and them.shown("ann", "notice.revision") == "2"
     expect them.shown("bob", "notice.version") == "2"
@@ -902,7 +879,7 @@ test "a rename leaves its holder unreached, and a receipt for the version before
 test "each holder hears of a rename, and keeps their own warning" {
   with_ann_reached(them => {
     them.wait_until("04-03T09:00:00")
-    expect upload(them.admin, [field("east", 460, "bob", 7, ["ann"])]).status() == 200
+    expect upload(them.admin, [Land { ..east, tenants: ["ann"] }]).status() == 200
     them.rename(on: "04-04T09:00:00", "east", "west")
     expect them.shown("bob", "notice.version") == "2" and them.shown("ann", "notice.version") == "3"
     expect them.warnings("ann") == ["north owner 04-01T09:00:00", "west tenant 04-03T09:00:00"]
@@ -929,8 +906,8 @@ test "a parcel that's uploaded under the old id is a different one" {
   with_ann_reached(them => {
     them.rename(on: "04-03T09:00:00", "north", "n2")
     them.admin = admin_at("04-20T09:00:00")
-    strip = `{"id":"north","outline":[[410,200],[450,200],[450,300],[410,300]],"owners":["ann"],`
-      + `"notice_distance":50,"warning_days":14}`
+    outline: List<(Int, Int)> = [(410, 200), (450, 200), (450, 300), (410, 300)]
+    strip = Land { ..north, outline, tenants: none }
     expect upload(them.admin, [strip]).status() == 200
 
     // That was half a second before 09:00, and lateness is rounded up.
@@ -961,7 +938,7 @@ test "a rename that's refused, or to the same id, changes nothing" {
 
 test "a rename sends each notice of open work once, and leaves closed work as it was" {
   with_farm(Farm { admin, bo, .. } => {
-    _ = upload(admin, [square("b", 100, "bo", ["bo"])])
+    _ = upload(admin, [Land { ..square_b, owners: ["bo"] }])
     ids = ["03-03", "03-25", "03-25", "03-25"].map(
       ends => admin.post("/works", plan(at(200, 50), "03-02", ends)).text_at("id")
     )
@@ -1010,14 +987,14 @@ fn announce_on_north(manager: TestClient) -> Reply {
   manager.with_header("idempotency-key", "k1").post("/works", on_north.json())
 }
 
-// These neighbors are further apart. Ann owns north, which Bob rents, and Cy owns east, from 1000.
+// These neighbors are further apart. Ann owns north, which Bob rents, and Cy owns far east.
 // Both leases agree 14 days. The work is inside north, and has the same times as above.
 fn with_tenant(scene: fn(edit Neighbors)) {
   with_server(() => {
     admin = log_in("admin")
     var them = Neighbors { id: "", admin, ann: joined(admin, "ann") }
     for name in ["bob", "cy"] { _ = invite(admin, name) }
-    _ = upload(admin, [field("north", 0, "ann", 14, ["bob"]), field("east", 1000, "cy", 14)])
+    _ = upload(admin, [Land { ..north, tenants: ["bob"] }, far_east])
     them.wait_until("04-01T09:00:00")
     them.id = announce_on_north(them.admin).text_at("id")
     scene(edit them)
@@ -1073,22 +1050,18 @@ test "moving the start and finishing the work take two edits" {
   })
 }
 
-fn without_tenants(id: Str, x: Int, owner: Str) -> Text {
-  field(id, x, owner, 14).replace(`"tenants":[],`, "")
-}
-
 test "an upload that leaves out tenants is refused whole, and an empty list removes them" {
   with_tenant(them => {
-    east = without_tenants("east", 1000, "cy").replace(":50", ":1000")
+    wider = Land { ..far_east, tenants: none, notice_distance: 1000 }
     before = them.everything()
-    refusal = upload(them.admin, [east, without_tenants("north", 0, "ann")])
+    refusal = upload(them.admin, [wider, Land { ..north, tenants: none }])
     expect is_bad_field(refusal, "parcels[1].tenants") and them.everything() == before
     expect them.shown("bob", "notice.version") == "1"
     expect them.admin.get("/works/{them.id}").int_at("people_told") == 2
 
-    expect upload(them.admin, [east]).status() == 200
+    expect upload(them.admin, [wider]).status() == 200
     expect them.shown("cy", "notice.parcels.0.distance") == "900.000"
-    expect upload(them.admin, [field("north", 0, "ann", 14, [])]).status() == 200
+    expect upload(them.admin, [Land { ..north, tenants: [] }]).status() == 200
     expect them.shown("bob", "notice.status") == `"no_longer_affected"`
   })
 }
@@ -1103,22 +1076,23 @@ test "any upload is refused at the first parcel that would lose tenants by leavi
     for name in ["ann", "bo", "cy"] { _ = invite(admin, name) }
 
     // Each is sent with Cy as its tenant, with an empty list or with none. Their ids go backward.
-    var batch = List<Text>()
+    var sent = List<Land>()
     for i, (was, names_cy) in parcels {
       id = "p{9 - i}"
       if was is not :no_parcel {
-        _ = upload(admin, [field(id, 0, "ann", 7, if was is :let_to_bo { ["bo"] } else { [] })])
+        tenants: List<Text> = if was is :let_to_bo { ["bo"] } else { [] }
+        _ = upload(admin, [Land { ..north, id, tenants, warning_days: 7 }])
       }
 
-      batch.push(match names_cy {
-        none => without_tenants(id, 0, "ann")
-        some(true) => field(id, 0, "ann", 14, ["cy"])
-        some(false) => field(id, 0, "ann", 14, [])
+      sent.push(match names_cy {
+        none => Land { ..north, id, tenants: none }
+        some(true) => Land { ..north, id, tenants: ["cy"] }
+        some(false) => Land { ..north, id, tenants: [] }
       })
     }
 
     before = admin.get("/parcels").body
-    reply = upload(admin, batch)
+    reply = upload(admin, sent)
     if parcels.find_where(it => it is (:let_to_bo, none)) is some(first) {
       expect is_bad_field(reply, "parcels[{first}].tenants")
         and admin.get("/parcels").body == before
@@ -1136,8 +1110,8 @@ test "any upload is refused at the first parcel that would lose tenants by leavi
 test "when an upload with no list races with one that adds a tenant, the tenant stays" {
   with_farm(Farm { admin, .. } => {
     statuses = simulate(only: [], () => tasks.map_index(2, i => match i {
-      0 => upload(admin, [field("a", 0, "ann", 14, ["bo"])]).status()
-      else => upload(admin, [without_tenants("a", 0, "ann")]).status()
+      0 => upload(admin, [Land { ..north, id: "a", tenants: ["bo"] }]).status()
+      else => upload(admin, [Land { ..north, id: "a", tenants: none }]).status()
     }))
 
     expect statuses == [200, 200] or statuses == [200, 400]
@@ -1268,7 +1242,7 @@ test "an announcement that's repeated within a week, even after a restart, is on
 
 fn Neighbors.let_north(edit self, on: Str, days: Int, tenants: List<Text>) {
   @admin = admin_at(on)
-  expect upload(@admin, [field("north", 0, "ann", days, tenants)]).status() == 200
+  expect upload(@admin, [Land { ..north, warning_days: days, tenants }]).status() == 200
 }
 
 fn Neighbors.correct_start(self, to: Str) {
@@ -1344,7 +1318,7 @@ test "a move at the last minute is late only for those who are newly affected" {
 
     // Once it has begun, neither a shorter lease nor a cancellation hides that.
     wait(day * 3)
-    _ = upload(admin, [square("b", 100, "ann", ["bo"]).replace(":7", ":0")])
+    _ = upload(admin, [Land { ..square_b, warning_days: 0 }])
     expect late(admin) == ["ann b", "bo b"]
     _ = admin.post("/works/{id}/cancel", "")
     expect late(admin) == ["ann b", "bo b"]
@@ -1356,7 +1330,7 @@ test "work that a wrong clock had finished opens again, and its next change mend
   with_farm(Farm { admin, bo, cy, .. } => {
     path = "/works/{admin.post("/works", plan(at(200, 50), "03-02", "03-03")).text_at("id")}"
     move_clock(day * 5)
-    expect upload(admin, [square("b", 100, "ann", ["cy"])]).status() == 200
+    expect upload(admin, [Land { ..square_b, tenants: ["cy"] }]).status() == 200
     move_clock(day * -5)
     expect admin.get(path).text_at("status") == "planned"
     expect inbox(bo) == ["affected b"] and inbox(cy) == []
@@ -1380,7 +1354,7 @@ test "when a move and a change of tenant race, the notices agree with both" {
   with_farm(Farm { admin, ann, bo, cy } => {
     id = admin.post("/works", plan(at(0, 50))).text_at("id")
     statuses = simulate(only: [], () => tasks.map_index(3, i => match i {
-      0 => upload(admin, [square("b", 100, "ann", ["cy"])]).status()
+      0 => upload(admin, [Land { ..square_b, tenants: ["cy"] }]).status()
       else => admin.put("/works/{id}", plan(at(200, 50))).status()
     }))
 
@@ -1572,14 +1546,15 @@ fn make_every_write(farm: Farm) -> List<Write> {
   passwords = `{"old_password":"cy password","new_password":"a better password"}`
   _ = make(edit made, cy, "POST", "/password", passwords)
 
-  _ = make(edit made, admin, "POST", "/parcels", "\{\"parcels\":[{square("d", 0, "ann")}]}")
+  parcel = Land { ..square_a, id: "d" }
+  _ = make(edit made, admin, "POST", "/parcels", batch("parcels", [parcel.json()]))
   _ = make(edit made, admin, "POST", "/parcels/d/rename", `{"id":"e"}`)
   _ = make(edit made, admin, "DELETE", "/parcels/e")
   id = make(edit made, admin, "POST", "/works", plan(at(0, 50))).text_at("id")
   _ = make(edit made, admin, "PUT", "/works/{id}", plan(at(100, 50)))
   _ = make(edit made, ann, "POST", "/inbox/{id}/acknowledge", `{"version":1}`)
   letter = receipt("ann", 1, "letter", Clock.now())
-  _ = make(edit made, admin, "POST", "/works/{id}/receipts", "\{\"receipts\":[{letter}]}")
+  _ = make(edit made, admin, "POST", "/works/{id}/receipts", batch("receipts", [letter]))
   _ = make(edit made, admin, "POST", "/works/{id}/cancel")
   made
 }
@@ -1859,9 +1834,11 @@ fn set_up_landholder(name: Str) -> Customer {
   partner = invite(admin, "{name}-partner").text_at("id")
   expect new_code(admin, partner).status() == 201 and reset(admin, partner).status() == 201
 
-  owners = "\"{name}\",\"{name}-partner\""
+  owners: List<Text> = [name, "{name}-partner"]
   x = 10_000 * admin.get("/people").int_at("items.size")
-  _ = upload(admin, [square("{name}-field", x, name).replace("\"{name}\"", owners)])
+  _ = upload(admin, [
+    Land { ..square_a, id: "{name}-field", outline: rectangle(x, 100, 100), owners },
+  ])
   for place in ["\{\"path\":[[{x},0],[{x},9]]}", "\{\"area\":[[{x},0],[{x},9],[{x + 9},0]]}"] {
     other = admin.post("/works", plan(place)).text_at("id")
     _ = admin.put("/works/{other}", plan(place, "03-21"))
@@ -1902,7 +1879,7 @@ test "a landholder can't tell that there's work near someone else" {
   two_worlds.run(with_server, worlds => {
     admin = log_in("admin")
     (ann, bo) = (joined(admin, "ann"), joined(admin, "bo"))
-    _ = upload(admin, [square("a", 0, "ann"), square("b", 1000, "bo")])
+    _ = upload(admin, [square_a, Land { ..square_c, owners: ["bo"] }])
     _ = worlds.secretly(
       owner: ann,
       outsiders: [bo, anonymous()],
@@ -1915,11 +1892,11 @@ test "a landholder can't tell who else is told of the same work" {
   two_worlds.run(with_server, worlds => {
     admin = log_in("admin")
     (ann, bo) = (joined(admin, "ann"), joined(admin, "bo"))
-    _ = upload(admin, [square("b", 100, "bo")])
+    _ = upload(admin, [Land { ..square_b, owners: ["bo"], tenants: [] }])
     for starts in ["03-02", "03-20"] { _ = admin.post("/works", plan(at(100, 50), starts)) }
     _ = worlds.secretly(owner: ann, outsiders: [bo, anonymous()], () => upload(admin, [
-      square("a", 0, "ann"),
-      square("b", 100, "bo", ["ann"]),
+      square_a,
+      Land { ..square_b, owners: ["bo"], tenants: ["ann"] },
     ]))
     worlds.also_get(["/inbox?limit=1", "/inbox?limit=2"])
   })
@@ -1929,7 +1906,7 @@ test "someone whom the work has left can't tell where it went" {
   two_worlds.run(with_server, worlds => {
     admin = log_in("admin")
     (ann, bo) = (joined(admin, "ann"), joined(admin, "bo"))
-    _ = upload(admin, [square("a", 0, "ann"), square("b", 1000, "bo")])
+    _ = upload(admin, [square_a, Land { ..square_c, owners: ["bo"] }])
     path = "/works/{admin.post("/works", plan(at(1000, 50))).text_at("id")}"
     _ = worlds.secretly_either(
       owner: ann,
@@ -1953,16 +1930,16 @@ fn hour_at(reply: Reply, field: Str) -> Int {
 
 const landholders: List<Text> = ["ann", "bo", "cy"]
 
-fn plot_json(id: Int, plot: Plot) -> Text {
+fn land_for(id: Int, plot: Plot) -> Land {
   tenants: List<Text> = if plot.tenant is some(tenant) { [landholders[tenant]] } else { [] }
-  json.object()
-    .put("id", "p{id}")
-    .put("outline", plot.outline())
-    .put("owners", [landholders[plot.owner]])
-    .put("tenants", tenants)
-    .put("notice_distance", plot.notice_distance())
-    .put("warning_days", plot.days)
-    .finish()
+  Land {
+    id: "p{id}",
+    outline: plot.outline(),
+    owners: [landholders[plot.owner]],
+    tenants,
+    notice_distance: plot.notice_distance(),
+    warning_days: plot.days,
+  }
 }
 
 fn job_json(job: Job, revision: Int? = none) -> Text {
@@ -1993,7 +1970,7 @@ fn play(
     :upload(id, plot, other_id, other) => {
       var plots = Map.of_pairs([(Int(id), plot)])
       if other is some(second) { plots[other_id] = second }
-      upload(admin, plots.map(plot_json)).status()
+      upload(admin, plots.map(land_for)).status()
     }
     :remove(id) => admin.delete("/parcels/p{id}").status()
     :rename(from, to) => rename(admin, "p{from}", "p{to}").status()

@@ -2,6 +2,7 @@
 // and then " password" as their password.
 import json
 import server/scenarios { Reply, TestClient, anonymous, as_user, kill, start }
+import ./bodies { Land, batch }
 
 with scenarios
 
@@ -56,6 +57,10 @@ pub fn new_manager(admin: TestClient, name: Str) -> (TestClient, Text) {
   (log_in(name), id)
 }
 
+pub fn upload(manager: TestClient, parcels: List<Land>) -> Reply {
+  manager.post("/parcels", batch("parcels", parcels.map(land => land.json())))
+}
+
 pub fn rename(manager: TestClient, from: Str, to: Str) -> Reply {
   manager.post("/parcels/{from}/rename", json.object().put("id", to).finish())
 }
@@ -70,7 +75,7 @@ pub fn receipt(person: Str, version: Int, how: Str, when: Moment, note: Str? = n
 }
 
 pub fn record(manager: TestClient, id: Str, receipts: List<Text>) -> Reply {
-  manager.post("/works/{id}/receipts", "\{\"receipts\":[{receipts.join(",")}]}")
+  manager.post("/works/{id}/receipts", batch("receipts", receipts))
 }
 
 pub fn is_bad_field(reply: Reply, name: Str) -> Bool {
