@@ -13,16 +13,18 @@ import ./model {
   Line, Model, One, Plot, Site, Step, Told, history,
 }
 import ./scenes/api {
-  acknowledge, crash_and_restart, give_role, ids_by_name, inbox, invite, is_bad_field, is_conflict,
-  join, joined, late, log_in, new_code, new_manager, one_by_one, receipt, record, rename, reset,
-  try_login, upload,
+  acknowledge, announce, cancel, crash_and_restart, edit_work, give_role, ids_by_name, inbox,
+  invite, is_bad_field, is_conflict, join, joined, late, log_in, new_code, new_manager, one_by_one,
+  receipt, record, rename, reset, try_login, upload,
 }
 import ./scenes/bodies {
-  Land, batch, east, far_east, north, rectangle, square_a, square_b, square_c,
+  Dig, Land, Spot, batch, between, east, far_east, lift, moment, north, on_north, rectangle,
+  square_a, square_b, square_c, tomorrow,
 }
 
 with scenarios
 
+// A scene begins on 1 March 2027, just after 09:00, with nobody but the admin.
 fn with_server(scene: fn()) {
   scenarios.run(main, settings: ["ADMIN_NAME=admin", "ADMIN_PASSWORD=admin password"], scene)
 }
@@ -152,14 +154,6 @@ test "parcels can be listed, sent back edited, and removed" {
   })
 }
 
-// A scene begins on 1 March 2027, just after 09:00.
-fn plan(place: Str, starts: Str = "03-20", ends: Str = "03-25") -> Text {
-  times = "\"starts_at\":\"2027-{starts}T08:00:00Z\",\"ends_at\":\"2027-{ends}T17:00:00Z\""
-  "\{\"title\":\"Crane lift\",\"description\":\"Turbine 4\",\"place\":{place},{times}}"
-}
-
-fn at(x: Int, y: Int) -> Text { "\{\"point\":[{x},{y}]}" }
-
 data Farm { admin: TestClient, ann: TestClient, bo: TestClient, cy: TestClient }
 
 // Ann owns a and b, which are side by side from 0 to 200, and Bo rents b. Cy owns c, at 1000.
@@ -174,7 +168,7 @@ fn with_farm(scene: fn(Farm)) {
 
 test "owners and tenants nearby each get one notice, which lists their own parcels" {
   with_farm(Farm { admin, ann, bo, cy } => {
-    id = admin.post("/works", plan(at(70, 140))).text_at("id")
+    id = announce(admin, lift.at(70, 140)).text_at("id")
     expect inbox(ann) == ["affected a b"]
     expect inbox(bo) == ["affected b"]
     expect inbox(cy) == []
@@ -190,12 +184,20 @@ test "owners and tenants nearby each get one notice, which lists their own parce
 
 test "a path and an area are measured too, and the latest notice comes first" {
   with_farm(Farm { admin, ann, bo, cy } => {
-    _ = admin.post("/works", plan(`{"path":[[-500,150.001],[500,150.001],[1500,50]]}`))
+    _ = announce(admin, Dig {
+      ..lift,
+      raw: [("place", `{"path":[[-500,150.001],[500,150.001],[1500,50]]}`)],
+    })
+
     expect inbox(ann) == [] and inbox(cy) == ["affected c"]
     wait(1m)
-    _ = admin.post("/works", plan(`{"area":[[-900,-900],[900,-900],[900,900],[-900,900]]}`))
+    _ = announce(admin, Dig {
+      ..lift,
+      place: :area([(-900, -900), (900, -900), (900, 900), (-900, 900)]),
+    })
+
     wait(1m)
-    _ = admin.post("/works", plan(at(10, 10)))
+    _ = announce(admin, lift.at(10, 10))
     expect inbox(ann) == ["affected a", "affected a b"]
     expect inbox(bo) == ["affected b"]
   })
@@ -206,7 +208,7 @@ test "someone who joins later finds their notice waiting" {
     admin = log_in("admin")
     invitation = invite(admin, "ann")
     _ = upload(admin, [square_a])
-    _ = admin.post("/works", plan(at(0, 0)))
+    _ = announce(admin, lift.at(0, 0))
     _ = join(invitation, "ann password")
     expect inbox(log_in("ann")) == ["affected a"]
   })
@@ -214,47 +216,47 @@ test "someone who joins later finds their notice waiting" {
 
 test "bad work is refused, and nobody is told of it" {
   with_farm(Farm { admin, ann, .. } => {
-    for (body, field) in [
-      (plan(at(0, 0), "03-20", "03-19"), "ends_at"),
-      (plan(at(0, 0), "02-01", "02-02"), "ends_at"),
-      (plan(at(0, 0)).replace("2027-03-20", "0000-01-01"), "starts_at"),
-      (plan(at(0, 0)).replace("Crane lift", " "), "title"),
-      (plan(`{"path":[[0,0]]}`), "place.path"),
-      (plan(`{"area":[[0,0],[9,0],[0,9],[9,9]]}`), "place.area"),
+    for (dig, field) in [
+      (lift.ending("2027-03-19T17:00:00Z"), "ends_at"),
+      (lift.starting("2027-02-01T08:00:00Z").ending("2027-02-02T17:00:00Z"), "ends_at"),
+      (lift.starting("0000-01-01T08:00:00Z"), "starts_at"),
+      (Dig { ..lift, title: " " }, "title"),
+      (Dig { ..lift, place: :path([(0, 0)]) }, "place.path"),
+      (Dig { ..lift, place: :area([(0, 0), (9, 0), (0, 9), (9, 9)]) }, "place.area"),
     ] {
-      expect is_bad_field(admin.post("/works", body), field)
+      expect is_bad_field(announce(admin, dig), field)
     }
 
-    expect ann.post("/works", plan(at(0, 0))).status() == 403
+    expect announce(ann, lift.at(0, 0)).status() == 403
     expect inbox(ann) == []
   })
 }
 
 test "when work moves, those who are no longer affected are told so" {
   with_farm(Farm { admin, ann, bo, cy } => {
-    id = admin.post("/works", plan(at(100, 50))).text_at("id")
-    expect admin.put("/works/{id}", plan(at(0, 50))).int_at("revision") == 2
+    id = announce(admin, lift.at(100, 50)).text_at("id")
+    expect edit_work(admin, id, lift.at(0, 50)).int_at("revision") == 2
     expect inbox(ann) == ["affected a"] and inbox(bo) == ["no_longer_affected"]
     expect not bo.get("/inbox/{id}").contains("place")
 
-    _ = admin.put("/works/{id}", plan(at(1000, 50)))
+    _ = edit_work(admin, id, lift.at(1000, 50))
     expect inbox(ann) == ["no_longer_affected"] and inbox(cy) == ["affected c"]
     expect bo.get("/inbox/{id}").int_at("revision") == 2
 
-    _ = admin.put("/works/{id}", plan(at(200, 50)))
+    _ = edit_work(admin, id, lift.at(200, 50))
     expect inbox(bo) == ["affected b"]
   })
 }
 
 test "a change brings its notice back to the top, and saving the same plan doesn't" {
   with_farm(Farm { admin, ann, .. } => {
-    id = admin.post("/works", plan(at(0, 50))).text_at("id")
+    id = announce(admin, lift.at(0, 50)).text_at("id")
     wait(1m)
-    _ = admin.post("/works", plan(at(200, 50)))
+    _ = announce(admin, lift.at(200, 50))
     wait(1m)
-    expect admin.put("/works/{id}", plan(at(0, 50))).int_at("revision") == 1
+    expect edit_work(admin, id, lift.at(0, 50)).int_at("revision") == 1
     expect inbox(ann) == ["affected b", "affected a"]
-    _ = admin.put("/works/{id}", plan(at(0, 50)).replace("Turbine 4", "Turbine 5"))
+    _ = edit_work(admin, id, Dig { ..lift.at(0, 50), description: "Turbine 5" })
     expect inbox(ann) == ["affected a", "affected b"]
     expect admin.get("/works").text_at("items.1.description") == "Turbine 5"
   })
@@ -262,9 +264,9 @@ test "a change brings its notice back to the top, and saving the same plan doesn
 
 test "those affected hear of a cancellation, and closed work can't be changed" {
   with_farm(Farm { admin, ann, bo, cy } => {
-    canceled = admin.post("/works", plan(at(100, 50))).text_at("id")
-    finished = admin.post("/works", plan(at(1000, 50))).text_at("id")
-    expect admin.post("/works/{canceled}/cancel", "").text_at("status") == "canceled"
+    canceled = announce(admin, lift.at(100, 50)).text_at("id")
+    finished = announce(admin, lift.at(1000, 50)).text_at("id")
+    expect cancel(admin, canceled).text_at("status") == "canceled"
     expect inbox(ann) == ["canceled"] and inbox(bo) == ["canceled"]
 
     for (days, status) in [(0, "planned"), (20, "under_way"), (5, "finished")] {
@@ -273,18 +275,23 @@ test "those affected hear of a cancellation, and closed work can't be changed" {
     }
 
     for id in [canceled, finished] {
-      expect admin.put("/works/{id}", plan(at(0, 0), "04-01", "04-02")).status() == 409
-      expect admin.post("/works/{id}/cancel", "").status() == 409
+      expect edit_work(
+        admin,
+        id,
+        lift.at(0, 0).starting("2027-04-01T08:00:00Z").ending("2027-04-02T17:00:00Z"),
+      ).status() == 409
+
+      expect cancel(admin, id).status() == 409
     }
 
-    expect admin.put("/works/unknown", plan(at(0, 0))).status() == 404
+    expect edit_work(admin, "unknown", lift.at(0, 0)).status() == 404
     expect inbox(cy) == ["affected c"]
   })
 }
 
 test "the notices of open work follow changes to parcels" {
   with_farm(Farm { admin, ann, bo, cy } => {
-    _ = admin.post("/works", plan(at(100, 50)))
+    _ = announce(admin, lift.at(100, 50))
     told = ann.get("/inbox").body
     wait(day)
     _ = upload(admin, [Land { ..square_b, tenants: ["cy"] }])
@@ -300,7 +307,7 @@ test "the notices of open work follow changes to parcels" {
 
 test "the notices of finished work stay as they were" {
   with_farm(Farm { admin, ann, bo, .. } => {
-    _ = admin.post("/works", plan(at(0, 50)))
+    _ = announce(admin, lift.at(0, 50))
     wait(day * 25)
     expect upload(admin, [Land { ..square_a, owners: ["bo"] }]).status() == 200
     expect inbox(ann) == ["affected a"] and inbox(bo) == []
@@ -310,8 +317,8 @@ test "the notices of finished work stay as they were" {
 test "managers see whose warning came too late, by each lease's own period" {
   with_farm(Farm { admin, ann, .. } => {
     _ = upload(admin, [Land { ..square_b, warning_days: 21 }])
-    in_time = admin.post("/works", plan(at(1000, 50))).text_at("id")
-    work = admin.post("/works", plan(at(100, 50)))
+    in_time = announce(admin, lift.at(1000, 50)).text_at("id")
+    work = announce(admin, lift.at(100, 50))
     id = work.text_at("id")
     expect work.int_at("people_told") == 2 and work.int_at("people_told_late") == 2
     expect late(admin) == ["ann b", "bo b"]
@@ -321,35 +328,24 @@ test "managers see whose warning came too late, by each lease's own period" {
     told = admin.get("/works/{id}/notices")
     expect told.int_at("items.size") == 2
     expect told.text_at("items.0.late.0.due_at") == "2027-02-27T08:00:00.000Z"
-    warned_at = time.parse(told.text_at("items.0.late.0.warned_at")) else panic("that's a time")
-    due_at = time.parse("2027-02-27T08:00:00Z") else panic("that's a time")
+    (warned_at, due_at) =
+      (moment(told.text_at("items.0.late.0.warned_at")), moment("2027-02-27T08:00:00Z"))
     expect told.int_at("items.0.late.0.seconds_late") == (warned_at - due_at).ms().ceil_div(1000)
     expect ann.get("/late-notices").status() == 403
       and ann.get("/works/{id}/notices").status() == 403
 
-    _ = admin.put("/works/{id}", plan(at(100, 50), "03-23"))
+    _ = edit_work(admin, id, lift.at(100, 50).starting("2027-03-23T08:00:00Z"))
     expect late(admin) == []
   })
 }
 
-fn in_2030(when: Str) -> Moment { time.parse("2030-{when}Z") else panic("that's a time") }
-
 // Stops half a second short, since requests take a little time. Sessions don't last this long, so
 // it logs the admin in again.
 fn admin_at(when: Str) -> TestClient {
-  wait(in_2030(when) - 1m - Clock.now(), jumps: 1)
+  wait(moment(when) - 1m - Clock.now(), jumps: 1)
   admin = log_in("admin")
-  wait(in_2030(when) - 500ms - Clock.now())
+  wait(moment(when) - 500ms - Clock.now())
   admin
-}
-
-fn starting(when: Str) -> Text {
-  json.object()
-    .put("title", "Trench")
-    .object("place", json.object().put("point", (50, 50)))
-    .put("starts_at", in_2030(when))
-    .put("ends_at", in_2030("06-30T17:00:00"))
-    .finish()
 }
 
 fn let_field(admin: TestClient, tenants: List<Text>) {
@@ -364,19 +360,19 @@ fn with_trench(announced: Str = "04-01T09:00:00", scene: fn(Trench)) {
     admin = log_in("admin")
     for name in ["ann", "bob"] { _ = joined(admin, name) }
     let_field(admin, [])
-    reply = admin_at(announced).post("/works", starting("05-01T07:00:00"))
+    reply = announce(admin_at(announced), on_north)
     scene(Trench { id: reply.text_at("id") })
   })
 }
 
 fn Trench.move(self, on: Str, to: Str) {
-  expect admin_at(on).put("/works/{@id}", starting(to)).status() == 200
+  expect edit_work(admin_at(on), @id, on_north.starting(to)).status() == 200
 }
 
 // To the second, rounded up.
 fn Trench.has_warned(self, name: Str, when: Str) -> Bool {
   shown = log_in(name).get("/inbox/{@id}").text_at("parcels.0.warned_at")
-  time.parse(shown) is some(warned_at) and warned_at.ms().ceil_div(1000) == in_2030(when).seconds()
+  time.parse(shown) is some(warned_at) and warned_at.ms().ceil_div(1000) == moment(when).seconds()
 }
 
 // Each late warning as its person and its `seconds_late`.
@@ -390,7 +386,7 @@ fn Trench.lateness(self) -> List<Text> {
 
 test "a start that comes a minute early is news, but makes nobody's warning late" {
   with_trench(trench => {
-    expect admin_at("04-02T09:00:00").post("/works", starting("06-01T07:00:00")).status() == 201
+    expect announce(admin_at("04-02T09:00:00"), on_north.starting("06-01T07:00:00")).status() == 201
     trench.move(on: "04-30T09:00:00", to: "05-01T06:59:00")
     news = log_in("ann").get("/inbox")
     expect news.text_at("items.0.work") == trench.id
@@ -458,23 +454,6 @@ test "a new tenant's count begins from the start that they were first shown" {
 // between the two is announced on 1 April 2030 at 09:00, from 1 May at 07:00 to 30 June at 17:00.
 data Neighbors { id: Text, admin: TestClient, ann: TestClient }
 
-data Dig {
-  title: Text = "Trench",
-  x: Int = 430,
-  y: Int = 150,
-  starts: Text = "05-01T07:00:00",
-  ends: Text = "06-30T17:00:00",
-}
-
-fn Dig.json(self) -> Text {
-  json.object()
-    .put("title", @title)
-    .object("place", json.object().put("point", (@x, @y)))
-    .put("starts_at", in_2030(@starts))
-    .put("ends_at", in_2030(@ends))
-    .finish()
-}
-
 fn with_neighbors(scene: fn(edit Neighbors)) {
   with_server(() => {
     admin = log_in("admin")
@@ -482,25 +461,25 @@ fn with_neighbors(scene: fn(edit Neighbors)) {
     _ = invite(admin, "bob")
     _ = upload(admin, [north, east])
     them.wait_until("04-01T09:00:00")
-    them.id = them.admin.post("/works", Dig {}.json()).text_at("id")
+    them.id = announce(them.admin, between).text_at("id")
     scene(edit them)
   })
 }
 
 // Sessions don't last this long, so it logs them in again.
 fn Neighbors.wait_until(edit self, when: Str) {
-  wait(in_2030(when) - 1m - Clock.now(), jumps: 1)
+  wait(moment(when) - 1m - Clock.now(), jumps: 1)
   @admin = log_in("admin")
   @ann = log_in("ann")
-  wait(in_2030(when) - Clock.now() + 1ms)  // A wait drops any fraction of a millisecond.
+  wait(moment(when) - Clock.now() + 1ms)  // A wait drops any fraction of a millisecond.
 }
 
 fn Neighbors.change(edit self, on: Str, dig: Dig) {
   @wait_until(on)
-  expect @admin.put("/works/{@id}", dig.json()).status() == 200
+  expect edit_work(@admin, @id, dig).status() == 200
 }
 
-// In the form that `in_2030` takes, or "null".
+// In the form that `moment` takes, or "null".
 fn time_at(reply: Reply, path: Str) -> Text {
   if reply.json_at(path) == "null" { return "null" }
   reply.text_at(path).trim_prefix("2030-").first_bytes(14)
@@ -545,8 +524,8 @@ test "only a version that was sent to the caller can be acknowledged" {
 
 test "acknowledging leaves the inbox's order and the late list alone, even for closed work" {
   with_farm(Farm { admin, ann, bo, .. } => {
-    ids = [0, 100, 200].map(x => admin.post("/works", plan(at(x, 50), "03-02")).text_at("id"))
-    _ = admin.post("/works/{ids[2]}/cancel", "")
+    ids = [0, 100, 200].map(x => announce(admin, lift.at(x, 50).starting(tomorrow)).text_at("id"))
+    _ = cancel(admin, ids[2])
     wait(day * 25)
     (overdue, others) = (late(admin), bo.get("/inbox").body)
     for id in ids { expect acknowledge(ann, id, 1).status() == 200 }
@@ -556,7 +535,7 @@ test "acknowledging leaves the inbox's order and the late list alone, even for c
 }
 
 fn Neighbors.tell_bob(self, version: Int, how: Str, when: Str) -> Reply {
-  record(@admin, @id, [receipt("bob", version, how, in_2030(when))])
+  record(@admin, @id, [receipt("bob", version, how, moment(when))])
 }
 
 // The managers' list of this work's notices, and the path in it of that person's.
@@ -593,7 +572,7 @@ fn Neighbors.receipts(self, name: Str) -> List<Text> {
 
 test "a manager records letters and visits, and the earliest one counts" {
   with_neighbors(them => {
-    them.change(on: "04-02T09:00:00", Dig { title: "Cable trench" })
+    them.change(on: "04-02T09:00:00", Dig { ..between, title: "Cable trench" })
     them.wait_until("04-08T09:00:00")
     expect them.tell_bob(1, "letter", "04-05T12:00:00").status() == 200
     expect them.shown("bob", "notice.version") == "2"
@@ -615,7 +594,7 @@ test "one bad receipt refuses them all, and the reply names its field" {
   with_neighbors(them => {
     _ = joined(them.admin, "cyd")
     them.wait_until("04-02T10:00:00")
-    now = in_2030("04-02T10:00:00")
+    now = moment("04-02T10:00:00")
     good = receipt("bob", 1, "letter", now)
     for (bad, name) in [
       (receipt("cyd", 1, "letter", now), "person"),
@@ -641,7 +620,7 @@ test "one bad receipt refuses them all, and the reply names its field" {
 test "a receipt may be dated from the instant that its version was sent" {
   with_neighbors(them => {
     sent_at = json.decode<Moment>(them.shown("bob", "notice.updated_at"))
-    them.change(on: "04-02T09:00:00", Dig { title: "Cable trench" })
+    them.change(on: "04-02T09:00:00", Dig { ..between, title: "Cable trench" })
     expect record(them.admin, them.id, [receipt("bob", 1, "phone", sent_at - 1us)]).status() == 400
     expect record(them.admin, them.id, [receipt("bob", 1, "phone", sent_at)]).status() == 200
   })
@@ -658,9 +637,9 @@ test "a receipt may be dated at the present, to the microsecond" {
 
 test "a repeat has the same person, version, how and time, and only managers see a note" {
   with_neighbors(them => {
-    them.change(on: "04-02T09:00:00", Dig { title: "Cable trench" })
+    them.change(on: "04-02T09:00:00", Dig { ..between, title: "Cable trench" })
     them.wait_until("04-03T10:00:00")
-    (when, note) = (in_2030("04-02T10:00:00"), "é".repeat(500))
+    (when, note) = (moment("04-02T10:00:00"), "é".repeat(500))
     reply = record(them.admin, them.id, [
       receipt("ann", 1, "letter", when, note),
       receipt("ANN", 1, "letter", when, "A repeat"),
@@ -712,7 +691,7 @@ test "managers see whom to chase first, until the news has been received" {
 test "a nearer parcel or a new one is news, which a receipt for an older version doesn't cover" {
   with_neighbors(them => {
     them.both_get_version_1()
-    them.change(on: "04-03T09:00:00", Dig { x: 420 })
+    them.change(on: "04-03T09:00:00", between.at(420, 150))
     expect them.unreached() == ["ann 04-17T07:00:00"]
     expect them.received_at("ann") == ["04-02T10:00:00"]
 
@@ -735,9 +714,9 @@ test "a nearer parcel or a new one is news, which a receipt for an older version
 test "a start that comes over 24 hours early has to be received again" {
   with_neighbors(them => {
     them.both_get_version_1()
-    them.change(on: "04-10T09:00:00", Dig { starts: "04-30T07:00:00" })
+    them.change(on: "04-10T09:00:00", between.starting("04-30T07:00:00"))
     expect them.unreached() == []
-    them.change(on: "04-11T09:00:00", Dig { starts: "04-30T06:00:00" })
+    them.change(on: "04-11T09:00:00", between.starting("04-30T06:00:00"))
     expect them.unreached() == ["ann 04-16T06:00:00", "bob 04-23T06:00:00"]
     for name in ["ann", "bob"] {
       expect them.shown(name, "notice.version") == "3" and them.received_at(name) == ["null"]
@@ -753,10 +732,10 @@ test "a start that comes over 24 hours early has to be received again" {
 test "so does an end that goes back over 24 hours in all, even over a restart" {
   with_neighbors(them => {
     them.both_get_version_1()
-    them.change(on: "04-03T09:00:00", Dig { ends: "07-01T17:00:00" })
+    them.change(on: "04-03T09:00:00", between.ending("07-01T17:00:00"))
     expect them.unreached() == []
     crash_and_restart()
-    them.change(on: "04-04T09:00:00", Dig { ends: "07-01T17:00:01" })
+    them.change(on: "04-04T09:00:00", between.ending("07-01T17:00:01"))
     expect them.unreached().size == 2
     for name in ["ann", "bob"] { expect them.received_at(name) == ["04-02T10:00:00"] }
   })
@@ -767,7 +746,7 @@ test "a cancellation is only chased for those who heard of the work" {
     them.wait_until("04-02T10:00:00")
     expect acknowledge(them.ann, them.id, 1).status() == 200
     them.wait_until("04-05T09:00:00")
-    expect them.admin.post("/works/{them.id}/cancel", "").int_at("people_unreached") == 1
+    expect cancel(them.admin, them.id).int_at("people_unreached") == 1
     expect them.unreached() == ["ann 05-01T07:00:00"]
 
     them.wait_until("04-06T09:00:00")
@@ -798,12 +777,12 @@ test "news that arrives late is shown apart from late warnings, even once the wo
 test "the pages of the unreached list have each notice once, earliest due first" {
   with_farm(Farm { admin, .. } => {
     ids = [
-      plan(at(100, 50), "03-20"),
-      plan(at(100, 50), "03-02", "03-02"),
-      plan(at(0, 50), "03-10"),
-      plan(at(100, 50), "03-20"),
-      plan(at(0, 50)).replace("2027-03-20", "1970-01-01"),
-    ].map(body => admin.post("/works", body).text_at("id"))
+      lift.at(100, 50),
+      lift.at(100, 50).starting(tomorrow).ending("2027-03-02T17:00:00Z"),
+      lift.at(0, 50).starting("2027-03-10T08:00:00Z"),
+      lift.at(100, 50),
+      lift.at(0, 50).starting("1970-01-01T08:00:00Z"),
+    ].map(dig => announce(admin, dig).text_at("id"))
 
     wait(day * 2)
     expect one_by_one(admin, "/unreached?", "notice.work") == [4, 2, 0, 0, 3, 3].map(i => ids[i])
@@ -892,10 +871,10 @@ test "each holder hears of a rename, and keeps their own warning" {
 
 test "small moves go on adding up across a rename" {
   with_ann_reached(them => {
-    them.change(on: "04-10T09:00:00", Dig { starts: "04-30T11:00:00" })
+    them.change(on: "04-10T09:00:00", between.starting("04-30T11:00:00"))
     them.rename(on: "04-11T09:00:00", "north", "n2")
     expect them.unreached() == ["bob 04-23T11:00:00"]
-    them.change(on: "04-12T09:00:00", Dig { starts: "04-30T06:00:00" })
+    them.change(on: "04-12T09:00:00", between.starting("04-30T06:00:00"))
     expect them.shown("ann", "notice.version") == "4"
     expect them.warnings("ann") == ["n2 owner 04-12T09:00:00"]
     expect them.unreached() == ["ann 04-16T06:00:00", "bob 04-23T06:00:00"]
@@ -939,10 +918,12 @@ test "a rename that's refused, or to the same id, changes nothing" {
 test "a rename sends each notice of open work once, and leaves closed work as it was" {
   with_farm(Farm { admin, bo, .. } => {
     _ = upload(admin, [Land { ..square_b, owners: ["bo"] }])
-    ids = ["03-03", "03-25", "03-25", "03-25"].map(
-      ends => admin.post("/works", plan(at(200, 50), "03-02", ends)).text_at("id")
-    )
-    _ = admin.post("/works/{ids[1]}/cancel", "")
+    ids = ["03", "25", "25", "25"].map(last_day => {
+      ends = "2027-03-{last_day}T17:00:00Z"
+      announce(admin, lift.at(200, 50).starting(tomorrow).ending(ends)).text_at("id")
+    })
+
+    _ = cancel(admin, ids[1])
     wait(day * 3)
     closed = ids[..2].map(id => admin.get("/works/{id}/notices").body)
     expect rename(admin, "b", "d").status() == 200
@@ -954,17 +935,17 @@ test "a rename sends each notice of open work once, and leaves closed work as it
 
 test "once work has begun, a rename neither repeats a late warning nor wipes one" {
   with_farm(Farm { admin, .. } => {
-    path = "/works/{admin.post("/works", plan(at(100, 50), "03-02")).text_at("id")}"
+    id = announce(admin, lift.at(100, 50).starting(tomorrow)).text_at("id")
     wait(day * 2)
     expect admin.delete("/parcels/b").status() == 204
     expect rename(admin, "a", "b").status() == 200
     crash_and_restart()
     expect late(admin) == ["ann b", "ann b", "bo b"]
 
-    expect admin.put(path, plan(at(100, 50), "03-20")).status() == 200
+    expect edit_work(admin, id, lift.at(100, 50)).status() == 200
     expect rename(admin, "b", "d").status() == 200
     expect late(admin) == ["ann b", "ann d", "bo b"]
-    expect admin.post("{path}/cancel", "").status() == 200
+    expect cancel(admin, id).status() == 200
     expect late(admin) == ["ann b", "ann d", "bo b"]
   })
 }
@@ -972,7 +953,8 @@ test "once work has begun, a rename neither repeats a late warning nor wipes one
 // This comes of a limit that the owner has accepted (NOTES.md).
 test "a rename leaves a notice alone if a wrong clock has left the new id in it" {
   with_farm(Farm { admin, ann, .. } => {
-    _ = admin.post("/works", plan(at(100, 50), "03-02", "03-03"))
+    _ = announce(admin, lift.at(100, 50).starting(tomorrow).ending("2027-03-03T17:00:00Z"))
+
     move_clock(day * 5)
     expect admin.delete("/parcels/b").status() == 204
     move_clock(day * -5)
@@ -981,10 +963,8 @@ test "a rename leaves a notice alone if a wrong clock has left the new id in it"
   })
 }
 
-const on_north = Dig { x: 100, y: 50 }
-
 fn announce_on_north(manager: TestClient) -> Reply {
-  manager.with_header("idempotency-key", "k1").post("/works", on_north.json())
+  announce(manager.with_header("idempotency-key", "k1"), on_north)
 }
 
 // These neighbors are further apart. Ann owns north, which Bob rents, and Cy owns far east.
@@ -1001,7 +981,7 @@ fn with_tenant(scene: fn(edit Neighbors)) {
   })
 }
 
-fn Neighbors.put(self, body: Str) -> Reply { @admin.put("/works/{@id}", body) }
+fn Neighbors.put(self, dig: Dig) -> Reply { edit_work(@admin, @id, dig) }
 
 // All that a refused request has to leave as it was.
 fn Neighbors.everything(self) -> List<Text> {
@@ -1018,9 +998,10 @@ fn Neighbors.seconds_late(self, name: Str) -> List<Int> {
   )
 }
 
+const wrong_year = on_north.starting("2029-05-01T07:00:00Z").ending("2029-06-30T17:00:00Z")
+
 test "an edit with last year in both dates is refused, and work can still finish early" {
   with_tenant(them => {
-    wrong_year = on_north.json().replace("2030", "2029")
     for (today, status) in [("04-02T09:00:00", "planned"), ("05-10T09:00:00", "under_way")] {
       them.wait_until(today)
       before = them.everything()
@@ -1032,8 +1013,7 @@ test "an edit with last year in both dates is refused, and work can still finish
       expect late(them.admin) == []
     }
 
-    expect them.put(Dig { ..on_north, ends: "05-09T17:00:00" }.json()).text_at("status")
-      == "finished"
+    expect them.put(on_north.ending("05-09T17:00:00")).text_at("status") == "finished"
     expect is_conflict(them.put(wrong_year), "closed")
   })
 }
@@ -1041,11 +1021,11 @@ test "an edit with last year in both dates is refused, and work can still finish
 test "moving the start and finishing the work take two edits" {
   with_tenant(them => {
     them.admin = admin_at("04-25T12:00:00")
-    begun = Dig { ..on_north, starts: "04-24T07:00:00" }
-    ended = Dig { ..begun, ends: "04-25T10:00:00" }
-    expect is_bad_field(them.put(ended.json()), "ends_at")
-    expect them.put(begun.json()).text_at("status") == "under_way"
-    expect them.put(ended.json()).text_at("status") == "finished"
+    begun = on_north.starting("04-24T07:00:00")
+    ended = begun.ending("04-25T10:00:00")
+    expect is_bad_field(them.put(ended), "ends_at")
+    expect them.put(begun).text_at("status") == "under_way"
+    expect them.put(ended).text_at("status") == "finished"
     for name in ["ann", "bob"] { expect them.seconds_late(name) == [1_314_000] }
   })
 }
@@ -1119,32 +1099,27 @@ test "when an upload with no list races with one that adds a tenant, the tenant 
   })
 }
 
-// `revision` is JSON.
-fn Dig.edited_from(self, revision: Str) -> Text {
-  "\{\"revision\":{revision},{@json().trim_prefix("\{")}"
-}
-
 test "an edit from an old copy is refused, and doesn't undo a move" {
   with_tenant(them => {
     them.wait_until("04-02T09:00:00")
-    moved = Dig { ..on_north, x: 1100 }
-    reply = them.put(moved.edited_from("1"))
+    moved = on_north.at(1100, 50)
+    reply = them.put(Dig { ..moved, revision: 1 })
     expect reply.status() == 200 and reply.int_at("revision") == 2
 
     before = them.everything()
-    expect is_conflict(them.put(Dig { ..on_north, title: "Cable" }.edited_from("1")), "stale")
-    for other in ["1", "3"] {
-      expect is_conflict(them.put(moved.edited_from(other)), "stale")
+    expect is_conflict(them.put(Dig { ..on_north, title: "Cable", revision: 1 }), "stale")
+    for revision in [1, 3] {
+      expect is_conflict(them.put(Dig { ..moved, revision }), "stale")
     }
 
-    expect is_bad_field(them.put(moved.edited_from(`"two"`)), "revision")
-    expect them.put(moved.edited_from("2")).int_at("revision") == 2
+    expect is_bad_field(them.put(Dig { ..moved, raw: [("revision", `"two"`)] }), "revision")
+    expect them.put(Dig { ..moved, revision: 2 }).int_at("revision") == 2
     expect them.everything() == before
     expect them.shown("cy", "notice.status") == `"affected"`
       and them.shown("cy", "notice.version") == "1"
     expect them.shown("ann", "notice.status") == `"no_longer_affected"`
 
-    expect them.put(Dig { ..moved, title: "Cable" }.json()).int_at("revision") == 3
+    expect them.put(Dig { ..moved, title: "Cable" }).int_at("revision") == 3
   })
 }
 
@@ -1154,11 +1129,11 @@ test "an edit that names its revision is saved just if nothing has changed since
   turns: [(One, One?); 10],
 ) {
   with_tenant(them => {
-    var x = on_north.x, copies = [1; 3], has_missed_one = [false; 3]
+    var x = 100, copies = [1; 3], has_missed_one = [false; 3]
     for (manager, place) in turns {
       before = them.everything()
       reply = if place is some(it) {
-        them.put(Dig { ..on_north, x: 100 + 500 * it }.edited_from("{copies[manager]}"))
+        them.put(Dig { ..on_north.at(100 + 500 * it, 50), revision: copies[manager] })
       } else {
         them.admin.get("/works/{them.id}")
       }
@@ -1183,12 +1158,14 @@ test "an edit that names its revision is saved just if nothing has changed since
 test "when edits of one revision race, one is saved and the rest are stale" {
   with_server(() => {
     admin = log_in("admin")
-    path = "/works/{admin.post("/works", on_north.json()).text_at("id")}"
-    edits = List.filled_by(3, i => Dig { ..on_north, title: "Trench {i}" }.edited_from("1"))
-    statuses = simulate(only: [], () => tasks.map_index(3, i => admin.put(path, edits[i]).status()))
+    id = announce(admin, on_north).text_at("id")
+    edits = List.filled_by(3, i => Dig { ..on_north, title: "Trench {i}", revision: 1 })
+    statuses =
+      simulate(only: [], () => tasks.map_index(3, i => edit_work(admin, id, edits[i]).status()))
     expect statuses.sorted() == [200, 409, 409]
-    expect admin.get(path).text_at("title") == "Trench {statuses.find(200) else panic("one was")}"
-    expect admin.get(path).int_at("revision") == 2
+    expect admin.get("/works/{id}").text_at("title")
+      == "Trench {statuses.find(200) else panic("one was")}"
+    expect admin.get("/works/{id}").int_at("revision") == 2
   })
 }
 
@@ -1197,31 +1174,34 @@ test "a revision is a whole number of any size, which only an edit may have" {
     before = them.everything()
     retitled = Dig { ..on_north, title: "Cable" }
     for other in ["0", "-1", "2", "2.0", "18446744073709551617", "-18446744073709551615"] {
-      expect is_conflict(them.put(retitled.edited_from(other)), "stale")
+      expect is_conflict(them.put(Dig { ..retitled, raw: [("revision", other)] }), "stale")
     }
 
     for bad in ["null", "1.5", "1.000000000000000000001", "1e-1", "1.0E-1", `"1"`, "true", "[1]"] {
-      expect is_bad_field(them.put(retitled.edited_from(bad)), "revision")
+      expect is_bad_field(them.put(Dig { ..retitled, raw: [("revision", bad)] }), "revision")
     }
 
     for any_one in ["1", "null"] {
-      expect is_bad_field(them.admin.post("/works", retitled.edited_from(any_one)), "revision")
+      expect is_bad_field(
+        announce(them.admin, Dig { ..retitled, raw: [("revision", any_one)] }),
+        "revision",
+      )
     }
 
-    expect is_bad_field(them.put(retitled.edited_from("1").replace("revision", "rev")), "rev")
-    expect is_bad_field(them.put(Dig { title: " " }.edited_from("1")), "title")
+    expect is_bad_field(them.put(Dig { ..retitled, raw: [("rev", "1")] }), "rev")
+    expect is_bad_field(them.put(Dig { ..on_north, title: " ", revision: 1 }), "title")
     expect them.everything() == before
-    expect them.put(retitled.edited_from("1.0")).int_at("revision") == 2
+    expect them.put(Dig { ..retitled, raw: [("revision", "1.0")] }).int_at("revision") == 2
   })
 }
 
 test "unknown or closed work is refused first, then a stale edit, and then a wrong year" {
   with_tenant(them => {
-    stale = on_north.edited_from("7").replace("2030", "2029")
-    expect them.admin.put("/works/unknown", stale).status() == 404
+    stale = Dig { ..wrong_year, revision: 7 }
+    expect edit_work(them.admin, "unknown", stale).status() == 404
     expect is_conflict(them.put(stale), "stale")
-    expect is_bad_field(them.put(on_north.edited_from("1").replace("2030", "2029")), "ends_at")
-    expect them.admin.post("/works/{them.id}/cancel", "").status() == 200
+    expect is_bad_field(them.put(Dig { ..wrong_year, revision: 1 }), "ends_at")
+    expect cancel(them.admin, them.id).status() == 200
     expect is_conflict(them.put(stale), "closed")
   })
 }
@@ -1245,9 +1225,7 @@ fn Neighbors.let_north(edit self, on: Str, days: Int, tenants: List<Text>) {
   expect upload(@admin, [Land { ..north, warning_days: days, tenants }]).status() == 200
 }
 
-fn Neighbors.correct_start(self, to: Str) {
-  expect @put(Dig { ..on_north, starts: to }.json()).status() == 200
-}
+fn Neighbors.correct_start(self, to: Str) { expect @put(on_north.starting(to)).status() == 200 }
 
 test "a late warning is listed once, at its worst, however the start and the lease change" {
   with_tenant(them => {
@@ -1289,9 +1267,11 @@ test "a warning that's dated afresh has a late entry of its own" {
 
 test "the pages of the late list have each late notice once, newest work first" {
   with_farm(Farm { admin, .. } => {
-    ids = ["03-02", "03-20", "03-03", "03-04"].map(
-      starts => admin.post("/works", plan(at(100, 50), starts)).text_at("id")
-    )
+    ids = ["02", "20", "03", "04"].map(first_day => {
+      starts = "2027-03-{first_day}T08:00:00Z"
+      announce(admin, lift.at(100, 50).starting(starts)).text_at("id")
+    })
+
     expect one_by_one(admin, "/late-notices?", "notice.work") == [3, 3, 2, 2, 0, 0].map(i => ids[i])
     expect one_by_one(admin, "/late-notices?work={ids[2]}&", "person") == ["bo", "ann"]
   })
@@ -1299,7 +1279,7 @@ test "the pages of the late list have each late notice once, newest work first" 
 
 test "the pages of an inbox have each of its notices once, and nobody else's" {
   with_farm(Farm { admin, ann, bo, .. } => {
-    ids = [0, 200, 1000, 100].map(x => admin.post("/works", plan(at(x, 50))).text_at("id"))
+    ids = [0, 200, 1000, 100].map(x => announce(admin, lift.at(x, 50)).text_at("id"))
     expect one_by_one(ann, "/inbox?", "work") == [ids[3], ids[1], ids[0]]
     expect one_by_one(bo, "/inbox?", "work") == [ids[3], ids[1]]
 
@@ -1311,16 +1291,16 @@ test "the pages of an inbox have each of its notices once, and nobody else's" {
 
 test "a move at the last minute is late only for those who are newly affected" {
   with_farm(Farm { admin, .. } => {
-    id = admin.post("/works", plan(at(0, 50))).text_at("id")
+    id = announce(admin, lift.at(0, 50)).text_at("id")
     wait(day * 17)
-    _ = admin.put("/works/{id}", plan(at(100, 50)))
+    _ = edit_work(admin, id, lift.at(100, 50))
     expect late(admin) == ["ann b", "bo b"]
 
     // Once it has begun, neither a shorter lease nor a cancellation hides that.
     wait(day * 3)
     _ = upload(admin, [Land { ..square_b, warning_days: 0 }])
     expect late(admin) == ["ann b", "bo b"]
-    _ = admin.post("/works/{id}/cancel", "")
+    _ = cancel(admin, id)
     expect late(admin) == ["ann b", "bo b"]
   })
 }
@@ -1328,14 +1308,19 @@ test "a move at the last minute is late only for those who are newly affected" {
 // This is a limit that the owner has accepted (NOTES.md).
 test "work that a wrong clock had finished opens again, and its next change mends its notices" {
   with_farm(Farm { admin, bo, cy, .. } => {
-    path = "/works/{admin.post("/works", plan(at(200, 50), "03-02", "03-03")).text_at("id")}"
+    id = announce(admin, lift.at(200, 50).starting(tomorrow).ending("2027-03-03T17:00:00Z"))
+      .text_at("id")
+
     move_clock(day * 5)
     expect upload(admin, [Land { ..square_b, tenants: ["cy"] }]).status() == 200
     move_clock(day * -5)
-    expect admin.get(path).text_at("status") == "planned"
+    expect admin.get("/works/{id}").text_at("status") == "planned"
     expect inbox(bo) == ["affected b"] and inbox(cy) == []
 
-    expect admin.put(path, plan(at(200, 50), "03-02", "03-04")).status() == 200
+    expect edit_work(admin, id, lift.at(200, 50).starting(tomorrow).ending("2027-03-04T17:00:00Z"))
+        .status()
+      == 200
+
     expect inbox(bo) == ["no_longer_affected"] and inbox(cy) == ["affected b"]
   })
 }
@@ -1344,7 +1329,7 @@ test "work that a wrong clock had finished opens again, and its next change mend
 test "a warning is dated by the machine's clock, even if that has been set back" {
   with_farm(Farm { admin, ann, .. } => {
     move_clock(day * -10)
-    expect admin.post("/works", plan(at(0, 50), "03-02")).status() == 201
+    expect announce(admin, lift.at(0, 50).starting(tomorrow)).status() == 201
     move_clock(day * 10)
     expect inbox(ann) == ["affected a"] and late(admin) == []
   })
@@ -1352,10 +1337,10 @@ test "a warning is dated by the machine's clock, even if that has been set back"
 
 test "when a move and a change of tenant race, the notices agree with both" {
   with_farm(Farm { admin, ann, bo, cy } => {
-    id = admin.post("/works", plan(at(0, 50))).text_at("id")
+    id = announce(admin, lift.at(0, 50)).text_at("id")
     statuses = simulate(only: [], () => tasks.map_index(3, i => match i {
       0 => upload(admin, [Land { ..square_b, tenants: ["cy"] }]).status()
-      else => admin.put("/works/{id}", plan(at(200, 50))).status()
+      else => edit_work(admin, id, lift.at(200, 50)).status()
     }))
 
     expect statuses == [200, 200, 200]
@@ -1368,7 +1353,7 @@ test "when a move and a change of tenant race, the notices agree with both" {
 }
 
 fn announce_once(manager: TestClient, i: Int) -> Reply {
-  manager.with_header("idempotency-key", "key-{i}").post("/works", plan(at(100, 50)))
+  announce(manager.with_header("idempotency-key", "key-{i}"), lift.at(100, 50))
 }
 
 test "whatever fails, work is saved with its notices, and a retry doesn't send them twice" {
@@ -1391,10 +1376,10 @@ test "whatever fails, work is saved with its notices, and a retry doesn't send t
 
 test "receipts that race with news and with each other are saved once, and don't cover the news" {
   with_farm(Farm { admin, ann, .. } => {
-    them = Neighbors { id: admin.post("/works", plan(at(100, 140))).text_at("id"), admin, ann }
+    them = Neighbors { id: announce(admin, lift.at(100, 140)).text_at("id"), admin, ann }
     letter = receipt("ann", 1, "letter", Clock.now())
     statuses = simulate(only: [], () => tasks.map_index(5, i => match i {
-      0 => admin.put("/works/{them.id}", plan(at(100, 50))).status()
+      0 => edit_work(admin, them.id, lift.at(100, 50)).status()
       1 | 2 => acknowledge(ann, them.id, 1).status()
       else => record(admin, them.id, [letter]).status()
     }))
@@ -1408,7 +1393,7 @@ test "receipts that race with news and with each other are saved once, and don't
 test "whatever fails, a batch of receipts is saved whole or not at all, and a retry is safe" {
   set_time_limit(120s)
   with_farm(Farm { admin, ann, .. } => {
-    them = Neighbors { id: admin.post("/works", plan(at(100, 50))).text_at("id"), admin, ann }
+    them = Neighbors { id: announce(admin, lift.at(100, 50)).text_at("id"), admin, ann }
     letters: List<Text> = ["ann", "bo"].map(name => receipt(name, 1, "letter", Clock.now()))
 
     // One fault sets the clock back, and a receipt that's then in the future is rightly refused.
@@ -1426,13 +1411,13 @@ test "whatever fails, a batch of receipts is saved whole or not at all, and a re
 
 test "when renames race for an id, and with a move and a receipt, one wins and no warning is lost" {
   with_farm(Farm { admin, ann, .. } => {
-    them = Neighbors { id: admin.post("/works", plan(at(100, 50))).text_at("id"), admin, ann }
+    them = Neighbors { id: announce(admin, lift.at(100, 50)).text_at("id"), admin, ann }
     warned_at = them.shown("ann", "notice.sent_at")
     wait(1ms)
     statuses = simulate(only: [], () => tasks.map_index(4, i => match i {
       0 => rename(admin, "a", "d").status()
       1 => rename(admin, "b", "d").status()
-      2 => admin.put("/works/{them.id}", plan(at(100, 50), "03-21")).status()
+      2 => edit_work(admin, them.id, lift.at(100, 50).starting("2027-03-21T08:00:00Z")).status()
       else => acknowledge(ann, them.id, 1).status()
     }))
 
@@ -1449,7 +1434,7 @@ test "when renames race for an id, and with a move and a receipt, one wins and n
 test "whatever fails, a rename is saved with its notices, and a retry doesn't send them twice" {
   set_time_limit(120s)
   with_farm(Farm { admin, ann, bo, .. } => {
-    _ = admin.post("/works", plan(at(100, 50)))
+    _ = announce(admin, lift.at(100, 50))
     retrying = admin.with_header("idempotency-key", "key")
     reply = simulate(() => rename(retrying, "b", "d"))
     id = if admin.get("/parcels/d").status() == 200 { "d" } else { "b" }
@@ -1550,8 +1535,8 @@ fn make_every_write(farm: Farm) -> List<Write> {
   _ = make(edit made, admin, "POST", "/parcels", batch("parcels", [parcel.json()]))
   _ = make(edit made, admin, "POST", "/parcels/d/rename", `{"id":"e"}`)
   _ = make(edit made, admin, "DELETE", "/parcels/e")
-  id = make(edit made, admin, "POST", "/works", plan(at(0, 50))).text_at("id")
-  _ = make(edit made, admin, "PUT", "/works/{id}", plan(at(100, 50)))
+  id = make(edit made, admin, "POST", "/works", lift.at(0, 50).json()).text_at("id")
+  _ = make(edit made, admin, "PUT", "/works/{id}", lift.at(100, 50).json())
   _ = make(edit made, ann, "POST", "/inbox/{id}/acknowledge", `{"version":1}`)
   letter = receipt("ann", 1, "letter", Clock.now())
   _ = make(edit made, admin, "POST", "/works/{id}/receipts", batch("receipts", [letter]))
@@ -1607,7 +1592,7 @@ test "only someone of a higher role can take over an account" {
 
 test "a new code ends the one before it, and the person keeps their inbox" {
   with_farm(Farm { admin, .. } => {
-    _ = admin.post("/works", plan(at(0, 50)))
+    _ = announce(admin, lift.at(0, 50))
     (manager, _) = new_manager(admin, "max")
     id = ids_by_name(admin)["ann"]
     first = reset(manager, id)
@@ -1626,7 +1611,7 @@ test "a password that was set with a manager's code outlasts that manager's role
     id = ids_by_name(admin)["ann"]
     expect join(reset(manager, id), "ann password").status() == 200
     expect give_role(admin, max_id, "landholder").status() == 200
-    _ = admin.post("/works", plan(at(0, 50)))
+    _ = announce(admin, lift.at(0, 50))
     session = log_in("ann")
     expect inbox(session) == ["affected a"]
 
@@ -1839,13 +1824,14 @@ fn set_up_landholder(name: Str) -> Customer {
   _ = upload(admin, [
     Land { ..square_a, id: "{name}-field", outline: rectangle(x, 100, 100), owners },
   ])
-  for place in ["\{\"path\":[[{x},0],[{x},9]]}", "\{\"area\":[[{x},0],[{x},9],[{x + 9},0]]}"] {
-    other = admin.post("/works", plan(place)).text_at("id")
-    _ = admin.put("/works/{other}", plan(place, "03-21"))
+  for place in [Spot.path([(x, 0), (x, 9)]), Spot.area([(x, 0), (x, 9), (x + 9, 0)])] {
+    other = announce(admin, Dig { ..lift, place }).text_at("id")
+    _ = edit_work(admin, other, Dig { ..lift, place, starts: "2027-03-21T08:00:00Z" })
   }
 
-  id = admin.post("/works", plan(at(x, 0)).replace("Crane", name)).text_at("id")
-  _ = admin.put("/works/{id}", plan(at(x, 50), "03-02").replace("Crane", name))
+  own = Dig { ..lift.at(x, 0), title: "{name} lift" }
+  id = announce(admin, own).text_at("id")
+  _ = edit_work(admin, id, own.at(x, 50).starting(tomorrow))
   expect acknowledge(person, id, 1).status() == 200
   letter = receipt(name, 2, "letter", Clock.now(), "Left at {name}'s gate")
   expect record(admin, id, [letter]).status() == 200
@@ -1883,7 +1869,7 @@ test "a landholder can't tell that there's work near someone else" {
     _ = worlds.secretly(
       owner: ann,
       outsiders: [bo, anonymous()],
-      () => admin.post("/works", plan(at(0, 0))),
+      () => announce(admin, lift.at(0, 0)),
     )
   })
 }
@@ -1893,7 +1879,8 @@ test "a landholder can't tell who else is told of the same work" {
     admin = log_in("admin")
     (ann, bo) = (joined(admin, "ann"), joined(admin, "bo"))
     _ = upload(admin, [Land { ..square_b, owners: ["bo"], tenants: [] }])
-    for starts in ["03-02", "03-20"] { _ = admin.post("/works", plan(at(100, 50), starts)) }
+    for starts in [tomorrow, lift.starts] { _ = announce(admin, lift.at(100, 50).starting(starts)) }
+
     _ = worlds.secretly(owner: ann, outsiders: [bo, anonymous()], () => upload(admin, [
       square_a,
       Land { ..square_b, owners: ["bo"], tenants: ["ann"] },
@@ -1907,25 +1894,22 @@ test "someone whom the work has left can't tell where it went" {
     admin = log_in("admin")
     (ann, bo) = (joined(admin, "ann"), joined(admin, "bo"))
     _ = upload(admin, [square_a, Land { ..square_c, owners: ["bo"] }])
-    path = "/works/{admin.post("/works", plan(at(1000, 50))).text_at("id")}"
+    id = announce(admin, lift.at(1000, 50)).text_at("id")
     _ = worlds.secretly_either(
       owner: ann,
       outsiders: [bo, anonymous()],
-      () => admin.put(path, plan(at(0, 50))),
-      () => admin.put(path, plan(at(5000, 50))),
+      () => edit_work(admin, id, lift.at(0, 50)),
+      () => edit_work(admin, id, lift.at(5000, 50)),
     )
   })
 }
 
 // The rest plays the model's histories through the routes. Its hour 0 is the one that a scene
 // begins in.
-fn hour(number: Int) -> Moment {
-  (time.parse("2027-03-01T09:00:00Z") else panic("that's a time")) + 1h * number
-}
+fn hour(number: Int) -> Moment { moment("2027-03-01T09:00:00Z") + 1h * number }
 
 fn hour_at(reply: Reply, field: Str) -> Int {
-  moment = time.parse(reply.text_at(field)) else panic("that's a time")
-  (moment - hour(0)).seconds().floor_div(3_600)
+  (moment(reply.text_at(field)) - hour(0)).seconds().floor_div(3_600)
 }
 
 const landholders: List<Text> = ["ann", "bo", "cy"]
@@ -1942,20 +1926,15 @@ fn land_for(id: Int, plot: Plot) -> Land {
   }
 }
 
-fn job_json(job: Job, revision: Int? = none) -> Text {
-  (form, points) = (job.site.form, job.site.points())
-  place = if form is :point {
-    json.object().put("point", points[0])
-  } else {
-    json.object().put(form.name, points)
+fn dig_for(job: Job, revision: Int? = none) -> Dig {
+  points = job.site.points()
+  place: Spot = match job.site.form {
+    :point => :point(points[0])
+    :path => :path(points)
+    :area => :area(points)
   }
 
-  sent = json.object()
-    .put("title", "Trench")
-    .object("place", place)
-    .put("starts_at", hour(job.starts))
-    .put("ends_at", hour(job.ends))
-  if revision is some(it) { sent.put("revision", it).finish() } else { sent.finish() }
+  Dig { place, starts: "{hour(job.starts)}", ends: "{hour(job.ends)}", revision }
 }
 
 // `model` has yet to take this step. `ids` has the id of each of its jobs.
@@ -1975,15 +1954,15 @@ fn play(
     :remove(id) => admin.delete("/parcels/p{id}").status()
     :rename(from, to) => rename(admin, "p{from}", "p{to}").status()
     :announce(_, _) => {
-      reply = admin.post("/works", job_json(model.job_in(step)))
+      reply = announce(admin, dig_for(model.job_in(step)))
       ids.push(reply.text_at("id"))
       reply.status()
     }
     :move(job, _, _) | :reschedule(job, _) | :shift(job, _) | :shorten(job, _) => {
-      body = job_json(model.job_in(step), model.revision_in(step))
-      admin.put("/works/{ids.get(job) else "unknown"}", body).status()
+      dig = dig_for(model.job_in(step), model.revision_in(step))
+      edit_work(admin, ids.get(job) else "unknown", dig).status()
     }
-    :cancel(job) => admin.post("/works/{ids.get(job) else "unknown"}/cancel", "").status()
+    :cancel(job) => cancel(admin, ids.get(job) else "unknown").status()
     :acknowledge(_, _, _) | :record(_) => {
       ((job, person), Slip { version, how, at: when }) =
         model.slip_in(step) else panic("it has one")

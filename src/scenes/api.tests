@@ -2,7 +2,7 @@
 // and then " password" as their password.
 import json
 import server/scenarios { Reply, TestClient, anonymous, as_user, kill, start }
-import ./bodies { Land, batch }
+import ./bodies { Dig, Land, batch }
 
 with scenarios
 
@@ -64,6 +64,14 @@ pub fn upload(manager: TestClient, parcels: List<Land>) -> Reply {
 pub fn rename(manager: TestClient, from: Str, to: Str) -> Reply {
   manager.post("/parcels/{from}/rename", json.object().put("id", to).finish())
 }
+
+pub fn announce(manager: TestClient, dig: Dig) -> Reply { manager.post("/works", dig.json()) }
+
+pub fn edit_work(manager: TestClient, id: Str, dig: Dig) -> Reply {
+  manager.put("/works/{id}", dig.json())
+}
+
+pub fn cancel(manager: TestClient, id: Str) -> Reply { manager.post("/works/{id}/cancel", "") }
 
 pub fn acknowledge(reader: TestClient, id: Str, version: Int) -> Reply {
   reader.post("/inbox/{id}/acknowledge", json.object().put("version", version).finish())

@@ -1,5 +1,6 @@
-// The parcels that scenes send. To vary one, write `Land { ..north, warning_days: 7 }`.
-import json
+// The parcels and plans that scenes send. To vary one, write `Land { ..north, warning_days: 7 }`.
+import json { Json }
+import time
 
 // Names and their JSON, for what a builder's fields can't hold. Each replaces the field of its
 // name.
@@ -83,3 +84,55 @@ pub const far_east = Land {
   outline: rectangle(1000, 400, 300),
   owners: ["cy"],
 }
+
+// A test writes a time as "05-01T07:00:00", which is in 2030 and in UTC, or else in full.
+fn in_full(when: Str) -> Text {
+  if when.size == 14 { "2030-{when}Z" } else { when }
+}
+
+pub fn moment(when: Str) -> Moment { time.parse(in_full(when)) else panic("that's a time") }
+
+pub type Spot = point((Int, Int)) | path(List<(Int, Int)>) | area(List<(Int, Int)>)
+pub Spot is Json
+
+// A plan. A description or a revision that's none is left out.
+pub data Dig {
+  title: Text = "Trench",
+  description: Text? = none,
+  place: Spot,
+  starts: Text = "05-01T07:00:00",
+  ends: Text = "06-30T17:00:00",
+  revision: Int? = none,
+  raw: RawFields = [],
+}
+
+pub fn Dig.json(self) -> Text {
+  var sent = object_with(@raw)
+    .put("title", @title)
+    .put("place", @place)
+    .put("starts_at", in_full(@starts))
+    .put("ends_at", in_full(@ends))
+  if @description is some(text) { sent = sent.put("description", text) }
+  if @revision is some(number) { sent = sent.put("revision", number) }
+  sent.finish()
+}
+
+pub fn Dig.at(self, x: Int, y: Int) -> Dig { Dig { ..self, place: :point((x, y)) } }
+pub fn Dig.starting(self, starts: Str) -> Dig { Dig { ..self, starts } }
+pub fn Dig.ending(self, ends: Str) -> Dig { Dig { ..self, ends } }
+
+// Work for the squares. It starts 19 days after a scene begins, and ends 5 days after that.
+pub const lift = Dig {
+  title: "Crane lift",
+  description: "Turbine 4",
+  place: :point((0, 0)),
+  starts: "2027-03-20T08:00:00Z",
+  ends: "2027-03-25T17:00:00Z",
+}
+
+// A start that's too soon for any of their leases.
+pub const tomorrow: Text = "2027-03-02T08:00:00Z"
+
+// Work for the fields, in 2030. One is inside north, and one is 30 m from both north and east.
+pub const on_north = Dig { place: :point((100, 50)) }
+pub const between = Dig { place: :point((430, 150)) }
