@@ -1,7 +1,6 @@
 // These tests run the real server on a simulated network, disk and clock.
 import json
 import tasks
-import time
 import server/access_test { Customer }
 import server/request_search
 import server/scenarios {
@@ -21,31 +20,32 @@ import ./scenes/bodies {
   Dig, Land, Spot, batch, between, east, far_east, lift, moment, north, on_north, rectangle,
   square_a, square_b, square_c, tomorrow,
 }
+import ./scenes/farm { Farm, Setting, neighbors, squares, tenancy, time_at, with_farm }
 
 with scenarios
 
 // A scene begins on 1 March 2027, just after 09:00, with nobody but the admin.
-fn with_server(scene: fn()) {
+pub fn with_server(scene: fn()) {
   scenarios.run(main, settings: ["ADMIN_NAME=admin", "ADMIN_PASSWORD=admin password"], scene)
 }
 
 test "a code works once, for 30 days, and a name is invited once" {
   with_server(() => {
     admin = log_in("admin")
-    (ann, bo) = (invite(admin, "ann"), invite(admin, "bo"))
+    (ann, bob) = (invite(admin, "ann"), invite(admin, "bob"))
     expect invite(admin, "Ann").status() == 409
     wait(day * 29)
     expect join(ann, "ann password").text_at("name") == "ann"
     expect join(ann, "another password").status() == 403
     expect invite(log_in("ann"), "cy").status() == 403
     wait(day * 2)
-    expect join(bo, "bo password").status() == 403
+    expect join(bob, "bob password").status() == 403
 
     manager = log_in("admin")
     people = manager.get("/people")
     expect people.json_at("items.1.has_joined") == "true"
     expect people.json_at("items.2.has_joined") == "false"
-    expect join(new_code(manager, bo.text_at("id")), "bo password").status() == 200
+    expect join(new_code(manager, bob.text_at("id")), "bob password").status() == 200
   })
 }
 
@@ -136,13 +136,13 @@ test "a bad parcel is refused, and the reply names its field" {
 test "parcels can be listed, sent back edited, and removed" {
   with_server(() => {
     admin = log_in("admin")
-    for name in ["ann", "bo"] { _ = invite(admin, name) }
-    _ = upload(admin, [Land { ..square_b, owners: ["ANN"], tenants: ["bo", "bo"] }, square_a])
+    for name in ["ann", "bob"] { _ = invite(admin, name) }
+    _ = upload(admin, [Land { ..square_b, owners: ["ANN"], tenants: ["bob", "bob"] }, square_a])
     first = admin.get("/parcels?limit=1")
     expect first.text_at("items.0.id") == "a"
     second = admin.get("/parcels?from={first.text_at("next")}")
     expect second.json_at("items.0.owners") == `["ann"]`
-    expect second.json_at("items.0.tenants") == `["bo"]`
+    expect second.json_at("items.0.tenants") == `["bob"]`
 
     edited = admin.get("/parcels/b").body.replace("200.000", "250.125")
     expect admin.post("/parcels", batch("parcels", [edited])).status() == 200
@@ -154,26 +154,14 @@ test "parcels can be listed, sent back edited, and removed" {
   })
 }
 
-data Farm { admin: TestClient, ann: TestClient, bo: TestClient, cy: TestClient }
-
-// Ann owns a and b, which are side by side from 0 to 200, and Bo rents b. Cy owns c, at 1000.
-fn with_farm(scene: fn(Farm)) {
-  with_server(() => {
-    admin = log_in("admin")
-    (ann, bo, cy) = (joined(admin, "ann"), joined(admin, "bo"), joined(admin, "cy"))
-    _ = upload(admin, [square_a, square_b, square_c])
-    scene(Farm { admin, ann, bo, cy })
-  })
-}
-
 test "owners and tenants nearby each get one notice, which lists their own parcels" {
-  with_farm(Farm { admin, ann, bo, cy } => {
+  with_farm(squares, Farm { admin, ann, bob, cy, .. } => {
     id = announce(admin, lift.at(70, 140)).text_at("id")
     expect inbox(ann) == ["affected a b"]
-    expect inbox(bo) == ["affected b"]
+    expect inbox(bob) == ["affected b"]
     expect inbox(cy) == []
 
-    notice = bo.get("/inbox/{id}")
+    notice = bob.get("/inbox/{id}")
     expect notice.json_at("parcels.0.distance") == "50.000"
     expect notice.text_at("parcels.0.holding") == "tenant"
     expect notice.text_at("description") == "Turbine 4"
@@ -183,7 +171,7 @@ test "owners and tenants nearby each get one notice, which lists their own parce
 }
 
 test "a path and an area are measured too, and the latest notice comes first" {
-  with_farm(Farm { admin, ann, bo, cy } => {
+  with_farm(squares, Farm { admin, ann, bob, cy, .. } => {
     _ = announce(admin, Dig {
       ..lift,
       raw: [("place", `{"path":[[-500,150.001],[500,150.001],[1500,50]]}`)],
@@ -199,7 +187,7 @@ test "a path and an area are measured too, and the latest notice comes first" {
     wait(1m)
     _ = announce(admin, lift.at(10, 10))
     expect inbox(ann) == ["affected a", "affected a b"]
-    expect inbox(bo) == ["affected b"]
+    expect inbox(bob) == ["affected b"]
   })
 }
 
@@ -215,7 +203,7 @@ test "someone who joins later finds their notice waiting" {
 }
 
 test "bad work is refused, and nobody is told of it" {
-  with_farm(Farm { admin, ann, .. } => {
+  with_farm(squares, Farm { admin, ann, .. } => {
     for (dig, field) in [
       (lift.ending("2027-03-19T17:00:00Z"), "ends_at"),
       (lift.starting("2027-02-01T08:00:00Z").ending("2027-02-02T17:00:00Z"), "ends_at"),
@@ -233,23 +221,23 @@ test "bad work is refused, and nobody is told of it" {
 }
 
 test "when work moves, those who are no longer affected are told so" {
-  with_farm(Farm { admin, ann, bo, cy } => {
+  with_farm(squares, Farm { admin, ann, bob, cy, .. } => {
     id = announce(admin, lift.at(100, 50)).text_at("id")
     expect edit_work(admin, id, lift.at(0, 50)).int_at("revision") == 2
-    expect inbox(ann) == ["affected a"] and inbox(bo) == ["no_longer_affected"]
-    expect not bo.get("/inbox/{id}").contains("place")
+    expect inbox(ann) == ["affected a"] and inbox(bob) == ["no_longer_affected"]
+    expect not bob.get("/inbox/{id}").contains("place")
 
     _ = edit_work(admin, id, lift.at(1000, 50))
     expect inbox(ann) == ["no_longer_affected"] and inbox(cy) == ["affected c"]
-    expect bo.get("/inbox/{id}").int_at("revision") == 2
+    expect bob.get("/inbox/{id}").int_at("revision") == 2
 
     _ = edit_work(admin, id, lift.at(200, 50))
-    expect inbox(bo) == ["affected b"]
+    expect inbox(bob) == ["affected b"]
   })
 }
 
 test "a change brings its notice back to the top, and saving the same plan doesn't" {
-  with_farm(Farm { admin, ann, .. } => {
+  with_farm(squares, Farm { admin, ann, .. } => {
     id = announce(admin, lift.at(0, 50)).text_at("id")
     wait(1m)
     _ = announce(admin, lift.at(200, 50))
@@ -263,11 +251,11 @@ test "a change brings its notice back to the top, and saving the same plan doesn
 }
 
 test "those affected hear of a cancellation, and closed work can't be changed" {
-  with_farm(Farm { admin, ann, bo, cy } => {
+  with_farm(squares, Farm { admin, ann, bob, cy, .. } => {
     canceled = announce(admin, lift.at(100, 50)).text_at("id")
     finished = announce(admin, lift.at(1000, 50)).text_at("id")
     expect cancel(admin, canceled).text_at("status") == "canceled"
-    expect inbox(ann) == ["canceled"] and inbox(bo) == ["canceled"]
+    expect inbox(ann) == ["canceled"] and inbox(bob) == ["canceled"]
 
     for (days, status) in [(0, "planned"), (20, "under_way"), (5, "finished")] {
       wait(day * days)
@@ -290,12 +278,12 @@ test "those affected hear of a cancellation, and closed work can't be changed" {
 }
 
 test "the notices of open work follow changes to parcels" {
-  with_farm(Farm { admin, ann, bo, cy } => {
+  with_farm(squares, Farm { admin, ann, bob, cy, .. } => {
     _ = announce(admin, lift.at(100, 50))
     told = ann.get("/inbox").body
     wait(day)
     _ = upload(admin, [Land { ..square_b, tenants: ["cy"] }])
-    expect inbox(bo) == ["no_longer_affected"] and inbox(cy) == ["affected b"]
+    expect inbox(bob) == ["no_longer_affected"] and inbox(cy) == ["affected b"]
     expect ann.get("/inbox").body == told
 
     _ = upload(admin, [Land { ..square_c, notice_distance: 900 }])
@@ -306,23 +294,23 @@ test "the notices of open work follow changes to parcels" {
 }
 
 test "the notices of finished work stay as they were" {
-  with_farm(Farm { admin, ann, bo, .. } => {
+  with_farm(squares, Farm { admin, ann, bob, .. } => {
     _ = announce(admin, lift.at(0, 50))
     wait(day * 25)
-    expect upload(admin, [Land { ..square_a, owners: ["bo"] }]).status() == 200
-    expect inbox(ann) == ["affected a"] and inbox(bo) == []
+    expect upload(admin, [Land { ..square_a, owners: ["bob"] }]).status() == 200
+    expect inbox(ann) == ["affected a"] and inbox(bob) == []
   })
 }
 
 test "managers see whose warning came too late, by each lease's own period" {
-  with_farm(Farm { admin, ann, .. } => {
+  with_farm(squares, Farm { admin, ann, .. } => {
     _ = upload(admin, [Land { ..square_b, warning_days: 21 }])
     in_time = announce(admin, lift.at(1000, 50)).text_at("id")
     work = announce(admin, lift.at(100, 50))
     id = work.text_at("id")
     expect work.int_at("people_told") == 2 and work.int_at("people_told_late") == 2
-    expect late(admin) == ["ann b", "bo b"]
-    expect late(admin, "?work={id}") == ["ann b", "bo b"] and late(admin, "?work={in_time}") == []
+    expect late(admin) == ["ann b", "bob b"]
+    expect late(admin, "?work={id}") == ["ann b", "bob b"] and late(admin, "?work={in_time}") == []
     expect admin.get("/late-notices?work=unknown").status() == 404
 
     told = admin.get("/works/{id}/notices")
@@ -339,262 +327,162 @@ test "managers see whose warning came too late, by each lease's own period" {
   })
 }
 
-// Stops half a second short, since requests take a little time. Sessions don't last this long, so
-// it logs the admin in again.
-fn admin_at(when: Str) -> TestClient {
-  wait(moment(when) - 1m - Clock.now(), jumps: 1)
-  admin = log_in("admin")
-  wait(moment(when) - 500ms - Clock.now())
-  admin
+// Work is inside Ann's field, and nobody else holds any land.
+const no_neighbor = Setting {
+  ..neighbors,
+  parcels: [north],
+  joined: ["ann", "bob"],
+  work: on_north,
 }
 
-fn let_field(admin: TestClient, tenants: List<Text>) {
-  expect upload(admin, [Land { ..north, tenants }]).status() == 200
-}
-
-// Work inside Ann's parcel, whose lease agrees 14 days. It's announced for 1 May at 07:00.
-data Trench { id: Text }
-
-fn with_trench(announced: Str = "04-01T09:00:00", scene: fn(Trench)) {
-  with_server(() => {
-    admin = log_in("admin")
-    for name in ["ann", "bob"] { _ = joined(admin, name) }
-    let_field(admin, [])
-    reply = announce(admin_at(announced), on_north)
-    scene(Trench { id: reply.text_at("id") })
-  })
-}
-
-fn Trench.move(self, on: Str, to: Str) {
-  expect edit_work(admin_at(on), @id, on_north.starting(to)).status() == 200
-}
-
-// To the second, rounded up.
-fn Trench.has_warned(self, name: Str, when: Str) -> Bool {
-  shown = log_in(name).get("/inbox/{@id}").text_at("parcels.0.warned_at")
-  time.parse(shown) is some(warned_at) and warned_at.ms().ceil_div(1000) == moment(when).seconds()
-}
-
-// Each late warning as its person and its `seconds_late`.
-fn Trench.lateness(self) -> List<Text> {
-  reply = log_in("admin").get("/late-notices?work={@id}")
-  List.filled_by(reply.int_at("items.size"), i => {
-    expect reply.int_at("items.{i}.late.size") == 1
-    "{reply.text_at("items.{i}.person")} {reply.int_at("items.{i}.late.0.seconds_late")}"
-  })
+// When their own notice says that they were warned about its first parcel.
+fn Farm.warned_at(self, reader: TestClient) -> Text {
+  time_at(reader.get("/inbox/{@work}"), "parcels.0.warned_at")
 }
 
 test "a start that comes a minute early is news, but makes nobody's warning late" {
-  with_trench(trench => {
-    expect announce(admin_at("04-02T09:00:00"), on_north.starting("06-01T07:00:00")).status() == 201
-    trench.move(on: "04-30T09:00:00", to: "05-01T06:59:00")
-    news = log_in("ann").get("/inbox")
-    expect news.text_at("items.0.work") == trench.id
-    expect news.text_at("items.0.starts_at") == "2030-05-01T06:59:00.000Z"
-    expect trench.has_warned("ann", "04-01T09:00:00") and trench.lateness() == []
+  with_farm(no_neighbor, farm => {
+    farm.wait_until("04-02T09:00:00")
+    expect announce(farm.admin, on_north.starting("06-01T07:00:00")).status() == 201
+    farm.change(on: "04-30T09:00:00", on_north.starting("05-01T06:59:00"))
+    notices = farm.ann.get("/inbox")
+    expect notices.text_at("items.0.work") == farm.work
+    expect notices.text_at("items.0.starts_at") == "2030-05-01T06:59:00.000Z"
+    expect farm.warned_at(farm.ann) == "04-01T09:00:00" and farm.lateness() == []
 
-    trench.move(on: "05-01T08:00:00", to: "05-01T06:30:00")
-    expect trench.has_warned("ann", "04-01T09:00:00") and trench.lateness() == []
+    farm.change(on: "05-01T08:00:00", on_north.starting("05-01T06:30:00"))
+    expect farm.warned_at(farm.ann) == "04-01T09:00:00" and farm.lateness() == []
   })
 }
 
 test "a start that comes exactly 24 hours early keeps the warning's date" {
-  with_trench(trench => {
-    trench.move(on: "04-25T09:00:00", to: "04-30T07:00:00")
-    expect trench.has_warned("ann", "04-01T09:00:00") and trench.lateness() == []
+  with_farm(no_neighbor, farm => {
+    farm.change(on: "04-25T09:00:00", on_north.starting("04-30T07:00:00"))
+    expect farm.warned_at(farm.ann) == "04-01T09:00:00" and farm.lateness() == []
   })
 }
 
 test "a start that comes a second earlier than that is a new warning" {
-  with_trench(trench => {
-    trench.move(on: "04-25T09:00:00", to: "04-30T06:59:59")
-    expect trench.has_warned("ann", "04-25T09:00:00") and trench.lateness() == ["ann 784801"]
+  with_farm(no_neighbor, farm => {
+    farm.change(on: "04-25T09:00:00", on_north.starting("04-30T06:59:59"))
+    expect farm.warned_at(farm.ann) == "04-25T09:00:00" and farm.lateness() == ["ann 784801"]
   })
 }
 
 test "small moves add up, even over a restart, and a new warning begins a new count" {
-  with_trench(trench => {
-    trench.move(on: "04-25T09:00:00", to: "04-30T11:00:00")
-    expect trench.has_warned("ann", "04-01T09:00:00") and trench.lateness() == []
+  with_farm(no_neighbor, farm => {
+    farm.change(on: "04-25T09:00:00", on_north.starting("04-30T11:00:00"))
+    expect farm.warned_at(farm.ann) == "04-01T09:00:00" and farm.lateness() == []
     crash_and_restart()
-    trench.move(on: "04-26T09:00:00", to: "04-29T15:00:00")
-    expect trench.has_warned("ann", "04-26T09:00:00") and trench.lateness() == ["ann 928800"]
-    trench.move(on: "04-27T09:00:00", to: "04-29T10:00:00")
-    expect trench.has_warned("ann", "04-26T09:00:00") and trench.lateness() == ["ann 946800"]
+    farm.change(on: "04-26T09:00:00", on_north.starting("04-29T15:00:00"))
+    expect farm.warned_at(farm.ann) == "04-26T09:00:00" and farm.lateness() == ["ann 928800"]
+    farm.change(on: "04-27T09:00:00", on_north.starting("04-29T10:00:00"))
+    expect farm.warned_at(farm.ann) == "04-26T09:00:00" and farm.lateness() == ["ann 946800"]
   })
 }
 
 test "taking back a postponement is a new warning" {
-  with_trench(trench => {
-    trench.move(on: "04-02T09:00:00", to: "06-01T07:00:00")
-    trench.move(on: "04-28T09:00:00", to: "05-01T07:00:00")
-    expect trench.has_warned("ann", "04-28T09:00:00") and trench.lateness() == ["ann 957600"]
+  with_farm(no_neighbor, farm => {
+    farm.change(on: "04-02T09:00:00", on_north.starting("06-01T07:00:00"))
+    farm.change(on: "04-28T09:00:00", on_north.starting("05-01T07:00:00"))
+    expect farm.warned_at(farm.ann) == "04-28T09:00:00" and farm.lateness() == ["ann 957600"]
   })
 }
 
 test "a warning that keeps its date can fall short of the new start" {
-  with_trench("04-17T07:00:00", trench => {
-    expect trench.lateness() == []
-    trench.move(on: "04-20T09:00:00", to: "05-01T06:00:00")
-    expect trench.has_warned("ann", "04-17T07:00:00") and trench.lateness() == ["ann 3600"]
+  with_farm(Setting { ..no_neighbor, announced: "04-17T07:00:00" }, farm => {
+    expect farm.lateness() == []
+    farm.change(on: "04-20T09:00:00", on_north.starting("05-01T06:00:00"))
+    expect farm.warned_at(farm.ann) == "04-17T07:00:00" and farm.lateness() == ["ann 3600"]
   })
 }
 
 test "a new tenant's count begins from the start that they were first shown" {
-  with_trench(trench => {
-    trench.move(on: "04-02T09:00:00", to: "04-30T11:00:00")
-    let_field(admin_at("04-03T09:00:00"), ["bob"])
-    trench.move(on: "04-26T09:00:00", to: "04-29T15:00:00")
-    expect trench.has_warned("ann", "04-26T09:00:00") and trench.has_warned("bob", "04-03T09:00:00")
-    expect trench.lateness() == ["ann 928800"]
+  with_farm(no_neighbor, farm => {
+    farm.change(on: "04-02T09:00:00", on_north.starting("04-30T11:00:00"))
+    farm.upload(on: "04-03T09:00:00", Land { ..north, tenants: ["bob"] })
+    farm.change(on: "04-26T09:00:00", on_north.starting("04-29T15:00:00"))
+    expect farm.warned_at(farm.ann) == "04-26T09:00:00"
+      and farm.warned_at(farm.bob) == "04-03T09:00:00"
+    expect farm.lateness() == ["ann 928800"]
   })
-}
-
-// Ann owns north, on a 14-day lease. Bob has never joined, and owns east, on a 7-day one. Work
-// between the two is announced on 1 April 2030 at 09:00, from 1 May at 07:00 to 30 June at 17:00.
-data Neighbors { id: Text, admin: TestClient, ann: TestClient }
-
-fn with_neighbors(scene: fn(edit Neighbors)) {
-  with_server(() => {
-    admin = log_in("admin")
-    var them = Neighbors { id: "", admin, ann: joined(admin, "ann") }
-    _ = invite(admin, "bob")
-    _ = upload(admin, [north, east])
-    them.wait_until("04-01T09:00:00")
-    them.id = announce(them.admin, between).text_at("id")
-    scene(edit them)
-  })
-}
-
-// Sessions don't last this long, so it logs them in again.
-fn Neighbors.wait_until(edit self, when: Str) {
-  wait(moment(when) - 1m - Clock.now(), jumps: 1)
-  @admin = log_in("admin")
-  @ann = log_in("ann")
-  wait(moment(when) - Clock.now() + 1ms)  // A wait drops any fraction of a millisecond.
-}
-
-fn Neighbors.change(edit self, on: Str, dig: Dig) {
-  @wait_until(on)
-  expect edit_work(@admin, @id, dig).status() == 200
-}
-
-// In the form that `moment` takes, or "null".
-fn time_at(reply: Reply, path: Str) -> Text {
-  if reply.json_at(path) == "null" { return "null" }
-  reply.text_at(path).trim_prefix("2030-").first_bytes(14)
 }
 
 test "acknowledging marks a notice as received, and reading it doesn't" {
-  with_neighbors(them => {
-    them.wait_until("04-02T10:00:00")
-    _ = them.ann.get("/inbox/{them.id}")
-    unread = them.ann.get("/inbox/{them.id}")
+  with_farm(neighbors, farm => {
+    farm.wait_until("04-02T10:00:00")
+    _ = farm.ann.get("/inbox/{farm.work}")
+    unread = farm.ann.get("/inbox/{farm.work}")
     expect unread.int_at("version") == 1 and unread.json_at("is_received") == "false"
     expect time_at(unread, "parcels.0.received_at") == "null"
 
-    reply = acknowledge(them.ann, them.id, 1)
+    reply = acknowledge(farm.ann, farm.work, 1)
     expect reply.status() == 200 and reply.json_at("is_received") == "true"
     expect time_at(reply, "parcels.0.received_at") == "04-02T10:00:00"
     expect reply.text_at("updated_at") == unread.text_at("updated_at")
-    expect reply.body == them.ann.get("/inbox/{them.id}").body
+    expect reply.body == farm.ann.get("/inbox/{farm.work}").body
 
-    them.wait_until("04-03T10:00:00")
-    expect acknowledge(them.ann, them.id, 1).body == reply.body
-    expect them.receipts("ann") == ["1 inbox 04-02T10:00:00 by ann"]
+    farm.wait_until("04-03T10:00:00")
+    expect acknowledge(farm.ann, farm.work, 1).body == reply.body
+    expect farm.receipts("ann") == ["1 inbox 04-02T10:00:00 by ann"]
   })
 }
 
 test "only a version that was sent to the caller can be acknowledged" {
-  with_neighbors(them => {
-    cyd = joined(them.admin, "cyd")
+  with_farm(neighbors, farm => {
+    cyd = joined(farm.admin, "cyd")
     for version in [0, 1] {
-      refusal = acknowledge(cyd, them.id, version)
+      refusal = acknowledge(cyd, farm.work, version)
       expect refusal.status() == 404 and refusal.body == acknowledge(cyd, "unknown", version).body
     }
 
-    expect acknowledge(them.admin, them.id, 1).status() == 404
+    expect acknowledge(farm.admin, farm.work, 1).status() == 404
     for version in [Int.min_value(), 0, 2] {
-      expect is_bad_field(acknowledge(them.ann, them.id, version), "version")
+      expect is_bad_field(acknowledge(farm.ann, farm.work, version), "version")
     }
 
-    expect them.ann.get("/inbox").json_at("items.0.is_received") == "false"
+    expect farm.ann.get("/inbox").json_at("items.0.is_received") == "false"
   })
 }
 
 test "acknowledging leaves the inbox's order and the late list alone, even for closed work" {
-  with_farm(Farm { admin, ann, bo, .. } => {
+  with_farm(squares, Farm { admin, ann, bob, .. } => {
     ids = [0, 100, 200].map(x => announce(admin, lift.at(x, 50).starting(tomorrow)).text_at("id"))
     _ = cancel(admin, ids[2])
     wait(day * 25)
-    (overdue, others) = (late(admin), bo.get("/inbox").body)
+    (overdue, others) = (late(admin), bob.get("/inbox").body)
     for id in ids { expect acknowledge(ann, id, 1).status() == 200 }
     expect one_by_one(ann, "/inbox?", "work") == ids.reversed()
-    expect late(admin) == overdue and bo.get("/inbox").body == others
-  })
-}
-
-fn Neighbors.tell_bob(self, version: Int, how: Str, when: Str) -> Reply {
-  record(@admin, @id, [receipt("bob", version, how, moment(when))])
-}
-
-// The managers' list of this work's notices, and the path in it of that person's.
-fn Neighbors.delivery(self, name: Str) -> (Reply, Text) {
-  reply = @admin.get("/works/{@id}/notices")
-  for i in 0..reply.int_at("items.size") {
-    if reply.text_at("items.{i}.person") == name { return (reply, "items.{i}") }
-  }
-
-  panic("they have no notice")
-}
-
-fn Neighbors.shown(self, name: Str, path: Str) -> Text {
-  (reply, item) = @delivery(name)
-  reply.json_at("{item}.{path}")
-}
-
-// One for each listed parcel.
-fn Neighbors.received_at(self, name: Str) -> List<Text> {
-  (reply, item) = @delivery(name)
-  List.filled_by(reply.int_at("{item}.notice.parcels.size"), i => {
-    time_at(reply, "{item}.notice.parcels.{i}.received_at")
-  })
-}
-
-fn Neighbors.receipts(self, name: Str) -> List<Text> {
-  (reply, item) = @delivery(name)
-  List.filled_by(reply.int_at("{item}.receipts.size"), i => {
-    path = "{item}.receipts.{i}"
-    (version, how) = (reply.int_at("{path}.version"), reply.text_at("{path}.how"))
-    "{version} {how} {time_at(reply, "{path}.at")} by {reply.text_at("{path}.recorded_by")}"
+    expect late(admin) == overdue and bob.get("/inbox").body == others
   })
 }
 
 test "a manager records letters and visits, and the earliest one counts" {
-  with_neighbors(them => {
-    them.change(on: "04-02T09:00:00", Dig { ..between, title: "Cable trench" })
-    them.wait_until("04-08T09:00:00")
-    expect them.tell_bob(1, "letter", "04-05T12:00:00").status() == 200
-    expect them.shown("bob", "notice.version") == "2"
-    expect them.shown("bob", "notice.is_received") == "true"
-    expect them.received_at("bob") == ["04-05T12:00:00"]
+  with_farm(neighbors, farm => {
+    farm.change(on: "04-02T09:00:00", Dig { ..between, title: "Cable trench" })
+    farm.wait_until("04-08T09:00:00")
+    expect farm.tell_bob(1, "letter", "04-05T12:00:00").status() == 200
+    expect farm.shown("bob", "notice.version") == "2"
+    expect farm.shown("bob", "notice.is_received") == "true"
+    expect farm.received_at("bob") == ["04-05T12:00:00"]
 
-    expect them.tell_bob(2, "visit", "04-04T15:00:00").int_at("saved") == 1
-    expect them.received_at("bob") == ["04-04T15:00:00"]
-    expect them.tell_bob(1, "letter", "04-05T12:00:00").int_at("saved") == 0
-    expect them.receipts("bob")
+    expect farm.tell_bob(2, "visit", "04-04T15:00:00").int_at("saved") == 1
+    expect farm.received_at("bob") == ["04-04T15:00:00"]
+    expect farm.tell_bob(1, "letter", "04-05T12:00:00").int_at("saved") == 0
+    expect farm.receipts("bob")
       == ["1 letter 04-05T12:00:00 by admin", "2 visit 04-04T15:00:00 by admin"]
-    expect them.shown("bob", "receipts.0.recorded_at").contains("2030-04-08T09:00:00")
+    (reply, item) = farm.delivery("bob")
+    expect time_at(reply, "{item}.receipts.0.recorded_at") == "04-08T09:00:00"
 
-    expect is_bad_field(them.tell_bob(2, "visit", "04-01T12:00:00"), "receipts[0].at")
+    expect is_bad_field(farm.tell_bob(2, "visit", "04-01T12:00:00"), "receipts[0].at")
   })
 }
 
 test "one bad receipt refuses them all, and the reply names its field" {
-  with_neighbors(them => {
-    _ = joined(them.admin, "cyd")
-    them.wait_until("04-02T10:00:00")
-    now = moment("04-02T10:00:00")
+  with_farm(neighbors, farm => {
+    _ = joined(farm.admin, "cyd")
+    farm.wait_until("04-02T10:00:00")
+    now = Clock.now()
     good = receipt("bob", 1, "letter", now)
     for (bad, name) in [
       (receipt("cyd", 1, "letter", now), "person"),
@@ -606,41 +494,43 @@ test "one bad receipt refuses them all, and the reply names its field" {
       (receipt("ann", 1, "letter", now + 1s), "at"),
       (receipt("ann", 1, "letter", now, "é".repeat(501)), "note"),
     ] {
-      expect is_bad_field(record(them.admin, them.id, [good, bad]), "receipts[1].{name}")
+      expect is_bad_field(record(farm.admin, farm.work, [good, bad]), "receipts[1].{name}")
     }
 
-    expect is_bad_field(record(them.admin, them.id, List.filled(1_001, good)), "receipts")
-    expect record(them.admin, "unknown", [good]).status() == 404
-    expect record(them.ann, them.id, [good]).status() == 403
-    expect record(them.admin, them.id, []).int_at("saved") == 0
-    expect them.receipts("bob") == [] and them.received_at("bob") == ["null"]
+    expect is_bad_field(record(farm.admin, farm.work, List.filled(1_001, good)), "receipts")
+    expect record(farm.admin, "unknown", [good]).status() == 404
+    expect record(farm.ann, farm.work, [good]).status() == 403
+    expect record(farm.admin, farm.work, []).int_at("saved") == 0
+    expect farm.receipts("bob") == [] and farm.received_at("bob") == ["null"]
   })
 }
 
 test "a receipt may be dated from the instant that its version was sent" {
-  with_neighbors(them => {
-    sent_at = json.decode<Moment>(them.shown("bob", "notice.updated_at"))
-    them.change(on: "04-02T09:00:00", Dig { ..between, title: "Cable trench" })
-    expect record(them.admin, them.id, [receipt("bob", 1, "phone", sent_at - 1us)]).status() == 400
-    expect record(them.admin, them.id, [receipt("bob", 1, "phone", sent_at)]).status() == 200
+  with_farm(neighbors, farm => {
+    sent_at = json.decode<Moment>(farm.shown("bob", "notice.updated_at"))
+    farm.change(on: "04-02T09:00:00", Dig { ..between, title: "Cable trench" })
+    expect record(farm.admin, farm.work, [receipt("bob", 1, "phone", sent_at - 1us)]).status()
+      == 400
+    expect record(farm.admin, farm.work, [receipt("bob", 1, "phone", sent_at)]).status() == 200
   })
 }
 
 test "a receipt may be dated at the present, to the microsecond" {
-  with_neighbors(them => {
+  with_farm(neighbors, farm => {
     for _ in 0..10 {
       wait(100us)
-      expect record(them.admin, them.id, [receipt("bob", 1, "phone", Clock.now())]).status() == 200
+      expect record(farm.admin, farm.work, [receipt("bob", 1, "phone", Clock.now())]).status()
+        == 200
     }
   })
 }
 
 test "a repeat has the same person, version, how and time, and only managers see a note" {
-  with_neighbors(them => {
-    them.change(on: "04-02T09:00:00", Dig { ..between, title: "Cable trench" })
-    them.wait_until("04-03T10:00:00")
+  with_farm(neighbors, farm => {
+    farm.change(on: "04-02T09:00:00", Dig { ..between, title: "Cable trench" })
+    farm.wait_until("04-03T10:00:00")
     (when, note) = (moment("04-02T10:00:00"), "é".repeat(500))
-    reply = record(them.admin, them.id, [
+    reply = record(farm.admin, farm.work, [
       receipt("ann", 1, "letter", when, note),
       receipt("ANN", 1, "letter", when, "A repeat"),
       receipt("bob", 1, "letter", when),
@@ -650,132 +540,119 @@ test "a repeat has the same person, version, how and time, and only managers see
     ])
 
     expect reply.int_at("saved") == 5
-    expect them.shown("ann", "receipts.0.note") == json.quote(note)
-    expect them.shown("ann", "receipts.1.note") == "null"
-    for own in [acknowledge(them.ann, them.id, 1), them.ann.get("/inbox")] {
+    expect farm.shown("ann", "receipts.0.note") == json.quote(note)
+    expect farm.shown("ann", "receipts.1.note") == "null"
+    for own in [acknowledge(farm.ann, farm.work, 1), farm.ann.get("/inbox")] {
       expect not own.contains("é") and not own.contains("receipts")
     }
 
-    expect them.receipts("ann").size == 5 and them.received_at("ann") == ["04-02T10:00:00"]
+    expect farm.receipts("ann").size == 5 and farm.received_at("ann") == ["04-02T10:00:00"]
   })
 }
 
-// Each person and when they're due. It checks that the narrowed list and the count agree.
-fn Neighbors.unreached(self) -> List<Text> {
-  reply = @admin.get("/unreached")
-  expect reply.json_at("items") == @admin.get("/unreached?work={@id}").json_at("items")
-  expect reply.int_at("items.size") == @admin.get("/works/{@id}").int_at("people_unreached")
-  List.filled_by(reply.int_at("items.size"), i => {
-    "{reply.text_at("items.{i}.person")} {time_at(reply, "items.{i}.due_at")}"
-  })
-}
-
-fn Neighbors.both_get_version_1(edit self) {
-  @wait_until("04-02T10:00:00")
-  expect acknowledge(@ann, @id, 1).status() == 200
-  expect @tell_bob(1, "visit", "04-02T10:00:00").status() == 200
+fn Farm.reach_both(edit self) {
+  @reach_ann()
+  expect record(@admin, @work, [receipt("bob", 1, "visit", Clock.now())]).status() == 200
   expect @unreached() == []
 }
 
 test "managers see whom to chase first, until the news has been received" {
-  with_neighbors(them => {
-    expect them.unreached() == ["ann 04-17T07:00:00", "bob 04-24T07:00:00"]
-    expect them.ann.get("/inbox/{them.id}").status() == 200 and them.unreached().size == 2
-    expect acknowledge(them.ann, them.id, 1).status() == 200
-    expect them.unreached() == ["bob 04-24T07:00:00"]
-    expect them.ann.get("/unreached").status() == 403
-    expect them.admin.get("/unreached?work=unknown").status() == 404
+  with_farm(neighbors, farm => {
+    expect farm.unreached() == ["ann 04-17T07:00:00", "bob 04-24T07:00:00"]
+    expect farm.ann.get("/inbox/{farm.work}").status() == 200 and farm.unreached().size == 2
+    expect acknowledge(farm.ann, farm.work, 1).status() == 200
+    expect farm.unreached() == ["bob 04-24T07:00:00"]
+    expect farm.ann.get("/unreached").status() == 403
+    expect farm.admin.get("/unreached?work=unknown").status() == 404
   })
 }
 
 test "a nearer parcel or a new one is news, which a receipt for an older version doesn't cover" {
-  with_neighbors(them => {
-    them.both_get_version_1()
-    them.change(on: "04-03T09:00:00", between.at(420, 150))
-    expect them.unreached() == ["ann 04-17T07:00:00"]
-    expect them.received_at("ann") == ["04-02T10:00:00"]
+  with_farm(neighbors, farm => {
+    farm.reach_both()
+    farm.change(on: "04-03T09:00:00", between.at(420, 150))
+    expect farm.unreached() == ["ann 04-17T07:00:00"]
+    expect farm.received_at("ann") == ["04-02T10:00:00"]
 
-    them.wait_until("04-04T09:00:00")
-    expect upload(them.admin, [Land { ..east, tenants: ["ann"] }]).status() == 200
-    expect them.shown("ann", "notice.version") == "3"
-      and them.shown("ann", "notice.revision") == "2"
-    expect them.shown("bob", "notice.version") == "2"
-    expect acknowledge(them.ann, them.id, 2).status() == 200
-    expect them.unreached() == ["ann 04-17T07:00:00"]
-    expect them.received_at("ann") == ["null", "04-02T10:00:00"]
+    farm.upload(on: "04-04T09:00:00", Land { ..east, tenants: ["ann"] })
+    expect farm.shown("ann", "notice.version") == "3"
+      and farm.shown("ann", "notice.revision") == "2"
+    expect farm.shown("bob", "notice.version") == "2"
+    expect acknowledge(farm.ann, farm.work, 2).status() == 200
+    expect farm.unreached() == ["ann 04-17T07:00:00"]
+    expect farm.received_at("ann") == ["null", "04-02T10:00:00"]
 
-    them.wait_until("04-05T08:00:00")
-    expect acknowledge(them.ann, them.id, 3).status() == 200
-    expect them.unreached() == []
-    expect them.received_at("ann") == ["04-05T08:00:00", "04-02T10:00:00"]
+    farm.wait_until("04-05T08:00:00")
+    expect acknowledge(farm.ann, farm.work, 3).status() == 200
+    expect farm.unreached() == []
+    expect farm.received_at("ann") == ["04-05T08:00:00", "04-02T10:00:00"]
   })
 }
 
 test "a start that comes over 24 hours early has to be received again" {
-  with_neighbors(them => {
-    them.both_get_version_1()
-    them.change(on: "04-10T09:00:00", between.starting("04-30T07:00:00"))
-    expect them.unreached() == []
-    them.change(on: "04-11T09:00:00", between.starting("04-30T06:00:00"))
-    expect them.unreached() == ["ann 04-16T06:00:00", "bob 04-23T06:00:00"]
+  with_farm(neighbors, farm => {
+    farm.reach_both()
+    farm.change(on: "04-10T09:00:00", between.starting("04-30T07:00:00"))
+    expect farm.unreached() == []
+    farm.change(on: "04-11T09:00:00", between.starting("04-30T06:00:00"))
+    expect farm.unreached() == ["ann 04-16T06:00:00", "bob 04-23T06:00:00"]
     for name in ["ann", "bob"] {
-      expect them.shown(name, "notice.version") == "3" and them.received_at(name) == ["null"]
+      expect farm.shown(name, "notice.version") == "3" and farm.received_at(name) == ["null"]
     }
 
-    them.wait_until("04-13T09:00:00")
-    expect them.tell_bob(2, "letter", "04-12T12:00:00").status() == 200
-    expect them.receipts("bob").last() == "2 letter 04-12T12:00:00 by admin"
-    expect them.unreached().size == 2 and them.received_at("bob") == ["null"]
+    farm.wait_until("04-13T09:00:00")
+    expect farm.tell_bob(2, "letter", "04-12T12:00:00").status() == 200
+    expect farm.receipts("bob").last() == "2 letter 04-12T12:00:00 by admin"
+    expect farm.unreached().size == 2 and farm.received_at("bob") == ["null"]
   })
 }
 
 test "so does an end that goes back over 24 hours in all, even over a restart" {
-  with_neighbors(them => {
-    them.both_get_version_1()
-    them.change(on: "04-03T09:00:00", between.ending("07-01T17:00:00"))
-    expect them.unreached() == []
+  with_farm(neighbors, farm => {
+    farm.reach_both()
+    farm.change(on: "04-03T09:00:00", between.ending("07-01T17:00:00"))
+    expect farm.unreached() == []
     crash_and_restart()
-    them.change(on: "04-04T09:00:00", between.ending("07-01T17:00:01"))
-    expect them.unreached().size == 2
-    for name in ["ann", "bob"] { expect them.received_at(name) == ["04-02T10:00:00"] }
+    farm.change(on: "04-04T09:00:00", between.ending("07-01T17:00:01"))
+    expect farm.unreached().size == 2
+    for name in ["ann", "bob"] { expect farm.received_at(name) == ["04-02T10:00:00"] }
   })
 }
 
 test "a cancellation is only chased for those who heard of the work" {
-  with_neighbors(them => {
-    them.wait_until("04-02T10:00:00")
-    expect acknowledge(them.ann, them.id, 1).status() == 200
-    them.wait_until("04-05T09:00:00")
-    expect cancel(them.admin, them.id).int_at("people_unreached") == 1
-    expect them.unreached() == ["ann 05-01T07:00:00"]
+  with_farm(neighbors, farm => {
+    farm.reach_ann()
+    farm.wait_until("04-05T09:00:00")
+    expect cancel(farm.admin, farm.work).int_at("people_unreached") == 1
+    expect farm.unreached() == ["ann 05-01T07:00:00"]
 
-    them.wait_until("04-06T09:00:00")
-    expect them.tell_bob(1, "letter", "04-04T12:00:00").status() == 200
-    expect them.unreached() == ["ann 05-01T07:00:00", "bob 05-01T07:00:00"]
-    expect acknowledge(them.ann, them.id, 2).status() == 200
-    expect them.unreached() == ["bob 05-01T07:00:00"]
+    farm.wait_until("04-06T09:00:00")
+    expect farm.tell_bob(1, "letter", "04-04T12:00:00").status() == 200
+    expect farm.unreached() == ["ann 05-01T07:00:00", "bob 05-01T07:00:00"]
+    expect acknowledge(farm.ann, farm.work, 2).status() == 200
+    expect farm.unreached() == ["bob 05-01T07:00:00"]
   })
 }
 
 test "news that arrives late is shown apart from late warnings, even once the work has ended" {
-  with_neighbors(them => {
-    them.wait_until("04-20T09:00:00")
-    expect them.shown("ann", "received_late") == `["north"]`
-    expect them.shown("bob", "received_late") == "[]" and late(them.admin) == []
+  with_farm(neighbors, farm => {
+    farm.wait_until("04-20T09:00:00")
+    expect farm.shown("ann", "received_late") == `["north"]`
+    expect farm.shown("bob", "received_late") == "[]" and late(farm.admin) == []
 
-    them.wait_until("07-01T09:00:00")
-    expect them.admin.get("/unreached").int_at("items.size") == 0
-    expect one_by_one(them.admin, "/unreached?work={them.id}&", "person") == ["ann", "bob"]
-    expect them.tell_bob(1, "letter", "04-24T07:00:01").status() == 200
-    expect them.admin.get("/works/{them.id}").int_at("people_unreached") == 1
-    expect them.shown("bob", "received_late") == `["east"]` and late(them.admin) == []
-    expect them.tell_bob(1, "phone", "04-24T07:00:00").status() == 200
-    expect them.shown("bob", "received_late") == "[]" and late(them.admin) == []
+    farm.wait_until("07-01T09:00:00")
+    expect farm.admin.get("/unreached").int_at("items.size") == 0
+    expect one_by_one(farm.admin, "/unreached?work={farm.work}&", "person") == ["ann", "bob"]
+    expect farm.tell_bob(1, "letter", "04-24T07:00:01").status() == 200
+    expect farm.admin.get("/works/{farm.work}").int_at("people_unreached") == 1
+    expect farm.shown("bob", "received_late") == `["east"]` and late(farm.admin) == []
+    expect farm.tell_bob(1, "phone", "04-24T07:00:00").status() == 200
+    expect farm.shown("bob", "received_late") == "[]" and late(farm.admin) == []
   })
 }
 
 test "the pages of the unreached list have each notice once, earliest due first" {
-  with_farm(Farm { admin, .. } => {
+  with_farm(squares, Farm { admin, .. } => {
     ids = [
       lift.at(100, 50),
       lift.at(100, 50).starting(tomorrow).ending("2027-03-02T17:00:00Z"),
@@ -786,138 +663,120 @@ test "the pages of the unreached list have each notice once, earliest due first"
 
     wait(day * 2)
     expect one_by_one(admin, "/unreached?", "notice.work") == [4, 2, 0, 0, 3, 3].map(i => ids[i])
-    expect one_by_one(admin, "/unreached?", "person") == ["ann", "ann", "ann", "bo", "ann", "bo"]
+    expect one_by_one(admin, "/unreached?", "person") == ["ann", "ann", "ann", "bob", "ann", "bob"]
     expect admin.get("/unreached").text_at("items.0.due_at") == "1969-12-25T08:00:00.000Z"
   })
 }
 
-fn Neighbors.rename(edit self, on: Str, from: Str, to: Str) {
+fn Farm.rename(edit self, on: Str, from: Str, to: Str) {
   @wait_until(on)
   expect rename(@admin, from, to).status() == 200
 }
 
-// Each listed parcel, its holding, and when it was warned.
-fn Neighbors.warnings(self, name: Str) -> List<Text> {
-  (reply, item) = @delivery(name)
-  List.filled_by(reply.int_at("{item}.notice.parcels.size"), i => {
-    path = "{item}.notice.parcels.{i}"
-    (id, holding) = (reply.text_at("{path}.id"), reply.text_at("{path}.holding"))
-    "{id} {holding} {time_at(reply, "{path}.warned_at")}"
-  })
-}
-
-// Ann has acknowledged version 1, and Bob has no receipt.
-fn with_ann_reached(scene: fn(edit Neighbors)) {
-  with_neighbors(them => {
-    them.wait_until("04-02T10:00:00")
-    expect acknowledge(them.ann, them.id, 1).status() == 200
-    scene(edit them)
-  })
-}
-
 test "a renamed parcel keeps its warning and its receipt, even over a restart" {
-  with_ann_reached(them => {
-    them.wait_until("04-25T12:00:00")
-    (parcel, bobs) = (them.admin.get("/parcels/north").body, them.shown("bob", "notice"))
-    reply = rename(them.admin, "north", "12-345")
+  with_farm(neighbors, farm => {
+    farm.reach_ann()
+    farm.wait_until("04-25T12:00:00")
+    (parcel, bobs) = (farm.admin.get("/parcels/north").body, farm.shown("bob", "notice"))
+    reply = rename(farm.admin, "north", "12-345")
     expect reply.status() == 200 and reply.body == parcel.replace("north", "12-345")
     for _ in 0..2 {
-      expect them.admin.get("/parcels/12-345").body == reply.body
-      expect them.admin.get("/parcels/north").status() == 404
-      expect one_by_one(them.admin, "/parcels?", "id") == ["12-345", "east"]
+      expect farm.admin.get("/parcels/12-345").body == reply.body
+      expect farm.admin.get("/parcels/north").status() == 404
+      expect one_by_one(farm.admin, "/parcels?", "id") == ["12-345", "east"]
 
-      notice = them.ann.get("/inbox/{them.id}")
+      notice = farm.ann.get("/inbox/{farm.work}")
       expect notice.int_at("version") == 2 and notice.int_at("revision") == 1
       expect time_at(notice, "updated_at") == "04-25T12:00:00"
       expect notice.json_at("is_received") == "true"
       expect notice.json_at("parcels.0.distance") == "30.000"
-      expect them.warnings("ann") == ["12-345 owner 04-01T09:00:00"]
-      expect them.received_at("ann") == ["04-02T10:00:00"]
-      expect them.shown("ann", "received_late") == "[]" and late(them.admin) == []
-      expect them.shown("bob", "notice") == bobs and them.shown("bob", "notice.version") == "1"
+      expect farm.warnings("ann") == ["12-345 owner 04-01T09:00:00"]
+      expect farm.received_at("ann") == ["04-02T10:00:00"]
+      expect farm.shown("ann", "received_late") == "[]" and late(farm.admin) == []
+      expect farm.shown("bob", "notice") == bobs and farm.shown("bob", "notice.version") == "1"
       crash_and_restart()
     }
   })
 }
 
 test "a rename leaves its holder unreached, and a receipt for the version before still counts" {
-  with_ann_reached(them => {
-    them.rename(on: "05-10T09:00:00", "east", "e2")
-    expect them.shown("bob", "notice.version") == "2"
-    expect them.warnings("bob") == ["e2 owner 04-01T09:00:00"] and late(them.admin) == []
-    expect them.unreached() == ["bob 04-24T07:00:00"]
-    expect them.shown("bob", "received_late") == `["e2"]`
+  with_farm(neighbors, farm => {
+    farm.reach_ann()
+    farm.rename(on: "05-10T09:00:00", "east", "e2")
+    expect farm.shown("bob", "notice.version") == "2"
+    expect farm.warnings("bob") == ["e2 owner 04-01T09:00:00"] and late(farm.admin) == []
+    expect farm.unreached() == ["bob 04-24T07:00:00"]
+    expect farm.shown("bob", "received_late") == `["e2"]`
 
-    expect them.tell_bob(1, "letter", "04-05T12:00:00").status() == 200
-    expect them.shown("bob", "notice.is_received") == "true"
-    expect them.received_at("bob") == ["04-05T12:00:00"]
-    expect them.shown("bob", "received_late") == "[]"
+    expect farm.tell_bob(1, "letter", "04-05T12:00:00").status() == 200
+    expect farm.shown("bob", "notice.is_received") == "true"
+    expect farm.received_at("bob") == ["04-05T12:00:00"]
+    expect farm.shown("bob", "received_late") == "[]"
   })
 }
 
 test "each holder hears of a rename, and keeps their own warning" {
-  with_ann_reached(them => {
-    them.wait_until("04-03T09:00:00")
-    expect upload(them.admin, [Land { ..east, tenants: ["ann"] }]).status() == 200
-    them.rename(on: "04-04T09:00:00", "east", "west")
-    expect them.shown("bob", "notice.version") == "2" and them.shown("ann", "notice.version") == "3"
-    expect them.warnings("ann") == ["north owner 04-01T09:00:00", "west tenant 04-03T09:00:00"]
-    expect them.received_at("ann") == ["04-02T10:00:00", "null"]
-    expect them.unreached() == ["ann 04-17T07:00:00", "bob 04-24T07:00:00"]
-    expect acknowledge(them.ann, them.id, 2).status() == 200
-    expect them.unreached() == ["bob 04-24T07:00:00"]
+  with_farm(neighbors, farm => {
+    farm.reach_ann()
+    farm.upload(on: "04-03T09:00:00", Land { ..east, tenants: ["ann"] })
+    farm.rename(on: "04-04T09:00:00", "east", "west")
+    expect farm.shown("bob", "notice.version") == "2" and farm.shown("ann", "notice.version") == "3"
+    expect farm.warnings("ann") == ["north owner 04-01T09:00:00", "west tenant 04-03T09:00:00"]
+    expect farm.received_at("ann") == ["04-02T10:00:00", "null"]
+    expect farm.unreached() == ["ann 04-17T07:00:00", "bob 04-24T07:00:00"]
+    expect acknowledge(farm.ann, farm.work, 2).status() == 200
+    expect farm.unreached() == ["bob 04-24T07:00:00"]
   })
 }
 
 test "small moves go on adding up across a rename" {
-  with_ann_reached(them => {
-    them.change(on: "04-10T09:00:00", between.starting("04-30T11:00:00"))
-    them.rename(on: "04-11T09:00:00", "north", "n2")
-    expect them.unreached() == ["bob 04-23T11:00:00"]
-    them.change(on: "04-12T09:00:00", between.starting("04-30T06:00:00"))
-    expect them.shown("ann", "notice.version") == "4"
-    expect them.warnings("ann") == ["n2 owner 04-12T09:00:00"]
-    expect them.unreached() == ["ann 04-16T06:00:00", "bob 04-23T06:00:00"]
+  with_farm(neighbors, farm => {
+    farm.reach_ann()
+    farm.change(on: "04-10T09:00:00", between.starting("04-30T11:00:00"))
+    farm.rename(on: "04-11T09:00:00", "north", "n2")
+    expect farm.unreached() == ["bob 04-23T11:00:00"]
+    farm.change(on: "04-12T09:00:00", between.starting("04-30T06:00:00"))
+    expect farm.shown("ann", "notice.version") == "4"
+    expect farm.warnings("ann") == ["n2 owner 04-12T09:00:00"]
+    expect farm.unreached() == ["ann 04-16T06:00:00", "bob 04-23T06:00:00"]
   })
 }
 
 test "a parcel that's uploaded under the old id is a different one" {
-  with_ann_reached(them => {
-    them.rename(on: "04-03T09:00:00", "north", "n2")
-    them.admin = admin_at("04-20T09:00:00")
+  with_farm(neighbors, farm => {
+    farm.reach_ann()
+    farm.rename(on: "04-03T09:00:00", "north", "n2")
     outline: List<(Int, Int)> = [(410, 200), (450, 200), (450, 300), (410, 300)]
-    strip = Land { ..north, outline, tenants: none }
-    expect upload(them.admin, [strip]).status() == 200
-
-    // That was half a second before 09:00, and lateness is rounded up.
-    expect them.warnings("ann") == ["n2 owner 04-01T09:00:00", "north owner 04-20T08:59:59"]
-    expect late(them.admin) == ["ann north"]
-      and them.shown("ann", "late.0.seconds_late") == "266400"
-    them.rename(on: "04-21T09:00:00", "north", "n3")
-    expect late(them.admin) == ["ann n3"] and them.shown("ann", "late.0.seconds_late") == "266400"
+    farm.upload(on: "04-20T09:00:00", Land { ..north, outline, tenants: none })
+    expect farm.warnings("ann") == ["n2 owner 04-01T09:00:00", "north owner 04-20T09:00:00"]
+    expect late(farm.admin) == ["ann north"]
+      and farm.shown("ann", "late.0.seconds_late") == "266400"
+    farm.rename(on: "04-21T09:00:00", "north", "n3")
+    expect late(farm.admin) == ["ann n3"] and farm.shown("ann", "late.0.seconds_late") == "266400"
   })
 }
 
 test "a rename that's refused, or to the same id, changes nothing" {
-  with_ann_reached(them => {
-    paths: List<Text> = ["/parcels", "/works", "/works/{them.id}/notices"]
-    before = paths.map(path => them.admin.get(path).body)
-    expect rename(them.admin, "north", "east").status() == 409
+  with_farm(neighbors, farm => {
+    farm.reach_ann()
+    paths: List<Text> = ["/parcels", "/works", "/works/{farm.work}/notices"]
+    before = paths.map(path => farm.admin.get(path).body)
+    expect rename(farm.admin, "north", "east").status() == 409
     for id in ["12/345", "", "..", "n".repeat(65)] {
-      expect is_bad_field(rename(them.admin, "north", id), "id")
+      expect is_bad_field(rename(farm.admin, "north", id), "id")
     }
 
-    same = rename(them.admin, "north", "north")
-    expect same.status() == 200 and same.body == them.admin.get("/parcels/north").body
-    for id in ["s2", "south", "east"] { expect rename(them.admin, "south", id).status() == 404 }
-    expect rename(them.ann, "north", "n2").status() == 403
-    expect paths.map(path => them.admin.get(path).body) == before
+    same = rename(farm.admin, "north", "north")
+    expect same.status() == 200 and same.body == farm.admin.get("/parcels/north").body
+    for id in ["s2", "south", "east"] { expect rename(farm.admin, "south", id).status() == 404 }
+    expect rename(farm.ann, "north", "n2").status() == 403
+    expect paths.map(path => farm.admin.get(path).body) == before
   })
 }
 
 test "a rename sends each notice of open work once, and leaves closed work as it was" {
-  with_farm(Farm { admin, bo, .. } => {
-    _ = upload(admin, [Land { ..square_b, owners: ["bo"] }])
+  with_farm(squares, Farm { admin, bob, .. } => {
+    _ = upload(admin, [Land { ..square_b, owners: ["bob"] }])
     ids = ["03", "25", "25", "25"].map(last_day => {
       ends = "2027-03-{last_day}T17:00:00Z"
       announce(admin, lift.at(200, 50).starting(tomorrow).ending(ends)).text_at("id")
@@ -928,31 +787,31 @@ test "a rename sends each notice of open work once, and leaves closed work as it
     closed = ids[..2].map(id => admin.get("/works/{id}/notices").body)
     expect rename(admin, "b", "d").status() == 200
     expect ids[..2].map(id => admin.get("/works/{id}/notices").body) == closed
-    expect inbox(bo) == ["affected d", "affected d", "canceled", "affected b"]
-    for id in ids[2..] { expect bo.get("/inbox/{id}").int_at("version") == 2 }
+    expect inbox(bob) == ["affected d", "affected d", "canceled", "affected b"]
+    for id in ids[2..] { expect bob.get("/inbox/{id}").int_at("version") == 2 }
   })
 }
 
 test "once work has begun, a rename neither repeats a late warning nor wipes one" {
-  with_farm(Farm { admin, .. } => {
+  with_farm(squares, Farm { admin, .. } => {
     id = announce(admin, lift.at(100, 50).starting(tomorrow)).text_at("id")
     wait(day * 2)
     expect admin.delete("/parcels/b").status() == 204
     expect rename(admin, "a", "b").status() == 200
     crash_and_restart()
-    expect late(admin) == ["ann b", "ann b", "bo b"]
+    expect late(admin) == ["ann b", "ann b", "bob b"]
 
     expect edit_work(admin, id, lift.at(100, 50)).status() == 200
     expect rename(admin, "b", "d").status() == 200
-    expect late(admin) == ["ann b", "ann d", "bo b"]
+    expect late(admin) == ["ann b", "ann d", "bob b"]
     expect cancel(admin, id).status() == 200
-    expect late(admin) == ["ann b", "ann d", "bo b"]
+    expect late(admin) == ["ann b", "ann d", "bob b"]
   })
 }
 
 // This comes of a limit that the owner has accepted (NOTES.md).
 test "a rename leaves a notice alone if a wrong clock has left the new id in it" {
-  with_farm(Farm { admin, ann, .. } => {
+  with_farm(squares, Farm { admin, ann, .. } => {
     _ = announce(admin, lift.at(100, 50).starting(tomorrow).ending("2027-03-03T17:00:00Z"))
 
     move_clock(day * 5)
@@ -963,104 +822,69 @@ test "a rename leaves a notice alone if a wrong clock has left the new id in it"
   })
 }
 
-fn announce_on_north(manager: TestClient) -> Reply {
-  announce(manager.with_header("idempotency-key", "k1"), on_north)
-}
-
-// These neighbors are further apart. Ann owns north, which Bob rents, and Cy owns far east.
-// Both leases agree 14 days. The work is inside north, and has the same times as above.
-fn with_tenant(scene: fn(edit Neighbors)) {
-  with_server(() => {
-    admin = log_in("admin")
-    var them = Neighbors { id: "", admin, ann: joined(admin, "ann") }
-    for name in ["bob", "cy"] { _ = invite(admin, name) }
-    _ = upload(admin, [Land { ..north, tenants: ["bob"] }, far_east])
-    them.wait_until("04-01T09:00:00")
-    them.id = announce_on_north(them.admin).text_at("id")
-    scene(edit them)
-  })
-}
-
-fn Neighbors.put(self, dig: Dig) -> Reply { edit_work(@admin, @id, dig) }
-
-// All that a refused request has to leave as it was.
-fn Neighbors.everything(self) -> List<Text> {
-  paths: List<Text> = ["/parcels", "/works", "/works/{@id}/notices", "/late-notices"]
-  paths.map(path => @admin.get(path).body)
-}
-
-// The `seconds_late` of each of that person's late entries.
-fn Neighbors.seconds_late(self, name: Str) -> List<Int> {
-  (reply, item) = @delivery(name)
-  List.filled_by(
-    reply.int_at("{item}.late.size"),
-    i => reply.int_at("{item}.late.{i}.seconds_late"),
-  )
-}
-
 const wrong_year = on_north.starting("2029-05-01T07:00:00Z").ending("2029-06-30T17:00:00Z")
 
 test "an edit with last year in both dates is refused, and work can still finish early" {
-  with_tenant(them => {
+  with_farm(tenancy, farm => {
     for (today, status) in [("04-02T09:00:00", "planned"), ("05-10T09:00:00", "under_way")] {
-      them.wait_until(today)
-      before = them.everything()
-      expect is_bad_field(them.put(wrong_year), "ends_at") and them.everything() == before
+      farm.wait_until(today)
+      before = farm.everything()
+      expect is_bad_field(farm.put(wrong_year), "ends_at") and farm.everything() == before
 
-      work = them.admin.get("/works/{them.id}")
+      work = farm.admin.get("/works/{farm.work}")
       expect work.text_at("status") == status and work.int_at("revision") == 1
-      for name in ["ann", "bob"] { expect them.shown(name, "notice.version") == "1" }
-      expect late(them.admin) == []
+      for name in ["ann", "bob"] { expect farm.shown(name, "notice.version") == "1" }
+      expect late(farm.admin) == []
     }
 
-    expect them.put(on_north.ending("05-09T17:00:00")).text_at("status") == "finished"
-    expect is_conflict(them.put(wrong_year), "closed")
+    expect farm.put(on_north.ending("05-09T17:00:00")).text_at("status") == "finished"
+    expect is_conflict(farm.put(wrong_year), "closed")
   })
 }
 
 test "moving the start and finishing the work take two edits" {
-  with_tenant(them => {
-    them.admin = admin_at("04-25T12:00:00")
+  with_farm(tenancy, farm => {
+    farm.wait_until("04-25T12:00:00")
     begun = on_north.starting("04-24T07:00:00")
     ended = begun.ending("04-25T10:00:00")
-    expect is_bad_field(them.put(ended), "ends_at")
-    expect them.put(begun).text_at("status") == "under_way"
-    expect them.put(ended).text_at("status") == "finished"
-    for name in ["ann", "bob"] { expect them.seconds_late(name) == [1_314_000] }
+    expect is_bad_field(farm.put(ended), "ends_at")
+    expect farm.put(begun).text_at("status") == "under_way"
+    expect farm.put(ended).text_at("status") == "finished"
+    expect farm.lateness() == ["ann 1314000", "bob 1314000"]
   })
 }
 
 test "an upload that leaves out tenants is refused whole, and an empty list removes them" {
-  with_tenant(them => {
+  with_farm(tenancy, farm => {
     wider = Land { ..far_east, tenants: none, notice_distance: 1000 }
-    before = them.everything()
-    refusal = upload(them.admin, [wider, Land { ..north, tenants: none }])
-    expect is_bad_field(refusal, "parcels[1].tenants") and them.everything() == before
-    expect them.shown("bob", "notice.version") == "1"
-    expect them.admin.get("/works/{them.id}").int_at("people_told") == 2
+    before = farm.everything()
+    refusal = upload(farm.admin, [wider, Land { ..north, tenants: none }])
+    expect is_bad_field(refusal, "parcels[1].tenants") and farm.everything() == before
+    expect farm.shown("bob", "notice.version") == "1"
+    expect farm.admin.get("/works/{farm.work}").int_at("people_told") == 2
 
-    expect upload(them.admin, [wider]).status() == 200
-    expect them.shown("cy", "notice.parcels.0.distance") == "900.000"
-    expect upload(them.admin, [Land { ..north, tenants: [] }]).status() == 200
-    expect them.shown("bob", "notice.status") == `"no_longer_affected"`
+    expect upload(farm.admin, [wider]).status() == 200
+    expect farm.shown("cy", "notice.parcels.0.distance") == "900.000"
+    expect upload(farm.admin, [Land { ..north, tenants: [] }]).status() == 200
+    expect farm.shown("bob", "notice.status") == `"no_longer_affected"`
   })
 }
 
-type Tenancy = no_parcel | no_tenant | let_to_bo
+type Tenancy = no_parcel | no_tenant | let_to_bob
 
 test "any upload is refused at the first parcel that would lose tenants by leaving them out" (
   parcels: [(Tenancy, Bool?); 3],
 ) {
   with_server(() => {
     admin = log_in("admin")
-    for name in ["ann", "bo", "cy"] { _ = invite(admin, name) }
+    for name in ["ann", "bob", "cy"] { _ = invite(admin, name) }
 
     // Each is sent with Cy as its tenant, with an empty list or with none. Their ids go backward.
     var sent = List<Land>()
     for i, (was, names_cy) in parcels {
       id = "p{9 - i}"
       if was is not :no_parcel {
-        tenants: List<Text> = if was is :let_to_bo { ["bo"] } else { [] }
+        tenants: List<Text> = if was is :let_to_bob { ["bob"] } else { [] }
         _ = upload(admin, [Land { ..north, id, tenants, warning_days: 7 }])
       }
 
@@ -1073,7 +897,7 @@ test "any upload is refused at the first parcel that would lose tenants by leavi
 
     before = admin.get("/parcels").body
     reply = upload(admin, sent)
-    if parcels.find_where(it => it is (:let_to_bo, none)) is some(first) {
+    if parcels.find_where(it => it is (:let_to_bob, none)) is some(first) {
       expect is_bad_field(reply, "parcels[{first}].tenants")
         and admin.get("/parcels").body == before
       return
@@ -1088,38 +912,38 @@ test "any upload is refused at the first parcel that would lose tenants by leavi
 }
 
 test "when an upload with no list races with one that adds a tenant, the tenant stays" {
-  with_farm(Farm { admin, .. } => {
+  with_farm(squares, Farm { admin, .. } => {
     statuses = simulate(only: [], () => tasks.map_index(2, i => match i {
-      0 => upload(admin, [Land { ..north, id: "a", tenants: ["bo"] }]).status()
+      0 => upload(admin, [Land { ..north, id: "a", tenants: ["bob"] }]).status()
       else => upload(admin, [Land { ..north, id: "a", tenants: none }]).status()
     }))
 
     expect statuses == [200, 200] or statuses == [200, 400]
-    expect admin.get("/parcels/a").json_at("tenants") == `["bo"]`
+    expect admin.get("/parcels/a").json_at("tenants") == `["bob"]`
   })
 }
 
 test "an edit from an old copy is refused, and doesn't undo a move" {
-  with_tenant(them => {
-    them.wait_until("04-02T09:00:00")
+  with_farm(tenancy, farm => {
+    farm.wait_until("04-02T09:00:00")
     moved = on_north.at(1100, 50)
-    reply = them.put(Dig { ..moved, revision: 1 })
+    reply = farm.put(Dig { ..moved, revision: 1 })
     expect reply.status() == 200 and reply.int_at("revision") == 2
 
-    before = them.everything()
-    expect is_conflict(them.put(Dig { ..on_north, title: "Cable", revision: 1 }), "stale")
+    before = farm.everything()
+    expect is_conflict(farm.put(Dig { ..on_north, title: "Cable", revision: 1 }), "stale")
     for revision in [1, 3] {
-      expect is_conflict(them.put(Dig { ..moved, revision }), "stale")
+      expect is_conflict(farm.put(Dig { ..moved, revision }), "stale")
     }
 
-    expect is_bad_field(them.put(Dig { ..moved, raw: [("revision", `"two"`)] }), "revision")
-    expect them.put(Dig { ..moved, revision: 2 }).int_at("revision") == 2
-    expect them.everything() == before
-    expect them.shown("cy", "notice.status") == `"affected"`
-      and them.shown("cy", "notice.version") == "1"
-    expect them.shown("ann", "notice.status") == `"no_longer_affected"`
+    expect is_bad_field(farm.put(Dig { ..moved, raw: [("revision", `"two"`)] }), "revision")
+    expect farm.put(Dig { ..moved, revision: 2 }).int_at("revision") == 2
+    expect farm.everything() == before
+    expect farm.shown("cy", "notice.status") == `"affected"`
+      and farm.shown("cy", "notice.version") == "1"
+    expect farm.shown("ann", "notice.status") == `"no_longer_affected"`
 
-    expect them.put(Dig { ..moved, title: "Cable" }).int_at("revision") == 3
+    expect farm.put(Dig { ..moved, title: "Cable" }).int_at("revision") == 3
   })
 }
 
@@ -1128,18 +952,18 @@ test "an edit from an old copy is refused, and doesn't undo a move" {
 test "an edit that names its revision is saved just if nothing has changed since its copy" (
   turns: [(One, One?); 10],
 ) {
-  with_tenant(them => {
+  with_farm(tenancy, farm => {
     var x = 100, copies = [1; 3], has_missed_one = [false; 3]
     for (manager, place) in turns {
-      before = them.everything()
+      before = farm.everything()
       reply = if place is some(it) {
-        them.put(Dig { ..on_north.at(100 + 500 * it, 50), revision: copies[manager] })
+        farm.put(Dig { ..on_north.at(100 + 500 * it, 50), revision: copies[manager] })
       } else {
-        them.admin.get("/works/{them.id}")
+        farm.admin.get("/works/{farm.work}")
       }
 
       if place is some(it) and has_missed_one[manager] {
-        expect is_conflict(reply, "stale") and them.everything() == before
+        expect is_conflict(reply, "stale") and farm.everything() == before
         continue
       }
 
@@ -1170,144 +994,140 @@ test "when edits of one revision race, one is saved and the rest are stale" {
 }
 
 test "a revision is a whole number of any size, which only an edit may have" {
-  with_tenant(them => {
-    before = them.everything()
+  with_farm(tenancy, farm => {
+    before = farm.everything()
     retitled = Dig { ..on_north, title: "Cable" }
     for other in ["0", "-1", "2", "2.0", "18446744073709551617", "-18446744073709551615"] {
-      expect is_conflict(them.put(Dig { ..retitled, raw: [("revision", other)] }), "stale")
+      expect is_conflict(farm.put(Dig { ..retitled, raw: [("revision", other)] }), "stale")
     }
 
     for bad in ["null", "1.5", "1.000000000000000000001", "1e-1", "1.0E-1", `"1"`, "true", "[1]"] {
-      expect is_bad_field(them.put(Dig { ..retitled, raw: [("revision", bad)] }), "revision")
+      expect is_bad_field(farm.put(Dig { ..retitled, raw: [("revision", bad)] }), "revision")
     }
 
     for any_one in ["1", "null"] {
       expect is_bad_field(
-        announce(them.admin, Dig { ..retitled, raw: [("revision", any_one)] }),
+        announce(farm.admin, Dig { ..retitled, raw: [("revision", any_one)] }),
         "revision",
       )
     }
 
-    expect is_bad_field(them.put(Dig { ..retitled, raw: [("rev", "1")] }), "rev")
-    expect is_bad_field(them.put(Dig { ..on_north, title: " ", revision: 1 }), "title")
-    expect them.everything() == before
-    expect them.put(Dig { ..retitled, raw: [("revision", "1.0")] }).int_at("revision") == 2
+    expect is_bad_field(farm.put(Dig { ..retitled, raw: [("rev", "1")] }), "rev")
+    expect is_bad_field(farm.put(Dig { ..on_north, title: " ", revision: 1 }), "title")
+    expect farm.everything() == before
+    expect farm.put(Dig { ..retitled, raw: [("revision", "1.0")] }).int_at("revision") == 2
   })
 }
 
 test "unknown or closed work is refused first, then a stale edit, and then a wrong year" {
-  with_tenant(them => {
+  with_farm(tenancy, farm => {
     stale = Dig { ..wrong_year, revision: 7 }
-    expect edit_work(them.admin, "unknown", stale).status() == 404
-    expect is_conflict(them.put(stale), "stale")
-    expect is_bad_field(them.put(Dig { ..wrong_year, revision: 1 }), "ends_at")
-    expect cancel(them.admin, them.id).status() == 200
-    expect is_conflict(them.put(stale), "closed")
+    expect edit_work(farm.admin, "unknown", stale).status() == 404
+    expect is_conflict(farm.put(stale), "stale")
+    expect is_bad_field(farm.put(Dig { ..wrong_year, revision: 1 }), "ends_at")
+    expect cancel(farm.admin, farm.work).status() == 200
+    expect is_conflict(farm.put(stale), "closed")
   })
 }
 
 test "an announcement that's repeated within a week, even after a restart, is only made once" {
-  with_tenant(them => {
+  with_farm(Setting { ..tenancy, work: none }, farm => {
+    farm.wait_until("04-01T09:00:00")
+    id = announce_with_key(farm.admin, "k1", on_north).text_at("id")
     for today in ["04-02T10:00:00", "04-08T08:00:00"] {
-      them.wait_until(today)
-      reply = announce_on_north(them.admin)
-      expect reply.status() == 201 and reply.text_at("id") == them.id
+      farm.wait_until(today)
+      reply = announce_with_key(farm.admin, "k1", on_north)
+      expect reply.status() == 201 and reply.text_at("id") == id
       crash_and_restart()
     }
 
-    expect one_by_one(them.admin, "/works?", "id") == [them.id]
-    expect one_by_one(them.admin, "/unreached?", "person") == ["ann", "bob"]
+    expect one_by_one(farm.admin, "/works?", "id") == [id]
+    expect one_by_one(farm.admin, "/unreached?", "person") == ["ann", "bob"]
   })
 }
 
-fn Neighbors.let_north(edit self, on: Str, days: Int, tenants: List<Text>) {
-  @admin = admin_at(on)
-  expect upload(@admin, [Land { ..north, warning_days: days, tenants }]).status() == 200
-}
-
-fn Neighbors.correct_start(self, to: Str) { expect @put(on_north.starting(to)).status() == 200 }
+fn Farm.correct_start(self, to: Str) { expect @put(on_north.starting(to)).status() == 200 }
 
 test "a late warning is listed once, at its worst, however the start and the lease change" {
-  with_tenant(them => {
-    them.let_north(on: "05-02T09:00:00", 14, ["bob", "cy"])
-    for start_at in ["05-01T07:01:00", "05-01T07:02:00"] { them.correct_start(start_at) }
-    expect them.seconds_late("cy") == [1_303_200]
-    expect them.shown("cy", "late.0.starts_at") == `"2030-05-01T07:00:00.000Z"`
+  with_farm(tenancy, farm => {
+    farm.upload(on: "05-02T09:00:00", Land { ..north, tenants: ["bob", "cy"] })
+    for start_at in ["05-01T07:01:00", "05-01T07:02:00"] { farm.correct_start(start_at) }
+    expect farm.lateness() == ["cy 1303200"]
+    expect farm.shown("cy", "late.0.starts_at") == `"2030-05-01T07:00:00.000Z"`
 
-    them.correct_start("05-01T06:00:00")
-    expect them.seconds_late("cy") == [1_306_800]
-    them.let_north(on: "05-02T10:00:00", 15, ["bob", "cy"])
-    expect them.seconds_late("cy") == [1_393_200]
-      and them.shown("cy", "late.0.warning_days") == "15"
+    farm.correct_start("05-01T06:00:00")
+    expect farm.lateness() == ["cy 1306800"]
+    farm.upload(on: "05-02T10:00:00", Land { ..north, tenants: ["bob", "cy"], warning_days: 15 })
+    expect farm.lateness() == ["cy 1393200"] and farm.shown("cy", "late.0.warning_days") == "15"
 
-    entry = them.shown("cy", "late")
-    them.let_north(on: "05-02T11:00:00", 14, ["bob", "cy"])
-    expect them.shown("cy", "late") == entry
+    entry = farm.shown("cy", "late")
+    farm.upload(on: "05-02T11:00:00", Land { ..north, tenants: ["bob", "cy"] })
+    expect farm.shown("cy", "late") == entry
     crash_and_restart()
-    expect them.shown("cy", "late") == entry and late(them.admin) == ["cy north"]
+    expect farm.shown("cy", "late") == entry and late(farm.admin) == ["cy north"]
 
     // So it is once the work has finished, and in every list.
-    them.wait_until("07-01T09:00:00")
-    expect them.shown("cy", "late") == entry
-    expect them.admin.get("/late-notices").json_at("items.0.late") == entry
-    expect them.admin.get("/unreached?work={them.id}").json_at("items.2.late") == entry
+    farm.wait_until("07-01T09:00:00")
+    expect farm.shown("cy", "late") == entry
+    expect farm.admin.get("/late-notices").json_at("items.0.late") == entry
+    expect farm.admin.get("/unreached?work={farm.work}").json_at("items.2.late") == entry
   })
 }
 
 test "a warning that's dated afresh has a late entry of its own" {
-  with_tenant(them => {
-    them.let_north(on: "05-02T09:00:00", 14, ["bob", "cy"])
-    them.let_north(on: "05-03T09:00:00", 14, ["bob"])
-    them.let_north(on: "05-04T09:00:00", 14, ["bob", "cy"])
-    them.correct_start("05-01T07:01:00")
-    expect them.seconds_late("cy") == [1_303_200, 1_476_000]
-    expect late(them.admin) == ["cy north", "cy north"]
+  with_farm(tenancy, farm => {
+    farm.upload(on: "05-02T09:00:00", Land { ..north, tenants: ["bob", "cy"] })
+    farm.upload(on: "05-03T09:00:00", Land { ..north, tenants: ["bob"] })
+    farm.upload(on: "05-04T09:00:00", Land { ..north, tenants: ["bob", "cy"] })
+    farm.correct_start("05-01T07:01:00")
+    expect farm.lateness() == ["cy 1303200", "cy 1476000"]
+    expect late(farm.admin) == ["cy north", "cy north"]
   })
 }
 
 test "the pages of the late list have each late notice once, newest work first" {
-  with_farm(Farm { admin, .. } => {
+  with_farm(squares, Farm { admin, .. } => {
     ids = ["02", "20", "03", "04"].map(first_day => {
       starts = "2027-03-{first_day}T08:00:00Z"
       announce(admin, lift.at(100, 50).starting(starts)).text_at("id")
     })
 
     expect one_by_one(admin, "/late-notices?", "notice.work") == [3, 3, 2, 2, 0, 0].map(i => ids[i])
-    expect one_by_one(admin, "/late-notices?work={ids[2]}&", "person") == ["bo", "ann"]
+    expect one_by_one(admin, "/late-notices?work={ids[2]}&", "person") == ["bob", "ann"]
   })
 }
 
 test "the pages of an inbox have each of its notices once, and nobody else's" {
-  with_farm(Farm { admin, ann, bo, .. } => {
+  with_farm(squares, Farm { admin, ann, bob, .. } => {
     ids = [0, 200, 1000, 100].map(x => announce(admin, lift.at(x, 50)).text_at("id"))
     expect one_by_one(ann, "/inbox?", "work") == [ids[3], ids[1], ids[0]]
-    expect one_by_one(bo, "/inbox?", "work") == [ids[3], ids[1]]
+    expect one_by_one(bob, "/inbox?", "work") == [ids[3], ids[1]]
 
     // Someone else's cursor gets the caller's own first page.
-    borrowed = bo.get("/inbox?from={ann.get("/inbox?limit=2").text_at("next")}")
-    expect borrowed.body == bo.get("/inbox").body
+    borrowed = bob.get("/inbox?from={ann.get("/inbox?limit=2").text_at("next")}")
+    expect borrowed.body == bob.get("/inbox").body
   })
 }
 
 test "a move at the last minute is late only for those who are newly affected" {
-  with_farm(Farm { admin, .. } => {
+  with_farm(squares, Farm { admin, .. } => {
     id = announce(admin, lift.at(0, 50)).text_at("id")
     wait(day * 17)
     _ = edit_work(admin, id, lift.at(100, 50))
-    expect late(admin) == ["ann b", "bo b"]
+    expect late(admin) == ["ann b", "bob b"]
 
     // Once it has begun, neither a shorter lease nor a cancellation hides that.
     wait(day * 3)
     _ = upload(admin, [Land { ..square_b, warning_days: 0 }])
-    expect late(admin) == ["ann b", "bo b"]
+    expect late(admin) == ["ann b", "bob b"]
     _ = cancel(admin, id)
-    expect late(admin) == ["ann b", "bo b"]
+    expect late(admin) == ["ann b", "bob b"]
   })
 }
 
 // This is a limit that the owner has accepted (NOTES.md).
 test "work that a wrong clock had finished opens again, and its next change mends its notices" {
-  with_farm(Farm { admin, bo, cy, .. } => {
+  with_farm(squares, Farm { admin, bob, cy, .. } => {
     id = announce(admin, lift.at(200, 50).starting(tomorrow).ending("2027-03-03T17:00:00Z"))
       .text_at("id")
 
@@ -1315,19 +1135,19 @@ test "work that a wrong clock had finished opens again, and its next change mend
     expect upload(admin, [Land { ..square_b, tenants: ["cy"] }]).status() == 200
     move_clock(day * -5)
     expect admin.get("/works/{id}").text_at("status") == "planned"
-    expect inbox(bo) == ["affected b"] and inbox(cy) == []
+    expect inbox(bob) == ["affected b"] and inbox(cy) == []
 
     expect edit_work(admin, id, lift.at(200, 50).starting(tomorrow).ending("2027-03-04T17:00:00Z"))
         .status()
       == 200
 
-    expect inbox(bo) == ["no_longer_affected"] and inbox(cy) == ["affected b"]
+    expect inbox(bob) == ["no_longer_affected"] and inbox(cy) == ["affected b"]
   })
 }
 
 // So is this.
 test "a warning is dated by the machine's clock, even if that has been set back" {
-  with_farm(Farm { admin, ann, .. } => {
+  with_farm(squares, Farm { admin, ann, .. } => {
     move_clock(day * -10)
     expect announce(admin, lift.at(0, 50).starting(tomorrow)).status() == 201
     move_clock(day * 10)
@@ -1336,7 +1156,7 @@ test "a warning is dated by the machine's clock, even if that has been set back"
 }
 
 test "when a move and a change of tenant race, the notices agree with both" {
-  with_farm(Farm { admin, ann, bo, cy } => {
+  with_farm(squares, Farm { admin, ann, bob, cy, .. } => {
     id = announce(admin, lift.at(0, 50)).text_at("id")
     statuses = simulate(only: [], () => tasks.map_index(3, i => match i {
       0 => upload(admin, [Land { ..square_b, tenants: ["cy"] }]).status()
@@ -1347,19 +1167,20 @@ test "when a move and a change of tenant race, the notices agree with both" {
     expect admin.get("/works/{id}").int_at("revision") == 2
     expect inbox(ann) == ["affected b"] and inbox(cy) == ["affected b"]
 
-    // Bo was only told if the move came first.
-    expect inbox(bo) == [] or inbox(bo) == ["no_longer_affected"]
+    // Bob was only told if the move came first.
+    expect inbox(bob) == [] or inbox(bob) == ["no_longer_affected"]
   })
 }
 
-fn announce_once(manager: TestClient, i: Int) -> Reply {
-  announce(manager.with_header("idempotency-key", "key-{i}"), lift.at(100, 50))
+fn announce_with_key(manager: TestClient, key: Str, dig: Dig) -> Reply {
+  announce(manager.with_header("idempotency-key", key), dig)
 }
 
 test "whatever fails, work is saved with its notices, and a retry doesn't send them twice" {
   set_time_limit(120s)
-  with_farm(Farm { admin, ann, bo, .. } => {
-    replies = simulate(() => tasks.map_index(2, i => announce_once(admin, i)))
+  with_farm(squares, Farm { admin, ann, bob, .. } => {
+    dig = lift.at(100, 50)
+    replies = simulate(() => tasks.map_index(2, i => announce_with_key(admin, "key-{i}", dig)))
     expect inbox(ann).size == admin.get("/works").int_at("items.size")
     for reply in replies {
       if reply.end is :status(201) {
@@ -1367,84 +1188,87 @@ test "whatever fails, work is saved with its notices, and a retry doesn't send t
       }
     }
 
-    for i in 0..2 { expect announce_once(admin, i).status() == 201 }
+    for i in 0..2 {
+      expect announce_with_key(admin, "key-{i}", dig).status() == 201
+    }
+
     crash_and_restart()
     expect inbox(ann) == ["affected a b", "affected a b"]
-    expect inbox(bo) == ["affected b", "affected b"]
+    expect inbox(bob) == ["affected b", "affected b"]
   })
 }
 
 test "receipts that race with news and with each other are saved once, and don't cover the news" {
-  with_farm(Farm { admin, ann, .. } => {
-    them = Neighbors { id: announce(admin, lift.at(100, 140)).text_at("id"), admin, ann }
+  with_farm(Setting { ..squares, work: lift.at(100, 140) }, farm => {
+    Farm { admin, ann, .. } = farm
     letter = receipt("ann", 1, "letter", Clock.now())
     statuses = simulate(only: [], () => tasks.map_index(5, i => match i {
-      0 => edit_work(admin, them.id, lift.at(100, 50)).status()
-      1 | 2 => acknowledge(ann, them.id, 1).status()
-      else => record(admin, them.id, [letter]).status()
+      0 => edit_work(admin, farm.work, lift.at(100, 50)).status()
+      1 | 2 => acknowledge(ann, farm.work, 1).status()
+      else => record(admin, farm.work, [letter]).status()
     }))
 
     expect statuses == [200, 200, 200, 200, 200]
-    expect them.receipts("ann").size == 2
-    expect them.shown("ann", "notice.is_received") == "false"
+    expect farm.receipts("ann").size == 2
+    expect farm.shown("ann", "notice.is_received") == "false"
   })
 }
 
 test "whatever fails, a batch of receipts is saved whole or not at all, and a retry is safe" {
   set_time_limit(120s)
-  with_farm(Farm { admin, ann, .. } => {
-    them = Neighbors { id: announce(admin, lift.at(100, 50)).text_at("id"), admin, ann }
-    letters: List<Text> = ["ann", "bo"].map(name => receipt(name, 1, "letter", Clock.now()))
+  with_farm(Setting { ..squares, work: lift.at(100, 50) }, farm => {
+    Farm { admin, ann, .. } = farm
+    letters: List<Text> = ["ann", "bob"].map(name => receipt(name, 1, "letter", Clock.now()))
 
     // One fault sets the clock back, and a receipt that's then in the future is rightly refused.
     wait(day * 7)
-    reply = simulate(() => record(admin, them.id, letters))
-    saved = them.receipts("ann").size
-    expect them.receipts("bo").size == saved and them.unreached().size == 2 - 2 * saved
+    reply = simulate(() => record(admin, farm.work, letters))
+    saved = farm.receipts("ann").size
+    expect farm.receipts("bob").size == saved and farm.unreached().size == 2 - 2 * saved
     if reply.end is :status(200) { expect saved == 1 }
 
-    expect record(admin, them.id, letters).int_at("saved") == 2 - 2 * saved
+    expect record(admin, farm.work, letters).int_at("saved") == 2 - 2 * saved
     crash_and_restart()
-    expect them.receipts("ann").size == 1 and them.unreached() == []
+    expect farm.receipts("ann").size == 1 and farm.unreached() == []
   })
 }
 
 test "when renames race for an id, and with a move and a receipt, one wins and no warning is lost" {
-  with_farm(Farm { admin, ann, .. } => {
-    them = Neighbors { id: announce(admin, lift.at(100, 50)).text_at("id"), admin, ann }
-    warned_at = them.shown("ann", "notice.sent_at")
+  with_farm(Setting { ..squares, work: lift.at(100, 50) }, farm => {
+    Farm { admin, ann, .. } = farm
+    warned_at = farm.shown("ann", "notice.sent_at")
     wait(1ms)
     statuses = simulate(only: [], () => tasks.map_index(4, i => match i {
       0 => rename(admin, "a", "d").status()
       1 => rename(admin, "b", "d").status()
-      2 => edit_work(admin, them.id, lift.at(100, 50).starting("2027-03-21T08:00:00Z")).status()
-      else => acknowledge(ann, them.id, 1).status()
+      2 => edit_work(admin, farm.work, lift.at(100, 50).starting("2027-03-21T08:00:00Z")).status()
+      else => acknowledge(ann, farm.work, 1).status()
     }))
 
     expect statuses == [200, 409, 200, 200] or statuses == [409, 200, 200, 200]
     expect inbox(ann) == [if statuses[0] == 200 { "affected b d" } else { "affected a d" }]
-    expect them.shown("ann", "notice.version") == "3"
-    expect them.shown("ann", "notice.is_received") == "true"
+    expect farm.shown("ann", "notice.version") == "3"
+    expect farm.shown("ann", "notice.is_received") == "true"
     for i in 0..2 {
-      expect them.shown("ann", "notice.parcels.{i}.warned_at") == warned_at
+      expect farm.shown("ann", "notice.parcels.{i}.warned_at") == warned_at
     }
   })
 }
 
 test "whatever fails, a rename is saved with its notices, and a retry doesn't send them twice" {
   set_time_limit(120s)
-  with_farm(Farm { admin, ann, bo, .. } => {
+  with_farm(squares, Farm { admin, ann, bob, .. } => {
     _ = announce(admin, lift.at(100, 50))
     retrying = admin.with_header("idempotency-key", "key")
     reply = simulate(() => rename(retrying, "b", "d"))
     id = if admin.get("/parcels/d").status() == 200 { "d" } else { "b" }
     if reply.end is :status(200) { expect id == "d" }
     expect one_by_one(admin, "/parcels?", "id").size == 3
-    expect inbox(ann) == ["affected a {id}"] and inbox(bo) == ["affected {id}"]
+    expect inbox(ann) == ["affected a {id}"] and inbox(bob) == ["affected {id}"]
 
     expect rename(retrying, "b", "d").status() == 200
     crash_and_restart()
-    expect inbox(bo) == ["affected d"] and bo.get("/inbox").int_at("items.0.version") == 2
+    expect inbox(bob) == ["affected d"] and bob.get("/inbox").int_at("items.0.version") == 2
   })
 }
 
@@ -1520,14 +1344,14 @@ fn make(edit made: List<Write>, by: TestClient, method: Str, path: Str, body: St
 
 // All but logging in, which takes no notice of a key, and begins a new session each time.
 fn make_every_write(farm: Farm) -> List<Write> {
-  Farm { admin, ann, bo, cy } = farm
+  Farm { admin, ann, bob, cy, .. } = farm
   var made = List<Write>()
   person = "/people/{make(edit made, admin, "POST", "/people", `{"name":"max"}`).text_at("id")}"
   code = make(edit made, admin, "POST", "{person}/code", `{}`).text_at("code")
   joining = json.object().put("code", code).put("password", "max password").finish()
   _ = make(edit made, anonymous(), "POST", "/join", joining)
   _ = make(edit made, admin, "PUT", "{person}/role", `{"role":"manager"}`)
-  _ = make(edit made, bo, "POST", "/logout")
+  _ = make(edit made, bob, "POST", "/logout")
   passwords = `{"old_password":"cy password","new_password":"a better password"}`
   _ = make(edit made, cy, "POST", "/password", passwords)
 
@@ -1554,7 +1378,7 @@ fn repeat_all(made: [Write]) -> List<Text> {
 
 test "for 7 days, a repeat of any write is answered as it is at once, and changes nothing" {
   (age, restarts) = (each(23h, 25h, day * 4, day * 7 - 1m), each(false, true))
-  with_farm(farm => {
+  with_farm(squares, farm => {
     made = make_every_write(farm)
     paths: List<Text> = ["/people", "/parcels", "/works", "/unreached"]
     before = paths.map(path => farm.admin.get(path).body)
@@ -1568,17 +1392,17 @@ test "for 7 days, a repeat of any write is answered as it is at once, and change
 }
 
 test "only someone of a higher role can take over an account" {
-  // Ann and Bo are landholders, and Max and Mel are managers.
+  // Ann and Bob are landholders, and Max and Mel are managers.
   caller = each("ann", "max", "admin")
-  target = each("ann", "bo", "max", "mel", "admin")
+  target = each("ann", "bob", "max", "mel", "admin")
   is_allowed = match (caller, target) {
-    ("max", "ann" | "bo") | ("admin", "ann" | "bo" | "max" | "mel") => true
+    ("max", "ann" | "bob") | ("admin", "ann" | "bob" | "max" | "mel") => true
     else => false
   }
 
   with_server(() => {
     admin = log_in("admin")
-    for name in ["ann", "bo"] { _ = joined(admin, name) }
+    for name in ["ann", "bob"] { _ = joined(admin, name) }
     for name in ["max", "mel"] { _ = new_manager(admin, name) }
     (id, session) = (ids_by_name(admin)[target], log_in(target))
     expect reset(anonymous(), id).status() == 401
@@ -1591,7 +1415,7 @@ test "only someone of a higher role can take over an account" {
 }
 
 test "a new code ends the one before it, and the person keeps their inbox" {
-  with_farm(Farm { admin, .. } => {
+  with_farm(squares, Farm { admin, .. } => {
     _ = announce(admin, lift.at(0, 50))
     (manager, _) = new_manager(admin, "max")
     id = ids_by_name(admin)["ann"]
@@ -1606,7 +1430,7 @@ test "a new code ends the one before it, and the person keeps their inbox" {
 
 // This is a limit that the owner has accepted (NOTES.md).
 test "a password that was set with a manager's code outlasts that manager's role" {
-  with_farm(Farm { admin, .. } => {
+  with_farm(squares, Farm { admin, .. } => {
     (manager, max_id) = new_manager(admin, "max")
     id = ids_by_name(admin)["ann"]
     expect join(reset(manager, id), "ann password").status() == 200
@@ -1864,11 +1688,11 @@ test "no sequence of requests breaks a rule" (seed: request_search.Seed) {
 test "a landholder can't tell that there's work near someone else" {
   two_worlds.run(with_server, worlds => {
     admin = log_in("admin")
-    (ann, bo) = (joined(admin, "ann"), joined(admin, "bo"))
-    _ = upload(admin, [square_a, Land { ..square_c, owners: ["bo"] }])
+    (ann, bob) = (joined(admin, "ann"), joined(admin, "bob"))
+    _ = upload(admin, [square_a, Land { ..square_c, owners: ["bob"] }])
     _ = worlds.secretly(
       owner: ann,
-      outsiders: [bo, anonymous()],
+      outsiders: [bob, anonymous()],
       () => announce(admin, lift.at(0, 0)),
     )
   })
@@ -1877,13 +1701,13 @@ test "a landholder can't tell that there's work near someone else" {
 test "a landholder can't tell who else is told of the same work" {
   two_worlds.run(with_server, worlds => {
     admin = log_in("admin")
-    (ann, bo) = (joined(admin, "ann"), joined(admin, "bo"))
-    _ = upload(admin, [Land { ..square_b, owners: ["bo"], tenants: [] }])
+    (ann, bob) = (joined(admin, "ann"), joined(admin, "bob"))
+    _ = upload(admin, [Land { ..square_b, owners: ["bob"], tenants: [] }])
     for starts in [tomorrow, lift.starts] { _ = announce(admin, lift.at(100, 50).starting(starts)) }
 
-    _ = worlds.secretly(owner: ann, outsiders: [bo, anonymous()], () => upload(admin, [
+    _ = worlds.secretly(owner: ann, outsiders: [bob, anonymous()], () => upload(admin, [
       square_a,
-      Land { ..square_b, owners: ["bo"], tenants: ["ann"] },
+      Land { ..square_b, owners: ["bob"], tenants: ["ann"] },
     ]))
     worlds.also_get(["/inbox?limit=1", "/inbox?limit=2"])
   })
@@ -1892,12 +1716,12 @@ test "a landholder can't tell who else is told of the same work" {
 test "someone whom the work has left can't tell where it went" {
   two_worlds.run(with_server, worlds => {
     admin = log_in("admin")
-    (ann, bo) = (joined(admin, "ann"), joined(admin, "bo"))
-    _ = upload(admin, [square_a, Land { ..square_c, owners: ["bo"] }])
+    (ann, bob) = (joined(admin, "ann"), joined(admin, "bob"))
+    _ = upload(admin, [square_a, Land { ..square_c, owners: ["bob"] }])
     id = announce(admin, lift.at(1000, 50)).text_at("id")
     _ = worlds.secretly_either(
       owner: ann,
-      outsiders: [bo, anonymous()],
+      outsiders: [bob, anonymous()],
       () => edit_work(admin, id, lift.at(0, 50)),
       () => edit_work(admin, id, lift.at(5000, 50)),
     )
@@ -1912,7 +1736,7 @@ fn hour_at(reply: Reply, field: Str) -> Int {
   (moment(reply.text_at(field)) - hour(0)).seconds().floor_div(3_600)
 }
 
-const landholders: List<Text> = ["ann", "bo", "cy"]
+const landholders: List<Text> = ["ann", "bob", "cy"]
 
 fn land_for(id: Int, plot: Plot) -> Land {
   tenants: List<Text> = if plot.tenant is some(tenant) { [landholders[tenant]] } else { [] }

@@ -53,7 +53,7 @@ pub const square_b = Land {
   ..square_a,
   id: "b",
   outline: rectangle(100, 100, 100),
-  tenants: ["bo"],
+  tenants: ["bob"],
 }
 
 pub const square_c = Land {
