@@ -1,24 +1,18 @@
 // These tests run the real server on a simulated network, disk and clock.
 import json
 import tasks
-import server/access_test { Customer }
-import server/request_search
-import server/scenarios {
-  Reply, TestClient, anonymous, as_user, checkpoint, day, kill, move_clock, start, wait,
-}
-import server/two_worlds
+import server/scenarios { Reply, TestClient, anonymous, day, move_clock, start, wait }
 import ./model {
-  Age, Errand, Got, Slip, among_corrections, among_receipts, among_renames, Few, Shift, Job, Late,
-  Line, Model, One, Plot, Site, Step, Told, history,
+  Age, Errand, Few, Got, Job, Late, Line, Model, One, Plot, Shift, Site, Slip, Step, Told,
+  among_corrections, among_receipts, among_renames, history,
 }
 import ./scenes/api {
-  acknowledge, announce, cancel, crash_and_restart, edit_work, give_role, ids_by_name, inbox,
-  invite, is_bad_field, is_conflict, join, joined, late, log_in, new_code, new_manager, one_by_one,
-  receipt, record, rename, reset, try_login, upload,
+  acknowledge, announce, cancel, crash_and_restart, edit_work, inbox, invite, is_bad_field,
+  is_conflict, join, joined, late, log_in, one_by_one, receipt, record, rename, upload,
 }
 import ./scenes/bodies {
-  Dig, Land, Spot, batch, between, east, far_east, lift, moment, north, on_north, rectangle,
-  square_a, square_b, square_c, tomorrow,
+  Dig, Land, Spot, batch, between, east, far_east, lift, moment, north, on_north, square_a,
+  square_b, square_c, tomorrow,
 }
 import ./scenes/farm { Farm, Setting, neighbors, squares, tenancy, time_at, with_farm }
 
@@ -27,70 +21,6 @@ with scenarios
 // A scene begins on 1 March 2027, just after 09:00, with nobody but the admin.
 pub fn with_server(scene: fn()) {
   scenarios.run(main, settings: ["ADMIN_NAME=admin", "ADMIN_PASSWORD=admin password"], scene)
-}
-
-test "a code works once, for 30 days, and a name is invited once" {
-  with_server(() => {
-    admin = log_in("admin")
-    (ann, bob) = (invite(admin, "ann"), invite(admin, "bob"))
-    expect invite(admin, "Ann").status() == 409
-    wait(day * 29)
-    expect join(ann, "ann password").text_at("name") == "ann"
-    expect join(ann, "another password").status() == 403
-    expect invite(log_in("ann"), "cy").status() == 403
-    wait(day * 2)
-    expect join(bob, "bob password").status() == 403
-
-    manager = log_in("admin")
-    people = manager.get("/people")
-    expect people.json_at("items.1.has_joined") == "true"
-    expect people.json_at("items.2.has_joined") == "false"
-    expect join(new_code(manager, bob.text_at("id")), "bob password").status() == 200
-  })
-}
-
-test "a new code ends the old password and its sessions" {
-  with_server(() => {
-    admin = log_in("admin")
-    ann = joined(admin, "ann")
-    id = ids_by_name(admin)["ann"]
-    expect reset(anonymous(), id).status() == 401
-    expect reset(ann, id).status() == 403
-    expect new_code(admin, id).status() == 409
-    invitation = reset(admin, id)
-    expect invitation.text_at("id") == id
-    expect ann.post("/logout", "").status() == 401
-    expect join(invitation, "ann password").status() == 200
-
-    change = `{"old_password":"ann password","new_password":"a better password"}`
-    session = log_in("ann")
-    expect session.post("/logout", "").status() == 204
-    expect session.get("/inbox").status() == 401
-    expect log_in("ann").post("/password", change).status() == 200
-    login = anonymous().post("/login", `{"name":"ann","password":"a better password"}`)
-    expect login.status() == 200
-  })
-}
-
-test "only the admin makes managers, and a manager can't take over the admin" {
-  with_server(() => {
-    admin = log_in("admin")
-    invitation = invite(admin, "max")
-    max_id = invitation.text_at("id")
-    expect give_role(admin, max_id, "manager").status() == 409
-    _ = join(invitation, "max password")
-    expect log_in("max").get("/people").status() == 403
-    expect give_role(admin, max_id, "manager").text_at("role") == "manager"
-
-    manager = log_in("max")
-    _ = joined(manager, "ann")
-    ids = ids_by_name(manager)
-    expect give_role(manager, ids["ann"], "manager").status() == 403
-    expect reset(manager, ids["admin"]).status() == 403
-
-    expect give_role(admin, max_id, "landholder").status() == 200
-    expect manager.get("/people").status() == 403
-  })
 }
 
 test "only a manager can upload parcels" {
@@ -1272,63 +1202,6 @@ test "whatever fails, a rename is saved with its notices, and a retry doesn't se
   })
 }
 
-test "a manager's unused codes end with their role" {
-  with_server(() => {
-    admin = log_in("admin")
-    (manager, max_id) = new_manager(admin, "max")
-    invitation = invite(manager, "ann")
-    _ = give_role(admin, max_id, "landholder")
-    expect join(invitation, "ann password").status() == 403
-    replacement = new_code(admin, invitation.text_at("id"))
-    expect join(replacement, "ann password").status() == 200
-  })
-}
-
-test "a code that ended with its manager's role doesn't come back with the role" {
-  with_server(() => {
-    admin = log_in("admin")
-    (manager, max_id) = new_manager(admin, "max")
-    invitation = invite(manager, "ann")
-    expect give_role(admin, max_id, "landholder").status() == 200
-    expect give_role(admin, max_id, "manager").status() == 200
-    expect join(invitation, "a thief's password").status() == 403
-  })
-}
-
-type CodeStep = demote_max | promote_max | code_from_max | code_from_admin
-
-test "a code works just if its maker has been a manager ever since" {
-  set_time_limit(120s)
-  steps = [each(CodeStep.all), each(CodeStep.all), each(CodeStep.all)]
-  with_server(() => {
-    admin = log_in("admin")
-    (manager, max_id) = new_manager(admin, "max")
-    var latest = invite(manager, "ann"), is_from_max = true, has_role = true, has_ended = false
-    id = latest.text_at("id")
-    for step in steps {
-      match step {
-        :demote_max => {
-          expect give_role(admin, max_id, "landholder").status() == 200
-          has_role = false
-          if is_from_max { has_ended = true }
-        }
-        :promote_max => {
-          expect give_role(admin, max_id, "manager").status() == 200
-          has_role = true
-        }
-        :code_from_max if not has_role => expect new_code(manager, id).status() == 403
-        :code_from_max | :code_from_admin => {
-          is_from_max = step is :code_from_max
-          latest = if is_from_max { new_code(manager, id) } else { new_code(admin, id) }
-          has_ended = false
-        }
-      }
-    }
-
-    expect join(latest, "ann password").status() == if has_ended { 403 } else { 200 }
-  })
-}
-
 data Write { by: TestClient, method: Text, path: Text, body: Text }
 
 fn Write.send(self) -> Reply { @by.call(@method, @path, @body) }
@@ -1391,218 +1264,15 @@ test "for 7 days, a repeat of any write is answered as it is at once, and change
   })
 }
 
-test "only someone of a higher role can take over an account" {
-  // Ann and Bob are landholders, and Max and Mel are managers.
-  caller = each("ann", "max", "admin")
-  target = each("ann", "bob", "max", "mel", "admin")
-  is_allowed = match (caller, target) {
-    ("max", "ann" | "bob") | ("admin", "ann" | "bob" | "max" | "mel") => true
-    else => false
-  }
-
-  with_server(() => {
-    admin = log_in("admin")
-    for name in ["ann", "bob"] { _ = joined(admin, name) }
-    for name in ["max", "mel"] { _ = new_manager(admin, name) }
-    (id, session) = (ids_by_name(admin)[target], log_in(target))
-    expect reset(anonymous(), id).status() == 401
-
-    reply = reset(log_in(caller), id)
-    expect reply.status() == if is_allowed { 201 } else { 403 }
-    expect session.get("/inbox").status() == if is_allowed { 401 } else { 200 }
-    expect try_login(target).status() == if is_allowed { 401 } else { 200 }
-  })
-}
-
-test "a new code ends the one before it, and the person keeps their inbox" {
-  with_farm(squares, Farm { admin, .. } => {
-    _ = announce(admin, lift.at(0, 50))
-    (manager, _) = new_manager(admin, "max")
-    id = ids_by_name(admin)["ann"]
-    first = reset(manager, id)
-    second = new_code(admin, id)
-    expect join(first, "the manager's choice").status() == 403
-    expect join(second, "ann password").status() == 200
-    expect join(first, "the manager's choice").status() == 403
-    expect inbox(log_in("ann")) == ["affected a"]
-  })
-}
-
-// This is a limit that the owner has accepted (NOTES.md).
-test "a password that was set with a manager's code outlasts that manager's role" {
-  with_farm(squares, Farm { admin, .. } => {
-    (manager, max_id) = new_manager(admin, "max")
-    id = ids_by_name(admin)["ann"]
-    expect join(reset(manager, id), "ann password").status() == 200
-    expect give_role(admin, max_id, "landholder").status() == 200
-    _ = announce(admin, lift.at(0, 50))
-    session = log_in("ann")
-    expect inbox(session) == ["affected a"]
-
-    expect reset(admin, id).status() == 201
-    expect session.get("/inbox").status() == 401
-  })
-}
-
-test "when joining races with a new code, just one of them works" {
-  with_server(() => {
-    admin = log_in("admin")
-    invitation = invite(admin, "ann")
-    statuses = simulate(only: [], () => tasks.map_index(2, i => match i {
-      0 => join(invitation, "ann password").status()
-      else => new_code(admin, invitation.text_at("id")).status()
-    }))
-
-    expect statuses == [200, 409] or statuses == [403, 201]
-    expect try_login("ann").status() == if statuses[0] == 200 { 200 } else { 401 }
-  })
-}
-
-fn restart_with_admin(name: Str) {
+pub fn restart_with_admin(name: Str) {
   start(["ADMIN_NAME={name}", "ADMIN_PASSWORD={name} password"])
 }
 
 // Starts the server with each of these names in turn.
-fn with_admins(names: [Str], scene: fn()) {
+pub fn with_admins(names: [Str], scene: fn()) {
   scenarios.run(main, autostart: false, () => {
     for name in names { restart_with_admin(name) }
     scene()
-  })
-}
-
-// Everyone's, in the order that they were added.
-fn roles(admin: TestClient) -> List<Text> { one_by_one(admin, "/people?", "role") }
-
-test "a newer admin can demote an older one, whose codes end, and no restart undoes it" {
-  role = each("landholder", "manager")
-  with_admins(["first"], () => {
-    first = log_in("first")
-    invitation = invite(first, "cyd")
-    restart_with_admin("second")
-    second = log_in("second")
-    ids = ids_by_name(second)
-    for caller in [first, second] {
-      expect give_role(caller, ids["second"], role).status() == 403
-      expect reset(caller, ids["second"]).status() == 403
-    }
-
-    expect give_role(second, ids["first"], role).status() == 200
-    expect first.get("/works").status() == if role == "manager" { 200 } else { 403 }
-    expect join(invitation, "cyd password").status() == 403
-    for name in ["first", "FIRST"] {
-      restart_with_admin(name)
-      expect roles(second) == [role, "landholder", "admin"]
-    }
-  })
-}
-
-test "a newer admin can reset an older one, and no restart changes a rank or undoes it" {
-  with_admins(["first", "second", "third", "first"], () => {
-    (first, second, third) = (log_in("first"), log_in("second"), log_in("third"))
-    ids = ids_by_name(first)
-    expect roles(first) == ["admin", "admin", "admin"]
-    for name in ["first", "second", "third"] { expect try_login(name).int_at("role") == 2 }
-    expect reset(second, ids["third"]).status() == 403
-    for name in ["second", "third"] { expect reset(first, ids[name]).status() == 403 }
-
-    invitation = reset(third, ids["second"])
-    expect invitation.status() == 201
-    expect try_login("second").status() == 401 and second.get("/works").status() == 401
-    restart_with_admin("second")
-    expect try_login("second").status() == 401
-
-    // They come back with the rank that they had.
-    expect join(invitation, "second password").status() == 200
-    expect reset(log_in("second"), ids["third"]).status() == 403
-    expect reset(log_in("second"), ids["first"]).status() == 201
-  })
-}
-
-test "starting with the name of a landholder, a manager or someone invited adds no admin" {
-  with_server(() => {
-    admin = log_in("admin")
-    _ = joined(admin, "ann")
-    _ = new_manager(admin, "max")
-    _ = invite(admin, "cyd")
-    for name in ["ann", "max", "cyd"] {
-      restart_with_admin(name)
-      expect roles(admin) == ["admin", "landholder", "manager", "landholder"]
-    }
-
-    expect try_login("cyd").status() == 401
-  })
-}
-
-test "starting with an old name logs a warning just if it isn't an admin's" {
-  with_admins(["first", "second", "third"], () => {
-    third = log_in("third")
-    expect give_role(third, ids_by_name(third)["first"], "manager").status() == 200
-    for name in ["first", "second", "third"] {
-      since = checkpoint()
-      restart_with_admin(name)
-      expect since.was_logged("no working admin has the admin's name") == (name == "first")
-    }
-  })
-}
-
-test "an admin can demote or reset just the older admins, even one who's been reset" {
-  names: List<Str> = ["first", "second", "third", "fourth"]
-  (caller, target) = (each(0..3), each(0..3))
-  was_reset = caller != target and each(false, true)
-  action = each("landholder", "manager", "reset")
-  with_admins(names, () => {
-    (admin, newest) = (log_in(names[caller]), log_in("fourth"))
-    id = ids_by_name(newest)[names[target]]
-    if was_reset { expect reset(newest, id).status() == 201 }
-    reply = if action == "reset" { reset(admin, id) } else { give_role(admin, id, action) }
-    expect reply.status() == match action {
-      _ if caller <= target => 403
-      "reset" => 201
-      "manager" if was_reset => 409
-      else => 200
-    }
-
-    expect roles(newest)[target] == if reply.status() == 200 { action } else { "admin" }
-    has_password = not was_reset and reply.status() != 201
-    expect try_login(names[target]).status() == if has_password { 200 } else { 401 }
-  })
-}
-
-test "a new admin outranks the rest even after older ones have gone" {
-  with_admins(["first", "second", "third"], () => {
-    third = log_in("third")
-    for name in ["first", "second"] {
-      expect give_role(third, ids_by_name(third)[name], "landholder").status() == 200
-    }
-
-    restart_with_admin("fourth")
-    ids = ids_by_name(third)
-    expect give_role(third, ids["fourth"], "landholder").status() == 403
-    expect give_role(log_in("fourth"), ids["third"], "landholder").status() == 200
-  })
-}
-
-test "an admin who races with being shut out is left with no way in" {
-  with_admins(["first", "second"], () => {
-    (first, second) = (log_in("first"), log_in("second"))
-    ids = ids_by_name(first)
-    replies = simulate(only: [], () => tasks.map_index(3, i => match i {
-      0 => invite(first, "cyd")
-      1 => give_role(first, ids["second"], "landholder")
-      else => give_role(second, ids["first"], "landholder")
-    }))
-
-    expect replies[1].status() == 403 and replies[2].status() == 200
-    last_try = if replies[0].status() == 201 {
-      join(replies[0], "cyd password")
-    } else {
-      replies[0]
-    }
-
-    expect last_try.status() == 403
-
-    expect reset(second, ids["first"]).status() == 201
-    expect first.get("/inbox").status() == 401 and try_login("first").status() == 401
   })
 }
 
@@ -1618,113 +1288,11 @@ fn main_after_old_release() -> u8 {
   main()
 }
 
-test "admins from before there were ranks are equals, and a new one outranks them both" {
+// Adds these admins as a release without ranks would have.
+pub fn with_old_release(names: [Str], scene: fn()) {
   scenarios.run(main_after_old_release, autostart: false, () => {
-    for name in ["first", "second"] { start(["OLD_NAME={name}", "OLD_PASSWORD={name} password"]) }
-    restart_with_admin("third")
-    ids = ids_by_name(log_in("third"))
-    for (caller, target) in [("first", "second"), ("second", "first"), ("second", "third")] {
-      expect give_role(log_in(caller), ids[target], "landholder").status() == 403
-      expect reset(log_in(caller), ids[target]).status() == 403
-    }
-
-    expect reset(log_in("third"), ids["first"]).status() == 201
-    expect give_role(log_in("third"), ids["second"], "manager").status() == 200
-  })
-}
-
-// Each customer is a landholder who has a late notice, a long way from any other.
-fn set_up_landholder(name: Str) -> Customer {
-  admin = log_in("admin")
-  (person, spare) = (joined(admin, name), log_in(name))
-  (manager, manager_id) = new_manager(admin, "{name}-manager")
-
-  // The access test copies these. Left to itself, it would reset its own people's passwords.
-  partner = invite(admin, "{name}-partner").text_at("id")
-  expect new_code(admin, partner).status() == 201 and reset(admin, partner).status() == 201
-
-  owners: List<Text> = [name, "{name}-partner"]
-  x = 10_000 * admin.get("/people").int_at("items.size")
-  _ = upload(admin, [
-    Land { ..square_a, id: "{name}-field", outline: rectangle(x, 100, 100), owners },
-  ])
-  for place in [Spot.path([(x, 0), (x, 9)]), Spot.area([(x, 0), (x, 9), (x + 9, 0)])] {
-    other = announce(admin, Dig { ..lift, place }).text_at("id")
-    _ = edit_work(admin, other, Dig { ..lift, place, starts: "2027-03-21T08:00:00Z" })
-  }
-
-  own = Dig { ..lift.at(x, 0), title: "{name} lift" }
-  id = announce(admin, own).text_at("id")
-  _ = edit_work(admin, id, own.at(x, 50).starting(tomorrow))
-  expect acknowledge(person, id, 1).status() == 200
-  letter = receipt(name, 2, "letter", Clock.now(), "Left at {name}'s gate")
-  expect record(admin, id, [letter]).status() == 200
-  Customer {
-    people: [person],
-    staff: [admin, manager],
-    staff_only: ["/people/*", "/parcels/*", "/works/*", "/late-notices", "/unreached"],
-    leavers: [
-      (spare, spare.new_request("POST", "/logout", "")),
-      (manager, admin.new_request("PUT", "/people/{manager_id}/role", `{"role":"landholder"}`)),
-    ],
-  }
-}
-
-test "each route keeps landholders apart, and the managers' routes from them" {
-  set_time_limit(5m)
-
-  access_test.run(with_server, set_up_landholder, [
-    // A code works for whoever holds it, with no session.
-    :shared_input("POST /join", "code"),
-    :outlives_removal("POST /join"),
-  ])
-}
-
-test "no sequence of requests breaks a rule" (seed: request_search.Seed) {
-  set_time_limit(5m)
-  request_search.run(with_server, seed, set_up_landholder)
-}
-
-test "a landholder can't tell that there's work near someone else" {
-  two_worlds.run(with_server, worlds => {
-    admin = log_in("admin")
-    (ann, bob) = (joined(admin, "ann"), joined(admin, "bob"))
-    _ = upload(admin, [square_a, Land { ..square_c, owners: ["bob"] }])
-    _ = worlds.secretly(
-      owner: ann,
-      outsiders: [bob, anonymous()],
-      () => announce(admin, lift.at(0, 0)),
-    )
-  })
-}
-
-test "a landholder can't tell who else is told of the same work" {
-  two_worlds.run(with_server, worlds => {
-    admin = log_in("admin")
-    (ann, bob) = (joined(admin, "ann"), joined(admin, "bob"))
-    _ = upload(admin, [Land { ..square_b, owners: ["bob"], tenants: [] }])
-    for starts in [tomorrow, lift.starts] { _ = announce(admin, lift.at(100, 50).starting(starts)) }
-
-    _ = worlds.secretly(owner: ann, outsiders: [bob, anonymous()], () => upload(admin, [
-      square_a,
-      Land { ..square_b, owners: ["bob"], tenants: ["ann"] },
-    ]))
-    worlds.also_get(["/inbox?limit=1", "/inbox?limit=2"])
-  })
-}
-
-test "someone whom the work has left can't tell where it went" {
-  two_worlds.run(with_server, worlds => {
-    admin = log_in("admin")
-    (ann, bob) = (joined(admin, "ann"), joined(admin, "bob"))
-    _ = upload(admin, [square_a, Land { ..square_c, owners: ["bob"] }])
-    id = announce(admin, lift.at(1000, 50)).text_at("id")
-    _ = worlds.secretly_either(
-      owner: ann,
-      outsiders: [bob, anonymous()],
-      () => edit_work(admin, id, lift.at(0, 50)),
-      () => edit_work(admin, id, lift.at(5000, 50)),
-    )
+    for name in names { start(["OLD_NAME={name}", "OLD_PASSWORD={name} password"]) }
+    scene()
   })
 }
 
