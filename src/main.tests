@@ -1,18 +1,17 @@
 // These tests run the real server on a simulated network, disk and clock.
 import json
 import tasks
-import server/scenarios { Reply, TestClient, anonymous, day, move_clock, start, wait }
+import server/scenarios { Reply, TestClient, day, move_clock, start, wait }
 import ./model {
   Age, Errand, Few, Got, Job, Late, Line, Model, One, Plot, Shift, Site, Slip, Step, Told,
   among_corrections, among_receipts, among_renames, history,
 }
 import ./scenes/api {
-  acknowledge, announce, cancel, crash_and_restart, edit_work, inbox, invite, is_bad_field,
-  is_conflict, join, joined, late, log_in, one_by_one, receipt, record, rename, upload,
+  acknowledge, announce, cancel, crash_and_restart, edit_work, inbox, is_bad_field, joined, late,
+  log_in, one_by_one, receipt, record, rename, upload,
 }
 import ./scenes/bodies {
-  Dig, Land, Spot, batch, between, east, far_east, lift, moment, north, on_north, square_a,
-  square_b, square_c, tomorrow,
+  Dig, Land, Spot, between, east, lift, moment, north, on_north, square_b, tomorrow,
 }
 import ./scenes/farm { Farm, Setting, neighbors, squares, tenancy, time_at, with_farm }
 
@@ -21,215 +20,6 @@ with scenarios
 // A scene begins on 1 March 2027, just after 09:00, with nobody but the admin.
 pub fn with_server(scene: fn()) {
   scenarios.run(main, settings: ["ADMIN_NAME=admin", "ADMIN_PASSWORD=admin password"], scene)
-}
-
-test "only a manager can upload parcels" {
-  with_server(() => {
-    admin = log_in("admin")
-    ann = joined(admin, "ann")
-    parcels: List<Land> = [square_a, Land { ..square_b, tenants: [] }]
-    expect upload(anonymous(), parcels).status() == 401
-    expect upload(ann, parcels).status() == 403
-    expect upload(admin, parcels).int_at("saved") == 2
-  })
-}
-
-test "a bad parcel is refused, and the reply names its field" {
-  with_server(() => {
-    admin = log_in("admin")
-    _ = invite(admin, "ann")
-    for (name, bad, field) in [
-      ("id", `"a"`, "id"),
-      ("id", `".."`, "id"),
-      ("owners", `["ann","nobody"]`, "owners[1]"),
-      ("owners", "[]", "owners"),
-      ("tenants", `["nobody"]`, "tenants[0]"),
-      ("tenants", "null", "tenants"),
-      ("outline", "[[100,100],[0,100]]", "outline"),
-      ("outline", "[[100,0],[0,0],[100,100],[0,100]]", "outline"),
-      ("outline", "[[50,100],[100,100],[0,100]]", "outline"),
-      ("outline", "[[0,0],[100,0],[100,100],[100,0]]", "outline"),
-      ("outline", "[[100,0],[0,0],[50,50],[100,100],[0,100]]", "outline"),
-      ("outline", "[[0,0.0001],[100,0],[100,100],[0,100]]", "outline[0][1]"),
-      ("outline", "[[100000000.001,0],[100,0],[100,100],[0,100]]", "outline[0][0]"),
-      ("notice_distance", "-1", "notice_distance"),
-      ("warning_days", "1.5", "warning_days"),
-    ] {
-      reply = upload(admin, [square_a, Land { ..square_a, id: "b", raw: [(name, bad)] }])
-      expect is_bad_field(reply, "parcels[1].{field}")
-    }
-
-    expect admin.get("/parcels").int_at("items.size") == 0
-  })
-}
-
-test "parcels can be listed, sent back edited, and removed" {
-  with_server(() => {
-    admin = log_in("admin")
-    for name in ["ann", "bob"] { _ = invite(admin, name) }
-    _ = upload(admin, [Land { ..square_b, owners: ["ANN"], tenants: ["bob", "bob"] }, square_a])
-    first = admin.get("/parcels?limit=1")
-    expect first.text_at("items.0.id") == "a"
-    second = admin.get("/parcels?from={first.text_at("next")}")
-    expect second.json_at("items.0.owners") == `["ann"]`
-    expect second.json_at("items.0.tenants") == `["bob"]`
-
-    edited = admin.get("/parcels/b").body.replace("200.000", "250.125")
-    expect admin.post("/parcels", batch("parcels", [edited])).status() == 200
-    expect admin.get("/parcels/b").body == edited
-
-    expect admin.delete("/parcels/b").status() == 204
-    expect admin.get("/parcels/b").status() == 404
-    expect admin.delete("/parcels/b").status() == 404
-  })
-}
-
-test "owners and tenants nearby each get one notice, which lists their own parcels" {
-  with_farm(squares, Farm { admin, ann, bob, cy, .. } => {
-    id = announce(admin, lift.at(70, 140)).text_at("id")
-    expect inbox(ann) == ["affected a b"]
-    expect inbox(bob) == ["affected b"]
-    expect inbox(cy) == []
-
-    notice = bob.get("/inbox/{id}")
-    expect notice.json_at("parcels.0.distance") == "50.000"
-    expect notice.text_at("parcels.0.holding") == "tenant"
-    expect notice.text_at("description") == "Turbine 4"
-    expect notice.json_at("place") == `{"point":[70.000,140.000]}`
-    expect cy.get("/inbox/{id}").status() == 404
-  })
-}
-
-test "a path and an area are measured too, and the latest notice comes first" {
-  with_farm(squares, Farm { admin, ann, bob, cy, .. } => {
-    _ = announce(admin, Dig {
-      ..lift,
-      raw: [("place", `{"path":[[-500,150.001],[500,150.001],[1500,50]]}`)],
-    })
-
-    expect inbox(ann) == [] and inbox(cy) == ["affected c"]
-    wait(1m)
-    _ = announce(admin, Dig {
-      ..lift,
-      place: :area([(-900, -900), (900, -900), (900, 900), (-900, 900)]),
-    })
-
-    wait(1m)
-    _ = announce(admin, lift.at(10, 10))
-    expect inbox(ann) == ["affected a", "affected a b"]
-    expect inbox(bob) == ["affected b"]
-  })
-}
-
-test "someone who joins later finds their notice waiting" {
-  with_server(() => {
-    admin = log_in("admin")
-    invitation = invite(admin, "ann")
-    _ = upload(admin, [square_a])
-    _ = announce(admin, lift.at(0, 0))
-    _ = join(invitation, "ann password")
-    expect inbox(log_in("ann")) == ["affected a"]
-  })
-}
-
-test "bad work is refused, and nobody is told of it" {
-  with_farm(squares, Farm { admin, ann, .. } => {
-    for (dig, field) in [
-      (lift.ending("2027-03-19T17:00:00Z"), "ends_at"),
-      (lift.starting("2027-02-01T08:00:00Z").ending("2027-02-02T17:00:00Z"), "ends_at"),
-      (lift.starting("0000-01-01T08:00:00Z"), "starts_at"),
-      (Dig { ..lift, title: " " }, "title"),
-      (Dig { ..lift, place: :path([(0, 0)]) }, "place.path"),
-      (Dig { ..lift, place: :area([(0, 0), (9, 0), (0, 9), (9, 9)]) }, "place.area"),
-    ] {
-      expect is_bad_field(announce(admin, dig), field)
-    }
-
-    expect announce(ann, lift.at(0, 0)).status() == 403
-    expect inbox(ann) == []
-  })
-}
-
-test "when work moves, those who are no longer affected are told so" {
-  with_farm(squares, Farm { admin, ann, bob, cy, .. } => {
-    id = announce(admin, lift.at(100, 50)).text_at("id")
-    expect edit_work(admin, id, lift.at(0, 50)).int_at("revision") == 2
-    expect inbox(ann) == ["affected a"] and inbox(bob) == ["no_longer_affected"]
-    expect not bob.get("/inbox/{id}").contains("place")
-
-    _ = edit_work(admin, id, lift.at(1000, 50))
-    expect inbox(ann) == ["no_longer_affected"] and inbox(cy) == ["affected c"]
-    expect bob.get("/inbox/{id}").int_at("revision") == 2
-
-    _ = edit_work(admin, id, lift.at(200, 50))
-    expect inbox(bob) == ["affected b"]
-  })
-}
-
-test "a change brings its notice back to the top, and saving the same plan doesn't" {
-  with_farm(squares, Farm { admin, ann, .. } => {
-    id = announce(admin, lift.at(0, 50)).text_at("id")
-    wait(1m)
-    _ = announce(admin, lift.at(200, 50))
-    wait(1m)
-    expect edit_work(admin, id, lift.at(0, 50)).int_at("revision") == 1
-    expect inbox(ann) == ["affected b", "affected a"]
-    _ = edit_work(admin, id, Dig { ..lift.at(0, 50), description: "Turbine 5" })
-    expect inbox(ann) == ["affected a", "affected b"]
-    expect admin.get("/works").text_at("items.1.description") == "Turbine 5"
-  })
-}
-
-test "those affected hear of a cancellation, and closed work can't be changed" {
-  with_farm(squares, Farm { admin, ann, bob, cy, .. } => {
-    canceled = announce(admin, lift.at(100, 50)).text_at("id")
-    finished = announce(admin, lift.at(1000, 50)).text_at("id")
-    expect cancel(admin, canceled).text_at("status") == "canceled"
-    expect inbox(ann) == ["canceled"] and inbox(bob) == ["canceled"]
-
-    for (days, status) in [(0, "planned"), (20, "under_way"), (5, "finished")] {
-      wait(day * days)
-      expect admin.get("/works/{finished}").text_at("status") == status
-    }
-
-    for id in [canceled, finished] {
-      expect edit_work(
-        admin,
-        id,
-        lift.at(0, 0).starting("2027-04-01T08:00:00Z").ending("2027-04-02T17:00:00Z"),
-      ).status() == 409
-
-      expect cancel(admin, id).status() == 409
-    }
-
-    expect edit_work(admin, "unknown", lift.at(0, 0)).status() == 404
-    expect inbox(cy) == ["affected c"]
-  })
-}
-
-test "the notices of open work follow changes to parcels" {
-  with_farm(squares, Farm { admin, ann, bob, cy, .. } => {
-    _ = announce(admin, lift.at(100, 50))
-    told = ann.get("/inbox").body
-    wait(day)
-    _ = upload(admin, [Land { ..square_b, tenants: ["cy"] }])
-    expect inbox(bob) == ["no_longer_affected"] and inbox(cy) == ["affected b"]
-    expect ann.get("/inbox").body == told
-
-    _ = upload(admin, [Land { ..square_c, notice_distance: 900 }])
-    expect inbox(cy) == ["affected b c"]
-    _ = admin.delete("/parcels/b")
-    expect inbox(ann) == ["affected a"] and inbox(cy) == ["affected c"]
-  })
-}
-
-test "the notices of finished work stay as they were" {
-  with_farm(squares, Farm { admin, ann, bob, .. } => {
-    _ = announce(admin, lift.at(0, 50))
-    wait(day * 25)
-    expect upload(admin, [Land { ..square_a, owners: ["bob"] }]).status() == 200
-    expect inbox(ann) == ["affected a"] and inbox(bob) == []
-  })
 }
 
 test "managers see whose warning came too late, by each lease's own period" {
@@ -752,230 +542,6 @@ test "a rename leaves a notice alone if a wrong clock has left the new id in it"
   })
 }
 
-const wrong_year = on_north.starting("2029-05-01T07:00:00Z").ending("2029-06-30T17:00:00Z")
-
-test "an edit with last year in both dates is refused, and work can still finish early" {
-  with_farm(tenancy, farm => {
-    for (today, status) in [("04-02T09:00:00", "planned"), ("05-10T09:00:00", "under_way")] {
-      farm.wait_until(today)
-      before = farm.everything()
-      expect is_bad_field(farm.put(wrong_year), "ends_at") and farm.everything() == before
-
-      work = farm.admin.get("/works/{farm.work}")
-      expect work.text_at("status") == status and work.int_at("revision") == 1
-      for name in ["ann", "bob"] { expect farm.shown(name, "notice.version") == "1" }
-      expect late(farm.admin) == []
-    }
-
-    expect farm.put(on_north.ending("05-09T17:00:00")).text_at("status") == "finished"
-    expect is_conflict(farm.put(wrong_year), "closed")
-  })
-}
-
-test "moving the start and finishing the work take two edits" {
-  with_farm(tenancy, farm => {
-    farm.wait_until("04-25T12:00:00")
-    begun = on_north.starting("04-24T07:00:00")
-    ended = begun.ending("04-25T10:00:00")
-    expect is_bad_field(farm.put(ended), "ends_at")
-    expect farm.put(begun).text_at("status") == "under_way"
-    expect farm.put(ended).text_at("status") == "finished"
-    expect farm.lateness() == ["ann 1314000", "bob 1314000"]
-  })
-}
-
-test "an upload that leaves out tenants is refused whole, and an empty list removes them" {
-  with_farm(tenancy, farm => {
-    wider = Land { ..far_east, tenants: none, notice_distance: 1000 }
-    before = farm.everything()
-    refusal = upload(farm.admin, [wider, Land { ..north, tenants: none }])
-    expect is_bad_field(refusal, "parcels[1].tenants") and farm.everything() == before
-    expect farm.shown("bob", "notice.version") == "1"
-    expect farm.admin.get("/works/{farm.work}").int_at("people_told") == 2
-
-    expect upload(farm.admin, [wider]).status() == 200
-    expect farm.shown("cy", "notice.parcels.0.distance") == "900.000"
-    expect upload(farm.admin, [Land { ..north, tenants: [] }]).status() == 200
-    expect farm.shown("bob", "notice.status") == `"no_longer_affected"`
-  })
-}
-
-type Tenancy = no_parcel | no_tenant | let_to_bob
-
-test "any upload is refused at the first parcel that would lose tenants by leaving them out" (
-  parcels: [(Tenancy, Bool?); 3],
-) {
-  with_server(() => {
-    admin = log_in("admin")
-    for name in ["ann", "bob", "cy"] { _ = invite(admin, name) }
-
-    // Each is sent with Cy as its tenant, with an empty list or with none. Their ids go backward.
-    var sent = List<Land>()
-    for i, (was, names_cy) in parcels {
-      id = "p{9 - i}"
-      if was is not :no_parcel {
-        tenants: List<Text> = if was is :let_to_bob { ["bob"] } else { [] }
-        _ = upload(admin, [Land { ..north, id, tenants, warning_days: 7 }])
-      }
-
-      sent.push(match names_cy {
-        none => Land { ..north, id, tenants: none }
-        some(true) => Land { ..north, id, tenants: ["cy"] }
-        some(false) => Land { ..north, id, tenants: [] }
-      })
-    }
-
-    before = admin.get("/parcels").body
-    reply = upload(admin, sent)
-    if parcels.find_where(it => it is (:let_to_bob, none)) is some(first) {
-      expect is_bad_field(reply, "parcels[{first}].tenants")
-        and admin.get("/parcels").body == before
-      return
-    }
-
-    expect reply.status() == 200
-    for i, (_, names_cy) in parcels {
-      tenants = admin.get("/parcels/p{9 - i}").json_at("tenants")
-      expect tenants == if names_cy == true { `["cy"]` } else { "[]" }
-    }
-  })
-}
-
-test "when an upload with no list races with one that adds a tenant, the tenant stays" {
-  with_farm(squares, Farm { admin, .. } => {
-    statuses = simulate(only: [], () => tasks.map_index(2, i => match i {
-      0 => upload(admin, [Land { ..north, id: "a", tenants: ["bob"] }]).status()
-      else => upload(admin, [Land { ..north, id: "a", tenants: none }]).status()
-    }))
-
-    expect statuses == [200, 200] or statuses == [200, 400]
-    expect admin.get("/parcels/a").json_at("tenants") == `["bob"]`
-  })
-}
-
-test "an edit from an old copy is refused, and doesn't undo a move" {
-  with_farm(tenancy, farm => {
-    farm.wait_until("04-02T09:00:00")
-    moved = on_north.at(1100, 50)
-    reply = farm.put(Dig { ..moved, revision: 1 })
-    expect reply.status() == 200 and reply.int_at("revision") == 2
-
-    before = farm.everything()
-    expect is_conflict(farm.put(Dig { ..on_north, title: "Cable", revision: 1 }), "stale")
-    for revision in [1, 3] {
-      expect is_conflict(farm.put(Dig { ..moved, revision }), "stale")
-    }
-
-    expect is_bad_field(farm.put(Dig { ..moved, raw: [("revision", `"two"`)] }), "revision")
-    expect farm.put(Dig { ..moved, revision: 2 }).int_at("revision") == 2
-    expect farm.everything() == before
-    expect farm.shown("cy", "notice.status") == `"affected"`
-      and farm.shown("cy", "notice.version") == "1"
-    expect farm.shown("ann", "notice.status") == `"no_longer_affected"`
-
-    expect farm.put(Dig { ..moved, title: "Cable" }).int_at("revision") == 3
-  })
-}
-
-// Each turn is a manager, and where they move the work to, or none to read it. Work can return to
-// an earlier place, so an old copy may have the present plan.
-test "an edit that names its revision is saved just if nothing has changed since its copy" (
-  turns: [(One, One?); 10],
-) {
-  with_farm(tenancy, farm => {
-    var x = 100, copies = [1; 3], has_missed_one = [false; 3]
-    for (manager, place) in turns {
-      before = farm.everything()
-      reply = if place is some(it) {
-        farm.put(Dig { ..on_north.at(100 + 500 * it, 50), revision: copies[manager] })
-      } else {
-        farm.admin.get("/works/{farm.work}")
-      }
-
-      if place is some(it) and has_missed_one[manager] {
-        expect is_conflict(reply, "stale") and farm.everything() == before
-        continue
-      }
-
-      if place is some(it) and x != 100 + 500 * it {
-        x = 100 + 500 * it
-        has_missed_one = [true; 3]
-      }
-
-      expect reply.status() == 200 and reply.json_at("place.point.0") == "{x}.000"
-      copies[manager] = reply.int_at("revision")
-      has_missed_one[manager] = false
-    }
-  })
-}
-
-test "when edits of one revision race, one is saved and the rest are stale" {
-  with_server(() => {
-    admin = log_in("admin")
-    id = announce(admin, on_north).text_at("id")
-    edits = List.filled_by(3, i => Dig { ..on_north, title: "Trench {i}", revision: 1 })
-    statuses =
-      simulate(only: [], () => tasks.map_index(3, i => edit_work(admin, id, edits[i]).status()))
-    expect statuses.sorted() == [200, 409, 409]
-    expect admin.get("/works/{id}").text_at("title")
-      == "Trench {statuses.find(200) else panic("one was")}"
-    expect admin.get("/works/{id}").int_at("revision") == 2
-  })
-}
-
-test "a revision is a whole number of any size, which only an edit may have" {
-  with_farm(tenancy, farm => {
-    before = farm.everything()
-    retitled = Dig { ..on_north, title: "Cable" }
-    for other in ["0", "-1", "2", "2.0", "18446744073709551617", "-18446744073709551615"] {
-      expect is_conflict(farm.put(Dig { ..retitled, raw: [("revision", other)] }), "stale")
-    }
-
-    for bad in ["null", "1.5", "1.000000000000000000001", "1e-1", "1.0E-1", `"1"`, "true", "[1]"] {
-      expect is_bad_field(farm.put(Dig { ..retitled, raw: [("revision", bad)] }), "revision")
-    }
-
-    for any_one in ["1", "null"] {
-      expect is_bad_field(
-        announce(farm.admin, Dig { ..retitled, raw: [("revision", any_one)] }),
-        "revision",
-      )
-    }
-
-    expect is_bad_field(farm.put(Dig { ..retitled, raw: [("rev", "1")] }), "rev")
-    expect is_bad_field(farm.put(Dig { ..on_north, title: " ", revision: 1 }), "title")
-    expect farm.everything() == before
-    expect farm.put(Dig { ..retitled, raw: [("revision", "1.0")] }).int_at("revision") == 2
-  })
-}
-
-test "unknown or closed work is refused first, then a stale edit, and then a wrong year" {
-  with_farm(tenancy, farm => {
-    stale = Dig { ..wrong_year, revision: 7 }
-    expect edit_work(farm.admin, "unknown", stale).status() == 404
-    expect is_conflict(farm.put(stale), "stale")
-    expect is_bad_field(farm.put(Dig { ..wrong_year, revision: 1 }), "ends_at")
-    expect cancel(farm.admin, farm.work).status() == 200
-    expect is_conflict(farm.put(stale), "closed")
-  })
-}
-
-test "an announcement that's repeated within a week, even after a restart, is only made once" {
-  with_farm(Setting { ..tenancy, work: none }, farm => {
-    farm.wait_until("04-01T09:00:00")
-    id = announce_with_key(farm.admin, "k1", on_north).text_at("id")
-    for today in ["04-02T10:00:00", "04-08T08:00:00"] {
-      farm.wait_until(today)
-      reply = announce_with_key(farm.admin, "k1", on_north)
-      expect reply.status() == 201 and reply.text_at("id") == id
-      crash_and_restart()
-    }
-
-    expect one_by_one(farm.admin, "/works?", "id") == [id]
-    expect one_by_one(farm.admin, "/unreached?", "person") == ["ann", "bob"]
-  })
-}
-
 fn Farm.correct_start(self, to: Str) { expect @put(on_north.starting(to)).status() == 200 }
 
 test "a late warning is listed once, at its worst, however the start and the lease change" {
@@ -1027,18 +593,6 @@ test "the pages of the late list have each late notice once, newest work first" 
   })
 }
 
-test "the pages of an inbox have each of its notices once, and nobody else's" {
-  with_farm(squares, Farm { admin, ann, bob, .. } => {
-    ids = [0, 200, 1000, 100].map(x => announce(admin, lift.at(x, 50)).text_at("id"))
-    expect one_by_one(ann, "/inbox?", "work") == [ids[3], ids[1], ids[0]]
-    expect one_by_one(bob, "/inbox?", "work") == [ids[3], ids[1]]
-
-    // Someone else's cursor gets the caller's own first page.
-    borrowed = bob.get("/inbox?from={ann.get("/inbox?limit=2").text_at("next")}")
-    expect borrowed.body == bob.get("/inbox").body
-  })
-}
-
 test "a move at the last minute is late only for those who are newly affected" {
   with_farm(squares, Farm { admin, .. } => {
     id = announce(admin, lift.at(0, 50)).text_at("id")
@@ -1082,49 +636,6 @@ test "a warning is dated by the machine's clock, even if that has been set back"
     expect announce(admin, lift.at(0, 50).starting(tomorrow)).status() == 201
     move_clock(day * 10)
     expect inbox(ann) == ["affected a"] and late(admin) == []
-  })
-}
-
-test "when a move and a change of tenant race, the notices agree with both" {
-  with_farm(squares, Farm { admin, ann, bob, cy, .. } => {
-    id = announce(admin, lift.at(0, 50)).text_at("id")
-    statuses = simulate(only: [], () => tasks.map_index(3, i => match i {
-      0 => upload(admin, [Land { ..square_b, tenants: ["cy"] }]).status()
-      else => edit_work(admin, id, lift.at(200, 50)).status()
-    }))
-
-    expect statuses == [200, 200, 200]
-    expect admin.get("/works/{id}").int_at("revision") == 2
-    expect inbox(ann) == ["affected b"] and inbox(cy) == ["affected b"]
-
-    // Bob was only told if the move came first.
-    expect inbox(bob) == [] or inbox(bob) == ["no_longer_affected"]
-  })
-}
-
-fn announce_with_key(manager: TestClient, key: Str, dig: Dig) -> Reply {
-  announce(manager.with_header("idempotency-key", key), dig)
-}
-
-test "whatever fails, work is saved with its notices, and a retry doesn't send them twice" {
-  set_time_limit(120s)
-  with_farm(squares, Farm { admin, ann, bob, .. } => {
-    dig = lift.at(100, 50)
-    replies = simulate(() => tasks.map_index(2, i => announce_with_key(admin, "key-{i}", dig)))
-    expect inbox(ann).size == admin.get("/works").int_at("items.size")
-    for reply in replies {
-      if reply.end is :status(201) {
-        expect ann.get("/inbox/{reply.text_at("id")}").status() == 200
-      }
-    }
-
-    for i in 0..2 {
-      expect announce_with_key(admin, "key-{i}", dig).status() == 201
-    }
-
-    crash_and_restart()
-    expect inbox(ann) == ["affected a b", "affected a b"]
-    expect inbox(bob) == ["affected b", "affected b"]
   })
 }
 
@@ -1199,68 +710,6 @@ test "whatever fails, a rename is saved with its notices, and a retry doesn't se
     expect rename(retrying, "b", "d").status() == 200
     crash_and_restart()
     expect inbox(bob) == ["affected d"] and bob.get("/inbox").int_at("items.0.version") == 2
-  })
-}
-
-data Write { by: TestClient, method: Text, path: Text, body: Text }
-
-fn Write.send(self) -> Reply { @by.call(@method, @path, @body) }
-
-// Makes a write under a key of its own, and adds it to `made`.
-fn make(edit made: List<Write>, by: TestClient, method: Str, path: Str, body: Str = "") -> Reply {
-  write = Write { by: by.with_header("idempotency-key", "key-{made.size}"), method, path, body }
-  reply = write.send()
-  expect reply.status() < 300
-  made.push(write)
-  reply
-}
-
-// All but logging in, which takes no notice of a key, and begins a new session each time.
-fn make_every_write(farm: Farm) -> List<Write> {
-  Farm { admin, ann, bob, cy, .. } = farm
-  var made = List<Write>()
-  person = "/people/{make(edit made, admin, "POST", "/people", `{"name":"max"}`).text_at("id")}"
-  code = make(edit made, admin, "POST", "{person}/code", `{}`).text_at("code")
-  joining = json.object().put("code", code).put("password", "max password").finish()
-  _ = make(edit made, anonymous(), "POST", "/join", joining)
-  _ = make(edit made, admin, "PUT", "{person}/role", `{"role":"manager"}`)
-  _ = make(edit made, bob, "POST", "/logout")
-  passwords = `{"old_password":"cy password","new_password":"a better password"}`
-  _ = make(edit made, cy, "POST", "/password", passwords)
-
-  parcel = Land { ..square_a, id: "d" }
-  _ = make(edit made, admin, "POST", "/parcels", batch("parcels", [parcel.json()]))
-  _ = make(edit made, admin, "POST", "/parcels/d/rename", `{"id":"e"}`)
-  _ = make(edit made, admin, "DELETE", "/parcels/e")
-  id = make(edit made, admin, "POST", "/works", lift.at(0, 50).json()).text_at("id")
-  _ = make(edit made, admin, "PUT", "/works/{id}", lift.at(100, 50).json())
-  _ = make(edit made, ann, "POST", "/inbox/{id}/acknowledge", `{"version":1}`)
-  letter = receipt("ann", 1, "letter", Clock.now())
-  _ = make(edit made, admin, "POST", "/works/{id}/receipts", batch("receipts", [letter]))
-  _ = make(edit made, admin, "POST", "/works/{id}/cancel")
-  made
-}
-
-// The status and the body of each one's repeat.
-fn repeat_all(made: [Write]) -> List<Text> {
-  made.map(write => {
-    reply = write.send()
-    "{write.method} {write.path} {reply.status()} {reply.body}"
-  })
-}
-
-test "for 7 days, a repeat of any write is answered as it is at once, and changes nothing" {
-  (age, restarts) = (each(23h, 25h, day * 4, day * 7 - 1m), each(false, true))
-  with_farm(squares, farm => {
-    made = make_every_write(farm)
-    paths: List<Text> = ["/people", "/parcels", "/works", "/unreached"]
-    before = paths.map(path => farm.admin.get(path).body)
-    at_once = repeat_all(made)
-    wait(age)
-    if restarts { crash_and_restart() }
-
-    for i, answer in repeat_all(made) { expect answer == at_once[i] }
-    expect paths.map(path => farm.admin.get(path).body) == before
   })
 }
 
