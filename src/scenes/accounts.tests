@@ -3,11 +3,11 @@ import tasks
 import server/scenarios { anonymous, day, wait }
 import /src/main { with_server }
 import ./api {
-  announce, give_role, ids_by_name, inbox, invite, join, joined, log_in, new_code, new_manager,
-  reset, try_login,
+  announce, give_role, ids_by_name, inbox, invite, is_conflict, join, joined, log_in, new_code,
+  new_manager, reset, try_login,
 }
 import ./bodies { lift }
-import ./farm { Farm, squares, with_farm }
+import ./farm { Farm, one_field, squares, with_farm }
 
 with scenarios
 
@@ -196,5 +196,18 @@ test "a password that was set with a manager's code outlasts that manager's role
 
     expect reset(admin, id).status() == 201
     expect session.get("/inbox").status() == 401
+  })
+}
+
+test "a refusal of a name, a code or a role says why" {
+  with_farm(one_field, Farm { admin, .. } => {
+    ids = ids_by_name(admin)
+    expect is_conflict(invite(admin, "ann"), "taken")
+    expect is_conflict(new_code(admin, ids["ann"]), "has_joined")
+    expect is_conflict(give_role(admin, ids["bob"], "manager"), "not_joined")
+
+    expect give_role(admin, ids["ann"], "manager").status() == 200
+    refusal = give_role(log_in("ann"), ids["bob"], "landholder")
+    expect refusal.status() == 403 and refusal.text_at("error") == "admin_only"
   })
 }

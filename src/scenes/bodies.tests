@@ -85,6 +85,8 @@ pub const far_east = Land {
   owners: ["cy"],
 }
 
+pub const let_north = Land { ..north, tenants: ["bob"] }
+
 // A test writes a time as "05-01T07:00:00", which is in 2030 and in UTC, or else in full.
 fn in_full(when: Str) -> Text {
   if when.size == 14 { "2030-{when}Z" } else { when }
@@ -133,6 +135,8 @@ pub const lift = Dig {
 // A start that's too soon for any of their leases.
 pub const tomorrow: Text = "2027-03-02T08:00:00Z"
 
-// Work for the fields, in 2030. One is inside north, and one is 30 m from both north and east.
+// Work for the fields, in 2030. The first two are inside north, and the last is 30 m from both
+// north and east.
 pub const on_north = Dig { place: :point((100, 50)) }
+pub const gate = Dig { ..on_north, description: "Gate 3" }
 pub const between = Dig { place: :point((430, 150)) }

@@ -3,7 +3,8 @@ import server/scenarios { Reply, TestClient, as_user, wait }
 import /src/main { with_server }
 import ./api { acknowledge, announce, edit_work, invite, joined, log_in, receipt, record, upload }
 import ./bodies {
-  Dig, Land, between, east, far_east, moment, north, on_north, square_a, square_b, square_c,
+  Dig, Land, between, east, far_east, gate, let_north, moment, north, on_north, square_a, square_b,
+  square_c,
 }
 
 with scenarios
@@ -27,11 +28,10 @@ pub const squares = Setting {
 pub const neighbors = Setting { parcels: [north, east], work: between, announced: "04-01T09:00:00" }
 
 // Work is inside Ann's field, which Bob rents. Cy's is too far off to be affected.
-pub const tenancy = Setting {
-  ..neighbors,
-  parcels: [Land { ..north, tenants: ["bob"] }, far_east],
-  work: on_north,
-}
+pub const tenancy = Setting { ..neighbors, parcels: [let_north, far_east], work: on_north }
+
+// The same work with a description, on a farm that has only that field.
+pub const one_field = Setting { ..tenancy, parcels: [let_north], work: gate }
 
 // Someone who hasn't joined isn't signed in. `work` is the id of the setting's work.
 pub data Farm {

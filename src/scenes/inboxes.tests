@@ -3,8 +3,8 @@ import tasks
 import server/scenarios { day, wait }
 import /src/main { with_server }
 import ./api { announce, edit_work, inbox, invite, join, log_in, one_by_one, upload }
-import ./bodies { Dig, Land, lift, square_a, square_b, square_c }
-import ./farm { Farm, squares, with_farm }
+import ./bodies { Dig, Land, gate, let_north, lift, north, square_a, square_b, square_c }
+import ./farm { Farm, one_field, squares, with_farm }
 
 with scenarios
 
@@ -137,5 +137,17 @@ test "the pages of an inbox have each of its notices once, and nobody else's" {
     // Someone else's cursor gets the caller's own first page.
     borrowed = bob.get("/inbox?from={ann.get("/inbox?limit=2").text_at("next")}")
     expect borrowed.body == bob.get("/inbox").body
+  })
+}
+
+test "the same outline or start, written another way, sends nothing" {
+  with_farm(one_field, farm => {
+    closed = Land { ..let_north, outline: north.outline + [north.outline[0]] }
+    expect upload(farm.admin, [closed]).status() == 200
+    expect farm.admin.get("/parcels/north").int_at("outline.size") == 4
+
+    reply = farm.put(Dig { ..gate, starts: "2030-05-01T09:00:00+02:00", revision: 1 })
+    expect reply.status() == 200 and reply.int_at("revision") == 1
+    expect farm.ann.get("/inbox/{farm.work}").int_at("version") == 1
   })
 }

@@ -2,9 +2,9 @@
 import tasks
 import server/scenarios { anonymous }
 import /src/main { with_server }
-import ./api { invite, is_bad_field, joined, log_in, upload }
-import ./bodies { Land, batch, far_east, north, square_a, square_b }
-import ./farm { Farm, squares, tenancy, with_farm }
+import ./api { invite, is_bad_field, joined, log_in, one_by_one, upload }
+import ./bodies { Land, batch, east, far_east, let_north, north, square_a, square_b }
+import ./farm { Farm, one_field, squares, tenancy, with_farm }
 
 with scenarios
 
@@ -135,5 +135,22 @@ test "when an upload with no list races with one that adds a tenant, the tenant 
 
     expect statuses == [200, 200] or statuses == [200, 400]
     expect admin.get("/parcels/a").json_at("tenants") == `["bob"]`
+  })
+}
+
+test "an upload's other faults are refused before a missing list of tenants" {
+  with_farm(one_field, Farm { admin, .. } => {
+    unlisted = Land { ..north, tenants: none }
+    nobodys = Land { ..east, owners: ["nobody"] }
+    expect is_bad_field(upload(admin, [unlisted, nobodys]), "parcels[1].owners[0]")
+    expect is_bad_field(upload(admin, [unlisted, let_north]), "parcels[1].id")
+
+    sent: List<Land> = [
+      Land { ..east, tenants: ["ann"] },
+      Land { ..far_east, tenants: none },
+      unlisted,
+    ]
+    expect is_bad_field(upload(admin, sent), "parcels[2].tenants")
+    expect one_by_one(admin, "/parcels?", "id") == ["north"]
   })
 }

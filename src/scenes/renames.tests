@@ -2,8 +2,8 @@
 import tasks
 import server/scenarios { day, wait }
 import ./api {
-  acknowledge, announce, cancel, crash_and_restart, edit_work, inbox, is_bad_field, late,
-  one_by_one, rename, upload,
+  acknowledge, announce, cancel, crash_and_restart, edit_work, inbox, is_bad_field, is_conflict,
+  late, one_by_one, rename, upload,
 }
 import ./bodies { Land, between, east, lift, north, square_b, tomorrow }
 import ./farm { Farm, Setting, neighbors, squares, time_at, with_farm }
@@ -101,9 +101,8 @@ test "a parcel that's uploaded under the old id is a different one" {
 test "a rename that's refused, or to the same id, changes nothing" {
   with_farm(neighbors, farm => {
     farm.reach_ann()
-    paths: List<Text> = ["/parcels", "/works", "/works/{farm.work}/notices"]
-    before = paths.map(path => farm.admin.get(path).body)
-    expect rename(farm.admin, "north", "east").status() == 409
+    before = farm.everything()
+    expect is_conflict(rename(farm.admin, "north", "east"), "taken")
     for id in ["12/345", "", "..", "n".repeat(65)] {
       expect is_bad_field(rename(farm.admin, "north", id), "id")
     }
@@ -112,7 +111,7 @@ test "a rename that's refused, or to the same id, changes nothing" {
     expect same.status() == 200 and same.body == farm.admin.get("/parcels/north").body
     for id in ["s2", "south", "east"] { expect rename(farm.admin, "south", id).status() == 404 }
     expect rename(farm.ann, "north", "n2").status() == 403
-    expect paths.map(path => farm.admin.get(path).body) == before
+    expect farm.everything() == before
   })
 }
 

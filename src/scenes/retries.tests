@@ -2,9 +2,9 @@
 import json
 import tasks
 import server/scenarios { Reply, TestClient, anonymous, day, wait }
-import ./api { announce, crash_and_restart, inbox, one_by_one, receipt }
-import ./bodies { Dig, Land, batch, lift, on_north, square_a }
-import ./farm { Farm, Setting, squares, tenancy, with_farm }
+import ./api { announce, crash_and_restart, edit_work, inbox, is_conflict, one_by_one, receipt }
+import ./bodies { Dig, Land, batch, gate, lift, on_north, square_a }
+import ./farm { Farm, Setting, one_field, squares, tenancy, with_farm }
 
 with scenarios
 
@@ -109,5 +109,18 @@ test "for 7 days, a repeat of any write is answered as it is at once, and change
 
     for i, answer in repeat_all(made) { expect answer == at_once[i] }
     expect paths.map(path => farm.admin.get(path).body) == before
+  })
+}
+
+test "an edit that's repeated with its key after a restart isn't stale, but without it is" {
+  with_farm(one_field, farm => {
+    retitled = Dig { ..gate, title: "Cable", revision: 1 }
+    for _ in 0..2 {
+      reply = edit_work(farm.admin.with_header("idempotency-key", "k"), farm.work, retitled)
+      expect reply.status() == 200 and reply.int_at("revision") == 2
+      crash_and_restart()
+    }
+
+    expect is_conflict(farm.put(retitled), "stale")
   })
 }

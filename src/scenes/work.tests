@@ -4,8 +4,8 @@ import server/scenarios { day, wait }
 import /src/main { with_server }
 import /src/model { One }
 import ./api { announce, cancel, edit_work, inbox, is_bad_field, is_conflict, late, log_in }
-import ./bodies { Dig, lift, on_north }
-import ./farm { Farm, squares, tenancy, with_farm }
+import ./bodies { Dig, gate, lift, on_north }
+import ./farm { Farm, one_field, squares, tenancy, with_farm }
 
 with scenarios
 
@@ -39,13 +39,9 @@ test "those affected hear of a cancellation, and closed work can't be changed" {
       expect admin.get("/works/{finished}").text_at("status") == status
     }
 
+    in_april = lift.starting("2027-04-01T08:00:00Z").ending("2027-04-02T17:00:00Z")
     for id in [canceled, finished] {
-      expect edit_work(
-        admin,
-        id,
-        lift.at(0, 0).starting("2027-04-01T08:00:00Z").ending("2027-04-02T17:00:00Z"),
-      ).status() == 409
-
+      expect edit_work(admin, id, in_april).status() == 409
       expect cancel(admin, id).status() == 409
     }
 
@@ -190,5 +186,38 @@ test "unknown or closed work is refused first, then a stale edit, and then a wro
     expect is_bad_field(farm.put(Dig { ..wrong_year, revision: 1 }), "ends_at")
     expect cancel(farm.admin, farm.work).status() == 200
     expect is_conflict(farm.put(stale), "closed")
+  })
+}
+
+test "an edit that leaves out the description clears it, which isn't news" {
+  with_farm(one_field, farm => {
+    farm.reach_ann()
+    reply = farm.put(Dig { ..gate, description: none })
+    expect reply.status() == 200 and reply.int_at("revision") == 2
+
+    notice = farm.ann.get("/inbox/{farm.work}")
+    expect notice.int_at("version") == 2 and notice.text_at("description") == ""
+    expect notice.json_at("is_received") == "true"
+    expect farm.unreached() == ["bob 04-17T07:00:00"]
+  })
+}
+
+test "announcing and editing take the longest texts and the shortest work, and no more" {
+  is_edit = each(false, true)
+  longest = Dig { ..gate, title: "é".repeat(200), description: "é".repeat(10_000) }
+  with_farm(one_field, farm => {
+    [accepted, long_title, long_description, shortest] = [
+      longest,
+      Dig { ..longest, title: "é".repeat(201) },
+      Dig { ..longest, description: "é".repeat(10_001) },
+      gate.ending(gate.starts),
+    ].map(dig => if is_edit { farm.put(dig) } else { announce(farm.admin, dig) })
+      else panic("there are four")
+
+    for reply in [accepted, shortest] {
+      expect reply.status() == if is_edit { 200 } else { 201 }
+    }
+
+    expect is_bad_field(long_title, "title") and is_bad_field(long_description, "description")
   })
 }
