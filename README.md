@@ -151,7 +151,7 @@ The proofs are about what the server works out and saves. They all share these l
   an area with any of the parcel's corners inside it. Otherwise only the edges' distance counts.
   "Inside" means that the outline goes round the point more often one way than the other.
 
-**After every change, by any route** (src/invariants.stet and `State.rules`)
+**After every change, by any route** (src/state/invariants.stet and `State.rules`)
 
 - For all open work, each person's notice lists just the parcels that they own or rent and that are
   near enough, each with the right distance, holding and warning period.
@@ -172,7 +172,7 @@ The first two are proved from an empty server on, as long as the clock isn't set
 end of finished work. The last five are also checked as each change is saved. Nobody can have two
 notices of one piece of work, since they're stored by person and work.
 
-**Each action** (src/state.stet)
+**Each action** (src/state/)
 
 - Announcing, changing or canceling work saves just that, and leaves the parcels, other work and
   its notices alone. Changing or canceling is refused just if the work is unknown, finished or
@@ -215,7 +215,7 @@ notices of one piece of work, since they're stored by person and work.
 - No run of small moves brings work forward by more than 24 hours on an old warning, even with
   renames between them.
 
-**Versions and receipts** (src/notice.stet, src/received.stet, src/receipts.stet and `State.rules`)
+**Versions and receipts** (src/notice.stet, src/received.stet, src/state/receipts.stet and `State.rules`)
 
 - Each time that a notice is sent, it's the next version. It's news in just the cases in NOTES.md.
 - A notice is received just if there's a receipt for its latest news or a later version. No receipt
