@@ -81,7 +81,7 @@ test "a late warning stays on record once the work has begun" {
   expect rule_broken_by(1, clear_notice) == "a late warning stays on record once the work has begun"
 }
 
-test "it may take a new id, but only with its dates" {
+test "a late warning that's on record may take a new id, but only with its dates" {
   rule = "a late warning stays on record once the work has begun"
   expect rule_broken_by(1, state => state.rename_parcel("p0", "p1", hour(24))) is none
   expect rule_broken_by(1, state => {
