@@ -37,5 +37,4 @@ pub fn Listing.parcel(self) -> Parcel {
   Parcel { outline: @outline, owners: @owners, tenants: @tenants else [], lease: @lease }
 }
 
-// In the order that they were sent.
 pub type Listings = Map<ParcelId, Listing>

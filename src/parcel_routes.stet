@@ -7,7 +7,7 @@ import server/verbs { Verbs }
 import ./requests { Page, Paging, bad_field, known_person }
 import ./grid_json { Corners, Meters, Position }
 import ./parcel { Lease, Listing, Listings, Parcel, ParcelChanges, ParcelId, PersonId, WarningDays }
-import ./state { database }
+import ./state { TenantsLeftOut, database }
 
 pub fn add_routes(edit router: http.Router<Text>) {
   router.read("GET /parcels", list)
@@ -42,9 +42,15 @@ fn upload(manager: Staff<Text>, request: Request, body: Upload) -> Response {
   people = database.members()
   parcels = request.compute(() => read_parcels(body.parcels, people))
   database.write(request, manager, (state, tx) => {
-    state.upload(parcels, tx.now)
+    state.upload(parcels, tx.now) catch left_out { fail missing_tenants(body.parcels, left_out) }
     http.json_of(200, Uploaded { saved: parcels.size })
   })
+}
+
+// Names the first of those parcels in the upload.
+fn missing_tenants(batch: Batch, left_out: TenantsLeftOut) -> error.Error {
+  at = batch.find_where(sent => left_out.parcels.has(sent.id)) else panic("they're all from it")
+  bad_field("parcels[{at}].tenants", "is needed, since this parcel has tenants")
 }
 
 fn read_parcels(batch: Batch, people: Members) -> Listings {

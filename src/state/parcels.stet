@@ -9,6 +9,9 @@ spec fn State.lacks_tenants(self, id: ParcelId, listing: Listing) -> Bool {
   listing.tenants is none and @parcels.row(id) is some(parcel) and parcel.tenants.size > 0
 }
 
+// An upload has no list of tenants for these parcels, which have some.
+pub data TenantsLeftOut { parcels: Set<ParcelId> }
+
 // Adds each parcel, or replaces the one that has its id.
 pub fn State.upload(edit self, listings: Listings, now: Moment) {
   // Nobody stops being a tenant unless the upload has a list of tenants that they aren't on.
@@ -26,20 +29,33 @@ pub fn State.upload(edit self, listings: Listings, now: Moment) {
     }
   }
 
-  @change_parcels(@changes_for(listings), now)
+  lacking = @left_without_tenants(listings)
+  if not lacking.is_empty() { fail TenantsLeftOut { parcels: lacking } }
+  @change_parcels(changes_for(listings), now)
 }
 
-fn State.changes_for(self, listings: Listings) -> ParcelChanges {
-  var changes = ParcelChanges()
-  for id, listing in listings {
-    if listing.tenants is none and @parcels.read(id, parcel => parcel.tenants.size > 0) == true {
-      at = changes.size  // Each listing before this one has made one change.
-      fail bad_field("parcels[{at}].tenants", "is needed, since this parcel has tenants")
-    }
-
-    changes[id] = listing.parcel()
+fn State.left_without_tenants(self, listings: Listings) -> Set<ParcelId> {
+  claim every id: ParcelId {
+    result.has(id) == (listings.get(id) is some(listing) and @lacks_tenants(id, listing))
   }
 
+  var found = Set<ParcelId>()
+  for id, listing in listings {
+    if listing.tenants is none and @parcels.read(id, parcel => parcel.tenants.size > 0) == true {
+      found.add(id)
+    }
+  }
+
+  found
+}
+
+fn changes_for(listings: Listings) -> ParcelChanges {
+  claim every id: ParcelId {
+    result.get(id) == listings.get(id).map(listing => some(listing.parcel()))
+  }
+
+  var changes = ParcelChanges()
+  for id, listing in listings { changes[id] = listing.parcel() }
   changes
 }
 
