@@ -184,7 +184,7 @@ notices of one piece of work, since they're stored by person and work.
   It's refused just if it leaves out the list for a parcel that has some, and that changes nothing.
   Which field the refusal names is only tested.
 
-**Renames** (src/renames.stet and `State.rename_parcel`)
+**Renames** (src/notice/renames.stet and `State.rename_parcel`)
 
 - A rename is refused just if the parcel is unknown or another has the id. That changes nothing, and
   nor does giving it the id that it has. Otherwise the same parcel is saved under the new id, the old
@@ -199,7 +199,7 @@ notices of one piece of work, since they're stored by person and work.
 - Only a warning that's still listed in a notice of open work takes the new id. Others keep the old
   one, so a late entry may bear an id that now belongs to a parcel that was warned in time.
 
-**Late warnings** (src/notice.stet, src/late_entries.stet, src/moves.stet and `State.late_rows`)
+**Late warnings** (src/notice/lateness.stet, src/notice/moves.stet and `State.late_rows`)
 
 - A notice's late warnings are just those that give less time than the lease agrees, and those that
   have stayed on record. The managers' late list is drawn from just the notices that have one.
@@ -215,7 +215,7 @@ notices of one piece of work, since they're stored by person and work.
 - No run of small moves brings work forward by more than 24 hours on an old warning, even with
   renames between them.
 
-**Versions and receipts** (src/notice.stet, src/received.stet, src/state/receipts.stet and `State.rules`)
+**Versions and receipts** (src/notice/, src/state/receipts.stet and `State.rules`)
 
 - Each time that a notice is sent, it's the next version. It's news in just the cases in NOTES.md.
 - A notice is received just if there's a receipt for its latest news or a later version. No receipt
