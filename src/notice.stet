@@ -1,5 +1,6 @@
 // What one person has been told about one piece of work, and how that changes. Its parts, in
 // notice/, say when a warning is dated, when it's late, which versions are news, and so on.
+import server/store
 import ./impact { Impact, Impacts }
 import ./parcel { ParcelId, WarningDays }
 
@@ -31,11 +32,11 @@ pub data Warning {
   dated_by: Version = 1,
 }
 
-// `missed` keeps the warnings that were late for a start that had passed by the time of a change.
 pub data Notice {
   work: Summary,
   warnings: Map<ParcelId, Warning>,
-  missed: Set<LateWarning>,
+  // The shortfalls whose start had passed by the time of a change. They're on record for good.
+  kept_shortfalls: Set<Shortfall>,
   sent_at: Moment,
   updated_at: Moment,
   // When each version before this one was sent.
@@ -47,6 +48,8 @@ pub data Notice {
   // The earliest time among each version's receipts. It's all that changes between sends.
   received: Map<Version, Moment> = Map(),
 }
+
+pub Notice is store.Row { kept_shortfalls as "missed" }
 
 pub fn Notice.version(self) -> Version { @earlier_sends.size + 1 }
 
@@ -92,7 +95,7 @@ pub spec fn Notice.is_sent_after(self, before: Notice?, now: Moment) -> Bool {
   @updated_at == now
     and @sent_at == (before?.sent_at else now)
     and @is_dated_after(before, now)
-    and @has_record_of(before, now)
+    and @keeps_shortfalls_of(before, now)
     and @is_version_after(before)
     and @marks_news_after(before)
 }
@@ -120,7 +123,7 @@ pub fn revise(before: Notice?, work: Summary, impacts: Impacts, now: Moment) -> 
   Notice {
     work,
     warnings,
-    missed: missed_by(before, now),
+    kept_shortfalls: shortfalls_to_keep(before, now),
     sent_at: before?.sent_at else now,
     updated_at: now,
     earlier_sends,

@@ -53,9 +53,7 @@ test "each parcel in a notice has its own count of how far the start has come fo
   expect fourth.warnings["a"].warned_at == day(2) and fourth.warnings["b"].warned_at == day(3)
 }
 
-fn late_parcels(notice: Notice) -> List<ParcelId> {
-  notice.late_warnings().map(late => late.parcel)
-}
+fn late_parcels(notice: Notice) -> List<ParcelId> { notice.shortfalls().map(late => late.parcel) }
 
 test "a warning of exactly the agreed period is in time" {
   expect late_parcels(sent(none, trench(1, 7), ["a"], 0)) == []
@@ -90,7 +88,7 @@ test "a notice from before there were versions is version 1, sent when it was la
   saved = Notice {
     work: trench(4, 30),
     warnings,
-    missed: Set(),
+    kept_shortfalls: Set(),
     sent_at: day(0),
     updated_at: day(3),
   }
@@ -176,7 +174,7 @@ test "a late warning takes the new id and is shown once, before the start or aft
 test "a late warning that's no longer listed keeps its id" {
   cleared = sent(sent(none, trench(1, 3), ["a"], 0), trench(2, 3), [], 4)
   again = sent(cleared, trench(3, 3), ["a"], 5)
-  late = renamed(again, "a", "b", 6).late_warnings().map(it => (it.parcel, it.warned_at))
+  late = renamed(again, "a", "b", 6).shortfalls().map(it => (it.parcel, it.warned_at))
   expect late.sorted() == [("a", day(0)), ("b", day(5))]
 }
 

@@ -6,7 +6,7 @@ import server/members { Members }
 import server/store
 import server/verbs { Verbs }
 import ./inbox { NoticeJson, notice_json }
-import ./notice { LateWarning, deadline }
+import ./notice { Shortfall, deadline }
 import ./receipt { ByHand, How, Receipt, Report }
 import ./requests { Page, PageSize, Paging, known_person }
 import ./state { Delivery, database }
@@ -104,8 +104,8 @@ data LateJson is Json {
   seconds_late: Int,
 }
 
-fn late_json(late: LateWarning) -> LateJson {
-  LateWarning { parcel, warning_days, warned_at, starts_at, .. } = late
+fn late_json(late: Shortfall) -> LateJson {
+  Shortfall { parcel, warning_days, warned_at, starts_at, .. } = late
   due_at = deadline(starts_at, warning_days)
   LateJson { parcel, warning_days, starts_at, due_at, warned_at, seconds_late: late.seconds_late() }
 }

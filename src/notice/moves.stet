@@ -58,9 +58,9 @@ pub proof fn small_move_is_in_time(run: [Notice], ids: [ParcelId], sent: Notice,
     and sent.work.starts_at.micros() - earlier.warned_at.micros()
       >= warning.impact.warning_days * 86_400_000_000
 
-  claim every late: LateWarning {
-    if late.parcel == ids[run.size - 1] and sent.has_late(late) {
-      not sent.falls_short(late) and run[run.size - 1].has_late(late)
+  claim every short: Shortfall {
+    if short.parcel == ids[run.size - 1] and sent.has_shortfall(short) {
+      not sent.falls_short(short) and run[run.size - 1].has_shortfall(short)
     }
   }
 

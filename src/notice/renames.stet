@@ -19,11 +19,11 @@ pub spec fn Notice.is_renamed_from(
     and (every id: ParcelId {
       id == from or id == to or @warnings.get(id) == told.warnings.get(id)
     })
-    and (every was in told.missed {
-      any late in @missed { told.turns_into(was, late, from, to) }
+    and (every was in told.kept_shortfalls {
+      any short in @kept_shortfalls { told.turns_into(was, short, from, to) }
     })
-    and (every late in @missed {
-      any was in told.missed { told.turns_into(was, late, from, to) }
+    and (every short in @kept_shortfalls {
+      any was in told.kept_shortfalls { told.turns_into(was, short, from, to) }
     })
     and @work == told.work
     and @sent_at == told.sent_at
@@ -49,7 +49,7 @@ pub fn Notice.renamed(self, from: ParcelId, to: ParcelId, now: Moment) -> Notice
   Notice {
     ..self,
     warnings,
-    missed: @rename_all(@missed, from, to),
+    kept_shortfalls: @rename_shortfalls(@kept_shortfalls, from, to),
     updated_at: now,
     earlier_sends: sends_of(self),
   }

@@ -98,11 +98,11 @@ fn notices_stay(before: State, after: State) -> Bool {
 
 fn late_warnings_stay(before: State, after: State, now: Moment) -> Bool {
   after.notices.all_changes(before.notices, (_, old_notice, new_notice) => {
-    keeps_late_warnings(old_notice, new_notice, now)
+    keeps_shortfalls(old_notice, new_notice, now)
   })
 }
 
-fn keeps_late_warnings(before: Notice?, after: Notice?, now: Moment) -> Bool {
+fn keeps_shortfalls(before: Notice?, after: Notice?, now: Moment) -> Bool {
   claim if follows(after, before, now) or is_as_sent(after, before) { result }
   claim every from: ParcelId, to: ParcelId {
     if before is some(told) and after is some(sent) and sent.is_renamed_from(told, from, to, now) {
@@ -111,10 +111,11 @@ fn keeps_late_warnings(before: Notice?, after: Notice?, now: Moment) -> Bool {
   }
 
   told = before else return true
-  kept = if told.work.starts_at <= now { told.late_warnings() } else { told.missed }
+  kept = if told.work.starts_at <= now { told.shortfalls() } else { told.kept_shortfalls }
   notice = after else return false
-  late = notice.late_warnings()
-  late.has_all(kept) or told.late_as_in(notice, kept) is some(renamed) and late.has_all(renamed)
+  found = notice.shortfalls()
+  found.has_all(kept)
+    or told.shortfalls_if_renamed(notice, kept) is some(renamed) and found.has_all(renamed)
 }
 
 fn closed_work_stays(before: State, after: State, now: Moment) -> Bool {
