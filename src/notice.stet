@@ -22,6 +22,9 @@ pub type Version = Int where it >= 1
 // How far a start may come forward, or an end go back, in all, without that being news.
 pub type Leeway = Duration where 0s <= it <= 24h
 
+// The same 24 hours, as the claims state them. It isn't taken from `Leeway`, which they check.
+spec fn is_within_leeway(micros: Int) -> Bool { micros <= 86_400_000_000 }
+
 pub data Warning {
   impact: Impact,
   // The time from which the lease's warning period is counted.

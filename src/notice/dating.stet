@@ -12,7 +12,7 @@ spec fn Notice.is_dated_after(self, before: Notice?, now: Moment) -> Bool {
   every parcel, warning in @warnings {
     if before is some(told)
         and told.warnings.get(parcel) is some(earlier)
-        and told.furthest_start(earlier) - @work.starts_at.micros() <= 86_400_000_000 {
+        and is_within_leeway(told.furthest_start(earlier) - @work.starts_at.micros()) {
       warning.warned_at == earlier.warned_at
         and warning.dated_by == earlier.dated_by
         and @furthest_start(warning) == max(told.furthest_start(earlier), @work.starts_at.micros())

@@ -19,11 +19,14 @@ pub data Shortfall {
   id_reuses: Count = 0,
 }
 
+// A lease's day is always 24 hours. The claims say so here, apart from the code that they check.
+spec fn period_in_micros(warning_days: WarningDays) -> Int { warning_days * 86_400_000_000 }
+
 // The last moment at which a warning is in time.
 pub fn deadline(starts_at: Moment, warning_days: WarningDays) -> Moment {
   // The routes refuse a start before 1970.
   claim if starts_at.micros() >= 0 {
-    starts_at.micros() - result.micros() == warning_days * 86_400_000_000
+    starts_at.micros() - result.micros() == period_in_micros(warning_days)
   }
 
   starts_at - 24h * warning_days
@@ -40,7 +43,7 @@ pub spec fn Notice.falls_short(self, short: Shortfall) -> Bool {
     and short.warning_days == warning.impact.warning_days
     and short.warned_at == warning.warned_at
     and short.starts_at == @work.starts_at
-    and short.starts_at.micros() - short.warned_at.micros() < short.warning_days * 86_400_000_000
+    and short.starts_at.micros() - short.warned_at.micros() < period_in_micros(short.warning_days)
 }
 
 pub spec fn Notice.has_shortfall(self, short: Shortfall) -> Bool {
@@ -90,7 +93,7 @@ fn shortfalls_to_keep(before: Notice?, now: Moment) -> Set<Shortfall> {
 
 // Rounded up, so that a late warning is never 0 seconds late.
 pub fn Shortfall.seconds_late(self) -> Int {
-  spec micros = @warned_at.micros() - @starts_at.micros() + @warning_days * 86_400_000_000
+  spec micros = @warned_at.micros() - @starts_at.micros() + period_in_micros(@warning_days)
 
   // The routes refuse a start before 1970.
   claim if @starts_at.micros() >= 0 { (result - 1) * 1_000_000 < micros <= result * 1_000_000 }

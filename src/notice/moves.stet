@@ -26,7 +26,7 @@ spec fn keeps_first_date(run: [Notice], ids: [ParcelId]) -> Bool {
 }
 
 spec fn is_at_most_a_day_before(starts_at: Moment, shown: Notice) -> Bool {
-  shown.work.starts_at.micros() - starts_at.micros() <= 86_400_000_000
+  is_within_leeway(shown.work.starts_at.micros() - starts_at.micros())
 }
 
 // No run of small moves brings work forward by more than 24 hours on an old warning.
@@ -56,7 +56,7 @@ pub proof fn small_move_is_in_time(run: [Notice], ids: [ParcelId], sent: Notice,
   require run[run.size - 1].warnings.get(ids[run.size - 1]) is some(earlier)
     and sent.warnings.get(ids[run.size - 1]) is some(warning)
     and sent.work.starts_at.micros() - earlier.warned_at.micros()
-      >= warning.impact.warning_days * 86_400_000_000
+      >= period_in_micros(warning.impact.warning_days)
 
   claim every short: Shortfall {
     if short.parcel == ids[run.size - 1] and sent.has_shortfall(short) {

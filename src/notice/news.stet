@@ -7,13 +7,13 @@ spec fn Notice.earliest_end(self) -> Int { @work.ends_at.micros() - @end_put_bac
 // They'd been told of this parcel, its warning keeps its date, and the work is no nearer to it.
 spec fn Notice.covers(self, parcel: ParcelId, impact: Impact, starts_at: Moment) -> Bool {
   @warnings.get(parcel) is some(earlier)
-    and @furthest_start(earlier) - starts_at.micros() <= 86_400_000_000
+    and is_within_leeway(@furthest_start(earlier) - starts_at.micros())
     and impact.distance >= earlier.impact.distance
 }
 
 pub spec fn Notice.is_news_after(self, told: Notice) -> Bool {
   @status() != told.status()
-    or @work.ends_at.micros() - told.earliest_end() > 86_400_000_000
+    or not is_within_leeway(@work.ends_at.micros() - told.earliest_end())
     or any parcel, warning in @warnings { not told.covers(parcel, warning.impact, @work.starts_at) }
 }
 
@@ -30,7 +30,7 @@ fn standing_news(before: Notice?, work: Summary, impacts: Impacts) -> (Version, 
   claim (result is not none)
     == (before is some(told)
       and status_of(work, impacts.size) == told.status()
-      and work.ends_at.micros() - told.earliest_end() <= 86_400_000_000
+      and is_within_leeway(work.ends_at.micros() - told.earliest_end())
       and every parcel, impact in impacts { told.covers(parcel, impact, work.starts_at) })
   claim if before is some(told) and result is some((news, put_back)) {
     news == told.news and put_back.micros() == max(work.ends_at.micros() - told.earliest_end(), 0)
