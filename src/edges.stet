@@ -104,9 +104,9 @@ pub fn edge_to_edge(a: Point, b: Point, c: Point, d: Point) -> i128 {
 
   // No end is nearer than `nearest`, so no other place is either.
   proof beyond(a, c, d, from_a - 1, nearest - 1)
-  proof beyond(b, c, d, from_b - 1, nearest - 1)  // This is the second of the four ends.
+  proof beyond(b, c, d, from_b - 1, nearest - 1)  // Kept from pruning, to show all four ends.
   proof beyond(c, a, b, from_c - 1, nearest - 1)
-  proof beyond(d, a, b, from_d - 1, nearest - 1)  // This is the last of the four ends.
+  proof beyond(d, a, b, from_d - 1, nearest - 1)  // Kept from pruning, to show all four ends.
   proof ends_are_nearest(a, b, c, d, nearest - 1)
   nearest
 }

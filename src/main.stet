@@ -49,7 +49,8 @@ const http_config = http.Config {
   logged_params: ["id"],  // The log shows each write's :id, so it mustn't be a secret.
 }
 
-// A repeat is recognized for 7 days, and a caller may use 100,000 keys on each of them.
+// A repeat is recognized for 7 days. The limit is on all of a caller's keys from that time, however
+// they're spread over the days.
 const store_options = saved_state.Options {
   idempotency_key_ttl: 24h * 7,
   max_idempotency_keys_per_caller: 700_000,

@@ -173,8 +173,8 @@ test "after any history, the notices are those that a plain model gives" (
   expect_same_throughout(offset, history(plots, site, steps))
 }
 
-// Those histories seldom move one start several times running.
-test "so they are after many small moves, while tenants come and go" (
+// Random steps seldom move one start several times running.
+test "the notices match the model after many small moves, while tenants come and go" (
   offset: Offset,
   rounds: [(Shift, One, One?, Bool); 8],
 ) {
@@ -190,7 +190,7 @@ test "so they are after many small moves, while tenants come and go" (
   expect_same_throughout(offset, history([plot, plot], site, steps))
 }
 
-test "so they are after many small changes to the end, among other news" (
+test "the notices match the model after many small changes to the end, among other news" (
   offset: Offset,
   rounds: [(Shift, Shift, One?); 8],
 ) {
@@ -205,7 +205,7 @@ test "so they are after many small changes to the end, among other news" (
   expect_same_throughout(offset, history([plot, plot], site, steps))
 }
 
-test "so they are when receipts come between the changes" (
+test "the notices match the model when receipts come between the changes" (
   offset: Offset,
   plots: [Plot; 2],
   rounds: [(Step, Age?, Errand); 10],
@@ -214,14 +214,14 @@ test "so they are when receipts come between the changes" (
   expect_same_throughout(offset, history(plots, site, among_receipts(rounds)))
 }
 
-test "so they are when parcels take each other's ids, before the start and after it" (
+test "the notices match the model when parcels take each other's ids, before or after the start" (
   offset: Offset,
   rounds: [(Step, One?, One, One); 12],
 ) {
   expect_same_throughout(offset, among_renames(rounds))
 }
 
-test "so they are when the start and the leases are corrected again and again" (
+test "the notices match the model when the start and the leases are corrected again and again" (
   offset: Offset,
   rounds: [(Shift, One, Few, One?, One?); 8],
 ) {

@@ -129,21 +129,23 @@ proof fn slide_reaches_an_end(from: Places, toward: Places) {
   (t1, t2, t3, t4) =
     (toward.first, toward.whole - toward.first, toward.second, toward.whole - toward.second)
 
-  // Each of the four ends may stop the slide sooner, which keeps it within the earlier ones.
+  // Each of the four ends may stop the slide sooner, which keeps it within the earlier ones. The
+  // prover doesn't need the marked steps. Their comments stop `stet prove --prune` from leaving
+  // gaps in the pattern.
   b0 = Blend { from: 0, toward: 1 }
   stopping(b0, f1, t1)
   b1 = b0.stopped(f1, t1)
   stopping(b1, f2, t2)
-  stopping_sooner(b1, f2, t2, f1, t1)  // still within the first
+  stopping_sooner(b1, f2, t2, f1, t1)  // Kept from pruning.
   b2 = b1.stopped(f2, t2)
-  stopping(b2, f3, t3)  // the third end
+  stopping(b2, f3, t3)  // Kept from pruning.
   stopping_sooner(b2, f3, t3, f1, t1)
-  stopping_sooner(b2, f3, t3, f2, t2)  // still within the second
+  stopping_sooner(b2, f3, t3, f2, t2)  // Kept from pruning.
   b3 = b2.stopped(f3, t3)
   stopping(b3, f4, t4)
-  stopping_sooner(b3, f4, t4, f1, t1)  // still within the first
+  stopping_sooner(b3, f4, t4, f1, t1)  // Kept from pruning.
   stopping_sooner(b3, f4, t4, f2, t2)
-  stopping_sooner(b3, f4, t4, f3, t3)  // still within the third
+  stopping_sooner(b3, f4, t4, f3, t3)  // Kept from pruning.
 }
 
 proof fn scaled_is_within(
@@ -256,7 +258,9 @@ proof fn not_within_anywhere(a: Point, b: Point, c: Point, d: Point, places: Pla
   } else if are_within(a, b, c, d, places, limit) {
     toward = meeting(e, u, v)
     blend = slide(places, toward)
-    cross_at_meeting(a, b, c, d)  // They don't cross, so the slide has to reach an end.
+
+    // Kept from pruning, to show why the slide has to reach an end: the edges don't cross.
+    cross_at_meeting(a, b, c, d)
     slide_reaches_an_end(places, toward)
     sliding_stays_within(e, u, v, places, blend, limit)
     same_measure(a, b, c, d, blend.places(places, toward), limit)

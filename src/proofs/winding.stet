@@ -33,7 +33,9 @@ proof fn both_ways_agree(line: [Point], count: Int, point: Point) {
 
   if count > 0 and not is_on_line(point, line) {
     both_ways_agree(line, count - 1, point)
-    edge_crosses_quarter(line[count - 1], line[count], point)  // This is the whole reason.
+
+    // The prover finds this step by itself. It's kept from pruning, since it explains the claim.
+    edge_crosses_quarter(line[count - 1], line[count], point)
   }
 }
 

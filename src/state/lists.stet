@@ -4,7 +4,7 @@ part of state
 type NoticesBy<Key: store.SavedKey> =
   store.Iter<NoticeKey, Notice, store.InMemory, store.ByIndex<Key>>
 
-// The latest news comes first.
+// The notice that was last sent comes first, whether or not that version was news.
 pub fn State.inbox(
   self,
   caller: SignedIn<Text>,
