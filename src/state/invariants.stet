@@ -102,6 +102,7 @@ pub spec fn State.only_renames(
 pub spec fn State.differs_only_in_work(self, before: State, id: WorkId) -> Bool {
   identical(@parcels, before.parcels)
     and identical(@inviters, before.inviters)
+    and identical(@receipts, before.receipts)
     and (every other: WorkId {
       other == id or identical(@works.row(other), before.works.row(other))
     })
