@@ -1,5 +1,6 @@
 // The routes that show notices, and take their receipts.
 import error
+import format
 import json { Json }
 import server/http { Request, Response, SignedIn, Staff }
 import server/members { Members }
@@ -8,8 +9,8 @@ import server/verbs { Verbs }
 import ./inbox { NoticeJson, notice_json }
 import ./notice { Shortfall, deadline }
 import ./receipt { ByHand, How, Receipt, Report }
-import ./requests { Page, PageSize, Paging, known_person }
-import ./state { Delivery, database }
+import ./requests { Page, Paging, known_person }
+import ./state { Delivery, State, database }
 
 pub fn add_routes(edit router: http.Router<Text>) {
   router.read("GET /inbox", list_own)
@@ -139,32 +140,39 @@ fn deliveries(page: store.Page<Delivery>) -> Page<DeliveryJson> {
   Page { items, next: page.next }
 }
 
+// Reads one of the managers' lists, which is for that piece of work or for all.
+fn read_list(
+  request: Request,
+  work: Text?,
+  list: fn(State) -> store.Page<Delivery>,
+) -> Page<DeliveryJson> {
+  deliveries(database.read(request, state => {
+    // A misspelled id mustn't look like work that has nobody on the list.
+    if work is some(id) and not state.works.has(id) { fail error.not_found() }
+    list(state)
+  }))
+}
+
 fn list_for_work(
   manager: Staff<Text>,
   request: Request,
   id: Str,
   paging: Paging,
 ) -> Page<DeliveryJson> {
-  deliveries(database.read(request, state => {
-    if not state.works.has(id) { fail error.not_found() }
-    state.notices_of(manager, id, paging.from, paging.limit)
-  }))
+  read_list(request, id, state => state.notices_of(manager, id, paging.from, paging.limit))
 }
 
-data Search is http.Query { work: Text? = none, from: Text = "", limit: PageSize = 50 }
+data Search is http.Query { work: Text? = none, paging: format.Flat<Paging> }
 
 fn list_late(manager: Staff<Text>, request: Request, search: Search) -> Page<DeliveryJson> {
-  deliveries(database.read(request, state => {
-    // A misspelled id mustn't look like work that nobody heard of late.
-    if search.work is some(id) and not state.works.has(id) { fail error.not_found() }
-    state.late_notices(manager, search.work, search.from, search.limit)
-  }))
+  Paging { from, limit } = search.paging.value
+  read_list(request, search.work, state => state.late_notices(manager, search.work, from, limit))
 }
 
 fn list_unreached(manager: Staff<Text>, request: Request, search: Search) -> Page<DeliveryJson> {
+  Paging { from, limit } = search.paging.value
   now = Clock.now()
-  deliveries(database.read(request, state => {
-    if search.work is some(id) and not state.works.has(id) { fail error.not_found() }
-    state.unreached_notices(manager, search.work, now, search.from, search.limit)
-  }))
+  read_list(request, search.work, state => {
+    state.unreached_notices(manager, search.work, now, from, limit)
+  })
 }

@@ -107,6 +107,8 @@ fn announce(manager: Staff<Text>, request: Request, body: SentPlan) -> Response 
   database.write(request, manager, (state, tx) => {
     if plan.ends_at <= tx.now { fail bad_field("ends_at", "has already passed") }
     id = tx.new_id()
+
+    // allow(slow-guard): the guard is one lookup by key, which makes sure that the id is new.
     state.announce(id, plan, tx.now)
     http.json_of(201, find_work(state, id, tx.now))
   })

@@ -52,3 +52,11 @@ test "unknown work gets 404 and not an empty list, but a bad request for it gets
     expect is_bad_field(admin.get("/unreached?work=unknown&limit=0"), "limit")
   })
 }
+
+test "a list that can be narrowed reads its whole query before it names a bad field" {
+  path = each("/late-notices", "/unreached")
+  with_farm(one_field, Farm { admin, .. } => {
+    expect is_bad_field(admin.get("{path}?work=a&work=b&limit=0"), "work")
+    expect is_bad_field(admin.get("{path}?work=a&work=b&from=%ff"), "from")
+  })
+}
