@@ -1,8 +1,17 @@
 // A plain model of the notices, from the words of NOTES.md. It shares no code with the server, and
-// works every notice out afresh after each step. Lengths are in meters unless they say otherwise.
+// works every notice out afresh after each step. Lengths are in meters unless they say otherwise,
+// and times are hours since the history began.
+//
+// Its names differ from the server's, since tests use both. A `Plot` is a parcel, a `Job` is a
+// piece of work, and a `Site` is a job's place.
 
-pub type One = Int where 0 <= it <= 2
-pub type Few = Int where 0 <= it <= 4
+// There are few people, parcels and jobs, so that random steps often name the same one.
+pub type Person = Int where 0 <= it <= 2
+pub type PlotNumber = Int where 0 <= it <= 2
+pub type JobNumber = Int where 0 <= it <= 2
+
+pub type Days = Int where 0 <= it <= 4
+pub type FewDays = Int where 0 <= it <= 2
 
 // Every shape is an upright rectangle, which may have no height or width.
 data Rectangle { left: Int, bottom: Int, width: Int, height: Int }
@@ -19,8 +28,14 @@ fn Rectangle.millimeters_to(self, other: Rectangle) -> Int {
   if squared == 0 { 0 } else { (squared - 1).isqrt() + 1 }
 }
 
-// A parcel. People and parcels are numbered from 0 to 2.
-pub data Plot { slot: Few, owner: One, tenant: One?, reach: Few, days: Few }
+// Plots are 10 m squares in a row.
+pub type Slot = Int where 0 <= it <= 4
+
+// A notice distance, in steps of 5 m.
+pub type ReachSteps = Int where 0 <= it <= 4
+
+// `days` is its lease's warning period.
+pub data Plot { slot: Slot, owner: Person, tenant: Person?, reach: ReachSteps, days: Days }
 
 fn Plot.ground(self) -> Rectangle {
   Rectangle { left: @slot * 10, bottom: -5, width: 10, height: 10 }
@@ -31,9 +46,11 @@ pub fn Plot.notice_distance(self) -> Int { @reach * 5 }
 
 pub type Form = point | path | area
 pub type Column = Int where 0 <= it <= 12
+pub type Row = Int where 0 <= it <= 2
+pub type SiteSize = Int where 0 <= it <= 2
 
 // Work may be inside a parcel, across it, around it, beside it or off its corner.
-pub data Site { form: Form, column: Column, row: One, size: One }
+pub data Site { form: Form, column: Column, row: Row, size: SiteSize }
 
 fn Site.ground(self) -> Rectangle {
   length = [3, 14, 25][@size]
@@ -50,7 +67,6 @@ pub fn Site.points(self) -> List<(Int, Int)> {
   corners[..[1, 2, 4][Int(@form)]]
 }
 
-// Its times are hours since the history began.
 pub data Job { site: Site, starts: Int, ends: Int, revision: Int = 1, is_canceled: Bool = false }
 
 // In quarters of a day.
@@ -60,52 +76,53 @@ pub type Shift = Int where -5 <= it <= 2
 pub type Age = Int where -1 <= it <= 3
 
 // A letter or a visit. Its `day` is 0 for 12 hours from now, and 1 for 12 hours ago, and so on.
-pub data Errand { job: One, person: One, age: Age, day: One, is_visit: Bool }
+pub data Errand { job: JobNumber, person: Person, age: Age, day: FewDays, is_visit: Bool }
 
 pub type Step =
-  | upload(One, Plot, One, Plot?)
-  | remove(One)
-  | rename(One, One)
-  | announce(Site, Few)
-  | move(One, Site, Age?)
-  | reschedule(One, Few)
-  | shift(One, Shift)
-  | shorten(One, Shift)
-  | cancel(One)
-  | acknowledge(One, One, Age)
+  | upload(PlotNumber, Plot, PlotNumber, Plot?)
+  | remove(PlotNumber)
+  | rename(PlotNumber, PlotNumber)
+  | announce(Site, Days)
+  | move(JobNumber, Site, Age?)
+  | reschedule(JobNumber, Days)
+  | shift(JobNumber, Shift)
+  | shorten(JobNumber, Shift)
+  | cancel(JobNumber)
+  | acknowledge(JobNumber, Person, Age)
   | record(Errand)
-  | wait(One)
+  | wait(FewDays)
 
-// A parcel in a notice.
-pub data Line { holding: Text, millimeters: Int, days: Int, warned: Int }
+// A parcel in a notice. `warned` is the date of its warning.
+pub data ShownParcel { holding: Text, millimeters: Int, days: Int, warned: Int }
 
-pub data Late { parcel: Text, days: Int, warned: Int, starts: Int }
-pub Late is Ordered
+// A warning that was late for this start and this lease, as the managers are shown it.
+pub data LateEntry { parcel: Text, days: Int, warned: Int, starts: Int }
+pub LateEntry is Ordered
 
-fn Late.due(self) -> Int { @starts - @days * 24 }
+fn LateEntry.due(self) -> Int { @starts - @days * 24 }
 
-// A notice. Its late warnings are sorted.
-pub data Told {
+// Its late entries are sorted.
+pub data ShownNotice {
   status: Text,
   revision: Int,
   version: Int,
   starts: Int,
   sent: Int,
   updated: Int,
-  lines: Map<Text, Line>,
-  late: List<Late>,
+  parcels: Map<Text, ShownParcel>,
+  late: List<LateEntry>,
 }
 
 // When a warning was dated, by which version, and every start that its notice has shown since.
-pub data Warned { at: Int, tick: Int, version: Int, starts: List<Int> }
+pub data Dating { at: Int, tick: Int, version: Int, starts: List<Int> }
 
-// A late warning, and the tick at which it was dated.
-pub data Lapse { late: Late, tick: Int }
+// A late entry that may be outdone by a worse one, and the tick at which its warning was dated.
+pub data LateRecord { late: LateEntry, tick: Int }
 
 // One entry for each warning: the one that's most late, and of equals, has the earliest start.
-fn entries(lapses: [Lapse]) -> List<Late> {
-  lapses.filter_map(Lapse { late, tick } => {
-    is_outdone = lapses.any(other => {
+fn entries(records: [LateRecord]) -> List<LateEntry> {
+  records.filter_map(LateRecord { late, tick } => {
+    is_outdone = records.any(other => {
       (other.late.parcel, other.late.warned, other.tick) == (late.parcel, late.warned, tick)
         and (other.late.due(), other.late.starts) < (late.due(), late.starts)
     })
@@ -114,15 +131,14 @@ fn entries(lapses: [Lapse]) -> List<Late> {
   })
 }
 
-// One version of a notice.
-pub data Sent { at: Int, ends: Int, is_news: Bool }
+pub data SentVersion { at: Int, ends: Int, is_news: Bool }
 
-// A receipt.
-pub data Slip { version: Int, how: Text, at: Int }
+pub data ShownReceipt { version: Int, how: Text, at: Int }
 
-// What a notice's receipts come to.
-pub data Got {
-  slips: List<Slip>,
+// What a notice's receipts come to. `received` has when each parcel's warning arrived, and `late`
+// has the parcels for which that's past the deadline.
+pub data ReceiptStatus {
+  receipts: List<ShownReceipt>,
   is_received: Bool,
   is_unreached: Bool,
   received: Map<Text, Int?>,
@@ -131,7 +147,7 @@ pub data Got {
 }
 
 // Time passes in whole days, and work starts and ends `offset` hours into a day, or a quarter of
-// one. The keys begin with the work and the person.
+// one. Each key is a job and a person, and in `datings` then a plot.
 pub data Model {
   offset: Int,
   now: Int = 0,
@@ -139,14 +155,15 @@ pub data Model {
   tick: Int = 0,
   plots: Map<Int, Plot> = Map(),
   jobs: List<Job> = [],
-  told: Map<(Int, Int), Told> = Map(),
-  warned: Map<(Int, Int, Int), Warned> = Map(),
-  late: Map<(Int, Int), Set<Lapse>> = Map(),
-  late_for_good: Map<(Int, Int), Set<Lapse>> = Map(),
+  notices: Map<(Int, Int), ShownNotice> = Map(),
+  datings: Map<(Int, Int, Int), Dating> = Map(),
+  late_records: Map<(Int, Int), Set<LateRecord>> = Map(),
+  // The records that no change can clear, since their start had passed.
+  kept_records: Map<(Int, Int), Set<LateRecord>> = Map(),
   // Late warnings whose id has gone to another parcel. They're in neither of those.
-  set_aside: Map<(Int, Int), List<Late>> = Map(),
-  versions: Map<(Int, Int), List<Sent>> = Map(),
-  slips: Map<(Int, Int), List<Slip>> = Map(),
+  set_aside: Map<(Int, Int), List<LateEntry>> = Map(),
+  versions: Map<(Int, Int), List<SentVersion>> = Map(),
+  receipts: Map<(Int, Int), List<ShownReceipt>> = Map(),
 }
 
 pub fn Model.is_open(self, job: Int) -> Bool {
@@ -154,7 +171,7 @@ pub fn Model.is_open(self, job: Int) -> Bool {
 }
 
 // The work and person that this step brings a receipt for, and that receipt.
-pub fn Model.slip_in(self, step: Step) -> ((Int, Int), Slip)? {
+pub fn Model.receipt_in(self, step: Step) -> ((Int, Int), ShownReceipt)? {
   (key, age, how, at) = match step {
     :acknowledge(job, person, age) => ((Int(job), Int(person)), age, "inbox", @now)
     :record(Errand { job, person, age, day, is_visit }) => {
@@ -168,7 +185,7 @@ pub fn Model.slip_in(self, step: Step) -> ((Int, Int), Slip)? {
     else => return none
   }
 
-  (key, Slip { version: (@told.get(key)?.version else 1) - age, how, at })
+  (key, ShownReceipt { version: (@notices.get(key)?.version else 1) - age, how, at })
 }
 
 // The work as this step would have it. An edit of unknown work is made from the first.
@@ -213,29 +230,29 @@ fn job_edited_by(step: Step) -> Int? {
   }
 }
 
-pub fn Model.got(self, job: Int, person: Int) -> Got {
-  told = @told[(job, person)]
-  slips = copy @slips.get((job, person)) else []
+pub fn Model.receipt_status(self, job: Int, person: Int) -> ReceiptStatus {
+  told = @notices[(job, person)]
+  receipts = copy @receipts.get((job, person)) else []
   var received = Map<Text, Int?>(), late = List<Text>(), due = told.starts
   for id in 0..3 {
-    line = told.lines.get("p{id}") else continue
-    dated_by = @warned[(job, person, id)].version
-    first = slips.filter(slip => slip.version >= dated_by).map(slip => slip.at).min()
+    line = told.parcels.get("p{id}") else continue
+    dated_by = @datings[(job, person, id)].version
+    first = receipts.filter(receipt => receipt.version >= dated_by).map(receipt => receipt.at).min()
     received["p{id}"] = first
     due = min(due, told.starts - line.days * 24)
     if (first else @now) > told.starts - line.days * 24 { late.push("p{id}") }
   }
 
-  is_received = slips.any(slip => slip.version >= @news(job, person))
-  has_nothing_to_take_back = told.lines.is_empty() and slips.is_empty()
+  is_received = receipts.any(receipt => receipt.version >= @news(job, person))
+  has_nothing_to_take_back = told.parcels.is_empty() and receipts.is_empty()
   is_unreached = not is_received and not has_nothing_to_take_back
-  Got { slips, is_received, is_unreached, received, late, due }
+  ReceiptStatus { receipts, is_received, is_unreached, received, late, due }
 }
 
 pub fn Model.refuses(self, step: Step) -> Bool {
-  if @slip_in(step) is some((key, slip)) {
+  if @receipt_in(step) is some((key, receipt)) {
     versions = @versions.get(key) else return true
-    return not (versions.get(slip.version - 1) is some(sent) and sent.at <= slip.at <= @now)
+    return not (versions.get(receipt.version - 1) is some(sent) and sent.at <= receipt.at <= @now)
   }
 
   if step is :rename(from, to) { return not @plots.has(from) or to != from and @plots.has(to) }
@@ -247,13 +264,13 @@ pub fn Model.refuses(self, step: Step) -> Bool {
 
 // Shows this start under a warning, and returns the warning's date.
 fn Model.warn(edit self, key: (Int, Int, Int), version: Int, starts: Int) -> Int {
-  stands = @warned.get(key) is some(warned) and warned.starts.all(shown => starts >= shown - 24)
+  stands = @datings.get(key) is some(warned) and warned.starts.all(shown => starts >= shown - 24)
   if not stands {
-    @warned[key] = Warned { at: @now, tick: @tick, version, starts: [] }
+    @datings[key] = Dating { at: @now, tick: @tick, version, starts: [] }
   }
 
-  @warned[key].starts.push(starts)
-  @warned[key].at
+  @datings[key].starts.push(starts)
+  @datings[key].at
 }
 
 // The latest version of that notice that was news.
@@ -267,9 +284,9 @@ pub fn Model.ends_shown(self, key: (Int, Int)) -> Int {
 
 fn Model.reconsider(edit self, job: Int, person: Int) {
   Job { site, starts, ends, revision, is_canceled } = copy @jobs[job]
-  before = copy @told.get((job, person))
+  before = copy @notices.get((job, person))
   version = (before?.version else 0) + 1
-  var lines = Map<Text, Line>(), late = copy @late_for_good.get((job, person)) else Set()
+  var parcels = Map<Text, ShownParcel>(), late = copy @kept_records.get((job, person)) else Set()
   for id in 0..3 {
     if not is_canceled
         and @plots.get(id) is some(plot)
@@ -278,23 +295,23 @@ fn Model.reconsider(edit self, job: Int, person: Int) {
       (parcel, days, warned) = ("p{id}", plot.days, @warn((job, person, id), version, starts))
       holding = if plot.owner == person { "owner" } else { "tenant" }
       millimeters = site.ground().millimeters_to(plot.ground())
-      lines[parcel] = Line { holding, millimeters, days, warned }
-      lapse = Lapse {
-        late: Late { parcel, days, warned, starts },
-        tick: @warned[(job, person, id)].tick,
+      parcels[parcel] = ShownParcel { holding, millimeters, days, warned }
+      record = LateRecord {
+        late: LateEntry { parcel, days, warned, starts },
+        tick: @datings[(job, person, id)].tick,
       }
 
-      if starts - warned < days * 24 { late.add(lapse) }
+      if starts - warned < days * 24 { late.add(record) }
     } else {
-      _ = @warned.swap_remove((job, person, id))
+      _ = @datings.swap_remove((job, person, id))
     }
   }
 
-  if lines.is_empty() and before?.status != "affected" { return }
-  if before is some(told) and told.revision == revision and told.lines == lines { return }
+  if parcels.is_empty() and before?.status != "affected" { return }
+  if before is some(told) and told.revision == revision and told.parcels == parcels { return }
   status = if is_canceled {
     "canceled"
-  } else if lines.is_empty() {
+  } else if parcels.is_empty() {
     "no_longer_affected"
   } else {
     "affected"
@@ -302,57 +319,62 @@ fn Model.reconsider(edit self, job: Int, person: Int) {
 
   is_news = version == 1
     or before?.status != status
-    or @warned.any((key, warned) => (key.0, key.1) == (job, person) and warned.version == version)
-    or lines.any((id, line) => {
+    or @datings.any((key, warned) => (key.0, key.1) == (job, person) and warned.version == version)
+    or parcels.any((id, line) => {
       before is some(told)
-        and told.lines.get(id) is some(was)
+        and told.parcels.get(id) is some(was)
         and line.millimeters < was.millimeters
     })
     or @versions[(job, person)][@news(job, person) - 1..].any(shown => ends > shown.ends + 24)
-  @versions.get_or_insert((job, person), []).push(Sent { at: @now, ends, is_news })
+  @versions.get_or_insert((job, person), []).push(SentVersion { at: @now, ends, is_news })
 
   sent = before?.sent else @now
-  @late[(job, person)] = late
-  @told[(job, person)] = Told {
+  @late_records[(job, person)] = late
+  @notices[(job, person)] = ShownNotice {
     status,
     revision,
     version,
     starts,
     sent,
     updated: @now,
-    lines,
+    parcels,
     late: (entries(late.keys()) + (@set_aside.get((job, person)) else [])).sorted(),
   }
 }
 
 // The warning goes with its parcel, and so does any record of its being late.
 fn Model.carry_warning(edit self, job: Int, person: Int, from: Int, to: Int) {
-  warned = @warned.swap_remove((job, person, from)) else return
-  @warned[(job, person, to)] = warned
-  edit record = @late_for_good.get((job, person)) else return
+  warned = @datings.swap_remove((job, person, from)) else return
+  @datings[(job, person, to)] = warned
+  edit record = @kept_records.get((job, person)) else return
   for late in entries(record.keys()) {
     if late.parcel == "p{to}" { @set_aside.get_or_insert((job, person), []).push(late) }
   }
 
-  record = Set.of(record.filter_map(Lapse { late, tick } => {
+  record = Set.of(record.filter_map(LateRecord { late, tick } => {
     if late.parcel == "p{to}" { return none }
     is_carried = late.parcel == "p{from}" and (late.warned, tick) == (warned.at, warned.tick)
-    some(Lapse { late: if is_carried { Late { ..late, parcel: "p{to}" } } else { late }, tick })
+    some(LateRecord {
+      late: if is_carried { LateEntry { ..late, parcel: "p{to}" } } else { late },
+      tick,
+    })
   }))
 }
 
 pub fn Model.apply(edit self, step: Step) {
   if @refuses(step) { return }
-  if @slip_in(step) is some((key, slip)) {
-    edit slips = @slips.get_or_insert(key, [])
-    is_repeat =
-      slips.any(it => it == slip or slip.how == "inbox" and Slip { ..it, at: slip.at } == slip)
-    if not is_repeat { slips.push(slip) }
+  if @receipt_in(step) is some((key, receipt)) {
+    edit receipts = @receipts.get_or_insert(key, [])
+    is_repeat = receipts.any(
+      it => it == receipt
+        or receipt.how == "inbox" and ShownReceipt { ..it, at: receipt.at } == receipt
+    )
+    if not is_repeat { receipts.push(receipt) }
     return
   }
 
-  for key, told in @told {
-    if told.starts <= @now { @late_for_good[key] = @late[key] }
+  for key, told in @notices {
+    if told.starts <= @now { @kept_records[key] = @late_records[key] }
   }
 
   was = copy @jobs
@@ -394,6 +416,13 @@ fn Job.has_plan_of(self, other: Job) -> Bool {
   @site.points() == other.site.points() and Job { ..self, site: other.site } == other
 }
 
+// An area that covers the plots in slots 1 and 2, and is near the rest.
+pub const covering_site = Site { form: :area, column: 2, row: 1, size: 2 }
+const covered_plot = Plot { slot: 1, owner: 0, tenant: 1, reach: 4, days: 3 }
+
+// A point on the edge of the plot in slot 0.
+pub const edge_site = Site { form: :point, column: 0, row: 0, size: 0 }
+
 // Begins with two parcels and some work, so that the steps have something to change.
 pub fn history(plots: [Plot; 2], site: Site, steps: [Step]) -> List<Step> {
   [Step.upload(0, plots[0], 1, plots[1]), Step.announce(site, 2)][..] + steps
@@ -414,13 +443,14 @@ pub fn among_receipts(rounds: [(Step, Age?, Errand)]) -> List<Step> {
 
 // Random steps seldom rename a parcel that's listed. Here three parcels are warned late for work
 // that covers them, and one may be deleted, so that each step can be followed by renames.
-pub fn among_renames(rounds: [(Step, One?, One, One)]) -> List<Step> {
-  plot = Plot { slot: 1, owner: 0, tenant: 1, reach: 4, days: 3 }
-  site = Site { form: :area, column: 2, row: 1, size: 2 }
-  var steps = history([plot, plot], site, [:upload(2, plot, 2, none), :shorten(0, -5)])
+pub fn among_renames(rounds: [(Step, PlotNumber?, PlotNumber, PlotNumber)]) -> List<Step> {
+  var steps =
+    history([covered_plot; 2], covering_site, [:upload(2, covered_plot, 2, none), :shorten(0, -5)])
   for at, (step, deleted, from, to) in rounds {
     steps.extend([step, :wait(if at < 3 { 1 } else { 0 })])
     if deleted is some(id) and id == to { steps.push(:remove(id)) }
+
+    // Any person and age will do for the acknowledgment, so it uses these numbers again.
     steps.extend([:rename(from, to), :acknowledge(0, from, to)])
   }
 
@@ -429,15 +459,13 @@ pub fn among_renames(rounds: [(Step, One?, One, One)]) -> List<Step> {
 
 // Random steps seldom change one late warning many times. Here, from when the work begins, each
 // round shifts its start, gives a parcel a new lease or tenant, and may pass its id to another.
-pub fn among_corrections(rounds: [(Shift, One, Few, One?, One?)]) -> List<Step> {
-  plot = Plot { slot: 1, owner: 0, tenant: 1, reach: 4, days: 3 }
-  site = Site { form: :area, column: 2, row: 1, size: 2 }
-  var steps = history([plot, plot], site, [:wait(2)])
+pub fn among_corrections(rounds: [(Shift, PlotNumber, Days, Person?, PlotNumber?)]) -> List<Step> {
+  var steps = history([covered_plot; 2], covering_site, [:wait(2)])
   for (shift, id, days, tenant, taker) in rounds {
     steps.extend([
       :shift(0, shift),
       :shorten(0, shift),
-      :upload(id, Plot { ..plot, days, tenant }, id, none),
+      :upload(id, Plot { ..covered_plot, days, tenant }, id, none),
     ])
     if taker is some(other) and other != id { steps.extend([:remove(id), :rename(other, id)]) }
   }

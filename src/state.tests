@@ -1,8 +1,9 @@
 // Plays generated histories on the stored data, and compares the notices with a plain model's.
 import ./geometry { Point }
 import ./model {
-  Age, Errand, Got, Slip, among_corrections, among_receipts, among_renames, Few, Job, Late, Line,
-  Model, One, Plot, Shift, Site, Step, Told, history,
+  Age, Days, Errand, Job, LateEntry, Model, Person, Plot, PlotNumber, ReceiptStatus, Shift,
+  ShownNotice, ShownParcel, ShownReceipt, Site, Step, among_corrections, among_receipts,
+  among_renames, covering_site, edge_site, history,
 }
 import ./parcel { Lease }
 import ./receipt { ByHand, How }
@@ -63,7 +64,8 @@ fn State.play(edit self, step: Step, model: Model) {
       @change_plan("{job}", plan_for(model.job_in(step)), model.revision_in(step), now)
     :cancel(job) => @cancel("{job}", now)
     :acknowledge(_, _, _) | :record(_) => {
-      ((job, person), Slip { version, how, at }) = model.slip_in(step) else panic("it has one")
+      ((job, person), ShownReceipt { version, how, at }) =
+        model.receipt_in(step) else panic("it has one")
       if how == "inbox" { return @acknowledge("{job}", "{person}", version, now) }
       by_hand: ByHand = if how == "visit" { :visit } else { :letter }
       report = Report { person: "{person}", version, how: by_hand, at: hour(at), note: none }
@@ -73,12 +75,12 @@ fn State.play(edit self, step: Step, model: Model) {
   }
 }
 
-fn as_told(notice: Notice) -> Told {
-  lines = notice.warnings.map((parcel, warning) => {
+fn shown_notice(notice: Notice) -> ShownNotice {
+  parcels = notice.warnings.map((parcel, warning) => {
     Impact { holding, distance, warning_days } = warning.impact
     (
       Text(parcel),
-      Line {
+      ShownParcel {
         holding: holding.name,
         millimeters: distance,
         days: warning_days,
@@ -87,33 +89,37 @@ fn as_told(notice: Notice) -> Told {
     )
   })
 
-  late = notice.late_entries().map(it => Late {
+  late = notice.late_entries().map(it => LateEntry {
     parcel: it.parcel,
     days: it.warning_days,
     warned: hours(it.warned_at),
     starts: hours(it.starts_at),
   })
 
-  Told {
+  ShownNotice {
     status: notice.status().name,
     revision: notice.work.revision,
     version: notice.version(),
     starts: hours(notice.work.starts_at),
     sent: hours(notice.sent_at),
     updated: hours(notice.updated_at),
-    lines: Map.of_pairs(lines),
+    parcels: Map.of_pairs(parcels),
     late: late.sorted(),
   }
 }
 
-fn as_got(delivery: Delivery, now: Moment) -> Got {
+fn receipt_status(delivery: Delivery, now: Moment) -> ReceiptStatus {
   Delivery { notice, receipts, .. } = delivery
   received = notice.warnings.map((parcel, warning) => {
     (Text(parcel), notice.received_since(warning.dated_by).map(hours))
   })
 
-  Got {
-    slips: receipts.map(it => Slip { version: it.version, how: it.how.name, at: hours(it.at) }),
+  ReceiptStatus {
+    receipts: receipts.map(it => ShownReceipt {
+      version: it.version,
+      how: it.how.name,
+      at: hours(it.at),
+    }),
     is_received: notice.is_received(),
     is_unreached: notice.is_unreached(),
     received: Map.of_pairs(received),
@@ -123,12 +129,13 @@ fn as_got(delivery: Delivery, now: Moment) -> Got {
 }
 
 fn expect_same(state: State, model: Model) {
-  expect state.notices.size() == model.told.size
-  for (job, person), told in model.told {
+  expect state.notices.size() == model.notices.size
+  for (job, person), told in model.notices {
     key: NoticeKey = ("{job}", "{person}")
     notice = state.notices.get(key) else panic("they have no notice")
-    expect as_told(notice) == told and notice.news == model.news(job, person)
-    expect as_got(state.delivery(key, notice), hour(model.now)) == model.got(job, person)
+    expect shown_notice(notice) == told and notice.news == model.news(job, person)
+    expect receipt_status(state.delivery(key, notice), hour(model.now))
+      == model.receipt_status(job, person)
   }
 }
 
@@ -176,7 +183,7 @@ test "after any history, the notices are those that a plain model gives" (
 // Random steps seldom move one start several times running.
 test "the notices match the model after many small moves, while tenants come and go" (
   offset: Offset,
-  rounds: [(Shift, One, One?, Bool); 8],
+  rounds: [(Shift, PlotNumber, Person?, Bool); 8],
 ) {
   plot = Plot { slot: 0, owner: 0, tenant: none, reach: 0, days: 2 }
   var steps: List<Step> = [:reschedule(0, 4)]
@@ -186,13 +193,14 @@ test "the notices match the model after many small moves, while tenants come and
     steps.push(:upload(parcel, Plot { ..plot, tenant }, parcel, none))
   }
 
-  site = Site { form: :point, column: 0, row: 0, size: 0 }
-  expect_same_throughout(offset, history([plot, plot], site, steps))
+  expect_same_throughout(offset, history([plot, plot], edge_site, steps))
 }
+
+type Nearness = Int where 0 <= it <= 2
 
 test "the notices match the model after many small changes to the end, among other news" (
   offset: Offset,
-  rounds: [(Shift, Shift, One?); 8],
+  rounds: [(Shift, Shift, Nearness?); 8],
 ) {
   plot = Plot { slot: 0, owner: 0, tenant: 1, reach: 4, days: 2 }
   site = Site { form: :point, column: 3, row: 0, size: 0 }
@@ -210,20 +218,19 @@ test "the notices match the model when receipts come between the changes" (
   plots: [Plot; 2],
   rounds: [(Step, Age?, Errand); 10],
 ) {
-  site = Site { form: :area, column: 2, row: 1, size: 2 }
-  expect_same_throughout(offset, history(plots, site, among_receipts(rounds)))
+  expect_same_throughout(offset, history(plots, covering_site, among_receipts(rounds)))
 }
 
 test "the notices match the model when parcels take each other's ids, before or after the start" (
   offset: Offset,
-  rounds: [(Step, One?, One, One); 12],
+  rounds: [(Step, PlotNumber?, PlotNumber, PlotNumber); 12],
 ) {
   expect_same_throughout(offset, among_renames(rounds))
 }
 
 test "the notices match the model when the start and the leases are corrected again and again" (
   offset: Offset,
-  rounds: [(Shift, One, Few, One?, One?); 8],
+  rounds: [(Shift, PlotNumber, Days, Person?, PlotNumber?); 8],
 ) {
   expect_same_throughout(offset, among_corrections(rounds))
 }

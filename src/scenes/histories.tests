@@ -3,8 +3,9 @@ import json
 import server/scenarios { Reply, TestClient, day, wait }
 import /src/main { with_server }
 import /src/model {
-  Age, Errand, Few, Got, Job, Late, Line, Model, One, Plot, Shift, Site, Slip, Step, Told,
-  among_corrections, among_receipts, among_renames, history,
+  Age, Days, Errand, Job, LateEntry, Model, Person, Plot, PlotNumber, ReceiptStatus, Shift,
+  ShownNotice, ShownParcel, ShownReceipt, Site, Step, among_corrections, among_receipts,
+  among_renames, covering_site, edge_site, history,
 }
 import ./api {
   acknowledge, announce, cancel, crash_and_restart, edit_work, joined, log_in, receipt, record,
@@ -73,8 +74,8 @@ fn play(
     }
     :cancel(job) => cancel(admin, ids.get(job) else "unknown").status()
     :acknowledge(_, _, _) | :record(_) => {
-      ((job, person), Slip { version, how, at: when }) =
-        model.slip_in(step) else panic("it has one")
+      ((job, person), ShownReceipt { version, how, at: when }) =
+        model.receipt_in(step) else panic("it has one")
       id = ids.get(job) else "unknown"
       if how == "inbox" { return acknowledge(clients[person], id, version).status() }
       record(admin, id, [receipt(landholders[person], version, how, hour(when))]).status()
@@ -93,7 +94,7 @@ fn status_for(step: Step, model: Model) -> Int {
     :rename(from, _) if not model.plots.has(from) => 404
     :rename(_, _) => if model.refuses(step) { 409 } else { 200 }
     :announce(_, _) => 201
-    :acknowledge(job, person, _) if not model.told.has((job, person)) => 404
+    :acknowledge(job, person, _) if not model.notices.has((job, person)) => 404
     :record(errand) if errand.job >= model.jobs.size => 404
     :acknowledge(_, _, _) | :record(_) => if model.refuses(step) { 400 } else { 200 }
     :move(job, _, _) | :reschedule(job, _) | :shift(job, _) | :shorten(job, _) | :cancel(job) => {
@@ -105,11 +106,11 @@ fn status_for(step: Step, model: Model) -> Int {
 }
 
 // Reads the notice at this path in a reply, without its late warnings.
-fn told_at(reply: Reply, notice: Str) -> Told {
-  var lines = Map<Text, Line>()
+fn notice_at(reply: Reply, notice: Str) -> ShownNotice {
+  var parcels = Map<Text, ShownParcel>()
   for i in 0..reply.int_at("{notice}.parcels.size") {
     line = "{notice}.parcels.{i}"
-    lines[reply.text_at("{line}.id")] = Line {
+    parcels[reply.text_at("{line}.id")] = ShownParcel {
       holding: reply.text_at("{line}.holding"),
       millimeters: reply.json_at("{line}.distance").replace(".", "").to_int()
         else panic("that's a number"),
@@ -118,14 +119,14 @@ fn told_at(reply: Reply, notice: Str) -> Told {
     }
   }
 
-  Told {
+  ShownNotice {
     status: reply.text_at("{notice}.status"),
     revision: reply.int_at("{notice}.revision"),
     version: reply.int_at("{notice}.version"),
     starts: hour_at(reply, "{notice}.starts_at"),
     sent: hour_at(reply, "{notice}.sent_at"),
     updated: hour_at(reply, "{notice}.updated_at"),
-    lines,
+    parcels,
     late: [],
   }
 }
@@ -133,15 +134,15 @@ fn told_at(reply: Reply, notice: Str) -> Told {
 fn number_in(names: [Text], name: Str) -> Int { names.find(name) else panic("that's one of them") }
 
 // Reads one of the managers' lists of notices.
-fn deliveries(reply: Reply, ids: [Text]) -> Map<(Int, Int), Told> {
-  var found = Map<(Int, Int), Told>()
+fn deliveries(reply: Reply, ids: [Text]) -> Map<(Int, Int), ShownNotice> {
+  var found = Map<(Int, Int), ShownNotice>()
   for i in 0..reply.int_at("items.size") {
-    var told = told_at(reply, "items.{i}.notice")
+    var told = notice_at(reply, "items.{i}.notice")
     for j in 0..reply.int_at("items.{i}.late.size") {
       item = "items.{i}.late.{j}"
       (days, starts) = (reply.int_at("{item}.warning_days"), hour_at(reply, "{item}.starts_at"))
       expect hour_at(reply, "{item}.due_at") == starts - days * 24
-      told.late.push(Late {
+      told.late.push(LateEntry {
         parcel: reply.text_at("{item}.parcel"),
         days,
         warned: hour_at(reply, "{item}.warned_at"),
@@ -158,8 +159,8 @@ fn deliveries(reply: Reply, ids: [Text]) -> Map<(Int, Int), Told> {
 }
 
 // Reads what the receipts come to, from an item in one of the managers' lists.
-fn got_at(reply: Reply, item: Str, is_unreached: Bool) -> Got {
-  slips = List.filled_by(reply.int_at("{item}.receipts.size"), i => Slip {
+fn receipt_status_at(reply: Reply, item: Str, is_unreached: Bool) -> ReceiptStatus {
+  receipts = List.filled_by(reply.int_at("{item}.receipts.size"), i => ShownReceipt {
     version: reply.int_at("{item}.receipts.{i}.version"),
     how: reply.text_at("{item}.receipts.{i}.how"),
     at: hour_at(reply, "{item}.receipts.{i}.at"),
@@ -176,8 +177,8 @@ fn got_at(reply: Reply, item: Str, is_unreached: Bool) -> Got {
     }
   }
 
-  Got {
-    slips,
+  ReceiptStatus {
+    receipts,
     is_received: reply.json_at("{item}.notice.is_received") == "true",
     is_unreached,
     received,
@@ -190,22 +191,24 @@ fn expect_receipts_shown(admin: TestClient, model: Model, ids: [Text]) {
   var to_chase = Set<(Int, Int)>()
   for job, id in ids {
     unreached = deliveries(admin.get("/unreached?work={id}"), ids).keys()
-    expect unreached.map(key => model.got(key.0, key.1).due).is_sorted()
+    expect unreached.map(key => model.receipt_status(key.0, key.1).due).is_sorted()
     expect admin.get("/works/{id}").int_at("people_unreached") == unreached.size
     to_chase.extend(unreached.filter(key => model.now < model.ends_shown(key)))
 
     all = admin.get("/works/{id}/notices")
     for i, key in deliveries(all, ids).keys() {
-      expect got_at(all, "items.{i}", unreached.has(key)) == model.got(job, key.1)
+      expect receipt_status_at(all, "items.{i}", unreached.has(key))
+        == model.receipt_status(job, key.1)
     }
   }
 
   listed = deliveries(admin.get("/unreached?limit=200"), ids).keys()
-  expect Set.of(listed) == to_chase and listed.map(key => model.got(key.0, key.1).due).is_sorted()
+  expect Set.of(listed) == to_chase
+    and listed.map(key => model.receipt_status(key.0, key.1).due).is_sorted()
 }
 
 fn expect_managers_see(admin: TestClient, model: Model, ids: [Text]) {
-  late_ones = Map.of_pairs(model.told.filter_map((key, told) => if told.late.is_empty() {
+  late_ones = Map.of_pairs(model.notices.filter_map((key, told) => if told.late.is_empty() {
     none
   } else {
     some((key, told))
@@ -213,7 +216,7 @@ fn expect_managers_see(admin: TestClient, model: Model, ids: [Text]) {
 
   expect deliveries(admin.get("/late-notices?limit=200"), ids) == late_ones
   for job, id in ids {
-    var all = copy model.told, overdue = copy late_ones
+    var all = copy model.notices, overdue = copy late_ones
     all.retain((key, _) => key.0 == job)
     overdue.retain((key, _) => key.0 == job)
     expect deliveries(admin.get("/works/{id}/notices"), ids) == all
@@ -229,12 +232,12 @@ fn expect_managers_see(admin: TestClient, model: Model, ids: [Text]) {
 fn expect_inbox(client: TestClient, person: Int, model: Model, ids: [Text]) {
   reply = client.get("/inbox")
   shown = List.filled_by(reply.int_at("items.size"), i => {
-    (number_in(ids, reply.text_at("items.{i}.work")), told_at(reply, "items.{i}"))
+    (number_in(ids, reply.text_at("items.{i}.work")), notice_at(reply, "items.{i}"))
   })
 
   expect shown.map(((_, told)) => -told.updated).is_sorted()
-  own = model.told.filter_map(((job, reader), told) => if reader == person {
-    some((job, Told { ..told, late: [] }))
+  own = model.notices.filter_map(((job, reader), told) => if reader == person {
+    some((job, ShownNotice { ..told, late: [] }))
   } else {
     none
   })
@@ -282,7 +285,6 @@ test "after any history, the routes show what a plain model gives" (
 
 test "the routes match the model when a parcel is warned late twice in one hour, and then renamed" {
   plot = Plot { slot: 0, owner: 0, tenant: none, reach: 0, days: 0 }
-  site = Site { form: :point, column: 0, row: 0, size: 0 }
   steps: List<Step> = [
     :reschedule(0, 1),
     :shift(0, -1),
@@ -290,7 +292,7 @@ test "the routes match the model when a parcel is warned late twice in one hour,
     :upload(0, plot, 0, none),
     :rename(0, 2),
   ]
-  expect_same_through_routes(false, history([plot, plot], site, steps))
+  expect_same_through_routes(false, history([plot, plot], edge_site, steps))
 }
 
 test "the routes match the model when receipts come between the changes" (
@@ -299,13 +301,12 @@ test "the routes match the model when receipts come between the changes" (
   rounds: [(Step, Age?, Errand); 5],
 ) {
   set_time_limit(120s)
-  site = Site { form: :area, column: 2, row: 1, size: 2 }
-  expect_same_through_routes(is_early, history(plots, site, among_receipts(rounds)))
+  expect_same_through_routes(is_early, history(plots, covering_site, among_receipts(rounds)))
 }
 
 test "the routes match the model when parcels take each other's ids" (
   is_early: Bool,
-  rounds: [(Step, One?, One, One); 5],
+  rounds: [(Step, PlotNumber?, PlotNumber, PlotNumber); 5],
 ) {
   set_time_limit(120s)
   expect_same_through_routes(is_early, among_renames(rounds))
@@ -313,7 +314,7 @@ test "the routes match the model when parcels take each other's ids" (
 
 test "the routes match the model when the start and the leases are corrected again and again" (
   is_early: Bool,
-  rounds: [(Shift, One, Few, One?, One?); 4],
+  rounds: [(Shift, PlotNumber, Days, Person?, PlotNumber?); 4],
 ) {
   set_time_limit(120s)
   expect_same_through_routes(is_early, among_corrections(rounds))

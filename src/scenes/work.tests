@@ -2,7 +2,6 @@
 import tasks
 import server/scenarios { day, wait }
 import /src/main { with_server }
-import /src/model { One }
 import ./api { announce, cancel, edit_work, inbox, is_bad_field, is_conflict, late, log_in }
 import ./bodies { Dig, gate, lift, on_north }
 import ./farm { Farm, one_field, squares, tenancy, with_farm }
@@ -106,10 +105,13 @@ test "an edit from an old copy is refused, and doesn't undo a move" {
   })
 }
 
+type Manager = Int where 0 <= it <= 2
+type Destination = Int where 0 <= it <= 2
+
 // Each turn is a manager, and where they move the work to, or none to read it. Work can return to
 // an earlier place, so an old copy may have the present plan.
 test "an edit that names its revision is saved just if nothing has changed since its copy" (
-  turns: [(One, One?); 10],
+  turns: [(Manager, Destination?); 10],
 ) {
   with_farm(tenancy, farm => {
     var x = 100, copies = [1; 3], has_missed_one = [false; 3]

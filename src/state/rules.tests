@@ -1,5 +1,5 @@
 // Breaks each of the store's rules on purpose, since one that allows too much is proved too.
-import /src/model { Job, Plot, Site }
+import /src/model { Job, Plot, edge_site }
 import /src/receipt { How }
 
 // Work starts on day 1 and ends on day 5. Person 0 was warned on day 0, which was late, and
@@ -12,8 +12,7 @@ fn rule_broken_by(
 ) -> Text? {
   var before = State {}
   before.parcels.put("p0", parcel_for(Plot { slot: 0, owner: 0, tenant: none, reach: 0, days: 4 }))
-  site = Site { form: :point, column: 0, row: 0, size: 0 }
-  before.announce("0", plan_for(Job { site, starts: 24, ends: 5 * 24 }), hour(0))
+  before.announce("0", plan_for(Job { site: edge_site, starts: 24, ends: 5 * 24 }), hour(0))
   before.acknowledge("0", "0", 1, hour(0))
   var after = copy before
   change(edit after)
