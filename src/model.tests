@@ -262,17 +262,6 @@ pub fn Model.refuses(self, step: Step) -> Bool {
   not @is_open(job) or @is_stale(step) or sent.ends <= @now and sent.starts != @jobs[job].starts
 }
 
-// Shows this start under a warning, and returns the warning's date.
-fn Model.warn(edit self, key: (Int, Int, Int), version: Int, starts: Int) -> Int {
-  stands = @datings.get(key) is some(warned) and warned.starts.all(shown => starts >= shown - 24)
-  if not stands {
-    @datings[key] = Dating { at: @now, tick: @tick, version, starts: [] }
-  }
-
-  @datings[key].starts.push(starts)
-  @datings[key].at
-}
-
 // The latest version of that notice that was news.
 pub fn Model.news(self, job: Int, person: Int) -> Int {
   1 + (@versions[(job, person)].find_last_where(sent => sent.is_news) else panic("the first is"))
@@ -282,30 +271,14 @@ pub fn Model.ends_shown(self, key: (Int, Int)) -> Int {
   @versions[key].last()?.ends else panic("it's been sent")
 }
 
+// Works out one person's notice afresh, and sends it if there's anything new in it.
 fn Model.reconsider(edit self, job: Int, person: Int) {
-  Job { site, starts, ends, revision, is_canceled } = copy @jobs[job]
+  Job { starts, ends, revision, is_canceled, .. } = copy @jobs[job]
   before = copy @notices.get((job, person))
   version = (before?.version else 0) + 1
-  var parcels = Map<Text, ShownParcel>(), late = copy @kept_records.get((job, person)) else Set()
-  for id in 0..3 {
-    if not is_canceled
-        and @plots.get(id) is some(plot)
-        and (plot.owner == person or plot.tenant == person)
-        and site.ground().millimeters_to(plot.ground()) <= plot.notice_distance() * 1_000 {
-      (parcel, days, warned) = ("p{id}", plot.days, @warn((job, person, id), version, starts))
-      holding = if plot.owner == person { "owner" } else { "tenant" }
-      millimeters = site.ground().millimeters_to(plot.ground())
-      parcels[parcel] = ShownParcel { holding, millimeters, days, warned }
-      record = LateRecord {
-        late: LateEntry { parcel, days, warned, starts },
-        tick: @datings[(job, person, id)].tick,
-      }
-
-      if starts - warned < days * 24 { late.add(record) }
-    } else {
-      _ = @datings.swap_remove((job, person, id))
-    }
-  }
+  distances = @measure(job, person)
+  @date_warnings(job, person, distances.keys(), version)
+  parcels = @shown_parcels(job, person, distances)
 
   if parcels.is_empty() and before?.status != "affected" { return }
   if before is some(told) and told.revision == revision and told.parcels == parcels { return }
@@ -317,29 +290,92 @@ fn Model.reconsider(edit self, job: Int, person: Int) {
     "affected"
   }
 
-  is_news = version == 1
-    or before?.status != status
-    or @datings.any((key, warned) => (key.0, key.1) == (job, person) and warned.version == version)
-    or parcels.any((id, line) => {
-      before is some(told)
-        and told.parcels.get(id) is some(was)
-        and line.millimeters < was.millimeters
-    })
-    or @versions[(job, person)][@news(job, person) - 1..].any(shown => ends > shown.ends + 24)
-  @versions.get_or_insert((job, person), []).push(SentVersion { at: @now, ends, is_news })
-
+  late = @record_lateness(job, person, distances.keys())
   sent = before?.sent else @now
-  @late_records[(job, person)] = late
-  @notices[(job, person)] = ShownNotice {
-    status,
-    revision,
-    version,
-    starts,
-    sent,
-    updated: @now,
-    parcels,
-    late: (entries(late.keys()) + (@set_aside.get((job, person)) else [])).sorted(),
+  notice = ShownNotice { status, revision, version, starts, sent, updated: @now, parcels, late }
+  is_news = @is_news(job, person, notice)
+  @versions.get_or_insert((job, person), []).push(SentVersion { at: @now, ends, is_news })
+  @notices[(job, person)] = notice
+}
+
+// The distance in millimeters to each plot of theirs that the job affects.
+fn Model.measure(self, job: Int, person: Int) -> Map<Int, Int> {
+  var distances = Map<Int, Int>()
+  if @jobs[job].is_canceled { return distances }
+  for id, plot in @plots {
+    is_theirs = plot.owner == person or plot.tenant == person
+    millimeters = @jobs[job].site.ground().millimeters_to(plot.ground())
+    if is_theirs and millimeters <= plot.notice_distance() * 1_000 { distances[id] = millimeters }
   }
+
+  distances
+}
+
+// Shows the job's start under each affected plot's warning, and forgets the other plots' warnings.
+fn Model.date_warnings(edit self, job: Int, person: Int, affected: [Int], version: Int) {
+  starts = @jobs[job].starts
+  for id in 0..3 {
+    key = (job, person, id)
+    if not affected.has(id) {
+      _ = @datings.swap_remove(key)
+      continue
+    }
+
+    stands = @datings.get(key) is some(dating) and dating.starts.all(shown => starts >= shown - 24)
+    if not stands {
+      @datings[key] = Dating { at: @now, tick: @tick, version, starts: [] }
+    }
+
+    @datings[key].starts.push(starts)
+  }
+}
+
+fn Model.shown_parcels(
+  self,
+  job: Int,
+  person: Int,
+  distances: Map<Int, Int>,
+) -> Map<Text, ShownParcel> {
+  var parcels = Map<Text, ShownParcel>()
+  for id, millimeters in distances {
+    holding = if @plots[id].owner == person { "owner" } else { "tenant" }
+    warned = @datings[(job, person, id)].at
+    parcels["p{id}"] = ShownParcel { holding, millimeters, days: @plots[id].days, warned }
+  }
+
+  parcels
+}
+
+// Adds the warnings that are late now to those that are kept, and returns the notice's entries.
+fn Model.record_lateness(edit self, job: Int, person: Int, affected: [Int]) -> List<LateEntry> {
+  starts = @jobs[job].starts
+  var records = copy @kept_records.get((job, person)) else Set()
+  for id in affected {
+    Dating { at: warned, tick, .. } = @datings[(job, person, id)]
+    days = @plots[id].days
+    if starts - warned < days * 24 {
+      records.add(LateRecord { late: LateEntry { parcel: "p{id}", days, warned, starts }, tick })
+    }
+  }
+
+  @late_records[(job, person)] = records
+  (entries(records.keys()) + (@set_aside.get((job, person)) else [])).sorted()
+}
+
+// `next` is about to take the place of their notice.
+fn Model.is_news(self, job: Int, person: Int, next: ShownNotice) -> Bool {
+  before = @notices.get((job, person)) else return true
+  is_warned_afresh = @datings.any((key, dating) => {
+    (key.0, key.1) == (job, person) and dating.version == next.version
+  })
+
+  is_nearer = next.parcels.any((id, parcel) => {
+    before.parcels.get(id) is some(was) and parcel.millimeters < was.millimeters
+  })
+
+  since_last_news = @versions[(job, person)][@news(job, person) - 1..]
+  is_put_back = since_last_news.any(shown => @jobs[job].ends > shown.ends + 24)
+  before.status != next.status or is_warned_afresh or is_nearer or is_put_back
 }
 
 // The warning goes with its parcel, and so does any record of its being late.
