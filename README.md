@@ -1,22 +1,19 @@
 # Notices for Neighboring Landowners
 
-An HTTP service that sends a wind farm's work notices to the owners and tenants of every parcel
-close enough to be affected.
+Before a wind farm's crews dig a trench or bring in a crane, its land managers have to tell the
+people nearby. This HTTP service works out whom to tell, and keeps the record.
 
-Land managers upload parcels and announce work. Each landholder gets one notice for each piece of
-work, which lists all of their affected parcels and is kept up to date as the work or the parcels
-change. Managers see whose warning came too late, who has really got the news, and whom to chase
-first. NOTES.md has the rules and the open questions.
+Managers upload parcels of land and announce work. Each owner or tenant who is close enough gets one
+notice in their inbox, and it's kept up to date as the work or the parcels change. Managers see who
+was warned too late, and whom they still have to reach. No mail is sent.
 
 ## Running it
 
     stet build
     ADMIN_NAME=admin ADMIN_PASSWORD='a long password' tmp/main
 
-It listens on `HOST` and `PORT` (127.0.0.1:8080), and keeps its data in the folder `DATA` (data/).
-The two `ADMIN_` settings create the first account, and are only needed the first time. Starting
-with a name that has never been used adds another admin, who outranks all the older ones, and so can
-reset a lost password of theirs. Starting with an old name changes nobody's role, rank or password.
+The server listens on `HOST` and `PORT` (127.0.0.1:8080), and keeps its data in the folder `DATA`
+(data/). The two `ADMIN_` settings create the first account, and are only needed the first time.
 
 In another terminal, invite Ann, upload her field, and announce a trench 30 m from it:
 
@@ -32,42 +29,81 @@ In another terminal, invite Ann, upload her field, and announce a trench 30 m fr
     work=$(curl -s $api/works -H "$admin" --json '{"title": "Cable trench",
       "place": {"path": [[-100, 330], [500, 330]]},
       "starts_at": "2030-05-01T07:00:00Z", "ends_at": "2030-05-09T17:00:00Z"}' | field id)
-    curl $api/late-notices -H "$admin"
 
-Ann joins with the code that she was handed, and finds the notice waiting:
+Her lease asks for 14 days, and she has had more, so the first of these lists is empty. She's on the
+second, because nothing shows yet that her notice has reached her:
+
+    curl $api/late-notices -H "$admin"
+    curl $api/unreached -H "$admin"
+
+Ann joins with the code that she was handed, and finds the notice waiting. She acknowledges it as it
+was first sent, which takes her off that list:
 
     curl $api/join --json "{\"code\": \"$code\", \"password\": \"tractors at dawn\"}"
     ann="Authorization: Bearer $(log_in ann 'tractors at dawn')"
     curl $api/inbox -H "$ann"
-
-She's on the managers' list of whom to chase until she acknowledges it, or a manager records a
-letter, a visit or a call:
-
-    curl $api/unreached -H "$admin"
     curl $api/inbox/$work/acknowledge -H "$ann" --json '{"version": 1}'
 
-### Two limits
+## The words that it uses
 
+- A parcel's **lease** agrees a notice distance and a warning period. Work affects the parcel if
+  it's inside it, surrounds it, or is at most that distance from its nearest edge.
+- A piece of work has a **plan**, which is its title, description, place, start and end. Its
+  **revision** goes up with each change. It's **open** until it ends or is canceled.
+- A **notice** tells one person of one piece of work, and lists all of their affected parcels. Its
+  **version** goes up each time that it's sent again.
+- A **warning** is one parcel's line in a notice, with the date from which its period counts. It's
+  **late** if it gave less time than the lease agrees. Bringing the start forward by more than 24
+  hours in all dates it afresh.
+- A version is **news** if its reader needs to get it even though they got the one before, as when
+  the work comes nearer. A new title isn't news.
+- A **receipt** records that someone got a version. They acknowledge it themselves, or a manager
+  records a letter, a visit or a call. A notice is **received** if it has a receipt for its latest
+  news or a later version, and until then its reader is **unreached**.
+
+NOTES.md has the exact rules.
+
+## What a manager should know
+
+- **An edit replaces the whole plan,** so leaving out `description` clears it.
+- **Send the `revision` that you edited,** so as not to undo another manager's change. Any whole
+  number but the present one gets 409 `stale`, even if the plan is the same. Without it, the last
+  edit wins.
+- **An edit whose end has passed finishes the work for good.** It has to leave the start as it is,
+  or it gets 400 with the field `ends_at`, so moving the start and finishing take two edits. Other
+  mistyped dates aren't caught: a start in the wrong year can make people late for good.
+- **For a parcel, the last upload wins,** even if it was made from an old copy.
+- **An upload may only leave out `tenants` for a parcel that's new or has none.** Otherwise it gets
+  400 with the first such field, as in `parcels[1].tenants`. An empty list removes them.
+- **The pages of any list can miss a row that changes meanwhile,** as when a notice moves to the
+  top of its inbox.
 - **The machine's clock has to be right.** Warnings are dated by it, so while it's behind, a late
   warning can look in time. Setting it back can reopen finished work, with stale notices.
 - **If a departing manager may have used a landholder's code, reset that landholder's password.**
   The server can't tell who used a code, and taking away the manager's role only ends unused ones.
   Whoever has the password can acknowledge that landholder's notices, and receipts are for good.
 
-### Shutting out an admin
+## Limits
 
-1. Restart the server with an `ADMIN_NAME` that nobody has had or been invited by, and a new
-   `ADMIN_PASSWORD`. Log in with those. If there's a newer admin whom you trust, skip this step.
-2. Find the old admin's `id` in `GET /people`.
-3. Send `{"role": "landholder"}` to `PUT /people/:id/role`. That takes their rights at once, and ends
-   the unused codes that they handed out. A reset alone would leave their rank and those codes.
-4. Send `{"resets_password": true}` to `POST /people/:id/code`. That ends their password and tokens.
-   Hand over the new code only if they're to keep an inbox.
-5. Go through `GET /people`. Do steps 3 and 4 for any manager whom they shouldn't have made, and any
-   manager or older admin whose code they may have used. Do step 4 for any such landholder.
+| What | At most |
+|-|-|
+| A shape | 5,000 points, within 100,000 km of the origin |
+| A parcel | 100 owners and 100 tenants, and a lease of 100 km and 3,650 days |
+| An upload | 1,000 parcels, in 8 MiB |
+| A plan | 200 characters of title, and 10,000 of description |
+| A batch of receipts | 1,000 receipts, with notes of 500 characters |
+| A page of a list | 200 items |
+| One caller's retry keys | 700,000 in 7 days, and then they get 429 |
+| One change | 5 s and 256 MiB to work out, and 64 MiB written. Past that it's refused whole, with 422 or 413 |
 
-Admins who were added before there were ranks are each other's equals, so it takes a new one to shut
-out any of them.
+A change writes the whole of each notice that it alters. So a holder with very many parcels under
+much open work can make even a small change get 413, as 10,000 parcels under 160 pieces of work do.
+Each new start for work under way also adds to the stored record of its late warnings. For one holder
+of 10,000 parcels that were all warned late, the 46th gets 413.
+
+Large requests mostly take a second or less. For instance, a trench of 5,000 points that affects
+10,000 parcels takes about 0.6 s. Checking an upload's outlines can take longer, but it comes before
+the limit on a change, and doesn't hold up other changes.
 
 ## Routes
 
@@ -84,179 +120,90 @@ out any of them.
 | `POST /people/:id/code` | manager | A new code. Send `{}`, or for a forgotten password `{"resets_password": true}`. The caller has to outrank them |
 | `PUT /people/:id/role` | admin | Sets `role` to `manager` or `landholder`, for anyone whom the caller outranks |
 | `POST /parcels` | manager | Adds or replaces parcels by `id`, all or none. It leaves other parcels alone |
-| `POST /parcels/:id/rename` | manager | Gives it a new `id`, and returns it, or 409 `taken`. Its notices of open work are sent again with that id, but nobody is warned afresh |
-| `GET /parcels`, `GET /parcels/:id`, `DELETE /parcels/:id` | manager | |
-| `POST /works`, `PUT /works/:id` | manager | Announces or changes work: `title`, an optional `description`, `place`, `starts_at` and `ends_at`. A change may name the `revision` that was edited |
+| `POST /parcels/:id/rename` | manager | Gives it a new `id`, and returns it, or 409 `taken`. Its notices of open work are sent once more with that id, but nobody is warned afresh |
+| `GET /parcels`, `GET /parcels/:id`, `DELETE /parcels/:id` | manager | Lists, shows or removes parcels |
+| `POST /works`, `PUT /works/:id` | manager | Announces or edits work: `title`, an optional `description`, `place`, `starts_at` and `ends_at`. Unknown or closed work is refused first, then a stale edit, and then one whose end has passed |
 | `POST /works/:id/cancel` | manager | Cancels it, and tells those affected |
-| `GET /works`, `GET /works/:id` | manager | With a `status`, `people_told`, `people_told_late` and `people_unreached` |
+| `GET /works`, `GET /works/:id` | manager | The work, with a `status`, `people_told`, `people_told_late` and `people_unreached` |
 | `GET /works/:id/notices` | manager | Each person's notice, whether they've joined, their `late` warnings, their `receipts`, the parcels that were `received_late`, and when it's `due_at` |
 | `GET /late-notices` | manager | The same, for just the notices that have a late warning. `?work=ID` narrows it |
-| `GET /unreached` | manager | The same, for those who have yet to get their latest news, earliest `due_at` first. It leaves out a notice whose end has passed, unless `?work=ID` narrows it |
+| `GET /unreached` | manager | The same, for those who are unreached, earliest `due_at` first. It leaves out a notice whose end has passed, unless `?work=ID` narrows it |
 | `POST /works/:id/receipts` | manager | Records `receipts`, all or none. Each has a `person` by name, a `version`, `how` (`letter`, `visit` or `phone`), `at` and an optional `note`. Returns how many were `saved`, which leaves out repeats |
 
 - **Places** are `{"point": [x, y]}`, `{"path": [[x, y], …]}` or `{"area": [[x, y], …]}`.
   Coordinates and distances are in meters, with up to three decimal places. Times are RFC 3339.
-- **Tenants.** An upload may leave out `tenants` for a parcel that's new or has none. For one that
-  has some, the whole upload gets 400 with the first such field, as in `parcels[1].tenants`. An
-  empty list removes them.
-- **Edits.** One whose end has passed finishes the work for good, so it has to leave the start as it
-  is, or it gets 400 with the field `ends_at`. Moving the start and finishing the work take two
-  edits. Other mistyped dates aren't caught: a start in the wrong year, with an end that's yet to
-  come, is accepted, and can make people late for good.
-- **Old copies.** Send an edit's `revision`, so as not to undo another manager's change. Any whole
-  number but the present one gets 409 `stale`, even if the plan is the same. Without it, the last
-  edit wins. Unknown or closed work is refused first, then a stale edit, and then one whose end has
-  passed.
-- **Late entries.** `late` has one entry for each warning of each parcel, for old and closed work
-  too. Among the starts and leases that it's on record as late for, it shows the one with the most
-  `seconds_late`, and of equals, the earliest `starts_at`. A warning that's dated afresh has its own
-  entry, and so does a different parcel that has had the same id.
-- **Lists** return `items` and `next`. Pass that as `?from=` for the next page, with a `limit` of
-  up to 200. A page of large items may be shorter, so go on until `next` is null. The pages of any list
-  can miss a row that changes meanwhile, as when a notice moves to the top of its inbox.
+- **`late`** has one entry for each late warning, for closed work too. Among the starts and leases
+  that it's on record as late for, it shows the one with the most `seconds_late`, and of equals, the
+  earliest `starts_at`. A warning that's dated afresh has its own entry, and so does a different
+  parcel that has had the same id.
+- **`due_at`** is the earliest of a notice's deadlines. A parcel's **`received_at`** is the earliest
+  time among receipts for the version that dated its warning or a later one.
+- **Lists** return `items` and `next`. Pass that as `?from=` for the next page, whose `limit` is 50
+  unless you give one. A page of large items may be shorter, so go on until `next` is null.
 - **Errors** have an `error` code, a `message`, and for bad input the `field`.
 - **Retries** are safe for 7 days with an `Idempotency-Key` header, even across restarts. In that
   time a repeat isn't done again. It gets the first reply, or 409 `already_done` if that was large
-  or held a code. A later repeat may be done again. A caller may use 700,000 keys in 7 days, and
-  then gets 429. Logging in ignores the key, and a repeat of joining, logging out or changing a
-  password is refused, since the first one ended its code or its session. A key from when keys
-  lasted one day still ends after that day.
-- **Limits.** A shape has up to 5,000 points, within 100,000 km of the origin. A parcel has up to
-  100 owners and 100 tenants, and a lease up to 100 km and 3,650 days. An upload has up to 1,000
-  parcels in 8 MiB. A change that takes more than 5 s or 256 MiB to work out is refused whole, with
-  422 or 413. A trench of 5,000 points takes about 0.1 s among 10,000 parcels of 200 corners, and
-  0.6 s if it affects them all. Checking an upload's outlines comes before that limit, and doesn't
-  hold up other changes. A batch has up to 1,000 receipts, with notes of up to 500 characters. That
-  takes about 0.1 s, or 1.2 s if they're all for one person who holds 10,000 parcels. The first page
-  of `/unreached` passes over ended notices that were never received, at about 0.2 s for 300,000.
-  A rename takes about 0.4 s for a parcel with 200 holders and 100 pieces of open work nearby.
-  Each new start for work under way adds to the stored record of its late warnings, though not to
-  `late`. For one holder of 10,000 parcels that were all warned late, the 46th gets 413.
+  or held a code. A later repeat may be done again. Logging in ignores the key, and a repeat of
+  joining, logging out or changing a password is refused, since the first one ended its code or its
+  session. A key from when keys lasted one day still ends after that day.
 
-## What's proved, and what isn't
+## Admins
 
-The proofs are about what the server works out and saves. They all share these limits:
+A manager outranks landholders, and an admin outranks managers and all older admins. The only way to
+add an admin is to start the server with an `ADMIN_NAME` that nobody has had or been invited by.
+Starting with an old name changes nobody's role, rank or password. Admins who were added before there
+were ranks are each other's equals, so it takes a new one to shut out any of them.
 
-- **Reading requests and writing replies is only tested.** That includes the checks on ids and
-  outlines, passing on just what was sent, status codes, pages and the counts of people.
-- **They don't promise that a request succeeds.** Where a rule below says when something is refused,
-  it can also be refused for bad input, the caller's role, or the limits on time and memory.
-- **They trust** the library's store, its sign-in to say who the caller is, and the machine's clock.
+To shut out an admin:
 
-**Distances** (src/edges.stet, src/winding.stet and src/shape.stet)
+1. Add a new admin in that way, with a new `ADMIN_PASSWORD`, and log in as them. If there's a newer
+   admin whom you trust, skip this step.
+2. Find the old admin's `id` in `GET /people`.
+3. Send `{"role": "landholder"}` to `PUT /people/:id/role`. That takes their rights at once, and ends
+   the unused codes that they handed out. A reset alone would leave their rank and those codes.
+4. Send `{"resets_password": true}` to `POST /people/:id/code`. That ends their password and tokens.
+   Hand over the new code only if they're to keep an inbox.
+5. Go through `GET /people`. Do steps 3 and 4 for any manager whom they shouldn't have made, and any
+   manager or older admin whose code they may have used. Do step 4 for any such landholder.
 
-- The distance is the true one between the nearest edges, rounded up to the millimeter. So work at
-  exactly the notice distance counts.
-- Work counts, at a distance of 0, if any of its points or corners is inside the parcel, or if it's
-  an area with any of the parcel's corners inside it. Otherwise only the edges' distance counts.
-  "Inside" means that the outline goes round the point more often one way than the other.
+## What's proved, and what's only tested
 
-**After every change, by any route** (src/state/invariants.stet and `State.rules`)
+The proofs are about what the server works out and saves. They don't promise that a request succeeds,
+and they trust the library's store, its sign-in and the machine's clock. They hold from an empty
+server on, as long as the clock isn't set back to before the end of finished work.
+`stet prove --list-claims` prints their exact words.
 
-- For all open work, each person's notice lists just the parcels that they own or rent and that are
-  near enough, each with the right distance, holding and warning period.
-- Whoever open work affects has the status `affected`, and its latest title and times. Anyone else
-  who was told has `no_longer_affected`. No notice of canceled work lists a parcel.
-- A notice is only sent, or its words changed, for someone whom the work affects or did until then.
-- A warning keeps its date if that parcel was already listed, and the new start is at most 24 hours
-  before the furthest-off one that's been shown since that date. Otherwise it's dated at the change.
-  A parcel that's renamed counts as the same one, here and below.
-- Only managers change parcels, work or what a notice says.
-- No notice or work is removed. Finished or canceled work, and what its notices say, don't change.
-- Each change to work raises its revision, so no revision stands for two plans.
-- A change that finishes or cancels work leaves its start as it was.
-- A late warning stays on record for good once the start that its notice shows has passed. If work
-  that had begun is given a start in the future, new late warnings can be cleared until then.
+These things are proved:
 
-The first two are proved from an empty server on, as long as the clock isn't set back to before the
-end of finished work. The last five are also checked as each change is saved. Nobody can have two
-notices of one piece of work, since they're stored by person and work.
+- **Distances** are the true ones between the nearest edges, rounded up to the millimeter. Work is
+  at 0 if one of its points is inside the parcel, or it's an area with a parcel's corner inside it.
+- **Notices** of open work list just the parcels that their reader holds and that are near enough,
+  after any change. Those affected have the latest title and times, and those who no longer are have
+  been told so. No notice is removed, and closed work and what its notices say never change.
+- **Warnings** are late just if they gave too little time, or have stayed on record as late. One
+  stays for good once the start that its notice shows has passed, and has one entry, its worst. One
+  that was in time stays so, unless the start is brought forward or the lease asks for longer. No run
+  of small moves brings work forward by more than 24 hours on an old warning.
+- **Edits** that name an old revision are refused, and so are those that finish work and move its
+  start. An upload only takes a tenant off a parcel if it has a list without them.
+- **A rename** never changes when someone was warned, whether that was late, or whether their notice
+  is received.
+- **Receipts** are never changed or removed, and never change what a notice says. A notice is
+  received just if it has one for its latest news or a later version.
+- **Only managers** change parcels, work or what a notice says, and only its reader acknowledges a
+  notice. Every route needs a manager, but for joining, logging in and out, changing a password, the
+  inbox and the health check. An inbox's items are made only from the caller's own notices, and from
+  work that affects them. No route makes an admin.
 
-**Each action** (src/state/)
+These things are only tested:
 
-- Announcing, changing or canceling work saves just that, and leaves the parcels, other work and
-  its notices alone. Changing or canceling is refused just if the work is unknown, finished or
-  canceled, or if the edit names any revision but the present one, or moves the start and has an end
-  that has passed. That changes nothing. Which refusal comes first is only tested. Whoever was
-  affected by canceled work has the status `canceled`.
-- A change to parcels saves just those parcels, and leaves the work alone.
-- An upload only takes a tenant off a parcel if it has a list of that parcel's tenants without them.
-  It's refused just if it leaves out the list for a parcel that has some, and that changes nothing.
-  Which field the refusal names is only tested.
+- Reading requests and writing replies is tested. That includes the checks on ids and outlines, the
+  order of refusals and the fields that they name, the counts of people, and what each page shows.
+- So is that a receipt is really saved and a repeat isn't, who is on `/unreached` and in what order,
+  `received_at` and `received_late`, and that an inbox's pages and cursors give nothing away.
+- So are invitation codes, who may set a role or reset a password, the ranks of admins, crashes,
+  retries, races and the largest inputs. Nothing checks what a reply's timing might give away.
 
-**Renames** (src/notice/renames.stet and `State.rename_parcel`)
-
-- A rename is refused just if the parcel is unknown or another has the id. That changes nothing, and
-  nor does giving it the id that it has. Otherwise the same parcel is saved under the new id, the old
-  one is free, and no other parcel, work or receipt changes.
-- Each holder's notice of open work that lists it is sent once more, with the same warning under the
-  new id, and isn't news. No other notice changes. The one exception is a notice that a wrong clock
-  has left with the new id in it already, which is left alone.
-- It never changes when someone was warned, when they got that warning, or whether their notice is
-  received or they're unreached.
-- It makes no warning late that was in time, and neither wipes nor repeats one that was late. It
-  neither joins two warnings' entries nor splits one's.
-- Only a warning that's still listed in a notice of open work takes the new id. Others keep the old
-  one, so a late entry may bear an id that now belongs to a parcel that was warned in time.
-
-**Late warnings** (src/notice/lateness.stet, src/notice/moves.stet and `State.late_rows`)
-
-- A notice's late warnings are just those that give less time than the lease agrees, and those that
-  have stayed on record. The managers' late list is drawn from just the notices that have one.
-- Each late warning has exactly one entry, which is the one that "Late entries" above describes. Its
-  `seconds_late` is the time past the deadline, rounded up. That each list shows those entries is
-  only tested.
-- No edit to work or parcels makes a warning's entry less late than it was for a start that had
-  passed.
-- A listed parcel that has no late warning doesn't get one, unless the start is brought forward or
-  the lease asks for longer.
-- A move doesn't make a warning late if the new start is a full lease period after it, and at most
-  24 hours before the furthest-off start that's been shown since.
-- No run of small moves brings work forward by more than 24 hours on an old warning, even with
-  renames between them.
-
-**Versions and receipts** (src/notice/, src/state/receipts.stet and `State.rules`)
-
-- Each time that a notice is sent, it's the next version. It's news in just the cases in NOTES.md.
-- A notice is received just if there's a receipt for its latest news or a later version. No receipt
-  is for a version that's yet to be sent, so news always begins unreceived. This is proved from a
-  server with no receipts on.
-- A parcel's `received_at` is the earliest time among receipts for the version that dated its warning
-  or a later one. Finding the earliest is proved. That it's shown for that version is only tested.
-- By any route, only its reader acknowledges a notice, only a manager records the other kinds, and
-  no receipt is changed or removed. These are also checked as each change is saved.
-- Acknowledging is refused just if the caller has no such notice or version, and changes nobody
-  else's notice or receipts. No receipt changes what any notice says.
-- A receipt that a manager records is dated between when its version was sent and the present.
-- A notice is due at the earliest of its parcels' deadlines.
-- **Only tested:** that acknowledging or recording really saves the receipt, and a repeat doesn't; who
-  is on `/unreached`, and in what order; and `received_late`.
-
-For a notice that was saved before the 24-hour rules, its starts and ends are counted from the ones
-that it showed then.
-
-**Who sees what** (src/main.stet and src/inbox.stet)
-
-- Every route needs a manager, except for joining, logging in and out, changing a password, reading
-  and acknowledging the inbox, and the health check.
-- `GET /inbox/:id` finds any notice that the caller has. Its reply or refusal depends on nothing but
-  that notice, and on the work if it affects them.
-- Each item of `GET /inbox` is made from one of the caller's own notices, and nothing else. That its
-  pages miss none, and that their order and cursors give nothing away, is only tested.
-- The proofs say nothing of what a reply's timing might give away.
-
-**Admins** (src/main.stet and src/accounts.stet)
-
-- No route gives anyone an admin's role.
-- A new admin outranks everyone before them. Working out that rank from a list of people is proved.
-  That the list has everyone, and that the admin is given the rank, is only tested.
-
-**The rest is only tested**
-
-- Requests and replies: generated histories are played against a plain model (src/model.tests), both
-  on the stored data and through the routes. The built server's distances are compared with a slow
-  version in exact fractions.
-- Accounts: invitation codes, that only admins set roles, that only someone of a higher role or rank
-  can demote or reset a person, and that no restart gives a role back. The library checks ranks on
-  each call, and package.stet forbids its way round that. The generated access test tries every route.
-- Crashes, retries, races, and the largest inputs.
+`stet test --scripts` runs the tests. Those in src/scenes/ call the whole server, with a file for each
+subject. Generated histories are compared with a plain model (src/model.tests), and the built server's
+distances with a slow version in exact fractions (test/distances.py).
