@@ -130,21 +130,21 @@ proof fn slide_reaches_an_end(from: Places, toward: Places) {
     (toward.first, toward.whole - toward.first, toward.second, toward.whole - toward.second)
 
   // Each of the four ends may stop the slide sooner, which keeps it within the earlier ones. The
-  // prover doesn't need the marked steps. Their comments stop `stet prove --prune` from leaving
-  // gaps in the pattern.
+  // prover can do without some of these steps. Their comments stop `stet prove --prune` from
+  // leaving gaps in the pattern.
   b0 = Blend { from: 0, toward: 1 }
-  stopping(b0, f1, t1)
+  stopping(b0, f1, t1)  // Kept from pruning.
   b1 = b0.stopped(f1, t1)
-  stopping(b1, f2, t2)
+  stopping(b1, f2, t2)                 // Kept from pruning.
   stopping_sooner(b1, f2, t2, f1, t1)  // Kept from pruning.
   b2 = b1.stopped(f2, t2)
-  stopping(b2, f3, t3)  // Kept from pruning.
-  stopping_sooner(b2, f3, t3, f1, t1)
+  stopping(b2, f3, t3)                 // Kept from pruning.
+  stopping_sooner(b2, f3, t3, f1, t1)  // Kept from pruning.
   stopping_sooner(b2, f3, t3, f2, t2)  // Kept from pruning.
   b3 = b2.stopped(f3, t3)
-  stopping(b3, f4, t4)
+  stopping(b3, f4, t4)                 // Kept from pruning.
   stopping_sooner(b3, f4, t4, f1, t1)  // Kept from pruning.
-  stopping_sooner(b3, f4, t4, f2, t2)
+  stopping_sooner(b3, f4, t4, f2, t2)  // Kept from pruning.
   stopping_sooner(b3, f4, t4, f3, t3)  // Kept from pruning.
 }
 

@@ -32,11 +32,12 @@ proof fn places_are_beyond_gap(
 
   edges.Places { first, second, whole } = places
 
-  // Each place is inside its own rectangle, on both axes.
-  stays_between(p.left, p.right, a.x, b.x, first, whole)
-  stays_between(p.bottom, p.top, a.y, b.y, first, whole)  // Kept from pruning, to match x.
-  stays_between(q.left, q.right, c.x, d.x, second, whole)
-  stays_between(q.bottom, q.top, c.y, d.y, second, whole)  // Kept from pruning, to match x.
+  // Each place is inside its own rectangle, on both axes. The prover can do without some of these
+  // steps. Their comments stop `stet prove --prune` from leaving gaps in the pattern.
+  stays_between(p.left, p.right, a.x, b.x, first, whole)   // Kept from pruning.
+  stays_between(p.bottom, p.top, a.y, b.y, first, whole)   // Kept from pruning.
+  stays_between(q.left, q.right, c.x, d.x, second, whole)  // Kept from pruning.
+  stays_between(q.bottom, q.top, c.y, d.y, second, whole)  // Kept from pruning.
   dx = (a.x - c.x) * whole + (b.x - a.x) * first - (d.x - c.x) * second
   dy = (a.y - c.y) * whole + (b.y - a.y) * first - (d.y - c.y) * second
   gap_on_one_axis(dx, p.left - q.right, q.left - p.right, whole)
