@@ -65,7 +65,6 @@ These take the machine's clock to be right, and a code to be used by the person 
 
 ### Warnings and lateness
 - A person counts as warned once the notice is in their inbox, even if they haven't joined or looked.
-  No mail is sent. Whether they got it is a separate matter, which receipts record.
 - A warning period is in whole days of 24 hours, with no holidays. A warning of exactly that period
   is in time. One that comes after the start is always late, even for a tenant who only arrived then.
 - A parcel's warning keeps its date if the new start is at most 24 hours before the furthest-off
@@ -89,9 +88,8 @@ These take the machine's clock to be right, and a code to be used by the person 
   So if a parcel takes a deleted one's id, the late list may show that id for both.
 
 ### Versions and receipts
-- A notice's version starts at 1, and goes up by one each time that it's sent again. One that was
-  saved before there were versions is version 1, sent at its `updated_at`, and that dated all of its
-  warnings.
+- Versions count up by one from 1. A notice that was saved before there were versions is version 1,
+  sent at its `updated_at`, and that dated all of its warnings.
 - Version 1 is news. A later one is news just if its status changes, a warning is dated afresh, a
   parcel is nearer than in the version before, or its end is more than 24 hours after the earliest
   end that it has shown since its last news, counting that one. So a new title, a longer lease, a
@@ -103,9 +101,9 @@ These take the machine's clock to be right, and a code to be used by the person 
   even if its note differs or they're in one batch. A batch may be empty.
 - A parcel is in `received_late` if its `received_at`, or the present time if there's none, is past
   the lease's deadline.
-- A person is unreached if their notice isn't received, unless it lists no parcel and has no receipt
-  at all. They leave the list of all work at the `ends_at` that their own notice shows, which for
-  someone who's no longer affected may not be the work's latest.
+- A person isn't unreached if their notice lists no parcel and has no receipt at all. Others leave
+  the list of all work at the `ends_at` that their own notice shows, which for someone who's no longer
+  affected may not be the work's latest.
 
 ### A wrong clock
 - Work that opens again because the clock was set back has notices that lack what was done to parcels

@@ -49,7 +49,8 @@ was first sent, which takes her off that list:
 - A parcel's **lease** agrees a notice distance and a warning period. Work affects the parcel if
   it's inside it, surrounds it, or is at most that distance from its nearest edge.
 - A piece of work has a **plan**, which is its title, description, place, start and end. Its
-  **revision** goes up with each change. It's **open** until it ends or is canceled.
+  **revision** goes up with each change. It's **open** until it ends or is canceled, and then
+  it's **closed**.
 - A **notice** tells one person of one piece of work, and lists all of their affected parcels. Its
   **version** goes up each time that it's sent again.
 - A **warning** is one parcel's line in a notice, with the date from which its period counts. It's
@@ -181,9 +182,10 @@ These things are proved:
   after any change. Those affected have the latest title and times, and those who no longer are have
   been told so. No notice is removed, and closed work and what its notices say never change.
 - **Warnings** are late just if they gave too little time, or have stayed on record as late. One
-  stays for good once the start that its notice shows has passed, and has one entry, its worst. One
-  that was in time stays so, unless the start is brought forward or the lease asks for longer. No run
-  of small moves brings work forward by more than 24 hours on an old warning.
+  stays for good once the start that its notice shows has passed, and has one entry, its worst. A
+  listed parcel that has no late warning doesn't get one, unless the start is brought forward or the
+  lease asks for longer. No run of small moves brings work forward by more than 24 hours on an old
+  warning.
 - **Edits** that name an old revision are refused, and so are those that finish work and move its
   start. An upload only takes a tenant off a parcel if it has a list without them.
 - **A rename** never changes when someone was warned, whether that was late, or whether their notice
